@@ -1,0 +1,21 @@
+// One of the chain's hotels.
+import tzdata
+import ./money { Rate }
+
+pub type Name = Text
+  where not it.is_blank() and it.char_count() <= 200, "must be 1 to 200 characters"
+
+pub type Rooms = Int where 0 <= it <= 20_000
+
+pub type Currency = Text
+  where it.size == 3 and it.bytes.all(letter => letter is 'A'..='Z'), "must be a code such as MXN"
+
+pub type ZoneName = Text where tzdata.load(it) is not none, "must be a name such as America/Cancun"
+
+pub data Hotel {
+  name: Name,
+  currency: Currency,
+  time_zone: ZoneName,
+  capacity: Rooms,
+  room_cost: Rate,  // what it costs to have one room occupied for a night
+}
