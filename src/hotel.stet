@@ -19,3 +19,6 @@ pub data Hotel {
   capacity: Rooms,
   room_cost: Rate,  // what it costs to have one room occupied for a night
 }
+
+// A person has at most one role at a hotel, and may have roles at several hotels.
+pub type Role = sales | revenue_manager | general_manager

@@ -11,11 +11,13 @@ import server/members
 import server/saved_state
 import ./accounts
 import ./hotel_routes
+import ./staff_routes
 import ./state { administrator, database }
 
 fn add_routes(edit router: http.Router<Text>) {
   accounts.add_routes(edit router)
   hotel_routes.add_routes(edit router)
+  staff_routes.add_routes(edit router)
   router.health("/healthz", () => true)
 }
 

@@ -1,12 +1,16 @@
 // The stored data, and the rules that every change to it has to follow.
 import server/saved_state { Tx }
 import server/store
-import ./hotel { Hotel }
+import ./hotel { Hotel, Role }
 
 // The account role of the chain's administrator. Every other account has role 0.
 pub const administrator = 1
 
-pub type State { pub hotels: store.Table<Text, Hotel> = store.Table() }
+pub type State {
+  pub hotels: store.Table<Text, Hotel> = store.Table(),
+  pub staff: store.Table<(Text, Text), Role> = store.Table(),  // by hotel and account
+}
+
 pub State is store.Tables
 
 pub const database = saved_state.Database<State>.new()
@@ -17,10 +21,11 @@ pub State is saved_state.Stored {
   // This runs after every change, whichever route made it. If a rule is broken, nothing is saved.
   fn rules(before: State, after: State, edit tx: Tx) {
     // A new table won't compile until it's listed here.
-    State { hotels } = after
+    State { hotels, staff } = after
 
     is_administrator = tx.role >= administrator
-    hotels_by_administrator = hotels.all_changes(before.hotels, (_, _, _) => is_administrator)
-    tx.guard_rule("only the administrator changes a hotel", hotels_by_administrator)
+    by_administrator = hotels.all_changes(before.hotels, (_, _, _) => is_administrator)
+      and staff.all_changes(before.staff, (_, _, _) => is_administrator)
+    tx.guard_rule("only the administrator changes a hotel or its staff", by_administrator)
   }
 }

@@ -1,0 +1,42 @@
+// Who may do what at a hotel. Handlers get a hotel's rows through a Viewer, and don't test the
+// caller themselves.
+import error
+import server/http { SignedIn }
+import ./hotel { Hotel, Role }
+import ./state { administrator, State }
+
+pub type Action = see | forecast | sell | decide
+
+table may(role: Role, action: Action) -> Bool {
+  _                                    | :see                 => true
+  :sales                               | :sell                => true
+  :revenue_manager or :general_manager | :forecast or :decide => true
+  _                                    | _                    => false
+}
+
+// Someone on a hotel's staff, whose role allows what they've asked to do.
+pub check Viewer {
+  pub readonly user_id: Text,
+  pub readonly role: Role,
+  pub readonly hotel_id: Text,
+  pub readonly hotel: Hotel,
+}
+
+// A hotel where the user has no role gets 404, as if it didn't exist.
+pub fn permit(state: State, user_id: Str, hotel_id: Str, action: Action) -> Viewer {
+  claim if succeeds { result.user_id == user_id and result.hotel_id == hotel_id }
+  claim if succeeds { state.staff.row((hotel_id, user_id)) == result.role }
+
+  role = error.found(state.staff.get((hotel_id, user_id)))
+  if not may(role, action) {
+    fail error.forbidden("your role can't do that", code: "not_allowed")
+  }
+
+  hotel = state.hotels.get(hotel_id) else panic("staff only belong to a hotel that exists")
+  Viewer { user_id, role, hotel_id, hotel }
+}
+
+// The administrator sees every hotel's settings, but needs a role there to see anything more.
+pub fn sees_hotel(state: State, caller: SignedIn<Text>, hotel_id: Str) -> Bool {
+  caller.role >= administrator or state.staff.has((hotel_id, caller.id))
+}

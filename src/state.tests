@@ -1,0 +1,38 @@
+// These tests break each rule in `State.rules` on purpose. The routes never do, so nothing else
+// would notice if a rule were weakened or removed.
+
+const resort = Hotel {
+  name: "Playa",
+  currency: "MXN",
+  time_zone: "America/Cancun",
+  capacity: 10,
+  room_cost: 0,
+}
+
+// Sam sells for Playa, Rita is its revenue manager and Gil is its general manager.
+fn staffed() -> State {
+  var state = State {}
+  state.hotels.put("playa", resort)
+  state.staff.put(("playa", "sam"), :sales)
+  state.staff.put(("playa", "rita"), :revenue_manager)
+  state.staff.put(("playa", "gil"), :general_manager)
+  state
+}
+
+// Returns whether the rules let this user make the edit. "root" is the administrator.
+fn allows(before: State, user_id: Str, make_edit: fn(edit State)) -> Bool {
+  role = if user_id == "root" { administrator } else { 0 }
+  var after = copy before, tx = saved_state.fake_tx(user_id, Moment.epoch(), role)
+  make_edit(edit after)
+  saved_state.run_rules(before, after, edit tx)
+  tx.broken_rule is none
+}
+
+test "only the administrator changes a hotel or its staff" {
+  user = each("root", "gil", "sam", "")
+  is_root = user == "root"
+  expect allows(staffed(), user, state => state.hotels.put("other", resort)) == is_root
+  expect allows(staffed(), user, state => state.staff.remove(("playa", "rita"))) == is_root
+  expect allows(staffed(), user, state => state.staff.put(("playa", "sam"), :general_manager))
+    == is_root
+}
