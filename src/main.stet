@@ -10,6 +10,7 @@ import server/http
 import server/members
 import server/saved_state
 import ./accounts
+import ./forecast_routes
 import ./hotel_routes
 import ./staff_routes
 import ./state { administrator, database }
@@ -18,6 +19,7 @@ fn add_routes(edit router: http.Router<Text>) {
   accounts.add_routes(edit router)
   hotel_routes.add_routes(edit router)
   staff_routes.add_routes(edit router)
+  forecast_routes.add_routes(edit router)
   router.health("/healthz", () => true)
 }
 

@@ -77,3 +77,33 @@ test "people see a hotel only while they have a role there" {
     expect team.sales.get(team.path).status() == 404
   })
 }
+
+// Ten guests want the week from Wednesday 9 June, at 100 a night.
+const busy_week = `{"first_night":"2027-06-01","last_night":"2027-06-30","stays":[`
+  + `{"segment":"direct","arrival":"2027-06-09","nights":7,"rooms":10,"rate":100.00}]}`
+
+test "a manager uploads the forecast, which is refused if it makes no sense" {
+  with_server(() => {
+    team = open_hotel()
+    path = "{team.path}/forecast"
+    expect team.sales.get(path).status() == 404
+    expect team.sales.put(path, busy_week).status() == 403
+    expect team.revenue.put(path, busy_week).status() == 204
+
+    mistakes = [
+      (`"nights":7`, `"nights":0`),
+      ("100.00", "100.001"),
+      ("100.00", "-1"),
+      ("direct", "Direct"),
+      ("2027-06-09", "2027-05-25"),
+      ("2027-06-09", "2027-07-01"),
+      ("2027-06-30", "2027-05-31"),
+      ("2027-06-30", "2040-01-01"),
+    ]
+    for (good, bad) in mistakes {
+      expect team.revenue.put(path, busy_week.replace(good, bad)).status() == 400
+    }
+
+    expect team.sales.get(path).body == busy_week
+  })
+}

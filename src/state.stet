@@ -1,6 +1,7 @@
 // The stored data, and the rules that every change to it has to follow.
 import server/saved_state { Tx }
 import server/store
+import ./forecast { Forecast }
 import ./hotel { Hotel, Role }
 
 // The account role of the chain's administrator. Every other account has role 0.
@@ -9,6 +10,7 @@ pub const administrator = 1
 pub type State {
   pub hotels: store.Table<Text, Hotel> = store.Table(),
   pub staff: store.Table<(Text, Text), Role> = store.Table(),  // by hotel and account
+  pub forecasts: store.Table<Text, Forecast> = store.Table(),  // by hotel
 }
 
 pub State is store.Tables
@@ -21,11 +23,17 @@ pub State is saved_state.Stored {
   // This runs after every change, whichever route made it. If a rule is broken, nothing is saved.
   fn rules(before: State, after: State, edit tx: Tx) {
     // A new table won't compile until it's listed here.
-    State { hotels, staff } = after
+    State { hotels, staff, forecasts } = after
 
     is_administrator = tx.role >= administrator
     by_administrator = hotels.all_changes(before.hotels, (_, _, _) => is_administrator)
       and staff.all_changes(before.staff, (_, _, _) => is_administrator)
     tx.guard_rule("only the administrator changes a hotel or its staff", by_administrator)
+
+    by_manager = forecasts.all_changes(before.forecasts, (hotel_id, _, _) => {
+      before.staff.get((hotel_id, tx.user_id)) is some(:revenue_manager | :general_manager)
+    })
+
+    tx.guard_rule("only a hotel's managers change its forecast", by_manager)
   }
 }

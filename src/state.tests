@@ -1,5 +1,6 @@
 // These tests break each rule in `State.rules` on purpose. The routes never do, so nothing else
 // would notice if a rule were weakened or removed.
+import ./samples { june }
 
 const resort = Hotel {
   name: "Playa",
@@ -35,4 +36,12 @@ test "only the administrator changes a hotel or its staff" {
   expect allows(staffed(), user, state => state.staff.remove(("playa", "rita"))) == is_root
   expect allows(staffed(), user, state => state.staff.put(("playa", "sam"), :general_manager))
     == is_root
+}
+
+test "only a hotel's managers change its forecast" {
+  user = each("root", "gil", "rita", "sam", "")
+  empty = Forecast { first_night: june(1), last_night: june(30), stays: [] }
+  is_manager = user == "gil" or user == "rita"
+  expect allows(staffed(), user, state => state.forecasts.put("playa", empty)) == is_manager
+  expect not allows(staffed(), user, state => state.forecasts.put("other", empty))
 }
