@@ -40,3 +40,7 @@ pub fn permit(state: State, user_id: Str, hotel_id: Str, action: Action) -> View
 pub fn sees_hotel(state: State, caller: SignedIn<Text>, hotel_id: Str) -> Bool {
   caller.role >= administrator or state.staff.has((hotel_id, caller.id))
 }
+
+pub fn sees_priorities(state: State, caller: SignedIn<Text>) -> Bool {
+  caller.role >= administrator or state.staff.count_by(it => it.account, caller.id) > 0
+}

@@ -1,15 +1,35 @@
-// The routes for what the service allocates: each hotel's forecast.
+// The routes for what the service allocates: each hotel's forecast, and the chain's priorities.
 import error
-import server/http { Request, Response, SignedIn }
+import server/http { Request, Response, SignedIn, Staff }
 import server/verbs { Verbs }
 import ./access
 import ./forecast { Forecast }
+import ./priorities { Priorities }
 import ./state { database }
 
 pub fn add_routes(edit router: http.Router<Text>) {
+  router.read("GET /priorities", show_priorities)
+
+  // allow(mass-assignment): the administrator sets every field of the priorities
+  router.write("PUT /priorities", set_priorities)
+
   router.read("GET /hotels/:hotel/forecast", show)
   router.with(http.Options { max_body: 16 << 20, cpu: 2s }, group => {
     group.write("PUT /hotels/:hotel/forecast", upload)
+  })
+}
+
+fn show_priorities(caller: SignedIn<Text>, request: Request) -> Priorities {
+  database.read(request, state => {
+    if not access.sees_priorities(state, caller) { fail error.forbidden(code: "not_allowed") }
+    state.priorities
+  })
+}
+
+fn set_priorities(caller: Staff<Text>, request: Request, priorities: Priorities) -> Response {
+  database.write(request, caller, (state, _) => {
+    state.priorities = priorities
+    http.json_of(200, priorities)
   })
 }
 

@@ -107,3 +107,16 @@ test "a manager uploads the forecast, which is refused if it makes no sense" {
     expect team.sales.get(path).body == busy_week
   })
 }
+
+const loyalty_first = `{"segments":["loyalty","direct"],"within_segment":"stay_income"}`
+
+test "the administrator sets the chain's priorities, and its staff read them" {
+  with_server(() => {
+    team = open_hotel()
+    expect team.general.put("/priorities", loyalty_first).status() == 403
+    expect team.root.put("/priorities", loyalty_first.replace("direct", "loyalty")).status() == 400
+    expect team.root.put("/priorities", loyalty_first).status() == 200
+    expect team.sales.get("/priorities").body == loyalty_first
+    expect sign_up("ann").get("/priorities").status() == 403
+  })
+}

@@ -1,8 +1,15 @@
 // Values that several files' tests use.
 import time
 import ./calendar { Day }
+import ./forecast { Stay, StayLength }
+import ./hotel { Rooms }
+import ./money { Rate }
 
 // A day in June 2027, whose 12th is a Saturday. It may run over into the months on either side.
 pub fn june(day: Int) -> Day {
   time.Date.of(2027, 6, 1)?.plus_days(day - 1) else panic("that's a date")
+}
+
+pub fn stay(day: Int, nights: StayLength, rooms: Rooms, rate: Rate) -> Stay {
+  Stay { segment: "direct", arrival: june(day), nights, rooms, rate }
 }

@@ -3,13 +3,23 @@ import server/saved_state { Tx }
 import server/store
 import ./forecast { Forecast }
 import ./hotel { Hotel, Role }
+import ./priorities { Priorities }
 
 // The account role of the chain's administrator. Every other account has role 0.
 pub const administrator = 1
 
+pub data StaffIndexes { account: store.Index<Text> }
+
+pub StaffIndexes is store.Indexes<(Text, Text), Role> {
+  fn add_keys(edit self, key: (Text, Text), _role: Role) { @account.add(key.1) }
+}
+
 pub type State {
+  pub priorities: Priorities = Priorities.initial(),
   pub hotels: store.Table<Text, Hotel> = store.Table(),
-  pub staff: store.Table<(Text, Text), Role> = store.Table(),  // by hotel and account
+
+  // By hotel and account.
+  pub staff: store.Table<(Text, Text), Role, store.InMemory, StaffIndexes> = store.Table(),
   pub forecasts: store.Table<Text, Forecast> = store.Table(),  // by hotel
 }
 
@@ -23,12 +33,17 @@ pub State is saved_state.Stored {
   // This runs after every change, whichever route made it. If a rule is broken, nothing is saved.
   fn rules(before: State, after: State, edit tx: Tx) {
     // A new table won't compile until it's listed here.
-    State { hotels, staff, forecasts } = after
+    State { priorities, hotels, staff, forecasts } = after
 
     is_administrator = tx.role >= administrator
     by_administrator = hotels.all_changes(before.hotels, (_, _, _) => is_administrator)
       and staff.all_changes(before.staff, (_, _, _) => is_administrator)
     tx.guard_rule("only the administrator changes a hotel or its staff", by_administrator)
+
+    tx.guard_rule(
+      "only the administrator sets priorities",
+      is_administrator or priorities == before.priorities,
+    )
 
     by_manager = forecasts.all_changes(before.forecasts, (hotel_id, _, _) => {
       before.staff.get((hotel_id, tx.user_id)) is some(:revenue_manager | :general_manager)

@@ -45,3 +45,9 @@ test "only a hotel's managers change its forecast" {
   expect allows(staffed(), user, state => state.forecasts.put("playa", empty)) == is_manager
   expect not allows(staffed(), user, state => state.forecasts.put("other", empty))
 }
+
+test "only the administrator sets priorities" {
+  user = each("root", "gil", "rita", "")
+  expect allows(staffed(), user, state => state.priorities.segments = ["direct"])
+    == (user == "root")
+}
