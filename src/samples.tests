@@ -4,6 +4,7 @@ import ./calendar { Day }
 import ./forecast { Stay, StayLength }
 import ./hotel { Rooms }
 import ./money { Rate }
+import ./terms { GroupNight, Terms }
 
 // A day in June 2027, whose 12th is a Saturday. It may run over into the months on either side.
 pub fn june(day: Int) -> Day {
@@ -12,4 +13,9 @@ pub fn june(day: Int) -> Day {
 
 pub fn stay(day: Int, nights: StayLength, rooms: Rooms, rate: Rate) -> Stay {
   Stay { segment: "direct", arrival: june(day), nights, rooms, rate }
+}
+
+// A group that arrives on this day in June, and takes these rooms on one night after another.
+pub fn group(day: Int, rooms: [Rooms], rate: Rate) -> Terms {
+  Terms { arrival: june(day), nights: rooms.map(count => GroupNight { rooms: count, rate }) }
 }

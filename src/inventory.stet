@@ -1,0 +1,67 @@
+// A hotel's rooms on each night, less those that groups hold.
+import ./hotel { Rooms }
+import ./terms { Terms }
+
+pub type Inventory { pub readonly capacity: Rooms, held: Map<Int, Size> }
+
+pub fn Inventory.new(capacity: Rooms, holds: [Terms]) -> Inventory {
+  claim result.capacity == capacity
+  claim every night: Int {
+    result.held_on(night) == holds.sum(hold => Int(hold.rooms_on(night)))
+  }
+
+  var inventory = Inventory { capacity, held: Map() }
+  for at, hold in holds {
+    invariant inventory.capacity == capacity
+    invariant every night: Int {
+      inventory.held_on(night) == holds[..at].sum(earlier => Int(earlier.rooms_on(night)))
+    }
+
+    inventory.add(hold)
+  }
+
+  inventory
+}
+
+fn Inventory.add(edit self, terms: Terms) {
+  claim @capacity == old @capacity
+  claim every night: Int {
+    @held_on(night) == (old self).held_on(night) + terms.rooms_on(night)
+  }
+
+  for night in terms.start()..terms.end() {
+    invariant every other: Int {
+      @held_on(other)
+        == (old self).held_on(other) + if other < night { terms.rooms_on(other) } else { 0 }
+    }
+
+    @held[night] = @held_on(night) + terms.rooms_on(night)
+  }
+}
+
+pub fn Inventory.held_on(self, night: Int) -> Size { @held.get(night) else 0 }
+
+// A past night may have had more rooms held than a hotel that has since shrunk has now.
+pub fn Inventory.free_on(self, night: Int) -> Rooms { max(@capacity - @held_on(night), 0) }
+
+pub fn Inventory.has_room_for(self, terms: Terms) -> Bool {
+  claim if result {
+    every night: Int {
+      terms.rooms_on(night) == 0 or @held_on(night) + terms.rooms_on(night) <= @capacity
+    }
+  }
+
+  claim if not result {
+    any night: Int { terms.rooms_on(night) > @free_on(night) }
+  }
+
+  for night in terms.start()..terms.end() {
+    invariant every earlier: Int {
+      if earlier < night { terms.rooms_on(earlier) <= @free_on(earlier) }
+    }
+
+    if terms.rooms_on(night) > @free_on(night) { return false }
+  }
+
+  true
+}

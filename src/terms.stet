@@ -1,0 +1,35 @@
+// What a group is offered: its rooms and rate on each night, and its catering.
+import json { Json }
+import ./calendar { Day, longest_stay }
+import ./hotel { Name, Rooms }
+import ./money { Money, Rate }
+
+pub data GroupNight is Json { rooms: Rooms, rate: Rate }
+
+pub type GroupNights = List<GroupNight>
+  where it.size <= longest_stay, "may have at most 90 nights",
+    it.any(night => night.rooms > 0), "must have at least one room"
+
+pub type CateringAmount = Money where 0 <= it <= 1_000_000_000_000
+
+// A meal or an event, with what the group pays for it and what it costs the hotel.
+pub data Catering is Json { item: Name, income: CateringAmount, cost: CateringAmount }
+
+pub type CateringList = List<Catering> where it.size <= 100, "may have at most 100 items"
+
+// `nights` follow one another from `arrival`.
+pub data Terms is Json { arrival: Day, nights: GroupNights, catering: CateringList = [] }
+
+pub fn Terms.start(self) -> Int { @arrival.day_number() }
+
+// The day of departure, which isn't one of the group's nights.
+pub fn Terms.end(self) -> Int { @start() + @nights.size }
+
+pub fn Terms.rooms_on(self, night: Int) -> Rooms {
+  if @start() <= night < @end() { @nights[night - @start()].rooms } else { 0 }
+}
+
+pub fn Terms.room_nights(self) -> Int { @nights.sum(night => Int(night.rooms)) }
+pub fn Terms.room_income(self) -> Money { @nights.sum(night => night.rate * night.rooms) }
+pub fn Terms.catering_income(self) -> Money { @catering.sum(item => item.income) }
+pub fn Terms.catering_cost(self) -> Money { @catering.sum(item => item.cost) }
