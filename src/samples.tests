@@ -1,10 +1,20 @@
 // Values that several files' tests use.
 import time
 import ./calendar { Day }
-import ./forecast { Stay, StayLength }
-import ./hotel { Rooms }
+import ./forecast { Forecast, Stay, StayLength }
+import ./hotel { Hotel, Rooms }
+import ./market { Market }
 import ./money { Rate }
+import ./priorities { Priorities }
 import ./terms { GroupNight, Terms }
+
+pub const resort = Hotel {
+  name: "Playa",
+  currency: "MXN",
+  time_zone: "America/Cancun",
+  capacity: 10,
+  room_cost: 0,
+}
 
 // A day in June 2027, whose 12th is a Saturday. It may run over into the months on either side.
 pub fn june(day: Int) -> Day {
@@ -18,4 +28,10 @@ pub fn stay(day: Int, nights: StayLength, rooms: Rooms, rate: Rate) -> Stay {
 // A group that arrives on this day in June, and takes these rooms on one night after another.
 pub fn group(day: Int, rooms: [Rooms], rate: Rate) -> Terms {
   Terms { arrival: june(day), nights: rooms.map(count => GroupNight { rooms: count, rate }) }
+}
+
+// The resort, with a forecast for June.
+pub fn market_of(stays: [Stay], holds: [Terms] = []) -> Market {
+  forecast = Forecast { first_night: june(1), last_night: june(30), stays: copy stays }
+  Market(resort, holds, forecast, Priorities.initial())
 }

@@ -1,14 +1,6 @@
 // These tests break each rule in `State.rules` on purpose. The routes never do, so nothing else
 // would notice if a rule were weakened or removed.
-import ./samples { june }
-
-const resort = Hotel {
-  name: "Playa",
-  currency: "MXN",
-  time_zone: "America/Cancun",
-  capacity: 10,
-  room_cost: 0,
-}
+import ./samples { june, resort }
 
 // Sam sells for Playa, Rita is its revenue manager and Gil is its general manager.
 fn staffed() -> State {
