@@ -3,6 +3,8 @@
 import error
 import server/http { SignedIn }
 import ./hotel { Hotel, Role }
+import ./market { Market }
+import ./offer { Offer }
 import ./state { administrator, State }
 
 pub type Action = see | forecast | sell | decide
@@ -34,6 +36,16 @@ pub fn permit(state: State, user_id: Str, hotel_id: Str, action: Action) -> View
 
   hotel = state.hotels.get(hotel_id) else panic("staff only belong to a hotel that exists")
   Viewer { user_id, role, hotel_id, hotel }
+}
+
+pub fn Viewer.key(self, id: Str) -> (Text, Text) { (@hotel_id, id) }
+
+pub fn Viewer.offer(self, state: State, id: Str, now: Moment) -> Offer {
+  error.found(state.offers.get(@key(id))).as_of(now)
+}
+
+pub fn Viewer.market(self, state: State) -> Market {
+  Market(@hotel, [], state.forecasts.get(@hotel_id), state.priorities)
 }
 
 // The administrator sees every hotel's settings, but needs a role there to see anything more.

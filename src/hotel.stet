@@ -1,5 +1,7 @@
 // One of the chain's hotels.
 import tzdata
+import zone
+import ./calendar { Day }
 import ./money { Rate }
 
 pub type Name = Text
@@ -18,6 +20,13 @@ pub data Hotel {
   time_zone: ZoneName,
   capacity: Rooms,
   room_cost: Rate,  // what it costs to have one room occupied for a night
+}
+
+fn Hotel.clock(self) -> zone.Zone { tzdata.load(@time_zone) else panic("a ZoneName is known") }
+
+// The midnight that ends this day at the hotel.
+pub fn Hotel.end_of(self, day: Day) -> Moment {
+  @clock().start_of_day(day.plus_days(1) else panic("a Day is long before the last Date"))
 }
 
 // A person has at most one role at a hotel, and may have roles at several hotels.

@@ -12,6 +12,7 @@ import server/saved_state
 import ./accounts
 import ./forecast_routes
 import ./hotel_routes
+import ./offer_routes
 import ./staff_routes
 import ./state { administrator, database }
 
@@ -20,6 +21,7 @@ fn add_routes(edit router: http.Router<Text>) {
   hotel_routes.add_routes(edit router)
   staff_routes.add_routes(edit router)
   forecast_routes.add_routes(edit router)
+  offer_routes.add_routes(edit router)
   router.health("/healthz", () => true)
 }
 

@@ -1,7 +1,9 @@
 // These tests run the real server on a simulated network, disk and clock. Each begins on Monday
 // 2027-03-01, just after 09:00 UTC.
 import json
-import server/scenarios { TestClient, anonymous, as_user }
+import server/scenarios { Reply, TestClient, anonymous, as_user, day, wait }
+import ./samples { group, june }
+import ./terms { Terms }
 
 with scenarios
 
@@ -118,5 +120,77 @@ test "the administrator sets the chain's priorities, and its staff read them" {
     expect team.root.put("/priorities", loyalty_first).status() == 200
     expect team.sales.get("/priorities").body == loyalty_first
     expect sign_up("ann").get("/priorities").status() == 403
+  })
+}
+
+fn open_busy_hotel(name: Str = "playa") -> Team {
+  team = open_hotel(name)
+  expect team.revenue.put("{team.path}/forecast", busy_week).status() == 204
+  team
+}
+
+fn offer_body(terms: Terms, name: Str = "Wedding") -> Text {
+  json.object().put("group", name).put("terms", terms).finish()
+}
+
+// Returns the new offer's path.
+fn Team.enter(self, terms: Terms, name: Str = "Wedding") -> Text {
+  reply = @sales.post("{@path}/offers", offer_body(terms, name))
+  expect reply.status() == 201
+  "{@path}/offers/{reply.text_at("id")}"
+}
+
+test "a Saturday wedding is charged for the week that it displaces, and goes to the general manager" {
+  with_server(() => {
+    team = open_busy_hotel()
+    offer = team.revenue.get(team.enter(group(12, [4], rate: 150)))
+    expect offer.text_at("status") == "pending"
+    expect offer.text_at("entered_by.name") == "playa_sam"
+    expect offer.text_at("evaluation.goes_to") == "general_manager"
+    expect offer.json_at("evaluation.figures")
+      == `{"room_income":600.00,"catering_income":0.00,"costs":0.00,"displaced_income":2800.00,`
+        + `"costs_saved":0.00,"profit":-2200.00,"break_even_rate":700.00}`
+    expect offer.json_at("evaluation.displaced")
+      == `[{"segment":"direct","arrival":"2027-06-09","nights":7,"rooms":4,"rate":100.00,`
+        + `"income":2800.00,"nights_outside_visit":6}]`
+  })
+}
+
+test "a pending offer follows the forecast and the chain's priorities" {
+  with_server(() => {
+    team = open_hotel()
+    offer = team.enter(group(12, [4], rate: 150))
+    expect team.sales.get(offer).int_at("evaluation.nights_without_forecast") == 1
+    expect team.sales.get(offer).text_at("evaluation.goes_to") == "revenue_manager"
+
+    loyal = `{"segment":"loyalty","arrival":"2027-06-12","nights":1,"rooms":10,"rate":90}`
+    _ = team.revenue.put("{team.path}/forecast", busy_week.replace("}]", "}," + loyal + "]"))
+    expect team.sales.get(offer).json_at("evaluation.figures.displaced_income") == "2800.00"
+    _ = team.root.put("/priorities", loyalty_first)
+    expect team.sales.get(offer).json_at("evaluation.figures.displaced_income") == "360.00"
+  })
+}
+
+test "only sales staff enter offers, and each needs a room" {
+  with_server(() => {
+    team = open_hotel()
+    body = offer_body(group(12, [4], rate: 150))
+    expect team.revenue.post("{team.path}/offers", body).status() == 403
+    expect team.root.post("{team.path}/offers", body).status() == 404
+    expect team.sales.post("{team.path}/offers", body.replace(":4", ":0")).status() == 400
+  })
+}
+
+test "an offer can be made until its day of arrival ends at the hotel, and expires then" {
+  with_server(() => {
+    team = open_hotel()
+    today = Terms { ..group(12, [4], rate: 150), arrival: june(-91) }  // 1 March
+    wait(19h)  // It's 2 March in UTC, and 23:00 the day before in Cancun.
+    offer = team.enter(today)
+    expect team.sales.get(offer).text_at("expires_at") == "2027-03-02T05:00:00.000Z"
+    wait(1h)
+    expect team.sales.get(offer).text_at("status") == "expired"
+    expect team.sales.post("{team.path}/offers", offer_body(today)).text_at("error")
+      == "in_the_past"
   })
 }

@@ -5,6 +5,7 @@ import ./forecast { Forecast, Stay, StayLength }
 import ./hotel { Hotel, Rooms }
 import ./market { Market }
 import ./money { Rate }
+import ./offer { Offer, Person }
 import ./priorities { Priorities }
 import ./terms { GroupNight, Terms }
 
@@ -34,4 +35,13 @@ pub fn group(day: Int, rooms: [Rooms], rate: Rate) -> Terms {
 pub fn market_of(stays: [Stay], holds: [Terms] = []) -> Market {
   forecast = Forecast { first_night: june(1), last_night: june(30), stays: copy stays }
   Market(resort, holds, forecast, Priorities.initial())
+}
+
+pub fn person(name: Str) -> Person { Person { id: name, name } }
+
+// An offer that Sam has just entered.
+pub fn pending(terms: Terms) -> Offer {
+  Offer("Wedding", person("sam"), terms, resort, Moment.epoch()) catch _ {
+    panic("it's in the future")
+  }
 }

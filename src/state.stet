@@ -3,6 +3,7 @@ import server/saved_state { Tx }
 import server/store
 import ./forecast { Forecast }
 import ./hotel { Hotel, Role }
+import ./offer { Offer }
 import ./priorities { Priorities }
 
 // The account role of the chain's administrator. Every other account has role 0.
@@ -20,7 +21,8 @@ pub type State {
 
   // By hotel and account.
   pub staff: store.Table<(Text, Text), Role, store.InMemory, StaffIndexes> = store.Table(),
-  pub forecasts: store.Table<Text, Forecast> = store.Table(),  // by hotel
+  pub forecasts: store.Table<Text, Forecast> = store.Table(),    // by hotel
+  pub offers: store.Table<(Text, Text), Offer> = store.Table(),  // by hotel and id
 }
 
 pub State is store.Tables
@@ -33,7 +35,7 @@ pub State is saved_state.Stored {
   // This runs after every change, whichever route made it. If a rule is broken, nothing is saved.
   fn rules(before: State, after: State, edit tx: Tx) {
     // A new table won't compile until it's listed here.
-    State { priorities, hotels, staff, forecasts } = after
+    State { priorities, hotels, staff, forecasts, offers } = after
 
     is_administrator = tx.role >= administrator
     by_administrator = hotels.all_changes(before.hotels, (_, _, _) => is_administrator)
@@ -50,5 +52,11 @@ pub State is saved_state.Stored {
     })
 
     tx.guard_rule("only a hotel's managers change its forecast", by_manager)
+
+    by_staff = offers.all_changes(before.offers, ((hotel_id, _), _, _) => {
+      before.staff.has((hotel_id, tx.user_id))
+    })
+
+    tx.guard_rule("only a hotel's staff change its offers", by_staff)
   }
 }

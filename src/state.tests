@@ -1,6 +1,6 @@
 // These tests break each rule in `State.rules` on purpose. The routes never do, so nothing else
 // would notice if a rule were weakened or removed.
-import ./samples { june, resort }
+import ./samples { group, june, pending, resort }
 
 // Sam sells for Playa, Rita is its revenue manager and Gil is its general manager.
 fn staffed() -> State {
@@ -42,4 +42,12 @@ test "only the administrator sets priorities" {
   user = each("root", "gil", "rita", "")
   expect allows(staffed(), user, state => state.priorities.segments = ["direct"])
     == (user == "root")
+}
+
+test "only a hotel's staff change its offers" {
+  user = each("root", "sam", "ann", "")
+  offer = pending(group(12, [4], rate: 150))
+  expect allows(staffed(), user, state => state.offers.put(("playa", "a"), offer))
+    == (user == "sam")
+  expect not allows(staffed(), user, state => state.offers.put(("other", "a"), offer))
 }

@@ -1,0 +1,85 @@
+// How offers are shown to a hotel's staff.
+import format
+import json { Json }
+import ./evaluation { Figures }
+import ./forecast { Stay }
+import ./hotel { Role }
+import ./market { Market }
+import ./money { Money }
+import ./offer { goes_to, Offer, Person }
+import ./terms { Terms }
+
+pub data StayView is Json { stay: format.Flat<Stay>, income: Money, nights_outside_visit: Int }
+
+fn stay_view(stay: Stay, terms: Terms) -> StayView {
+  shared_nights = max(min(stay.end(), terms.end()) - max(stay.start(), terms.start()), 0)
+  StayView {
+    stay: format.Flat(stay),
+    income: stay.income() * stay.rooms,
+    nights_outside_visit: stay.nights - shared_nights,
+  }
+}
+
+pub data Report is Json {
+  has_room: Bool,
+  goes_to: Role,
+  nights_without_forecast: Int,
+  figures: Figures?,
+  displaced: List<StayView>,
+  replacements: List<StayView>,
+}
+
+fn report(market: Market, terms: Terms) -> Report {
+  has_room = market.inventory.has_room_for(terms)
+  displacement = if has_room { some(market.displacement(terms)) } else { none }
+  figures = displacement.map(found => Figures.of(terms, found, market.room_cost))
+  Report {
+    has_room,
+    goes_to: goes_to(figures),
+    nights_without_forecast: market.nights_without_forecast(terms),
+    figures,
+    displaced: displacement.map(found => found.displaced.map(stay => stay_view(stay, terms)))
+      else [],
+    replacements: displacement.map(found => found.replacements.map(stay => stay_view(stay, terms)))
+      else [],
+  }
+}
+
+pub type Stage = pending | expired
+
+fn stage(offer: Offer) -> Stage {
+  match offer.status {
+    :pending => :pending
+    :expired => :expired
+  }
+}
+
+pub data OfferView is Json {
+  id: Text,
+  group: Text,
+  entered_by: Person,
+  revision: Int,
+  status: Stage,
+  expires_at: Moment?,
+  terms: Terms,
+  evaluation: Report? = none,
+}
+
+pub fn in_full(id: Str, offer: Offer, market: Market) -> OfferView {
+  var view = OfferView {
+    id,
+    group: offer.group,
+    entered_by: offer.entered_by,
+    revision: offer.revision,
+    status: stage(offer),
+    expires_at: if offer.is_open() { offer.expires_at } else { none },
+    terms: offer.terms,
+  }
+
+  match offer.status {
+    :pending => view.evaluation = report(market, offer.terms)
+    :expired => {}
+  }
+
+  view
+}
