@@ -44,8 +44,15 @@ pub fn Viewer.offer(self, state: State, id: Str, now: Moment) -> Offer {
   error.found(state.offers.get(@key(id))).as_of(now)
 }
 
-pub fn Viewer.market(self, state: State) -> Market {
-  Market(@hotel, [], state.forecasts.get(@hotel_id), state.priorities)
+pub fn Viewer.market(self, state: State, now: Moment) -> Market {
+  forecast = state.forecasts.get(@hotel_id)
+
+  // Groups that have already left still count, since a forecast's stay may span their nights and
+  // ours.
+  tonight = @hotel.tonight(now)
+  first_night = if forecast is some(known) { min(known.earliest_night(), tonight) } else { tonight }
+  holds = state.holds(@hotel_id, first_night).filter(offer => offer.as_of(now).holds_rooms())
+  Market(@hotel, holds.map(offer => offer.terms), forecast, state.priorities)
 }
 
 // The administrator sees every hotel's settings, but needs a role there to see anything more.

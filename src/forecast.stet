@@ -42,3 +42,6 @@ pub data Forecast is Json { first_night: Day, last_night: Day, stays: Stays }
 pub fn Forecast.covers(self, night: Int) -> Bool {
   @first_night.day_number() <= night <= @last_night.day_number()
 }
+
+// None of its stays begins before this.
+pub fn Forecast.earliest_night(self) -> Int { @first_night.day_number() - longest_stay }

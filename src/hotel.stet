@@ -24,6 +24,8 @@ pub data Hotel {
 
 fn Hotel.clock(self) -> zone.Zone { tzdata.load(@time_zone) else panic("a ZoneName is known") }
 
+pub fn Hotel.tonight(self, now: Moment) -> Int { @clock().to_local(now).date.day_number() }
+
 // The midnight that ends this day at the hotel.
 pub fn Hotel.end_of(self, day: Day) -> Moment {
   @clock().start_of_day(day.plus_days(1) else panic("a Day is long before the last Date"))

@@ -1,6 +1,7 @@
 // These tests run the real server on a simulated network, disk and clock. Each begins on Monday
 // 2027-03-01, just after 09:00 UTC.
 import json
+import tasks
 import server/scenarios { Reply, TestClient, anonymous, as_user, day, wait }
 import ./samples { group, june }
 import ./terms { Terms }
@@ -192,5 +193,80 @@ test "an offer can be made until its day of arrival ends at the hotel, and expir
     expect team.sales.get(offer).text_at("status") == "expired"
     expect team.sales.post("{team.path}/offers", offer_body(today)).text_at("error")
       == "in_the_past"
+  })
+}
+
+// Takes a step on the offer as it is now. `more` has the body's other fields, each after a comma.
+fn step(by: TestClient, offer: Str, name: Str, more: Str = "") -> Reply {
+  revision = by.get(offer).int_at("revision")
+  by.post("{offer}/{name}", "\{\"revision\":{revision}{more}}")
+}
+
+test "a revenue manager approves a deal that breaks even, and only the general manager a worse one" {
+  with_server(() => {
+    team = open_busy_hotel()
+    (even, losing) =
+      (team.enter(group(12, [4], rate: 700)), team.enter(group(12, [4], rate: 699.99)))
+    expect step(team.sales, even, "approve").text_at("error") == "not_allowed"
+    expect step(team.revenue, even, "approve").text_at("approval.by.name") == "playa_rita"
+    expect step(team.revenue, even, "approve").text_at("error") == "wrong_status"
+    expect step(team.revenue, losing, "approve").text_at("error") == "loses_money"
+    expect step(team.general, losing, "approve").json_at("approval.figures.profit") == "-0.04"
+  })
+}
+
+test "a pending offer is evaluated again when an overlapping group is approved or expires" {
+  with_server(() => {
+    team = open_hotel()
+    _ = team.revenue.put("{team.path}/forecast", busy_week.replace(`"rooms":10`, `"rooms":6`))
+    first = team.enter(group(12, [4], rate: 80))
+    second = team.enter(group(11, [1, 3], rate: 80))
+    large = team.enter(group(12, [7], rate: 900))
+    expect team.sales.get(second).json_at("evaluation.figures.profit") == "320.00"
+
+    expect step(team.revenue, first, "approve").status() == 200
+    expect team.sales.get(second).json_at("evaluation.figures.profit") == "-1780.00"
+    expect team.sales.get(second).text_at("evaluation.goes_to") == "general_manager"
+    expect step(team.revenue, second, "approve").text_at("error") == "loses_money"
+    expect step(team.general, second, "approve", `,"min_profit":320`).text_at("error")
+      == "profit_changed"
+    expect team.sales.get(large).json_at("evaluation.has_room") == "false"
+    expect step(team.general, large, "approve").text_at("error") == "no_room"
+
+    wait(7 * day - 1m)
+    expect step(team.general, large, "approve").text_at("error") == "no_room"
+    wait(1m)
+    expect team.sales.get(first).text_at("status") == "expired"
+    expect team.sales.get(second).json_at("evaluation.figures.profit") == "320.00"
+    expect step(team.revenue, large, "approve").status() == 200
+  })
+}
+
+test "a manager may choose when a hold ends, up to the end of the day of arrival" {
+  with_server(() => {
+    team = open_hotel()
+    offer = team.enter(group(12, [4], rate: 80))
+    for end in ["2027-03-01T08:00:00Z", "2027-06-13T05:00:01Z"] {
+      expect step(team.revenue, offer, "approve", ",\"expires_at\":\"{end}\"").text_at("error")
+        == "bad_expiry"
+    }
+
+    expect step(team.revenue, offer, "approve", `,"expires_at":"2027-03-01T10:00:00Z"`).status()
+      == 200
+    wait(1h)
+    expect team.sales.get(offer).text_at("status") == "expired"
+  })
+}
+
+test "when managers approve at once, only the groups that fit get rooms" {
+  with_server(() => {
+    team = open_hotel()
+    offers = [11, 12, 12].map(arrival => team.enter(group(arrival, [4, 4], rate: 80)))
+    statuses = simulate(only: [], () => tasks.map_index(3, i => {
+      manager = if i == 0 { team.general } else { team.revenue }
+      manager.post("{offers[i]}/approve", `{"revision":1}`).status()
+    }))
+
+    expect statuses.sorted() == [200, 200, 409]
   })
 }

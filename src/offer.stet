@@ -4,13 +4,21 @@
 // or decided, so there are none to go stale when another group is approved or its hold ends.
 import error
 import json { Json }
-import ./evaluation { Figures }
+import ./evaluation { evaluate, Figures }
 import ./hotel { Hotel, Name, Role }
+import ./market { Market }
+import ./money { Money }
 import ./terms { Terms }
 
 pub data Person is Json { id: Text, name: Text }
 
-pub type Status = pending | expired
+// Someone who takes a step, with their role at the hotel.
+pub data Actor { person: Person, role: Role }
+
+// `figures` are those that the deal had when it was approved.
+pub data Approval is Json { by: Person, at: Moment, figures: Figures }
+
+pub type Status = pending | approved(Approval) | expired
 
 pub data Offer {
   group: Name,
@@ -41,7 +49,9 @@ fn last_chance(terms: Terms, hotel: Hotel, now: Moment) -> Moment {
   end
 }
 
-pub fn Offer.is_open(self) -> Bool { @status is :pending }
+pub fn Offer.is_open(self) -> Bool { @status is :pending | :approved(_) }
+
+pub fn Offer.holds_rooms(self) -> Bool { @status is :approved(_) }
 
 // The offer as it is at this time, whether or not its expiry has been saved.
 pub fn Offer.as_of(self, now: Moment) -> Offer {
@@ -51,4 +61,88 @@ pub fn Offer.as_of(self, now: Moment) -> Offer {
 // Who decides on a deal with these figures, which are none if the hotel has no room for it.
 pub fn goes_to(figures: Figures?) -> Role {
   if figures is some(known) and known.loses_money() { :general_manager } else { :revenue_manager }
+}
+
+pub table may_approve(role: Role, loses_money: Bool) -> Bool {
+  :general_manager | _     => true
+  :revenue_manager | false => true
+  _                | _     => false
+}
+
+// ## Steps
+// Each is given the offer `as_of` the time of the step, and fails if it can't be taken.
+
+fn wrong_status() -> error.Error {
+  error.conflict("the offer's status doesn't allow that", code: "wrong_status")
+}
+
+fn figures_if_room(market: Market, terms: Terms) -> Figures {
+  evaluate(market, terms)
+    else fail error.conflict("the hotel hasn't enough free rooms", code: "no_room")
+}
+
+fn check_authority(role: Role, figures: Figures) {
+  if not may_approve(role, figures.loses_money()) {
+    fail error.forbidden("a deal that loses money goes to the general manager", code: "loses_money")
+  }
+}
+
+const usual_hold = 168h  // a week
+
+// `min_profit` lets a manager insist on the profit that they were shown, which other approvals may
+// have lowered since.
+pub fn Offer.approve(
+  edit self,
+  by: Actor,
+  market: Market,
+  now: Moment,
+  until: Moment? = none,
+  min_profit: Money? = none,
+) {
+  claim if fails { self == old self }
+  claim if succeeds {
+    old @status is :pending and @terms == old @terms and @is_soundly_approved(by, market)
+  }
+
+  claim if succeeds { now < @expires_at or old @expires_at <= now }
+
+  // A deal that fits and makes money is never refused to a manager.
+  claim if old @status is :pending and by.role != :sales and until is none and min_profit is none {
+    if evaluate(market, @terms) is some(figures) and figures.profit >= 0 { succeeds }
+  }
+
+  if @status is not :pending { fail wrong_status() }
+  if until is some(end) and not (now < end <= @expires_at) {
+    fail error.bad_request(
+      "a hold has to end between now and the end of the day of arrival",
+      code: "bad_expiry",
+    )
+  }
+
+  figures = figures_if_room(market, @terms)
+  check_authority(by.role, figures)
+  if min_profit is some(least) and figures.profit < least {
+    fail error.conflict("the deal's profit is now below min_profit", code: "profit_changed")
+  }
+
+  @hold(Approval { by: by.person, at: now, figures }, until)
+}
+
+fn Offer.hold(edit self, take approval: Approval, until: Moment?) {
+  @expires_at = until else min(approval.at + usual_hold, @expires_at)
+  @status = :approved(approval)
+}
+
+// The offer was approved on the market's present figures, by someone who may, and oversells no
+// night.
+spec fn Offer.is_soundly_approved(self, by: Actor, market: Market) -> Bool {
+  :approved(approval) = @status else return false
+  rooms = market.inventory
+  approval.by == by.person
+    and by.role != :sales
+    and (approval.figures.profit >= 0 or by.role == :general_manager)
+    and evaluate(market, @terms) == approval.figures
+    and every night: Int {
+      @terms.rooms_on(night) == 0 or rooms.held_on(night) + @terms.rooms_on(night) <= rooms.capacity
+    }
 }

@@ -1,11 +1,14 @@
 // The routes for a hotel's group offers.
+import error
 import json { Json }
 import server/http { Created, Reply, Request, Response, SignedIn }
 import server/saved_state { Tx }
 import server/verbs { Verbs }
-import ./access
-import ./hotel { Name }
-import ./offer { Offer, Person }
+import ./access { Action }
+import ./hotel { Hotel, Name }
+import ./market { Market }
+import ./money { Money }
+import ./offer { Actor, Offer, Person }
 import ./offer_views { OfferView }
 import ./state { database }
 import ./terms { Terms }
@@ -13,13 +16,14 @@ import ./terms { Terms }
 pub fn add_routes(edit router: http.Router<Text>) {
   router.read("GET /hotels/:hotel/offers/:id", show)
   router.write("POST /hotels/:hotel/offers", enter)
+  router.write("POST /hotels/:hotel/offers/:id/approve", approve)
 }
 
 fn show(caller: SignedIn<Text>, request: Request, hotel: Str, id: Str) -> OfferView {
   now = Clock.now()
   database.read(request, state => {
     viewer = access.permit(state, caller.id, hotel, :see)
-    offer_views.in_full(id, viewer.offer(state, id, now), viewer.market(state))
+    offer_views.in_full(id, viewer.offer(state, id, now), viewer.market(state, now))
   })
 }
 
@@ -36,6 +40,61 @@ fn enter(caller: SignedIn<Text>, request: Request, hotel: Str, new: NewOffer) ->
     id = tx.new_id()
     offer = Offer(new.group, author(tx), new.terms, viewer.hotel, tx.now)
     state.offers.insert(viewer.key(id), offer)
-    Created(offer_views.in_full(id, offer, viewer.market(state))).respond()
+    Created(offer_views.in_full(id, offer, viewer.market(state, tx.now))).respond()
   })
+}
+
+// The offer that a step is for, as its sender last saw it.
+data Target { hotel: Str, id: Str, revision: Int }
+
+// All that a step on an offer depends on, as it is during that step's change.
+type Setting { actor: Actor, market: Market, now: Moment }
+
+// Checks a step and takes it in one change, so two approvals can't both count on the same rooms.
+fn take_step(
+  caller: SignedIn<Text>,
+  request: Request,
+  action: Action,
+  target: Target,
+  step: fn(edit Offer, Setting) fails error.Error,
+) -> Response {
+  database.write(request, caller, (state, tx) => {
+    viewer = access.permit(state, tx.user_id, target.hotel, action)
+    state.save_expiries(viewer.hotel_id, tx.now)
+    var offer = viewer.offer(state, target.id, tx.now)
+    if offer.revision != target.revision {
+      fail error.conflict("the offer has changed, so read it again", code: "stale_revision")
+    }
+
+    setting = Setting {
+      actor: Actor { person: author(tx), role: viewer.role },
+      market: viewer.market(state, tx.now),
+      now: tx.now,
+    }
+
+    step(edit offer, setting)
+    offer.revision += 1
+    state.offers.put(viewer.key(target.id), offer)
+    http.json_of(200, offer_views.in_full(target.id, offer, setting.market))
+  })
+}
+
+data Approve is Json { revision: Int, expires_at: Moment?, min_profit: Money? }
+
+fn approve(
+  caller: SignedIn<Text>,
+  request: Request,
+  hotel: Str,
+  id: Str,
+  body: Approve,
+) -> Response {
+  take_step(
+    caller,
+    request,
+    :decide,
+    Target { hotel, id, revision: body.revision },
+    (offer, setting) => {
+      offer.approve(setting.actor, setting.market, setting.now, body.expires_at, body.min_profit)
+    },
+  )
 }

@@ -6,7 +6,7 @@ import ./forecast { Stay }
 import ./hotel { Role }
 import ./market { Market }
 import ./money { Money }
-import ./offer { goes_to, Offer, Person }
+import ./offer { Approval, goes_to, Offer, Person }
 import ./terms { Terms }
 
 pub data StayView is Json { stay: format.Flat<Stay>, income: Money, nights_outside_visit: Int }
@@ -45,11 +45,12 @@ fn report(market: Market, terms: Terms) -> Report {
   }
 }
 
-pub type Stage = pending | expired
+pub type Stage = pending | approved | expired
 
 fn stage(offer: Offer) -> Stage {
   match offer.status {
     :pending => :pending
+    :approved(_) => :approved
     :expired => :expired
   }
 }
@@ -63,6 +64,7 @@ pub data OfferView is Json {
   expires_at: Moment?,
   terms: Terms,
   evaluation: Report? = none,
+  approval: Approval? = none,
 }
 
 pub fn in_full(id: Str, offer: Offer, market: Market) -> OfferView {
@@ -78,6 +80,7 @@ pub fn in_full(id: Str, offer: Offer, market: Market) -> OfferView {
 
   match offer.status {
     :pending => view.evaluation = report(market, offer.terms)
+    :approved(approval) => view.approval = approval
     :expired => {}
   }
 

@@ -1,6 +1,10 @@
 // These tests break each rule in `State.rules` on purpose. The routes never do, so nothing else
 // would notice if a rule were weakened or removed.
-import ./samples { group, june, pending, resort }
+import ./evaluation { evaluate, Figures }
+import ./hotel { Rooms }
+import ./money { Money }
+import ./offer { Approval }
+import ./samples { group, june, market_of, pending, person, resort }
 
 // Sam sells for Playa, Rita is its revenue manager and Gil is its general manager.
 fn staffed() -> State {
@@ -50,4 +54,50 @@ test "only a hotel's staff change its offers" {
   expect allows(staffed(), user, state => state.offers.put(("playa", "a"), offer))
     == (user == "sam")
   expect not allows(staffed(), user, state => state.offers.put(("other", "a"), offer))
+}
+
+// An offer for this many rooms on 12 June, which is approved until an hour after the tests' time.
+fn approved(rooms: Rooms, by: Str, profit: Money = 0) -> Offer {
+  offer = pending(group(12, [rooms], rate: 150))
+  figures = evaluate(market_of([]), group(12, [1], rate: 0)) else panic("it fits")
+  approval = Approval { by: person(by), at: Moment.epoch(), figures: Figures { ..figures, profit } }
+  Offer { ..offer, status: :approved(approval), expires_at: Moment.epoch() + 1h }
+}
+
+// Whether the user may turn a pending offer into this one.
+fn allows_saving(start: State, user_id: Str, offer: Offer) -> Bool {
+  var before = copy start
+  before.offers.put(("playa", "a"), pending(offer.terms))
+  allows(before, user_id, state => state.offers.put(("playa", "a"), offer))
+}
+
+test "groups never hold more rooms than the hotel has" {
+  var state = staffed()
+  state.offers.put(("playa", "first"), approved(6, "rita"))
+  expect allows_saving(state, "rita", approved(4, "rita"))
+  expect not allows_saving(state, "rita", approved(5, "rita"))
+}
+
+test "a manager approves a deal, and the general manager one that loses money" {
+  expect allows_saving(staffed(), "rita", approved(4, "rita"))
+  expect allows_saving(staffed(), "gil", approved(4, "gil", profit: -0.01))
+  expect not allows_saving(staffed(), "rita", approved(4, "rita", profit: -0.01))
+  expect not allows_saving(staffed(), "rita", approved(4, "gil"))
+  expect not allows_saving(staffed(), "sam", approved(4, "sam"))
+}
+
+test "an approved offer keeps its rooms and its terms until it expires" {
+  key: (Text, Text) = ("playa", "a")
+  held = approved(4, "gil")
+  var before = staffed()
+  before.offers.put(key, held)
+  expect not allows(before, "gil", state => state.offers.remove(key))
+  expect not allows(before, "gil", state => state.offers.put(key, approved(3, "gil")))
+  expect not allows(before, "gil", state => state.offers.put(key, Offer {
+    ..held,
+    status: :expired,
+  }))
+
+  before.offers.put(key, Offer { ..held, expires_at: Moment.epoch() })
+  expect allows(before, "gil", state => state.save_expiries("playa", Moment.epoch()))
 }
