@@ -270,3 +270,27 @@ test "when managers approve at once, only the groups that fit get rooms" {
     expect statuses.sorted() == [200, 200, 409]
   })
 }
+
+test "a confirmed group keeps its rooms past the offer's expiry, until it's withdrawn" {
+  with_server(() => {
+    team = open_hotel()
+    (signed, late, other) = (
+      team.enter(group(12, [6], rate: 80)),
+      team.enter(group(12, [4], rate: 80)),
+      team.enter(group(12, [5], rate: 80)),
+    )
+    expect step(team.sales, signed, "confirm").text_at("error") == "wrong_status"
+    for offer in [signed, late] { expect step(team.revenue, offer, "approve").status() == 200 }
+    expect team.sales.post("{signed}/confirm", `{"revision":1}`).text_at("error")
+      == "stale_revision"
+    expect step(team.revenue, signed, "confirm").status() == 403
+    expect step(team.sales, signed, "confirm").text_at("status") == "confirmed"
+
+    wait(8 * day)
+    expect step(team.sales, late, "confirm").text_at("error") == "wrong_status"
+    expect step(team.revenue, other, "approve").text_at("error") == "no_room"
+    expect step(team.sales, signed, "withdraw").text_at("status") == "withdrawn"
+    expect step(team.sales, signed, "withdraw").text_at("error") == "wrong_status"
+    expect step(team.revenue, other, "approve").status() == 200
+  })
+}

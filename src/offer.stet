@@ -18,7 +18,12 @@ pub data Actor { person: Person, role: Role }
 // `figures` are those that the deal had when it was approved.
 pub data Approval is Json { by: Person, at: Moment, figures: Figures }
 
-pub type Status = pending | approved(Approval) | expired
+pub type Status =
+  | pending
+  | approved(Approval)
+  | confirmed(Approval)  // The group has signed, so the offer no longer expires.
+  | withdrawn
+  | expired
 
 pub data Offer {
   group: Name,
@@ -51,7 +56,7 @@ fn last_chance(terms: Terms, hotel: Hotel, now: Moment) -> Moment {
 
 pub fn Offer.is_open(self) -> Bool { @status is :pending | :approved(_) }
 
-pub fn Offer.holds_rooms(self) -> Bool { @status is :approved(_) }
+pub fn Offer.holds_rooms(self) -> Bool { @status is :approved(_) | :confirmed(_) }
 
 // The offer as it is at this time, whether or not its expiry has been saved.
 pub fn Offer.as_of(self, now: Moment) -> Offer {
@@ -145,4 +150,15 @@ spec fn Offer.is_soundly_approved(self, by: Actor, market: Market) -> Bool {
     and every night: Int {
       @terms.rooms_on(night) == 0 or rooms.held_on(night) + @terms.rooms_on(night) <= rooms.capacity
     }
+}
+
+pub fn Offer.confirm(edit self) {
+  :approved(approval) = @status else fail wrong_status()
+  @status = :confirmed(approval)
+}
+
+// This gives back any rooms that the offer holds, and is final.
+pub fn Offer.withdraw(edit self) {
+  if not (@is_open() or @holds_rooms()) { fail wrong_status() }
+  @status = :withdrawn
 }

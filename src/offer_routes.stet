@@ -17,6 +17,8 @@ pub fn add_routes(edit router: http.Router<Text>) {
   router.read("GET /hotels/:hotel/offers/:id", show)
   router.write("POST /hotels/:hotel/offers", enter)
   router.write("POST /hotels/:hotel/offers/:id/approve", approve)
+  router.write("POST /hotels/:hotel/offers/:id/confirm", confirm)
+  router.write("POST /hotels/:hotel/offers/:id/withdraw", withdraw)
 }
 
 fn show(caller: SignedIn<Text>, request: Request, hotel: Str, id: Str) -> OfferView {
@@ -88,13 +90,20 @@ fn approve(
   id: Str,
   body: Approve,
 ) -> Response {
-  take_step(
-    caller,
-    request,
-    :decide,
-    Target { hotel, id, revision: body.revision },
-    (offer, setting) => {
-      offer.approve(setting.actor, setting.market, setting.now, body.expires_at, body.min_profit)
-    },
-  )
+  target = Target { hotel, id, revision: body.revision }
+  take_step(caller, request, :decide, target, (offer, setting) => {
+    offer.approve(setting.actor, setting.market, setting.now, body.expires_at, body.min_profit)
+  })
+}
+
+data Seen is Json { revision: Int }
+
+fn confirm(caller: SignedIn<Text>, request: Request, hotel: Str, id: Str, body: Seen) -> Response {
+  target = Target { hotel, id, revision: body.revision }
+  take_step(caller, request, :sell, target, (offer, _) => offer.confirm())
+}
+
+fn withdraw(caller: SignedIn<Text>, request: Request, hotel: Str, id: Str, body: Seen) -> Response {
+  target = Target { hotel, id, revision: body.revision }
+  take_step(caller, request, :sell, target, (offer, _) => offer.withdraw())
 }

@@ -45,12 +45,14 @@ fn report(market: Market, terms: Terms) -> Report {
   }
 }
 
-pub type Stage = pending | approved | expired
+pub type Stage = pending | approved | confirmed | withdrawn | expired
 
 fn stage(offer: Offer) -> Stage {
   match offer.status {
     :pending => :pending
     :approved(_) => :approved
+    :confirmed(_) => :confirmed
+    :withdrawn => :withdrawn
     :expired => :expired
   }
 }
@@ -80,8 +82,8 @@ pub fn in_full(id: Str, offer: Offer, market: Market) -> OfferView {
 
   match offer.status {
     :pending => view.evaluation = report(market, offer.terms)
-    :approved(approval) => view.approval = approval
-    :expired => {}
+    :approved(approval) | :confirmed(approval) => view.approval = approval
+    :withdrawn | :expired => {}
   }
 
   view

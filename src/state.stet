@@ -101,14 +101,18 @@ pub State is saved_state.Stored {
 
     tx.guard_rule("groups never hold more rooms than the hotel has", within_capacity)
 
-    holds_kept = offers.all_changes(before.offers, (_, earlier, later) => {
-      if earlier is some(held) and held.as_of(tx.now).holds_rooms() { later == held } else { true }
+    holds_kept = offers.all_changes(before.offers, ((hotel_id, _), earlier, later) => {
+      held = earlier else return true
+      is_sales = before.staff.get((hotel_id, tx.user_id)) == :sales
+      not held.as_of(tx.now).holds_rooms()
+        or (is_sales and later is some(offer) and is_confirmed_or_withdrawn(held, offer))
     })
 
     tx.guard_rule("an approved offer keeps its rooms and its terms until it expires", holds_kept)
 
     rightly_approved = offers.all_changes(before.offers, ((hotel_id, _), earlier, later) => {
-      some(:approved(approval)) = later?.status else return true
+      some(:approved(approval) | :confirmed(approval)) = later?.status else return true
+      if earlier is some(held) and held.as_of(tx.now).status == :approved(approval) { return true }
       role = before.staff.get((hotel_id, approval.by.id))
       approval.by.id == tx.user_id
         and earlier?.terms == later?.terms
@@ -132,4 +136,12 @@ fn State.has_rooms_held_by(self, hotel_id: Str, terms: Terms) -> Bool {
   }
 
   true
+}
+
+fn is_confirmed_or_withdrawn(held: Offer, later: Offer) -> Bool {
+  match later.status {
+    :confirmed(approval) => held.status == :approved(approval) and later.terms == held.terms
+    :withdrawn => true
+    else => false
+  }
 }

@@ -101,3 +101,22 @@ test "an approved offer keeps its rooms and its terms until it expires" {
   before.offers.put(key, Offer { ..held, expires_at: Moment.epoch() })
   expect allows(before, "gil", state => state.save_expiries("playa", Moment.epoch()))
 }
+
+test "only sales staff confirm or withdraw a hold, and they can't confirm one that has expired" {
+  key: (Text, Text) = ("playa", "a")
+  held = approved(4, "gil")
+  var before = staffed(), confirmed = copy held, withdrawn = copy held
+  before.offers.put(key, held)
+  confirmed.confirm()
+  withdrawn.withdraw()
+  for later in [confirmed, withdrawn] {
+    expect allows(before, "sam", state => state.offers.put(key, later))
+    expect not allows(before, "rita", state => state.offers.put(key, later))
+  }
+
+  cheaper = Offer { ..confirmed, terms: group(12, [4], rate: 1) }
+  expect not allows(before, "sam", state => state.offers.put(key, cheaper))
+
+  before.offers.put(key, Offer { ..held, expires_at: Moment.epoch() })
+  expect not allows(before, "sam", state => state.offers.put(key, confirmed))
+}
