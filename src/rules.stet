@@ -1,0 +1,106 @@
+// The rules that run after every change, whichever route made it. If one is broken, nothing is
+// saved. Routes refuse with their own errors first, so these are for the day that one of them has a
+// bug.
+part of state
+
+pub State is saved_state.Stored {
+  keeps_members = true
+
+  fn rules(before: State, after: State, edit tx: Tx) {
+    // A new table won't compile until it's listed here.
+    State { priorities, hotels, staff, forecasts, offers } = after
+
+    is_administrator = tx.role >= administrator
+    by_administrator = hotels.all_changes(before.hotels, (_, _, _) => is_administrator)
+      and staff.all_changes(before.staff, (_, _, _) => is_administrator)
+    tx.guard_rule("only the administrator changes a hotel or its staff", by_administrator)
+
+    same_priorities = priorities == before.priorities
+    tx.guard_rule("only the administrator sets priorities", is_administrator or same_priorities)
+
+    by_manager = forecasts.all_changes(before.forecasts, (hotel_id, _, _) => {
+      before.staff.get((hotel_id, tx.user_id)) is some(:revenue_manager | :general_manager)
+    })
+
+    tx.guard_rule("only a hotel's managers change its forecast", by_manager)
+
+    by_staff = offers.all_changes(before.offers, ((hotel_id, _), _, _) => {
+      before.staff.has((hotel_id, tx.user_id))
+    })
+
+    tx.guard_rule("only a hotel's staff change its offers", by_staff)
+
+    within_capacity = offers.all_changes(before.offers, ((hotel_id, _), _, later) => {
+      after.has_rooms_held_by(hotel_id, later else return true)
+    })
+
+    tx.guard_rule("groups never hold more rooms than the hotel has", within_capacity)
+
+    holds_kept = offers.all_changes(before.offers, ((hotel_id, _), earlier, later) => {
+      role = before.staff.get((hotel_id, tx.user_id))
+      honors_hold((earlier else return true).as_of(tx.now), later, role)
+    })
+
+    tx.guard_rule("an approved offer keeps its rooms and its terms until it expires", holds_kept)
+
+    rightly_approved = offers.all_changes(before.offers, ((hotel_id, _), earlier, later) => {
+      before.is_rightly_approved(
+        hotel_id,
+        earlier.map(offer => offer.as_of(tx.now)),
+        later else return true,
+        tx.user_id,
+      )
+    })
+
+    tx.guard_rule(
+      "a manager approves a deal, and the general manager one that loses money",
+      rightly_approved,
+    )
+  }
+}
+
+// Whether the hotel has the rooms for all of its holds, on each night that this offer is among
+// them.
+fn State.has_rooms_held_by(self, hotel_id: Str, offer: Offer) -> Bool {
+  if not offer.holds_rooms() { return true }
+  hotel = @hotels.get(hotel_id) else return false
+  terms = offer.terms
+  inventory = Inventory(hotel.capacity, @holds(hotel_id, terms.start()).map(hold => hold.terms))
+  for night in terms.start()..terms.end() {
+    if terms.rooms_on(night) > 0 and inventory.held_on(night) > hotel.capacity { return false }
+  }
+
+  true
+}
+
+// All that may happen to an offer that holds rooms is that sales staff confirm or withdraw it.
+fn honors_hold(earlier: Offer, later: Offer?, role: Role?) -> Bool {
+  if not earlier.holds_rooms() { return true }
+  role == :sales and match later?.status {
+    some(:confirmed(approval)) =>
+      earlier.status == :approved(approval) and later?.terms == earlier.terms
+    some(:withdrawn) => true
+    else => false
+  }
+}
+
+fn State.is_rightly_approved(
+  self,
+  hotel_id: Str,
+  earlier: Offer?,
+  later: Offer,
+  user_id: Str,
+) -> Bool {
+  match later.status {
+    :approved(approval) => @has_authority(hotel_id, approval)
+      and approval.by.id == user_id
+      and earlier?.terms == later.terms
+    :confirmed(approval) => earlier?.status == :approved(approval)
+    else => true
+  }
+}
+
+fn State.has_authority(self, hotel_id: Str, approval: Approval) -> Bool {
+  role = @staff.get((hotel_id, approval.by.id))
+  role == :general_manager or (role == :revenue_manager and approval.figures.profit >= 0)
+}
