@@ -40,6 +40,10 @@ pub fn permit(state: State, user_id: Str, hotel_id: Str, action: Action) -> View
 
 pub fn Viewer.key(self, id: Str) -> (Text, Text) { (@hotel_id, id) }
 
+pub fn Viewer.role_of(self, state: State, colleague_id: Str) -> Role? {
+  state.staff.get((@hotel_id, colleague_id))
+}
+
 pub fn Viewer.offer(self, state: State, id: Str, now: Moment) -> Offer {
   error.found(state.offers.get(@key(id))).as_of(now)
 }

@@ -294,3 +294,71 @@ test "a confirmed group keeps its rooms past the offer's expiry, until it's with
     expect step(team.revenue, other, "approve").status() == 200
   })
 }
+
+fn with_terms(terms: Terms) -> Text { ",\"terms\":{json.encode(terms)}" }
+
+test "a revenue manager counters at the break-even rate, and accepting that approves it" {
+  with_server(() => {
+    team = open_busy_hotel()
+    offer = team.enter(group(12, [4], rate: 150))
+    expect step(team.sales, offer, "accept").text_at("error") == "wrong_status"
+    expect step(team.revenue, offer, "counter", with_terms(group(12, [4], rate: 699)))
+        .text_at("error")
+      == "loses_money"
+    expect step(team.revenue, offer, "counter", with_terms(group(12, [11], rate: 700)))
+        .text_at("error")
+      == "no_room"
+    countered = step(team.revenue, offer, "counter", with_terms(group(12, [4], rate: 700)))
+    expect countered.json_at("counter.evaluation.figures.profit") == "0.00"
+    expect step(team.general, offer, "approve").text_at("error") == "wrong_status"
+
+    accepted = step(team.sales, offer, "accept")
+    expect accepted.text_at("status") == "approved"
+    expect accepted.text_at("approval.by.name") == "playa_rita"
+    expect accepted.json_at("terms.nights.0.rate") == "700.00"
+  })
+}
+
+test "an accepted counter goes back for a decision if it has since begun to lose money" {
+  with_server(() => {
+    team = open_hotel()
+    offer = team.enter(group(12, [4], rate: 50))
+    _ = step(team.revenue, offer, "counter", with_terms(group(12, [4], rate: 80)))
+    _ = team.revenue.put("{team.path}/forecast", busy_week)
+    accepted = step(team.sales, offer, "accept")
+    expect accepted.text_at("status") == "pending"
+    expect accepted.text_at("evaluation.goes_to") == "general_manager"
+  })
+}
+
+test "an accepted counter goes back for a decision if its author has left" {
+  with_server(() => {
+    team = open_hotel()
+    offer = team.enter(group(12, [4], rate: 50))
+    _ = step(team.revenue, offer, "counter", with_terms(group(12, [4], rate: 80)))
+    _ = team.root.delete("{team.path}/staff/playa_rita")
+    expect step(team.sales, offer, "accept").text_at("status") == "pending"
+  })
+}
+
+test "a declined offer can be revised, and a manager can't approve terms that they haven't seen" {
+  with_server(() => {
+    team = open_busy_hotel()
+    offer = team.enter(group(12, [4], rate: 150))
+    expect step(team.revenue, offer, "decline").text_at("error") == "loses_money"
+    expect step(team.general, offer, "decline", `,"note":"Too low"`).text_at("refusal.note")
+      == "Too low"
+    seen = step(team.sales, offer, "revise", with_terms(group(12, [4], rate: 600)))
+    expect seen.text_at("status") == "pending" and seen.int_at("revision") == 3
+
+    _ = step(team.sales, offer, "revise", with_terms(group(12, [4], rate: 1)))
+    expect team.general.post("{offer}/approve", `{"revision":3}`).text_at("error")
+      == "stale_revision"
+    expect step(team.general, offer, "approve").status() == 200
+
+    again = with_terms(group(12, [5], rate: 1))
+    expect step(team.sales, offer, "revise", again).text_at("error") == "wrong_status"
+    wait(7 * day)
+    expect step(team.sales, offer, "revise", again).text_at("status") == "pending"
+  })
+}

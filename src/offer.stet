@@ -18,10 +18,19 @@ pub data Actor { person: Person, role: Role }
 // `figures` are those that the deal had when it was approved.
 pub data Approval is Json { by: Person, at: Moment, figures: Figures }
 
+pub type Note = Text where it.char_count() <= 2_000, "may have at most 2,000 characters"
+
+// Terms that a manager would approve instead. `profit` is what they made when they were proposed.
+pub data Counter { by: Person, at: Moment, note: Note, terms: Terms, profit: Money }
+
+pub data Refusal is Json { by: Person, at: Moment, note: Note }
+
 pub type Status =
   | pending
+  | countered(Counter)
   | approved(Approval)
   | confirmed(Approval)  // The group has signed, so the offer no longer expires.
+  | declined(Refusal)
   | withdrawn
   | expired
 
@@ -54,7 +63,7 @@ fn last_chance(terms: Terms, hotel: Hotel, now: Moment) -> Moment {
   end
 }
 
-pub fn Offer.is_open(self) -> Bool { @status is :pending | :approved(_) }
+pub fn Offer.is_open(self) -> Bool { @status is :pending | :countered(_) | :approved(_) }
 
 pub fn Offer.holds_rooms(self) -> Bool { @status is :approved(_) | :confirmed(_) }
 
@@ -150,6 +159,75 @@ spec fn Offer.is_soundly_approved(self, by: Actor, market: Market) -> Bool {
     and every night: Int {
       @terms.rooms_on(night) == 0 or rooms.held_on(night) + @terms.rooms_on(night) <= rooms.capacity
     }
+}
+
+// A revenue manager may counter a deal that loses money, but only with terms that don't.
+pub fn Offer.counter(
+  edit self,
+  by: Actor,
+  terms: Terms,
+  note: Note,
+  hotel: Hotel,
+  market: Market,
+  now: Moment,
+) {
+  if @status is not :pending { fail wrong_status() }
+  expires_at = last_chance(terms, hotel, now)
+  figures = figures_if_room(market, terms)
+  check_authority(by.role, figures)
+  @status = :countered(Counter { by: by.person, at: now, note, terms, profit: figures.profit })
+  @expires_at = expires_at
+}
+
+pub fn Offer.countered_by(self) -> Person? {
+  if @status is :countered(counter) { counter.by } else { none }
+}
+
+// Takes the counter's terms. They're approved in its author's name if that manager, whose role is
+// now `author_role`, could still approve them, and they lose no more than the manager agreed to.
+// Otherwise they go back for a decision.
+pub fn Offer.accept(edit self, author_role: Role?, market: Market, now: Moment) {
+  claim if fails { self == old self }
+  claim if succeeds {
+    old @status is :countered(counter)
+      and @terms == counter.terms
+      and (@status is :pending
+        or (author_role is some(role)
+          and @is_soundly_approved(Actor { person: counter.by, role }, market)))
+  }
+
+  // Nobody's name is put to a greater loss than they saw.
+  claim if old @status is :countered(counter) and @status is :approved(approval) {
+    approval.figures.profit >= 0 or approval.figures.profit >= counter.profit
+  }
+
+  :countered(counter) = @status else fail wrong_status()
+  figures = figures_if_room(market, counter.terms)
+  still_stands = author_role is some(role)
+    and may_approve(role, figures.loses_money())
+    and figures.profit >= min(counter.profit, 0)
+
+  @terms = counter.terms
+  if still_stands {
+    @hold(Approval { by: counter.by, at: now, figures }, until: none)
+  } else {
+    @status = :pending
+  }
+}
+
+// A deal that loses money is the general manager's to decline, as it is to approve.
+pub fn Offer.decline(edit self, by: Actor, note: Note, market: Market, now: Moment) {
+  if @status is not :pending { fail wrong_status() }
+  if evaluate(market, @terms) is some(figures) { check_authority(by.role, figures) }
+  @status = :declined(Refusal { by: by.person, at: now, note })
+}
+
+// Sends new terms for a decision, or the same ones again.
+pub fn Offer.revise(edit self, terms: Terms, hotel: Hotel, now: Moment) {
+  if @holds_rooms() or @status is :withdrawn { fail wrong_status() }
+  @expires_at = last_chance(terms, hotel, now)
+  @terms = terms
+  @status = :pending
 }
 
 pub fn Offer.confirm(edit self) {

@@ -5,10 +5,10 @@ import server/http { Created, Reply, Request, Response, SignedIn }
 import server/saved_state { Tx }
 import server/verbs { Verbs }
 import ./access { Action }
-import ./hotel { Hotel, Name }
+import ./hotel { Hotel, Name, Role }
 import ./market { Market }
 import ./money { Money }
-import ./offer { Actor, Offer, Person }
+import ./offer { Actor, Note, Offer, Person }
 import ./offer_views { OfferView }
 import ./state { database }
 import ./terms { Terms }
@@ -17,6 +17,10 @@ pub fn add_routes(edit router: http.Router<Text>) {
   router.read("GET /hotels/:hotel/offers/:id", show)
   router.write("POST /hotels/:hotel/offers", enter)
   router.write("POST /hotels/:hotel/offers/:id/approve", approve)
+  router.write("POST /hotels/:hotel/offers/:id/counter", counter)
+  router.write("POST /hotels/:hotel/offers/:id/decline", decline)
+  router.write("POST /hotels/:hotel/offers/:id/accept", accept)
+  router.write("POST /hotels/:hotel/offers/:id/revise", revise)
   router.write("POST /hotels/:hotel/offers/:id/confirm", confirm)
   router.write("POST /hotels/:hotel/offers/:id/withdraw", withdraw)
 }
@@ -50,7 +54,14 @@ fn enter(caller: SignedIn<Text>, request: Request, hotel: Str, new: NewOffer) ->
 data Target { hotel: Str, id: Str, revision: Int }
 
 // All that a step on an offer depends on, as it is during that step's change.
-type Setting { actor: Actor, market: Market, now: Moment }
+type Setting {
+  actor: Actor,
+  hotel: Hotel,
+  market: Market,
+  now: Moment,
+  // none unless the offer was countered by someone who's still on the staff
+  counter_author_role: Role?,
+}
 
 // Checks a step and takes it in one change, so two approvals can't both count on the same rooms.
 fn take_step(
@@ -70,8 +81,14 @@ fn take_step(
 
     setting = Setting {
       actor: Actor { person: author(tx), role: viewer.role },
+      hotel: viewer.hotel,
       market: viewer.market(state, tx.now),
       now: tx.now,
+      counter_author_role: if offer.countered_by() is some(manager) {
+        viewer.role_of(state, manager.id)
+      } else {
+        none
+      },
     }
 
     step(edit offer, setting)
@@ -96,7 +113,53 @@ fn approve(
   })
 }
 
+data NewCounter is Json { revision: Int, terms: Terms, note: Note = "" }
+
+fn counter(
+  caller: SignedIn<Text>,
+  request: Request,
+  hotel: Str,
+  id: Str,
+  body: NewCounter,
+) -> Response {
+  target = Target { hotel, id, revision: body.revision }
+  take_step(caller, request, :decide, target, (offer, setting) => {
+    offer.counter(setting.actor, body.terms, body.note, setting.hotel, setting.market, setting.now)
+  })
+}
+
+data Decline is Json { revision: Int, note: Note = "" }
+
+fn decline(
+  caller: SignedIn<Text>,
+  request: Request,
+  hotel: Str,
+  id: Str,
+  body: Decline,
+) -> Response {
+  target = Target { hotel, id, revision: body.revision }
+  take_step(caller, request, :decide, target, (offer, setting) => {
+    offer.decline(setting.actor, body.note, setting.market, setting.now)
+  })
+}
+
+data Revise is Json { revision: Int, terms: Terms }
+
+fn revise(caller: SignedIn<Text>, request: Request, hotel: Str, id: Str, body: Revise) -> Response {
+  target = Target { hotel, id, revision: body.revision }
+  take_step(caller, request, :sell, target, (offer, setting) => {
+    offer.revise(body.terms, setting.hotel, setting.now)
+  })
+}
+
 data Seen is Json { revision: Int }
+
+fn accept(caller: SignedIn<Text>, request: Request, hotel: Str, id: Str, body: Seen) -> Response {
+  target = Target { hotel, id, revision: body.revision }
+  take_step(caller, request, :sell, target, (offer, setting) => {
+    offer.accept(setting.counter_author_role, setting.market, setting.now)
+  })
+}
 
 fn confirm(caller: SignedIn<Text>, request: Request, hotel: Str, id: Str, body: Seen) -> Response {
   target = Target { hotel, id, revision: body.revision }

@@ -6,7 +6,7 @@ import ./forecast { Stay }
 import ./hotel { Role }
 import ./market { Market }
 import ./money { Money }
-import ./offer { Approval, goes_to, Offer, Person }
+import ./offer { Approval, Counter, goes_to, Offer, Person, Refusal }
 import ./terms { Terms }
 
 pub data StayView is Json { stay: format.Flat<Stay>, income: Money, nights_outside_visit: Int }
@@ -45,16 +45,26 @@ fn report(market: Market, terms: Terms) -> Report {
   }
 }
 
-pub type Stage = pending | approved | confirmed | withdrawn | expired
+pub type Stage = pending | countered | approved | confirmed | declined | withdrawn | expired
 
 fn stage(offer: Offer) -> Stage {
   match offer.status {
     :pending => :pending
+    :countered(_) => :countered
     :approved(_) => :approved
     :confirmed(_) => :confirmed
+    :declined(_) => :declined
     :withdrawn => :withdrawn
     :expired => :expired
   }
+}
+
+pub data CounterView is Json {
+  by: Person,
+  at: Moment,
+  note: Text,
+  terms: Terms,
+  evaluation: Report,
 }
 
 pub data OfferView is Json {
@@ -66,7 +76,9 @@ pub data OfferView is Json {
   expires_at: Moment?,
   terms: Terms,
   evaluation: Report? = none,
+  counter: CounterView? = none,
   approval: Approval? = none,
+  refusal: Refusal? = none,
 }
 
 pub fn in_full(id: Str, offer: Offer, market: Market) -> OfferView {
@@ -82,7 +94,15 @@ pub fn in_full(id: Str, offer: Offer, market: Market) -> OfferView {
 
   match offer.status {
     :pending => view.evaluation = report(market, offer.terms)
+    :countered(Counter { by, at, note, terms, .. }) => view.counter = CounterView {
+      by,
+      at,
+      note,
+      terms,
+      evaluation: report(market, terms),
+    }
     :approved(approval) | :confirmed(approval) => view.approval = approval
+    :declined(refusal) => view.refusal = refusal
     :withdrawn | :expired => {}
   }
 

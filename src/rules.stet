@@ -92,9 +92,11 @@ fn State.is_rightly_approved(
   user_id: Str,
 ) -> Bool {
   match later.status {
-    :approved(approval) => @has_authority(hotel_id, approval)
-      and approval.by.id == user_id
-      and earlier?.terms == later.terms
+    :approved(approval) => @has_authority(hotel_id, approval) and match earlier?.status {
+      some(:pending) => approval.by.id == user_id and earlier?.terms == later.terms
+      some(:countered(counter)) => approval.by == counter.by and counter.terms == later.terms
+      else => false
+    }
     :confirmed(approval) => earlier?.status == :approved(approval)
     else => true
   }

@@ -3,7 +3,7 @@
 import ./evaluation { evaluate, Figures }
 import ./hotel { Rooms }
 import ./money { Money }
-import ./offer { Approval }
+import ./offer { Approval, Counter }
 import ./samples { group, june, market_of, pending, person, resort }
 
 // Sam sells for Playa, Rita is its revenue manager and Gil is its general manager.
@@ -119,4 +119,23 @@ test "only sales staff confirm or withdraw a hold, and they can't confirm one th
 
   before.offers.put(key, Offer { ..held, expires_at: Moment.epoch() })
   expect not allows(before, "sam", state => state.offers.put(key, confirmed))
+}
+
+test "accepting a counter approves only its own terms, in its author's name" {
+  key: (Text, Text) = ("playa", "a")
+  accepted = approved(4, "rita")
+  counter = Counter {
+    by: person("rita"),
+    at: Moment.epoch(),
+    note: "",
+    terms: accepted.terms,
+    profit: 0,
+  }
+
+  var before = staffed()
+  before.offers.put(key, Offer { ..pending(group(12, [5], rate: 1)), status: :countered(counter) })
+  expect allows(before, "sam", state => state.offers.put(key, accepted))
+  for forged in [approved(5, "rita"), approved(4, "gil"), approved(4, "rita", profit: -1)] {
+    expect not allows(before, "sam", state => state.offers.put(key, forged))
+  }
 }
