@@ -154,6 +154,8 @@ test "a Saturday wedding is charged for the week that it displaces, and goes to 
     expect offer.json_at("evaluation.displaced")
       == `[{"segment":"direct","arrival":"2027-06-09","nights":7,"rooms":4,"rate":100.00,`
         + `"income":2800.00,"nights_outside_visit":6}]`
+    expect offer.text_at("evaluation.better_dates.0.arrival") == "2027-06-08"
+    expect offer.json_at("evaluation.better_dates.0.figures.profit") == "600.00"
   })
 }
 

@@ -29,7 +29,8 @@ fn show(caller: SignedIn<Text>, request: Request, hotel: Str, id: Str) -> OfferV
   now = Clock.now()
   database.read(request, state => {
     viewer = access.permit(state, caller.id, hotel, :see)
-    offer_views.in_full(id, viewer.offer(state, id, now), viewer.market(state, now))
+    offer = viewer.offer(state, id, now)
+    offer_views.in_full(id, offer, viewer.market(state, now), viewer.hotel.tonight(now))
   })
 }
 
@@ -46,7 +47,8 @@ fn enter(caller: SignedIn<Text>, request: Request, hotel: Str, new: NewOffer) ->
     id = tx.new_id()
     offer = Offer(new.group, author(tx), new.terms, viewer.hotel, tx.now)
     state.offers.insert(viewer.key(id), offer)
-    Created(offer_views.in_full(id, offer, viewer.market(state, tx.now))).respond()
+    market = viewer.market(state, tx.now)
+    Created(offer_views.in_full(id, offer, market, viewer.hotel.tonight(tx.now))).respond()
   })
 }
 
@@ -94,7 +96,11 @@ fn take_step(
     step(edit offer, setting)
     offer.revision += 1
     state.offers.put(viewer.key(target.id), offer)
-    http.json_of(200, offer_views.in_full(target.id, offer, setting.market))
+
+    // A step that changes the market leaves the offer with no evaluation to show, so it can be
+    // reused.
+    tonight = viewer.hotel.tonight(tx.now)
+    http.json_of(200, offer_views.in_full(target.id, offer, setting.market, tonight))
   })
 }
 

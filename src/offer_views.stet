@@ -6,6 +6,7 @@ import ./forecast { Stay }
 import ./hotel { Role }
 import ./market { Market }
 import ./money { Money }
+import ./nearby { Alternative, better_dates }
 import ./offer { Approval, Counter, goes_to, Offer, Person, Refusal }
 import ./terms { Terms }
 
@@ -27,21 +28,27 @@ pub data Report is Json {
   figures: Figures?,
   displaced: List<StayView>,
   replacements: List<StayView>,
+  better_dates: List<Alternative>,
 }
 
-fn report(market: Market, terms: Terms) -> Report {
+fn report(market: Market, terms: Terms, tonight: Int) -> Report {
+  var figures: Figures? = none, displaced = List<StayView>(), replacements = List<StayView>()
   has_room = market.inventory.has_room_for(terms)
-  displacement = if has_room { some(market.displacement(terms)) } else { none }
-  figures = displacement.map(found => Figures.of(terms, found, market.room_cost))
+  if has_room {
+    displacement = market.displacement(terms)
+    figures = Figures.of(terms, displacement, market.room_cost)
+    displaced = displacement.displaced.map(stay => stay_view(stay, terms))
+    replacements = displacement.replacements.map(stay => stay_view(stay, terms))
+  }
+
   Report {
     has_room,
     goes_to: goes_to(figures),
     nights_without_forecast: market.nights_without_forecast(terms),
     figures,
-    displaced: displacement.map(found => found.displaced.map(stay => stay_view(stay, terms)))
-      else [],
-    replacements: displacement.map(found => found.replacements.map(stay => stay_view(stay, terms)))
-      else [],
+    displaced,
+    replacements,
+    better_dates: better_dates(market, terms, figures, tonight),
   }
 }
 
@@ -81,7 +88,7 @@ pub data OfferView is Json {
   refusal: Refusal? = none,
 }
 
-pub fn in_full(id: Str, offer: Offer, market: Market) -> OfferView {
+pub fn in_full(id: Str, offer: Offer, market: Market, tonight: Int) -> OfferView {
   var view = OfferView {
     id,
     group: offer.group,
@@ -93,13 +100,13 @@ pub fn in_full(id: Str, offer: Offer, market: Market) -> OfferView {
   }
 
   match offer.status {
-    :pending => view.evaluation = report(market, offer.terms)
+    :pending => view.evaluation = report(market, offer.terms, tonight)
     :countered(Counter { by, at, note, terms, .. }) => view.counter = CounterView {
       by,
       at,
       note,
       terms,
-      evaluation: report(market, terms),
+      evaluation: report(market, terms, tonight),
     }
     :approved(approval) | :confirmed(approval) => view.approval = approval
     :declined(refusal) => view.refusal = refusal

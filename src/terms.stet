@@ -33,3 +33,9 @@ pub fn Terms.room_nights(self) -> Int { @nights.sum(night => Int(night.rooms)) }
 pub fn Terms.room_income(self) -> Money { @nights.sum(night => night.rate * night.rooms) }
 pub fn Terms.catering_income(self) -> Money { @catering.sum(item => item.income) }
 pub fn Terms.catering_cost(self) -> Money { @catering.sum(item => item.cost) }
+
+// The same rooms, rates and catering, this many days later. Returns none if that's off the
+// calendar.
+pub fn Terms.moved(self, days: Int) -> Terms? {
+  Terms { ..self, arrival: try Day.of(try @arrival.plus_days(days)) }
+}

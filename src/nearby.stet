@@ -1,0 +1,37 @@
+// Other dates on which the same group would be worth more to the hotel.
+import json { Json }
+import ./calendar { Day }
+import ./evaluation { evaluate, Figures }
+import ./market { Market }
+import ./terms { Terms }
+
+// Two weeks reach the same weekday twice on each side, which matters to a wedding.
+const furthest_move = 14
+const most_suggestions = 5
+
+pub data Alternative is Json { arrival: Day, days_moved: Int, figures: Figures }
+
+// Returns the best few, with the most profitable first, and then the nearest. `current` is the
+// deal's figures on its own dates. If it has no room there, any date that has room is better.
+pub fn better_dates(
+  market: Market,
+  terms: Terms,
+  current: Figures?,
+  tonight: Int,
+) -> List<Alternative> {
+  var better = List<Alternative>()
+  for days in -furthest_move..=furthest_move {
+    if days == 0 { continue }
+    moved = terms.moved(days) else continue
+
+    // A night that has no forecast would look as if nobody else wanted it.
+    if moved.start() < tonight or market.nights_without_forecast(moved) > 0 { continue }
+    figures = evaluate(market, moved) else continue
+    if current is some(own) and figures.profit <= own.profit { continue }
+    better.push(Alternative { arrival: moved.arrival, days_moved: days, figures })
+  }
+
+  better.sort_by(date => (-date.figures.profit.units, date.days_moved.abs()))
+  better.truncate(most_suggestions)
+  better
+}
