@@ -364,3 +364,34 @@ test "a declined offer can be revised, and a manager can't approve terms that th
     expect step(team.sales, offer, "revise", again).text_at("status") == "pending"
   })
 }
+
+fn Team.listed(self, query: Str) -> List<Text> {
+  reply = @sales.get("{@path}/offers?{query}")
+  List.filled_by(reply.int_at("offers.size"), i => reply.text_at("offers.{i}.group"))
+}
+
+test "an approval moves another offer between the queues, though they share no night" {
+  with_server(() => {
+    team = open_hotel()
+
+    // Both groups would displace the same week, so it costs whichever of them is approved first.
+    _ = team.revenue.put("{team.path}/forecast", busy_week)
+    saturday = team.enter(group(12, [4], rate: 150), "Saturday")
+    _ = team.enter(group(14, [4], rate: 150), "Monday")
+    _ = team.enter(group(20, [4], rate: 150), "Later")
+    expect team.listed("goes_to=general_manager") == ["Saturday", "Monday"]
+    expect team.listed("goes_to=revenue_manager") == ["Later"]
+
+    _ = step(team.general, saturday, "approve")
+    expect team.listed("goes_to=general_manager") == []
+    expect team.listed("goes_to=revenue_manager") == ["Monday", "Later"]
+    expect team.listed("status=approved") == ["Saturday"]
+
+    next = team.sales.get("{team.path}/offers?limit=2").text_at("next")
+    expect team.listed("from={next}") == ["Later"]
+
+    wait(7 * day)
+    expect team.listed("status=expired") == ["Saturday"]
+    expect team.listed("goes_to=general_manager") == ["Monday"]
+  })
+}

@@ -9,11 +9,13 @@ import ./hotel { Hotel, Name, Role }
 import ./market { Market }
 import ./money { Money }
 import ./offer { Actor, Note, Offer, Person }
-import ./offer_views { OfferView }
+import ./offer_views { OfferView, Stage, Summary }
+import ./paging { Wanted }
 import ./state { database }
 import ./terms { Terms }
 
 pub fn add_routes(edit router: http.Router<Text>) {
+  router.read("GET /hotels/:hotel/offers", list)
   router.read("GET /hotels/:hotel/offers/:id", show)
   router.write("POST /hotels/:hotel/offers", enter)
   router.write("POST /hotels/:hotel/offers/:id/approve", approve)
@@ -23,6 +25,34 @@ pub fn add_routes(edit router: http.Router<Text>) {
   router.write("POST /hotels/:hotel/offers/:id/revise", revise)
   router.write("POST /hotels/:hotel/offers/:id/confirm", confirm)
   router.write("POST /hotels/:hotel/offers/:id/withdraw", withdraw)
+}
+
+data Filter is http.Query { status: Stage?, goes_to: Role? }
+data OffersView { offers: List<Summary>, next: Text? }
+OffersView is Json { writes_null = true }
+
+// With `goes_to`, this is a manager's queue. The oldest offers come first.
+fn list(
+  caller: SignedIn<Text>,
+  request: Request,
+  hotel: Str,
+  filter: Filter,
+  wanted: Wanted,
+) -> OffersView {
+  now = Clock.now()
+  database.read(request, state => {
+    viewer = access.permit(state, caller.id, hotel, :see)
+    market = viewer.market(state, now)
+    rows = state.offers.all().under(viewer.hotel_id)
+    page = rows.page(wanted.from, wanted.limit, ((_, id), saved) => {
+      offer = saved.as_of(now)
+      if filter.status is some(status) and offer_views.stage(offer) != status { return none }
+      summary = offer_views.in_brief(id, offer, market)
+      if filter.goes_to is none or summary.goes_to == filter.goes_to { some(summary) } else { none }
+    })
+
+    OffersView { offers: page.items, next: page.next }
+  })
 }
 
 fn show(caller: SignedIn<Text>, request: Request, hotel: Str, id: Str) -> OfferView {
@@ -44,6 +74,7 @@ data NewOffer is Json { group: Name, terms: Terms }
 fn enter(caller: SignedIn<Text>, request: Request, hotel: Str, new: NewOffer) -> Response {
   database.write(request, caller, (state, tx) => {
     viewer = access.permit(state, tx.user_id, hotel, :sell)
+    state.save_expiries(viewer.hotel_id, tx.now)  // so that they don't count toward the quota
     id = tx.new_id()
     offer = Offer(new.group, author(tx), new.terms, viewer.hotel, tx.now)
     state.offers.insert(viewer.key(id), offer)

@@ -1,7 +1,8 @@
 // How offers are shown to a hotel's staff.
 import format
 import json { Json }
-import ./evaluation { Figures }
+import ./calendar { Day }
+import ./evaluation { evaluate, Figures }
 import ./forecast { Stay }
 import ./hotel { Role }
 import ./market { Market }
@@ -54,7 +55,7 @@ fn report(market: Market, terms: Terms, tonight: Int) -> Report {
 
 pub type Stage = pending | countered | approved | confirmed | declined | withdrawn | expired
 
-fn stage(offer: Offer) -> Stage {
+pub fn stage(offer: Offer) -> Stage {
   match offer.status {
     :pending => :pending
     :countered(_) => :countered
@@ -114,4 +115,32 @@ pub fn in_full(id: Str, offer: Offer, market: Market, tonight: Int) -> OfferView
   }
 
   view
+}
+
+// An offer in a list. Only a pending one has the last three fields, and its figures if it has room.
+pub data Summary is Json {
+  id: Text,
+  group: Text,
+  revision: Int,
+  status: Stage,
+  arrival: Day,
+  nights: Int,
+  has_room: Bool? = none,
+  goes_to: Role? = none,
+  figures: Figures? = none,
+}
+
+pub fn in_brief(id: Str, offer: Offer, market: Market) -> Summary {
+  summary = Summary {
+    id,
+    group: offer.group,
+    revision: offer.revision,
+    status: stage(offer),
+    arrival: offer.terms.arrival,
+    nights: offer.terms.nights.size,
+  }
+
+  if offer.status is not :pending { return summary }
+  figures = evaluate(market, offer.terms)
+  Summary { ..summary, has_room: figures is not none, goes_to: goes_to(figures), figures }
 }

@@ -56,6 +56,19 @@ pub State is saved_state.Stored {
       "a manager approves a deal, and the general manager one that loses money",
       rightly_approved,
     )
+
+    // A manager's queue evaluates every pending offer, so this limits its work as well as the
+    // storage. Unlike the rules above, a request can break it, and then gets 409.
+    within_quota = offers.all_changes(before.offers, ((hotel_id, _), earlier, later) => {
+      is_opened = later?.is_open() == true and earlier?.is_open() != true
+      not is_opened or after.is_within_quota(hotel_id)
+    })
+
+    tx.guard_rule(
+      "a hotel keeps to its quota of offers",
+      within_quota,
+      message: "A hotel may have 1,000 open offers, and 100,000 in all.",
+    )
   }
 }
 
@@ -105,4 +118,9 @@ fn State.is_rightly_approved(
 fn State.has_authority(self, hotel_id: Str, approval: Approval) -> Bool {
   role = @staff.get((hotel_id, approval.by.id))
   role == :general_manager or (role == :revenue_manager and approval.figures.profit >= 0)
+}
+
+fn State.is_within_quota(self, hotel_id: Str) -> Bool {
+  @offers.all_by(it => it.open).under(hotel_id).count() <= 1_000
+    and @offers.count_under(hotel_id) <= 100_000
 }

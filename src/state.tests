@@ -139,3 +139,16 @@ test "accepting a counter approves only its own terms, in its author's name" {
     expect not allows(before, "sam", state => state.offers.put(key, forged))
   }
 }
+
+test "a hotel has at most 1,000 open offers" {
+  offer = pending(group(12, [4], rate: 150))
+  var before = staffed()
+  for i in 0..999 { before.offers.put(("playa", "{i}"), offer) }
+  before.offers.put(("playa", "closed"), Offer { ..offer, status: :expired })
+  expect allows(before, "sam", state => state.offers.put(("playa", "a"), offer))
+
+  before.offers.put(("playa", "a"), offer)
+  expect not allows(before, "sam", state => state.offers.put(("playa", "b"), offer))
+  expect not allows(before, "sam", state => state.offers.put(("playa", "closed"), offer))
+  expect allows(before, "rita", state => state.offers.put(("playa", "a"), approved(4, "rita")))
+}
