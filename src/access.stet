@@ -6,6 +6,7 @@ import ./hotel { Hotel, Role }
 import ./market { Market }
 import ./offer { Offer }
 import ./state { administrator, State }
+import ./terms { Terms }
 
 pub type Action = see | forecast | sell | decide
 
@@ -48,6 +49,13 @@ pub fn Viewer.offer(self, state: State, id: Str, now: Moment) -> Offer {
   error.found(state.offers.get(@key(id))).as_of(now)
 }
 
+// The groups that hold rooms now, and that haven't left before this night.
+pub fn Viewer.holds(self, state: State, from_night: Int, now: Moment) -> List<Terms> {
+  state.holds(@hotel_id, from_night)
+    .filter(offer => offer.as_of(now).holds_rooms())
+    .map(offer => offer.terms)
+}
+
 pub fn Viewer.market(self, state: State, now: Moment) -> Market {
   forecast = state.forecasts.get(@hotel_id)
 
@@ -55,8 +63,7 @@ pub fn Viewer.market(self, state: State, now: Moment) -> Market {
   // ours.
   tonight = @hotel.tonight(now)
   first_night = if forecast is some(known) { min(known.earliest_night(), tonight) } else { tonight }
-  holds = state.holds(@hotel_id, first_night).filter(offer => offer.as_of(now).holds_rooms())
-  Market(@hotel, holds.map(offer => offer.terms), forecast, state.priorities)
+  Market(@hotel, @holds(state, first_night, now), forecast, state.priorities)
 }
 
 // The administrator sees every hotel's settings, but needs a role there to see anything more.

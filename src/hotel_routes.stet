@@ -1,10 +1,13 @@
 // The routes for the chain's hotels.
 import error
 import json { Json }
+import time
 import server/http { Created, Reply, Request, Response, SignedIn, Staff }
 import server/verbs { Verbs }
 import ./access
+import ./calendar { Day }
 import ./hotel { Currency, Hotel, Name, Rooms, ZoneName }
+import ./inventory { Inventory }
 import ./money { Rate }
 import ./paging { Wanted }
 import ./state { database }
@@ -14,6 +17,8 @@ pub fn add_routes(edit router: http.Router<Text>) {
   router.read("GET /hotels", list)
   router.read("GET /hotels/:hotel", show)
   router.write("POST /hotels", create)
+  router.write("PATCH /hotels/:hotel", change)
+  router.read("GET /hotels/:hotel/nights", nights)
 }
 
 data NewHotel is Json {
@@ -65,5 +70,54 @@ fn create(caller: Staff<Text>, request: Request, new: NewHotel) -> Response {
     id = tx.new_id()
     state.hotels.insert(id, hotel)
     Created(view(id, hotel)).respond()
+  })
+}
+
+// The currency and the time zone are fixed, since saved amounts and expiries depend on them.
+data Changes { name: Name?, capacity: Rooms?, room_cost: Rate? }
+Changes is Json { null_is_none = false }
+
+fn change(caller: Staff<Text>, request: Request, hotel: Str, changes: Changes) -> Response {
+  database.write(request, caller, (state, tx) => {
+    current = error.found(state.hotels.get(hotel))
+    changed = Hotel {
+      ..current,
+      name: changes.name else current.name,
+      capacity: changes.capacity else current.capacity,
+      room_cost: changes.room_cost else current.room_cost,
+    }
+
+    state.save_expiries(hotel, tx.now)
+    if not state.can_honor_holds(hotel, changed, tx.now) {
+      fail error.conflict("groups hold more rooms than that", code: "rooms_held")
+    }
+
+    state.hotels.put(hotel, changed)
+    http.json_of(200, view(hotel, changed))
+  })
+}
+
+type NightCount = Int where 1 <= it <= 366
+data Period is http.Query { from: Day, count: NightCount = 31 }
+data NightView is Json { night: time.Date, held: Int, free: Int }
+data NightsView is Json { nights: List<NightView> }
+
+// How many rooms groups hold on each night, and how many they leave.
+fn nights(caller: SignedIn<Text>, request: Request, hotel: Str, period: Period) -> NightsView {
+  now = Clock.now()
+  database.read(request, state => {
+    viewer = access.permit(state, caller.id, hotel, :see)
+    first_night = period.from.day_number()
+    inventory = Inventory(viewer.hotel.capacity, viewer.holds(state, first_night, now))
+    NightsView {
+      nights: List.filled_by(period.count, at => {
+        night = first_night + at
+        NightView {
+          night: time.Date.from_day_number(night),
+          held: inventory.held_on(night),
+          free: inventory.free_on(night),
+        }
+      }),
+    }
   })
 }

@@ -65,3 +65,11 @@ pub fn Inventory.has_room_for(self, terms: Terms) -> Bool {
 
   true
 }
+
+pub fn Inventory.is_overbooked_from(self, first_night: Int) -> Bool {
+  claim if not result {
+    every night: Int { night < first_night or @held_on(night) <= @capacity }
+  }
+
+  @held.any((night, rooms) => night >= first_night and rooms > @capacity)
+}

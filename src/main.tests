@@ -395,3 +395,42 @@ test "an approval moves another offer between the queues, though they share no n
     expect team.listed("goes_to=general_manager") == ["Monday"]
   })
 }
+
+// The rooms that groups hold on 11, 12 and 13 June.
+fn Team.held(self) -> List<Int> {
+  reply = @sales.get("{@path}/nights?from=2027-06-11&count=3")
+  List.filled_by(3, i => reply.int_at("nights.{i}.held"))
+}
+
+test "a hotel can't shrink below the rooms that are held, until the hold ends" {
+  with_server(() => {
+    team = open_hotel()
+    for terms in [group(11, [2, 3], rate: 80), group(12, [3], rate: 80)] {
+      _ = step(team.revenue, team.enter(terms), "approve")
+    }
+
+    expect team.held() == [2, 6, 0]
+    expect team.general.patch(team.path, `{"capacity":6}`).status() == 403
+    expect team.root.patch(team.path, `{"capacity":5}`).text_at("error") == "rooms_held"
+    expect team.root.patch(team.path, `{"capacity":6}`).int_at("capacity") == 6
+
+    wait(7 * day)
+    expect team.held() == [0, 0, 0]
+    expect team.root.patch(team.path, `{"capacity":1}`).text_at("name") == "playa"
+  })
+}
+
+test "a group that has left still shapes the forecast, but doesn't stop the hotel from shrinking" {
+  with_server(() => {
+    team = open_hotel()
+    _ = team.revenue.put("{team.path}/forecast", busy_week.replace("2027-06-", "2027-03-"))
+    earlier = team.enter(Terms { ..group(1, [10], rate: 700), arrival: june(-83) })  // 9 March
+    _ = step(team.revenue, earlier, "approve")
+    _ = step(team.sales, earlier, "confirm")
+
+    wait(10 * day)
+    expect team.root.patch(team.path, `{"capacity":8}`).status() == 200
+    later = team.enter(Terms { ..group(1, [8], rate: 80), arrival: june(-80) })
+    expect team.sales.get(later).json_at("evaluation.figures.displaced_income") == "0.00"
+  })
+}

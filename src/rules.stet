@@ -24,8 +24,9 @@ pub State is saved_state.Stored {
 
     tx.guard_rule("only a hotel's managers change its forecast", by_manager)
 
-    by_staff = offers.all_changes(before.offers, ((hotel_id, _), _, _) => {
-      before.staff.has((hotel_id, tx.user_id))
+    by_staff = offers.all_changes(before.offers, ((hotel_id, _), earlier, later) => {
+      is_expiry = later == earlier.map(offer => offer.as_of(tx.now))
+      is_expiry or before.staff.has((hotel_id, tx.user_id))
     })
 
     tx.guard_rule("only a hotel's staff change its offers", by_staff)
@@ -35,6 +36,12 @@ pub State is saved_state.Stored {
     })
 
     tx.guard_rule("groups never hold more rooms than the hotel has", within_capacity)
+
+    still_large_enough = hotels.all_changes(before.hotels, (id, _, later) => {
+      later is some(hotel) and after.can_honor_holds(id, hotel, tx.now)
+    })
+
+    tx.guard_rule("a hotel never shrinks below the rooms that groups hold", still_large_enough)
 
     holds_kept = offers.all_changes(before.offers, ((hotel_id, _), earlier, later) => {
       role = before.staff.get((hotel_id, tx.user_id))

@@ -61,3 +61,10 @@ pub fn State.save_expiries(edit self, hotel_id: Str, now: Moment) {
     @offers.put(key, offer.as_of(now))
   }
 }
+
+// Whether the hotel has the rooms for all that's saved as held, from tonight on.
+pub fn State.can_honor_holds(self, hotel_id: Str, hotel: Hotel, now: Moment) -> Bool {
+  tonight = hotel.tonight(now)
+  holds = @holds(hotel_id, tonight).map(offer => offer.terms)
+  not Inventory(hotel.capacity, holds).is_overbooked_from(tonight)
+}

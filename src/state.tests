@@ -152,3 +152,15 @@ test "a hotel has at most 1,000 open offers" {
   expect not allows(before, "sam", state => state.offers.put(("playa", "closed"), offer))
   expect allows(before, "rita", state => state.offers.put(("playa", "a"), approved(4, "rita")))
 }
+
+test "a hotel never shrinks below the rooms that groups hold" {
+  var before = staffed()
+  before.offers.put(("playa", "a"), approved(6, "rita"))
+  expect allows(before, "root", state => state.hotels.put("playa", Hotel { ..resort, capacity: 6 }))
+  expect not allows(before, "root", state => state.hotels.put("playa", Hotel {
+    ..resort,
+    capacity: 5,
+  }))
+
+  expect not allows(before, "root", state => state.hotels.remove("playa"))
+}
