@@ -2,6 +2,8 @@
 // 2027-03-01, just after 09:00 UTC.
 import json
 import tasks
+import server/access_test { Customer }
+import server/request_search
 import server/scenarios { Reply, TestClient, anonymous, as_user, day, wait }
 import ./samples { group, june }
 import ./terms { Terms }
@@ -433,4 +435,112 @@ test "a group that has left still shapes the forecast, but doesn't stop the hote
     later = team.enter(Terms { ..group(1, [8], rate: 80), arrival: june(-80) })
     expect team.sales.get(later).json_at("evaluation.figures.displaced_income") == "0.00"
   })
+}
+
+// ## Faults
+
+test "an expired hold doesn't come back if the clock is set back after its rooms were given away" {
+  with_server(() => {
+    team = open_hotel()
+    (first, second) = (team.enter(group(12, [7], rate: 80)), team.enter(group(12, [6], rate: 80)))
+    _ = step(team.revenue, first, "approve")
+    wait(7 * day)
+    expect step(team.revenue, second, "approve").status() == 200
+    scenarios.move_clock(-2 * day)
+    expect team.sales.get(first).text_at("status") == "expired"
+    expect team.held() == [0, 6, 0]
+  })
+}
+
+test "an approval, an accepted counter and a smaller hotel can't all have the same rooms" {
+  with_server(() => {
+    team = open_hotel()
+    (first, second) = (team.enter(group(12, [6], rate: 80)), team.enter(group(12, [6], rate: 80)))
+    _ = step(team.revenue, second, "counter", with_terms(group(12, [6], rate: 90)))
+    statuses = simulate(only: [], () => tasks.map_index(3, i => match i {
+      0 => team.general.post("{first}/approve", `{"revision":1}`).status()
+      1 => team.sales.post("{second}/accept", `{"revision":2}`).status()
+      else => team.root.patch(team.path, `{"capacity":5}`).status()
+    }))
+
+    expect statuses.sorted() == [200, 409, 409]
+  })
+}
+
+// This runs many times, with a crash, a power loss or a disk fault at each write in turn.
+test "whatever fails, an acknowledged approval is kept and no night is oversold" {
+  set_time_limit(5m)
+  with_server(() => {
+    team = open_hotel()
+    offers = List.filled_by(3, _ => team.enter(group(12, [4], rate: 80)))
+    replies = simulate(() => tasks.map_index(3, i => approve_once(team.revenue, offers[i])))
+    for i, reply in replies {
+      if reply.end is :status(200) {
+        expect team.sales.get(offers[i]).text_at("status") == "approved"
+      }
+    }
+
+    // A manager who got no reply tries again.
+    expect offers.map(offer => approve_once(team.revenue, offer).status()).sorted()
+      == [200, 200, 409]
+    expect team.held() == [0, 8, 0]
+  })
+}
+
+fn approve_once(manager: TestClient, offer: Str) -> Reply {
+  manager.with_header("idempotency-key", offer).post("{offer}/approve", `{"revision":1}`)
+}
+
+// ## Every route
+// These two find the routes by themselves, including any that's added later. If one of them can't
+// make a request work, send that route one in the set-up.
+
+// A customer here is a hotel. Its offers go through every step.
+fn set_up_customer(name: Str) -> Customer {
+  team = open_busy_hotel(name)
+  signed = team.enter(group(12, [4], rate: 150), "{name} wedding")
+  _ = step(team.general, signed, "decline")
+  _ = step(team.sales, signed, "revise", with_terms(group(12, [4], rate: 300)))
+  _ = step(team.revenue, signed, "counter", with_terms(group(12, [4], rate: 700)))
+  _ = step(team.sales, signed, "accept")
+  _ = step(team.sales, signed, "confirm")
+  dropped = team.enter(group(12, [4], rate: 150), "{name} reunion")
+  _ = step(team.general, dropped, "approve", `,"min_profit":-2200`)
+  _ = step(team.sales, dropped, "withdraw")
+  _ = team.enter(group(12, [4], rate: 150), "{name} retreat")
+  _ = team.held()
+
+  spare = hire(team.root, team.path, "{name}_spare", "general_manager")
+  offer = "/hotels/:hotel/offers/:id"
+  decisions = ["approve", "counter", "decline"].map(verb => "{offer}/{verb}").join(" ")
+  Customer {
+    people: [team.general, team.revenue, team.sales],
+    staff: [team.root],
+    staff_only: [
+      "POST /hotels",
+      "PATCH /hotels/:hotel",
+      "/hotels/:hotel/staff/*",
+      "PUT /priorities",
+    ],
+    refused: [
+      (team.sales, "{offer}/approve"),
+      (team.sales, "{offer}/counter"),
+      (team.sales, "{offer}/decline"),
+      (team.sales, "PUT /hotels/:hotel/forecast"),
+      (team.revenue, "POST /hotels/:hotel/offers/* except {decisions}"),
+      (team.general, "POST /hotels/:hotel/offers/* except {decisions}"),
+    ],
+    leavers: [(spare, team.root.new_request("DELETE", "{team.path}/staff/{name}_spare", ""))],
+  }
+}
+
+test "each route keeps hotels apart, and refuses the wrong roles" {
+  set_time_limit(5m)
+  access_test.run(with_server, set_up_customer, [:shared_reply("GET /priorities")])
+}
+
+// This sends thousands of generated requests, and fails if one breaks a rule in rules.stet, causes
+// a panic or gets a 500.
+test "no sequence of requests breaks a rule" (seed: request_search.Seed) {
+  request_search.run(with_server, seed, set_up_customer)
 }
