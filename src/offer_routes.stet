@@ -15,16 +15,23 @@ import ./state { database }
 import ./terms { Terms }
 
 pub fn add_routes(edit router: http.Router<Text>) {
-  router.read("GET /hotels/:hotel/offers", list)
-  router.read("GET /hotels/:hotel/offers/:id", show)
-  router.write("POST /hotels/:hotel/offers", enter)
-  router.write("POST /hotels/:hotel/offers/:id/approve", approve)
-  router.write("POST /hotels/:hotel/offers/:id/counter", counter)
-  router.write("POST /hotels/:hotel/offers/:id/decline", decline)
-  router.write("POST /hotels/:hotel/offers/:id/accept", accept)
-  router.write("POST /hotels/:hotel/offers/:id/revise", revise)
-  router.write("POST /hotels/:hotel/offers/:id/confirm", confirm)
-  router.write("POST /hotels/:hotel/offers/:id/withdraw", withdraw)
+  // A queue of 1,000 offers takes over a second to evaluate against the largest forecast.
+  router.with(http.Options { slow: :finish }, group => {
+    group.read("GET /hotels/:hotel/offers", list)
+    group.read("GET /hotels/:hotel/offers/:id", show)
+  })
+
+  // The longest catering list needs this body, and a reply allocates the forecast some 30 times.
+  router.with(http.Options { max_body: 512 << 10, cpu: 1s }, group => {
+    group.write("POST /hotels/:hotel/offers", enter)
+    group.write("POST /hotels/:hotel/offers/:id/approve", approve)
+    group.write("POST /hotels/:hotel/offers/:id/counter", counter)
+    group.write("POST /hotels/:hotel/offers/:id/decline", decline)
+    group.write("POST /hotels/:hotel/offers/:id/accept", accept)
+    group.write("POST /hotels/:hotel/offers/:id/revise", revise)
+    group.write("POST /hotels/:hotel/offers/:id/confirm", confirm)
+    group.write("POST /hotels/:hotel/offers/:id/withdraw", withdraw)
+  })
 }
 
 data Filter is http.Query { status: Stage?, goes_to: Role? }

@@ -1,0 +1,117 @@
+// Runs the built server on the largest hotel, forecast and offer that it allows, and kills it to
+// see that an approval is really on the disk.
+//
+// This starts in an empty folder, with the program's path in PROGRAM and its address in URL.
+import exec
+import json { Json }
+import settings
+import time
+import unix
+import web
+
+const password = "a long password"
+const top_rate = 100_000_000
+
+fn start() -> exec.Child {
+  program = settings.program("PROGRAM") else panic("PROGRAM isn't set")
+  options = exec.Start {
+    output: :pipe,
+    error: :inherit,
+    overrides: exec.any_environment(),
+    env: [
+      exec.Variable { name: "ADMIN_NAME", value: "root" },
+      exec.Variable { name: "ADMIN_PASSWORD", value: password },
+    ],
+  }
+
+  :started(server) = exec.start(program, options) else panic("the server didn't start")
+  if Exec.stream(server, :output)?.next() is none { panic("the server didn't start") }
+  server
+}
+
+fn post(api: web.Client, path: Url, body: json.Whole) -> json.Doc {
+  json.parse(api.post(path, :json(body)).body)
+}
+
+fn put(api: web.Client, path: Url, body: json.Whole) {
+  _ = api.request(path, web.Request { method: "PUT", body: :json(body) })
+}
+
+fn signed_in(path: Url, name: Str) -> web.Client {
+  url = settings.url("URL") else panic("URL isn't set")
+  guest = web.Client { site: web.site(url) }
+  login = post(guest, path, json.object().put("name", name).put("password", password).finish())
+  web.Client { ..guest, auth: web.bearer_from_secret(Text(login.at("token").text()), url) }
+}
+
+fn day(number: Int) -> time.Date {
+  time.Date.of(2900, 1, 1)?.plus_days(number) else panic("that's a date")
+}
+
+data Stay is Json { segment: Text, arrival: time.Date, nights: Int, rooms: Int, rate: Int }
+data Forecast is Json { first_night: time.Date, last_night: time.Date, stays: List<Stay> }
+data Night is Json { rooms: Int, rate: Int }
+data Catering is Json { item: Text, income: Int, cost: Int }
+data Terms is Json { arrival: time.Date, nights: List<Night>, catering: List<Catering> }
+data NewOffer is Json { group: Text, terms: Terms }
+
+// Every 90 days, 2,500 entries of 8 rooms arrive for 90 nights, which just fills the hotel.
+fn largest_forecast() -> Forecast {
+  stays = List.filled_by(50_000, i => {
+    Stay {
+      segment: "s".repeat(40),
+      arrival: day(i % 20 * 90),
+      nights: 90,
+      rooms: 8,
+      rate: top_rate,
+    }
+  })
+
+  Forecast { first_night: day(0), last_night: day(1_829), stays }
+}
+
+// It takes the whole hotel for nothing, across two of those arrivals.
+fn largest_offer() -> NewOffer {
+  meal = Catering { item: "🍰".repeat(200), income: 1_000_000_000_000, cost: 1_000_000_000_000 }
+  nights = List.filled(90, Night { rooms: 20_000, rate: 0 })
+  NewOffer {
+    group: "Congress",
+    terms: Terms { arrival: day(45), nights, catering: List.filled(100, meal) },
+  }
+}
+
+fn main() {
+  var server = start()
+  (root, sam, gil) =
+    (signed_in("/login", "root"), signed_in("/join", "sam"), signed_in("/join", "gil"))
+  resort = post(
+    root,
+    "/hotels",
+    `{"name":"Playa","currency":"MXN","time_zone":"America/Cancun","capacity":20000,"room_cost":0}`,
+  )
+  hotel = resort.at("id").text()
+  put(root, "/hotels/{hotel}/staff/sam", `{"role":"sales"}`)
+  put(root, "/hotels/{hotel}/staff/gil", `{"role":"general_manager"}`)
+  put(gil, "/hotels/{hotel}/forecast", json.encode(largest_forecast()))
+
+  offer = post(sam, "/hotels/{hotel}/offers", json.encode(largest_offer()))
+  report = offer.at("evaluation")
+  if report.at("figures").at("break_even_rate").json() != "{2 * top_rate}.00" {
+    panic("each of the group's nights should cost two displaced ones")
+  }
+
+  if report.at("displaced").items().count() != 5_000 { panic("two arrivals should be displaced") }
+
+  id = offer.at("id").text()
+  _ = post(gil, "/hotels/{hotel}/offers/{id}/approve", `{"revision":1}`)
+  _ = exec.stop(server, :kill, 0s)
+  server = start()
+  nights = json.parse(sam.get("/hotels/{hotel}/nights?from={day(45)}&count=366").body)
+  if nights.at("nights").item(89).at("held").int() != 20_000 { panic("the approval is lost") }
+
+  // On Windows, :term is a kill.
+  stopped = exec.stop(server, :term, 10s)
+  if stopped is not :exited(0) and Process.system() is not :windows {
+    panic("the server didn't stop cleanly")
+  }
+}
