@@ -22,3 +22,31 @@ The spec is a brief, so these were decided here. The owner may want them otherwi
 5. Only the general manager approves a deal that loses money.
 6. A pending offer's figures take in every group that has been approved, so nobody decides on old ones.
 7. Only a hotel's own staff see or change its offers and its forecast.
+
+## Other rules
+- A pending offer is evaluated afresh each time that it's shown, listed or decided. So its figures and
+  its queue follow every approval, expiry, withdrawal, forecast and change of priorities, in both
+  directions. Nobody is notified. An approved offer keeps the figures that it was approved on.
+- Pending and countered offers hold no rooms, and don't affect each other.
+- A forecast's entry stands for separate bookings of one room, so some of its rooms can be displaced.
+- Segments that the priorities don't list share the last place, and at first none is listed. Ties go to
+  the stay with more income, then the earlier arrival, and then the shorter stay.
+- A night outside the forecast has no demand but that of listed stays which run into it. The offer can
+  still be approved, and `nights_without_forecast` warns of it.
+- The break-even rate is one rate for all of the group's rooms and nights, and is never below zero.
+- Better dates are the five most profitable within 14 days that have room, a forecast and more profit,
+  with the same rooms, rates and catering. For an offer that has no room, any profit will do.
+- An offer that has no room can be entered. It has no figures, and goes to the revenue manager to
+  counter or decline.
+- The general manager can decide any deal. A revenue manager can't decline one that loses money, but
+  can counter it with terms that don't.
+- A hold lasts a week unless the manager sets `expires_at`. No offer stays open past the end of its day
+  of arrival, in the hotel's time zone.
+- An accepted counter is evaluated again. It's refused if it has no room. It goes back to pending if it
+  now loses more than its author agreed to, or if they no longer have the role to approve it.
+- A hotel's capacity can't go below the rooms that are held on any night from tonight on.
+- Anyone can make an account, which sees nothing until the administrator gives it a role at a hotel.
+  The administrator needs one too, to see offers and forecasts. Passwords can't be changed.
+- The limits are 20,000 rooms, 90 nights for a stay or a visit, 100,000,000 for a rate, 100 catering
+  items, a forecast of 50,000 entries over 1,830 nights, and for each hotel 1,000 open offers (pending,
+  countered or approved) and 100,000 in all.
