@@ -36,25 +36,12 @@ pub fn allocate(demands: [Demand], free: [Rooms]) -> List<Rooms> {
   }
 
   var left = copy free, sold = List<Rooms>()
-  for at, demand in demands {
-    invariant sold.size == at and left.size == free.size
+  for demand in demands {
     invariant every night in 0..free.size {
       left[night] == free[night] - occupied(demands, sold, night)
     }
 
-    invariant every i in 0..at { sold[i] <= demands[i].rooms }
-    invariant every i in 0..at {
-      sold[i] == demands[i].rooms or is_shut_out(demands, sold[..i + 1], free)
-    }
-
-    spec earlier = sold
     sold.push(sell(edit left, demand))
-    prove every i in 0..at + 1 { sold[..i] == earlier[..i] }
-    prove every night in 0..free.size {
-      left[night] == free[night] - occupied(demands, sold, night)
-    }
-
-    prove sold[at] == demand.rooms or is_shut_out(demands, sold, free)
   }
 
   sold

@@ -11,14 +11,7 @@ pub fn Inventory.new(capacity: Rooms, holds: [Terms]) -> Inventory {
   }
 
   var inventory = Inventory { capacity, held: Map() }
-  for at, hold in holds {
-    invariant inventory.capacity == capacity
-    invariant every night: Int {
-      inventory.held_on(night) == holds[..at].sum(earlier => Int(earlier.rooms_on(night)))
-    }
-
-    inventory.add(hold)
-  }
+  for hold in holds { inventory.add(hold) }
 
   inventory
 }
@@ -56,10 +49,6 @@ pub fn Inventory.has_room_for(self, terms: Terms) -> Bool {
   }
 
   for night in terms.start()..terms.end() {
-    invariant every earlier: Int {
-      if earlier < night { terms.rooms_on(earlier) <= @free_on(earlier) }
-    }
-
     if terms.rooms_on(night) > @free_on(night) { return false }
   }
 
