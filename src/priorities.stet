@@ -18,6 +18,7 @@ pub fn Priorities.initial() -> Priorities {
 // total, so the order of a forecast's entries doesn't affect an offer's figures.
 pub fn Priorities.ranked(self, stays: [Stay]) -> List<Stay> {
   claim is_permutation(result, stays)
+  claim @is_in_order(result)
 
   stays.sorted_by(stay => {
     (@place(stay.segment), -@merit(stay), -stay.income().units, stay.start(), stay.nights)
@@ -32,4 +33,26 @@ fn Priorities.merit(self, stay: Stay) -> Int {
     :nightly_rate => stay.rate.units
     :length_of_stay => stay.nights
   }
+}
+
+// No stay comes after one that it outranks.
+pub spec fn Priorities.is_in_order(self, stays: [Stay]) -> Bool {
+  every later in 0..stays.size {
+    every earlier in 0..later { not @outranks(stays[later], stays[earlier]) }
+  }
+}
+
+// The chain's order, stated without the sort's key or its helpers.
+pub spec fn Priorities.outranks(self, a: Stay, b: Stay) -> Bool {
+  if @prefers(a.segment, b.segment) { return true }
+  if @prefers(b.segment, a.segment) { return false }
+  if @within_segment == :nightly_rate and a.rate != b.rate { return a.rate > b.rate }
+  if @within_segment == :length_of_stay and a.nights != b.nights { return a.nights > b.nights }
+  if a.rate * a.nights != b.rate * b.nights { return a.rate * a.nights > b.rate * b.nights }
+  if a.start() != b.start() { a.start() < b.start() } else { a.nights < b.nights }
+}
+
+// Whether `a` is listed, and `b` is listed after it or not at all.
+spec fn Priorities.prefers(self, a: Segment, b: Segment) -> Bool {
+  any i in 0..@segments.size { @segments[i] == a and not @segments[..i + 1].has(b) }
 }
