@@ -12,26 +12,62 @@ pub data Displacement {
 }
 
 // What the first few stays pay, in cents, if they're sold these rooms.
-spec fn takings(stays: [Stay], sold: [Rooms], count: Int) -> Int {
+pub spec fn takings(stays: [Stay], sold: [Rooms], count: Int) -> Int {
   if not (0 < count <= stays.size and count <= sold.size) { return 0 }
   last = stays[count - 1]
   takings(stays, sold, count - 1) + sold[count - 1] * last.nights * last.rate.units
 }
 
-spec fn cents(stays: [Stay]) -> Int {
+// How many room nights the first few stays occupy, if they're sold these rooms.
+pub spec fn occupancy(stays: [Stay], sold: [Rooms], count: Int) -> Int {
+  if not (0 < count <= stays.size and count <= sold.size) { return 0 }
+  occupancy(stays, sold, count - 1) + sold[count - 1] * stays[count - 1].nights
+}
+
+// One entry for each of the first few stays that has fewer rooms `after`, with the rooms it lost.
+pub spec fn losers(stays: [Stay], before: [Rooms], after: [Rooms], count: Int) -> [Stay] {
+  if not (0 < count <= stays.size and count <= before.size and count <= after.size) { return [] }
+  earlier = losers(stays, before, after, count - 1)
+  lost = before[count - 1] - after[count - 1]
+  if lost > 0 { earlier + [Stay { ..stays[count - 1], rooms: lost }] } else { earlier }
+}
+
+pub spec fn cents(stays: [Stay]) -> Int {
   stays.sum(stay => stay.rooms * stay.nights * stay.rate.units)
+}
+
+pub spec fn nights_of(stays: [Stay]) -> Int { stays.sum(stay => stay.rooms * stay.nights) }
+
+// Whether this is just what changes hands between these two allocations of the stays.
+pub spec fn Displacement.is_between(
+  self,
+  stays: [Stay],
+  without: [Rooms],
+  with_group: [Rooms],
+) -> Bool {
+  all = stays.size
+
+  // A stay is listed once, with all its nights, and never as both displaced and a replacement.
+  @displaced == losers(stays, without, with_group, all)
+    and @replacements == losers(stays, with_group, without, all)
+    // Nothing is counted twice or left out: the entries add up to just what the hotel loses.
+    and cents(@displaced) - cents(@replacements)
+      == takings(stays, without, all) - takings(stays, with_group, all)
+    and nights_of(@displaced) - nights_of(@replacements)
+      == occupancy(stays, without, all) - occupancy(stays, with_group, all)
 }
 
 // `without` and `with_group` are the rooms that each stay is sold.
 pub fn Displacement.between(stays: [Stay], without: [Rooms], with_group: [Rooms]) -> Displacement {
   require without.size == stays.size and with_group.size == stays.size
-
-  // Nothing is counted twice or left out: the entries add up to just what the hotel's takings lose.
-  claim cents(result.displaced) - cents(result.replacements)
-    == takings(stays, without, stays.size) - takings(stays, with_group, stays.size)
+  claim result.is_between(stays, without, with_group)
 
   var displaced = List<Stay>(), replacements = List<Stay>()
   for at, stay in stays {
+    invariant displaced == losers(stays, without, with_group, at)
+    invariant replacements == losers(stays, with_group, without, at)
+    invariant nights_of(displaced) - nights_of(replacements)
+      == occupancy(stays, without, at) - occupancy(stays, with_group, at)
     invariant cents(displaced) - cents(replacements)
       == takings(stays, without, at) - takings(stays, with_group, at)
 
@@ -52,6 +88,8 @@ pub fn Displacement.income(self) -> Money {
 
 // How many fewer rooms ordinary guests occupy, over all nights.
 pub fn Displacement.room_nights(self) -> Int {
+  claim result == nights_of(@displaced) - nights_of(@replacements)
+
   @displaced.sum(stay => stay.rooms * stay.nights)
     - @replacements.sum(stay => stay.rooms * stay.nights)
 }

@@ -1,6 +1,6 @@
 // What a deal is worth to the hotel, once the stays that it displaces are counted.
 import json { Json }
-import ./displacement { Displacement }
+import ./displacement { cents, Displacement, nights_of }
 import ./market { Market }
 import ./money { Money, Rate }
 import ./terms { Terms }
@@ -24,14 +24,12 @@ pub fn evaluate(market: Market, terms: Terms) -> Figures? {
 }
 
 pub fn Figures.of(terms: Terms, displacement: Displacement, room_cost: Rate) -> Figures {
-  claim result.displaced_income == displacement.income()
-  claim result.profit == terms.room_income() + profit_before_rooms(result)
-
-  // With every room at the break-even rate the deal loses nothing, and at a cent less it does.
-  claim result.break_even_rate >= 0
-  claim result.break_even_rate * terms.room_nights() + profit_before_rooms(result) >= 0
-  claim result.break_even_rate == 0
-    or (result.break_even_rate - 0.01) * terms.room_nights() + profit_before_rooms(result) < 0
+  claim result.add_up(
+    terms,
+    room_cost,
+    cents(displacement.displaced) - cents(displacement.replacements),
+    nights_of(displacement.displaced) - nights_of(displacement.replacements),
+  )
 
   room_income = terms.room_income()
   catering_income = terms.catering_income()
@@ -54,8 +52,29 @@ pub fn Figures.of(terms: Terms, displacement: Displacement, room_cost: Rate) -> 
   }
 }
 
-spec fn profit_before_rooms(figures: Figures) -> Money {
-  figures.catering_income - figures.costs - figures.displaced_income + figures.costs_saved
+// Whether these are the figures of a deal that costs the hotel `lost_cents` and `lost_nights` of
+// its ordinary guests. It reads the terms themselves, and not the totals that the code uses.
+pub spec fn Figures.add_up(
+  self,
+  terms: Terms,
+  room_cost: Rate,
+  lost_cents: Int,
+  lost_nights: Int,
+) -> Bool {
+  room_nights = terms.nights.sum(night => night.rooms)
+  catering_cost = terms.catering.sum(item => item.cost.units)
+  before_rooms = (@catering_income - @costs - @displaced_income + @costs_saved).units
+  rate = @break_even_rate.units
+  @room_income.units == terms.nights.sum(night => night.rate.units * night.rooms)
+    and @catering_income.units == terms.catering.sum(item => item.income.units)
+    and @costs.units == room_cost.units * room_nights + catering_cost
+    and @displaced_income.units == lost_cents
+    and @costs_saved.units == room_cost.units * lost_nights
+    and @profit.units == @room_income.units + before_rooms
+    // With every room at the break-even rate the deal loses nothing, and at a cent less it does.
+    and rate >= 0
+    and rate * room_nights + before_rooms >= 0
+    and (rate == 0 or (rate - 1) * room_nights + before_rooms < 0)
 }
 
 pub fn Figures.loses_money(self) -> Bool { @profit < 0 }
