@@ -5,7 +5,7 @@ import ./hotel { Rooms }
 pub data Demand { start: Size, end: Size, rooms: Rooms } where start < end
 
 // How many rooms are occupied on this night, once the first few demands have been sold these rooms.
-spec fn occupied(demands: [Demand], sold: [Rooms], night: Int) -> Int {
+pub spec fn occupied(demands: [Demand], sold: [Rooms], night: Int) -> Int {
   if sold.size == 0 or sold.size > demands.size { return 0 }
   last = sold.size - 1
   is_staying = demands[last].start <= night < demands[last].end
@@ -13,7 +13,7 @@ spec fn occupied(demands: [Demand], sold: [Rooms], night: Int) -> Int {
 }
 
 // Whether the last demand that was served has a night with no room left.
-spec fn is_shut_out(demands: [Demand], sold: [Rooms], free: [Rooms]) -> Bool {
+pub spec fn is_shut_out(demands: [Demand], sold: [Rooms], free: [Rooms]) -> Bool {
   demand = demands.get(sold.size - 1) else return false
   any night in demand.start..demand.end {
     night < free.size and occupied(demands, sold, night) == free[night]

@@ -1,7 +1,8 @@
 // What a deal is worth to the hotel, once the stays that it displaces are counted.
 import json { Json }
-import ./displacement { cents, Displacement, nights_of }
-import ./market { Market }
+import ./displacement { cents, Displacement, nights_of, occupancy, takings }
+import ./hotel { Rooms }
+import ./market { is_allocation, Market }
 import ./money { Money, Rate }
 import ./terms { Terms }
 
@@ -18,9 +19,24 @@ pub data Figures is Json {
 // Returns none if the group doesn't fit beside those that already hold rooms.
 pub fn evaluate(market: Market, terms: Terms) -> Figures? {
   claim (result is not none) == market.inventory.has_room_for(terms)
+  claim if result is some(figures) { figures.compare(market, terms, market.sold_with(terms)) }
 
   if not market.inventory.has_room_for(terms) { return none }
   Figures.of(terms, market.displacement(terms), market.room_cost)
+}
+
+// Whether these figures are the difference between two allocations of the market's stays around its
+// holds: its own, which is without the group, and `with_group`.
+pub spec fn Figures.compare(self, market: Market, terms: Terms, with_group: [Rooms]) -> Bool {
+  (stays, without) = (market.stays, market.sold)
+  is_allocation(stays, without, market.inventory, none)
+    and is_allocation(stays, with_group, market.inventory, terms)
+    and @add_up(
+      terms,
+      market.room_cost,
+      takings(stays, without, stays.size) - takings(stays, with_group, stays.size),
+      occupancy(stays, without, stays.size) - occupancy(stays, with_group, stays.size),
+    )
 }
 
 pub fn Figures.of(terms: Terms, displacement: Displacement, room_cost: Rate) -> Figures {

@@ -1,6 +1,9 @@
 // A hotel as it stands, with its forecast allocated around the groups that already hold rooms. Any
 // number of offers can be tried against one Market.
-import ./allocation { allocate, Demand }
+part proofs/market
+
+import time { DayNumber }
+import ./allocation { allocate, Demand, is_shut_out, occupied }
 import ./displacement { Displacement }
 import ./forecast { Forecast, Stay }
 import ./hotel { Hotel, Rooms }
@@ -13,13 +16,59 @@ pub type Market {
   pub readonly inventory: Inventory,
   pub readonly room_cost: Rate,
   forecast: Forecast?,
-  first_night: Int,   // the first night of any stay
-  free: List<Rooms>,  // for each night from `first_night` to the last that any stay wants
+  first_night: DayNumber,  // the first night of any stay
+  free: List<Rooms>,       // for each night from `first_night` to the last that any stay wants
 
   // These three have an entry for each stay, in order of priority.
-  stays: List<Stay>,
+  pub readonly stays: List<Stay>,
   demands: List<Demand>,
-  sold: List<Rooms>,
+  pub readonly sold: List<Rooms>,
+}
+  claim are_demands_of(@stays, @demands, @first_night, @free.size)
+  claim every at, rooms in @free { rooms == rooms_left(@inventory, none, @first_night + at) }
+  claim is_allocation(@stays, @sold, @inventory, none)
+
+// Whether it has this hotel's rooms and costs, and just the forecast's stays, in the chain's order.
+pub spec fn Market.is_for(self, hotel: Hotel, forecast: Forecast?, priorities: Priorities) -> Bool {
+  @inventory.capacity == hotel.capacity
+    and @room_cost == hotel.room_cost
+    and priorities.is_in_order(@stays)
+    and if forecast is some(known) { is_permutation(@stays, known.stays) } else { @stays.size == 0 }
+}
+
+// The rooms that the holds, and the group if there is one, leave for ordinary guests.
+pub spec fn rooms_left(inventory: Inventory, group: Terms?, night: Int) -> Int {
+  taken = if group is some(terms) { terms.rooms_on(night) } else { 0 }
+  max(inventory.capacity - inventory.held_on(night) - taken, 0)
+}
+
+// How many rooms are occupied on this night, once the first few stays have been sold these rooms.
+pub spec fn guests_on(stays: [Stay], sold: [Rooms], night: Int) -> Int {
+  if sold.size == 0 or sold.size > stays.size { return 0 }
+  last = sold.size - 1
+  is_staying = stays[last].start() <= night < stays[last].start() + stays[last].nights
+  guests_on(stays, sold[..last], night) + if is_staying { sold[last] } else { 0 }
+}
+
+// Whether `sold` is what the stays get, one after another, of the rooms that groups leave: no night
+// is oversold, and guests are only turned away from a night that's full before any later stay's
+// turn.
+pub spec fn is_allocation(
+  stays: [Stay],
+  sold: [Rooms],
+  inventory: Inventory,
+  group: Terms?,
+) -> Bool {
+  sold.size == stays.size
+    and every night: Int {
+      guests_on(stays, sold, night) <= rooms_left(inventory, group, night)
+    }
+    and every i, stay in stays {
+      sold[i] == stay.rooms
+        or (sold[i] < stay.rooms and any night in stay.start()..stay.end() {
+          guests_on(stays, sold[..i + 1], night) == rooms_left(inventory, group, night)
+        })
+    }
 }
 
 pub fn Market.new(
@@ -28,6 +77,11 @@ pub fn Market.new(
   take forecast: Forecast?,
   priorities: Priorities,
 ) -> Market {
+  claim result.is_for(hotel, forecast, priorities)
+  claim every night: Int {
+    result.inventory.held_on(night) == holds.sum(hold => Int(hold.rooms_on(night)))
+  }
+
   inventory = Inventory(hotel.capacity, holds)
   stays = if forecast is some(known) { priorities.ranked(known.stays) } else { List<Stay>() }
   first_night = stays.map(stay => stay.start()).min() else 0
@@ -38,6 +92,7 @@ pub fn Market.new(
   })
 
   sold = allocate(demands, free)
+  proof allocates_stays(stays, demands, first_night, free, sold, inventory, none)
   Market {
     inventory,
     room_cost: hotel.room_cost,
@@ -52,11 +107,21 @@ pub fn Market.new(
 
 // The whole forecast is allocated again, and not just the nights around the visit. A displaced stay
 // can let in another, which shuts out a third, and so on for any distance.
-pub fn Market.displacement(self, terms: Terms) -> Displacement {
+pub fn Market.sold_with(self, terms: Terms) -> List<Rooms> {
   require @inventory.has_room_for(terms)
+  claim is_allocation(@stays, result, @inventory, terms)
 
   left = List<Rooms>.filled_by(@free.size, at => @free[at] - terms.rooms_on(@first_night + at))
-  Displacement.between(@stays, @sold, allocate(@demands, left))
+  sold = allocate(@demands, left)
+  proof allocates_stays(@stays, @demands, @first_night, left, sold, @inventory, terms)
+  sold
+}
+
+pub fn Market.displacement(self, terms: Terms) -> Displacement {
+  require @inventory.has_room_for(terms)
+  claim result.is_between(@stays, @sold, @sold_with(terms))
+
+  Displacement.between(@stays, @sold, @sold_with(terms))
 }
 
 // How many of the group's nights the forecast says nothing about.

@@ -1,0 +1,63 @@
+// `allocate` works on positions in a list of nights. These carry its claims over to the calendar.
+part of market
+
+// Whether each demand is its stay, with nights counted from `first_night`.
+spec fn are_demands_of(stays: [Stay], demands: [Demand], first_night: Int, nights: Int) -> Bool {
+  demands.size == stays.size and every i, stay in stays {
+    demands[i].start == stay.start() - first_night
+      and demands[i].end == demands[i].start + stay.nights
+      and demands[i].end <= nights
+      and demands[i].rooms == stay.rooms
+  }
+}
+
+proof fn counts_same_guests(
+  stays: [Stay],
+  demands: [Demand],
+  first_night: Int,
+  nights: Int,
+  sold: [Rooms],
+  night: Int,
+) {
+  require are_demands_of(stays, demands, first_night, nights)
+  claim guests_on(stays, sold, night) == occupied(demands, sold, night - first_night)
+  claim 0 <= night - first_night < nights or guests_on(stays, sold, night) == 0
+
+  if sold.size > 0 {
+    counts_same_guests(stays, demands, first_night, nights, sold[..sold.size - 1], night)
+  }
+}
+
+proof fn allocates_stays(
+  stays: [Stay],
+  demands: [Demand],
+  first_night: DayNumber,
+  free: [Rooms],
+  sold: [Rooms],
+  inventory: Inventory,
+  group: Terms?,
+) {
+  require are_demands_of(stays, demands, first_night, free.size), sold.size == stays.size
+  require every at, rooms in free { rooms == rooms_left(inventory, group, first_night + at) }
+  require every at, rooms in free { occupied(demands, sold, at) <= rooms }
+  require every i, demand in demands {
+    sold[i] == demand.rooms
+      or (sold[i] < demand.rooms and is_shut_out(demands, sold[..i + 1], free))
+  }
+
+  claim is_allocation(stays, sold, inventory, group)
+
+  prove every night: Int {
+    guests_on(stays, sold, night) <= rooms_left(inventory, group, night)
+  } by {
+    counts_same_guests(stays, demands, first_night, free.size, sold, night)
+  }
+
+  prove every i in 0..stays.size {
+    every at in 0..free.size {
+      guests_on(stays, sold[..i + 1], first_night + at) == occupied(demands, sold[..i + 1], at)
+    }
+  } by {
+    counts_same_guests(stays, demands, first_night, free.size, sold[..i + 1], first_night + at)
+  }
+}
