@@ -44,6 +44,13 @@ pub data Offer {
 }
 
 pub fn Offer.new(group: Name, by: Person, terms: Terms, hotel: Hotel, now: Moment) -> Offer {
+  claim succeeds == (now < hotel.end_of(terms.arrival))
+  claim if succeeds {
+    result.status is :pending
+      and result.terms == terms
+      and result.expires_at == hotel.end_of(terms.arrival)
+  }
+
   Offer {
     group,
     entered_by: by,
@@ -69,11 +76,22 @@ pub fn Offer.holds_rooms(self) -> Bool { @status is :approved(_) | :confirmed(_)
 
 // The offer as it is at this time, whether or not its expiry has been saved.
 pub fn Offer.as_of(self, now: Moment) -> Offer {
+  claim result.holds_rooms() == @holds_at(now)
+  claim result == self or (now >= @expires_at and result == Offer { ..self, status: :expired })
+
   if @is_open() and now >= @expires_at { Offer { ..self, status: :expired } } else { self }
+}
+
+// An approved offer holds its rooms until it expires, and a confirmed one for good.
+pub spec fn Offer.holds_at(self, now: Moment) -> Bool {
+  @status is :confirmed(_) or (@status is :approved(_) and now < @expires_at)
 }
 
 // Who decides on a deal with these figures, which are none if the hotel has no room for it.
 pub fn goes_to(figures: Figures?) -> Role {
+  claim result != :sales
+  claim (result == :general_manager) == (figures is some(known) and known.profit < 0)
+
   if figures is some(known) and known.loses_money() { :general_manager } else { :revenue_manager }
 }
 
@@ -81,6 +99,11 @@ pub table may_approve(role: Role, loses_money: Bool) -> Bool {
   :general_manager | _     => true
   :revenue_manager | false => true
   _                | _     => false
+}
+
+// The same rule for claims, which mustn't share a slip in the table or in `loses_money`.
+pub spec fn has_say(role: Role, figures: Figures) -> Bool {
+  role == :general_manager or (role == :revenue_manager and figures.profit >= 0)
 }
 
 // ## Steps
@@ -120,9 +143,18 @@ pub fn Offer.approve(
 
   claim if succeeds { now < @expires_at or old @expires_at <= now }
 
-  // A deal that fits and makes money is never refused to a manager.
-  claim if old @status is :pending and by.role != :sales and until is none and min_profit is none {
-    if evaluate(market, @terms) is some(figures) and figures.profit >= 0 { succeeds }
+  // The hold ends when the manager says, or else in a week, but never after the pending offer
+  // would.
+  claim if succeeds {
+    @expires_at == (until else min(now + 168h, old @expires_at)) and @expires_at <= old @expires_at
+  }
+
+  // A deal that fits is never refused to a manager who may approve it.
+  claim if old @status is :pending and evaluate(market, @terms) is some(figures) {
+    succeeds
+      == (has_say(by.role, figures)
+        and (until is not some(end) or now < end <= old @expires_at)
+        and figures.profit >= (min_profit else figures.profit))
   }
 
   if @status is not :pending { fail wrong_status() }
@@ -153,8 +185,7 @@ spec fn Offer.is_soundly_approved(self, by: Actor, market: Market) -> Bool {
   :approved(approval) = @status else return false
   rooms = market.inventory
   approval.by == by.person
-    and by.role != :sales
-    and (approval.figures.profit >= 0 or by.role == :general_manager)
+    and has_say(by.role, approval.figures)
     and evaluate(market, @terms) == approval.figures
     and every night: Int {
       @terms.rooms_on(night) == 0 or rooms.held_on(night) + @terms.rooms_on(night) <= rooms.capacity
@@ -171,6 +202,22 @@ pub fn Offer.counter(
   market: Market,
   now: Moment,
 ) {
+  claim if fails { self == old self }
+  claim succeeds
+    == (old @status is :pending
+      and now < hotel.end_of(terms.arrival)
+      and evaluate(market, terms) is some(figures)
+      and has_say(by.role, figures))
+
+  // The counter records the profit of its own terms, which is what `accept` holds it to.
+  claim if succeeds and evaluate(market, terms) is some(figures) {
+    self == Offer {
+      ..old self,
+      status: :countered(Counter { by: by.person, at: now, note, terms, profit: figures.profit }),
+      expires_at: hotel.end_of(terms.arrival),
+    }
+  }
+
   if @status is not :pending { fail wrong_status() }
   expires_at = last_chance(terms, hotel, now)
   figures = figures_if_room(market, terms)
@@ -201,6 +248,17 @@ pub fn Offer.accept(edit self, author_role: Role?, market: Market, now: Moment) 
     approval.figures.profit >= 0 or approval.figures.profit >= counter.profit
   }
 
+  // A counter that still fits is never refused, and is approved whenever those allow it.
+  claim if old @status is :countered(counter) and evaluate(market, counter.terms) is some(figures) {
+    succeeds
+      and @holds_rooms()
+        == (author_role is some(role)
+          and has_say(role, figures)
+          and (figures.profit >= 0 or figures.profit >= counter.profit))
+  }
+
+  claim if succeeds and @holds_rooms() { @expires_at == min(now + 168h, old @expires_at) }
+
   :countered(counter) = @status else fail wrong_status()
   figures = figures_if_room(market, counter.terms)
   still_stands = author_role is some(role)
@@ -217,6 +275,14 @@ pub fn Offer.accept(edit self, author_role: Role?, market: Market, now: Moment) 
 
 // A deal that loses money is the general manager's to decline, as it is to approve.
 pub fn Offer.decline(edit self, by: Actor, note: Note, market: Market, now: Moment) {
+  claim if fails { self == old self }
+  claim succeeds
+    == (old @status is :pending
+      and (evaluate(market, old @terms) is not some(figures) or has_say(by.role, figures)))
+  claim if succeeds {
+    self == Offer { ..old self, status: :declined(Refusal { by: by.person, at: now, note }) }
+  }
+
   if @status is not :pending { fail wrong_status() }
   if evaluate(market, @terms) is some(figures) { check_authority(by.role, figures) }
   @status = :declined(Refusal { by: by.person, at: now, note })
@@ -224,6 +290,14 @@ pub fn Offer.decline(edit self, by: Actor, note: Note, market: Market, now: Mome
 
 // Sends new terms for a decision, or the same ones again.
 pub fn Offer.revise(edit self, terms: Terms, hotel: Hotel, now: Moment) {
+  claim if fails { self == old self }
+  claim succeeds
+    == (old @status is :pending | :countered(_) | :declined(_) | :expired
+      and now < hotel.end_of(terms.arrival))
+  claim if succeeds {
+    self == Offer { ..old self, terms, status: :pending, expires_at: hotel.end_of(terms.arrival) }
+  }
+
   if @holds_rooms() or @status is :withdrawn { fail wrong_status() }
   @expires_at = last_chance(terms, hotel, now)
   @terms = terms
@@ -231,12 +305,24 @@ pub fn Offer.revise(edit self, terms: Terms, hotel: Hotel, now: Moment) {
 }
 
 pub fn Offer.confirm(edit self) {
+  claim if old @status is :approved(approval) {
+    succeeds and self == Offer { ..old self, status: :confirmed(approval) }
+  } else {
+    fails and self == old self
+  }
+
   :approved(approval) = @status else fail wrong_status()
   @status = :confirmed(approval)
 }
 
 // This gives back any rooms that the offer holds, and is final.
 pub fn Offer.withdraw(edit self) {
+  claim if old @status is :declined(_) | :withdrawn | :expired {
+    fails and self == old self
+  } else {
+    succeeds and self == Offer { ..old self, status: :withdrawn }
+  }
+
   if not (@is_open() or @holds_rooms()) { fail wrong_status() }
   @status = :withdrawn
 }
