@@ -19,8 +19,14 @@ pub fn better_dates(
   current: Figures?,
   tonight: Int,
 ) -> List<Alternative> {
+  claim result.size <= 5
+  claim every date in result { date.is_better(market, terms, current, tonight) }
+  claim every i in 1..result.size { result[i - 1].figures.profit >= result[i].figures.profit }
+
   var better = List<Alternative>()
   for days in -furthest_move..=furthest_move {
+    invariant every date in better { date.is_better(market, terms, current, tonight) }
+
     if days == 0 { continue }
     moved = terms.moved(days) else continue
 
@@ -34,4 +40,21 @@ pub fn better_dates(
   better.sort_by(date => (-date.figures.profit.units, date.days_moved.abs()))
   better.truncate(most_suggestions)
   better
+}
+
+// Whether the group fits on this date, which hasn't passed, and would make just these figures
+// there.
+spec fn Alternative.is_better(
+  self,
+  market: Market,
+  terms: Terms,
+  current: Figures?,
+  tonight: Int,
+) -> Bool {
+  -14 <= @days_moved <= 14
+    and @days_moved != 0
+    and @arrival.day_number() == terms.start() + @days_moved
+    and @arrival.day_number() >= tonight
+    and evaluate(market, Terms { ..terms, arrival: @arrival }) == @figures
+    and (current is not some(own) or @figures.profit > own.profit)
 }

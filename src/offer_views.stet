@@ -13,7 +13,13 @@ import ./terms { Terms }
 
 pub data StayView is Json { stay: format.Flat<Stay>, income: Money, nights_outside_visit: Int }
 
+spec fn StayView.shows(self, stay: Stay) -> Bool {
+  @stay.value == stay and @income.units == stay.rooms * stay.nights * stay.rate.units
+}
+
 fn stay_view(stay: Stay, terms: Terms) -> StayView {
+  claim result.shows(stay)
+
   shared_nights = max(min(stay.end(), terms.end()) - max(stay.start(), terms.start()), 0)
   StayView {
     stay: format.Flat(stay),
@@ -32,7 +38,28 @@ pub data Report is Json {
   better_dates: List<Alternative>,
 }
 
+// Whether it has the figures that a decision on these terms would go by, and the stays behind them.
+pub spec fn Report.is_of(self, market: Market, terms: Terms) -> Bool {
+  @figures == evaluate(market, terms)
+    and @has_room == market.inventory.has_room_for(terms)
+    and @goes_to == goes_to(@figures)
+    and if @has_room {
+      displacement = market.displacement(terms)
+      all_show(@displaced, displacement.displaced)
+        and all_show(@replacements, displacement.replacements)
+    } else {
+      @displaced.size == 0 and @replacements.size == 0
+    }
+}
+
+spec fn all_show(views: [StayView], stays: [Stay]) -> Bool {
+  views.size == stays.size and every i, view in views { view.shows(stays[i]) }
+}
+
 fn report(market: Market, terms: Terms, tonight: Int) -> Report {
+  claim result.is_of(market, terms)
+  claim result.better_dates == better_dates(market, terms, result.figures, tonight)
+
   var figures: Figures? = none, displaced = List<StayView>(), replacements = List<StayView>()
   has_room = market.inventory.has_room_for(terms)
   if has_room {
@@ -90,6 +117,14 @@ pub data OfferView is Json {
 }
 
 pub fn in_full(id: Str, offer: Offer, market: Market, tonight: Int) -> OfferView {
+  claim if offer.status is :pending {
+    result.evaluation is some(shown) and shown.is_of(market, offer.terms)
+  }
+
+  claim if offer.status is :countered(counter) {
+    result.counter is some(shown) and shown.evaluation.is_of(market, counter.terms)
+  }
+
   var view = OfferView {
     id,
     group: offer.group,
@@ -131,6 +166,12 @@ pub data Summary is Json {
 }
 
 pub fn in_brief(id: Str, offer: Offer, market: Market) -> Summary {
+  claim if offer.status is :pending {
+    result.figures == evaluate(market, offer.terms) and result.goes_to == goes_to(result.figures)
+  } else {
+    result.goes_to is none
+  }
+
   summary = Summary {
     id,
     group: offer.group,
