@@ -51,19 +51,11 @@ pub fn Viewer.offer(self, state: State, id: Str, now: Moment) -> Offer {
 
 // The groups that hold rooms now, and that haven't left before this night.
 pub fn Viewer.holds(self, state: State, from_night: Int, now: Moment) -> List<Terms> {
-  state.holds(@hotel_id, from_night)
-    .filter(offer => offer.as_of(now).holds_rooms())
-    .map(offer => offer.terms)
+  state.live_holds(@hotel_id, from_night, now)
 }
 
 pub fn Viewer.market(self, state: State, now: Moment) -> Market {
-  forecast = state.forecasts.get(@hotel_id)
-
-  // Groups that have already left still count, since a forecast's stay may span their nights and
-  // ours.
-  tonight = @hotel.tonight(now)
-  first_night = if forecast is some(known) { min(known.earliest_night(), tonight) } else { tonight }
-  Market(@hotel, @holds(state, first_night, now), forecast, state.priorities)
+  state.market(@hotel_id, @hotel, now)
 }
 
 // The administrator sees every hotel's settings, but needs a role there to see anything more.

@@ -1,13 +1,15 @@
 // The stored data. rules.stet has the rules that every change to it has to follow.
-part rules
+part rules, proofs/state
 
 import server/saved_state { Tx }
 import server/store
 import ./forecast { Forecast }
 import ./hotel { Hotel, Role }
 import ./inventory { Inventory }
+import ./market { Market }
 import ./offer { Approval, Offer }
 import ./priorities { Priorities }
+import ./terms { Terms }
 
 // The account role of the chain's administrator. Every other account has role 0.
 pub const administrator = 1
@@ -48,9 +50,86 @@ pub State is store.Tables
 
 pub const database = saved_state.Database<State>.new()
 
+// The rooms that a hotel's offers are saved as holding on a night. This and the next are what
+// claims go by, so they read the whole table, and not an index.
+pub spec fn State.rooms_saved(self, hotel_id: Str, night: Int) -> Int {
+  @offers.entries().sum(((key, offer)) => {
+    is_held = offer.status is :approved(_) | :confirmed(_)
+    if key.0 == hotel_id and is_held { offer.terms.rooms_on(night) } else { 0 }
+  })
+}
+
+// The same, without the holds that have expired by `now`.
+pub spec fn State.rooms_held(self, hotel_id: Str, night: Int, now: Moment) -> Int {
+  @offers.entries().sum(((key, offer)) => {
+    if key.0 == hotel_id and offer.holds_at(now) { offer.terms.rooms_on(night) } else { 0 }
+  })
+}
+
 // The offers that are saved as holding rooms, and that haven't left before this night.
 pub fn State.holds(self, hotel_id: Str, from_night: Int) -> List<Offer> {
-  @offers.all_by(it => it.holds).under(hotel_id).after((hotel_id, from_night)).values()
+  claim result == @hold_rows(hotel_id, from_night).map(row => row.1)
+
+  // The store promises a proof that an index misses no row, but not that it repeats none, or how it
+  // orders ties.
+  var keys = @hold_keys(hotel_id, from_night)
+  keys.sort()
+  keys.dedup()
+  proof lists_hold_rows(self, hotel_id, from_night, keys)
+  keys.map(key => @offers.get(key) else panic("the index has just found it"))
+}
+
+pub spec fn State.hold_rows(self, hotel_id: Str, from_night: Int) -> [((Text, Text), Offer)] {
+  @offers.entries().filter(((key, offer)) => is_hold(key, offer, hotel_id, from_night))
+}
+
+pub spec fn is_hold(key: (Text, Text), offer: Offer, hotel_id: Str, from_night: Int) -> Bool {
+  key.0 == hotel_id and offer.holds_rooms() and offer.terms.end() > from_night
+}
+
+fn State.hold_keys(self, hotel_id: Str, from_night: Int) -> List<(Text, Text)> {
+  claim every key in result {
+    @offers.row(key) is some(offer) and is_hold(key, offer, hotel_id, from_night)
+  }
+
+  claim every key: (Text, Text) {
+    if @offers.row(key) is some(offer) and is_hold(key, offer, hotel_id, from_night) {
+      any i in 0..result.size { result[i] == key }
+    }
+  }
+
+  @offers.all_by(it => it.holds).under(hotel_id).after((hotel_id, from_night)).keys()
+}
+
+// The groups that hold rooms now, and that haven't left before this night.
+pub fn State.live_holds(self, hotel_id: Str, from_night: Int, now: Moment) -> List<Terms> {
+  claim every night: Int {
+    night < from_night
+      or result.sum(hold => Int(hold.rooms_on(night))) == @rooms_held(hotel_id, night, now)
+  }
+
+  @holds(hotel_id, from_night)
+    .filter(offer => offer.as_of(now).holds_rooms())
+    .map(offer => offer.terms)
+}
+
+pub fn State.market(self, hotel_id: Str, hotel: Hotel, now: Moment) -> Market {
+  claim result.is_for(hotel, @forecasts.row(hotel_id), @priorities)
+
+  // It has every live hold and no other, on each night that's to come or that a stay wants.
+  claim every night: Int {
+    if night >= hotel.tonight(now) or any stay in result.stays { stay.start() <= night } {
+      result.inventory.held_on(night) == @rooms_held(hotel_id, night, now)
+    }
+  }
+
+  forecast = @forecasts.get(hotel_id)
+
+  // Groups that have already left still count, since a forecast's stay may span their nights and
+  // ours.
+  tonight = hotel.tonight(now)
+  first_night = if forecast is some(known) { min(known.earliest_night(), tonight) } else { tonight }
+  Market(hotel, @live_holds(hotel_id, first_night, now), forecast, @priorities)
 }
 
 // Call this before giving out rooms. An expiry that wasn't saved would be undone if the clock were
@@ -64,6 +143,12 @@ pub fn State.save_expiries(edit self, hotel_id: Str, now: Moment) {
 
 // Whether the hotel has the rooms for all that's saved as held, from tonight on.
 pub fn State.can_honor_holds(self, hotel_id: Str, hotel: Hotel, now: Moment) -> Bool {
+  claim if result {
+    every night: Int {
+      night < hotel.tonight(now) or @rooms_saved(hotel_id, night) <= hotel.capacity
+    }
+  }
+
   tonight = hotel.tonight(now)
   holds = @holds(hotel_id, tonight).map(offer => offer.terms)
   not Inventory(hotel.capacity, holds).is_overbooked_from(tonight)
