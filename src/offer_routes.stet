@@ -1,14 +1,13 @@
 // The routes for a hotel's group offers.
-import error
 import json { Json }
 import server/http { Created, Reply, Request, Response, SignedIn }
 import server/saved_state { Tx }
 import server/verbs { Verbs }
-import ./access { Action }
-import ./hotel { Hotel, Name, Role }
-import ./market { Market }
+import ./access
+import ./desk { Step, Target }
+import ./hotel { Name, Role }
 import ./money { Money }
-import ./offer { Actor, Note, Offer, Person }
+import ./offer { Note, Person }
 import ./offer_views { OfferView, Stage, Summary }
 import ./paging { Wanted }
 import ./state { database }
@@ -64,11 +63,7 @@ fn list(
 
 fn show(caller: SignedIn<Text>, request: Request, hotel: Str, id: Str) -> OfferView {
   now = Clock.now()
-  database.read(request, state => {
-    viewer = access.permit(state, caller.id, hotel, :see)
-    offer = viewer.offer(state, id, now)
-    offer_views.in_full(id, offer, viewer.market(state, now), viewer.hotel.tonight(now))
-  })
+  database.read(request, state => desk.show(state, caller.id, hotel, id, now))
 }
 
 fn author(tx: Tx) -> Person {
@@ -80,65 +75,14 @@ data NewOffer is Json { group: Name, terms: Terms }
 
 fn enter(caller: SignedIn<Text>, request: Request, hotel: Str, new: NewOffer) -> Response {
   database.write(request, caller, (state, tx) => {
-    viewer = access.permit(state, tx.user_id, hotel, :sell)
-    state.save_expiries(viewer.hotel_id, tx.now)  // so that they don't count toward the quota
     id = tx.new_id()
-    offer = Offer(new.group, author(tx), new.terms, viewer.hotel, tx.now)
-    state.offers.insert(viewer.key(id), offer)
-    market = viewer.market(state, tx.now)
-    Created(offer_views.in_full(id, offer, market, viewer.hotel.tonight(tx.now))).respond()
+    Created(desk.enter(edit state, author(tx), hotel, id, new.group, new.terms, tx.now)).respond()
   })
 }
 
-// The offer that a step is for, as its sender last saw it.
-data Target { hotel: Str, id: Str, revision: Int }
-
-// All that a step on an offer depends on, as it is during that step's change.
-type Setting {
-  actor: Actor,
-  hotel: Hotel,
-  market: Market,
-  now: Moment,
-  // none unless the offer was countered by someone who's still on the staff
-  counter_author_role: Role?,
-}
-
-// Checks a step and takes it in one change, so two approvals can't both count on the same rooms.
-fn take_step(
-  caller: SignedIn<Text>,
-  request: Request,
-  action: Action,
-  target: Target,
-  step: fn(edit Offer, Setting) fails error.Error,
-) -> Response {
+fn take_step(caller: SignedIn<Text>, request: Request, target: Target, step: Step) -> Response {
   database.write(request, caller, (state, tx) => {
-    viewer = access.permit(state, tx.user_id, target.hotel, action)
-    state.save_expiries(viewer.hotel_id, tx.now)
-    var offer = viewer.offer(state, target.id, tx.now)
-    if offer.revision != target.revision {
-      fail error.conflict("the offer has changed, so read it again", code: "stale_revision")
-    }
-
-    setting = Setting {
-      actor: Actor { person: author(tx), role: viewer.role },
-      hotel: viewer.hotel,
-      market: viewer.market(state, tx.now),
-      now: tx.now,
-      counter_author_role: if offer.countered_by() is some(manager) {
-        viewer.role_of(state, manager.id)
-      } else {
-        none
-      },
-    }
-
-    step(edit offer, setting)
-    offer.revision += 1
-    state.offers.put(viewer.key(target.id), offer)
-
-    // A step that changes the market leaves the offer with no evaluation to show, so it can be
-    // reused.
-    tonight = viewer.hotel.tonight(tx.now)
-    http.json_of(200, offer_views.in_full(target.id, offer, setting.market, tonight))
+    http.json_of(200, desk.take_step(edit state, author(tx), target, step, tx.now))
   })
 }
 
@@ -152,9 +96,7 @@ fn approve(
   body: Approve,
 ) -> Response {
   target = Target { hotel, id, revision: body.revision }
-  take_step(caller, request, :decide, target, (offer, setting) => {
-    offer.approve(setting.actor, setting.market, setting.now, body.expires_at, body.min_profit)
-  })
+  take_step(caller, request, target, :approve(body.expires_at, body.min_profit))
 }
 
 data NewCounter is Json { revision: Int, terms: Terms, note: Note = "" }
@@ -167,9 +109,7 @@ fn counter(
   body: NewCounter,
 ) -> Response {
   target = Target { hotel, id, revision: body.revision }
-  take_step(caller, request, :decide, target, (offer, setting) => {
-    offer.counter(setting.actor, body.terms, body.note, setting.hotel, setting.market, setting.now)
-  })
+  take_step(caller, request, target, :counter(body.terms, body.note))
 }
 
 data Decline is Json { revision: Int, note: Note = "" }
@@ -182,35 +122,29 @@ fn decline(
   body: Decline,
 ) -> Response {
   target = Target { hotel, id, revision: body.revision }
-  take_step(caller, request, :decide, target, (offer, setting) => {
-    offer.decline(setting.actor, body.note, setting.market, setting.now)
-  })
+  take_step(caller, request, target, :decline(body.note))
 }
 
 data Revise is Json { revision: Int, terms: Terms }
 
 fn revise(caller: SignedIn<Text>, request: Request, hotel: Str, id: Str, body: Revise) -> Response {
   target = Target { hotel, id, revision: body.revision }
-  take_step(caller, request, :sell, target, (offer, setting) => {
-    offer.revise(body.terms, setting.hotel, setting.now)
-  })
+  take_step(caller, request, target, :revise(body.terms))
 }
 
 data Seen is Json { revision: Int }
 
 fn accept(caller: SignedIn<Text>, request: Request, hotel: Str, id: Str, body: Seen) -> Response {
   target = Target { hotel, id, revision: body.revision }
-  take_step(caller, request, :sell, target, (offer, setting) => {
-    offer.accept(setting.counter_author_role, setting.market, setting.now)
-  })
+  take_step(caller, request, target, :accept)
 }
 
 fn confirm(caller: SignedIn<Text>, request: Request, hotel: Str, id: Str, body: Seen) -> Response {
   target = Target { hotel, id, revision: body.revision }
-  take_step(caller, request, :sell, target, (offer, _) => offer.confirm())
+  take_step(caller, request, target, :confirm)
 }
 
 fn withdraw(caller: SignedIn<Text>, request: Request, hotel: Str, id: Str, body: Seen) -> Response {
   target = Target { hotel, id, revision: body.revision }
-  take_step(caller, request, :sell, target, (offer, _) => offer.withdraw())
+  take_step(caller, request, target, :withdraw)
 }
