@@ -4,7 +4,7 @@ import error
 import ./access { Action, Viewer }
 import ./hotel { Name }
 import ./money { Money }
-import ./offer { Actor, Note, Offer, Person }
+import ./offer { Actor, in_the_past, Note, Offer, Person }
 import ./offer_views { OfferView }
 import ./state { State }
 import ./terms { Terms }
@@ -78,11 +78,16 @@ pub fn take_step(
     :withdraw => offer.withdraw()
   }
 
+  // The market only has the holds from tonight on. An offer expires before its nights are past, but
+  // that time was saved earlier, and the rules of the hotel's time zone may have changed since.
+  tonight = viewer.hotel.tonight(now)
+  if offer.status is :approved(_) and offer.terms.start() < tonight { fail in_the_past() }
+
   offer.revision += 1
   state.save_expiries(viewer.hotel_id, now)
   state.offers.put(viewer.key(target.id), offer)
 
   // A step that changes the market leaves the offer with no evaluation to show, so it can be
   // reused.
-  offer_views.in_full(target.id, offer, market, viewer.hotel.tonight(now))
+  offer_views.in_full(target.id, offer, market, tonight)
 }

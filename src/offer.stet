@@ -63,11 +63,12 @@ pub fn Offer.new(group: Name, by: Person, terms: Terms, hotel: Hotel, now: Momen
 // No offer stays open past the day of arrival, and none is made for a day that's over.
 fn last_chance(terms: Terms, hotel: Hotel, now: Moment) -> Moment {
   end = hotel.end_of(terms.arrival)
-  if end <= now {
-    fail error.bad_request("the day of arrival is over", code: "in_the_past")
-  }
-
+  if end <= now { fail in_the_past() }
   end
+}
+
+pub fn in_the_past() -> error.Error {
+  error.bad_request("the day of arrival is over", code: "in_the_past")
 }
 
 pub fn Offer.is_open(self) -> Bool { @status is :pending | :countered(_) | :approved(_) }

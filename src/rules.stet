@@ -76,6 +76,11 @@ pub State is saved_state.Stored {
       within_quota,
       message: "A hotel may have 1,000 open offers, and 100,000 in all.",
     )
+
+    if not tx.skips_proof {
+      proved require oversells_nothing(before, after)
+      proved require honors_holds_if_smaller(before, after, tx.now)
+    }
   }
 }
 
@@ -130,4 +135,27 @@ fn State.has_authority(self, hotel_id: Str, approval: Approval) -> Bool {
 fn State.is_within_quota(self, hotel_id: Str) -> Bool {
   @offers.all_by(it => it.open).under(hotel_id).count() <= 1_000
     and @offers.count_under(hotel_id) <= 100_000
+}
+
+spec fn State.capacity(self, hotel_id: Str) -> Int { @hotels.row(hotel_id)?.capacity else 0 }
+
+// On any night for which a change gives out rooms, the hotel has all the rooms that groups then
+// hold.
+spec fn oversells_nothing(before: State, after: State) -> Bool {
+  every hotel_id: Text {
+    every night: Int {
+      after.rooms_saved(hotel_id, night)
+        <= max(before.rooms_saved(hotel_id, night), after.capacity(hotel_id))
+    }
+  }
+}
+
+// A hotel that shrinks keeps the rooms that groups hold from tonight on.
+spec fn honors_holds_if_smaller(before: State, after: State, now: Moment) -> Bool {
+  every hotel_id: Text {
+    after.capacity(hotel_id) >= before.capacity(hotel_id)
+      or (after.hotels.row(hotel_id) is some(hotel) and every night: Int {
+        night < hotel.tonight(now) or after.rooms_saved(hotel_id, night) <= hotel.capacity
+      })
+  }
 }

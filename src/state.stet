@@ -23,13 +23,13 @@ pub StaffIndexes is store.Indexes<(Text, Text), Role> {
 // Both go by an offer's saved status, so an offer that has expired stays in them until that's
 // saved.
 pub data OfferIndexes {
-  open: store.Index<(Text, Moment)>,  // by hotel and expiry
-  holds: store.Index<(Text, Int)>,    // by hotel and day of departure
+  open: store.Index<(Text, Int)>,   // by hotel and expiry in microseconds, whose order proofs know
+  holds: store.Index<(Text, Int)>,  // by hotel and day of departure
 }
 
 pub OfferIndexes is store.Indexes<(Text, Text), Offer> {
   fn add_keys(edit self, key: (Text, Text), offer: Offer) {
-    if offer.is_open() { @open.add((key.0, offer.expires_at)) }
+    if offer.is_open() { @open.add((key.0, offer.expires_at.micros())) }
     if offer.holds_rooms() { @holds.add((key.0, offer.terms.end())) }
   }
 }
@@ -94,11 +94,11 @@ fn State.hold_keys(self, hotel_id: Str, from_night: Int) -> List<(Text, Text)> {
 
   claim every key: (Text, Text) {
     if @offers.row(key) is some(offer) and is_hold(key, offer, hotel_id, from_night) {
-      any i in 0..result.size { result[i] == key }
+      result.has(key)
     }
   }
 
-  @offers.all_by(it => it.holds).under(hotel_id).after((hotel_id, from_night)).keys()
+  @offers.all_by(it => it.holds).after((hotel_id, from_night)).under(hotel_id).keys()
 }
 
 // The groups that hold rooms now, and that haven't left before this night.
@@ -135,10 +135,62 @@ pub fn State.market(self, hotel_id: Str, hotel: Hotel, now: Moment) -> Market {
 // Call this before giving out rooms. An expiry that wasn't saved would be undone if the clock were
 // set back, and two groups would then hold the same rooms.
 pub fn State.save_expiries(edit self, hotel_id: Str, now: Moment) {
-  for key in @offers.all_by(it => it.open).under(hotel_id).through((hotel_id, now)).keys() {
+  claim every key: (Text, Text) {
+    @offers.row(key)
+      == if key.0 == hotel_id { as_of(old @offers.row(key), now) } else { old @offers.row(key) }
+  }
+
+  claim every night: Int {
+    @rooms_saved(hotel_id, night) == (old self).rooms_held(hotel_id, night, now)
+  }
+
+  claim every other: Text {
+    every night: Int {
+      @rooms_saved(other, night) <= (old self).rooms_saved(other, night)
+    }
+  }
+
+  keys = @overdue_keys(hotel_id, now.micros())
+  for done, key in keys {
+    invariant every other: (Text, Text) {
+      @offers.row(other)
+        == if keys[..done].has(other) {
+          as_of(old @offers.row(other), now)
+        } else {
+          old @offers.row(other)
+        }
+    }
+
+    invariant every night: Int {
+      @rooms_held(hotel_id, night, now) == (old self).rooms_held(hotel_id, night, now)
+    }
+
+    invariant every other: Text {
+      every night: Int {
+        @rooms_saved(other, night) <= (old self).rooms_saved(other, night)
+      }
+    }
+
     offer = @offers.get(key) else panic("the index has just found it")
     @offers.put(key, offer.as_of(now))
   }
+}
+
+pub spec fn as_of(row: Offer?, now: Moment) -> Offer? {
+  if row is some(offer) { offer.as_of(now) } else { none }
+}
+
+fn State.overdue_keys(self, hotel_id: Str, now_micros: Int) -> List<(Text, Text)> {
+  claim every key in result { key.0 == hotel_id }
+  claim every id: Text {
+    if @offers.row((hotel_id, id)) is some(offer)
+        and offer.is_open()
+        and offer.expires_at.micros() <= now_micros {
+      result.has((hotel_id, id))
+    }
+  }
+
+  @offers.all_by(it => it.open).under(hotel_id).through((hotel_id, now_micros)).keys()
 }
 
 // Whether the hotel has the rooms for all that's saved as held, from tonight on.
