@@ -13,23 +13,29 @@ pub State is saved_state.Stored {
     is_administrator = tx.role >= administrator
     by_administrator = hotels.all_changes(before.hotels, (_, _, _) => is_administrator)
       and staff.all_changes(before.staff, (_, _, _) => is_administrator)
-    tx.guard_rule("only the administrator changes a hotel or its staff", by_administrator)
+    kept_by_administrator =
+      tx.keeps_rule("only the administrator changes a hotel or its staff", by_administrator)
+    proved require kept_by_administrator
 
     same_priorities = priorities == before.priorities
-    tx.guard_rule("only the administrator sets priorities", is_administrator or same_priorities)
+    kept_priorities =
+      tx.keeps_rule("only the administrator sets priorities", is_administrator or same_priorities)
+    proved require kept_priorities
 
     by_manager = forecasts.all_changes(before.forecasts, (hotel_id, _, _) => {
       before.staff.get((hotel_id, tx.user_id)) is some(:revenue_manager | :general_manager)
     })
 
-    tx.guard_rule("only a hotel's managers change its forecast", by_manager)
+    kept_by_manager = tx.keeps_rule("only a hotel's managers change its forecast", by_manager)
+    proved require kept_by_manager
 
     by_staff = offers.all_changes(before.offers, ((hotel_id, _), earlier, later) => {
       is_expiry = later == earlier.map(offer => offer.as_of(tx.now))
       is_expiry or before.staff.has((hotel_id, tx.user_id))
     })
 
-    tx.guard_rule("only a hotel's staff change its offers", by_staff)
+    kept_by_staff = tx.keeps_rule("only a hotel's staff change its offers", by_staff)
+    proved require kept_by_staff
 
     within_capacity = offers.all_changes(before.offers, ((hotel_id, _), _, later) => {
       after.has_rooms_held_by(hotel_id, later else return true)
@@ -48,7 +54,9 @@ pub State is saved_state.Stored {
       honors_hold((earlier else return true).as_of(tx.now), later, role)
     })
 
-    tx.guard_rule("an approved offer keeps its rooms and its terms until it expires", holds_kept)
+    kept_holds =
+      tx.keeps_rule("an approved offer keeps its rooms and its terms until it expires", holds_kept)
+    proved require kept_holds
 
     rightly_approved = offers.all_changes(before.offers, ((hotel_id, _), earlier, later) => {
       before.is_rightly_approved(
@@ -59,10 +67,11 @@ pub State is saved_state.Stored {
       )
     })
 
-    tx.guard_rule(
+    kept_rightly_approved = tx.keeps_rule(
       "a manager approves a deal, and the general manager one that loses money",
       rightly_approved,
     )
+    proved require kept_rightly_approved
 
     // A manager's queue evaluates every pending offer, so this limits its work as well as the
     // storage. Unlike the rules above, a request can break it, and then gets 409.
@@ -80,6 +89,7 @@ pub State is saved_state.Stored {
     if not tx.skips_proof {
       proved require oversells_nothing(before, after)
       proved require honors_holds_if_smaller(before, after, tx.now)
+      proved require approves_on_true_figures(before, after, tx.now)
     }
   }
 }
@@ -157,5 +167,20 @@ spec fn honors_holds_if_smaller(before: State, after: State, now: Moment) -> Boo
       or (after.hotels.row(hotel_id) is some(hotel) and every night: Int {
         night < hotel.tonight(now) or after.rooms_saved(hotel_id, night) <= hotel.capacity
       })
+  }
+}
+
+// A new approval has the figures that the stored forecast and holds gave its terms, and is in the
+// name of someone who may approve those. So what it records can't hide a loss.
+spec fn approves_on_true_figures(before: State, after: State, now: Moment) -> Bool {
+  every key: (Text, Text) {
+    if after.offers.row(key) is some(offer)
+        and offer.status is :approved(approval)
+        and before.offers.row(key) != offer {
+      before.hotels.row(key.0) is some(hotel)
+        and evaluate(before.market(key.0, hotel, now), offer.terms) == approval.figures
+        and before.staff.row((key.0, approval.by.id)) is some(role)
+        and has_say(role, approval.figures)
+    }
   }
 }

@@ -3,11 +3,12 @@ part rules, proofs/state
 
 import server/saved_state { Tx }
 import server/store
+import ./evaluation { evaluate }
 import ./forecast { Forecast }
 import ./hotel { Hotel, Role }
 import ./inventory { Inventory }
 import ./market { Market }
-import ./offer { Approval, Offer }
+import ./offer { Approval, has_say, Offer }
 import ./priorities { Priorities }
 import ./terms { Terms }
 
