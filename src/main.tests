@@ -5,6 +5,7 @@ import tasks
 import server/access_test { Customer }
 import server/request_search
 import server/scenarios { Reply, TestClient, anonymous, as_user, day, wait }
+import server/two_worlds
 import ./samples { group, june }
 import ./terms { Terms }
 
@@ -53,9 +54,14 @@ fn hire(root: TestClient, path: Str, name: Str, role: Str) -> TestClient {
   person
 }
 
+// Returns the new hotel's path.
+fn add_hotel(root: TestClient, name: Str) -> Text {
+  "/hotels/{root.post("/hotels", resort.replace("Playa", name)).text_at("id")}"
+}
+
 fn open_hotel(name: Str = "playa") -> Team {
   root = log_in("root")
-  path = "/hotels/{root.post("/hotels", resort.replace("Playa", name)).text_at("id")}"
+  path = add_hotel(root, name)
   Team {
     path,
     root,
@@ -537,6 +543,32 @@ fn set_up_customer(name: Str) -> Customer {
 test "each route keeps hotels apart, and refuses the wrong roles" {
   set_time_limit(5m)
   access_test.run(with_server, set_up_customer, [:shared_reply("GET /priorities")])
+}
+
+test "another hotel's staff can't tell that a hotel has a forecast, offers or holds" {
+  set_time_limit(5m)
+  two_worlds.run(with_server, worlds => {
+    root = log_in("root")
+    (playa, sierra) = (add_hotel(root, "playa"), add_hotel(root, "sierra"))
+    (sam, gil) = (hire(root, playa, "sam", "sales"), hire(root, playa, "gil", "general_manager"))
+    ann = hire(root, sierra, "ann", "sales")
+    body = offer_body(group(12, [7], rate: 150))
+    approved = worlds.secretly(sam, [ann], () => {
+      expect gil.put("{playa}/forecast", busy_week).status() == 204
+      id = sam.post("{playa}/offers", body).text_at("id")
+      gil.post("{playa}/offers/{id}/approve", `{"revision":1}`)
+    })
+
+    expect ann.post("{sierra}/offers", body).status() == 201
+    for hotel in [playa, sierra] {
+      for verb in ["accept", "confirm"] {
+        path = "{hotel}/offers/{approved.text_at("id")}/{verb}"
+        expect ann.post(path, `{"revision":2}`).status() == 404
+      }
+    }
+
+    worlds.also_get([sierra, playa].map(hotel => "{hotel}/nights?from=2027-06-11&count=3"))
+  })
 }
 
 // This sends thousands of generated requests, and fails if one breaks a rule in rules.stet, causes
