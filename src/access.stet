@@ -29,6 +29,12 @@ pub check Viewer {
 pub fn permit(state: State, user_id: Str, hotel_id: Str, action: Action) -> Viewer {
   claim if succeeds { result.user_id == user_id and result.hotel_id == hotel_id }
   claim if succeeds { state.staff.row((hotel_id, user_id)) == result.role }
+  claim if succeeds { state.hotels.row(hotel_id) == result.hotel }
+
+  // Sales staff sell, managers forecast and decide, and all of them see. Nobody else does anything.
+  claim succeeds
+    == (state.staff.row((hotel_id, user_id)) is some(role)
+      and (action == :see or (action == :sell) == (role == :sales)))
 
   role = error.found(state.staff.get((hotel_id, user_id)))
   if not may(role, action) {

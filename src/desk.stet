@@ -1,15 +1,100 @@
-// What a hotel's staff do with its offers, as functions of the stored data. The routes only pass
-// their inputs on, so that claims can cover all that a request does.
+// What a hotel's staff do with its offers and its forecast, as functions of the stored data. The
+// routes only pass their inputs on, so that claims can cover all that a request does. Put new logic
+// here.
 import error
+import json { Json }
+import time
+import server/http
 import ./access { Action, Viewer }
-import ./hotel { Name }
+import ./calendar { Day }
+import ./forecast { Forecast }
+import ./hotel { Name, Role }
+import ./inventory { Inventory }
 import ./money { Money }
 import ./offer { Actor, in_the_past, Note, Offer, Person }
-import ./offer_views { OfferView }
+import ./offer_views { OfferView, Stage, Summary }
+import ./paging { Wanted }
 import ./state { State }
 import ./terms { Terms }
 
+pub fn show_forecast(state: State, user_id: Str, hotel_id: Str) -> Forecast {
+  viewer = access.permit(state, user_id, hotel_id, :see)
+  error.found(state.forecasts.get(viewer.hotel_id))
+}
+
+pub type NightCount = Int where 1 <= it <= 366
+pub data Period is http.Query { from: Day, count: NightCount = 31 }
+pub data NightView is Json { night: time.Date, held: Int, free: Int }
+pub data NightsView is Json { nights: List<NightView> }
+
+// How many rooms groups hold on each night, and how many they leave.
+pub fn nights(
+  state: State,
+  user_id: Str,
+  hotel_id: Str,
+  period: Period,
+  now: Moment,
+) -> NightsView {
+  claim if succeeds {
+    result.nights.size == period.count and every at, shown in result.nights {
+      shown.held == state.rooms_held(hotel_id, period.from.day_number() + at, now)
+    }
+  }
+
+  viewer = access.permit(state, user_id, hotel_id, :see)
+  first_night = period.from.day_number()
+  inventory = Inventory(viewer.hotel.capacity, viewer.holds(state, first_night, now))
+  NightsView { nights: night_views(inventory, first_night, period.count) }
+}
+
+fn night_views(inventory: Inventory, first_night: Int, count: NightCount) -> List<NightView> {
+  List.filled_by(count, at => {
+    night = first_night + at
+    NightView {
+      night: time.Date.from_day_number(night),
+      held: inventory.held_on(night),
+      free: inventory.free_on(night),
+    }
+  })
+}
+
+pub data Filter is http.Query { status: Stage?, goes_to: Role? }
+pub data OffersView { offers: List<Summary>, next: Text? }
+pub OffersView is Json { writes_null = true }
+
+// With `goes_to`, this is a manager's queue. The oldest offers come first.
+pub fn list(
+  state: State,
+  user_id: Str,
+  hotel_id: Str,
+  filter: Filter,
+  wanted: Wanted,
+  now: Moment,
+) -> OffersView {
+  claim succeeds == (state.staff.row((hotel_id, user_id)) is not none)
+
+  viewer = access.permit(state, user_id, hotel_id, :see)
+  market = viewer.market(state, now)
+  rows = state.offers.all().under(viewer.hotel_id)
+  page = rows.page(wanted.from, wanted.limit, ((_, id), saved) => {
+    offer = saved.as_of(now)
+    if filter.status is some(status) and offer_views.stage(offer) != status { return none }
+    summary = offer_views.in_brief(id, offer, market)
+    if filter.goes_to is none or summary.goes_to == filter.goes_to { some(summary) } else { none }
+  })
+
+  OffersView { offers: page.items, next: page.next }
+}
+
 pub fn show(state: State, user_id: Str, hotel_id: Str, id: Str, now: Moment) -> OfferView {
+  // A pending offer is shown with the figures that approving it now would go by.
+  claim if succeeds and result.status == :pending {
+    state.hotels.row(hotel_id) is some(hotel)
+      and state.offers.row((hotel_id, id)) is some(saved)
+      and result.evaluation is some(shown)
+      and shown.is_of(state.market(hotel_id, hotel, now), saved.terms)
+  }
+
   viewer = access.permit(state, user_id, hotel_id, :see)
   offer = viewer.offer(state, id, now)
   offer_views.in_full(id, offer, viewer.market(state, now), viewer.hotel.tonight(now))

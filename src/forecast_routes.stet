@@ -3,6 +3,7 @@ import error
 import server/http { Request, Response, SignedIn, Staff }
 import server/verbs { Verbs }
 import ./access
+import ./desk
 import ./forecast { Forecast }
 import ./priorities { Priorities }
 import ./state { database }
@@ -34,10 +35,7 @@ fn set_priorities(caller: Staff<Text>, request: Request, priorities: Priorities)
 }
 
 fn show(caller: SignedIn<Text>, request: Request, hotel: Str) -> Response {
-  database.read(request, state => {
-    viewer = access.permit(state, caller.id, hotel, :see)
-    http.json_of(200, error.found(state.forecasts.get(viewer.hotel_id)))
-  })
+  database.read(request, state => http.json_of(200, desk.show_forecast(state, caller.id, hotel)))
 }
 
 fn upload(

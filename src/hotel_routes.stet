@@ -1,13 +1,11 @@
 // The routes for the chain's hotels.
 import error
 import json { Json }
-import time
 import server/http { Created, Reply, Request, Response, SignedIn, Staff }
 import server/verbs { Verbs }
 import ./access
-import ./calendar { Day }
+import ./desk { NightsView, Period }
 import ./hotel { Currency, Hotel, Name, Rooms, ZoneName }
-import ./inventory { Inventory }
 import ./money { Rate }
 import ./paging { Wanted }
 import ./state { database }
@@ -97,27 +95,7 @@ fn change(caller: Staff<Text>, request: Request, hotel: Str, changes: Changes) -
   })
 }
 
-type NightCount = Int where 1 <= it <= 366
-data Period is http.Query { from: Day, count: NightCount = 31 }
-data NightView is Json { night: time.Date, held: Int, free: Int }
-data NightsView is Json { nights: List<NightView> }
-
-// How many rooms groups hold on each night, and how many they leave.
 fn nights(caller: SignedIn<Text>, request: Request, hotel: Str, period: Period) -> NightsView {
   now = Clock.now()
-  database.read(request, state => {
-    viewer = access.permit(state, caller.id, hotel, :see)
-    first_night = period.from.day_number()
-    inventory = Inventory(viewer.hotel.capacity, viewer.holds(state, first_night, now))
-    NightsView {
-      nights: List.filled_by(period.count, at => {
-        night = first_night + at
-        NightView {
-          night: time.Date.from_day_number(night),
-          held: inventory.held_on(night),
-          free: inventory.free_on(night),
-        }
-      }),
-    }
-  })
+  database.read(request, state => desk.nights(state, caller.id, hotel, period, now))
 }

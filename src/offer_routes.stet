@@ -3,12 +3,11 @@ import json { Json }
 import server/http { Created, Reply, Request, Response, SignedIn }
 import server/saved_state { Tx }
 import server/verbs { Verbs }
-import ./access
-import ./desk { Step, Target }
-import ./hotel { Name, Role }
+import ./desk { Filter, OffersView, Step, Target }
+import ./hotel { Name }
 import ./money { Money }
 import ./offer { Note, Person }
-import ./offer_views { OfferView, Stage, Summary }
+import ./offer_views { OfferView }
 import ./paging { Wanted }
 import ./state { database }
 import ./terms { Terms }
@@ -33,11 +32,6 @@ pub fn add_routes(edit router: http.Router<Text>) {
   })
 }
 
-data Filter is http.Query { status: Stage?, goes_to: Role? }
-data OffersView { offers: List<Summary>, next: Text? }
-OffersView is Json { writes_null = true }
-
-// With `goes_to`, this is a manager's queue. The oldest offers come first.
 fn list(
   caller: SignedIn<Text>,
   request: Request,
@@ -46,19 +40,7 @@ fn list(
   wanted: Wanted,
 ) -> OffersView {
   now = Clock.now()
-  database.read(request, state => {
-    viewer = access.permit(state, caller.id, hotel, :see)
-    market = viewer.market(state, now)
-    rows = state.offers.all().under(viewer.hotel_id)
-    page = rows.page(wanted.from, wanted.limit, ((_, id), saved) => {
-      offer = saved.as_of(now)
-      if filter.status is some(status) and offer_views.stage(offer) != status { return none }
-      summary = offer_views.in_brief(id, offer, market)
-      if filter.goes_to is none or summary.goes_to == filter.goes_to { some(summary) } else { none }
-    })
-
-    OffersView { offers: page.items, next: page.next }
-  })
+  database.read(request, state => desk.list(state, caller.id, hotel, filter, wanted, now))
 }
 
 fn show(caller: SignedIn<Text>, request: Request, hotel: Str, id: Str) -> OfferView {

@@ -117,6 +117,7 @@ pub data OfferView is Json {
 }
 
 pub fn in_full(id: Str, offer: Offer, market: Market, tonight: Int) -> OfferView {
+  claim result.status == stage(offer)
   claim if offer.status is :pending {
     result.evaluation is some(shown) and shown.is_of(market, offer.terms)
   }
