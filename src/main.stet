@@ -13,6 +13,7 @@ import ./accounts
 import ./forecast_routes
 import ./hotel_routes
 import ./offer_routes
+import ./privacy
 import ./staff_routes
 import ./state { administrator, database }
 

@@ -1,0 +1,168 @@
+// Proves that a hotel's offers and forecast make no difference to anyone who isn't on its staff.
+// Nothing calls this code.
+import error
+import ./desk { NightsView, Period, Step, Target }
+import ./hotel { Hotel, Name }
+import ./offer { Person }
+import ./state { is_hold, State }
+import ./terms { Terms }
+
+// Whether two states only differ in the offers and forecasts of hotels where the user has no role.
+// There may be any number of those, and they may differ in any way.
+pub spec fn look_alike(a: State, b: State, user_id: Str) -> Bool {
+  a.priorities == b.priorities
+    and identical(a.hotels, b.hotels)
+    and identical(a.staff, b.staff)
+    and every hotel_id: Text {
+      a.staff.row((hotel_id, user_id)) is none or agree_on(a, b, hotel_id)
+    }
+}
+
+spec fn agree_on(a: State, b: State, hotel_id: Str) -> Bool {
+  a.forecasts.row(hotel_id) == b.forecasts.row(hotel_id)
+    and every id: Text { a.offers.row((hotel_id, id)) == b.offers.row((hotel_id, id)) }
+}
+
+type Outcome<T> = replied(T) | refused(error.Error)
+
+inline fn outcome<T>(reply: fn() -> T fails error.Error) -> Outcome<T> {
+  :replied(reply() catch refusal { return :refused(refusal) })
+}
+
+pub fn forecast_is_private(a: State, b: State, user_id: Str, hotel_id: Str) -> ProofOnly<Bool>
+    fails nothing {
+  proved require look_alike(a, b, user_id)
+  claim result
+
+  first = outcome(() => desk.show_forecast(a, user_id, hotel_id))
+  second = outcome(() => desk.show_forecast(b, user_id, hotel_id))
+  proof_only(identical(first, second))
+}
+
+pub fn nights_are_private(
+  a: State,
+  b: State,
+  user_id: Str,
+  hotel_id: Str,
+  period: Period,
+  now: Moment,
+) -> ProofOnly<Bool> fails nothing {
+  proved require look_alike(a, b, user_id)
+  claim result
+
+  proof finds_same_holds(a, b, hotel_id)
+  first = outcome(() => desk.nights(a, user_id, hotel_id, period, now))
+  second = outcome(() => desk.nights(b, user_id, hotel_id, period, now))
+  proof_only(identical(first, second))
+}
+
+pub fn offer_is_private(
+  a: State,
+  b: State,
+  user_id: Str,
+  hotel_id: Str,
+  id: Str,
+  now: Moment,
+) -> ProofOnly<Bool> fails nothing {
+  proved require look_alike(a, b, user_id)
+  claim result
+
+  proof has_same_market(a, b, hotel_id, now)
+  first = outcome(() => desk.show(a, user_id, hotel_id, id, now))
+  second = outcome(() => desk.show(b, user_id, hotel_id, id, now))
+  proof_only(identical(first, second))
+}
+
+pub fn entering_is_private(
+  edit a: State,
+  edit b: State,
+  by: Person,
+  hotel_id: Str,
+  id: Str,
+  group: Name,
+  terms: Terms,
+  now: Moment,
+) -> ProofOnly<Bool> fails nothing {
+  proved require look_alike(a, b, by.id)
+  claim result
+
+  proof has_same_market(a, b, hotel_id, now)
+  first = outcome(() => desk.enter(edit a, by, hotel_id, id, group, terms, now))
+  second = outcome(() => desk.enter(edit b, by, hotel_id, id, group, terms, now))
+  proof_only(identical(first, second) and look_alike(a, b, by.id))
+}
+
+pub fn step_is_private(
+  edit a: State,
+  edit b: State,
+  by: Person,
+  target: Target,
+  step: Step,
+  now: Moment,
+) -> ProofOnly<Bool> fails nothing {
+  proved require look_alike(a, b, by.id)
+  claim result
+
+  proof has_same_market(a, b, target.hotel, now)
+  first = outcome(() => desk.take_step(edit a, by, target, step, now))
+  second = outcome(() => desk.take_step(edit b, by, target, step, now))
+  proof_only(identical(first, second) and look_alike(a, b, by.id))
+}
+
+proof fn has_same_market(a: State, b: State, hotel_id: Str, now: Moment) {
+  claim if a.priorities == b.priorities
+      and agree_on(a, b, hotel_id)
+      and a.hotels.row(hotel_id) is some(hotel)
+      and a.market(hotel_id, hotel, now) returns first
+      and b.market(hotel_id, hotel, now) returns second {
+    identical(first, second)
+  }
+
+  has_same_live_holds(a, b, hotel_id, now)
+}
+
+proof fn has_same_live_holds(a: State, b: State, hotel_id: Str, now: Moment) {
+  claim every night: Int {
+    if agree_on(a, b, hotel_id)
+        and a.live_holds(hotel_id, night, now) returns first
+        and b.live_holds(hotel_id, night, now) returns second {
+      identical(first, second)
+    }
+  }
+
+  finds_same_holds(a, b, hotel_id)
+}
+
+proof fn finds_same_holds(a: State, b: State, hotel_id: Str) {
+  claim if agree_on(a, b, hotel_id) {
+    every night: Int {
+      identical(a.hold_rows(hotel_id, night), b.hold_rows(hotel_id, night))
+    }
+  }
+
+  if agree_on(a, b, hotel_id) {
+    prove every night: Int {
+      identical(a.hold_rows(hotel_id, night), b.hold_rows(hotel_id, night))
+    } by {
+      has_holds_of(a, b, hotel_id, night)
+      has_holds_of(b, a, hotel_id, night)
+      same_members_sorted(
+        a.hold_rows(hotel_id, night),
+        b.hold_rows(hotel_id, night),
+        (x, y) => x.0 < y.0,
+      )
+    }
+  }
+}
+
+proof fn has_holds_of(a: State, b: State, hotel_id: Str, night: Int) {
+  require agree_on(a, b, hotel_id)
+  claim every row in b.hold_rows(hotel_id, night) { a.hold_rows(hotel_id, night).has(row) }
+  claim a.hold_rows(hotel_id, night).strictly_sorted((x, y) => x.0 < y.0)
+
+  prove every row in b.hold_rows(hotel_id, night) {
+    a.offers.row(row.0) == row.1 and is_hold(row.0, row.1, hotel_id, night)
+  }
+
+  prove every row in b.hold_rows(hotel_id, night) { a.offers.entries().has(row) }
+}
