@@ -1,3 +1,6 @@
+import ./model { Guests, Inn, march, MarchDay, Party }
+import ./money { Money }
+import ./priorities { Ranking }
 import ./samples { group, june, market_of, stay }
 
 // How far each suggestion moves the group, when it's asked for on this day in June.
@@ -26,4 +29,19 @@ test "no date is suggested that's past, unforecast or more than two weeks away" 
   expect moves(market, group(6, [4], rate: 150), today: 3) == [-2, -3]
   expect moves(market, group(18, [4], rate: 150)) == [-14]
   expect moves(market, group(29, [4], rate: 150)) == []
+}
+
+test "the better dates match the plain model's" (
+  forecast: List<Guests>,
+  ranking: Ranking,
+  approved: List<Party>,
+  party: Party,
+  today: MarchDay,
+) {
+  inn = Inn { forecast, ranking }
+  held = inn.admit(approved)
+  (market, terms) = (inn.market(held), party.terms())
+  dates = better_dates(market, terms, evaluate(market, terms), march(today).day_number())
+  expect dates.map(date => (date.days_moved, date.figures.profit))
+    == inn.better_moves(held, party, today).map(((moved, profit)) => (moved, Money(profit)))
 }

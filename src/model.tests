@@ -1,0 +1,157 @@
+// A plain model of a hotel, which books one guest at a time. It shares no logic with the service.
+// Its days are those of March 2027, when a scene begins, and its amounts are whole.
+import ./calendar { Day }
+import ./forecast { Forecast, Stay }
+import ./hotel { Hotel }
+import ./market { Market }
+import ./money { Money, Rate }
+import ./priorities { Priorities, Ranking }
+import ./samples { june, resort }
+import ./terms { Catering, GroupNight, Terms }
+
+pub type Few = Int where 1 <= it <= 4
+pub type FewOrNone = Int where 0 <= it <= 4
+pub type MarchDay = Int where 1 <= it <= 10
+pub type Kind = contract | direct | agency | walk_in
+
+pub data Guests { kind: Kind, day: MarchDay, nights: Few, rooms: Few, tens: Few }
+
+pub data Night { rooms: FewOrNone, tens: Few }
+pub type Nights = List<Night> where it.size <= 4 and it.any(night => night.rooms > 0)
+pub data Meal { income_tens: FewOrNone, cost_tens: FewOrNone }
+pub type Meals = List<Meal> where it.size <= 2
+pub data Party { day: MarchDay, nights: Nights, meals: Meals }
+
+pub data Inn { forecast: List<Guests>, ranking: Ranking, capacity: Int = 6 }
+
+pub const room_cost = 7
+
+// The forecast covers the days up to this one.
+const last_day = 20
+
+// The first two kinds are listed in the priorities, and the others share the last place.
+fn comes_first(a: Guests, b: Guests, ranking: Ranking) -> Bool {
+  (a_place, b_place) = (min(Int(a.kind), 2), min(Int(b.kind), 2))
+  if a_place != b_place { return a_place < b_place }
+  if ranking == :nightly_rate and a.tens != b.tens { return a.tens > b.tens }
+  if ranking == :length_of_stay and a.nights != b.nights { return a.nights > b.nights }
+  if a.tens * a.nights != b.tens * b.nights { return a.tens * a.nights > b.tens * b.nights }
+  if a.day != b.day { a.day < b.day } else { a.nights < b.nights }
+}
+
+// The rooms that the parties take on each day.
+pub fn beds_of(parties: [Party]) -> List<Int> {
+  var beds = List.filled(31, 0)
+  for party in parties {
+    for i, night in party.nights { beds[party.day + i] += night.rooms }
+  }
+
+  beds
+}
+
+// Gives the ordinary guests what's left of the rooms, and returns what they pay.
+fn Inn.book_guests(self, edit beds: List<Int>) -> Int {
+  var queue = copy @forecast, income = 0
+  queue.sort_with((a, b) => comes_first(a, b, @ranking))
+  for guests in queue {
+    for _ in 0..guests.rooms {
+      if beds[guests.day..guests.day + guests.nights].any(used => used >= @capacity) { continue }
+      for day in guests.day..guests.day + guests.nights {
+        beds[day] += 1
+        income += guests.tens * 10
+      }
+    }
+  }
+
+  income
+}
+
+pub data Worth { displaced_income: Int, profit: Int }
+
+// Runs the whole hotel with the party, `moved` days later, and without it. Returns none if it
+// doesn't fit.
+pub fn Inn.worth(self, held: [Party], party: Party, moved: Int = 0) -> Worth? {
+  var without = beds_of(held), with_party = beds_of(held), party_income = 0
+  for i, night in party.nights {
+    day = party.day + moved + i
+    with_party[day] += night.rooms
+    party_income += night.rooms * night.tens * 10
+    if night.rooms > 0 and with_party[day] > @capacity { return none }
+  }
+
+  for meal in party.meals { party_income += (meal.income_tens - meal.cost_tens) * 10 }
+
+  displaced_income = @book_guests(edit without) - @book_guests(edit with_party)
+  more_costs = (with_party.sum() - without.sum()) * room_cost
+  Worth { displaced_income, profit: party_income - displaced_income - more_costs }
+}
+
+// The parties that get rooms, if each is approved in turn.
+pub fn Inn.admit(self, parties: [Party]) -> List<Party> {
+  var held = List<Party>()
+  for party in parties {
+    if beds_of(held + [party]).all(used => used <= @capacity) { held.push(party) }
+  }
+
+  held
+}
+
+// The five best moves, each with its profit. It picks them one at a time, trying the nearest first.
+pub fn Inn.better_moves(self, held: [Party], party: Party, today: Int) -> List<(Int, Int)> {
+  own = @worth(held, party)
+  var moves = List<(Int, Int)>()
+  for distance in 1..=14 {
+    for moved in [-distance, distance] {
+      day = party.day + moved
+      if day < today or day + party.nights.size - 1 > last_day { continue }
+      worth = @worth(held, party, moved) else continue
+      if own is not some(now) or worth.profit > now.profit { moves.push((moved, worth.profit)) }
+    }
+  }
+
+  var best = List<(Int, Int)>()
+  while best.size < 5 and moves.map(move => move.1).max() is some(top) {
+    best.push(moves.remove(moves.find_where(move => move.1 == top) else panic("it's there")))
+  }
+
+  best
+}
+
+// ## The same things, as the service takes them
+
+pub fn march(day: Int) -> Day { june(day - 92) }
+
+pub fn Party.terms(self) -> Terms {
+  Terms {
+    arrival: march(@day),
+    nights: @nights.map(night => GroupNight { rooms: night.rooms, rate: Rate(night.tens * 10) }),
+    catering: @meals.map(meal => {
+      Catering {
+        item: "Meal",
+        income: Money(meal.income_tens * 10),
+        cost: Money(meal.cost_tens * 10),
+      }
+    }),
+  }
+}
+
+pub fn forecast_of(all_guests: [Guests]) -> Forecast {
+  stays = all_guests.map(guests => Stay {
+    segment: guests.kind.name,
+    arrival: march(guests.day),
+    nights: guests.nights,
+    rooms: guests.rooms,
+    rate: Rate(guests.tens * 10),
+  })
+
+  Forecast { first_night: march(1), last_night: march(last_day), stays }
+}
+
+pub fn priorities_by(ranking: Ranking) -> Priorities {
+  Priorities { segments: ["contract", "direct"], within_segment: ranking }
+}
+
+pub fn Inn.market(self, held: [Party]) -> Market {
+  hotel = Hotel { ..resort, capacity: @capacity, room_cost: Rate(room_cost) }
+  Market(hotel, held.map(party => party.terms()), forecast_of(@forecast), priorities_by(@ranking))
+}
