@@ -6,6 +6,9 @@ import server/access_test { Customer }
 import server/request_search
 import server/scenarios { Reply, TestClient, anonymous, as_user, day, wait }
 import server/two_worlds
+import ./model { beds_of, forecast_of, Guests, Inn, Party, priorities_by, room_cost }
+import ./model_desk { Capacity, Days, Desk, Manager, Move }
+import ./priorities { Ranking }
 import ./samples { group, june }
 import ./terms { Terms }
 
@@ -440,6 +443,141 @@ test "a group that has left still shapes the forecast, but doesn't stop the hote
     expect team.root.patch(team.path, `{"capacity":8}`).status() == 200
     later = team.enter(Terms { ..group(1, [8], rate: 80), arrival: june(-80) })
     expect team.sales.get(later).json_at("evaluation.figures.displaced_income") == "0.00"
+  })
+}
+
+// ## Against the plain model
+
+type Event =
+  | enter(Party)
+  | wait(Days)
+  | resize(Capacity)
+  | reforecast(List<Guests>)
+  | rank(Ranking)
+  | change_gils_role
+  | crash
+
+// Something may happen, and then someone makes a move on one of the last three offers. If
+// `if_allowed` is set, they try the offers in turn for one that the model allows it on, so that
+// most runs get past the first steps.
+data Turn { event: Event?, move: Move, back: Back, if_allowed: Bool }
+type Back = Int where 0 <= it <= 2
+type Turns = List<Turn> where it.size <= 24
+
+// The server and the model, side by side. `offers` has the path of each of the model's deals.
+data Trial { team: Team, desk: Desk, offers: List<Text> = [] }
+
+fn expect_outcome(reply: Reply, is_allowed: Bool) {
+  expect reply.status() / 100 == if is_allowed { 2 } else { 4 }
+}
+
+fn Trial.happen(edit self, event: Event) {
+  Team { path, root, sales, revenue, .. } = copy @team
+  match event {
+    :enter(party) => {
+      reply = sales.post("{path}/offers", offer_body(party.terms()))
+      expect_outcome(reply, @desk.enter(party))
+      if reply.status() == 201 { @offers.push("{path}/offers/{reply.text_at("id")}") }
+    }
+    :wait(days) => if @desk.today <= 12 {
+      wait(days * day)
+      @desk.wait(days)
+    }
+    :resize(capacity) => {
+      reply = root.patch(
+        path,
+        json.object().put("capacity", capacity).put("room_cost", room_cost).finish(),
+      )
+      expect_outcome(reply, @desk.resize(capacity))
+    }
+    :reforecast(guests) => {
+      expect_outcome(revenue.put("{path}/forecast", json.encode(forecast_of(guests))), true)
+      @desk.inn.forecast = guests
+    }
+    :rank(ranking) => {
+      expect_outcome(root.put("/priorities", json.encode(priorities_by(ranking))), true)
+      @desk.inn.ranking = ranking
+    }
+    :change_gils_role => {
+      @desk.is_gil_demoted = not @desk.is_gil_demoted
+      role = if @desk.is_gil_demoted { "revenue_manager" } else { "general_manager" }
+      expect_outcome(
+        root.put("{path}/staff/playa_gil", json.object().put("role", role).finish()),
+        true,
+      )
+    }
+    :crash => {
+      scenarios.kill()
+      scenarios.start([])
+    }
+  }
+}
+
+fn Team.manager(self, who: Manager) -> TestClient {
+  if who == :gil { @general } else { @revenue }
+}
+
+fn Trial.make(edit self, at: Int, move: Move) {
+  offer = @offers[at]
+  reply = match move {
+    :approve(by) => step(@team.manager(by), offer, "approve")
+    :counter(by, party) => step(@team.manager(by), offer, "counter", with_terms(party.terms()))
+    :decline(by) => step(@team.manager(by), offer, "decline")
+    :accept => step(@team.sales, offer, "accept")
+    :revise(party) => step(@team.sales, offer, "revise", with_terms(party.terms()))
+    :confirm => step(@team.sales, offer, "confirm")
+    :withdraw => step(@team.sales, offer, "withdraw")
+  }
+
+  expect_outcome(reply, @desk.make(at, move))
+}
+
+fn Trial.compare(self) {
+  listed = @team.sales.get("{@team.path}/offers")
+  expect listed.int_at("offers.size") == @desk.deals.size
+  var losses = 0
+  for i, deal in @desk.deals {
+    expect listed.text_at("offers.{i}.status") == deal.stage.name
+    if deal.stage != :pending { continue }
+    worth = @desk.worth(deal.party)
+    expect listed.json_at("offers.{i}.has_room") == "{worth is not none}"
+    if worth is some(known) {
+      expect listed.json_at("offers.{i}.figures.profit") == "{known.profit}.00"
+      expect listed.json_at("offers.{i}.figures.displaced_income") == "{known.displaced_income}.00"
+      if known.profit < 0 { losses += 1 }
+    }
+  }
+
+  expect @team.listed("goes_to=general_manager").size == losses
+
+  nights = @team.sales.get("{@team.path}/nights?from=2027-03-01&count=13")
+  expect List.filled_by(13, i => nights.int_at("nights.{i}.held")) == beds_of(@desk.held())[1..14]
+}
+
+test "the server agrees with the plain model after every step" (
+  forecast: List<Guests>,
+  parties: [Party; 3],
+  turns: Turns,
+) {
+  set_time_limit(5m)
+  with_server(() => {
+    var trial = Trial {
+      team: open_hotel(),
+      desk: Desk { inn: Inn { forecast, ranking: :stay_income } },
+    }
+
+    for event in [Event.resize(6), :reforecast(forecast), :rank(:stay_income)] {
+      trial.happen(event)
+    }
+
+    for party in parties { trial.happen(:enter(party)) }
+
+    for Turn { event, move, back, if_allowed } in turns {
+      if event is some(first) { trial.happen(first) }
+      allowed = if if_allowed { trial.desk.first_allowing(move) } else { none }
+      trial.make(allowed else trial.offers.size - 1 - back, move)
+      trial.compare()
+    }
   })
 }
 

@@ -1,0 +1,105 @@
+// A plain model of a hotel's offers, as they go through their steps. Its time is whole days, and it
+// finds the holds by looking at every offer.
+import ./model { beds_of, Inn, Party, Worth }
+import ./offer_views { Stage }
+
+// Rita is the revenue manager. Gil is the general manager, until he's demoted.
+pub type Manager = rita | gil
+
+pub type Move =
+  | approve(Manager)
+  | counter(Manager, Party)
+  | decline(Manager)
+  | accept
+  | revise(Party)
+  | confirm
+  | withdraw
+
+pub type Capacity = Int where 2 <= it <= 8
+pub type Days = Int where 1 <= it <= 8
+
+pub data Proposal { by: Manager, party: Party, profit: Int }
+
+// `ends` is the first day on which it's no longer open.
+pub data Deal { party: Party, stage: Stage, ends: Int, counter: Proposal? = none }
+
+pub data Desk { inn: Inn, deals: List<Deal> = [], today: Int = 1, is_gil_demoted: Bool = false }
+
+pub fn Desk.held(self) -> List<Party> {
+  @deals.filter(deal => deal.stage is :approved | :confirmed).map(deal => deal.party)
+}
+
+pub fn Desk.worth(self, party: Party) -> Worth? { @inn.worth(@held(), party) }
+
+fn Desk.may_decide(self, manager: Manager, worth: Worth) -> Bool {
+  worth.profit >= 0 or (manager == :gil and not @is_gil_demoted)
+}
+
+fn fresh(party: Party) -> Deal { Deal { party, stage: :pending, ends: party.day + 1 } }
+
+fn Desk.holding(self, party: Party) -> Deal {
+  Deal { party, stage: :approved, ends: min(@today + 7, party.day + 1) }
+}
+
+// Returns the deal after the move, or none if the move is refused.
+fn Desk.after(self, deal: Deal, move: Move) -> Deal? {
+  match (move, deal.stage) {
+    (:approve(by), :pending) if @may_decide(by, try @worth(deal.party)) => @holding(deal.party)
+    (:counter(by, party), :pending) if party.day >= @today => {
+      worth = try @worth(party)
+      if not @may_decide(by, worth) { return none }
+      counter = Proposal { by, party, profit: worth.profit }
+      Deal { ..deal, stage: :countered, ends: party.day + 1, counter }
+    }
+    (:decline(by), :pending) => {
+      if @worth(deal.party) is some(worth) and not @may_decide(by, worth) { return none }
+      Deal { ..deal, stage: :declined }
+    }
+    (:accept, :countered) => {
+      Proposal { by, party, profit } = try deal.counter
+      worth = try @worth(party)
+      stands = @may_decide(by, worth) and (worth.profit >= 0 or worth.profit >= profit)
+      if stands { @holding(party) } else { fresh(party) }
+    }
+    (:revise(party), :pending | :countered | :declined | :expired) if party.day >= @today =>
+      fresh(party)
+    (:confirm, :approved) => Deal { ..deal, stage: :confirmed }
+    (:withdraw, :pending | :countered | :approved | :confirmed) => Deal {
+      ..deal,
+      stage: :withdrawn,
+    }
+    else => none
+  }
+}
+
+pub fn Desk.first_allowing(self, move: Move) -> Int? {
+  @deals.find_where(deal => @after(deal, move) is not none)
+}
+
+// These three return whether the service should agree to it.
+
+pub fn Desk.enter(edit self, party: Party) -> Bool {
+  if party.day < @today { return false }
+  @deals.push(fresh(party))
+  true
+}
+
+pub fn Desk.make(edit self, at: Int, move: Move) -> Bool {
+  @deals[at] = @after(@deals[at], move) else return false
+  true
+}
+
+pub fn Desk.resize(edit self, capacity: Capacity) -> Bool {
+  if beds_of(@held())[min(@today, 30)..].any(used => used > capacity) { return false }
+  @inn.capacity = capacity
+  true
+}
+
+pub fn Desk.wait(edit self, days: Days) {
+  @today += days
+  for edit deal in @deals {
+    if deal.stage is :pending | :countered | :approved and deal.ends <= @today {
+      deal.stage = :expired
+    }
+  }
+}
