@@ -558,6 +558,7 @@ test "the server agrees with the plain model after every step" (
   forecast: List<Guests>,
   parties: [Party; 3],
   turns: Turns,
+  last_forecast: List<Guests>,
 ) {
   set_time_limit(5m)
   with_server(() => {
@@ -577,6 +578,14 @@ test "the server agrees with the plain model after every step" (
       allowed = if if_allowed { trial.desk.first_allowing(move) } else { none }
       trial.make(allowed else trial.offers.size - 1 - back, move)
       trial.compare()
+    }
+
+    // Turns seldom accept a counter after its figures have moved, or stop on the day a hold ends.
+    trial.happen(:reforecast(last_forecast))
+    for at in 0..trial.offers.size { trial.make(at, :accept) }
+    while trial.desk.today <= 12 {
+      trial.compare()
+      trial.happen(:wait(1))
     }
   })
 }
