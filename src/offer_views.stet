@@ -20,6 +20,11 @@ spec fn StayView.shows(self, stay: Stay) -> Bool {
 fn stay_view(stay: Stay, terms: Terms) -> StayView {
   claim result.shows(stay)
 
+  // They're the nights before the group arrives, and those after it leaves.
+  claim result.nights_outside_visit
+    == (terms.start() - stay.start()).clamp(0, stay.nights)
+      + (stay.end() - terms.end()).clamp(0, stay.nights)
+
   shared_nights = max(min(stay.end(), terms.end()) - max(stay.start(), terms.start()), 0)
   StayView {
     stay: format.Flat(stay),
