@@ -100,7 +100,10 @@ fn State.has_rooms_held_by(self, hotel_id: Str, offer: Offer) -> Bool {
   if not offer.holds_rooms() { return true }
   hotel = @hotels.get(hotel_id) else return false
   terms = offer.terms
-  inventory = Inventory(hotel.capacity, @holds(hotel_id, terms.start()).map(hold => hold.terms))
+
+  // This doesn't call `holds`, so that it would notice a hold that an approval had missed.
+  holds = @offers.all_by(it => it.holds).under(hotel_id).after((hotel_id, terms.start()))
+  inventory = Inventory(hotel.capacity, holds.map(row => row.value().terms))
   for night in terms.start()..terms.end() {
     if terms.rooms_on(night) > 0 and inventory.held_on(night) > hotel.capacity { return false }
   }
