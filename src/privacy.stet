@@ -1,5 +1,7 @@
 // Proves that a hotel's offers and forecast make no difference to anyone who isn't on its staff.
-// Nothing calls this code.
+// Nothing calls this code. Each function makes one request of desk.stet in two states, and compares
+// the replies or refusals. Add one for each new request there. `list` has none, since a proof can't
+// tell which rows the store puts on a page.
 import error
 import ./desk { NightsView, Period, Step, Target }
 import ./hotel { Hotel, Name }

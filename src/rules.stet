@@ -1,6 +1,6 @@
 // The rules that run after every change, whichever route made it. If one is broken, nothing is
 // saved. Routes refuse with their own errors first, so these are for the day that one of them has a
-// bug.
+// bug. A `keeps_rule` and a `proved require` are also proved for every route.
 part of state
 
 pub State is saved_state.Stored {

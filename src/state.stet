@@ -99,6 +99,7 @@ fn State.hold_keys(self, hotel_id: Str, from_night: Int) -> List<(Text, Text)> {
     }
   }
 
+  // The proof is much slower if `under` comes first.
   @offers.all_by(it => it.holds).after((hotel_id, from_night)).under(hotel_id).keys()
 }
 

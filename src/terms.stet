@@ -29,6 +29,18 @@ pub fn Terms.rooms_on(self, night: Int) -> Rooms {
   if @start() <= night < @end() { @nights[night - @start()].rooms } else { 0 }
 }
 
+// Claims about capacity go by `rooms_on`, as the code does, so this ties it to the terms
+// themselves.
+pub proof fn takes_just_its_nights(terms: Terms) {
+  claim every i, night in terms.nights {
+    terms.rooms_on(terms.arrival.day_number() + i) == night.rooms
+  }
+
+  claim every night: Int {
+    0 <= night - terms.arrival.day_number() < terms.nights.size or terms.rooms_on(night) == 0
+  }
+}
+
 pub fn Terms.room_nights(self) -> Int { @nights.sum(night => Int(night.rooms)) }
 pub fn Terms.room_income(self) -> Money { @nights.sum(night => night.rate * night.rooms) }
 pub fn Terms.catering_income(self) -> Money { @catering.sum(item => item.income) }

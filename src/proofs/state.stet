@@ -1,3 +1,4 @@
+// Shows that the keys from the index of holds are those that a search of the whole table finds.
 part of state
 
 proof fn lists_hold_rows(state: State, hotel_id: Str, from_night: Int, keys: [(Text, Text)]) {
