@@ -21,7 +21,8 @@ The spec is a brief, so these were decided here. The owner may want them otherwi
 4. An approved offer keeps its rooms and its terms until it expires, unless sales withdraw it.
 5. Only the general manager approves a deal that loses money.
 6. A pending offer's figures take in every group that has been approved, so nobody decides on old ones.
-7. Only a hotel's own staff see or change its offers and its forecast.
+7. Only a hotel's own staff see or change its offers and its forecast, and no reply to anyone else
+   depends on them.
 
 ## Other rules
 - A pending offer is evaluated afresh each time that it's shown, listed or decided. So its figures and

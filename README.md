@@ -82,19 +82,49 @@ An evaluation lists the `displaced` stays, each with its `nights_outside_visit`,
 `profit` is `room_income + catering_income - costs - displaced_income + costs_saved`.
 
 ## What's proved, checked and tested
-**Proved**
-- Allocating a ranked list of stays oversells no night. A stay has its rooms on all of its nights, and
+The proofs cover requests that don't panic. They trust the store's tables and indexes, sign-in, and the
+time zone library, which says which night it is and when a day ends at the hotel.
+
+**Proved about the figures**
+- A hotel's stays are just those of its stored forecast, ranked in the chain's order.
+- They're allocated twice around the same holds, with the group and without. Those holds are all of the
+  hotel's confirmed and unexpired approved offers, and no others, so the figures follow every approval.
+- Neither allocation gives a guest a room that's taken. A stay has its rooms on all of its nights, and
   is turned away only if one of them is full before any later stay is served.
-- Given two allocations, the displaced income is exactly the difference in what their stays pay over
-  all their nights, so no stay is counted twice or in part.
-- Given a deal's other figures, its break-even rate is the lowest, to the cent, that loses nothing.
-- An approval, or an accepted counter, takes rooms only if they fit on every night beside the holds that
-  it was shown, and only on the general manager's authority if the profit is then negative.
+- A forecast's entry is listed at most once, as displaced or as a replacement, with the rooms that
+  changed hands and all its nights.
+- The incomes, costs, costs saved and profit are exactly what the terms and the two allocations give.
+  The break-even rate is the lowest, to the cent, that loses nothing.
+- Reading a pending offer shows the figures that approving it then would record, and it goes to the
+  general manager just when they show a loss. The rooms shown as held on a night are those holds'.
+- A suggested date is within 14 days, isn't past, has room and makes more profit. That the best five
+  are chosen is only tested.
 
-**Checked on every write,** which is refused otherwise: groups never hold more rooms than the hotel
-has, a hold stays until it expires or is withdrawn, an approval that records a loss is the general
-manager's, and only a hotel's staff change its offers and forecast.
+**Proved about every change that any route saves**
+- If it gives out rooms on a night, the hotel has all the rooms that groups then hold on that night. A
+  hotel only shrinks to a size that covers its holds from tonight on.
+- An approval records the figures that the stored forecast and holds gave its terms. It's in the name of
+  one of the hotel's managers, and of its general manager if they show a loss.
+- A hold keeps its rooms and its terms until it expires, unless sales withdraw it.
+- Only a hotel's staff change its offers, apart from saving an expiry, and only its managers its
+  forecast. Only the administrator changes hotels, staff and priorities.
 
-**Only tested:** ranking stays, setting up the two allocations, and a deal's income, costs and profit
-(all but catering against a plain model that books one guest at a time); finding the holds, and so
-evaluating pending offers again; nearby dates; expiry; who may see what; and races, crashes and disk faults.
+These are also **checked on every write,** except that the recorded figures aren't worked out again.
+The quota of offers is checked on every write, and isn't proved.
+
+**Proved about each step on an offer:** when the offer allows it, so that none refuses what it should
+accept; the status and terms that it leaves; and that a hold lasts a week, or as long as the manager says,
+but never past the offer's own expiry. That each route takes the right step, and refuses a stale
+revision or a night that's past, is only tested.
+
+**Proved about privacy:** the offers and forecast of a hotel where someone has no role make no difference
+to the reply or refusal that they get when they read a forecast, the nights or an offer, enter an offer,
+or take a step. That's for the functions in src/desk.stet, and trusts each handler to pass its real
+caller. It says nothing of timing. For lists, other routes, new ids and the quota's refusal it's only
+tested: by calling every route as every kind of caller, and by comparing an outsider's replies with and
+without another hotel's offers. No test does that at the quota.
+
+**Only tested:** which offers are in a list or a queue; `nights_without_forecast`; reading and writing
+JSON; and races, crashes and disk faults. The running server is also compared with a plain model that
+books one guest at a time, over generated sequences of offers, steps, forecasts, priorities, hotel sizes,
+changes of role, restarts and passing days.
