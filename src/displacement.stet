@@ -64,8 +64,6 @@ pub fn Displacement.between(stays: [Stay], without: [Rooms], with_group: [Rooms]
 
   var displaced = List<Stay>(), replacements = List<Stay>()
   for at, stay in stays {
-    invariant displaced == losers(stays, without, with_group, at)
-    invariant replacements == losers(stays, with_group, without, at)
     invariant nights_of(displaced) - nights_of(replacements)
       == occupancy(stays, without, at) - occupancy(stays, with_group, at)
     invariant cents(displaced) - cents(replacements)

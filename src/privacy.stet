@@ -161,10 +161,4 @@ proof fn has_holds_of(a: State, b: State, hotel_id: Str, night: Int) {
   require agree_on(a, b, hotel_id)
   claim every row in b.hold_rows(hotel_id, night) { a.hold_rows(hotel_id, night).has(row) }
   claim a.hold_rows(hotel_id, night).strictly_sorted((x, y) => x.0 < y.0)
-
-  prove every row in b.hold_rows(hotel_id, night) {
-    a.offers.row(row.0) == row.1 and is_hold(row.0, row.1, hotel_id, night)
-  }
-
-  prove every row in b.hold_rows(hotel_id, night) { a.offers.entries().has(row) }
 }

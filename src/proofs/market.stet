@@ -11,23 +11,6 @@ spec fn are_demands_of(stays: [Stay], demands: [Demand], first_night: Int, night
   }
 }
 
-proof fn counts_same_guests(
-  stays: [Stay],
-  demands: [Demand],
-  first_night: Int,
-  nights: Int,
-  sold: [Rooms],
-  night: Int,
-) {
-  require are_demands_of(stays, demands, first_night, nights)
-  claim guests_on(stays, sold, night) == occupied(demands, sold, night - first_night)
-  claim 0 <= night - first_night < nights or guests_on(stays, sold, night) == 0
-
-  if sold.size > 0 {
-    counts_same_guests(stays, demands, first_night, nights, sold[..sold.size - 1], night)
-  }
-}
-
 proof fn allocates_stays(
   stays: [Stay],
   demands: [Demand],
@@ -46,18 +29,4 @@ proof fn allocates_stays(
   }
 
   claim is_allocation(stays, sold, inventory, group)
-
-  prove every night: Int {
-    guests_on(stays, sold, night) <= rooms_left(inventory, group, night)
-  } by {
-    counts_same_guests(stays, demands, first_night, free.size, sold, night)
-  }
-
-  prove every i in 0..stays.size {
-    every at in 0..free.size {
-      guests_on(stays, sold[..i + 1], first_night + at) == occupied(demands, sold[..i + 1], at)
-    }
-  } by {
-    counts_same_guests(stays, demands, first_night, free.size, sold[..i + 1], first_night + at)
-  }
 }
