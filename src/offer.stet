@@ -249,7 +249,9 @@ pub fn Offer.accept(edit self, author_role: Role?, market: Market, now: Moment) 
     approval.figures.profit >= 0 or approval.figures.profit >= counter.profit
   }
 
-  // A counter that still fits is never refused, and is approved whenever those allow it.
+  // A counter is refused just if it no longer fits, and is approved whenever the claims above
+  // allow.
+  claim if succeeds { evaluate(market, @terms) is not none }
   claim if old @status is :countered(counter) and evaluate(market, counter.terms) is some(figures) {
     succeeds
       and @holds_rooms()
