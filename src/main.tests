@@ -6,7 +6,7 @@ import server/access_test { Customer }
 import server/request_search
 import server/scenarios { Reply, TestClient, anonymous, as_user, day, wait }
 import server/two_worlds
-import ./model { beds_of, forecast_of, Guests, Inn, Party, priorities_by, room_cost }
+import ./model { beds_of, forecast_of, Guests, Inn, march, Party, priorities_by, room_cost }
 import ./model_desk { Capacity, Days, Desk, Manager, Move }
 import ./priorities { Ranking }
 import ./samples { group, june }
@@ -443,6 +443,27 @@ test "a group that has left still shapes the forecast, but doesn't stop the hote
     expect team.root.patch(team.path, `{"capacity":8}`).status() == 200
     later = team.enter(Terms { ..group(1, [8], rate: 80), arrival: june(-80) })
     expect team.sales.get(later).json_at("evaluation.figures.displaced_income") == "0.00"
+  })
+}
+
+test "a group isn't credited with guests whose day of arrival is over" {
+  with_server(() => {
+    team = open_hotel()
+
+    // The week from 9 March fills the hotel, and shuts out these guests.
+    shorter = `{"segment":"direct","arrival":"2027-03-09","nights":4,"rooms":10,"rate":170}`
+    forecast = busy_week.replace("2027-06-", "2027-03-").replace("}]", "}," + shorter + "]")
+    _ = team.revenue.put("{team.path}/forecast", forecast)
+    offer = team.enter(Terms { ..group(1, [4], rate: 30), arrival: march(15) })
+
+    wait(8 * day + 19h)  // It's 23:00 on 9 March in Cancun, so they could still come.
+    expect team.sales.get(offer).int_at("evaluation.replacements.0.rooms") == 4
+    expect team.sales.get(offer).json_at("evaluation.figures.profit") == "40.00"
+
+    wait(1h)
+    expect team.sales.get(offer).int_at("evaluation.replacements.size") == 0
+    expect team.sales.get(offer).json_at("evaluation.figures.profit") == "-2680.00"
+    expect step(team.revenue, offer, "approve").text_at("error") == "loses_money"
   })
 }
 
