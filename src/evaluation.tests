@@ -1,6 +1,6 @@
 import ./forecast { Forecast }
 import ./hotel { Hotel }
-import ./model { Guests, Inn, Party }
+import ./model { Guests, Inn, MarchDay, Party }
 import ./priorities { Priorities, Ranking }
 import ./samples { group, june, market_of, resort, stay }
 import ./terms { Catering }
@@ -40,11 +40,12 @@ test "a deal's figures match the plain model's" (
   ranking: Ranking,
   approved: List<Party>,
   party: Party,
+  today: MarchDay,
 ) {
   inn = Inn { forecast, ranking }
   held = inn.admit(approved)
   figures = evaluate(inn.market(held), party.terms())
-  worth = inn.worth(held, party) else {
+  worth = inn.worth(held, party, today) else {
     expect figures is none
     return
   }

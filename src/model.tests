@@ -49,28 +49,39 @@ pub fn beds_of(parties: [Party]) -> List<Int> {
   beds
 }
 
-// Gives the ordinary guests what's left of the rooms, and returns what they pay.
-fn Inn.book_guests(self, edit beds: List<Int>) -> Int {
-  var queue = copy @forecast, income = 0
+// Everyone who wants a room, one by one and in order.
+fn Inn.queue(self) -> List<Guests> {
+  var queue = @forecast.flat_map(guests => List.filled(guests.rooms, Guests { ..guests, rooms: 1 }))
   queue.sort_with((a, b) => comes_first(a, b, @ranking))
-  for guests in queue {
-    for _ in 0..guests.rooms {
-      if beds[guests.day..guests.day + guests.nights].any(used => used >= @capacity) { continue }
-      for day in guests.day..guests.day + guests.nights {
-        beds[day] += 1
-        income += guests.tens * 10
-      }
+  queue
+}
+
+data Bookings { income: Int = 0, turned_away: Set<Int> = Set() }  // by place in the queue
+
+// Gives the ordinary guests what's left of the rooms, apart from those who have `gone` elsewhere.
+fn Inn.book_guests(self, edit beds: List<Int>, gone: fn(Int, Guests) -> Bool) -> Bookings {
+  var bookings = Bookings {}
+  for place, guest in @queue() {
+    if gone(place, guest)
+        or beds[guest.day..guest.day + guest.nights].any(used => used >= @capacity) {
+      bookings.turned_away.add(place)
+      continue
+    }
+
+    for day in guest.day..guest.day + guest.nights {
+      beds[day] += 1
+      bookings.income += guest.tens * 10
     }
   }
 
-  income
+  bookings
 }
 
 pub data Worth { displaced_income: Int, profit: Int }
 
 // Runs the whole hotel with the party, `moved` days later, and without it. Returns none if it
 // doesn't fit.
-pub fn Inn.worth(self, held: [Party], party: Party, moved: Int = 0) -> Worth? {
+pub fn Inn.worth(self, held: [Party], party: Party, today: Int, moved: Int = 0) -> Worth? {
   var without = beds_of(held), with_party = beds_of(held), party_income = 0
   for i, night in party.nights {
     day = party.day + moved + i
@@ -81,7 +92,12 @@ pub fn Inn.worth(self, held: [Party], party: Party, moved: Int = 0) -> Worth? {
 
   for meal in party.meals { party_income += (meal.income_tens - meal.cost_tens) * 10 }
 
-  displaced_income = @book_guests(edit without) - @book_guests(edit with_party)
+  before = @book_guests(edit without, (_, _) => false)
+  after = @book_guests(edit with_party, (place, guest) => {
+    guest.day < today and before.turned_away.has(place)
+  })
+
+  displaced_income = before.income - after.income
   more_costs = (with_party.sum() - without.sum()) * room_cost
   Worth { displaced_income, profit: party_income - displaced_income - more_costs }
 }
@@ -98,13 +114,13 @@ pub fn Inn.admit(self, parties: [Party]) -> List<Party> {
 
 // The five best moves, each with its profit. It picks them one at a time, trying the nearest first.
 pub fn Inn.better_moves(self, held: [Party], party: Party, today: Int) -> List<(Int, Int)> {
-  own = @worth(held, party)
+  own = @worth(held, party, today)
   var moves = List<(Int, Int)>()
   for distance in 1..=14 {
     for moved in [-distance, distance] {
       day = party.day + moved
       if day < today or day + party.nights.size - 1 > last_day { continue }
-      worth = @worth(held, party, moved) else continue
+      worth = @worth(held, party, today, moved) else continue
       if own is not some(now) or worth.profit > now.profit { moves.push((moved, worth.profit)) }
     }
   }

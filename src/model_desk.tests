@@ -29,7 +29,7 @@ pub fn Desk.held(self) -> List<Party> {
   @deals.filter(deal => deal.stage is :approved | :confirmed).map(deal => deal.party)
 }
 
-pub fn Desk.worth(self, party: Party) -> Worth? { @inn.worth(@held(), party) }
+pub fn Desk.worth(self, party: Party) -> Worth? { @inn.worth(@held(), party, @today) }
 
 fn Desk.may_decide(self, manager: Manager, worth: Worth) -> Bool {
   worth.profit >= 0 or (manager == :gil and not @is_gil_demoted)

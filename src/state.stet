@@ -134,6 +134,22 @@ pub fn State.market(self, hotel_id: Str, hotel: Hotel, now: Moment) -> Market {
   Market(hotel, @live_holds(hotel_id, first_night, now), forecast, @priorities)
 }
 
+// However old the forecast is, a group is never credited with guests who should already have come.
+pub proof fn credits_no_past_arrival(
+  state: State,
+  hotel_id: Str,
+  hotel: Hotel,
+  terms: Terms,
+  now: Moment,
+) {
+  claim if state.market(hotel_id, hotel, now) returns market
+      and market.inventory.has_room_for(terms) {
+    every i, stay in market.stays {
+      stay.start() >= hotel.tonight(now) or market.sold_with(terms)[i] <= market.sold[i]
+    }
+  }
+}
+
 // Call this before giving out rooms. An expiry that wasn't saved would be undone if the clock were
 // set back, and two groups would then hold the same rooms.
 pub fn State.save_expiries(edit self, hotel_id: Str, now: Moment) {
