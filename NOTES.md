@@ -9,13 +9,15 @@ The spec is a brief, so these were decided here. The owner may want them otherwi
   the stays that it displaces, less theirs. A deal that exactly breaks even doesn't lose money.
 - **Do stays that take a displaced stay's other nights count?** Yes: displaced income is the forecast's
   income without the group, less its income with it. So it's negative if a group pushes out a cheap
-  stay of high priority and so lets in a dearer one.
+  stay of high priority and so lets in a dearer one. A stay whose day of arrival is over can't be let
+  in. It can still be displaced, and then counts with all its nights, even those that are past.
 - **What happens when a group signs?** The spec only has offers expire. Here sales staff confirm an
   approved offer before it expires, and it then keeps its rooms for good.
 - **Are there room types?** No. A hotel has one pool of rooms, of the same size on every night.
 
 ## Rules that must always hold
-1. A displaced stay counts once, with all its nights, even those outside the group's visit.
+1. A displaced stay counts once, with all its nights, even those outside the group's visit. No stay
+   replaces it whose day of arrival is over.
 2. Forecast stays get rooms in the chain's order of priority, for all their nights or for none.
 3. Groups never hold more rooms than the hotel has, on any night.
 4. An approved offer keeps its rooms and its terms until it expires, unless sales withdraw it.
@@ -26,8 +28,8 @@ The spec is a brief, so these were decided here. The owner may want them otherwi
 
 ## Other rules
 - A pending offer is evaluated afresh each time that it's shown, listed or decided. So its figures and
-  its queue follow every approval, expiry, withdrawal, forecast and change of priorities, in both
-  directions. Nobody is notified. An approved offer keeps the figures that it was approved on.
+  its queue follow every approval, expiry, withdrawal, forecast, change of priorities and new day, in
+  both directions. Nobody is notified. An approved offer keeps the figures that it was approved on.
 - Pending and countered offers hold no rooms, and don't affect each other.
 - A forecast's entry stands for separate bookings of one room, so some of its rooms can be displaced.
 - Segments that the priorities don't list share the last place, and at first none is listed. Ties go to

@@ -90,7 +90,8 @@ time zone library, which says which night it is and when a day ends at the hotel
 - They're allocated twice around the same holds, with the group and without. Those holds are all of the
   hotel's confirmed and unexpired approved offers, and no others, so the figures follow every approval.
 - Neither allocation gives a guest a room that's taken. A stay has its rooms on all of its nights, and
-  is turned away only if one of them is full before any later stay is served.
+  is turned away only if one of them is full before any later stay is served. The exception is a stay
+  whose day of arrival is over, which never has more rooms with the group than without.
 - A forecast's entry is listed at most once, as displaced or as a replacement, with the rooms that
   changed hands and all its nights.
 - The incomes, costs, costs saved and profit are exactly what the terms and the two allocations give.

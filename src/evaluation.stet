@@ -2,7 +2,7 @@
 import json { Json }
 import ./displacement { cents, Displacement, nights_of, occupancy, takings }
 import ./hotel { Rooms }
-import ./market { is_allocation, Market }
+import ./market { all_wanted, is_allocation, Market, still_wanted }
 import ./money { Money, Rate }
 import ./terms { Terms }
 
@@ -29,8 +29,14 @@ pub fn evaluate(market: Market, terms: Terms) -> Figures? {
 // holds: its own, which is without the group, and `with_group`.
 pub spec fn Figures.compare(self, market: Market, terms: Terms, with_group: [Rooms]) -> Bool {
   (stays, without) = (market.stays, market.sold)
-  is_allocation(stays, without, market.inventory, none)
-    and is_allocation(stays, with_group, market.inventory, terms)
+  is_allocation(stays, all_wanted(stays), without, market.inventory, none)
+    and is_allocation(
+      stays,
+      still_wanted(stays, without, market.tonight),
+      with_group,
+      market.inventory,
+      terms,
+    )
     and @add_up(
       terms,
       market.room_cost,

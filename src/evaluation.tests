@@ -9,7 +9,13 @@ const busy_week = [stay(9, nights: 7, rooms: 10, rate: 100)]
 
 test "a deal's figures count its catering and the cost of each occupied room" {
   forecast = Forecast { first_night: june(1), last_night: june(30), stays: copy busy_week }
-  market = Market(Hotel { ..resort, room_cost: 20 }, [], forecast, Priorities.initial())
+  market = Market(
+    Hotel { ..resort, room_cost: 20 },
+    [],
+    forecast,
+    Priorities.initial(),
+    june(1).day_number(),
+  )
   dinner = Catering { item: "Dinner", income: 1_000, cost: 400 }
   expect evaluate(market, Terms { ..group(12, [3], rate: 150), catering: [dinner] }) == Figures {
     room_income: 450,
@@ -44,7 +50,7 @@ test "a deal's figures match the plain model's" (
 ) {
   inn = Inn { forecast, ranking }
   held = inn.admit(approved)
-  figures = evaluate(inn.market(held), party.terms())
+  figures = evaluate(inn.market(held, today), party.terms())
   worth = inn.worth(held, party, today) else {
     expect figures is none
     return

@@ -15,18 +15,25 @@ import ./terms { Terms }
 pub type Market {
   pub readonly inventory: Inventory,
   pub readonly room_cost: Rate,
+  pub readonly tonight: Int,
   forecast: Forecast?,
   first_night: DayNumber,  // the first night of any stay
   free: List<Rooms>,       // for each night from `first_night` to the last that any stay wants
 
   // These three have an entry for each stay, in order of priority.
   pub readonly stays: List<Stay>,
-  demands: List<Demand>,
   pub readonly sold: List<Rooms>,
+  demands: List<Demand>,  // for the rooms that are `still_wanted`
 }
-  claim are_demands_of(@stays, @demands, @first_night, @free.size)
+  claim are_demands_of(
+    @stays,
+    still_wanted(@stays, @sold, @tonight),
+    @demands,
+    @first_night,
+    @free.size,
+  )
   claim every at, rooms in @free { rooms == rooms_left(@inventory, none, @first_night + at) }
-  claim is_allocation(@stays, @sold, @inventory, none)
+  claim is_allocation(@stays, all_wanted(@stays), @sold, @inventory, none)
 
 // Whether it has this hotel's rooms and costs, and just the forecast's stays, in the chain's order.
 pub spec fn Market.is_for(self, hotel: Hotel, forecast: Forecast?, priorities: Priorities) -> Bool {
@@ -50,22 +57,33 @@ pub spec fn guests_on(stays: [Stay], sold: [Rooms], night: Int) -> Int {
   guests_on(stays, sold[..last], night) + if is_staying { sold[last] } else { 0 }
 }
 
+pub spec fn all_wanted(stays: [Stay]) -> [Rooms] { stays.map(stay => stay.rooms) }
+
+// Guests who got no room, and whose day of arrival is over, can't take one that a group frees.
+pub spec fn still_wanted(stays: [Stay], sold: [Rooms], tonight: Int) -> [Rooms] {
+  range_list(0, min(stays.size, sold.size)).map(i => {
+    if stays[i].start() < tonight { sold[i] } else { stays[i].rooms }
+  })
+}
+
 // Whether `sold` is what the stays get, one after another, of the rooms that groups leave: no night
 // is oversold, and guests are only turned away from a night that's full before any later stay's
-// turn.
+// turn. `wanted` has the rooms that each stay asks for.
 pub spec fn is_allocation(
   stays: [Stay],
+  wanted: [Rooms],
   sold: [Rooms],
   inventory: Inventory,
   group: Terms?,
 ) -> Bool {
   sold.size == stays.size
+    and wanted.size == stays.size
     and every night: Int {
       guests_on(stays, sold, night) <= rooms_left(inventory, group, night)
     }
     and every i, stay in stays {
-      sold[i] == stay.rooms
-        or (sold[i] < stay.rooms and any night in stay.start()..stay.end() {
+      sold[i] == wanted[i]
+        or (sold[i] < wanted[i] and any night in stay.start()..stay.end() {
           guests_on(stays, sold[..i + 1], night) == rooms_left(inventory, group, night)
         })
     }
@@ -76,8 +94,9 @@ pub fn Market.new(
   holds: [Terms],
   take forecast: Forecast?,
   priorities: Priorities,
+  tonight: Int,
 ) -> Market {
-  claim result.is_for(hotel, forecast, priorities)
+  claim result.is_for(hotel, forecast, priorities) and result.tonight == tonight
   claim every night: Int {
     result.inventory.held_on(night) == holds.sum(hold => Int(hold.rooms_on(night)))
   }
@@ -92,16 +111,21 @@ pub fn Market.new(
   })
 
   sold = allocate(demands, free)
-  proof allocates_stays(stays, demands, first_night, free, sold, inventory, none)
+  proof allocates_stays(stays, all_wanted(stays), demands, first_night, free, sold, inventory, none)
+  remaining = List.filled_by(stays.size, i => {
+    if stays[i].start() < tonight { Demand { ..demands[i], rooms: sold[i] } } else { demands[i] }
+  })
+
   Market {
     inventory,
     room_cost: hotel.room_cost,
+    tonight,
     forecast,
     first_night,
     free,
     stays,
-    demands,
     sold,
+    demands: remaining,
   }
 }
 
@@ -109,11 +133,20 @@ pub fn Market.new(
 // can let in another, which shuts out a third, and so on for any distance.
 pub fn Market.sold_with(self, terms: Terms) -> List<Rooms> {
   require @inventory.has_room_for(terms)
-  claim is_allocation(@stays, result, @inventory, terms)
+  claim is_allocation(@stays, still_wanted(@stays, @sold, @tonight), result, @inventory, terms)
 
   left = List<Rooms>.filled_by(@free.size, at => @free[at] - terms.rooms_on(@first_night + at))
   sold = allocate(@demands, left)
-  proof allocates_stays(@stays, @demands, @first_night, left, sold, @inventory, terms)
+  proof allocates_stays(
+    @stays,
+    still_wanted(@stays, @sold, @tonight),
+    @demands,
+    @first_night,
+    left,
+    sold,
+    @inventory,
+    terms,
+  )
   sold
 }
 

@@ -36,13 +36,29 @@ test "displaced income is negative if a cheap stay of high priority was shutting
   contract = Stay { ..stay(12, nights: 2, rooms: 10, rate: 10), segment: "contract" }
   stays = [contract, stay(13, nights: 1, rooms: 10, rate: 100)]
   forecast = Forecast { first_night: june(1), last_night: june(30), stays }
-  market =
-    Market(resort, [], forecast, Priorities { ..Priorities.initial(), segments: ["contract"] })
+  market = Market(
+    resort,
+    [],
+    forecast,
+    Priorities { ..Priorities.initial(), segments: ["contract"] },
+    june(1).day_number(),
+  )
   expect market.displacement(group(12, [1], rate: 150)).income() == -80
+}
+
+test "nights that a displaced guest leaves only go to stays that are still to arrive" {
+  week = stay(9, nights: 7, rooms: 10, rate: 100)
+  (begun, tonight) =
+    (stay(10, nights: 3, rooms: 10, rate: 200), stay(11, nights: 2, rooms: 10, rate: 50))
+  displacement =
+    market_of([week, begun, tonight], today: 11).displacement(group(14, [10], rate: 150))
+  expect displacement == Displacement { displaced: [week], replacements: [tonight] }
 }
 
 test "nights outside the forecast are counted" {
   terms = group(29, [1, 1, 1], rate: 150)
   expect market_of([]).nights_without_forecast(terms) == 1
-  expect Market(resort, [], none, Priorities.initial()).nights_without_forecast(terms) == 3
+  expect Market(resort, [], none, Priorities.initial(), june(1).day_number())
+      .nights_without_forecast(terms)
+    == 3
 }

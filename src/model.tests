@@ -167,7 +167,13 @@ pub fn priorities_by(ranking: Ranking) -> Priorities {
   Priorities { segments: ["contract", "direct"], within_segment: ranking }
 }
 
-pub fn Inn.market(self, held: [Party]) -> Market {
+pub fn Inn.market(self, held: [Party], today: Int) -> Market {
   hotel = Hotel { ..resort, capacity: @capacity, room_cost: Rate(room_cost) }
-  Market(hotel, held.map(party => party.terms()), forecast_of(@forecast), priorities_by(@ranking))
+  Market(
+    hotel,
+    held.map(party => party.terms()),
+    forecast_of(@forecast),
+    priorities_by(@ranking),
+    march(today).day_number(),
+  )
 }

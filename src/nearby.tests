@@ -40,7 +40,7 @@ test "the better dates match the plain model's" (
 ) {
   inn = Inn { forecast, ranking }
   held = inn.admit(approved)
-  (market, terms) = (inn.market(held), party.terms())
+  (market, terms) = (inn.market(held, today), party.terms())
   dates = better_dates(market, terms, evaluate(market, terms), march(today).day_number())
   expect dates.map(date => (date.days_moved, date.figures.profit))
     == inn.better_moves(held, party, today).map(((moved, profit)) => (moved, Money(profit)))

@@ -31,10 +31,10 @@ pub fn group(day: Int, rooms: [Rooms], rate: Rate) -> Terms {
   Terms { arrival: june(day), nights: rooms.map(count => GroupNight { rooms: count, rate }) }
 }
 
-// The resort, with a forecast for June.
-pub fn market_of(stays: [Stay], holds: [Terms] = []) -> Market {
+// The resort, with a forecast for June, on this day of it.
+pub fn market_of(stays: [Stay], holds: [Terms] = [], today: Int = 1) -> Market {
   forecast = Forecast { first_night: june(1), last_night: june(30), stays: copy stays }
-  Market(resort, holds, forecast, Priorities.initial())
+  Market(resort, holds, forecast, Priorities.initial(), june(today).day_number())
 }
 
 pub fn person(name: Str) -> Person { Person { id: name, name } }

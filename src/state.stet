@@ -117,6 +117,7 @@ pub fn State.live_holds(self, hotel_id: Str, from_night: Int, now: Moment) -> Li
 
 pub fn State.market(self, hotel_id: Str, hotel: Hotel, now: Moment) -> Market {
   claim result.is_for(hotel, @forecasts.row(hotel_id), @priorities)
+  claim result.tonight == hotel.tonight(now)
 
   // It has every live hold and no other, on each night that's to come or that a stay wants.
   claim every night: Int {
@@ -131,7 +132,7 @@ pub fn State.market(self, hotel_id: Str, hotel: Hotel, now: Moment) -> Market {
   // ours.
   tonight = hotel.tonight(now)
   first_night = if forecast is some(known) { min(known.earliest_night(), tonight) } else { tonight }
-  Market(hotel, @live_holds(hotel_id, first_night, now), forecast, @priorities)
+  Market(hotel, @live_holds(hotel_id, first_night, now), forecast, @priorities, tonight)
 }
 
 // However old the forecast is, a group is never credited with guests who should already have come.
