@@ -37,7 +37,8 @@ pub fn nights(
 ) -> NightsView {
   claim if succeeds {
     result.nights.size == period.count and every at, shown in result.nights {
-      shown.held == state.rooms_held(hotel_id, period.from.day_number() + at, now)
+      shown.night.day_number() == period.from.day_number() + at
+        and shown.held == state.rooms_held(hotel_id, period.from.day_number() + at, now)
     }
   }
 
@@ -97,7 +98,7 @@ pub fn show(state: State, user_id: Str, hotel_id: Str, id: Str, now: Moment) -> 
 
   viewer = access.permit(state, user_id, hotel_id, :see)
   offer = viewer.offer(state, id, now)
-  offer_views.in_full(id, offer, viewer.market(state, now), viewer.hotel.tonight(now))
+  offer_views.in_full(id, offer, viewer.market(state, now))
 }
 
 pub fn enter(
@@ -114,7 +115,7 @@ pub fn enter(
   market = viewer.market(state, now)
   state.save_expiries(viewer.hotel_id, now)  // so that they don't count toward the quota
   state.offers.insert(viewer.key(id), offer)
-  offer_views.in_full(id, offer, market, viewer.hotel.tonight(now))
+  offer_views.in_full(id, offer, market)
 }
 
 // The offer that a step is for, as its sender last saw it.
@@ -165,8 +166,9 @@ pub fn take_step(
 
   // The market only has the holds from tonight on. An offer expires before its nights are past, but
   // that time was saved earlier, and the rules of the hotel's time zone may have changed since.
-  tonight = viewer.hotel.tonight(now)
-  if offer.status is :approved(_) and offer.terms.start() < tonight { fail in_the_past() }
+  if offer.status is :approved(_) and offer.terms.start() < viewer.hotel.tonight(now) {
+    fail in_the_past()
+  }
 
   offer.revision += 1
   state.save_expiries(viewer.hotel_id, now)
@@ -174,5 +176,5 @@ pub fn take_step(
 
   // A step that changes the market leaves the offer with no evaluation to show, so it can be
   // reused.
-  offer_views.in_full(target.id, offer, market, tonight)
+  offer_views.in_full(target.id, offer, market)
 }

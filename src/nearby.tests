@@ -1,12 +1,11 @@
-import ./model { Guests, Inn, march, MarchDay, Party }
+import ./model { Guests, Inn, MarchDay, Party }
 import ./money { Money }
 import ./priorities { Ranking }
-import ./samples { group, june, market_of, stay }
+import ./samples { group, market_of, stay }
 
-// How far each suggestion moves the group, when it's asked for on this day in June.
-fn moves(market: Market, terms: Terms, today: Int = 1) -> List<Int> {
-  better_dates(market, terms, evaluate(market, terms), june(today).day_number())
-    .map(date => date.days_moved)
+// How far each suggestion moves the group.
+fn moves(market: Market, terms: Terms) -> List<Int> {
+  better_dates(market, terms, evaluate(market, terms)).map(date => date.days_moved)
 }
 
 test "the nearest of the most profitable dates come first" {
@@ -25,8 +24,8 @@ test "a group that has no room is offered dates that have" {
 }
 
 test "no date is suggested that's past, unforecast or more than two weeks away" {
-  market = market_of([stay(5, nights: 26, rooms: 10, rate: 100)])
-  expect moves(market, group(6, [4], rate: 150), today: 3) == [-2, -3]
+  market = market_of([stay(5, nights: 26, rooms: 10, rate: 100)], today: 3)
+  expect moves(market, group(6, [4], rate: 150)) == [-2, -3]
   expect moves(market, group(18, [4], rate: 150)) == [-14]
   expect moves(market, group(29, [4], rate: 150)) == []
 }
@@ -41,7 +40,7 @@ test "the better dates match the plain model's" (
   inn = Inn { forecast, ranking }
   held = inn.admit(approved)
   (market, terms) = (inn.market(held, today), party.terms())
-  dates = better_dates(market, terms, evaluate(market, terms), march(today).day_number())
+  dates = better_dates(market, terms, evaluate(market, terms))
   expect dates.map(date => (date.days_moved, date.figures.profit))
     == inn.better_moves(held, party, today).map(((moved, profit)) => (moved, Money(profit)))
 }

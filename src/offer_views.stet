@@ -43,11 +43,13 @@ pub data Report is Json {
   better_dates: List<Alternative>,
 }
 
-// Whether it has the figures that a decision on these terms would go by, and the stays behind them.
+// Whether it has the figures that a decision on these terms would go by and the stays behind them,
+// and suggests only dates that are better.
 pub spec fn Report.is_of(self, market: Market, terms: Terms) -> Bool {
   @figures == evaluate(market, terms)
     and @has_room == market.inventory.has_room_for(terms)
     and @goes_to == goes_to(@figures)
+    and every date in @better_dates { date.is_better(market, terms, @figures) }
     and if @has_room {
       displacement = market.displacement(terms)
       all_show(@displaced, displacement.displaced)
@@ -61,9 +63,9 @@ spec fn all_show(views: [StayView], stays: [Stay]) -> Bool {
   views.size == stays.size and every i, view in views { view.shows(stays[i]) }
 }
 
-fn report(market: Market, terms: Terms, tonight: Int) -> Report {
+fn report(market: Market, terms: Terms) -> Report {
   claim result.is_of(market, terms)
-  claim result.better_dates == better_dates(market, terms, result.figures, tonight)
+  claim result.better_dates == better_dates(market, terms, result.figures)
 
   var figures: Figures? = none, displaced = List<StayView>(), replacements = List<StayView>()
   has_room = market.inventory.has_room_for(terms)
@@ -81,7 +83,7 @@ fn report(market: Market, terms: Terms, tonight: Int) -> Report {
     figures,
     displaced,
     replacements,
-    better_dates: better_dates(market, terms, figures, tonight),
+    better_dates: better_dates(market, terms, figures),
   }
 }
 
@@ -121,7 +123,7 @@ pub data OfferView is Json {
   refusal: Refusal? = none,
 }
 
-pub fn in_full(id: Str, offer: Offer, market: Market, tonight: Int) -> OfferView {
+pub fn in_full(id: Str, offer: Offer, market: Market) -> OfferView {
   claim result.status == stage(offer)
   claim if offer.status is :pending {
     result.evaluation is some(shown) and shown.is_of(market, offer.terms)
@@ -142,13 +144,13 @@ pub fn in_full(id: Str, offer: Offer, market: Market, tonight: Int) -> OfferView
   }
 
   match offer.status {
-    :pending => view.evaluation = report(market, offer.terms, tonight)
+    :pending => view.evaluation = report(market, offer.terms)
     :countered(Counter { by, at, note, terms, .. }) => view.counter = CounterView {
       by,
       at,
       note,
       terms,
-      evaluation: report(market, terms, tonight),
+      evaluation: report(market, terms),
     }
     :approved(approval) | :confirmed(approval) => view.approval = approval
     :declined(refusal) => view.refusal = refusal
