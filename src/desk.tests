@@ -1,4 +1,6 @@
-import ./samples { group, june, pending, person, resort }
+import sim
+import ./samples { group, june, market_of, pending, person, resort }
+import ./terms { Catering }
 
 test "a night that's past isn't given out, even if the offer's saved expiry is later" {
   var state = State {}
@@ -18,4 +20,39 @@ test "a night that's past isn't given out, even if the offer's saved expiry is l
   ) fails error.Error { status: 400, .. }
   expect take_step(edit state, person("gil"), target, :approve(none, none), midnight - 1ms).status
     == :approved
+}
+
+// ## Memory
+// A request may use 256 MiB, so it can't afford a copy of each of a hotel's offers.
+
+// An offer of one room with the longest catering list, which takes 80 KB.
+fn banquet() -> Offer {
+  meal = Catering { item: "🍰".repeat(200), income: 1, cost: 1 }
+  pending(Terms { ..group(12, [1], rate: 150), catering: List.filled(100, meal) })
+}
+
+fn approved(take offer: Offer) -> Offer {
+  gil = Actor { person: person("gil"), role: :general_manager }
+  offer.approve(gil, market_of([]), Moment.epoch())
+  offer
+}
+
+fn hotel_with_five(offer: Offer) -> State {
+  var state = State {}
+  state.hotels.put("playa", resort)
+  state.staff.put(("playa", "sam"), :sales)
+  state.staff.put(("playa", "gil"), :general_manager)
+  for i in 0..5 { state.offers.put(("playa", "other {i}"), offer) }
+  state
+}
+
+test "withdrawing a group doesn't copy the catering lists of the others that hold rooms" {
+  var state = hotel_with_five(approved(banquet()))
+  state.offers.put(("playa", "a"), approved(pending(group(12, [1], rate: 150))))
+  target = Target { hotel: "playa", id: "a", revision: 1 }
+  used = sim.bytes_allocated(() => {
+    _ = take_step(edit state, person("sam"), target, :withdraw, Moment.epoch())
+  })
+
+  expect used < 80_000
 }
