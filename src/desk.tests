@@ -1,6 +1,5 @@
 import sim
-import ./samples { group, june, market_of, pending, person, resort }
-import ./terms { Catering }
+import ./samples { banquet, group, june, market_of, pending, person, resort }
 
 test "a night that's past isn't given out, even if the offer's saved expiry is later" {
   var state = State {}
@@ -25,12 +24,6 @@ test "a night that's past isn't given out, even if the offer's saved expiry is l
 // ## Memory
 // A request may use 256 MiB, so it can't afford a copy of each of a hotel's offers.
 
-// An offer of one room with the longest catering list, which takes 80 KB.
-fn banquet() -> Offer {
-  meal = Catering { item: "🍰".repeat(200), income: 1, cost: 1 }
-  pending(Terms { ..group(12, [1], rate: 150), catering: List.filled(100, meal) })
-}
-
 fn approved(take offer: Offer) -> Offer {
   gil = Actor { person: person("gil"), role: :general_manager }
   offer.approve(gil, market_of([]), Moment.epoch())
@@ -47,7 +40,7 @@ fn hotel_with_five(offer: Offer) -> State {
 }
 
 test "withdrawing a group doesn't copy the catering lists of the others that hold rooms" {
-  var state = hotel_with_five(approved(banquet()))
+  var state = hotel_with_five(approved(pending(banquet())))
   state.offers.put(("playa", "a"), approved(pending(group(12, [1], rate: 150))))
   target = Target { hotel: "playa", id: "a", revision: 1 }
   used = sim.bytes_allocated(() => {

@@ -1,6 +1,7 @@
 // These tests run the real server on a simulated network, disk and clock. Each begins on Monday
 // 2027-03-01, just after 09:00 UTC.
 import json
+import sim
 import tasks
 import server/access_test { Customer }
 import server/request_search
@@ -9,7 +10,7 @@ import server/two_worlds
 import ./model { beds_of, forecast_of, Guests, Inn, march, Party, priorities_by, room_cost }
 import ./model_desk { Capacity, Days, Desk, Manager, Move }
 import ./priorities { Ranking }
-import ./samples { group, june }
+import ./samples { banquet, group, june }
 import ./terms { Terms }
 
 with scenarios
@@ -464,6 +465,49 @@ test "a group isn't credited with guests whose day of arrival is over" {
     expect team.sales.get(offer).int_at("evaluation.replacements.size") == 0
     expect team.sales.get(offer).json_at("evaluation.figures.profit") == "-2680.00"
     expect step(team.revenue, offer, "approve").text_at("error") == "loses_money"
+  })
+}
+
+// ## Size
+
+// The bytes that the server asks for, over one request of each kind about two small offers. It
+// leaves out a list, which copies each offer that it looks at, but only one at a time.
+fn Team.cost_of_a_days_work(self) -> Int {
+  terms = group(12, [1], rate: 150)
+  sim.bytes_allocated(() => {
+    (signed, dropped) = (@enter(terms), @enter(terms))
+    replies = [
+      step(@revenue, signed, "decline"),
+      step(@sales, signed, "revise", with_terms(terms)),
+      step(@revenue, signed, "counter", with_terms(terms)),
+      step(@sales, signed, "accept"),
+      step(@sales, signed, "confirm"),
+      step(@revenue, dropped, "approve"),
+      step(@sales, dropped, "withdraw"),
+      @sales.get("{@path}/nights?from=2027-06-11"),
+      @root.patch(@path, `{"capacity":9}`),
+    ]
+    expect replies.all(reply => reply.status() == 200)
+  })
+}
+
+test "no request takes more memory because a hotel's other offers have more text" {
+  steps = ["approve", "confirm", "withdraw"]
+  steps_taken = each(0..=3)
+  with_server(() => {
+    (plain, lavish) = (open_hotel("plain"), open_hotel("lavish"))
+    for (team, terms) in [(plain, group(12, [1], rate: 150)), (lavish, banquet())] {
+      for _ in 0..5 {
+        offer = team.enter(terms)
+        for verb in steps[..steps_taken] {
+          by = if verb == "approve" { team.revenue } else { team.sales }
+          expect step(by, offer, verb).status() == 200
+        }
+      }
+    }
+
+    // This is less than one copy of one catering list.
+    expect lavish.cost_of_a_days_work() - plain.cost_of_a_days_work() < 80_000
   })
 }
 

@@ -7,7 +7,7 @@ import ./market { Market }
 import ./money { Rate }
 import ./offer { Offer, Person }
 import ./priorities { Priorities }
-import ./terms { GroupNight, Terms }
+import ./terms { Catering, GroupNight, Terms }
 
 pub const resort = Hotel {
   name: "Playa",
@@ -29,6 +29,12 @@ pub fn stay(day: Int, nights: StayLength, rooms: Rooms, rate: Rate) -> Stay {
 // A group that arrives on this day in June, and takes these rooms on one night after another.
 pub fn group(day: Int, rooms: [Rooms], rate: Rate) -> Terms {
   Terms { arrival: june(day), nights: rooms.map(count => GroupNight { rooms: count, rate }) }
+}
+
+// One room on 12 June, with the longest catering list, which takes 80 KB.
+pub fn banquet() -> Terms {
+  meal = Catering { item: "🍰".repeat(200), income: 1, cost: 1 }
+  Terms { ..group(12, [1], rate: 150), catering: List.filled(100, meal) }
 }
 
 // The resort, with a forecast for June, on this day of it.
