@@ -6,7 +6,7 @@ import ./hotel { Hotel, Role }
 import ./market { Market }
 import ./offer { Offer }
 import ./state { administrator, State }
-import ./terms { Terms }
+import ./terms { Block }
 
 pub type Action = see | forecast | sell | decide
 
@@ -57,7 +57,7 @@ pub fn Viewer.offer(self, state: State, id: Str, now: Moment) -> Offer {
 }
 
 // The groups that hold rooms now, and that haven't left before this night.
-pub fn Viewer.holds(self, state: State, from_night: Int, now: Moment) -> List<Terms> {
+pub fn Viewer.holds(self, state: State, from_night: Int, now: Moment) -> List<Block> {
   state.live_holds(@hotel_id, from_night, now)
 }
 

@@ -1,10 +1,10 @@
 // A hotel's rooms on each night, less those that groups hold.
 import ./hotel { Rooms }
-import ./terms { Terms }
+import ./terms { Block, Terms }
 
 pub type Inventory { pub readonly capacity: Rooms, held: Map<Int, Size> }
 
-pub fn Inventory.new(capacity: Rooms, holds: [Terms]) -> Inventory {
+pub fn Inventory.new(capacity: Rooms, holds: [Block]) -> Inventory {
   claim result.capacity == capacity
   claim every night: Int {
     result.held_on(night) == holds.sum(hold => Int(hold.rooms_on(night)))
@@ -16,19 +16,20 @@ pub fn Inventory.new(capacity: Rooms, holds: [Terms]) -> Inventory {
   inventory
 }
 
-fn Inventory.add(edit self, terms: Terms) {
+fn Inventory.add(edit self, hold: Block) {
   claim @capacity == old @capacity
   claim every night: Int {
-    @held_on(night) == (old self).held_on(night) + terms.rooms_on(night)
+    @held_on(night) == (old self).held_on(night) + hold.rooms_on(night)
   }
 
-  for night in terms.start()..terms.end() {
+  start = hold.arrival.day_number()
+  for night in start..start + hold.rooms.size {
     invariant every other: Int {
       @held_on(other)
-        == (old self).held_on(other) + if other < night { terms.rooms_on(other) } else { 0 }
+        == (old self).held_on(other) + if other < night { hold.rooms_on(other) } else { 0 }
     }
 
-    @held[night] = @held_on(night) + terms.rooms_on(night)
+    @held[night] = @held_on(night) + hold.rooms_on(night)
   }
 }
 

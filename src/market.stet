@@ -10,7 +10,7 @@ import ./hotel { Hotel, Rooms }
 import ./inventory { Inventory }
 import ./money { Rate }
 import ./priorities { Priorities }
-import ./terms { Terms }
+import ./terms { Block, Terms }
 
 pub type Market {
   pub readonly inventory: Inventory,
@@ -91,7 +91,7 @@ pub spec fn is_allocation(
 
 pub fn Market.new(
   hotel: Hotel,
-  holds: [Terms],
+  holds: [Block],
   take forecast: Forecast?,
   priorities: Priorities,
   tonight: Int,

@@ -171,7 +171,7 @@ pub fn Inn.market(self, held: [Party], today: Int) -> Market {
   hotel = Hotel { ..resort, capacity: @capacity, room_cost: Rate(room_cost) }
   Market(
     hotel,
-    held.map(party => party.terms()),
+    held.map(party => party.terms().block()),
     forecast_of(@forecast),
     priorities_by(@ranking),
     march(today).day_number(),

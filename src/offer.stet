@@ -8,7 +8,7 @@ import ./evaluation { evaluate, Figures }
 import ./hotel { Hotel, Name, Role }
 import ./market { Market }
 import ./money { Money }
-import ./terms { Terms }
+import ./terms { Block, Terms }
 
 pub data Person is Json { id: Text, name: Text }
 
@@ -87,6 +87,20 @@ pub fn Offer.as_of(self, now: Moment) -> Offer {
 pub spec fn Offer.holds_at(self, now: Moment) -> Bool {
   @status is :confirmed(_) or (@status is :approved(_) and now < @expires_at)
 }
+
+// What an approved or confirmed offer keeps from other guests, and until when.
+pub data Hold { block: Block, expires_at: Moment? }
+
+pub fn Offer.as_hold(self) -> Hold {
+  claim every night: Int { result.block.rooms_on(night) == @terms.rooms_on(night) }
+  claim every now: Moment {
+    if @holds_rooms() { result.lasts_past(now) == @holds_at(now) }
+  }
+
+  Hold { block: @terms.block(), expires_at: if @is_open() { @expires_at } else { none } }
+}
+
+pub fn Hold.lasts_past(self, now: Moment) -> Bool { @expires_at is not some(end) or now < end }
 
 // Who decides on a deal with these figures, which are none if the hotel has no room for it.
 pub fn goes_to(figures: Figures?) -> Role {

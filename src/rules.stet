@@ -103,7 +103,7 @@ fn State.has_rooms_held_by(self, hotel_id: Str, offer: Offer) -> Bool {
 
   // This doesn't call `holds`, so that it would notice a hold that an approval had missed.
   holds = @offers.all_by(it => it.holds).under(hotel_id).after((hotel_id, terms.start()))
-  inventory = Inventory(hotel.capacity, holds.map(row => row.value().terms))
+  inventory = Inventory(hotel.capacity, holds.map(row => row.read(held => held.terms.block())))
   for night in terms.start()..terms.end() {
     if terms.rooms_on(night) > 0 and inventory.held_on(night) > hotel.capacity { return false }
   }

@@ -40,7 +40,13 @@ pub fn banquet() -> Terms {
 // The resort, with a forecast for June, on this day of it.
 pub fn market_of(stays: [Stay], holds: [Terms] = [], today: Int = 1) -> Market {
   forecast = Forecast { first_night: june(1), last_night: june(30), stays: copy stays }
-  Market(resort, holds, forecast, Priorities.initial(), june(today).day_number())
+  Market(
+    resort,
+    holds.map(hold => hold.block()),
+    forecast,
+    Priorities.initial(),
+    june(today).day_number(),
+  )
 }
 
 pub fn person(name: Str) -> Person { Person { id: name, name } }

@@ -8,9 +8,9 @@ import ./forecast { Forecast }
 import ./hotel { Hotel, Role }
 import ./inventory { Inventory }
 import ./market { Market }
-import ./offer { Approval, has_say, Offer }
+import ./offer { Approval, has_say, Hold, Offer }
 import ./priorities { Priorities }
-import ./terms { Terms }
+import ./terms { Block, Terms }
 
 // The account role of the chain's administrator. Every other account has role 0.
 pub const administrator = 1
@@ -68,8 +68,8 @@ pub spec fn State.rooms_held(self, hotel_id: Str, night: Int, now: Moment) -> In
 }
 
 // The offers that are saved as holding rooms, and that haven't left before this night.
-pub fn State.holds(self, hotel_id: Str, from_night: Int) -> List<Offer> {
-  claim result == @hold_rows(hotel_id, from_night).map(row => row.1)
+pub fn State.holds(self, hotel_id: Str, from_night: Int) -> List<Hold> {
+  claim result == @hold_rows(hotel_id, from_night).map(row => row.1.as_hold())
 
   // The store promises a proof that an index misses no row, but not that it repeats none, or how it
   // orders ties.
@@ -77,7 +77,10 @@ pub fn State.holds(self, hotel_id: Str, from_night: Int) -> List<Offer> {
   keys.sort()
   keys.dedup()
   proof lists_hold_rows(self, hotel_id, from_night, keys)
-  keys.map(key => @offers.get(key) else panic("the index has just found it"))
+  keys.map(key => {
+    // `get` would copy the whole offer.
+    @offers.read(key, offer => offer.as_hold()) else panic("the index has just found it")
+  })
 }
 
 pub spec fn State.hold_rows(self, hotel_id: Str, from_night: Int) -> [((Text, Text), Offer)] {
@@ -104,15 +107,33 @@ fn State.hold_keys(self, hotel_id: Str, from_night: Int) -> List<(Text, Text)> {
 }
 
 // The groups that hold rooms now, and that haven't left before this night.
-pub fn State.live_holds(self, hotel_id: Str, from_night: Int, now: Moment) -> List<Terms> {
+pub fn State.live_holds(self, hotel_id: Str, from_night: Int, now: Moment) -> List<Block> {
   claim every night: Int {
     night < from_night
       or result.sum(hold => Int(hold.rooms_on(night))) == @rooms_held(hotel_id, night, now)
   }
 
-  @holds(hotel_id, from_night)
-    .filter(offer => offer.as_of(now).holds_rooms())
-    .map(offer => offer.terms)
+  holds = @holds(hotel_id, from_night)
+  prove every night: Int {
+    holds.sum(hold => if hold.lasts_past(now) { Int(hold.block.rooms_on(night)) } else { 0 })
+      == @hold_rows(hotel_id, from_night)
+        .sum(row => if row.1.holds_at(now) { Int(row.1.terms.rooms_on(night)) } else { 0 })
+  }
+
+  prove every night: Int {
+    night < from_night
+      or @rooms_held(hotel_id, night, now)
+        == @hold_rows(hotel_id, from_night)
+          .sum(row => if row.1.holds_at(now) { Int(row.1.terms.rooms_on(night)) } else { 0 })
+  }
+
+  blocks = holds.filter(hold => hold.lasts_past(now)).map(hold => hold.block)
+  prove every night: Int {
+    blocks.sum(block => Int(block.rooms_on(night)))
+      == holds.sum(hold => if hold.lasts_past(now) { Int(hold.block.rooms_on(night)) } else { 0 })
+  }
+
+  blocks
 }
 
 pub fn State.market(self, hotel_id: Str, hotel: Hotel, now: Moment) -> Market {
@@ -221,6 +242,6 @@ pub fn State.can_honor_holds(self, hotel_id: Str, hotel: Hotel, now: Moment) -> 
   }
 
   tonight = hotel.tonight(now)
-  holds = @holds(hotel_id, tonight).map(offer => offer.terms)
+  holds = @holds(hotel_id, tonight).map(hold => hold.block)
   not Inventory(hotel.capacity, holds).is_overbooked_from(tonight)
 }

@@ -41,6 +41,21 @@ pub proof fn takes_just_its_nights(terms: Terms) {
   }
 }
 
+// Just the rooms that a group takes. A request reads all of a hotel's holds, and couldn't afford
+// the rest of their terms.
+pub data Block { arrival: Day, rooms: List<Rooms> } where rooms.size <= longest_stay
+
+pub fn Terms.block(self) -> Block {
+  claim every night: Int { result.rooms_on(night) == @rooms_on(night) }
+
+  Block { arrival: @arrival, rooms: @nights.map(night => night.rooms) }
+}
+
+pub fn Block.rooms_on(self, night: Int) -> Rooms {
+  start = @arrival.day_number()
+  if start <= night < start + @rooms.size { @rooms[night - start] } else { 0 }
+}
+
 pub fn Terms.room_nights(self) -> Int { @nights.sum(night => Int(night.rooms)) }
 pub fn Terms.room_income(self) -> Money { @nights.sum(night => night.rate * night.rooms) }
 pub fn Terms.catering_income(self) -> Money { @catering.sum(item => item.income) }
