@@ -511,6 +511,16 @@ test "no request takes more memory because a hotel's other offers have more text
   })
 }
 
+test "an offer can be entered after hundreds with long catering lists have expired together" {
+  set_time_limit(5m)
+  with_server(() => {
+    team = open_hotel()
+    for _ in 0..850 { _ = team.enter(Terms { ..banquet(), arrival: march(1) }) }
+    wait(day)
+    _ = team.enter(group(12, [1], rate: 150))
+  })
+}
+
 // ## Against the plain model
 
 type Event =
