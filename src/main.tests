@@ -511,13 +511,34 @@ test "no request takes more memory because a hotel's other offers have more text
   })
 }
 
-test "an offer can be entered after hundreds with long catering lists have expired together" {
-  set_time_limit(5m)
+type Write = entry | step | resize
+
+test "each write that saves expiries works after a whole quota of large offers expire together" {
+  set_time_limit(10m)
+  write = each(Write.all)
   with_server(() => {
     team = open_hotel()
-    for _ in 0..850 { _ = team.enter(Terms { ..banquet(), arrival: march(1) }) }
+    today = Terms { ..banquet(), arrival: march(1) }
+    later = team.enter(group(12, [1], rate: 150))
+    for i in 1..1_000 {
+      offer = team.enter(today)
+      if i <= 5 { expect step(team.revenue, offer, "approve").status() == 200 }
+      if i > 994 {
+        expect step(team.revenue, offer, "counter", with_terms(today)).status() == 200
+      }
+    }
+
     wait(day)
-    _ = team.enter(group(12, [1], rate: 150))
+    match write {
+      :entry => _ = team.enter(group(12, [1], rate: 150))
+      :step => expect step(team.revenue, later, "approve").status() == 200
+      :resize => expect team.root.patch(team.path, `{"capacity":1}`).status() == 200
+    }
+
+    // The expiries were saved, so they outlast a clock that's set back.
+    scenarios.move_clock(-day)
+    expect team.listed("status=countered") == []
+    expect team.sales.get("{team.path}/nights?from=2027-03-01").int_at("nights.0.held") == 0
   })
 }
 
