@@ -4,6 +4,7 @@ import json { Json }
 import server/http { Created, Reply, Request, Response, SignedIn, Staff }
 import server/verbs { Verbs }
 import ./access
+import ./backlog
 import ./desk { NightsView, Period }
 import ./hotel { Currency, Hotel, Name, Rooms, ZoneName }
 import ./money { Rate }
@@ -15,8 +16,10 @@ pub fn add_routes(edit router: http.Router<Text>) {
   router.read("GET /hotels", list)
   router.read("GET /hotels/:hotel", show)
   router.write("POST /hotels", create)
-  router.write("PATCH /hotels/:hotel", change)
   router.read("GET /hotels/:hotel/nights", nights)
+
+  // It reads all of the hotel's holds, and may have a whole quota of expiries to save.
+  router.with(http.Options { cpu: 1s }, group => group.write("PATCH /hotels/:hotel", change))
 }
 
 data NewHotel is Json {
@@ -76,6 +79,7 @@ data Changes { name: Name?, capacity: Rooms?, room_cost: Rate? }
 Changes is Json { null_is_none = false }
 
 fn change(caller: Staff<Text>, request: Request, hotel: Str, changes: Changes) -> Response {
+  backlog.clear(hotel)
   database.write(request, caller, (state, tx) => {
     current = error.found(state.hotels.get(hotel))
     changed = Hotel {

@@ -3,6 +3,8 @@ import json { Json }
 import server/http { Created, Reply, Request, Response, SignedIn }
 import server/saved_state { Tx }
 import server/verbs { Verbs }
+import ./access
+import ./backlog
 import ./desk { Filter, OffersView, Step, Target }
 import ./hotel { Name }
 import ./money { Money }
@@ -53,9 +55,14 @@ fn author(tx: Tx) -> Person {
   Person { id: tx.user_id, name: account.name }
 }
 
+fn clear_backlog(caller: SignedIn<Text>, hotel: Str) {
+  if access.sees_hotel(database.state(), caller, hotel) { backlog.clear(hotel) }
+}
+
 data NewOffer is Json { group: Name, terms: Terms }
 
 fn enter(caller: SignedIn<Text>, request: Request, hotel: Str, new: NewOffer) -> Response {
+  clear_backlog(caller, hotel)
   database.write(request, caller, (state, tx) => {
     id = tx.new_id()
     Created(desk.enter(edit state, author(tx), hotel, id, new.group, new.terms, tx.now)).respond()
@@ -63,6 +70,7 @@ fn enter(caller: SignedIn<Text>, request: Request, hotel: Str, new: NewOffer) ->
 }
 
 fn take_step(caller: SignedIn<Text>, request: Request, target: Target, step: Step) -> Response {
+  clear_backlog(caller, target.hotel)
   database.write(request, caller, (state, tx) => {
     http.json_of(200, desk.take_step(edit state, author(tx), target, step, tx.now))
   })

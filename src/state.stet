@@ -190,7 +190,36 @@ pub fn State.save_expiries(edit self, hotel_id: Str, now: Moment) {
     }
   }
 
-  keys = @overdue_keys(hotel_id, now.micros())
+  @expire(hotel_id, @overdue_keys(hotel_id, now.micros()), now)
+}
+
+// One change may write 64 MiB, and an offer can take some 90 KB.
+const expiries_per_change = 100
+
+pub fn State.has_expiry_backlog(self, hotel_id: Str, now: Moment) -> Bool {
+  @overdue_keys(hotel_id, now.micros()).size > expiries_per_change
+}
+
+pub fn State.save_some_expiries(edit self, hotel_id: Str, now: Moment) {
+  @expire(hotel_id, @overdue_keys(hotel_id, now.micros()).first_items(expiries_per_change), now)
+}
+
+fn State.expire(edit self, hotel_id: Str, keys: [(Text, Text)], now: Moment) {
+  claim every key: (Text, Text) {
+    @offers.row(key)
+      == if keys.has(key) { as_of(old @offers.row(key), now) } else { old @offers.row(key) }
+  }
+
+  claim every night: Int {
+    @rooms_held(hotel_id, night, now) == (old self).rooms_held(hotel_id, night, now)
+  }
+
+  claim every other: Text {
+    every night: Int {
+      @rooms_saved(other, night) <= (old self).rooms_saved(other, night)
+    }
+  }
+
   for done, key in keys {
     invariant every other: (Text, Text) {
       @offers.row(other)
