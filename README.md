@@ -123,7 +123,7 @@ to the reply or refusal that they get when they read a forecast, the nights or a
 or take a step. That's for the functions in src/desk.stet, and trusts each handler to pass its real
 caller. It says nothing of timing. For lists, other routes, new ids and the quota's refusal it's only
 tested: by calling every route as every kind of caller, and by comparing an outsider's replies with and
-without another hotel's offers. No test does that at the quota.
+without another hotel's offers, and at that hotel's quota when they enter one.
 
 **Only tested:** which offers are in a list or a queue; `nights_without_forecast`; reading and writing
 JSON; and races, crashes and disk faults. The running server is also compared with a plain model that

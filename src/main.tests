@@ -511,6 +511,24 @@ test "no request takes more memory because a hotel's other offers have more text
   })
 }
 
+test "a hotel that's at its quota refuses only its own staff, and only until an offer closes" {
+  set_time_limit(5m)
+  with_server(() => {
+    (full, other) = (open_hotel(), open_hotel("sierra"))
+    terms = group(12, [1], rate: 150)
+    refusal = other.sales.post("{full.path}/offers", offer_body(terms))
+    offers = List.filled_by(1_000, _ => full.enter(terms))
+    expect full.sales.post("{full.path}/offers", offer_body(terms)).status() == 409
+
+    again = other.sales.post("{full.path}/offers", offer_body(terms))
+    expect again.status() == 404 and again.body == refusal.body
+    _ = other.enter(terms)
+
+    expect step(full.sales, offers[0], "withdraw").status() == 200
+    _ = full.enter(terms)
+  })
+}
+
 type Write = entry | step | resize
 
 test "each write that saves expiries works after a whole quota of large offers expire together" {
