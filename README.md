@@ -81,9 +81,14 @@ An evaluation lists the `displaced` stays, each with its `nights_outside_visit`,
 `replacements` that get the nights they leave. `displaced_income` is the difference between the two, and
 `profit` is `room_income + catering_income - costs - displaced_income + costs_saved`.
 
+An approval goes by the figures at that moment, which may have changed since the manager read them even
+though the `revision` hasn't. To have it refused if they're worse, send the profit that was shown as
+`min_profit`.
+
 ## What's proved, checked and tested
 The proofs cover requests that don't panic. They trust the store's tables and indexes, sign-in, and the
-time zone library, which says which night it is and when a day ends at the hotel.
+time zone library, which says which night it is and when a day ends at the hotel. They take the forecast
+as given, and any of the hotel's managers can replace it.
 
 **Proved about the figures**
 - A hotel's stays are just those of its stored forecast, ranked in the chain's order.
@@ -116,7 +121,8 @@ The quota of offers is checked on every write, and isn't proved.
 **Proved about each step on an offer:** when the offer allows it, so that none refuses what it should
 accept; the status and terms that it leaves; and that a hold lasts a week, or as long as the manager says,
 but never past the offer's own expiry. That each route takes the right step, and refuses a stale
-revision or a night that's past, is only tested.
+revision or a night that's past, is only tested. So is which role may take a step, beyond the rules above
+on approvals and holds.
 
 **Proved about privacy:** the offers and forecast of a hotel where someone has no role make no difference
 to the reply or refusal that they get when they read a forecast, the nights or an offer, enter an offer,
@@ -126,6 +132,6 @@ tested: by calling every route as every kind of caller, and by comparing an outs
 without another hotel's offers, and at that hotel's quota when they enter one.
 
 **Only tested:** which offers are in a list or a queue; `nights_without_forecast`; reading and writing
-JSON; and races, crashes and disk faults. The running server is also compared with a plain model that
-books one guest at a time, over generated sequences of offers, steps, forecasts, priorities, hotel sizes,
-changes of role, restarts and passing days.
+JSON; that a hotel keeps working when it has many large offers; and races, crashes and disk faults. The
+running server is also compared with a plain model that books one guest at a time, over generated
+sequences of offers, steps, forecasts, priorities, hotel sizes, changes of role, restarts and passing days.
