@@ -82,8 +82,9 @@ An evaluation lists the `displaced` stays, each with its `nights_outside_visit`,
 `profit` is `room_income + catering_income - costs - displaced_income + costs_saved`.
 
 An approval goes by the figures at that moment, which may have changed since the manager read them even
-though the `revision` hasn't. To have it refused if they're worse, send the profit that was shown as
-`min_profit`.
+though the `revision` hasn't. To have it refused if they're worse, with 409 `profit_changed`, send the
+profit that was shown as `min_profit`. A loss has to be stated that way. Without `min_profit` it gets 409
+`loss_not_stated`, whose message gives the present profit.
 
 ## What's proved, checked and tested
 The proofs cover requests that don't panic. They trust the store's tables and indexes, sign-in, and the

@@ -1,4 +1,5 @@
 import sim
+import ./hotel { Hotel }
 import ./samples { banquet, group, june, market_of, pending, person, resort }
 
 test "a night that's past isn't given out, even if the offer's saved expiry is later" {
@@ -19,6 +20,24 @@ test "a night that's past isn't given out, even if the offer's saved expiry is l
   ) fails error.Error { status: 400, .. }
   expect take_step(edit state, person("gil"), target, :approve(none, none), midnight - 1ms).status
     == :approved
+}
+
+test "a night that's past is refused before a loss that isn't stated, or is worse than stated" {
+  min_profit: Money? = each(none, some(Money(0)))
+  var state = State {}
+  state.hotels.put("playa", Hotel { ..resort, room_cost: 200 })
+  state.staff.put(("playa", "gil"), :general_manager)
+  offer = pending(group(12, [4], rate: 150))
+  state.offers.put(("playa", "a"), Offer { ..offer, expires_at: offer.expires_at + 1h })
+
+  target = Target { hotel: "playa", id: "a", revision: 1 }
+  (step, midnight) = (Step.approve(none, min_profit), resort.end_of(june(12)))
+  gil = person("gil")
+  expect take_step(edit state, gil, target, step, midnight) fails error.Error { status: 400, .. }
+  expect take_step(edit state, gil, target, step, midnight - 1ms) fails error.Error {
+    status: 409,
+    ..,
+  }
 }
 
 // ## Memory

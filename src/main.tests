@@ -3,15 +3,18 @@
 import json
 import sim
 import tasks
+import time
 import server/access_test { Customer }
 import server/request_search
 import server/scenarios { Reply, TestClient, anonymous, as_user, day, wait }
 import server/two_worlds
+import ./hotel { Rooms }
 import ./model { beds_of, forecast_of, Guests, Inn, march, Party, priorities_by, room_cost }
-import ./model_desk { Capacity, Days, Desk, Manager, Move }
+import ./model_desk { Capacity, Days, Desk, Manager, Move, Stated }
+import ./money { Money, Rate }
 import ./priorities { Ranking }
 import ./samples { banquet, group, june }
-import ./terms { Terms }
+import ./terms { Catering, GroupNight, Terms }
 
 with scenarios
 
@@ -216,6 +219,8 @@ fn step(by: TestClient, offer: Str, name: Str, more: Str = "") -> Reply {
   by.post("{offer}/{name}", "\{\"revision\":{revision}{more}}")
 }
 
+fn stating(min_profit: Money) -> Text { ",\"min_profit\":{min_profit}" }
+
 test "a revenue manager approves a deal that breaks even, and only the general manager a worse one" {
   with_server(() => {
     team = open_busy_hotel()
@@ -225,7 +230,9 @@ test "a revenue manager approves a deal that breaks even, and only the general m
     expect step(team.revenue, even, "approve").text_at("approval.by.name") == "playa_rita"
     expect step(team.revenue, even, "approve").text_at("error") == "wrong_status"
     expect step(team.revenue, losing, "approve").text_at("error") == "loses_money"
-    expect step(team.general, losing, "approve").json_at("approval.figures.profit") == "-0.04"
+    expect step(team.general, losing, "approve").text_at("error") == "loss_not_stated"
+    expect step(team.general, losing, "approve", stating(-0.04)).json_at("approval.figures.profit")
+      == "-0.04"
   })
 }
 
@@ -368,7 +375,7 @@ test "a declined offer can be revised, and a manager can't approve terms that th
     _ = step(team.sales, offer, "revise", with_terms(group(12, [4], rate: 1)))
     expect team.general.post("{offer}/approve", `{"revision":3}`).text_at("error")
       == "stale_revision"
-    expect step(team.general, offer, "approve").status() == 200
+    expect step(team.general, offer, "approve", stating(-2796)).status() == 200
 
     again = with_terms(group(12, [5], rate: 1))
     expect step(team.sales, offer, "revise", again).text_at("error") == "wrong_status"
@@ -394,7 +401,7 @@ test "an approval moves another offer between the queues, though they share no n
     expect team.listed("goes_to=general_manager") == ["Saturday", "Monday"]
     expect team.listed("goes_to=revenue_manager") == ["Later"]
 
-    _ = step(team.general, saturday, "approve")
+    _ = step(team.general, saturday, "approve", stating(-2200))
     expect team.listed("goes_to=general_manager") == []
     expect team.listed("goes_to=revenue_manager") == ["Monday", "Later"]
     expect team.listed("status=approved") == ["Saturday"]
@@ -465,6 +472,70 @@ test "a group isn't credited with guests whose day of arrival is over" {
     expect team.sales.get(offer).int_at("evaluation.replacements.size") == 0
     expect team.sales.get(offer).json_at("evaluation.figures.profit") == "-2680.00"
     expect step(team.revenue, offer, "approve").text_at("error") == "loses_money"
+  })
+}
+
+// ## At README.md's resort
+// It has 100 rooms at a cost of 400, and 70 guests want the week from 13 June 2035 at 3,000.
+
+fn open_large_hotel() -> Team {
+  team = open_hotel()
+  forecast = `{"first_night":"2035-06-01","last_night":"2035-06-30","stays":[`
+    + `{"segment":"direct","arrival":"2035-06-13","nights":7,"rooms":70,"rate":3000}]}`
+  expect team.root.patch(team.path, `{"capacity":100,"room_cost":400}`).status() == 200
+  expect team.revenue.put("{team.path}/forecast", forecast).status() == 204
+  team
+}
+
+// Like `group`, in 2035.
+fn later_group(day_of_june: Int, rooms: [Rooms], rate: Rate) -> Terms {
+  arrival = time.Date.of(2035, 6, 1)?.plus_days(day_of_june - 1) else panic("that's a date")
+  Terms { ..group(1, rooms, rate), arrival }
+}
+
+fn error_of(reply: Reply) -> Text { "{reply.status()} {reply.text_at("error")}" }
+
+test "a general manager who read a profit has to state the loss that it has become" {
+  with_server(() => {
+    team = open_large_hotel()
+    terms = later_group(16, [30], rate: 2000)
+    (first, second) = (team.enter(terms), team.enter(terms))
+    for offer in [first, second] {
+      expect team.general.get(offer).json_at("evaluation.figures.profit") == "48000.00"
+    }
+
+    expect step(team.revenue, second, "approve").status() == 200
+    before = team.general.get(first)
+    expect before.text_at("status") == "pending" and before.int_at("revision") == 1
+
+    unstated = step(team.general, first, "approve")
+    expect error_of(unstated) == "409 loss_not_stated"
+    expect unstated.text_at("message").contains("-498000.00")
+    expect error_of(step(team.general, first, "approve", stating(48_000))) == "409 profit_changed"
+    for more in ["", stating(-498_000), stating(48_000)] {
+      expect error_of(step(team.revenue, first, "approve", more)) == "403 loses_money"
+    }
+
+    expect error_of(step(team.general, first, "approve", `,"expires_at":"2020-01-01T00:00:00Z"`))
+      == "400 bad_expiry"
+    expect team.general.get(first).body == before.body
+
+    approved = step(team.general, first, "approve", stating(-498_000))
+    expect approved.status() == 200
+    expect approved.json_at("approval.figures.profit") == "-498000.00"
+  })
+}
+
+test "of two approvals at once that each showed a profit, the one that would lose is refused" {
+  with_server(() => {
+    team = open_large_hotel()
+    offers = List.filled_by(2, _ => team.enter(later_group(16, [30], rate: 2000)))
+    replies = simulate(only: [], () => tasks.map_index(2, i => {
+      team.general.post("{offers[i]}/approve", `{"revision":1}`)
+    }))
+
+    expect replies.filter(reply => reply.status() != 200).map(reply => error_of(reply))
+      == ["409 loss_not_stated"]
   })
 }
 
@@ -631,10 +702,21 @@ fn Team.manager(self, who: Manager) -> TestClient {
   if who == :gil { @general } else { @revenue }
 }
 
+fn Trial.min_profit(self, stated: Stated, party: Party) -> Text {
+  profit = Money(@desk.worth(party)?.profit else 0)  // With no room, it's refused whatever it says.
+  match stated {
+    :just_that => stating(profit)
+    :far_less => stating(profit - 1_000)
+    :nothing => ""
+    :a_cent_more => stating(profit + 0.01)
+  }
+}
+
 fn Trial.make(edit self, at: Int, move: Move) {
   offer = @offers[at]
   reply = match move {
-    :approve(by) => step(@team.manager(by), offer, "approve")
+    :approve(by, stated) =>
+      step(@team.manager(by), offer, "approve", @min_profit(stated, @desk.deals[at].party))
     :counter(by, party) => step(@team.manager(by), offer, "counter", with_terms(party.terms()))
     :decline(by) => step(@team.manager(by), offer, "decline")
     :accept => step(@team.sales, offer, "accept")
@@ -817,7 +899,7 @@ test "another hotel's staff can't tell that a hotel has a forecast, offers or ho
     approved = worlds.secretly(sam, [ann], () => {
       expect gil.put("{playa}/forecast", busy_week).status() == 204
       id = sam.post("{playa}/offers", body).text_at("id")
-      gil.post("{playa}/offers/{id}/approve", `{"revision":1}`)
+      gil.post("{playa}/offers/{id}/approve", `{"revision":1,"min_profit":-3850}`)
     })
 
     expect ann.post("{sierra}/offers", body).status() == 201

@@ -6,8 +6,11 @@ import ./offer_views { Stage }
 // Rita is the revenue manager. Gil is the general manager, until he's demoted.
 pub type Manager = rita | gil
 
+// What a manager sends as `min_profit`, next to the deal's present profit.
+pub type Stated = just_that | far_less | nothing | a_cent_more
+
 pub type Move =
-  | approve(Manager)
+  | approve(Manager, Stated)
   | counter(Manager, Party)
   | decline(Manager)
   | accept
@@ -35,6 +38,14 @@ fn Desk.may_decide(self, manager: Manager, worth: Worth) -> Bool {
   worth.profit >= 0 or (manager == :gil and not @is_gil_demoted)
 }
 
+fn Stated.covers(self, worth: Worth) -> Bool {
+  match self {
+    :just_that | :far_less => true
+    :nothing => worth.profit >= 0
+    :a_cent_more => false
+  }
+}
+
 fn fresh(party: Party) -> Deal { Deal { party, stage: :pending, ends: party.day + 1 } }
 
 fn Desk.holding(self, party: Party) -> Deal {
@@ -44,7 +55,11 @@ fn Desk.holding(self, party: Party) -> Deal {
 // Returns the deal after the move, or none if the move is refused.
 fn Desk.after(self, deal: Deal, move: Move) -> Deal? {
   match (move, deal.stage) {
-    (:approve(by), :pending) if @may_decide(by, try @worth(deal.party)) => @holding(deal.party)
+    (:approve(by, stated), :pending) => {
+      worth = try @worth(deal.party)
+      if not @may_decide(by, worth) or not stated.covers(worth) { return none }
+      @holding(deal.party)
+    }
     (:counter(by, party), :pending) if party.day >= @today => {
       worth = try @worth(party)
       if not @may_decide(by, worth) { return none }

@@ -139,10 +139,24 @@ fn check_authority(role: Role, figures: Figures) {
   }
 }
 
+// Without `min_profit`, a manager has only agreed to a deal that doesn't lose money.
+fn check_stated(min_profit: Money?, figures: Figures) {
+  if min_profit is some(least) and figures.profit < least {
+    fail error.conflict("the deal's profit is now below min_profit", code: "profit_changed")
+  }
+
+  if min_profit is none and figures.loses_money() {
+    fail error.conflict(
+      "the deal's profit is {figures.profit}, so send that as min_profit to agree to the loss",
+      code: "loss_not_stated",
+    )
+  }
+}
+
 const usual_hold = 168h  // a week
 
 // `min_profit` lets a manager insist on the profit that they were shown, which other approvals may
-// have lowered since.
+// have lowered since. A loss needs one.
 pub fn Offer.approve(
   edit self,
   by: Actor,
@@ -164,12 +178,13 @@ pub fn Offer.approve(
     @expires_at == (until else min(now + 168h, old @expires_at)) and @expires_at <= old @expires_at
   }
 
-  // A deal that fits is never refused to a manager who may approve it.
+  // A deal that fits is never refused to a manager who may approve it, and has stated any loss.
   claim if old @status is :pending and evaluate(market, @terms) is some(figures) {
     succeeds
       == (has_say(by.role, figures)
         and (until is not some(end) or now < end <= old @expires_at)
-        and figures.profit >= (min_profit else figures.profit))
+        and @terms.start() >= market.tonight
+        and figures.profit >= (min_profit else 0))
   }
 
   if @status is not :pending { fail wrong_status() }
@@ -182,10 +197,11 @@ pub fn Offer.approve(
 
   figures = figures_if_room(market, @terms)
   check_authority(by.role, figures)
-  if min_profit is some(least) and figures.profit < least {
-    fail error.conflict("the deal's profit is now below min_profit", code: "profit_changed")
-  }
 
+  // `desk.take_step` refuses any hold on a past night, but that has to come before a refusal that
+  // asks the manager to try again.
+  if @terms.start() < market.tonight { fail in_the_past() }
+  check_stated(min_profit, figures)
   @hold(Approval { by: by.person, at: now, figures }, until)
 }
 

@@ -48,6 +48,8 @@ fn day(number: Int) -> time.Date {
   time.Date.of(2900, 1, 1)?.plus_days(number) else panic("that's a date")
 }
 
+type Money = Decimal(2)
+
 data Stay is Json { segment: Text, arrival: time.Date, nights: Int, rooms: Int, rate: Int }
 data Forecast is Json { first_night: time.Date, last_night: time.Date, stays: List<Stay> }
 data Night is Json { rooms: Int, rate: Int }
@@ -103,7 +105,9 @@ fn main() {
   if report.at("displaced").items().count() != 5_000 { panic("two arrivals should be displaced") }
 
   id = offer.at("id").text()
-  _ = post(gil, "/hotels/{hotel}/offers/{id}/approve", `{"revision":1}`)
+  loss = report.at("figures").at("profit").decode<Money>()
+  stated = json.object().put("revision", 1).put("min_profit", loss).finish()
+  _ = post(gil, "/hotels/{hotel}/offers/{id}/approve", stated)
   _ = exec.stop(server, :kill, 0s)
   server = start()
   nights = json.parse(sam.get("/hotels/{hotel}/nights?from={day(45)}&count=366").body)
