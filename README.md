@@ -70,7 +70,7 @@ Each step is `POST H/offers/:id/STEP`, with the `revision` that its sender last 
 | Step | Who | From | To | Other fields |
 |-|-|-|-|-|
 | `approve` | manager | pending | approved | optional `expires_at` and `min_profit` |
-| `counter` | manager | pending | countered | `terms`, optional `note` |
+| `counter` | manager | pending | countered | `terms`, optional `note` and `min_profit` |
 | `decline` | manager | pending | declined | optional `note` |
 | `accept` | sales | countered | approved, or pending | |
 | `revise` | sales | pending, countered, declined, expired | pending | `terms` |
@@ -84,7 +84,8 @@ An evaluation lists the `displaced` stays, each with its `nights_outside_visit`,
 An approval goes by the figures at that moment, which may have changed since the manager read them even
 though the `revision` hasn't. To have it refused if they're worse, with 409 `profit_changed`, send the
 profit that was shown as `min_profit`. A loss has to be stated that way. Without `min_profit` it gets 409
-`loss_not_stated`, whose message gives the present profit.
+`loss_not_stated`, whose message gives the present profit. The same goes for a counter, by the profit of its
+own terms.
 
 ## What's proved, checked and tested
 The proofs cover requests that don't panic. They trust the store's tables and indexes, sign-in, and the

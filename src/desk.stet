@@ -123,7 +123,7 @@ pub data Target { hotel: Str, id: Str, revision: Int }
 
 pub type Step =
   | approve(until: Moment?, min_profit: Money?)
-  | counter(Terms, Note)
+  | counter(terms: Terms, note: Note, min_profit: Money?)
   | decline(Note)
   | accept
   | revise(Terms)
@@ -132,7 +132,7 @@ pub type Step =
 
 fn Step.action(self) -> Action {
   match self {
-    :approve(_, _) | :counter(_, _) | :decline(_) => :decide
+    :approve(_, _) | :counter(_, _, _) | :decline(_) => :decide
     :accept | :revise(_) | :confirm | :withdraw => :sell
   }
 }
@@ -156,7 +156,8 @@ pub fn take_step(
   market = viewer.market(state, now)
   match step {
     :approve(until, min_profit) => offer.approve(actor, market, now, until, min_profit)
-    :counter(terms, note) => offer.counter(actor, terms, note, viewer.hotel, market, now)
+    :counter(terms, note, min_profit) =>
+      offer.counter(actor, terms, note, viewer.hotel, market, now, min_profit)
     :decline(note) => offer.decline(actor, note, market, now)
     :accept => offer.accept(viewer.role_of_counterer(state, offer), market, now)
     :revise(terms) => offer.revise(terms, viewer.hotel, now)

@@ -493,6 +493,16 @@ fn later_group(day_of_june: Int, rooms: [Rooms], rate: Rate) -> Terms {
   Terms { ..group(1, rooms, rate), arrival }
 }
 
+// At 2,000 on 16 June, it loses 58,000.
+fn wedding(rate: Rate = 2000, day_of_june: Int = 16) -> Terms {
+  meal = Catering { item: "Banquet", income: 150_000, cost: 90_000 }
+  Terms { ..later_group(day_of_june, [40], rate), catering: [meal] }
+}
+
+fn counter(by: TestClient, offer: Str, terms: Terms, more: Str = "") -> Reply {
+  step(by, offer, "counter", with_terms(terms) + more)
+}
+
 fn error_of(reply: Reply) -> Text { "{reply.status()} {reply.text_at("error")}" }
 
 test "a general manager who read a profit has to state the loss that it has become" {
@@ -536,6 +546,42 @@ test "of two approvals at once that each showed a profit, the one that would los
 
     expect replies.filter(reply => reply.status() != 200).map(reply => error_of(reply))
       == ["409 loss_not_stated"]
+  })
+}
+
+test "a counter that loses money has to state the loss of its own terms" {
+  with_server(() => {
+    team = open_large_hotel()
+    offer = team.enter(wedding())
+    before = team.general.get(offer).body
+    slip = counter(team.general, offer, wedding(345))
+    expect error_of(slip) == "409 loss_not_stated"
+    expect slip.text_at("message").contains("-124200.00")
+    expect error_of(counter(team.general, offer, wedding(3000), stating(-17_999.99)))
+      == "409 profit_changed"
+    for more in ["", stating(-18_000), stating(0)] {
+      expect error_of(counter(team.revenue, offer, wedding(3000), more)) == "403 loses_money"
+    }
+
+    expect team.general.get(offer).body == before
+    expect counter(team.general, offer, wedding(3000), stating(-18_000)).int_at("revision") == 2
+    expect error_of(counter(team.general, offer, wedding(345))) == "409 wrong_status"
+
+    accepted = step(team.sales, offer, "accept")
+    expect accepted.text_at("status") == "approved"
+    expect accepted.text_at("approval.by.name") == "playa_gil"
+    expect accepted.json_at("approval.figures.profit") == "-18000.00"
+  })
+}
+
+test "a counter that breaks even needs no min_profit, but is held to one" {
+  with_server(() => {
+    team = open_large_hotel()
+    offer = team.enter(wedding())
+    expect error_of(counter(team.revenue, offer, wedding(3450), stating(0.01)))
+      == "409 profit_changed"
+    expect counter(team.revenue, offer, wedding(3450)).json_at("counter.evaluation.figures.profit")
+      == "0.00"
   })
 }
 
@@ -717,7 +763,10 @@ fn Trial.make(edit self, at: Int, move: Move) {
   reply = match move {
     :approve(by, stated) =>
       step(@team.manager(by), offer, "approve", @min_profit(stated, @desk.deals[at].party))
-    :counter(by, party) => step(@team.manager(by), offer, "counter", with_terms(party.terms()))
+    :counter(by, party, stated) => {
+      more = with_terms(party.terms()) + @min_profit(stated, party)
+      step(@team.manager(by), offer, "counter", more)
+    }
     :decline(by) => step(@team.manager(by), offer, "decline")
     :accept => step(@team.sales, offer, "accept")
     :revise(party) => step(@team.sales, offer, "revise", with_terms(party.terms()))

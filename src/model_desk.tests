@@ -11,7 +11,7 @@ pub type Stated = just_that | far_less | nothing | a_cent_more
 
 pub type Move =
   | approve(Manager, Stated)
-  | counter(Manager, Party)
+  | counter(Manager, Party, Stated)
   | decline(Manager)
   | accept
   | revise(Party)
@@ -60,9 +60,9 @@ fn Desk.after(self, deal: Deal, move: Move) -> Deal? {
       if not @may_decide(by, worth) or not stated.covers(worth) { return none }
       @holding(deal.party)
     }
-    (:counter(by, party), :pending) if party.day >= @today => {
+    (:counter(by, party, stated), :pending) if party.day >= @today => {
       worth = try @worth(party)
-      if not @may_decide(by, worth) { return none }
+      if not @may_decide(by, worth) or not stated.covers(worth) { return none }
       counter = Proposal { by, party, profit: worth.profit }
       Deal { ..deal, stage: :countered, ends: party.day + 1, counter }
     }

@@ -224,6 +224,7 @@ spec fn Offer.is_soundly_approved(self, by: Actor, market: Market) -> Bool {
 }
 
 // A revenue manager may counter a deal that loses money, but only with terms that don't.
+// `min_profit` is as in `approve`, for the counter's own terms.
 pub fn Offer.counter(
   edit self,
   by: Actor,
@@ -232,13 +233,15 @@ pub fn Offer.counter(
   hotel: Hotel,
   market: Market,
   now: Moment,
+  min_profit: Money? = none,
 ) {
   claim if fails { self == old self }
   claim succeeds
     == (old @status is :pending
       and now < hotel.end_of(terms.arrival)
       and evaluate(market, terms) is some(figures)
-      and has_say(by.role, figures))
+      and has_say(by.role, figures)
+      and figures.profit >= (min_profit else 0))
 
   // The counter records the profit of its own terms, which is what `accept` holds it to.
   claim if succeeds and evaluate(market, terms) is some(figures) {
@@ -253,6 +256,7 @@ pub fn Offer.counter(
   expires_at = last_chance(terms, hotel, now)
   figures = figures_if_room(market, terms)
   check_authority(by.role, figures)
+  check_stated(min_profit, figures)
   @status = :countered(Counter { by: by.person, at: now, note, terms, profit: figures.profit })
   @expires_at = expires_at
 }

@@ -5,7 +5,15 @@ fn countered_at_a_loss() -> Offer {
   var offer = pending(group(12, [4], rate: 1))
   gil = Actor { person: person("gil"), role: :general_manager }
   market = market_of([stay(12, nights: 1, rooms: 10, rate: 200)])
-  offer.counter(gil, group(12, [4], rate: 100), "", resort, market, Moment.epoch())
+  offer.counter(
+    gil,
+    group(12, [4], rate: 100),
+    "",
+    resort,
+    market,
+    Moment.epoch(),
+    min_profit: -400,
+  )
   offer
 }
 

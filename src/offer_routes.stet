@@ -89,7 +89,7 @@ fn approve(
   take_step(caller, request, target, :approve(body.expires_at, body.min_profit))
 }
 
-data NewCounter is Json { revision: Int, terms: Terms, note: Note = "" }
+data NewCounter is Json { revision: Int, terms: Terms, note: Note = "", min_profit: Money? }
 
 fn counter(
   caller: SignedIn<Text>,
@@ -99,7 +99,7 @@ fn counter(
   body: NewCounter,
 ) -> Response {
   target = Target { hotel, id, revision: body.revision }
-  take_step(caller, request, target, :counter(body.terms, body.note))
+  take_step(caller, request, target, :counter(body.terms, body.note, body.min_profit))
 }
 
 data Decline is Json { revision: Int, note: Note = "" }
