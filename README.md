@@ -71,6 +71,7 @@ Each step is `POST H/offers/:id/STEP`, with the `revision` that its sender last 
 |-|-|-|-|-|
 | `approve` | manager | pending | approved | optional `expires_at` and `min_profit` |
 | `counter` | manager | pending | countered | `terms`, optional `note` and `min_profit` |
+| `retract` | the manager who countered, or a general manager | countered | pending, or expired | |
 | `decline` | manager | pending | declined | optional `note` |
 | `accept` | sales | countered | approved, or pending | |
 | `revise` | sales | pending, countered, declined, expired | pending | `terms` |

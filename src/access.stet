@@ -52,6 +52,13 @@ pub fn Viewer.role_of_counterer(self, state: State, offer: Offer) -> Role? {
   state.staff.get((@hotel_id, (try offer.countered_by()).id))
 }
 
+// A counter is for its author or the general manager to take back.
+pub fn Viewer.permit_retracting(self, offer: Offer) {
+  if offer.countered_by() is some(author) and author.id != @user_id and @role != :general_manager {
+    fail error.forbidden("only the general manager retracts another's counter", code: "not_allowed")
+  }
+}
+
 pub fn Viewer.offer(self, state: State, id: Str, now: Moment) -> Offer {
   error.found(state.offers.get(@key(id))).as_of(now)
 }

@@ -124,6 +124,7 @@ pub data Target { hotel: Str, id: Str, revision: Int }
 pub type Step =
   | approve(until: Moment?, min_profit: Money?)
   | counter(terms: Terms, note: Note, min_profit: Money?)
+  | retract
   | decline(Note)
   | accept
   | revise(Terms)
@@ -132,7 +133,7 @@ pub type Step =
 
 fn Step.action(self) -> Action {
   match self {
-    :approve(_, _) | :counter(_, _, _) | :decline(_) => :decide
+    :approve(_, _) | :counter(_, _, _) | :retract | :decline(_) => :decide
     :accept | :revise(_) | :confirm | :withdraw => :sell
   }
 }
@@ -158,6 +159,10 @@ pub fn take_step(
     :approve(until, min_profit) => offer.approve(actor, market, now, until, min_profit)
     :counter(terms, note, min_profit) =>
       offer.counter(actor, terms, note, viewer.hotel, market, now, min_profit)
+    :retract => {
+      viewer.permit_retracting(offer)
+      offer.retract(viewer.hotel, now)
+    }
     :decline(note) => offer.decline(actor, note, market, now)
     :accept => offer.accept(viewer.role_of_counterer(state, offer), market, now)
     :revise(terms) => offer.revise(terms, viewer.hotel, now)

@@ -68,3 +68,16 @@ test "withdrawing a group doesn't copy the catering lists of the others that hol
 
   expect used < 80_000
 }
+
+test "retracting a counter doesn't copy the catering lists of the groups that hold rooms" {
+  (terms, now) = (group(12, [1], rate: 150), Moment.epoch())
+  var state = hotel_with_five(approved(pending(banquet())))
+  state.offers.put(("playa", "a"), pending(terms))
+  target = Target { hotel: "playa", id: "a", revision: 1 }
+  _ = take_step(edit state, person("gil"), target, :counter(terms, "", none), now)
+  used = sim.bytes_allocated(() => {
+    _ = take_step(edit state, person("gil"), Target { ..target, revision: 2 }, :retract, now)
+  })
+
+  expect used < 80_000
+}

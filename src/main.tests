@@ -585,6 +585,87 @@ test "a counter that breaks even needs no min_profit, but is held to one" {
   })
 }
 
+test "a retracted counter leaves the offer pending on its own terms, and can't be accepted" {
+  with_server(() => {
+    team = open_large_hotel()
+    offer = team.enter(wedding())
+    expect error_of(step(team.revenue, offer, "retract")) == "409 wrong_status"
+    expect counter(team.revenue, offer, wedding(4350)).status() == 200
+    expect error_of(team.revenue.post("{offer}/retract", `{"revision":1}`)) == "409 stale_revision"
+
+    retracted = team.revenue.post("{offer}/retract", `{"revision":2}`)
+    expect retracted.status() == 200
+    expect retracted.text_at("status") == "pending" and retracted.int_at("revision") == 3
+    expect retracted.json_at("terms") == json.encode(wedding())
+    expect retracted.json_at("evaluation.figures.profit") == "-58000.00"
+    expect not retracted.contains("counter")
+    expect team.listed("goes_to=general_manager") == ["Wedding"]
+    scenarios.kill()
+    scenarios.start([])
+    expect team.listed("goes_to=general_manager") == ["Wedding"]
+
+    expect error_of(team.sales.post("{offer}/accept", `{"revision":2}`)) == "409 stale_revision"
+    expect error_of(team.sales.post("{offer}/accept", `{"revision":3}`)) == "409 wrong_status"
+
+    expect counter(team.revenue, offer, wedding(3450)).status() == 200
+    expect error_of(team.sales.post("{offer}/accept", `{"revision":2}`)) == "409 stale_revision"
+    expect step(team.sales, offer, "accept").text_at("status") == "approved"
+    expect error_of(team.revenue.post("{offer}/retract", `{"revision":5}`)) == "409 wrong_status"
+    expect team.sales.get("{team.path}/nights?from=2035-06-16").int_at("nights.0.held") == 40
+  })
+}
+
+test "a general manager retracts any counter, and a revenue manager only their own" {
+  with_server(() => {
+    team = open_large_hotel()
+    rosa = hire(team.root, team.path, "rosa", "revenue_manager")
+    offer = team.enter(wedding())
+    expect counter(team.revenue, offer, wedding(3450)).status() == 200
+    for other in [rosa, team.sales] {
+      expect error_of(step(other, offer, "retract")) == "403 not_allowed"
+    }
+
+    expect error_of(rosa.post("{offer}/retract", `{"revision":1}`)) == "409 stale_revision"
+    expect sign_up("ann").post("{offer}/retract", `{"revision":2}`).status() == 404
+    expect step(team.general, offer, "retract").status() == 200
+
+    expect counter(team.general, offer, wedding(3450)).status() == 200
+    expect error_of(step(team.revenue, offer, "retract")) == "403 not_allowed"
+
+    // It goes by the role that the author has now.
+    _ = team.root.put("{team.path}/staff/playa_gil", `{"role":"sales"}`)
+    expect error_of(step(team.general, offer, "retract")) == "403 not_allowed"
+    _ = team.root.put("{team.path}/staff/playa_gil", `{"role":"revenue_manager"}`)
+    expect step(team.general, offer, "retract").status() == 200
+  })
+}
+
+test "once its counter is retracted, an offer expires with its own day of arrival" {
+  with_server(() => {
+    // This first goes to 10 June 2035, so that nobody's session has to last eight years.
+    scenarios.move_clock(time.days_between(march(1), later_group(10, [1], 0).arrival) * day)
+    team = open_large_hotel()
+    offer = team.enter(wedding())
+    (earlier, later) = (wedding(day_of_june: 12), wedding(day_of_june: 23))
+    expect counter(team.revenue, offer, later).text_at("expires_at") == "2035-06-24T05:00:00.000Z"
+    expect step(team.revenue, offer, "retract").text_at("expires_at") == "2035-06-17T05:00:00.000Z"
+    expect counter(team.revenue, offer, later).status() == 200
+
+    other = team.enter(wedding())
+    expect counter(team.revenue, other, earlier).text_at("expires_at") == "2035-06-13T05:00:00.000Z"
+    expect step(team.revenue, other, "retract").text_at("expires_at") == "2035-06-17T05:00:00.000Z"
+    expect counter(team.revenue, other, earlier).status() == 200
+
+    wait(7 * day)
+    expect error_of(step(team.revenue, other, "retract")) == "409 wrong_status"
+    retracted = step(team.revenue, offer, "retract")
+    expect retracted.status() == 200
+    expect retracted.text_at("status") == "expired" and retracted.int_at("revision") == 5
+    revised = step(team.sales, offer, "revise", with_terms(later))
+    expect revised.json_at("evaluation.figures.profit") == "124000.00"
+  })
+}
+
 // ## Size
 
 // The bytes that the server asks for, over one request of each kind about two small offers. It
@@ -767,6 +848,7 @@ fn Trial.make(edit self, at: Int, move: Move) {
       more = with_terms(party.terms()) + @min_profit(stated, party)
       step(@team.manager(by), offer, "counter", more)
     }
+    :retract(by) => step(@team.manager(by), offer, "retract")
     :decline(by) => step(@team.manager(by), offer, "decline")
     :accept => step(@team.sales, offer, "accept")
     :revise(party) => step(@team.sales, offer, "revise", with_terms(party.terms()))
@@ -865,6 +947,26 @@ test "an approval, an accepted counter and a smaller hotel can't all have the sa
   })
 }
 
+test "of a retraction and an acceptance at once, just one is done, and it outlasts any fault" {
+  set_time_limit(5m)
+  with_server(() => {
+    team = open_hotel()
+    offer = team.enter(group(12, [6], rate: 80))
+    expect counter(team.revenue, offer, group(12, [4], rate: 90)).status() == 200
+    send = [(team.revenue, "retract"), (team.sales, "accept")]
+    replies =
+      simulate(() => tasks.map(send, ((by, verb)) => by.post("{offer}/{verb}", `{"revision":2}`)))
+    if replies[0].end is :status(200) { expect team.listed("status=pending") == ["Wedding"] }
+    if replies[1].end is :status(200) { expect team.listed("status=approved") == ["Wedding"] }
+
+    // Both try again, in case neither got through.
+    for (by, verb) in send { _ = by.post("{offer}/{verb}", `{"revision":2}`) }
+    after = team.sales.get(offer)
+    expect after.int_at("revision") == 3
+    expect team.held() == [0, if after.text_at("status") == "approved" { 4 } else { 0 }, 0]
+  })
+}
+
 // This runs many times, with a crash, a power loss or a disk fault at each write in turn.
 test "whatever fails, an acknowledged approval is kept and no night is oversold" {
   set_time_limit(5m)
@@ -905,12 +1007,14 @@ fn set_up_customer(name: Str) -> Customer {
   dropped = team.enter(group(12, [4], rate: 150), "{name} reunion")
   _ = step(team.general, dropped, "approve", `,"min_profit":-2200`)
   _ = step(team.sales, dropped, "withdraw")
-  _ = team.enter(group(12, [4], rate: 150), "{name} retreat")
+  waiting = team.enter(group(12, [4], rate: 150), "{name} retreat")
+  _ = step(team.revenue, waiting, "counter", with_terms(group(12, [4], rate: 700)))
+  _ = step(team.revenue, waiting, "retract")
   _ = team.held()
 
   spare = hire(team.root, team.path, "{name}_spare", "general_manager")
   offer = "/hotels/:hotel/offers/:id"
-  decisions = ["approve", "counter", "decline"].map(verb => "{offer}/{verb}").join(" ")
+  decisions = ["approve", "counter", "retract", "decline"].map(verb => "{offer}/{verb}").join(" ")
   Customer {
     people: [team.general, team.revenue, team.sales],
     staff: [team.root],
@@ -923,6 +1027,7 @@ fn set_up_customer(name: Str) -> Customer {
     refused: [
       (team.sales, "{offer}/approve"),
       (team.sales, "{offer}/counter"),
+      (team.sales, "{offer}/retract"),
       (team.sales, "{offer}/decline"),
       (team.sales, "PUT /hotels/:hotel/forecast"),
       (team.revenue, "POST /hotels/:hotel/offers/* except {decisions}"),

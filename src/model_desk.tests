@@ -12,6 +12,7 @@ pub type Stated = just_that | far_less | nothing | a_cent_more
 pub type Move =
   | approve(Manager, Stated)
   | counter(Manager, Party, Stated)
+  | retract(Manager)
   | decline(Manager)
   | accept
   | revise(Party)
@@ -34,8 +35,10 @@ pub fn Desk.held(self) -> List<Party> {
 
 pub fn Desk.worth(self, party: Party) -> Worth? { @inn.worth(@held(), party, @today) }
 
+fn Desk.is_general(self, manager: Manager) -> Bool { manager == :gil and not @is_gil_demoted }
+
 fn Desk.may_decide(self, manager: Manager, worth: Worth) -> Bool {
-  worth.profit >= 0 or (manager == :gil and not @is_gil_demoted)
+  worth.profit >= 0 or @is_general(manager)
 }
 
 fn Stated.covers(self, worth: Worth) -> Bool {
@@ -65,6 +68,10 @@ fn Desk.after(self, deal: Deal, move: Move) -> Deal? {
       if not @may_decide(by, worth) or not stated.covers(worth) { return none }
       counter = Proposal { by, party, profit: worth.profit }
       Deal { ..deal, stage: :countered, ends: party.day + 1, counter }
+    }
+    (:retract(by), :countered) if @is_general(by) or deal.counter?.by == by => Deal {
+      ..fresh(deal.party),
+      stage: if deal.party.day >= @today { :pending } else { :expired },
     }
     (:decline(by), :pending) => {
       if @worth(deal.party) is some(worth) and not @may_decide(by, worth) { return none }

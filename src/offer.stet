@@ -265,6 +265,22 @@ pub fn Offer.countered_by(self) -> Person? {
   if @status is :countered(counter) { counter.by } else { none }
 }
 
+// Takes back a counter. The offer's own terms are pending again, unless their day of arrival ended
+// while the counter, for a later day, kept it open.
+pub fn Offer.retract(edit self, hotel: Hotel, now: Moment) {
+  claim if fails { self == old self }
+  claim succeeds == (old @status is :countered(_))
+  claim if succeeds {
+    end = hotel.end_of(old @terms.arrival)
+    self
+      == Offer { ..old self, status: if now < end { :pending } else { :expired }, expires_at: end }
+  }
+
+  if @status is not :countered(_) { fail wrong_status() }
+  @expires_at = hotel.end_of(@terms.arrival)
+  @status = if now < @expires_at { :pending } else { :expired }
+}
+
 // Takes the counter's terms. They're approved in its author's name if that manager, whose role is
 // now `author_role`, could still approve them, and they lose no more than the manager agreed to.
 // Otherwise they go back for a decision.

@@ -30,6 +30,16 @@ test "a counter can't be accepted once another group has its rooms" {
   expect offer.accept(:general_manager, full, Moment.epoch()) fails error.Error { status: 409, .. }
 }
 
+test "a retracted counter leaves the offer expired from the midnight that ends its own arrival" {
+  midnight = resort.end_of(june(12))
+  (now, status) = each((midnight - 1ms, Status.pending), (midnight, Status.expired))
+  var offer = pending(group(12, [4], rate: 100))
+  rita = Actor { person: person("rita"), role: :revenue_manager }
+  offer.counter(rita, group(19, [4], rate: 100), "", resort, market_of([]), Moment.epoch())
+  offer.retract(resort, now)
+  expect offer.status == status and offer.expires_at == midnight
+}
+
 test "a hold that's given in the last week ends with the day of arrival" {
   var offer = pending(group(12, [4], rate: 100))
   rita = Actor { person: person("rita"), role: :revenue_manager }

@@ -26,6 +26,7 @@ pub fn add_routes(edit router: http.Router<Text>) {
     group.write("POST /hotels/:hotel/offers", enter)
     group.write("POST /hotels/:hotel/offers/:id/approve", approve)
     group.write("POST /hotels/:hotel/offers/:id/counter", counter)
+    group.write("POST /hotels/:hotel/offers/:id/retract", retract)
     group.write("POST /hotels/:hotel/offers/:id/decline", decline)
     group.write("POST /hotels/:hotel/offers/:id/accept", accept)
     group.write("POST /hotels/:hotel/offers/:id/revise", revise)
@@ -123,6 +124,11 @@ fn revise(caller: SignedIn<Text>, request: Request, hotel: Str, id: Str, body: R
 }
 
 data Seen is Json { revision: Int }
+
+fn retract(caller: SignedIn<Text>, request: Request, hotel: Str, id: Str, body: Seen) -> Response {
+  target = Target { hotel, id, revision: body.revision }
+  take_step(caller, request, target, :retract)
+}
 
 fn accept(caller: SignedIn<Text>, request: Request, hotel: Str, id: Str, body: Seen) -> Response {
   target = Target { hotel, id, revision: body.revision }
