@@ -62,7 +62,7 @@ page's `next` as `from`. Below, H is `/hotels/:hotel`, and a manager is a revenu
 | `PUT H/forecast` | manager | Replaces the whole forecast |
 | `GET H/forecast`, `H/nights?from=DATE&count=N` | staff | The forecast, and each night's held and free rooms |
 | `POST H/offers` | sales | `group` and `terms` |
-| `GET H/offers?status=…&goes_to=…` | staff | The offers, or a manager's queue |
+| `GET H/offers?status=…&goes_to=…` | staff | The offers, or a manager's queue. A pending one has its `figures` and `nights_without_forecast` |
 | `GET H/offers/:id` | staff | The offer, with an `evaluation` as of now if it's pending or countered |
 
 Each step is `POST H/offers/:id/STEP`, with the `revision` that its sender last saw.

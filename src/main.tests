@@ -666,6 +666,33 @@ test "once its counter is retracted, an offer expires with its own day of arriva
   })
 }
 
+test "every list says how many of a pending offer's nights have no forecast" {
+  with_server(() => {
+    team = open_large_hotel()
+    offers = [
+      team.enter(later_group(16, [10], rate: 2000)),
+      team.enter(later_group(29, [10, 10, 10], rate: 2000)),
+      team.enter(later_group(214, [101, 101], rate: 2000)),  // 31 December
+    ]
+    for query in ["goes_to=revenue_manager", "status=pending", ""] {
+      listed = team.revenue.get("{team.path}/offers?{query}")
+      expect listed.text_at("offers.2.arrival") == "2035-12-31"
+      expect listed.json_at("offers.2.has_room") == "false"
+      for i, offer in offers {
+        expect listed.int_at("offers.{i}.nights_without_forecast") == i
+        expect team.revenue.get(offer).int_at("evaluation.nights_without_forecast") == i
+      }
+    }
+
+    expect step(team.revenue, offers[1], "approve").status() == 200
+    expect counter(team.revenue, offers[2], later_group(214, [90], rate: 500)).status() == 200
+    all = team.revenue.get("{team.path}/offers")
+    for i in 0..3 {
+      expect all.json_at("offers.{i}").contains("nights_without_forecast") == (i == 0)
+    }
+  })
+}
+
 // ## Size
 
 // The bytes that the server asks for, over one request of each kind about two small offers. It

@@ -49,6 +49,7 @@ pub spec fn Report.is_of(self, market: Market, terms: Terms) -> Bool {
   @figures == evaluate(market, terms)
     and @has_room == market.inventory.has_room_for(terms)
     and @goes_to == goes_to(@figures)
+    and @nights_without_forecast == market.nights_without_forecast(terms)
     and every date in @better_dates { date.is_better(market, terms, @figures) }
     and if @has_room {
       displacement = market.displacement(terms)
@@ -160,7 +161,7 @@ pub fn in_full(id: Str, offer: Offer, market: Market) -> OfferView {
   view
 }
 
-// An offer in a list. Only a pending one has the last three fields, and its figures if it has room.
+// An offer in a list. Only a pending one has the last four fields, and its figures if it has room.
 pub data Summary is Json {
   id: Text,
   group: Text,
@@ -170,6 +171,7 @@ pub data Summary is Json {
   nights: Int,
   has_room: Bool? = none,
   goes_to: Role? = none,
+  nights_without_forecast: Int? = none,
   figures: Figures? = none,
 }
 
@@ -179,6 +181,13 @@ pub fn in_brief(id: Str, offer: Offer, market: Market) -> Summary {
   } else {
     result.goes_to is none
   }
+
+  claim result.nights_without_forecast
+    == if offer.status is :pending {
+      some(market.nights_without_forecast(offer.terms))
+    } else {
+      none
+    }
 
   summary = Summary {
     id,
@@ -191,5 +200,11 @@ pub fn in_brief(id: Str, offer: Offer, market: Market) -> Summary {
 
   if offer.status is not :pending { return summary }
   figures = evaluate(market, offer.terms)
-  Summary { ..summary, has_room: figures is not none, goes_to: goes_to(figures), figures }
+  Summary {
+    ..summary,
+    has_room: figures is not none,
+    goes_to: goes_to(figures),
+    nights_without_forecast: market.nights_without_forecast(offer.terms),
+    figures,
+  }
 }
