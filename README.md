@@ -105,7 +105,8 @@ as given, and any of the hotel's managers can replace it.
 - The incomes, costs, costs saved and profit are exactly what the terms and the two allocations give.
   The break-even rate is the lowest, to the cent, that loses nothing.
 - Reading a pending offer shows the figures that approving it then would record, and it goes to the
-  general manager just when they show a loss. The rooms shown as held on a night are those holds'.
+  general manager just when they show a loss. Its entry in a list has the same `nights_without_forecast`
+  as its evaluation, and no other offer's entry has one. The rooms shown as held on a night are those holds'.
 - A suggested date is within 14 days, isn't past, has room and makes more profit. That the best five
   are chosen is only tested.
 
@@ -114,6 +115,7 @@ as given, and any of the hotel's managers can replace it.
   hotel only shrinks to a size that covers its holds from tonight on.
 - An approval records the figures that the stored forecast and holds gave its terms. It's in the name of
   one of the hotel's managers, and of its general manager if they show a loss.
+- An accepted counter that's approved loses no more than it did when it was made.
 - A hold keeps its rooms and its terms until it expires, unless sales withdraw it.
 - Only a hotel's staff change its offers, apart from saving an expiry, and only its managers its
   forecast. Only the administrator changes hotels, staff and priorities.
@@ -123,9 +125,17 @@ The quota of offers is checked on every write, and isn't proved.
 
 **Proved about each step on an offer:** when the offer allows it, so that none refuses what it should
 accept; the status and terms that it leaves; and that a hold lasts a week, or as long as the manager says,
-but never past the offer's own expiry. That each route takes the right step, and refuses a stale
-revision or a night that's past, is only tested. So is which role may take a step, beyond the rules above
-on approvals and holds.
+but never past the offer's own expiry. Also:
+- A step needs the offer's present revision, and raises it by one.
+- An approval or a counter makes at least its `min_profit`, and loses nothing if it has none. With the rule
+  above on accepted counters, no manager approves a greater loss than they stated, except by a counter
+  that was saved before losses had to be stated.
+- Only a general manager, or the revenue manager who made a counter, retracts it. That leaves the offer
+  with no counter, and every hold as it was. Only the `counter` step gives an offer one, and `accept` takes
+  just the one that it has, so a counter that was taken back is never accepted.
+
+That each route passes on the right step and `min_profit`, and refuses a night that's past, is only tested.
+So are the refusals' codes, messages and order, and which role may take a step, beyond the rules above.
 
 **Proved about privacy:** the offers and forecast of a hotel where someone has no role make no difference
 to the reply or refusal that they get when they read a forecast, the nights or an offer, enter an offer,
@@ -134,7 +144,7 @@ caller. It says nothing of timing. For lists, other routes, new ids and the quot
 tested: by calling every route as every kind of caller, and by comparing an outsider's replies with and
 without another hotel's offers, and at that hotel's quota when they enter one.
 
-**Only tested:** which offers are in a list or a queue; `nights_without_forecast`; reading and writing
-JSON; that a hotel keeps working when it has many large offers; and races, crashes and disk faults. The
+**Only tested:** which offers are in a list or a queue; the count in `nights_without_forecast`; reading
+and writing JSON; that a hotel keeps working when it has many large offers; and races, crashes and disk faults. The
 running server is also compared with a plain model that books one guest at a time, over generated
 sequences of offers, steps, forecasts, priorities, hotel sizes, changes of role, restarts and passing days.

@@ -14,7 +14,7 @@ import ./money { Money }
 import ./offer { Actor, in_the_past, Note, Offer, Person }
 import ./offer_views { OfferView, Stage, Summary }
 import ./paging { Wanted }
-import ./state { State }
+import ./state { oversells_nothing, State }
 import ./terms { Terms }
 
 pub fn show_forecast(state: State, user_id: Str, hotel_id: Str) -> Forecast {
@@ -138,6 +138,21 @@ fn Step.action(self) -> Action {
   }
 }
 
+// Whether an approval or a counter that this step leaves was asked for by it, and loses no more
+// than its manager stated. An acceptance goes by the counter that the offer has, and so by no
+// earlier one.
+spec fn Step.keeps_to_stated(self, before: Offer, after: Offer) -> Bool {
+  match (after.status, self) {
+    (:approved(approval), :approve(_, stated)) => approval.figures.profit >= (stated else 0)
+    (:countered(counter), :counter(_, _, stated)) => counter.profit >= (stated else 0)
+    (:approved(approval), :accept) => before.status is :countered(counter)
+      and after.terms == counter.terms
+      and (approval.figures.profit >= 0 or approval.figures.profit >= counter.profit)
+    (:approved(_) | :countered(_), _) => false
+    else => true
+  }
+}
+
 // Checks a step and takes it. Call it in one change, so that two approvals can't both count on the
 // same rooms.
 pub fn take_step(
@@ -147,6 +162,32 @@ pub fn take_step(
   step: Step,
   now: Moment,
 ) -> OfferView {
+  claim if succeeds { oversells_nothing(old state, state) }
+
+  // Each step uses up its revision, so an `accept` that was meant for one counter can't get
+  // another.
+  claim if succeeds {
+    (old state).offers.row((target.hotel, target.id)) is some(before)
+      and state.offers.row((target.hotel, target.id)) is some(after)
+      and before.revision == target.revision
+      and after.revision == target.revision + 1
+      and step.keeps_to_stated(before, after)
+  }
+
+  claim if succeeds and step is :retract {
+    (old state).offers.row((target.hotel, target.id))?.status is some(:countered(counter))
+      and state.offers.row((target.hotel, target.id))?.status is some(:pending | :expired)
+      and state.staff.row((target.hotel, by.id)) is some(role)
+      and (role == :general_manager or (role == :revenue_manager and counter.by.id == by.id))
+  }
+
+  // Taking back a counter takes no group's rooms.
+  claim every key: (Text, Text) {
+    if step is :retract and (old state).offers.row(key) is some(held) and held.holds_at(now) {
+      state.offers.row(key) == held
+    }
+  }
+
   viewer = access.permit(state, by.id, target.hotel, step.action())
   var offer = viewer.offer(state, target.id, now)
   if offer.revision != target.revision {
@@ -178,6 +219,21 @@ pub fn take_step(
 
   offer.revision += 1
   state.save_expiries(viewer.hotel_id, now)
+  spec earlier = state
+  spec held_before = if earlier.offers.row(viewer.key(target.id)) is some(saved) {
+    saved.holds_rooms() and saved.terms == offer.terms
+  } else {
+    false
+  }
+
+  prove every night: Int {
+    not offer.holds_rooms()
+      or held_before
+      or offer.terms.rooms_on(night) == 0
+      or earlier.rooms_saved(viewer.hotel_id, night) + offer.terms.rooms_on(night)
+        <= viewer.hotel.capacity
+  }
+
   state.offers.put(viewer.key(target.id), offer)
 
   // A step that changes the market leaves the offer with no evaluation to show, so it can be

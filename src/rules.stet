@@ -73,6 +73,18 @@ pub State is saved_state.Stored {
     )
     proved require kept_rightly_approved
 
+    within_counter = offers.all_changes(before.offers, (_, earlier, later) => {
+      :countered(counter) = (earlier else return true).status else return true
+      :approved(approval) = (later else return true).status else return true
+      approval.figures.profit >= min(counter.profit, 0)
+    })
+
+    kept_within_counter = tx.keeps_rule(
+      "an accepted counter loses no more than it did when it was made",
+      within_counter,
+    )
+    proved require kept_within_counter
+
     // A manager's queue evaluates every pending offer, so this limits its work as well as the
     // storage. Unlike the rules above, a request can break it, and then gets 409.
     within_quota = offers.all_changes(before.offers, ((hotel_id, _), earlier, later) => {
@@ -154,7 +166,7 @@ spec fn State.capacity(self, hotel_id: Str) -> Int { @hotels.row(hotel_id)?.capa
 
 // On any night for which a change gives out rooms, the hotel has all the rooms that groups then
 // hold.
-spec fn oversells_nothing(before: State, after: State) -> Bool {
+pub spec fn oversells_nothing(before: State, after: State) -> Bool {
   every hotel_id: Text {
     every night: Int {
       after.rooms_saved(hotel_id, night)

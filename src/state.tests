@@ -3,7 +3,7 @@
 import ./evaluation { evaluate, Figures }
 import ./hotel { Rooms }
 import ./money { Money }
-import ./offer { Approval, Counter }
+import ./offer { Actor, Approval, Counter }
 import ./samples { group, june, market_of, pending, person, resort }
 
 // Sam sells for Playa, Rita is its revenue manager and Gil is its general manager.
@@ -138,6 +138,28 @@ test "accepting a counter approves only its own terms, in its author's name" {
   for forged in [approved(5, "rita"), approved(4, "gil"), approved(4, "rita", profit: -1)] {
     expect not allows(before, "sam", state => state.offers.put(key, forged))
   }
+}
+
+test "an accepted counter loses no more than it did when it was made" {
+  key: (Text, Text) = ("playa", "a")
+  terms = group(12, [4], rate: 150)
+  (profit, least) = each((Money(-400), Money(-400)), (Money(400), Money(0)))
+  counter = Counter { by: person("gil"), at: Moment.epoch(), note: "", terms, profit }
+  var before = staffed()
+  before.offers.put(key, Offer { ..pending(terms), status: :countered(counter) })
+  expect allows(before, "sam", state => state.offers.put(key, approved(4, "gil", least)))
+  expect not allows(before, "sam", state => state.offers.put(key, approved(4, "gil", least - 0.01)))
+}
+
+test "sales staff can't approve the terms of a counter that was taken back" {
+  key: (Text, Text) = ("playa", "a")
+  accepted = approved(4, "rita")
+  rita = Actor { person: person("rita"), role: :revenue_manager }
+  var before = staffed(), offer = pending(accepted.terms)
+  offer.counter(rita, accepted.terms, "", resort, market_of([]), Moment.epoch())
+  offer.retract(resort, Moment.epoch())
+  before.offers.put(key, offer)
+  expect not allows(before, "sam", state => state.offers.put(key, accepted))
 }
 
 test "a hotel has at most 1,000 open offers" {
