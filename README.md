@@ -127,9 +127,9 @@ The quota of offers is checked on every write, and isn't proved.
 accept; the status and terms that it leaves; and that a hold lasts a week, or as long as the manager says,
 but never past the offer's own expiry. Also:
 - A step needs the offer's present revision, and raises it by one.
-- An approval or a counter makes at least its `min_profit`, and loses nothing if it has none. With the rule
-  above on accepted counters, no manager approves a greater loss than they stated, except by a counter
-  that was saved before losses had to be stated.
+- The profit that `approve` or `counter` records is at least its `min_profit`, and is no loss if it has
+  none. With the rule above on accepted counters, no manager approves a greater loss than they stated,
+  except by a counter that was saved before losses had to be stated.
 - Only a general manager, or the revenue manager who made a counter, retracts it. That leaves the offer
   with no counter, and every hold as it was. Only the `counter` step gives an offer one, and `accept` takes
   just the one that it has, so a counter that was taken back is never accepted.

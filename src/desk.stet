@@ -219,6 +219,8 @@ pub fn take_step(
 
   offer.revision += 1
   state.save_expiries(viewer.hotel_id, now)
+
+  // The offer either had its rooms already, or they fit beside those that are now saved as held.
   spec earlier = state
   spec held_before = if earlier.offers.row(viewer.key(target.id)) is some(saved) {
     saved.holds_rooms() and saved.terms == offer.terms
