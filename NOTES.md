@@ -51,7 +51,7 @@ None.
   pending on the terms that it had before, until their day of arrival ends. If that's over, it's expired.
 - Sales staff confirm an approved offer before it expires, and it then keeps its rooms for good.
 - A hold lasts a week unless the manager sets `expires_at`. No offer stays open past the end of its day
-  of arrival, in the hotel's time zone.
+  of arrival, in the hotel's time zone. While it's countered, that's the counter's day.
 - An accepted counter is evaluated again. It's refused if it has no room. It goes back to pending if it
   now loses more than its author agreed to, or if they no longer have the role to approve it. What they
   agreed to is the profit that the counter had when it was made, and not its `min_profit`, which isn't kept.

@@ -6,7 +6,7 @@ that they would displace, including nights outside the group's visit.
 Sales staff enter a group's rooms, rates and catering. The service allocates the hotel's forecast with
 and without the group, and reports the displaced income, a break-even rate and better nearby dates.
 Revenue managers approve or counter, and a deal that loses money goes to the general manager.
-NOTES.md has the open questions and the finer rules.
+NOTES.md has the finer rules and the known limits.
 
 ## Running it
 
@@ -106,7 +106,8 @@ as given, and any of the hotel's managers can replace it.
   The break-even rate is the lowest, to the cent, that loses nothing.
 - Reading a pending offer shows the figures that approving it then would record, and it goes to the
   general manager just when they show a loss. Its entry in a list has the same `nights_without_forecast`
-  as its evaluation, and no other offer's entry has one. The rooms shown as held on a night are those holds'.
+  as its evaluation, and no other offer's entry has one. The rooms shown as held on a night are those
+  holds'.
 - A suggested date is within 14 days, isn't past, has room and makes more profit. That the best five
   are chosen is only tested.
 
