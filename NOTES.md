@@ -1,14 +1,18 @@
 # Notes
 
 ## Open questions
-None.
+- Should an amendment that frees rooms be charged for guests who were already turned away? It's evaluated
+  as if its offer held no rooms, as the ticket says. Say that 40 rooms on 16 June shut out ten stays from
+  13 June, and are cut to 30 on 14 June. The amendment then displaces nobody, though those ten can no longer
+  come, so it can show a profit, and go to a revenue manager, when the hotel will really lose.
 
 ## Rules that must always hold
 1. A displaced stay counts once, with all its nights, even those outside the group's visit. No stay
    replaces it whose day of arrival is over.
 2. Forecast stays get rooms in the chain's order of priority, for all their nights or for none.
 3. Groups never hold more rooms than the hotel has, on any night.
-4. An approved offer keeps its rooms and its terms until it expires, unless sales withdraw it.
+4. An approved offer keeps its rooms and its terms until it expires, unless sales withdraw it or an
+   amendment of theirs is approved.
 5. Only the general manager approves a deal that loses money.
 6. A pending offer's figures take in every group that has been approved, and a decision goes by them as
    they are at that moment.
@@ -18,6 +22,11 @@ None.
    a counter that was saved before losses had to be stated, which goes by the profit that it had then.
 9. A counter that was taken back can never be accepted, and taking one back never takes rooms from a group
    that holds them.
+10. No amendment changes a group's rooms, terms or expiry until it's approved. Then the group holds exactly
+    its new rooms, never both sets or neither.
+11. No amendment takes another group's rooms, or puts groups over the hotel's capacity on any night.
+12. An amendment is approved on figures that count the group once, and at a loss only by a general manager
+    who stated at least that loss.
 
 ## Other rules
 - The chain's administrator sets its priorities: an order of market segments, and what ranks stays within
@@ -55,12 +64,28 @@ None.
 - An accepted counter is evaluated again. It's refused if it has no room. It goes back to pending if it
   now loses more than its author agreed to, or if they no longer have the role to approve it. What they
   agreed to is the profit that the counter had when it was made, and not its `min_profit`, which isn't kept.
+- Sales staff can amend an approved or confirmed offer, unless its held or its new day of arrival is over.
+  An offer has one amendment at most, so a new one replaces the last, with its counter or its refusal.
+- An amendment holds no rooms, and affects no other offer. It's evaluated afresh as a whole deal, as if its
+  offer held no rooms while every other hold stands. So are its counter, its better dates and its
+  `current_profit`, which is what the held terms make now.
+- An amendment is decided as an offer is, with the same roles and refusals. So one that loses money goes to
+  the general manager, even if it loses less than the held terms. An accepted counter that no longer stands
+  leaves it pending on the counter's terms.
+- An approved amendment replaces the offer's terms and approval. A confirmed offer stays confirmed, and
+  `expires_at` for it gets 400 `bad_expiry`. An approved one keeps its expiry, cut to the end of the new day
+  of arrival, unless the manager sets `expires_at`, which may be up to the end of that day.
+- An amendment of any status disappears when its offer expires or is withdrawn, when the held day of arrival
+  ends, or when its own does. While it's countered, its own is the counter's, so a retraction may end it.
+  Lapsing changes nothing else, not even the revision. Confirming an offer keeps its amendment.
+- A list's `status` goes by the offer's own, and `goes_to` takes in pending amendments. A countered
+  amendment is listed with the `arrival` and `nights` that sales asked for, as a countered offer is.
 - A hotel's capacity can't go below the rooms that are held on any night from tonight on.
 - An account sees nothing until the administrator gives it a role at a hotel. The administrator needs
   one too, to see offers and forecasts.
 - The limits are 20,000 rooms, 90 nights for a stay or a visit, 100,000,000 for a rate, 100 catering
   items, a forecast of 50,000 entries over 1,830 nights, and for each hotel 1,000 open offers (pending,
-  countered or approved) and 100,000 in all.
+  countered, approved, or confirmed with a pending or countered amendment) and 100,000 in all.
 
 ### Known limits
 The owner has accepted these.
@@ -71,8 +96,8 @@ The owner has accepted these.
   the first pays for it. If that one then goes, the second may lose money without the general manager
   having seen it.
 - Offers are kept for good, with just their latest status, so one that expires or is withdrawn no longer
-  shows who approved it, and a retracted counter leaves no trace. The quota allows a hotel 8 GB of them, so
-  one salesperson can fill the memory, which stops every hotel's writes.
+  shows who approved it, and a retracted counter leaves no trace. The quota allows a hotel 8 GB of them, or
+  twice that with amendments, so one salesperson can fill the memory, which stops every hotel's writes.
 - Anyone can sign up under any free name, so the administrator has to ask whose it is before giving it a
   role. Passwords can't be changed. Staff can be dismissed and given a new account, but an administrator
   can't be removed.
