@@ -59,3 +59,19 @@ test "a deal's figures match the plain model's" (
   expect figures?.displaced_income == Money(worth.displaced_income)
   expect figures?.profit == Money(worth.profit)
 }
+
+test "with one hold left out, a deal has the figures that the model gives it beside the others" (
+  forecast: List<Guests>,
+  ranking: Ranking,
+  approved: List<Party>,
+  party: Party,
+  today: MarchDay,
+) {
+  inn = Inn { forecast, ranking }
+  held = inn.admit(approved)
+  for at, own in held {
+    figures = evaluate(inn.market(held, today).without(own.terms()), party.terms())
+    worth = inn.worth(held[..at] + held[at + 1..], party, today)
+    expect figures?.profit == worth.map(known => Money(known.profit))
+  }
+}

@@ -33,6 +33,22 @@ fn Inventory.add(edit self, hold: Block) {
   }
 }
 
+// The same, once a group that holds these terms' rooms has given them back. A group that has
+// already left may never have been added, and then has none to give.
+pub fn Inventory.without(self, terms: Terms) -> Inventory {
+  claim result.capacity == @capacity
+  claim every night: Int {
+    result.held_on(night) == max(@held_on(night) - terms.rooms_on(night), 0)
+  }
+
+  var held = copy @held
+  for night in terms.start()..terms.end() {
+    held[night] = max(@held_on(night) - terms.rooms_on(night), 0)
+  }
+
+  Inventory { capacity: @capacity, held }
+}
+
 pub fn Inventory.held_on(self, night: Int) -> Size { @held.get(night) else 0 }
 
 // A past night may have had more rooms held than a hotel that has since shrunk has now.

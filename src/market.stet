@@ -101,8 +101,29 @@ pub fn Market.new(
     result.inventory.held_on(night) == holds.sum(hold => Int(hold.rooms_on(night)))
   }
 
-  inventory = Inventory(hotel.capacity, holds)
   stays = if forecast is some(known) { priorities.ranked(known.stays) } else { List<Stay>() }
+  allocated(Inventory(hotel.capacity, holds), hotel.room_cost, tonight, forecast, stays)
+}
+
+// The market as it would be if the group that holds these terms' rooms held none.
+pub fn Market.without(self, held: Terms) -> Market {
+  claim result.stays == @stays and result.room_cost == @room_cost and result.tonight == @tonight
+  claim result.inventory.capacity == @inventory.capacity
+  claim every night: Int {
+    result.inventory.held_on(night) == max(@inventory.held_on(night) - held.rooms_on(night), 0)
+  }
+
+  allocated(@inventory.without(held), @room_cost, @tonight, @forecast, @stays)
+}
+
+// `stays` are the forecast's, in order of priority.
+fn allocated(
+  take inventory: Inventory,
+  room_cost: Rate,
+  tonight: Int,
+  take forecast: Forecast?,
+  take stays: List<Stay>,
+) -> Market {
   first_night = stays.map(stay => stay.start()).min() else 0
   end = stays.map(stay => stay.end()).max() else 0
   free = List.filled_by(end - first_night, at => inventory.free_on(first_night + at))
@@ -118,7 +139,7 @@ pub fn Market.new(
 
   Market {
     inventory,
-    room_cost: hotel.room_cost,
+    room_cost,
     tonight,
     forecast,
     first_night,

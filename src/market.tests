@@ -62,3 +62,11 @@ test "nights outside the forecast are counted" {
       .nights_without_forecast(terms)
     == 3
 }
+
+test "a group that's left out gives back its own rooms, and no other group's" {
+  week = stay(9, nights: 7, rooms: 10, rate: 100)
+  (own, other) = (group(11, [2, 4], rate: 150), group(12, [3], rate: 150))
+  market = market_of([week], holds: [own, other]).without(own)
+  expect [11, 12].map(day => market.inventory.held_on(june(day).day_number())) == [0, 3]
+  expect market.displacement(group(12, [7], rate: 150)).displaced == [Stay { ..week, rooms: 7 }]
+}
