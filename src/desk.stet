@@ -79,7 +79,7 @@ pub fn list(
   rows = state.offers.all().under(viewer.hotel_id)
   page = rows.page(wanted.from, wanted.limit, ((_, id), saved) => {
     offer = saved.as_of(now)
-    if filter.status is some(status) and offer_views.stage(offer) != status { return none }
+    if filter.status is some(status) and offer_views.stage(offer.status) != status { return none }
     summary = offer_views.in_brief(id, offer, market)
     if filter.goes_to is none or summary.goes_to == filter.goes_to { some(summary) } else { none }
   })
@@ -130,11 +130,13 @@ pub type Step =
   | revise(Terms)
   | confirm
   | withdraw
+  | amend(Terms)
+  | drop_amendment
 
 fn Step.action(self) -> Action {
   match self {
     :approve(_, _) | :counter(_, _, _) | :retract | :decline(_) => :decide
-    :accept | :revise(_) | :confirm | :withdraw => :sell
+    :accept | :revise(_) | :confirm | :withdraw | :amend(_) | :drop_amendment => :sell
   }
 }
 
@@ -148,6 +150,7 @@ spec fn Step.keeps_to_stated(self, before: Offer, after: Offer) -> Bool {
     (:approved(approval), :accept) => before.status is :countered(counter)
       and after.terms == counter.terms
       and (approval.figures.profit >= 0 or approval.figures.profit >= counter.profit)
+    (:approved(_), :amend(_) | :drop_amendment) => after.is_same_deal(before)
     (:approved(_) | :countered(_), _) => false
     else => true
   }
@@ -209,11 +212,13 @@ pub fn take_step(
     :revise(terms) => offer.revise(terms, viewer.hotel, now)
     :confirm => offer.confirm()
     :withdraw => offer.withdraw()
+    :amend(terms) => offer.amend(terms, viewer.hotel, now)
+    :drop_amendment => offer.drop_amendment()
   }
 
   // The market only has the holds from tonight on. An offer expires before its nights are past, but
   // that time was saved earlier, and the rules of the hotel's time zone may have changed since.
-  if offer.status is :approved(_) and offer.terms.start() < viewer.hotel.tonight(now) {
+  if step is :accept and offer.holds_rooms() and offer.terms.start() < viewer.hotel.tonight(now) {
     fail in_the_past()
   }
 

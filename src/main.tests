@@ -642,8 +642,7 @@ test "a general manager retracts any counter, and a revenue manager only their o
 
 test "once its counter is retracted, an offer expires with its own day of arrival" {
   with_server(() => {
-    // This first goes to 10 June 2035, so that nobody's session has to last eight years.
-    scenarios.move_clock(time.days_between(march(1), later_group(10, [1], 0).arrival) * day)
+    skip_to_2035(10)
     team = open_large_hotel()
     offer = team.enter(wedding())
     (earlier, later) = (wedding(day_of_june: 12), wedding(day_of_june: 23))
@@ -690,6 +689,142 @@ test "every list says how many of a pending offer's nights have no forecast" {
     for i in 0..3 {
       expect all.json_at("offers.{i}").contains("nights_without_forecast") == (i == 0)
     }
+  })
+}
+
+// ## Amendments
+// These are at README.md's resort too.
+
+// As it is, it displaces nobody and makes 48,000.
+fn party(rooms: Rooms = 30, rate: Rate = 2000, day_of_june: Int = 16) -> Terms {
+  later_group(day_of_june, [rooms], rate)
+}
+
+// Returns the path of the party's offer, which is at revision 3.
+fn Team.confirmed_party(self) -> Text {
+  offer = @enter(party(), "Party")
+  expect step(@revenue, offer, "approve").json_at("approval.figures.profit") == "48000.00"
+  expect step(@sales, offer, "confirm").int_at("revision") == 3
+  offer
+}
+
+fn Team.amend(self, offer: Str, terms: Terms) -> Reply {
+  step(@sales, offer, "amend", with_terms(terms))
+}
+
+fn Team.held_on(self, day_of_june: Int) -> Int {
+  @sales.get("{@path}/nights?from={party(day_of_june: day_of_june).arrival}")
+    .int_at("nights.0.held")
+}
+
+fn standing(offer: Reply) -> Text { "{offer.text_at("status")} {offer.int_at("revision")}" }
+
+// Call this before anyone signs in, so that no session has to last eight years.
+fn skip_to_2035(day_of_june: Int) {
+  scenarios.move_clock(time.days_between(march(1), party(day_of_june: day_of_june).arrival) * day)
+}
+
+test "an amendment is evaluated without the group's own rooms, which the group keeps" {
+  with_server(() => {
+    team = open_large_hotel()
+    offer = team.confirmed_party()
+    smaller = team.amend(offer, party(25))
+    expect standing(smaller) == "confirmed 4"
+    expect smaller.json_at("terms") == json.encode(party()) and team.held_on(16) == 30
+    expect smaller.json_at("approval.figures.profit") == "48000.00"
+    expect smaller.text_at("amendment.status") == "pending"
+    expect smaller.json_at("amendment.terms") == json.encode(party(25))
+    expect smaller.int_at("amendment.evaluation.displaced.size") == 0
+    expect smaller.json_at("amendment.evaluation.figures.profit") == "40000.00"
+    expect smaller.json_at("amendment.current_profit") == "48000.00"
+    expect team.revenue.get(offer).body == smaller.body
+
+    // The whole hotel only fits on the held night if the group's own rooms are left out.
+    _ = team.revenue.put(
+      "{team.path}/forecast",
+      `{"first_night":"2035-06-16","last_night":"2035-06-17",`
+        + `"stays":[{"segment":"direct","arrival":"2035-06-17","nights":1,"rooms":100,"rate":3000}]}`,
+    )
+    moved = team.amend(offer, party(100, day_of_june: 17))
+    expect standing(moved) == "confirmed 5"
+    expect moved.text_at("amendment.evaluation.better_dates.0.arrival") == "2035-06-16"
+    expect moved.json_at("amendment.evaluation.better_dates.0.figures.profit") == "160000.00"
+
+    dropped = step(team.sales, offer, "drop_amendment")
+    expect standing(dropped) == "confirmed 6" and not dropped.contains("amendment")
+    expect error_of(step(team.sales, offer, "drop_amendment")) == "409 wrong_status"
+  })
+}
+
+test "only sales amend, only an offer that holds rooms, and its amendment expires with it" {
+  with_server(() => {
+    skip_to_2035(-30)  // 1 May
+    team = open_large_hotel()
+    offer = team.enter(party())
+    expect standing(step(team.revenue, offer, "approve")) == "approved 2"
+    stranger = sign_up("ann")
+    for (verb, more) in [("amend", with_terms(party(25))), ("drop_amendment", "")] {
+      expect error_of(step(team.revenue, offer, verb, more)) == "403 not_allowed"
+      expect stranger.post("{offer}/{verb}", "\{\"revision\":2{more}}").status() == 404
+      expect error_of(team.sales.post("{offer}/{verb}", "\{\"revision\":1{more}}"))
+        == "409 stale_revision"
+    }
+
+    wait(6 * day)
+    expires_at = team.sales.get(offer).text_at("expires_at")
+    expect team.amend(offer, party(25)).text_at("expires_at") == expires_at
+    expect error_of(step(team.sales, offer, "revise", with_terms(party(25)))) == "409 wrong_status"
+
+    wait(2 * day)
+    expired = team.sales.get(offer)
+    expect standing(expired) == "expired 3" and not expired.contains("amendment")
+    expect team.held_on(16) == 0
+    expect error_of(step(team.revenue, offer, "approve")) == "409 wrong_status"
+    expect error_of(team.amend(offer, party(25))) == "409 wrong_status"
+
+    revised = step(team.sales, offer, "revise", with_terms(party()))
+    expect standing(revised) == "pending 4" and not revised.contains("amendment")
+    expect error_of(team.amend(offer, party(25))) == "409 wrong_status"
+  })
+}
+
+test "an amendment goes when its offer is withdrawn" {
+  with_server(() => {
+    team = open_large_hotel()
+    offer = team.confirmed_party()
+    expect team.amend(offer, party(25)).status() == 200
+    withdrawn = step(team.sales, offer, "withdraw")
+    expect standing(withdrawn) == "withdrawn 5" and not withdrawn.contains("amendment")
+    expect team.held_on(16) == 0
+  })
+}
+
+test "an amendment lapses when its own day of arrival ends, or the held one" {
+  with_server(() => {
+    skip_to_2035(8)
+    team = open_large_hotel()
+    offer = team.confirmed_party()
+    expect team.amend(offer, party(day_of_june: 9)).status() == 200
+    wait(day + 19h)  // It's 23:00 on 9 June in Cancun.
+    expect team.sales.get(offer).text_at("amendment.status") == "pending"
+
+    wait(1h)
+    lapsed = team.sales.get(offer)
+    expect standing(lapsed) == "confirmed 4" and not lapsed.contains("amendment")
+    expect team.held_on(16) == 30
+    for role in ["revenue_manager", "general_manager"] {
+      expect team.listed("goes_to={role}") == []
+    }
+
+    expect error_of(step(team.revenue, offer, "approve")) == "409 wrong_status"
+    expect error_of(team.amend(offer, party(day_of_june: 9))) == "400 in_the_past"
+
+    expect team.amend(offer, party(day_of_june: 23)).status() == 200
+    wait(7 * day - 1h)
+    expect team.sales.get(offer).text_at("amendment.status") == "pending"
+    wait(1h)
+    expect not team.sales.get(offer).contains("amendment")
+    expect error_of(team.amend(offer, party(day_of_june: 23))) == "400 in_the_past"
   })
 }
 
@@ -1025,6 +1160,7 @@ fn approve_once(manager: TestClient, offer: Str) -> Reply {
 // A customer here is a hotel. Its offers go through every step.
 fn set_up_customer(name: Str) -> Customer {
   team = open_busy_hotel(name)
+  spare = hire(team.root, team.path, "{name}_spare", "general_manager")
   signed = team.enter(group(12, [4], rate: 150), "{name} wedding")
   _ = step(team.general, signed, "decline")
   _ = step(team.sales, signed, "revise", with_terms(group(12, [4], rate: 300)))
@@ -1037,9 +1173,11 @@ fn set_up_customer(name: Str) -> Customer {
   waiting = team.enter(group(12, [4], rate: 150), "{name} retreat")
   _ = step(team.revenue, waiting, "counter", with_terms(group(12, [4], rate: 700)))
   _ = step(team.revenue, waiting, "retract")
+  _ = team.amend(signed, group(12, [5], rate: 700))
+  _ = step(team.sales, signed, "drop_amendment")
+  _ = team.amend(signed, group(12, [3], rate: 700))
   _ = team.held()
 
-  spare = hire(team.root, team.path, "{name}_spare", "general_manager")
   offer = "/hotels/:hotel/offers/:id"
   decisions = ["approve", "counter", "retract", "decline"].map(verb => "{offer}/{verb}").join(" ")
   Customer {
@@ -1085,7 +1223,7 @@ test "another hotel's staff can't tell that a hotel has a forecast, offers or ho
 
     expect ann.post("{sierra}/offers", body).status() == 201
     for hotel in [playa, sierra] {
-      for verb in ["accept", "confirm"] {
+      for verb in ["accept", "confirm", "drop_amendment"] {
         path = "{hotel}/offers/{approved.text_at("id")}/{verb}"
         expect ann.post(path, `{"revision":2}`).status() == 404
       }

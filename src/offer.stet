@@ -2,6 +2,8 @@
 //
 // A pending offer has no figures of its own. They're worked out from the Market whenever it's shown
 // or decided, so there are none to go stale when another group is approved or its hold ends.
+part amendment
+
 import error
 import json { Json }
 import ./evaluation { evaluate, Figures }
@@ -41,7 +43,8 @@ pub data Offer {
   status: Status,
   expires_at: Moment,  // if it's still open then
   revision: Int = 1,   // goes up with each step that someone takes
-}
+  amendment: Amendment? = none,
+} where amendment is none or status is :approved(_) | :confirmed(_)
 
 pub fn Offer.new(group: Name, by: Person, terms: Terms, hotel: Hotel, now: Moment) -> Offer {
   claim succeeds == (now < hotel.end_of(terms.arrival))
@@ -75,12 +78,23 @@ pub fn Offer.is_open(self) -> Bool { @status is :pending | :countered(_) | :appr
 
 pub fn Offer.holds_rooms(self) -> Bool { @status is :approved(_) | :confirmed(_) }
 
-// The offer as it is at this time, whether or not its expiry has been saved.
+// The offer as it is at this time, whether or not its expiry, or its amendment's, has been saved.
 pub fn Offer.as_of(self, now: Moment) -> Offer {
   claim result.holds_rooms() == @holds_at(now)
-  claim result == self or (now >= @expires_at and result == Offer { ..self, status: :expired })
+  claim result == self
+    or (now >= @expires_at and result == Offer { ..self, status: :expired, amendment: none })
+    or (@amendment is some(lapsed)
+      and now >= lapsed.lapses_at
+      and result == Offer { ..self, amendment: none })
+  claim if result.amendment is some(amendment) { now < amendment.lapses_at and @holds_at(now) }
 
-  if @is_open() and now >= @expires_at { Offer { ..self, status: :expired } } else { self }
+  if @is_open() and now >= @expires_at {
+    Offer { ..self, status: :expired, amendment: none }
+  } else if @amendment is some(amendment) and now >= amendment.lapses_at {
+    Offer { ..self, amendment: none }
+  } else {
+    self
+  }
 }
 
 // An approved offer holds its rooms until it expires, and a confirmed one for good.
@@ -198,8 +212,8 @@ pub fn Offer.approve(
   figures = figures_if_room(market, @terms)
   check_authority(by.role, figures)
 
-  // `desk.take_step` refuses any hold on a past night, but that has to come before a refusal that
-  // asks the manager to try again.
+  // `desk.take_step` says why a night can be past. This has to come before a refusal that asks the
+  // manager to try again.
   if @terms.start() < market.tonight { fail in_the_past() }
   check_stated(min_profit, figures)
   @hold(Approval { by: by.person, at: now, figures }, until)
@@ -373,9 +387,10 @@ pub fn Offer.withdraw(edit self) {
   claim if old @status is :declined(_) | :withdrawn | :expired {
     fails and self == old self
   } else {
-    succeeds and self == Offer { ..old self, status: :withdrawn }
+    succeeds and self == Offer { ..old self, status: :withdrawn, amendment: none }
   }
 
   if not (@is_open() or @holds_rooms()) { fail wrong_status() }
+  @amendment = none
   @status = :withdrawn
 }

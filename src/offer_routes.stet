@@ -32,6 +32,8 @@ pub fn add_routes(edit router: http.Router<Text>) {
     group.write("POST /hotels/:hotel/offers/:id/revise", revise)
     group.write("POST /hotels/:hotel/offers/:id/confirm", confirm)
     group.write("POST /hotels/:hotel/offers/:id/withdraw", withdraw)
+    group.write("POST /hotels/:hotel/offers/:id/amend", amend)
+    group.write("POST /hotels/:hotel/offers/:id/drop_amendment", drop_amendment)
   })
 }
 
@@ -116,11 +118,28 @@ fn decline(
   take_step(caller, request, target, :decline(body.note))
 }
 
-data Revise is Json { revision: Int, terms: Terms }
+data NewTerms is Json { revision: Int, terms: Terms }
 
-fn revise(caller: SignedIn<Text>, request: Request, hotel: Str, id: Str, body: Revise) -> Response {
+fn revise(
+  caller: SignedIn<Text>,
+  request: Request,
+  hotel: Str,
+  id: Str,
+  body: NewTerms,
+) -> Response {
   target = Target { hotel, id, revision: body.revision }
   take_step(caller, request, target, :revise(body.terms))
+}
+
+fn amend(
+  caller: SignedIn<Text>,
+  request: Request,
+  hotel: Str,
+  id: Str,
+  body: NewTerms,
+) -> Response {
+  target = Target { hotel, id, revision: body.revision }
+  take_step(caller, request, target, :amend(body.terms))
 }
 
 data Seen is Json { revision: Int }
@@ -143,4 +162,15 @@ fn confirm(caller: SignedIn<Text>, request: Request, hotel: Str, id: Str, body: 
 fn withdraw(caller: SignedIn<Text>, request: Request, hotel: Str, id: Str, body: Seen) -> Response {
   target = Target { hotel, id, revision: body.revision }
   take_step(caller, request, target, :withdraw)
+}
+
+fn drop_amendment(
+  caller: SignedIn<Text>,
+  request: Request,
+  hotel: Str,
+  id: Str,
+  body: Seen,
+) -> Response {
+  target = Target { hotel, id, revision: body.revision }
+  take_step(caller, request, target, :drop_amendment)
 }

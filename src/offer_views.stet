@@ -8,7 +8,7 @@ import ./hotel { Role }
 import ./market { Market }
 import ./money { Money }
 import ./nearby { Alternative, better_dates }
-import ./offer { Approval, Counter, goes_to, Offer, Person, Refusal }
+import ./offer { Amendment, Approval, Counter, goes_to, Offer, Person, Refusal, Status }
 import ./terms { Terms }
 
 pub data StayView is Json { stay: format.Flat<Stay>, income: Money, nights_outside_visit: Int }
@@ -90,8 +90,8 @@ fn report(market: Market, terms: Terms) -> Report {
 
 pub type Stage = pending | countered | approved | confirmed | declined | withdrawn | expired
 
-pub fn stage(offer: Offer) -> Stage {
-  match offer.status {
+pub fn stage(status: Status) -> Stage {
+  match status {
     :pending => :pending
     :countered(_) => :countered
     :approved(_) => :approved
@@ -110,6 +110,49 @@ pub data CounterView is Json {
   evaluation: Report,
 }
 
+fn counter_view(counter: Counter, market: Market) -> CounterView {
+  Counter { by, at, note, terms, .. } = counter
+  CounterView { by, at, note, terms, evaluation: report(market, terms) }
+}
+
+pub data AmendmentView is Json {
+  status: Stage,
+  terms: Terms,
+  current_profit: Money? = none,  // of the held terms, until the amendment is declined
+  evaluation: Report? = none,
+  counter: CounterView? = none,
+  refusal: Refusal? = none,
+}
+
+// Whether it has the figures of the amendment, or of its counter, and the profit of the `held`
+// terms, all in a market that's without those.
+pub spec fn AmendmentView.is_of(self, amendment: Amendment, held: Terms, market: Market) -> Bool {
+  others = market.without(held)
+  @status == stage(amendment.status) and @terms == amendment.terms and match amendment.status {
+    :pending => @current_profit == evaluate(others, held)?.profit
+      and @evaluation is some(shown)
+      and shown.is_of(others, amendment.terms)
+    :countered(counter) => @current_profit == evaluate(others, held)?.profit
+      and @counter is some(shown)
+      and shown.evaluation.is_of(others, counter.terms)
+    else => @current_profit is none
+  }
+}
+
+fn amendment_in_full(amendment: Amendment, held: Terms, market: Market) -> AmendmentView {
+  claim result.is_of(amendment, held, market)
+
+  view = AmendmentView { status: stage(amendment.status), terms: amendment.terms }
+  if amendment.status is :declined(refusal) { return AmendmentView { ..view, refusal } }
+  others = market.without(held)
+  current_profit = evaluate(others, held)?.profit
+  if amendment.status is :countered(counter) {
+    AmendmentView { ..view, current_profit, counter: counter_view(counter, others) }
+  } else {
+    AmendmentView { ..view, current_profit, evaluation: report(others, amendment.terms) }
+  }
+}
+
 pub data OfferView is Json {
   id: Text,
   group: Text,
@@ -122,10 +165,11 @@ pub data OfferView is Json {
   counter: CounterView? = none,
   approval: Approval? = none,
   refusal: Refusal? = none,
+  amendment: AmendmentView? = none,
 }
 
 pub fn in_full(id: Str, offer: Offer, market: Market) -> OfferView {
-  claim result.status == stage(offer)
+  claim result.status == stage(offer.status)
   claim if offer.status is :pending {
     result.evaluation is some(shown) and shown.is_of(market, offer.terms)
   }
@@ -134,25 +178,26 @@ pub fn in_full(id: Str, offer: Offer, market: Market) -> OfferView {
     result.counter is some(shown) and shown.evaluation.is_of(market, counter.terms)
   }
 
+  claim if offer.amendment is some(amendment) {
+    result.amendment is some(shown) and shown.is_of(amendment, offer.terms, market)
+  } else {
+    result.amendment is none
+  }
+
   var view = OfferView {
     id,
     group: offer.group,
     entered_by: offer.entered_by,
     revision: offer.revision,
-    status: stage(offer),
+    status: stage(offer.status),
     expires_at: if offer.is_open() { offer.expires_at } else { none },
     terms: offer.terms,
+    amendment: offer.amendment.map(amendment => amendment_in_full(amendment, offer.terms, market)),
   }
 
   match offer.status {
     :pending => view.evaluation = report(market, offer.terms)
-    :countered(Counter { by, at, note, terms, .. }) => view.counter = CounterView {
-      by,
-      at,
-      note,
-      terms,
-      evaluation: report(market, terms),
-    }
+    :countered(counter) => view.counter = counter_view(counter, market)
     :approved(approval) | :confirmed(approval) => view.approval = approval
     :declined(refusal) => view.refusal = refusal
     :withdrawn | :expired => {}
@@ -193,7 +238,7 @@ pub fn in_brief(id: Str, offer: Offer, market: Market) -> Summary {
     id,
     group: offer.group,
     revision: offer.revision,
-    status: stage(offer),
+    status: stage(offer.status),
     arrival: offer.terms.arrival,
     nights: offer.terms.nights.size,
   }

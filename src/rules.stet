@@ -123,9 +123,11 @@ fn State.has_rooms_held_by(self, hotel_id: Str, offer: Offer) -> Bool {
   true
 }
 
-// All that may happen to an offer that holds rooms is that sales staff confirm or withdraw it.
+// All that may happen to an offer that holds rooms, apart from its amendment, is that sales staff
+// confirm or withdraw it.
 fn honors_hold(earlier: Offer, later: Offer?, role: Role?) -> Bool {
   if not earlier.holds_rooms() { return true }
+  if later is some(kept) and kept.is_same_deal(earlier) { return true }
   role == :sales and match later?.status {
     some(:confirmed(approval)) =>
       earlier.status == :approved(approval) and later?.terms == earlier.terms
@@ -141,6 +143,7 @@ fn State.is_rightly_approved(
   later: Offer,
   user_id: Str,
 ) -> Bool {
+  if earlier is some(kept) and kept.is_same_deal(later) { return true }
   match later.status {
     :approved(approval) => @has_authority(hotel_id, approval) and match earlier?.status {
       some(:pending) => approval.by.id == user_id and earlier?.terms == later.terms

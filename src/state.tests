@@ -162,6 +162,27 @@ test "sales staff can't approve the terms of a counter that was taken back" {
   expect not allows(before, "sam", state => state.offers.put(key, accepted))
 }
 
+fn amended(take offer: Offer, rooms: Rooms) -> Offer {
+  offer.amend(group(12, [rooms], rate: 150), resort, Moment.epoch())
+  offer
+}
+
+test "asking for an amendment changes neither the terms, the approval nor the expiry" {
+  key: (Text, Text) = ("playa", "a")
+  var before = staffed()
+  before.offers.put(key, approved(4, "gil"))
+  asked = amended(approved(4, "gil"), 3)
+  expect allows(before, "sam", state => state.offers.put(key, asked))
+  forgeries = [
+    amended(approved(3, "gil"), 3),
+    amended(approved(4, "rita"), 3),
+    Offer { ..asked, expires_at: asked.expires_at + 1ms },
+  ]
+  for forged in forgeries {
+    expect not allows(before, "sam", state => state.offers.put(key, forged))
+  }
+}
+
 test "a hotel has at most 1,000 open offers" {
   offer = pending(group(12, [4], rate: 150))
   var before = staffed()
