@@ -828,6 +828,22 @@ test "an amendment lapses when its own day of arrival ends, or the held one" {
   })
 }
 
+test "a lapse can be saved after the group has left, though the hotel is now too small for it" {
+  with_server(() => {
+    skip_to_2035(15)
+    team = open_large_hotel()
+    offer = team.confirmed_party()
+    expect team.amend(offer, party(day_of_june: 23)).status() == 200
+    wait(3 * day)
+    expect team.root.patch(team.path, `{"capacity":20}`).status() == 200
+
+    // It was saved, so it outlasts a clock that's set back.
+    scenarios.move_clock(-3 * day)
+    lapsed = team.sales.get(offer)
+    expect standing(lapsed) == "confirmed 4" and not lapsed.contains("amendment")
+  })
+}
+
 // ## Size
 
 // The bytes that the server asks for, over one request of each kind about two small offers. It
@@ -886,6 +902,26 @@ test "a hotel that's at its quota refuses only its own staff, and only until an 
 
     expect step(full.sales, offers[0], "withdraw").status() == 200
     _ = full.enter(terms)
+  })
+}
+
+test "a confirmed offer's amendment takes a place in the quota, until it lapses" {
+  set_time_limit(5m)
+  with_server(() => {
+    team = open_large_hotel()
+    (first, second) = (team.confirmed_party(), team.enter(party(day_of_june: 23)))
+    _ = step(team.revenue, second, "approve")
+    _ = step(team.sales, second, "confirm")
+    for _ in 1..1_000 { _ = team.enter(party()) }
+    today = Terms { ..party(), arrival: march(1) }
+    for _ in 0..2 { expect team.amend(first, today).status() == 200 }
+    refusal = team.sales.post("{team.path}/offers", offer_body(party()))
+    expect refusal.status() == 409
+    expect error_of(team.amend(second, party(25))) == error_of(refusal)
+
+    wait(day)
+    expect team.amend(second, party(25)).status() == 200
+    expect error_of(team.amend(first, party(25))) == error_of(refusal)
   })
 }
 

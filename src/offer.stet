@@ -76,6 +76,16 @@ pub fn in_the_past() -> error.Error {
 
 pub fn Offer.is_open(self) -> Bool { @status is :pending | :countered(_) | :approved(_) }
 
+pub fn Offer.counts_as_open(self) -> Bool {
+  @is_open() or @amendment?.status is some(:pending | :countered(_))
+}
+
+// When the offer expires or its amendment lapses, whichever is first. It's none if neither will.
+pub fn Offer.next_expiry(self) -> Moment? {
+  lapses_at = @amendment?.lapses_at
+  if @is_open() { min(@expires_at, lapses_at else @expires_at) } else { lapses_at }
+}
+
 pub fn Offer.holds_rooms(self) -> Bool { @status is :approved(_) | :confirmed(_) }
 
 // The offer as it is at this time, whether or not its expiry, or its amendment's, has been saved.

@@ -37,8 +37,12 @@ pub State is saved_state.Stored {
     kept_by_staff = tx.keeps_rule("only a hotel's staff change its offers", by_staff)
     proved require kept_by_staff
 
-    within_capacity = offers.all_changes(before.offers, ((hotel_id, _), _, later) => {
-      after.has_rooms_held_by(hotel_id, later else return true)
+    within_capacity = offers.all_changes(before.offers, ((hotel_id, _), earlier, later) => {
+      offer = later else return true
+
+      // An amendment may be saved as lapsed after its group has left, and the hotel has shrunk.
+      if earlier is some(kept) and kept.is_same_deal(offer) { return true }
+      after.has_rooms_held_by(hotel_id, offer)
     })
 
     tx.guard_rule("groups never hold more rooms than the hotel has", within_capacity)
@@ -85,10 +89,10 @@ pub State is saved_state.Stored {
     )
     proved require kept_within_counter
 
-    // A manager's queue evaluates every pending offer, so this limits its work as well as the
-    // storage. Unlike the rules above, a request can break it, and then gets 409.
+    // A manager's queue evaluates every pending offer and amendment, so this limits its work as
+    // well as the storage. Unlike the rules above, a request can break it, and then gets 409.
     within_quota = offers.all_changes(before.offers, ((hotel_id, _), earlier, later) => {
-      is_opened = later?.is_open() == true and earlier?.is_open() != true
+      is_opened = later?.counts_as_open() == true and earlier?.counts_as_open() != true
       not is_opened or after.is_within_quota(hotel_id)
     })
 
@@ -161,8 +165,7 @@ fn State.has_authority(self, hotel_id: Str, approval: Approval) -> Bool {
 }
 
 fn State.is_within_quota(self, hotel_id: Str) -> Bool {
-  @offers.all_by(it => it.open).under(hotel_id).count() <= 1_000
-    and @offers.count_under(hotel_id) <= 100_000
+  @offers.count_by(it => it.open, hotel_id) <= 1_000 and @offers.count_under(hotel_id) <= 100_000
 }
 
 spec fn State.capacity(self, hotel_id: Str) -> Int { @hotels.row(hotel_id)?.capacity else 0 }

@@ -21,16 +21,17 @@ pub StaffIndexes is store.Indexes<(Text, Text), Role> {
   fn add_keys(edit self, key: (Text, Text), _role: Role) { @account.add(key.1) }
 }
 
-// Both go by an offer's saved status, so an offer that has expired stays in them until that's
-// saved.
+// They go by an offer as it's saved, so one that has expired stays in them until that's saved.
 pub data OfferIndexes {
-  open: store.Index<(Text, Int)>,   // by hotel and expiry in microseconds, whose order proofs know
-  holds: store.Index<(Text, Int)>,  // by hotel and day of departure
+  open: store.Index<Text>,             // by hotel
+  expiries: store.Index<(Text, Int)>,  // by hotel and microsecond, whose order proofs know
+  holds: store.Index<(Text, Int)>,     // by hotel and day of departure
 }
 
 pub OfferIndexes is store.Indexes<(Text, Text), Offer> {
   fn add_keys(edit self, key: (Text, Text), offer: Offer) {
-    if offer.is_open() { @open.add((key.0, offer.expires_at.micros())) }
+    if offer.counts_as_open() { @open.add(key.0) }
+    if offer.next_expiry() is some(end) { @expiries.add((key.0, end.micros())) }
     if offer.holds_rooms() { @holds.add((key.0, offer.terms.end())) }
   }
 }
@@ -197,11 +198,22 @@ pub fn State.save_expiries(edit self, hotel_id: Str, now: Moment) {
 const expiries_per_change = 100
 
 pub fn State.has_expiry_backlog(self, hotel_id: Str, now: Moment) -> Bool {
-  @overdue_keys(hotel_id, now.micros()).size > expiries_per_change
+  @first_overdue(hotel_id, now, expiries_per_change + 1).size > expiries_per_change
 }
 
 pub fn State.save_some_expiries(edit self, hotel_id: Str, now: Moment) {
-  @expire(hotel_id, @overdue_keys(hotel_id, now.micros()).first_items(expiries_per_change), now)
+  @expire(hotel_id, @first_overdue(hotel_id, now, expiries_per_change), now)
+}
+
+// Declined amendments aren't in the quota of open offers, so a backlog can be too long to read for
+// each batch.
+fn State.first_overdue(self, hotel_id: Str, now: Moment, count: Int) -> List<(Text, Text)> {
+  @offers
+    .all_by(it => it.expiries)
+    .under(hotel_id)
+    .through((hotel_id, now.micros()))
+    .limit(count)
+    .keys()
 }
 
 fn State.expire(edit self, hotel_id: Str, keys: [(Text, Text)], now: Moment) {
@@ -253,13 +265,13 @@ fn State.overdue_keys(self, hotel_id: Str, now_micros: Int) -> List<(Text, Text)
   claim every key in result { key.0 == hotel_id }
   claim every id: Text {
     if @offers.row((hotel_id, id)) is some(offer)
-        and offer.is_open()
-        and offer.expires_at.micros() <= now_micros {
+        and offer.next_expiry() is some(end)
+        and end.micros() <= now_micros {
       result.has((hotel_id, id))
     }
   }
 
-  @offers.all_by(it => it.open).under(hotel_id).through((hotel_id, now_micros)).keys()
+  @offers.all_by(it => it.expiries).under(hotel_id).through((hotel_id, now_micros)).keys()
 }
 
 // Whether the hotel has the rooms for all that's saved as held, from tonight on.

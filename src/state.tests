@@ -3,7 +3,7 @@
 import ./evaluation { evaluate, Figures }
 import ./hotel { Rooms }
 import ./money { Money }
-import ./offer { Actor, Approval, Counter }
+import ./offer { Actor, Amendment, Approval, Counter, Refusal, Status }
 import ./samples { group, june, market_of, pending, person, resort }
 
 // Sam sells for Playa, Rita is its revenue manager and Gil is its general manager.
@@ -194,6 +194,46 @@ test "a hotel has at most 1,000 open offers" {
   expect not allows(before, "sam", state => state.offers.put(("playa", "b"), offer))
   expect not allows(before, "sam", state => state.offers.put(("playa", "closed"), offer))
   expect allows(before, "rita", state => state.offers.put(("playa", "a"), approved(4, "rita")))
+}
+
+fn confirmed(take offer: Offer) -> Offer {
+  offer.confirm()
+  offer
+}
+
+fn counter_of(by: Str, rooms: Rooms, profit: Money = 0) -> Status {
+  terms = group(12, [rooms], rate: 150)
+  :countered(Counter { by: person(by), at: Moment.epoch(), note: "", terms, profit })
+}
+
+// The offer, with an amendment to three rooms that has this status.
+fn with_amendment(offer: Offer, status: Status) -> Offer {
+  terms = group(12, [3], rate: 150)
+  Offer { ..offer, amendment: Amendment { terms, status, lapses_at: resort.end_of(june(12)) } }
+}
+
+test "a confirmed offer counts as open while its amendment is pending or countered" {
+  declined = Status.declined(Refusal { by: person("gil"), at: Moment.epoch(), note: "" })
+  (status, counts) = each((Status.pending, true), (counter_of("gil", 2), true), (declined, false))
+  (offer, signed) = (pending(group(12, [4], rate: 150)), confirmed(approved(4, "rita")))
+  var before = staffed()
+  for i in 0..999 { before.offers.put(("playa", "{i}"), offer) }
+  before.offers.put(("playa", "signed"), with_amendment(signed, status))
+  expect allows(before, "sam", state => state.offers.put(("playa", "a"), offer)) == not counts
+
+  // An approved offer is open already, so it counts once.
+  before.offers.put(("playa", "signed"), with_amendment(signed, declined))
+  before.offers.put(("playa", "a"), approved(4, "rita"))
+  expect allows(
+    before,
+    "sam",
+    state => state.offers.put(("playa", "a"), amended(approved(4, "rita"), 3)),
+  )
+  expect not allows(
+    before,
+    "sam",
+    state => state.offers.put(("playa", "signed"), amended(signed, 3)),
+  )
 }
 
 test "a hotel never shrinks below the rooms that groups hold" {
