@@ -38,3 +38,44 @@ pub fn Offer.drop_amendment(edit self) {
   if @amendment is none { fail wrong_status() }
   @amendment = none
 }
+
+// ## Deciding
+// A decision is taken on `amendment_as_offer`, by an offer's own step, and `settle` then carries
+// its outcome back. So the two can't differ in their roles or their refusals.
+
+pub fn Offer.amendment_as_offer(self, amendment: Amendment, hotel: Hotel) -> Offer {
+  Amendment { terms, status, .. } = amendment
+  arrival = if status is :countered(counter) { counter.terms.arrival } else { terms.arrival }
+  Offer { ..self, terms, status, expires_at: hotel.end_of(arrival), amendment: none }
+}
+
+// `until` is the expiry that a manager asks for in approving the amendment.
+pub fn Offer.check_new_expiry(self, until: Moment?) {
+  if until is not none and @status is :confirmed(_) and @amendment?.status is some(:pending) {
+    fail error.bad_request("a confirmed offer doesn't expire", code: "bad_expiry")
+  }
+}
+
+pub fn Offer.settle(edit self, decided: Offer, until: Moment?, hotel: Hotel) {
+  require @holds_rooms()
+
+  @amendment = none
+  match decided.status {
+    :approved(approval) => {
+      @terms = decided.terms
+      if @status is :confirmed(_) {
+        @status = :confirmed(approval)
+      } else {
+        @status = :approved(approval)
+        @expires_at = until else min(@expires_at, hotel.end_of(@terms.arrival))
+      }
+    }
+    :pending | :countered(_) | :declined(_) => @amendment = Amendment {
+      terms: decided.terms,
+      status: decided.status,
+      lapses_at: min(hotel.end_of(@terms.arrival), decided.expires_at),
+    }
+    :expired => {}  // Its counter was retracted after its own day of arrival.
+    :confirmed(_) | :withdrawn => panic("no decision does that")
+  }
+}

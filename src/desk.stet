@@ -10,6 +10,7 @@ import ./calendar { Day }
 import ./forecast { Forecast }
 import ./hotel { Name, Role }
 import ./inventory { Inventory }
+import ./market { Market }
 import ./money { Money }
 import ./offer { Actor, in_the_past, Note, Offer, Person }
 import ./offer_views { OfferView, Stage, Summary }
@@ -140,6 +141,18 @@ fn Step.action(self) -> Action {
   }
 }
 
+// Whether it acts on the amendment of an offer that has one.
+fn Step.is_decision(self) -> Bool {
+  match self {
+    :approve(_, _) | :counter(_, _, _) | :retract | :decline(_) | :accept => true
+    :revise(_) | :confirm | :withdraw | :amend(_) | :drop_amendment => false
+  }
+}
+
+fn Step.until(self) -> Moment? {
+  if self is :approve(until, _) { until } else { none }
+}
+
 // Whether an approval or a counter that this step leaves was asked for by it, and loses no more
 // than its manager stated. An acceptance goes by the counter that the offer has, and so by no
 // earlier one.
@@ -153,6 +166,40 @@ spec fn Step.keeps_to_stated(self, before: Offer, after: Offer) -> Bool {
     (:approved(_), :amend(_) | :drop_amendment) => after.is_same_deal(before)
     (:approved(_) | :countered(_), _) => false
     else => true
+  }
+}
+
+fn Step.apply(
+  self,
+  edit offer: Offer,
+  by: Person,
+  viewer: Viewer,
+  state: State,
+  market: Market,
+  now: Moment,
+) {
+  actor = Actor { person: by, role: viewer.role }
+  match self {
+    :approve(until, min_profit) => offer.approve(actor, market, now, until, min_profit)
+    :counter(terms, note, min_profit) =>
+      offer.counter(actor, terms, note, viewer.hotel, market, now, min_profit)
+    :retract => {
+      viewer.permit_retracting(offer)
+      offer.retract(viewer.hotel, now)
+    }
+    :decline(note) => offer.decline(actor, note, market, now)
+    :accept => offer.accept(viewer.role_of_counterer(state, offer), market, now)
+    :revise(terms) => offer.revise(terms, viewer.hotel, now)
+    :confirm => offer.confirm()
+    :withdraw => offer.withdraw()
+    :amend(terms) => offer.amend(terms, viewer.hotel, now)
+    :drop_amendment => offer.drop_amendment()
+  }
+
+  // The market only has the holds from tonight on. An offer expires before its nights are past, but
+  // that time was saved earlier, and the rules of the hotel's time zone may have changed since.
+  if self is :accept and offer.holds_rooms() and offer.terms.start() < viewer.hotel.tonight(now) {
+    fail in_the_past()
   }
 }
 
@@ -197,29 +244,14 @@ pub fn take_step(
     fail error.conflict("the offer has changed, so read it again", code: "stale_revision")
   }
 
-  actor = Actor { person: by, role: viewer.role }
   market = viewer.market(state, now)
-  match step {
-    :approve(until, min_profit) => offer.approve(actor, market, now, until, min_profit)
-    :counter(terms, note, min_profit) =>
-      offer.counter(actor, terms, note, viewer.hotel, market, now, min_profit)
-    :retract => {
-      viewer.permit_retracting(offer)
-      offer.retract(viewer.hotel, now)
-    }
-    :decline(note) => offer.decline(actor, note, market, now)
-    :accept => offer.accept(viewer.role_of_counterer(state, offer), market, now)
-    :revise(terms) => offer.revise(terms, viewer.hotel, now)
-    :confirm => offer.confirm()
-    :withdraw => offer.withdraw()
-    :amend(terms) => offer.amend(terms, viewer.hotel, now)
-    :drop_amendment => offer.drop_amendment()
-  }
-
-  // The market only has the holds from tonight on. An offer expires before its nights are past, but
-  // that time was saved earlier, and the rules of the hotel's time zone may have changed since.
-  if step is :accept and offer.holds_rooms() and offer.terms.start() < viewer.hotel.tonight(now) {
-    fail in_the_past()
+  if step.is_decision() and offer.amendment is some(amendment) {
+    offer.check_new_expiry(step.until())
+    var proposal = offer.amendment_as_offer(amendment, viewer.hotel)
+    step.apply(edit proposal, by, viewer, state, market.without(offer.terms), now)
+    offer.settle(proposal, step.until(), viewer.hotel)
+  } else {
+    step.apply(edit offer, by, viewer, state, market, now)
   }
 
   offer.revision += 1

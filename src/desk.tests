@@ -1,5 +1,6 @@
 import sim
 import ./hotel { Hotel }
+import ./offer { Amendment, Counter, Status }
 import ./samples { banquet, group, june, market_of, pending, person, resort }
 
 test "a night that's past isn't given out, even if the offer's saved expiry is later" {
@@ -38,6 +39,27 @@ test "a night that's past is refused before a loss that isn't stated, or is wors
     status: 409,
     ..,
   }
+}
+
+test "an amendment isn't given a night that's past, even if its saved lapse is later" {
+  (terms, gil) = (group(12, [4], rate: 150), person("gil"))
+  (status, by, step) = each(
+    (Status.pending, gil, Step.approve(none, none)),
+    (
+      Status.countered(Counter { by: gil, at: Moment.epoch(), note: "", terms, profit: 600 }),
+      person("sam"),
+      Step.accept,
+    ),
+  )
+  midnight = resort.end_of(june(12))
+  var offer = approved(pending(group(19, [4], rate: 150))), state = hotel_with_five(pending(terms))
+  offer.confirm()
+  offer.amendment = Amendment { terms, status, lapses_at: midnight + 1h }
+  state.offers.put(("playa", "a"), offer)
+
+  target = Target { hotel: "playa", id: "a", revision: 1 }
+  expect take_step(edit state, by, target, step, midnight) fails error.Error { status: 400, .. }
+  expect take_step(edit state, by, target, step, midnight - 1ms).terms == terms
 }
 
 // ## Memory

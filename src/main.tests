@@ -828,6 +828,185 @@ test "an amendment lapses when its own day of arrival ends, or the held one" {
   })
 }
 
+test "a smaller group's rooms only go to others once its amendment is approved" {
+  with_server(() => {
+    team = open_large_hotel()
+    offer = team.confirmed_party()
+    expect standing(team.amend(offer, party(25))) == "confirmed 4"
+    second = team.enter(party(5), "Second")
+    expect team.sales.get(second).json_at("evaluation.figures.profit") == "-83000.00"
+
+    approved = step(team.revenue, offer, "approve")
+    expect standing(approved) == "confirmed 5" and not approved.contains("amendment")
+    expect approved.json_at("approval.figures.profit") == "40000.00" and team.held_on(16) == 25
+    expect team.sales.get(second).json_at("evaluation.figures.profit") == "8000.00"
+    expect team.listed("goes_to=revenue_manager") == ["Second"]
+  })
+}
+
+test "an amendment that loses money is the general manager's, even if the held terms lose more" {
+  with_server(() => {
+    team = open_large_hotel()
+    offer = team.confirmed_party()
+    larger = team.amend(offer, party(40))
+    expect larger.int_at("amendment.evaluation.displaced.0.rooms") == 10
+    expect larger.json_at("amendment.evaluation.figures.displaced_income") == "210000.00"
+    expect larger.json_at("amendment.evaluation.figures.profit") == "-118000.00"
+    expect larger.json_at("amendment.evaluation.figures.break_even_rate") == "4950.00"
+    for verb in ["approve", "decline"] {
+      expect error_of(step(team.revenue, offer, verb)) == "403 loses_money"
+    }
+
+    expect error_of(step(team.general, offer, "approve")) == "409 loss_not_stated"
+    expect error_of(step(team.general, offer, "approve", stating(-117_999.99)))
+      == "409 profit_changed"
+
+    declined = step(team.general, offer, "decline", `,"note":"Too many"`)
+    expect standing(declined) == "confirmed 5" and team.held_on(16) == 30
+    expect declined.text_at("approval.by.name") == "playa_rita"
+    expect declined.text_at("amendment.status") == "declined"
+    expect declined.text_at("amendment.refusal.note") == "Too many"
+    expect not declined.contains("current_profit") and not declined.contains("evaluation")
+    expect error_of(step(team.general, offer, "approve", until("2035-06-15T12:00:00Z")))
+      == "409 wrong_status"
+
+    expect team.amend(offer, party(40)).status() == 200
+    expect standing(step(team.general, offer, "approve", stating(-118_000))) == "confirmed 7"
+    expect team.held_on(16) == 40
+
+    better = team.amend(offer, party(35))
+    expect better.json_at("amendment.evaluation.figures.profit") == "-35000.00"
+    expect better.json_at("amendment.current_profit") == "-118000.00"
+    expect better.text_at("amendment.evaluation.goes_to") == "general_manager"
+  })
+}
+
+test "an amendment can't have rooms that another group has taken since" {
+  with_server(() => {
+    team = open_large_hotel()
+    offer = team.confirmed_party()
+    whole = team.amend(offer, party(100, rate: 15_000))
+    expect whole.json_at("amendment.evaluation.has_room") == "true"
+    expect whole.json_at("amendment.evaluation.figures.profit") == "186000.00"
+    second = team.enter(party(1, rate: 20_000))
+    expect team.sales.get(second).json_at("evaluation.figures.profit") == "1400.00"
+    expect step(team.revenue, second, "approve").status() == 200
+
+    crowded = team.revenue.get(offer)
+    expect crowded.json_at("amendment.evaluation.has_room") == "false"
+    expect json.parse(crowded.body).at("amendment").at("evaluation").get("figures") is none
+    expect crowded.json_at("amendment.current_profit") == "29800.00"
+    expect error_of(step(team.revenue, offer, "approve")) == "409 no_room"
+    expect team.held_on(16) == 31
+
+    dropped = step(team.sales, offer, "drop_amendment")
+    expect standing(dropped) == "confirmed 5" and not dropped.contains("amendment")
+    expect error_of(team.sales.post("{offer}/drop_amendment", `{"revision":5}`))
+      == "409 wrong_status"
+  })
+}
+
+test "an amendment is countered, retracted and accepted as an offer is" {
+  with_server(() => {
+    team = open_large_hotel()
+    rosa = hire(team.root, team.path, "rosa", "revenue_manager")
+    offer = team.confirmed_party()
+    expect team.amend(offer, party(40)).status() == 200
+    countered = counter(team.revenue, offer, party(40, rate: 4950))
+    expect standing(countered) == "confirmed 5" and team.held_on(16) == 30
+    expect countered.text_at("amendment.status") == "countered"
+    expect countered.json_at("amendment.counter.evaluation.figures.profit") == "0.00"
+    expect countered.json_at("amendment.current_profit") == "48000.00"
+
+    expect error_of(step(rosa, offer, "retract")) == "403 not_allowed"
+    retracted = step(team.revenue, offer, "retract")
+    expect retracted.text_at("amendment.status") == "pending"
+    expect retracted.json_at("amendment.terms") == json.encode(party(40))
+    expect error_of(step(team.sales, offer, "accept")) == "409 wrong_status"
+
+    expect counter(team.revenue, offer, party(40, rate: 4950)).status() == 200
+    accepted = step(team.sales, offer, "accept")
+    expect standing(accepted) == "confirmed 8" and not accepted.contains("amendment")
+    expect accepted.json_at("terms") == json.encode(party(40, rate: 4950))
+    expect accepted.text_at("approval.by.name") == "playa_rita"
+    expect accepted.json_at("approval.figures.profit") == "0.00" and team.held_on(16) == 40
+
+    // A new amendment does away with the last one's counter.
+    expect team.amend(offer, party(25)).status() == 200
+    expect counter(team.revenue, offer, party(26)).status() == 200
+    expect not team.amend(offer, party(27)).contains("counter")
+    expect error_of(step(team.sales, offer, "accept")) == "409 wrong_status"
+  })
+}
+
+test "an accepted counter that no longer stands leaves the amendment pending on its terms" {
+  with_server(() => {
+    team = open_large_hotel()
+    offer = team.confirmed_party()
+    expect team.amend(offer, party(40)).status() == 200
+    expect counter(team.revenue, offer, party(40, rate: 4950)).status() == 200
+    expect step(team.revenue, team.enter(party(1, rate: 20_000)), "approve").status() == 200
+
+    accepted = step(team.sales, offer, "accept")
+    expect standing(accepted) == "confirmed 6" and accepted.json_at("terms") == json.encode(party())
+    expect accepted.text_at("amendment.status") == "pending"
+    expect accepted.json_at("amendment.terms") == json.encode(party(40, rate: 4950))
+    expect accepted.json_at("amendment.evaluation.figures.profit") == "-18200.00"
+  })
+}
+
+fn until(end: Str) -> Text { ",\"expires_at\":\"{end}\"" }
+
+test "an amended offer keeps its expiry, unless it now arrives sooner or the manager sets another" {
+  with_server(() => {
+    team = open_large_hotel()
+    offer = team.enter(party())
+    expect step(team.revenue, offer, "approve", until("2035-06-15T12:00:00Z")).status() == 200
+    expect team.amend(offer, party(day_of_june: 23)).status() == 200
+    later = step(team.revenue, offer, "approve")
+    expect standing(later) == "approved 4"
+      and later.text_at("expires_at") == "2035-06-15T12:00:00.000Z"
+    expect team.held_on(16) == 0 and team.held_on(23) == 30
+
+    expect team.amend(offer, party(day_of_june: 9)).status() == 200
+    expect step(team.revenue, offer, "approve").text_at("expires_at") == "2035-06-10T05:00:00.000Z"
+
+    expect team.amend(offer, party(day_of_june: 23)).status() == 200
+    expect error_of(step(team.revenue, offer, "approve", until("2035-06-24T05:00:01Z")))
+      == "400 bad_expiry"
+    expect step(team.revenue, offer, "approve", until("2035-06-20T12:00:00Z")).text_at("expires_at")
+      == "2035-06-20T12:00:00.000Z"
+
+    expect team.amend(offer, party(25, day_of_june: 23)).status() == 200
+    confirmed = step(team.sales, offer, "confirm")
+    expect standing(confirmed) == "confirmed 10" and team.held_on(23) == 30
+    expect confirmed.text_at("amendment.status") == "pending"
+    expect error_of(step(team.revenue, offer, "approve", until("2035-06-20T12:00:00Z")))
+      == "400 bad_expiry"
+  })
+}
+
+test "a countered amendment lasts until the counter's day of arrival, so a retraction may end it" {
+  with_server(() => {
+    skip_to_2035(8)
+    team = open_large_hotel()
+    offer = team.confirmed_party()
+    expect team.amend(offer, party(day_of_june: 9)).status() == 200
+    expect counter(team.revenue, offer, party(day_of_june: 12)).status() == 200
+    wait(2 * day)
+    expect team.sales.get(offer).text_at("amendment.status") == "countered"
+    retracted = step(team.revenue, offer, "retract")
+    expect standing(retracted) == "confirmed 6" and not retracted.contains("amendment")
+    expect team.held_on(16) == 30
+
+    expect team.amend(offer, party(day_of_june: 23)).status() == 200
+    expect counter(team.revenue, offer, party(day_of_june: 12)).status() == 200
+    wait(3 * day)
+    expect not team.sales.get(offer).contains("amendment")
+    expect error_of(step(team.sales, offer, "accept")) == "409 wrong_status"
+  })
+}
+
 test "a lapse can be saved after the group has left, though the hotel is now too small for it" {
   with_server(() => {
     skip_to_2035(15)

@@ -78,8 +78,8 @@ pub State is saved_state.Stored {
     proved require kept_rightly_approved
 
     within_counter = offers.all_changes(before.offers, (_, earlier, later) => {
-      :countered(counter) = (earlier else return true).status else return true
-      :approved(approval) = (later else return true).status else return true
+      :countered(counter) = up_for_decision(earlier else return true).status else return true
+      approval = new_approval(earlier, later else return true) else return true
       approval.figures.profit >= min(counter.profit, 0)
     })
 
@@ -127,17 +127,35 @@ fn State.has_rooms_held_by(self, hotel_id: Str, offer: Offer) -> Bool {
   true
 }
 
-// All that may happen to an offer that holds rooms, apart from its amendment, is that sales staff
-// confirm or withdraw it.
+// What a decision on this offer is about: its amendment if it has one, or else itself.
+data Proposal { status: Status, terms: Terms }
+
+fn up_for_decision(offer: Offer) -> Proposal {
+  amendment = offer.amendment else return Proposal { status: offer.status, terms: offer.terms }
+  Proposal { status: amendment.status, terms: amendment.terms }
+}
+
+// The approval that a change gives, to an offer or its amendment. Confirming doesn't give one.
+fn new_approval(earlier: Offer?, later: Offer) -> Approval? {
+  :approved(approval) | :confirmed(approval) = later.status else return none
+  if earlier is some(held) and (held.is_same_deal(later) or confirms(held, later)) { return none }
+  approval
+}
+
+fn confirms(earlier: Offer, later: Offer) -> Bool {
+  later.status is :confirmed(approval)
+    and earlier.status == :approved(approval)
+    and later.terms == earlier.terms
+}
+
+// An offer that holds rooms only changes if sales staff confirm or withdraw it, or its amendment is
+// approved. `is_rightly_approved` holds that to the amendment's terms.
 fn honors_hold(earlier: Offer, later: Offer?, role: Role?) -> Bool {
   if not earlier.holds_rooms() { return true }
-  if later is some(kept) and kept.is_same_deal(earlier) { return true }
-  role == :sales and match later?.status {
-    some(:confirmed(approval)) =>
-      earlier.status == :approved(approval) and later?.terms == earlier.terms
-    some(:withdrawn) => true
-    else => false
-  }
+  offer = later else return false
+  if offer.is_same_deal(earlier) { return true }
+  if offer.status is :withdrawn or confirms(earlier, offer) { return role == :sales }
+  earlier.amendment is not none and offer.amendment is none and offer.holds_rooms()
 }
 
 fn State.is_rightly_approved(
@@ -147,15 +165,14 @@ fn State.is_rightly_approved(
   later: Offer,
   user_id: Str,
 ) -> Bool {
-  if earlier is some(kept) and kept.is_same_deal(later) { return true }
-  match later.status {
-    :approved(approval) => @has_authority(hotel_id, approval) and match earlier?.status {
-      some(:pending) => approval.by.id == user_id and earlier?.terms == later.terms
-      some(:countered(counter)) => approval.by == counter.by and counter.terms == later.terms
-      else => false
-    }
-    :confirmed(approval) => earlier?.status == :approved(approval)
-    else => true
+  approval = new_approval(earlier, later) else return true
+  asked = earlier else return false
+  if (asked.status is :confirmed(_)) != (later.status is :confirmed(_)) { return false }
+  proposal = up_for_decision(asked)
+  @has_authority(hotel_id, approval) and match proposal.status {
+    :pending => approval.by.id == user_id and proposal.terms == later.terms
+    :countered(counter) => approval.by == counter.by and counter.terms == later.terms
+    else => false
   }
 }
 
@@ -191,15 +208,21 @@ spec fn honors_holds_if_smaller(before: State, after: State, now: Moment) -> Boo
   }
 }
 
-// A new approval has the figures that the stored forecast and holds gave its terms, and is in the
-// name of someone who may approve those. So what it records can't hide a loss.
+// A new approval has the figures that the stored forecast and holds gave its terms, leaving out any
+// hold of the offer's own, and is in the name of someone who may approve those. So what it records
+// can't hide a loss.
 spec fn approves_on_true_figures(before: State, after: State, now: Moment) -> Bool {
   every key: (Text, Text) {
     if after.offers.row(key) is some(offer)
-        and offer.status is :approved(approval)
-        and before.offers.row(key) != offer {
+        and new_approval(before.offers.row(key), offer) is some(approval) {
       before.hotels.row(key.0) is some(hotel)
-        and evaluate(before.market(key.0, hotel, now), offer.terms) == approval.figures
+        and before.offers.row(key) is some(earlier)
+        and approval.figures
+          == if earlier.holds_at(now) {
+            evaluate(before.market(key.0, hotel, now).without(earlier.terms), offer.terms)
+          } else {
+            evaluate(before.market(key.0, hotel, now), offer.terms)
+          }
         and before.staff.row((key.0, approval.by.id)) is some(role)
         and has_say(role, approval.figures)
     }

@@ -8,7 +8,7 @@ import ./forecast { Forecast }
 import ./hotel { Hotel, Role }
 import ./inventory { Inventory }
 import ./market { Market }
-import ./offer { Approval, has_say, Hold, Offer }
+import ./offer { Approval, has_say, Hold, Offer, Status }
 import ./priorities { Priorities }
 import ./terms { Block, Terms }
 

@@ -3,7 +3,7 @@
 import ./evaluation { evaluate, Figures }
 import ./hotel { Rooms }
 import ./money { Money }
-import ./offer { Actor, Amendment, Approval, Counter, Refusal, Status }
+import ./offer { Actor, Amendment, Approval, Counter, Refusal }
 import ./samples { group, june, market_of, pending, person, resort }
 
 // Sam sells for Playa, Rita is its revenue manager and Gil is its general manager.
@@ -234,6 +234,53 @@ test "a confirmed offer counts as open while its amendment is pending or counter
     "sam",
     state => state.offers.put(("playa", "signed"), amended(signed, 3)),
   )
+}
+
+// Whether the user may turn the one offer into the other, beside a group that holds five rooms.
+fn allows_turning(user_id: Str, earlier: Offer, later: Offer) -> Bool {
+  var before = staffed()
+  before.offers.put(("playa", "other"), approved(5, "rita"))
+  before.offers.put(("playa", "a"), earlier)
+  allows(before, user_id, state => state.offers.put(("playa", "a"), later))
+}
+
+fn signed_if(is_signed: Bool, offer: Offer) -> Offer {
+  if is_signed { confirmed(offer) } else { offer }
+}
+
+test "an amendment is approved on its own terms, if they fit, by a manager who may" {
+  is_signed = each(false, true)
+  held = signed_if(is_signed, approved(4, "gil"))
+  (asked, rightly) = (amended(held, 5), signed_if(is_signed, approved(5, "rita")))
+  expect allows_turning("rita", asked, rightly)
+  expect allows_turning("gil", asked, signed_if(is_signed, approved(5, "gil", profit: -0.01)))
+  expect not allows_turning("sam", asked, rightly)
+  expect not allows_turning("rita", held, rightly)
+  expect not allows_turning("rita", amended(held, 6), signed_if(is_signed, approved(6, "rita")))
+  forgeries = [
+    signed_if(is_signed, approved(5, "rita", profit: -0.01)),
+    signed_if(is_signed, approved(3, "rita")),
+    signed_if(not is_signed, approved(5, "rita")),
+    amended(rightly, 5),
+    pending(rightly.terms),
+  ]
+  for forged in forgeries { expect not allows_turning("rita", asked, forged) }
+
+  declined = Status.declined(Refusal { by: person("gil"), at: Moment.epoch(), note: "" })
+  expect not allows_turning(
+    "rita",
+    with_amendment(held, declined),
+    signed_if(is_signed, approved(3, "rita")),
+  )
+}
+
+test "accepting an amendment's counter approves only its terms, at no greater loss than it had" {
+  is_signed = each(false, true)
+  countered = with_amendment(signed_if(is_signed, approved(4, "rita")), counter_of("gil", 2, -400))
+  expect allows_turning("sam", countered, signed_if(is_signed, approved(2, "gil", -400)))
+  for forged in [approved(2, "gil", -400.01), approved(3, "gil"), approved(2, "rita")] {
+    expect not allows_turning("sam", countered, signed_if(is_signed, forged))
+  }
 }
 
 test "a hotel never shrinks below the rooms that groups hold" {
