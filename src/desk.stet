@@ -82,7 +82,7 @@ pub fn list(
     offer = saved.as_of(now)
     if filter.status is some(status) and offer_views.stage(offer.status) != status { return none }
     summary = offer_views.in_brief(id, offer, market)
-    if filter.goes_to is none or summary.goes_to == filter.goes_to { some(summary) } else { none }
+    if filter.goes_to is none or summary.queue() == filter.goes_to { some(summary) } else { none }
   })
 
   OffersView { offers: page.items, next: page.next }

@@ -719,6 +719,11 @@ fn Team.held_on(self, day_of_june: Int) -> Int {
 
 fn standing(offer: Reply) -> Text { "{offer.text_at("status")} {offer.int_at("revision")}" }
 
+// The revenue managers' queue, and the general manager's.
+fn Team.queues(self) -> (List<Text>, List<Text>) {
+  (@listed("goes_to=revenue_manager"), @listed("goes_to=general_manager"))
+}
+
 // Call this before anyone signs in, so that no session has to last eight years.
 fn skip_to_2035(day_of_june: Int) {
   scenarios.move_clock(time.days_between(march(1), party(day_of_june: day_of_june).arrival) * day)
@@ -812,10 +817,7 @@ test "an amendment lapses when its own day of arrival ends, or the held one" {
     lapsed = team.sales.get(offer)
     expect standing(lapsed) == "confirmed 4" and not lapsed.contains("amendment")
     expect team.held_on(16) == 30
-    for role in ["revenue_manager", "general_manager"] {
-      expect team.listed("goes_to={role}") == []
-    }
-
+    expect team.queues() == ([], [])
     expect error_of(step(team.revenue, offer, "approve")) == "409 wrong_status"
     expect error_of(team.amend(offer, party(day_of_june: 9))) == "400 in_the_past"
 
@@ -833,6 +835,16 @@ test "a smaller group's rooms only go to others once its amendment is approved" 
     team = open_large_hotel()
     offer = team.confirmed_party()
     expect standing(team.amend(offer, party(25))) == "confirmed 4"
+    for is_restarted in [false, true] {
+      if is_restarted {
+        scenarios.kill()
+        scenarios.start([])
+      }
+
+      expect team.queues() == (["Party"], [])
+      expect team.listed("status=confirmed") == ["Party"] and team.listed("status=pending") == []
+    }
+
     second = team.enter(party(5), "Second")
     expect team.sales.get(second).json_at("evaluation.figures.profit") == "-83000.00"
 
@@ -853,6 +865,7 @@ test "an amendment that loses money is the general manager's, even if the held t
     expect larger.json_at("amendment.evaluation.figures.displaced_income") == "210000.00"
     expect larger.json_at("amendment.evaluation.figures.profit") == "-118000.00"
     expect larger.json_at("amendment.evaluation.figures.break_even_rate") == "4950.00"
+    expect team.queues() == ([], ["Party"])
     for verb in ["approve", "decline"] {
       expect error_of(step(team.revenue, offer, verb)) == "403 loses_money"
     }
@@ -865,6 +878,7 @@ test "an amendment that loses money is the general manager's, even if the held t
     expect standing(declined) == "confirmed 5" and team.held_on(16) == 30
     expect declined.text_at("approval.by.name") == "playa_rita"
     expect declined.text_at("amendment.status") == "declined"
+    expect team.queues() == ([], [])
     expect declined.text_at("amendment.refusal.note") == "Too many"
     expect not declined.contains("current_profit") and not declined.contains("evaluation")
     expect error_of(step(team.general, offer, "approve", until("2035-06-15T12:00:00Z")))
@@ -878,6 +892,7 @@ test "an amendment that loses money is the general manager's, even if the held t
     expect better.json_at("amendment.evaluation.figures.profit") == "-35000.00"
     expect better.json_at("amendment.current_profit") == "-118000.00"
     expect better.text_at("amendment.evaluation.goes_to") == "general_manager"
+    expect team.queues() == ([], ["Party"])
   })
 }
 
@@ -896,6 +911,7 @@ test "an amendment can't have rooms that another group has taken since" {
     expect crowded.json_at("amendment.evaluation.has_room") == "false"
     expect json.parse(crowded.body).at("amendment").at("evaluation").get("figures") is none
     expect crowded.json_at("amendment.current_profit") == "29800.00"
+    expect team.queues() == (["Party"], [])
     expect error_of(step(team.revenue, offer, "approve")) == "409 no_room"
     expect team.held_on(16) == 31
 
@@ -952,6 +968,7 @@ test "an accepted counter that no longer stands leaves the amendment pending on 
     expect accepted.text_at("amendment.status") == "pending"
     expect accepted.json_at("amendment.terms") == json.encode(party(40, rate: 4950))
     expect accepted.json_at("amendment.evaluation.figures.profit") == "-18200.00"
+    expect team.queues() == ([], ["Party"])
   })
 }
 
@@ -1004,6 +1021,38 @@ test "a countered amendment lasts until the counter's day of arrival, so a retra
     wait(3 * day)
     expect not team.sales.get(offer).contains("amendment")
     expect error_of(step(team.sales, offer, "accept")) == "409 wrong_status"
+  })
+}
+
+test "a list adds an offer's amendment to its entry, with its figures while it's pending" {
+  with_server(() => {
+    team = open_large_hotel()
+    (offer, list) = (team.confirmed_party(), "{team.path}/offers")
+    id = team.sales.get(offer).text_at("id")
+    entry = "\{\"id\":\"{id}\","
+      + `"group":"Party","revision":4,"status":"confirmed","arrival":"2035-06-16","nights":1,`
+    amended = team.amend(offer, later_group(30, [25, 25], rate: 2000))
+    expect team.sales.get(list).json_at("offers.0")
+      == entry
+        + `"amendment":{"status":"pending","arrival":"2035-06-30","nights":2,`
+        + `"current_profit":48000.00,"has_room":true,"goes_to":"revenue_manager",`
+        + `"nights_without_forecast":1,"figures":`
+        + amended.json_at("amendment.evaluation.figures")
+        + "}}"
+
+    expect counter(team.revenue, offer, party(25)).status() == 200
+    expect team.sales.get(list).json_at("offers.0.amendment")
+      == `{"status":"countered","arrival":"2035-06-30","nights":2}`
+    expect team.queues() == ([], []) and team.listed("status=countered") == []
+
+    expect team.amend(offer, party(101)).status() == 200
+    expect team.sales.get(list).json_at("offers.0.amendment")
+      == `{"status":"pending","arrival":"2035-06-16","nights":1,"current_profit":48000.00,`
+        + `"has_room":false,"goes_to":"revenue_manager","nights_without_forecast":0}`
+
+    expect step(team.revenue, offer, "decline").status() == 200
+    expect team.sales.get(list).json_at("offers.0.amendment")
+      == `{"status":"declined","arrival":"2035-06-16","nights":1}`
   })
 }
 

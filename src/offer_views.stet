@@ -206,7 +206,52 @@ pub fn in_full(id: Str, offer: Offer, market: Market) -> OfferView {
   view
 }
 
-// An offer in a list. Only a pending one has the last four fields, and its figures if it has room.
+// An amendment in a list. Only a pending one has the last five fields, and its figures if it has
+// room.
+pub data AmendmentSummary is Json {
+  status: Stage,
+  arrival: Day,
+  nights: Int,
+  current_profit: Money? = none,
+  has_room: Bool? = none,
+  goes_to: Role? = none,
+  nights_without_forecast: Int? = none,
+  figures: Figures? = none,
+}
+
+fn amendment_in_brief(amendment: Amendment, held: Terms, market: Market) -> AmendmentSummary {
+  claim if amendment.status is :pending {
+    others = market.without(held)
+    result.figures == evaluate(others, amendment.terms)
+      and result.goes_to == goes_to(result.figures)
+      and result.current_profit == evaluate(others, held)?.profit
+      and result.nights_without_forecast == others.nights_without_forecast(amendment.terms)
+  } else {
+    result.goes_to is none
+  }
+
+  Amendment { terms, status, .. } = amendment
+  summary = AmendmentSummary {
+    status: stage(status),
+    arrival: terms.arrival,
+    nights: terms.nights.size,
+  }
+
+  if status is not :pending { return summary }
+  others = market.without(held)
+  figures = evaluate(others, terms)
+  AmendmentSummary {
+    ..summary,
+    current_profit: evaluate(others, held)?.profit,
+    has_room: figures is not none,
+    goes_to: goes_to(figures),
+    nights_without_forecast: others.nights_without_forecast(terms),
+    figures,
+  }
+}
+
+// An offer in a list. Only a pending one has `has_room` and the next two, and `figures` if it has
+// room.
 pub data Summary is Json {
   id: Text,
   group: Text,
@@ -218,7 +263,11 @@ pub data Summary is Json {
   goes_to: Role? = none,
   nights_without_forecast: Int? = none,
   figures: Figures? = none,
+  amendment: AmendmentSummary? = none,
 }
+
+// The manager whose queue it's in, for its own sake or its amendment's.
+pub fn Summary.queue(self) -> Role? { @goes_to else @amendment?.goes_to }
 
 pub fn in_brief(id: Str, offer: Offer, market: Market) -> Summary {
   claim if offer.status is :pending {
@@ -241,6 +290,7 @@ pub fn in_brief(id: Str, offer: Offer, market: Market) -> Summary {
     status: stage(offer.status),
     arrival: offer.terms.arrival,
     nights: offer.terms.nights.size,
+    amendment: offer.amendment.map(amendment => amendment_in_brief(amendment, offer.terms, market)),
   }
 
   if offer.status is not :pending { return summary }
