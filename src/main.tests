@@ -9,7 +9,7 @@ import server/request_search
 import server/scenarios { Reply, TestClient, anonymous, as_user, day, wait }
 import server/two_worlds
 import ./hotel { Rooms }
-import ./model { beds_of, forecast_of, Guests, Inn, march, Party, priorities_by, room_cost }
+import ./model { beds_of, forecast_of, Guests, Inn, march, Party, priorities_by, room_cost, Worth }
 import ./model_desk { Capacity, Days, Desk, Manager, Move, Stated }
 import ./money { Money, Rate }
 import ./priorities { Ranking }
@@ -1255,8 +1255,9 @@ fn Team.manager(self, who: Manager) -> TestClient {
   if who == :gil { @general } else { @revenue }
 }
 
-fn Trial.min_profit(self, stated: Stated, party: Party) -> Text {
-  profit = Money(@desk.worth(party)?.profit else 0)  // With no room, it's refused whatever it says.
+fn Trial.min_profit(self, stated: Stated, at: Int, party: Party) -> Text {
+  // With no room, it's refused whatever it says.
+  profit = Money(@desk.worth_instead(at, party)?.profit else 0)
   match stated {
     :just_that => stating(profit)
     :far_less => stating(profit - 1_000)
@@ -1268,10 +1269,12 @@ fn Trial.min_profit(self, stated: Stated, party: Party) -> Text {
 fn Trial.make(edit self, at: Int, move: Move) {
   offer = @offers[at]
   reply = match move {
-    :approve(by, stated) =>
-      step(@team.manager(by), offer, "approve", @min_profit(stated, @desk.deals[at].party))
+    :approve(by, stated) => {
+      party = @desk.deals[at].change?.party else @desk.deals[at].party
+      step(@team.manager(by), offer, "approve", @min_profit(stated, at, party))
+    }
     :counter(by, party, stated) => {
-      more = with_terms(party.terms()) + @min_profit(stated, party)
+      more = with_terms(party.terms()) + @min_profit(stated, at, party)
       step(@team.manager(by), offer, "counter", more)
     }
     :retract(by) => step(@team.manager(by), offer, "retract")
@@ -1280,9 +1283,18 @@ fn Trial.make(edit self, at: Int, move: Move) {
     :revise(party) => step(@team.sales, offer, "revise", with_terms(party.terms()))
     :confirm => step(@team.sales, offer, "confirm")
     :withdraw => step(@team.sales, offer, "withdraw")
+    :amend(party) => @team.amend(offer, party.terms())
+    :drop_amendment => step(@team.sales, offer, "drop_amendment")
   }
 
   expect_outcome(reply, @desk.make(at, move))
+}
+
+fn expect_worth(listed: Reply, entry: Str, worth: Worth?) {
+  expect listed.json_at("{entry}.has_room") == "{worth is not none}"
+  known = worth else return
+  expect listed.json_at("{entry}.figures.profit") == "{known.profit}.00"
+  expect listed.json_at("{entry}.figures.displaced_income") == "{known.displaced_income}.00"
 }
 
 fn Trial.compare(self) {
@@ -1291,20 +1303,60 @@ fn Trial.compare(self) {
   var losses = 0
   for i, deal in @desk.deals {
     expect listed.text_at("offers.{i}.status") == deal.stage.name
-    if deal.stage != :pending { continue }
-    worth = @desk.worth(deal.party)
-    expect listed.json_at("offers.{i}.has_room") == "{worth is not none}"
-    if worth is some(known) {
-      expect listed.json_at("offers.{i}.figures.profit") == "{known.profit}.00"
-      expect listed.json_at("offers.{i}.figures.displaced_income") == "{known.displaced_income}.00"
-      if known.profit < 0 { losses += 1 }
+    expect listed.json_at("offers.{i}").contains("amendment") == (deal.change is not none)
+    var worth: Worth? = none
+    if deal.stage == :pending {
+      worth = @desk.worth(deal.party)
+      expect_worth(listed, "offers.{i}", worth)
     }
+
+    if deal.change is some(change) {
+      entry = "offers.{i}.amendment"
+      expect listed.text_at("{entry}.status") == change.stage.name
+      if change.stage != :pending { continue }
+      current = @desk.worth_instead(i, deal.party) else panic("a hold fits")
+      expect listed.json_at("{entry}.current_profit") == "{current.profit}.00"
+      worth = @desk.worth_instead(i, change.party)
+      expect_worth(listed, entry, worth)
+    }
+
+    if worth is some(known) and known.profit < 0 { losses += 1 }
   }
 
   expect @team.listed("goes_to=general_manager").size == losses
 
   nights = @team.sales.get("{@team.path}/nights?from=2027-03-01&count=13")
   expect List.filled_by(13, i => nights.int_at("nights.{i}.held")) == beds_of(@desk.held())[1..14]
+}
+
+fn start_trial(forecast: [Guests], parties: [Party]) -> Trial {
+  var trial = Trial {
+    team: open_hotel(),
+    desk: Desk { inn: Inn { forecast, ranking: :stay_income } },
+  }
+
+  for event in [Event.resize(6), :reforecast(forecast), :rank(:stay_income)] { trial.happen(event) }
+
+  for party in parties { trial.happen(:enter(party)) }
+
+  trial
+}
+
+fn Trial.play(edit self, turns: Turns, last_forecast: [Guests]) {
+  for Turn { event, move, back, if_allowed } in turns {
+    if event is some(first) { @happen(first) }
+    allowed = if if_allowed { @desk.first_allowing(move) } else { none }
+    @make(allowed else @offers.size - 1 - back, move)
+    @compare()
+  }
+
+  // Turns seldom accept a counter after its figures have moved, or stop on the day a hold ends.
+  @happen(:reforecast(last_forecast))
+  for at in 0..@offers.size { @make(at, :accept) }
+  while @desk.today <= 12 {
+    @compare()
+    @happen(:wait(1))
+  }
 }
 
 test "the server agrees with the plain model after every step" (
@@ -1315,31 +1367,31 @@ test "the server agrees with the plain model after every step" (
 ) {
   set_time_limit(5m)
   with_server(() => {
-    var trial = Trial {
-      team: open_hotel(),
-      desk: Desk { inn: Inn { forecast, ranking: :stay_income } },
+    var trial = start_trial(forecast, parties)
+    trial.play(turns, last_forecast)
+  })
+}
+
+// Few turns get as far as an amendment by themselves, so these groups begin with one.
+data Amended { held: Party, is_confirmed: Bool, wanted: Party, counter: Party? }
+
+test "the server agrees with the plain model about amendments" (
+  forecast: List<Guests>,
+  groups: [Amended; 3],
+  turns: Turns,
+  last_forecast: List<Guests>,
+) {
+  set_time_limit(5m)
+  with_server(() => {
+    var trial = start_trial(forecast, groups.map(amended => amended.held))
+    for at, amended in groups {
+      trial.make(at, :approve(:gil, :just_that))
+      if amended.is_confirmed { trial.make(at, :confirm) }
+      trial.make(at, :amend(amended.wanted))
+      if amended.counter is some(party) { trial.make(at, :counter(:gil, party, :just_that)) }
     }
 
-    for event in [Event.resize(6), :reforecast(forecast), :rank(:stay_income)] {
-      trial.happen(event)
-    }
-
-    for party in parties { trial.happen(:enter(party)) }
-
-    for Turn { event, move, back, if_allowed } in turns {
-      if event is some(first) { trial.happen(first) }
-      allowed = if if_allowed { trial.desk.first_allowing(move) } else { none }
-      trial.make(allowed else trial.offers.size - 1 - back, move)
-      trial.compare()
-    }
-
-    // Turns seldom accept a counter after its figures have moved, or stop on the day a hold ends.
-    trial.happen(:reforecast(last_forecast))
-    for at in 0..trial.offers.size { trial.make(at, :accept) }
-    while trial.desk.today <= 12 {
-      trial.compare()
-      trial.happen(:wait(1))
-    }
+    trial.play(turns, last_forecast)
   })
 }
 
