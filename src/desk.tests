@@ -103,3 +103,22 @@ test "retracting a counter doesn't copy the catering lists of the groups that ho
 
   expect used < 80_000
 }
+
+test "approving an amendment doesn't copy the catering lists of the others that hold rooms" {
+  (terms, now) = (group(12, [1], rate: 150), Moment.epoch())
+  var state = hotel_with_five(approved(pending(banquet())))
+  state.offers.put(("playa", "a"), approved(pending(terms)))
+  target = Target { hotel: "playa", id: "a", revision: 1 }
+  _ = take_step(edit state, person("sam"), target, :amend(terms), now)
+  used = sim.bytes_allocated(() => {
+    _ = take_step(
+      edit state,
+      person("gil"),
+      Target { ..target, revision: 2 },
+      :approve(none, none),
+      now,
+    )
+  })
+
+  expect used < 80_000
+}

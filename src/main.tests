@@ -1184,6 +1184,25 @@ test "each write that saves expiries works after a whole quota of large offers e
   })
 }
 
+test "a hotel keeps working after a whole quota of large amendments lapse together" {
+  set_time_limit(10m)
+  with_server(() => {
+    team = open_hotel()
+    expect team.root.patch(team.path, `{"capacity":1000}`).status() == 200
+    for _ in 0..1_000 {
+      offer = team.enter(banquet())
+      expect team.revenue.post("{offer}/approve", `{"revision":1}`).status() == 200
+      expect team.sales.post("{offer}/confirm", `{"revision":2}`).status() == 200
+      more = with_terms(Terms { ..banquet(), arrival: march(1) })
+      expect team.sales.post("{offer}/amend", "\{\"revision\":3{more}}").status() == 200
+    }
+
+    wait(day)
+    _ = team.enter(group(13, [1], rate: 150))
+    expect team.held() == [0, 1_000, 0]
+  })
+}
+
 // ## Against the plain model
 
 type Event =
@@ -1442,6 +1461,48 @@ test "of a retraction and an acceptance at once, just one is done, and it outlas
     after = team.sales.get(offer)
     expect after.int_at("revision") == 3
     expect team.held() == [0, if after.text_at("status") == "approved" { 4 } else { 0 }, 0]
+  })
+}
+
+test "of two amendments and an offer that want the same spare rooms at once, just one gets them" {
+  with_server(() => {
+    team = open_hotel()
+    offers = [3, 3, 4].map(rooms => team.enter(group(12, [rooms], rate: 80)))
+    for offer in offers[..2] {
+      expect step(team.revenue, offer, "approve").status() == 200
+      expect team.amend(offer, group(12, [7], rate: 80)).status() == 200
+    }
+
+    expect counter(team.revenue, offers[1], group(12, [7], rate: 90)).status() == 200
+    statuses = simulate(only: [], () => tasks.map_index(3, i => match i {
+      0 => team.general.post("{offers[0]}/approve", `{"revision":3}`).status()
+      1 => team.sales.post("{offers[1]}/accept", `{"revision":4}`).status()
+      else => team.revenue.post("{offers[2]}/approve", `{"revision":1}`).status()
+    }))
+
+    expect statuses.sorted() == [200, 409, 409] and team.held() == [0, 10, 0]
+  })
+}
+
+test "if an amendment is approved and dropped at once, a group has one set of rooms after any fault" {
+  set_time_limit(5m)
+  with_server(() => {
+    team = open_hotel()
+    offer = team.enter(group(11, [6], rate: 80))
+    expect step(team.revenue, offer, "approve").status() == 200
+    expect team.amend(offer, group(13, [4], rate: 80)).status() == 200
+    (kept, moved) = ([6, 0, 0], [0, 0, 4])
+    send = [(team.revenue, "approve"), (team.sales, "drop_amendment")]
+    replies =
+      simulate(() => tasks.map(send, ((by, verb)) => by.post("{offer}/{verb}", `{"revision":3}`)))
+    if replies[0].end is :status(200) { expect team.held() == moved }
+    if replies[1].end is :status(200) { expect team.held() == kept }
+
+    // Both try again, in case neither got through.
+    for (by, verb) in send { _ = by.post("{offer}/{verb}", `{"revision":3}`) }
+    after = team.sales.get(offer)
+    expect standing(after) == "approved 4" and not after.contains("amendment")
+    expect team.held() == if after.text_at("terms.arrival") == "2027-06-13" { moved } else { kept }
   })
 }
 

@@ -1,5 +1,5 @@
 // Runs the built server on the largest hotel, forecast and offer that it allows, and kills it to
-// see that an approval is really on the disk.
+// see that an approved amendment is really on the disk.
 //
 // This starts in an empty folder, with the program's path in PROGRAM and its address in URL.
 import exec
@@ -108,10 +108,25 @@ fn main() {
   loss = report.at("figures").at("profit").decode<Money>()
   stated = json.object().put("revision", 1).put("min_profit", loss).finish()
   _ = post(gil, "/hotels/{hotel}/offers/{id}/approve", stated)
+
+  // The hotel has no other rooms, so moving the group by a day only fits if it's counted once.
+  moved = Terms { ..largest_offer().terms, arrival: day(46) }
+  amend = json.object().put("revision", 2).put("terms", moved).finish()
+  amendment = post(sam, "/hotels/{hotel}/offers/{id}/amend", amend)
+  if amendment.at("amendment").at("current_profit").decode<Money>() != loss {
+    panic("the held terms should lose what they did")
+  }
+
+  _ = post(
+    gil,
+    "/hotels/{hotel}/offers/{id}/approve",
+    json.object().put("revision", 3).put("min_profit", loss).finish(),
+  )
   _ = exec.stop(server, :kill, 0s)
   server = start()
   nights = json.parse(sam.get("/hotels/{hotel}/nights?from={day(45)}&count=366").body)
-  if nights.at("nights").item(89).at("held").int() != 20_000 { panic("the approval is lost") }
+  held = [0, 1, 89, 90].map(night => nights.at("nights").item(night).at("held").int())
+  if held != [0, 20_000, 20_000, 20_000] { panic("an approval is lost") }
 
   // On Windows, :term is a kill.
   stopped = exec.stop(server, :term, 10s)
