@@ -1,5 +1,6 @@
 // A hotel as it stands, with its forecast allocated around the groups that already hold rooms. Any
-// number of offers can be tried against one Market.
+// number of offers can be tried against one Market. A queue makes another for each amendment, so
+// they share the forecast and its stays.
 part proofs/market
 
 import time { DayNumber }
@@ -16,12 +17,12 @@ pub type Market {
   pub readonly inventory: Inventory,
   pub readonly room_cost: Rate,
   pub readonly tonight: Int,
-  forecast: Forecast?,
+  forecast: Frozen<Forecast?>,
   first_night: DayNumber,  // the first night of any stay
   free: List<Rooms>,       // for each night from `first_night` to the last that any stay wants
 
   // These three have an entry for each stay, in order of priority.
-  pub readonly stays: List<Stay>,
+  pub readonly stays: Frozen<List<Stay>>,
   pub readonly sold: List<Rooms>,
   demands: List<Demand>,  // for the rooms that are `still_wanted`
 }
@@ -102,7 +103,13 @@ pub fn Market.new(
   }
 
   stays = if forecast is some(known) { priorities.ranked(known.stays) } else { List<Stay>() }
-  allocated(Inventory(hotel.capacity, holds), hotel.room_cost, tonight, forecast, stays)
+  allocated(
+    Inventory(hotel.capacity, holds),
+    hotel.room_cost,
+    tonight,
+    Frozen.of(forecast),
+    Frozen.of(stays),
+  )
 }
 
 // The market as it would be if the group that holds these terms' rooms held none.
@@ -121,8 +128,8 @@ fn allocated(
   take inventory: Inventory,
   room_cost: Rate,
   tonight: Int,
-  take forecast: Forecast?,
-  take stays: List<Stay>,
+  take forecast: Frozen<Forecast?>,
+  take stays: Frozen<List<Stay>>,
 ) -> Market {
   first_night = stays.map(stay => stay.start()).min() else 0
   end = stays.map(stay => stay.end()).max() else 0
@@ -180,7 +187,7 @@ pub fn Market.displacement(self, terms: Terms) -> Displacement {
 
 // How many of the group's nights the forecast says nothing about.
 pub fn Market.nights_without_forecast(self, terms: Terms) -> Int {
-  forecast = @forecast else return terms.nights.size
+  forecast = @forecast.value else return terms.nights.size
   var count = 0
   for night in terms.start()..terms.end() {
     if not forecast.covers(night) { count += 1 }

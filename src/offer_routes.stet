@@ -15,7 +15,8 @@ import ./state { database }
 import ./terms { Terms }
 
 pub fn add_routes(edit router: http.Router<Text>) {
-  // A queue of 1,000 offers takes over a second to evaluate against the largest forecast.
+  // A queue of 1,000 offers takes over a second to evaluate against the largest forecast, and
+  // one of 1,000 amendments about six.
   router.with(http.Options { slow: :finish }, group => {
     group.read("GET /hotels/:hotel/offers", list)
     group.read("GET /hotels/:hotel/offers/:id", show)
