@@ -47,7 +47,7 @@ pub fn permit(state: State, user_id: Str, hotel_id: Str, action: Action) -> View
 
 pub fn Viewer.key(self, id: Str) -> (Text, Text) { (@hotel_id, id) }
 
-// Returns none unless the offer was countered by someone who's still on the staff.
+// Returns none unless the offer or its amendment was countered by someone who's still on the staff.
 pub fn Viewer.role_of_counterer(self, state: State, offer: Offer) -> Role? {
   state.staff.get((@hotel_id, (try offer.countered_by()).id))
 }

@@ -8,9 +8,6 @@ pub data Amendment { terms: Terms, status: AmendmentStatus, lapses_at: Moment }
 
 // Whether both have the same terms, status, approval and expiry, whatever their amendments.
 pub fn Offer.is_same_deal(self, other: Offer) -> Bool {
-  claim result
-    == (@terms == other.terms and @status == other.status and @expires_at == other.expires_at)
-
   @terms == other.terms and @status == other.status and @expires_at == other.expires_at
 }
 

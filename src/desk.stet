@@ -8,7 +8,7 @@ import server/http
 import ./access { Action, Viewer }
 import ./calendar { Day }
 import ./forecast { Forecast }
-import ./hotel { Name, Role }
+import ./hotel { Hotel, Name, Role }
 import ./inventory { Inventory }
 import ./market { Market }
 import ./money { Money }
@@ -97,6 +97,16 @@ pub fn show(state: State, user_id: Str, hotel_id: Str, id: Str, now: Moment) -> 
       and shown.is_of(state.market(hotel_id, hotel, now), saved.terms)
   }
 
+  // So is an amendment, for as long as it lasts.
+  claim if succeeds and result.amendment is some(shown) {
+    state.hotels.row(hotel_id) is some(hotel)
+      and state.offers.row((hotel_id, id)) is some(saved)
+      and saved.holds_at(now)
+      and saved.amendment is some(amendment)
+      and now < amendment.lapses_at
+      and shown.is_of(amendment, saved.terms, state.market(hotel_id, hotel, now))
+  }
+
   viewer = access.permit(state, user_id, hotel_id, :see)
   offer = viewer.offer(state, id, now)
   offer_views.in_full(id, offer, viewer.market(state, now))
@@ -111,6 +121,8 @@ pub fn enter(
   terms: Terms,
   now: Moment,
 ) -> OfferView {
+  claim if succeeds { oversells_nothing(old state, state) }
+
   viewer = access.permit(state, by.id, hotel_id, :sell)
   offer = Offer(group, by, terms, viewer.hotel, now)
   market = viewer.market(state, now)
@@ -163,18 +175,61 @@ spec fn Step.keeps_to_stated(self, before: Offer, after: Offer) -> Bool {
     (:approved(approval), :accept) => before.status is :countered(counter)
       and after.terms == counter.terms
       and (approval.figures.profit >= 0 or approval.figures.profit >= counter.profit)
-    (:approved(_), :amend(_) | :drop_amendment) => after.is_same_deal(before)
     (:approved(_) | :countered(_), _) => false
     else => true
   }
 }
 
+// The same for an offer that holds rooms, which also keeps them, with its terms and its expiry,
+// unless this step withdraws it or approves its amendment.
+spec fn Step.keeps_to_hold(self, before: Offer, after: Offer, hotel: Hotel) -> Bool {
+  asked = before.amendment?.status
+  match self {
+    :approve(until, stated) => before.amendment is some(amendment)
+      and amendment.status is :pending
+      and is_amended(before, after, amendment.terms, until, stated else 0, hotel)
+    :accept if after.amendment is none => asked is some(:countered(counter))
+      and is_amended(before, after, counter.terms, none, min(counter.profit, 0), hotel)
+    :counter(terms, _, stated) => after.is_same_deal(before)
+      and after.amendment?.status is some(:countered(counter))
+      and counter.terms == terms
+      and counter.profit >= (stated else 0)
+    :confirm => before.status is :approved(approval)
+      and after.status == :confirmed(approval)
+      and after.terms == before.terms
+      and (after.amendment is none or after.amendment == before.amendment)
+    :withdraw => after.status is :withdrawn
+    else => after.is_same_deal(before) and after.amendment?.status is not some(:countered(_))
+  }
+}
+
+// Whether the offer now holds the rooms of just these terms, with an approval for at least this
+// profit. `until` is the expiry that its manager asked for.
+spec fn is_amended(
+  before: Offer,
+  after: Offer,
+  terms: Terms,
+  until: Moment?,
+  least: Money,
+  hotel: Hotel,
+) -> Bool {
+  end = hotel.end_of(terms.arrival)
+  after.terms == terms and after.amendment is none and match (before.status, after.status) {
+    (:confirmed(_), :confirmed(approval)) => approval.figures.profit >= least and until is none
+    (:approved(_), :approved(approval)) => approval.figures.profit >= least
+      and after.expires_at == (until else min(before.expires_at, end))
+      and after.expires_at <= end
+    else => false
+  }
+}
+
+// `counterer` is the present role of the manager who made the offer's counter.
 fn Step.apply(
   self,
   edit offer: Offer,
   by: Person,
   viewer: Viewer,
-  state: State,
+  counterer: Role?,
   market: Market,
   now: Moment,
 ) {
@@ -188,7 +243,7 @@ fn Step.apply(
       offer.retract(viewer.hotel, now)
     }
     :decline(note) => offer.decline(actor, note, market, now)
-    :accept => offer.accept(viewer.role_of_counterer(state, offer), market, now)
+    :accept => offer.accept(counterer, market, now)
     :revise(terms) => offer.revise(terms, viewer.hotel, now)
     :confirm => offer.confirm()
     :withdraw => offer.withdraw()
@@ -200,6 +255,28 @@ fn Step.apply(
   // that time was saved earlier, and the rules of the hotel's time zone may have changed since.
   if self is :accept and offer.holds_rooms() and offer.terms.start() < viewer.hotel.tonight(now) {
     fail in_the_past()
+  }
+}
+
+// Takes the step on the offer's amendment if it's for that, or else on the offer itself.
+fn Step.apply_to_either(
+  self,
+  edit offer: Offer,
+  by: Person,
+  viewer: Viewer,
+  counterer: Role?,
+  market: Market,
+  now: Moment,
+) {
+  claim if succeeds and (old offer).holds_rooms() { @keeps_to_hold(old offer, offer, viewer.hotel) }
+
+  if @is_decision() and offer.amendment is some(amendment) {
+    offer.check_new_expiry(@until())
+    var proposal = offer.amendment_as_offer(amendment, viewer.hotel)
+    @apply(edit proposal, by, viewer, counterer, market.without(offer.terms), now)
+    offer.settle(proposal, @until(), viewer.hotel)
+  } else {
+    @apply(edit offer, by, viewer, counterer, market, now)
   }
 }
 
@@ -221,20 +298,35 @@ pub fn take_step(
       and state.offers.row((target.hotel, target.id)) is some(after)
       and before.revision == target.revision
       and after.revision == target.revision + 1
-      and step.keeps_to_stated(before, after)
+      and state.hotels.row(target.hotel) is some(hotel)
+      and if before.holds_at(now) {
+        step.keeps_to_hold(before, after, hotel)
+      } else {
+        step.keeps_to_stated(before, after) and after.amendment is none
+      }
   }
 
   claim if succeeds and step is :retract {
-    (old state).offers.row((target.hotel, target.id))?.status is some(:countered(counter))
-      and state.offers.row((target.hotel, target.id))?.status is some(:pending | :expired)
+    (old state).offers.row((target.hotel, target.id)) is some(before)
+      and state.offers.row((target.hotel, target.id)) is some(after)
+      and (before.amendment?.status else before.status) is :countered(counter)
+      and if before.amendment is none {
+        after.status is :pending | :expired
+      } else {
+        after.amendment?.status is none | some(:pending)
+      }
       and state.staff.row((target.hotel, by.id)) is some(role)
       and (role == :general_manager or (role == :revenue_manager and counter.by.id == by.id))
   }
 
-  // Taking back a counter takes no group's rooms.
+  // No step takes another group's rooms, and taking back a counter takes no group's at all.
   claim every key: (Text, Text) {
-    if step is :retract and (old state).offers.row(key) is some(held) and held.holds_at(now) {
-      state.offers.row(key) == held
+    if (step is :retract or key != (target.hotel, target.id))
+        and (old state).offers.row(key) is some(held)
+        and held.holds_at(now) {
+      state.offers.row(key) is some(kept)
+        and kept.is_same_deal(held)
+        and (kept == held or held.amendment is not none)
     }
   }
 
@@ -245,31 +337,27 @@ pub fn take_step(
   }
 
   market = viewer.market(state, now)
-  if step.is_decision() and offer.amendment is some(amendment) {
-    offer.check_new_expiry(step.until())
-    var proposal = offer.amendment_as_offer(amendment, viewer.hotel)
-    step.apply(edit proposal, by, viewer, state, market.without(offer.terms), now)
-    offer.settle(proposal, step.until(), viewer.hotel)
-  } else {
-    step.apply(edit offer, by, viewer, state, market, now)
-  }
-
+  step.apply_to_either(edit offer, by, viewer, viewer.role_of_counterer(state, offer), market, now)
   offer.revision += 1
   state.save_expiries(viewer.hotel_id, now)
 
-  // The offer either had its rooms already, or they fit beside those that are now saved as held.
+  // The offer either had its rooms already, or they fit beside those that others are now saved as
+  // holding.
   spec earlier = state
-  spec held_before = if earlier.offers.row(viewer.key(target.id)) is some(saved) {
-    saved.holds_rooms() and saved.terms == offer.terms
+  spec held_before: Terms? = if earlier.offers.row(viewer.key(target.id)) is some(saved)
+      and saved.holds_rooms() {
+    saved.terms
   } else {
-    false
+    none
   }
 
   prove every night: Int {
     not offer.holds_rooms()
-      or held_before
+      or held_before == offer.terms
       or offer.terms.rooms_on(night) == 0
-      or earlier.rooms_saved(viewer.hotel_id, night) + offer.terms.rooms_on(night)
+      or earlier.rooms_saved(viewer.hotel_id, night)
+          - (held_before?.rooms_on(night) else 0)
+          + offer.terms.rooms_on(night)
         <= viewer.hotel.capacity
   }
 

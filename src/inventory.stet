@@ -43,6 +43,11 @@ pub fn Inventory.without(self, terms: Terms) -> Inventory {
 
   var held = copy @held
   for night in terms.start()..terms.end() {
+    invariant every other: Int {
+      (held.get(other) else 0)
+        == max(@held_on(other) - if other < night { terms.rooms_on(other) } else { 0 }, 0)
+    }
+
     held[night] = max(@held_on(night) - terms.rooms_on(night), 0)
   }
 

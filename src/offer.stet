@@ -285,8 +285,9 @@ pub fn Offer.counter(
   @expires_at = expires_at
 }
 
+// The author of its counter, or of its amendment's.
 pub fn Offer.countered_by(self) -> Person? {
-  if @status is :countered(counter) { counter.by } else { none }
+  if (@amendment?.status else @status) is :countered(counter) { counter.by } else { none }
 }
 
 // Takes back a counter. The offer's own terms are pending again, unless their day of arrival ended

@@ -173,6 +173,30 @@ pub proof fn credits_no_past_arrival(
   }
 }
 
+// The market that an amendment is evaluated in has the hotel's stays, and every live hold but the
+// offer's own.
+pub proof fn leaves_out_just_its_own_hold(
+  state: State,
+  hotel_id: Str,
+  id: Str,
+  hotel: Hotel,
+  now: Moment,
+) {
+  claim if state.offers.row((hotel_id, id)) is some(offer)
+      and offer.holds_at(now)
+      and state.market(hotel_id, hotel, now) returns market
+      and market.without(offer.terms) returns others {
+    others.is_for(hotel, state.forecasts.row(hotel_id), state.priorities)
+      and others.tonight == hotel.tonight(now)
+      and every night: Int {
+        if night >= hotel.tonight(now) or any stay in others.stays { stay.start() <= night } {
+          others.inventory.held_on(night)
+            == state.rooms_held(hotel_id, night, now) - offer.terms.rooms_on(night)
+        }
+      }
+  }
+}
+
 // Call this before giving out rooms. An expiry that wasn't saved would be undone if the clock were
 // set back, and two groups would then hold the same rooms.
 pub fn State.save_expiries(edit self, hotel_id: Str, now: Moment) {
