@@ -362,6 +362,7 @@ pub fn take_step(
   }
 
   state.offers.put(viewer.key(target.id), offer)
+  prove oversells_nothing(earlier, state)  // and saving expiries gave out no rooms
 
   // A step that changes the market leaves the offer with no evaluation to show, so it can be
   // reused.

@@ -219,16 +219,17 @@ pub data AmendmentSummary is Json {
   figures: Figures? = none,
 }
 
+spec fn AmendmentSummary.is_of(self, amendment: Amendment, held: Terms, market: Market) -> Bool {
+  if amendment.status is not :pending { return @goes_to is none }
+  others = market.without(held)
+  @figures == evaluate(others, amendment.terms)
+    and @goes_to == goes_to(@figures)
+    and @current_profit == evaluate(others, held)?.profit
+    and @nights_without_forecast == others.nights_without_forecast(amendment.terms)
+}
+
 fn amendment_in_brief(amendment: Amendment, held: Terms, market: Market) -> AmendmentSummary {
-  claim if amendment.status is :pending {
-    others = market.without(held)
-    result.figures == evaluate(others, amendment.terms)
-      and result.goes_to == goes_to(result.figures)
-      and result.current_profit == evaluate(others, held)?.profit
-      and result.nights_without_forecast == others.nights_without_forecast(amendment.terms)
-  } else {
-    result.goes_to is none
-  }
+  claim result.is_of(amendment, held, market)
 
   Amendment { terms, status, .. } = amendment
   summary = AmendmentSummary {
@@ -282,6 +283,12 @@ pub fn in_brief(id: Str, offer: Offer, market: Market) -> Summary {
     } else {
       none
     }
+
+  claim if offer.amendment is some(amendment) {
+    result.amendment is some(shown) and shown.is_of(amendment, offer.terms, market)
+  } else {
+    result.amendment is none
+  }
 
   summary = Summary {
     id,
