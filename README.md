@@ -62,8 +62,8 @@ page's `next` as `from`. Below, H is `/hotels/:hotel`, and a manager is a revenu
 | `PUT H/forecast` | manager | Replaces the whole forecast |
 | `GET H/forecast`, `H/nights?from=DATE&count=N` | staff | The forecast, and each night's held and free rooms |
 | `POST H/offers` | sales | `group` and `terms` |
-| `GET H/offers?status=…&goes_to=…` | staff | The offers, or a manager's queue. A pending one has its `figures` and `nights_without_forecast` |
-| `GET H/offers/:id` | staff | The offer, with an `evaluation` as of now if it's pending or countered |
+| `GET H/offers?status=…&goes_to=…` | staff | The offers, or a manager's queue. A pending offer or `amendment` has its `figures` and `nights_without_forecast` |
+| `GET H/offers/:id` | staff | The offer, with an `evaluation` as of now if it's pending or countered, and any `amendment` |
 
 Each step is `POST H/offers/:id/STEP`, with the `revision` that its sender last saw.
 
@@ -77,6 +77,14 @@ Each step is `POST H/offers/:id/STEP`, with the `revision` that its sender last 
 | `revise` | sales | pending, countered, declined, expired | pending | `terms` |
 | `confirm` | sales | approved | confirmed | |
 | `withdraw` | sales | pending, countered, approved, confirmed | withdrawn | |
+| `amend` | sales | approved, confirmed | the same, with a pending amendment | `terms` |
+| `drop_amendment` | sales | any with an amendment | the same, without it | |
+
+An amendment changes a group without giving up its rooms. The offer keeps its terms, approval, expiry and
+rooms, and the first five steps act on its `amendment`, and go by that one's status. Once it's approved,
+its terms and a new approval replace the offer's. It has a `status` (pending, countered or declined),
+`terms`, and an `evaluation`, `counter` or `refusal` as an offer does. It's evaluated as a whole deal, as if
+the offer held no rooms, and `current_profit` is what the held terms make, evaluated in the same way.
 
 An evaluation lists the `displaced` stays, each with its `nights_outside_visit`, and the
 `replacements` that get the nights they leave. `displaced_income` is the difference between the two, and
@@ -97,6 +105,8 @@ as given, and any of the hotel's managers can replace it.
 - A hotel's stays are just those of its stored forecast, ranked in the chain's order.
 - They're allocated twice around the same holds, with the group and without. Those holds are all of the
   hotel's confirmed and unexpired approved offers, and no others, so the figures follow every approval.
+  For an amendment, its counter, its better dates and its `current_profit`, they're the same less the
+  offer's own hold, so the group counts once.
 - Neither allocation gives a guest a room that's taken. A stay has its rooms on all of its nights, and
   is turned away only if one of them is full before any later stay is served. The exception is a stay
   whose day of arrival is over, which never has more rooms with the group than without.
@@ -104,22 +114,24 @@ as given, and any of the hotel's managers can replace it.
   changed hands and all its nights.
 - The incomes, costs, costs saved and profit are exactly what the terms and the two allocations give.
   The break-even rate is the lowest, to the cent, that loses nothing.
-- Reading a pending offer shows the figures that approving it then would record, and it goes to the
-  general manager just when they show a loss. Its entry in a list has the same `nights_without_forecast`
-  as its evaluation, and no other offer's entry has one. The rooms shown as held on a night are those
-  holds'.
+- Reading a pending offer or amendment shows the figures that approving it then would record, and it goes
+  to the general manager just when they show a loss. Its entry in a list has the same
+  `nights_without_forecast` as its evaluation, and an offer that isn't pending has none of its own. The
+  rooms shown as held on a night are those of the hotel's holds, and an amendment has none.
 - A suggested date is within 14 days, isn't past, has room and makes more profit. That the best five
   are chosen is only tested.
 
 **Proved about every change that any route saves**
 - If it gives out rooms on a night, the hotel has all the rooms that groups then hold on that night. A
   hotel only shrinks to a size that covers its holds from tonight on.
-- An approval records the figures that the stored forecast and holds gave its terms. It's in the name of
-  one of the hotel's managers, and of its general manager if they show a loss.
+- An approval records the figures that the stored forecast and the other groups' holds gave its terms,
+  whether it's of an offer or an amendment. It's in the name of one of the hotel's managers, and of its
+  general manager if they show a loss.
 - An accepted counter that's approved loses no more than it did when it was made.
-- A hold keeps its rooms and its terms until it expires, unless sales withdraw it.
-- Only a hotel's staff change its offers, apart from saving an expiry, and only its managers its
-  forecast. Only the administrator changes hotels, staff and priorities.
+- A hold keeps its rooms and its terms until it expires, unless sales withdraw it or its amendment is
+  approved. Then it holds the rooms of just that amendment's terms, or its accepted counter's.
+- Only a hotel's staff change its offers, apart from saving an expiry or a lapse, and only its managers
+  its forecast. Only the administrator changes hotels, staff and priorities.
 
 These are also **checked on every write,** except that the recorded figures aren't worked out again.
 The quota of offers is checked on every write, and isn't proved.
@@ -132,8 +144,15 @@ but never past the offer's own expiry. Also:
   none. With the rule above on accepted counters, no manager approves a greater loss than they stated,
   except by a counter that was saved before losses had to be stated.
 - Only a general manager, or the revenue manager who made a counter, retracts it. That leaves the offer
-  with no counter, and every hold as it was. Only the `counter` step gives an offer one, and `accept` takes
-  just the one that it has, so a counter that was taken back is never accepted.
+  and its amendment with no counter, and every hold as it was. Only the `counter` step gives either one, and
+  `accept` takes just the one that it has, so a counter that was taken back is never accepted.
+- No step changes another group's rooms, terms or expiry while it holds them.
+
+**Proved about decisions on an amendment:** the points just above hold for them too. Until one approves it,
+the offer keeps its terms, approval and expiry. After that a confirmed offer is still confirmed, and an
+approved one has the expiry that the manager sent, or else its own, and never past the new day of arrival.
+That a decision on an amendment is never wrongly refused, the amendment that it leaves if it doesn't
+approve it, and when that lapses, are only tested.
 
 That each route passes on the right step and `min_profit`, and refuses a night that's past, is only tested.
 So are the refusals' codes, messages and order, and which role may take a step, beyond the rules above.
@@ -146,6 +165,7 @@ tested: by calling every route as every kind of caller, and by comparing an outs
 without another hotel's offers, and at that hotel's quota when they enter one.
 
 **Only tested:** which offers are in a list or a queue; the count in `nights_without_forecast`; reading
-and writing JSON; that a hotel keeps working when it has many large offers; and races, crashes and disk faults. The
-running server is also compared with a plain model that books one guest at a time, over generated
-sequences of offers, steps, forecasts, priorities, hotel sizes, changes of role, restarts and passing days.
+and writing JSON; that a hotel keeps working when it has many large offers or amendments; and races, crashes
+and disk faults. The running server is also compared with a plain model that books one guest at a time,
+over generated sequences of offers, amendments, steps, forecasts, priorities, hotel sizes, changes of role,
+restarts and passing days.
