@@ -1021,6 +1021,12 @@ test "a countered amendment lasts until the counter's day of arrival, so a retra
     wait(3 * day)
     expect not team.sales.get(offer).contains("amendment")
     expect error_of(step(team.sales, offer, "accept")) == "409 wrong_status"
+
+    // No counter keeps it past the held day of arrival.
+    expect team.amend(offer, party(25)).status() == 200
+    expect counter(team.revenue, offer, party(day_of_june: 23)).status() == 200
+    wait(4 * day)
+    expect error_of(step(team.sales, offer, "accept")) == "409 wrong_status"
   })
 }
 
