@@ -1,10 +1,10 @@
 # Notes
 
 ## Open questions
-- Should an amendment that frees rooms be charged for guests who were already turned away? It's evaluated
-  as if its offer held no rooms, as the ticket says. Say that 40 rooms on 16 June shut out ten stays from
-  13 June, and are cut to 30 on 14 June. The amendment then displaces nobody, though those ten can no longer
-  come, so it can show a profit, and go to a revenue manager, when the hotel will really lose.
+- Should a sister hotel be suggested to someone who has no role there? The ticket speaks of "the chain's other
+  hotels", but a suggestion's figures give away that hotel's forecast, costs and held rooms, and so does its
+  being left out. Rule 7 forbids that, so only hotels where the caller has a role are considered. Someone who
+  works at one hotel always gets an empty list, and two people may get different lists for the same offer.
 
 ## Rules that must always hold
 1. A displaced stay counts once, with all its nights, even those outside the group's visit. No stay
@@ -27,6 +27,9 @@
 11. No amendment takes another group's rooms, or puts groups over the hotel's capacity on any night.
 12. An amendment is approved on figures that count the group once, and at a loss only by a general manager
     who stated at least that loss.
+13. A suggested hotel has room for the group, and its figures are exactly those that entering the same terms
+    there would show.
+14. Asking for other hotels changes no offer and holds no rooms, at any hotel.
 
 ## Other rules
 - The chain's administrator sets its priorities: an order of market segments, and what ranks stays within
@@ -49,6 +52,11 @@
 - The break-even rate is one rate for all of the group's rooms and nights, and is never below zero.
 - Better dates are the five most profitable within 14 days that have room, a forecast and more profit,
   with the same rooms, rates and catering. For an offer that has no room, any profit will do.
+- Other hotels are suggested for a pending offer only, so any other gets 409 `wrong_status`, even if it has a
+  pending amendment. They're the five most profitable of those where the caller has a role of any kind, and
+  that have the same currency, a day of arrival that isn't over there, a forecast for all of the group's
+  nights, room, and more profit, even if that's a loss. For an offer that has no room, any profit will do. A
+  tie goes to the hotel that was created first. A hotel that's at its quota of offers is still suggested.
 - An offer that has no room can be entered. It has no figures, and goes to the revenue manager to
   counter or decline.
 - The general manager can decide any deal. A revenue manager can't decline one that loses money, but
@@ -95,6 +103,11 @@ The owner has accepted these.
 - A deal isn't decided again when a hold that it relied on ends. If two groups displace the same week, only
   the first pays for it. If that one then goes, the second may lose money without the general manager
   having seen it.
+- An amendment that frees rooms isn't charged for guests who were already turned away. Say that 40 rooms on
+  16 June shut out ten stays from 13 June, and are cut to 30 on 14 June. The amendment then displaces nobody,
+  though those ten can no longer come, so it can look like a gain when the hotel will really lose. A manager
+  should first replace the forecast with the guests who really came, and then the figures show what the change
+  costs.
 - Offers are kept for good, with just their latest status, so one that expires or is withdrawn no longer
   shows who approved it, and a retracted counter leaves no trace. The quota allows a hotel 8 GB of them, or
   twice that with amendments, so one salesperson can fill the memory, which stops every hotel's writes.
