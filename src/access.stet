@@ -45,6 +45,12 @@ pub fn permit(state: State, user_id: Str, hotel_id: Str, action: Action) -> View
   Viewer { user_id, role, hotel_id, hotel }
 }
 
+// The same person at another hotel, which they may see. Returns none unless they have a role there.
+pub fn Viewer.elsewhere(self, state: State, hotel_id: Str) -> Viewer? {
+  if hotel_id == @hotel_id { return none }
+  permit(state, @user_id, hotel_id, :see) catch _ { return none }
+}
+
 pub fn Viewer.key(self, id: Str) -> (Text, Text) { (@hotel_id, id) }
 
 // Returns none unless the offer or its amendment was countered by someone who's still on the staff.

@@ -12,9 +12,10 @@ import ./hotel { Hotel, Name, Role }
 import ./inventory { Inventory }
 import ./market { Market }
 import ./money { Money }
-import ./offer { Actor, in_the_past, Note, Offer, Person }
+import ./offer { Actor, in_the_past, Note, Offer, Person, wrong_status }
 import ./offer_views { OfferView, Stage, Summary }
 import ./paging { Wanted }
+import ./sisters { better_hotels, Suggestion }
 import ./state { oversells_nothing, State }
 import ./terms { Terms }
 
@@ -110,6 +111,21 @@ pub fn show(state: State, user_id: Str, hotel_id: Str, id: Str, now: Moment) -> 
   viewer = access.permit(state, user_id, hotel_id, :see)
   offer = viewer.offer(state, id, now)
   offer_views.in_full(id, offer, viewer.market(state, now))
+}
+
+pub data SuggestionsView is Json { hotels: List<Suggestion> }
+
+pub fn other_hotels(
+  state: State,
+  user_id: Str,
+  hotel_id: Str,
+  id: Str,
+  now: Moment,
+) -> SuggestionsView {
+  viewer = access.permit(state, user_id, hotel_id, :see)
+  offer = viewer.offer(state, id, now)
+  if offer.status is not :pending { fail wrong_status() }
+  SuggestionsView { hotels: better_hotels(state, viewer, offer.terms, now) }
 }
 
 pub fn enter(

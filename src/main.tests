@@ -8,6 +8,7 @@ import server/access_test { Customer }
 import server/request_search
 import server/scenarios { Reply, TestClient, anonymous, as_user, day, wait }
 import server/two_worlds
+import ./forecast { Stay }
 import ./hotel { Rooms }
 import ./model { beds_of, forecast_of, Guests, Inn, march, Party, priorities_by, room_cost, Worth }
 import ./model_desk { Capacity, Days, Desk, Manager, Move, Stated }
@@ -1075,6 +1076,235 @@ test "a lapse can be saved after the group has left, though the hotel is now too
     scenarios.move_clock(-3 * day)
     lapsed = team.sales.get(offer)
     expect standing(lapsed) == "confirmed 4" and not lapsed.contains("amendment")
+  })
+}
+
+// ## Other hotels
+// A `Team` here has the same three people as the chain's others.
+
+// A hotel like README.md's resort. `stays` want the week from 13 June 2035, and with none it has no
+// forecast.
+data Plan {
+  name: Text,
+  stays: Rooms?,
+  currency: Text = "MXN",
+  time_zone: Text = "America/Cancun",
+  capacity: Int = 100,
+  room_cost: Int = 400,
+  last_night: Text = "2035-06-30",
+}
+
+fn plan(name: Str, stays: Rooms) -> Plan { Plan { name, stays } }
+
+// Returns the team at a new hotel.
+fn Team.open(self, new: Plan) -> Team {
+  body = json.object()
+    .put("name", new.name)
+    .put("currency", new.currency)
+    .put("time_zone", new.time_zone)
+    .put("capacity", new.capacity)
+    .put("room_cost", new.room_cost)
+    .finish()
+  team = Team { ..self, path: "/hotels/{@root.post("/hotels", body).text_at("id")}" }
+  for (name, role) in [("sam", "sales"), ("rita", "revenue_manager"), ("gil", "general_manager")] {
+    team.appoint(name, role)
+  }
+
+  if new.stays is some(rooms) { team.forecast_week(rooms, new.last_night) }
+  team
+}
+
+fn Team.appoint(self, name: Str, role: Str) {
+  expect @root.put("{@path}/staff/{name}", json.object().put("role", role).finish()).status() == 200
+}
+
+fn Team.forecast_week(self, rooms: Rooms, last_night: Str = "2035-06-30") {
+  week = Stay {
+    segment: "direct",
+    arrival: party(day_of_june: 13).arrival,
+    nights: 7,
+    rooms,
+    rate: 3000,
+  }
+
+  stays: List<Stay> = if rooms == 0 { [] } else { [week] }
+  body = json.object()
+    .put("first_night", "2035-06-01")
+    .put("last_night", last_night)
+    .put("stays", stays)
+    .finish()
+  expect @revenue.put("{@path}/forecast", body).status() == 204
+}
+
+// `offer` is the path of a party at Playa, which loses 118,000 if that has its 70 stays.
+data Chain { playa: Team, others: List<Team>, offer: Text }
+
+fn open_chain(plans: [Plan], first: Plan = plan("Playa", 70)) -> Chain {
+  people = Team {
+    path: "",
+    root: log_in("root"),
+    sales: sign_up("sam"),
+    revenue: sign_up("rita"),
+    general: sign_up("gil"),
+  }
+
+  playa = people.open(first)
+  Chain { playa, others: plans.map(new => playa.open(new)), offer: playa.enter(party(40), "Party") }
+}
+
+fn Chain.ask(self) -> Reply { @playa.sales.get("{@offer}/other_hotels") }
+
+// Each hotel's name and profit.
+fn suggested(reply: Reply) -> List<Text> {
+  expect reply.status() == 200
+  List.filled_by(reply.int_at("hotels.size"), i => {
+    "{reply.text_at("hotels.{i}.name")} {reply.json_at("hotels.{i}.figures.profit")}"
+  })
+}
+
+test "the hotels where a group makes more profit are suggested, and asking changes nothing" {
+  with_server(() => {
+    chain =
+      open_chain([plan("Bacalar", 65), plan("Holbox", 70), plan("Cozumel", 62), plan("Tulum", 60)])
+    before = chain.playa.sales.get(chain.offer)
+    expect before.json_at("evaluation.figures.profit") == "-118000.00"
+
+    reply = chain.ask()
+    expect suggested(reply) == ["Tulum 64000.00", "Cozumel 27600.00", "Bacalar -27000.00"]
+    expect "/hotels/{reply.text_at("hotels.2.id")}" == chain.others[0].path
+    expect reply.json_at("hotels.2.figures.displaced_income") == "105000.00"
+    expect reply.json_at("hotels.2.figures.break_even_rate") == "2675.00"
+    expect chain.playa.revenue.get("{chain.offer}/other_hotels").body == reply.body
+
+    after = chain.playa.sales.get(chain.offer)
+    expect standing(after) == "pending 1" and after.body == before.body
+    expect chain.playa.listed("") == ["Party"] and chain.playa.held_on(16) == 0
+    for team in chain.others { expect team.listed("") == [] and team.held_on(16) == 0 }
+  })
+}
+
+test "the suggestions follow the rooms that groups hold at the other hotels" {
+  with_server(() => {
+    chain = open_chain([plan("Tulum", 60), plan("Cozumel", 62)])
+    tulum = chain.others[0]
+    other = tulum.enter(party(5, rate: 20_000))
+    expect suggested(chain.ask()) == ["Tulum 64000.00", "Cozumel 27600.00"]
+    expect step(tulum.revenue, other, "approve").status() == 200
+    expect suggested(chain.ask()) == ["Cozumel 27600.00", "Tulum -27000.00"]
+    expect step(tulum.sales, other, "withdraw").status() == 200
+    expect suggested(chain.ask()) == ["Tulum 64000.00", "Cozumel 27600.00"]
+
+    // An expiry counts before it's saved.
+    expect step(tulum.revenue, tulum.enter(party(61, rate: 20_000)), "approve").status() == 200
+    expect suggested(chain.ask()) == ["Cozumel 27600.00"]
+    wait(7 * day)
+    expect suggested(chain.ask()) == ["Tulum 64000.00", "Cozumel 27600.00"]
+  })
+}
+
+test "no hotel is suggested that has another currency, too few rooms or a night with no forecast" {
+  with_server(() => {
+    chain = open_chain([
+      Plan { ..plan("Miami", 60), currency: "USD" },
+      Plan { ..plan("Casita", 0), capacity: 39 },
+      Plan { name: "Nuevo", stays: none },
+      Plan { ..plan("Sisal", 0), last_night: "2035-06-15" },
+    ])
+    expect chain.ask().status() == 200 and chain.ask().body == `{"hotels":[]}`
+
+    // One more room, or one more night, is just enough.
+    expect chain.playa.root.patch(chain.others[1].path, `{"capacity":40}`).status() == 200
+    chain.others[3].forecast_week(0, last_night: "2035-06-16")
+    expect suggested(chain.ask()) == ["Casita 64000.00", "Sisal 64000.00"]
+    longer = with_terms(later_group(16, [40, 1], rate: 2000))
+    expect step(chain.playa.sales, chain.offer, "revise", longer).status() == 200
+    expect suggested(chain.ask()) == ["Casita 65600.00"]
+  })
+}
+
+test "a suggestion has the figures that entering the same terms there shows" {
+  with_server(() => {
+    chain = open_chain([Plan { ..plan("Cozumel", 62), room_cost: 900 }])
+    cozumel = chain.others[0]
+    figures = `{"room_income":80000.00,"catering_income":0.00,"costs":36000.00,`
+      + `"displaced_income":42000.00,"costs_saved":12600.00,"profit":14600.00,"break_even_rate":1635.00}`
+    id = cozumel.path.trim_prefix("/hotels/")
+    expect chain.ask().json_at("hotels")
+      == `[{"id":"` + id + `","name":"Cozumel","figures":` + figures + "}]"
+    expect cozumel.sales.get(cozumel.enter(party(40))).json_at("evaluation.figures") == figures
+  })
+}
+
+test "if a group has no room at its own hotel, any profit will do" {
+  with_server(() => {
+    chain = open_chain([plan("Holbox", 100)], first: Plan { ..plan("Playa", 70), capacity: 30 })
+    expect suggested(chain.ask()) == ["Holbox -664000.00"]
+  })
+}
+
+test "just the five best hotels are suggested, and a tie goes to the one that was created first" {
+  with_server(() => {
+    tied = ["F", "E", "D", "C", "B", "A"].map(name => plan(name, 60))
+    chain = open_chain(tied + [Plan { ..plan("G", 60), room_cost: 300 }])
+    expect suggested(chain.ask())
+      == ["G 68000.00", "F 64000.00", "E 64000.00", "D 64000.00", "C 64000.00"]
+  })
+}
+
+test "other hotels are only suggested for an offer that's pending" {
+  with_server(() => {
+    chain = open_chain([plan("Tulum", 60)])
+    (team, offer) = (chain.playa, chain.offer)
+    expect team.sales.get("{team.path}/offers/none/other_hotels").status() == 404
+    expect step(team.general, offer, "decline").status() == 200
+    expect error_of(chain.ask()) == "409 wrong_status"
+    expect step(team.sales, offer, "revise", with_terms(party(40))).status() == 200
+    expect suggested(chain.ask()) == ["Tulum 64000.00"]
+
+    expect counter(team.revenue, offer, party()).status() == 200
+    expect error_of(chain.ask()) == "409 wrong_status"
+    expect step(team.revenue, offer, "retract").status() == 200
+    expect step(team.general, offer, "approve", stating(-118_000)).status() == 200
+    expect error_of(chain.ask()) == "409 wrong_status"
+    expect team.amend(offer, party(35)).text_at("amendment.status") == "pending"
+    expect error_of(chain.ask()) == "409 wrong_status"
+
+    // Those who can't read the offer aren't told its status.
+    for outsider in [anonymous(), sign_up("ann"), team.root] {
+      expect error_of(outsider.get("{offer}/other_hotels")) == error_of(outsider.get(offer))
+    }
+  })
+}
+
+test "a hotel isn't suggested once the day of arrival is over there" {
+  with_server(() => {
+    skip_to_2035(16)
+    chain = open_chain([plan("Tulum", 60)], first: Plan {
+      ..plan("Playa", 70),
+      time_zone: "America/Tijuana",
+    })
+
+    wait(19h)  // It's 04:00 on 17 June in UTC, and 23:00 the day before in Cancun.
+    expect suggested(chain.ask()) == ["Tulum 64000.00"]
+    wait(2h)
+    expect standing(chain.playa.sales.get(chain.offer)) == "pending 1"
+    expect suggested(chain.ask()) == []
+    wait(1h)
+    expect error_of(chain.ask()) == "409 wrong_status"
+  })
+}
+
+test "a hotel is only suggested to its own staff, whatever their role, and takes no place otherwise" {
+  with_server(() => {
+    chain = open_chain(["A", "B", "C", "D", "E", "F"].map(name => plan(name, 60)))
+    expect chain.playa.root.delete("{chain.others[0].path}/staff/sam").status() == 204
+    chain.others[1].appoint("sam", "revenue_manager")
+    expect suggested(chain.ask()) == ["B", "C", "D", "E", "F"].map(name => "{name} 64000.00")
+    expect suggested(chain.playa.revenue.get("{chain.offer}/other_hotels"))[0] == "A 64000.00"
+
+    // The administrator needs a role there too.
+    chain.playa.appoint("root", "general_manager")
+    expect suggested(chain.playa.root.get("{chain.offer}/other_hotels")) == []
   })
 }
 

@@ -148,7 +148,7 @@ pub spec fn has_say(role: Role, figures: Figures) -> Bool {
 // ## Steps
 // Each is given the offer `as_of` the time of the step, and fails if it can't be taken.
 
-fn wrong_status() -> error.Error {
+pub fn wrong_status() -> error.Error {
   error.conflict("the offer's status doesn't allow that", code: "wrong_status")
 }
 

@@ -5,7 +5,7 @@ import server/saved_state { Tx }
 import server/verbs { Verbs }
 import ./access
 import ./backlog
-import ./desk { Filter, OffersView, Step, Target }
+import ./desk { Filter, OffersView, Step, SuggestionsView, Target }
 import ./hotel { Name }
 import ./money { Money }
 import ./offer { Note, Person }
@@ -20,6 +20,7 @@ pub fn add_routes(edit router: http.Router<Text>) {
   router.with(http.Options { slow: :finish }, group => {
     group.read("GET /hotels/:hotel/offers", list)
     group.read("GET /hotels/:hotel/offers/:id", show)
+    group.read("GET /hotels/:hotel/offers/:id/other_hotels", other_hotels)
   })
 
   // The longest catering list needs this body, and a reply allocates the forecast some 30 times.
@@ -52,6 +53,11 @@ fn list(
 fn show(caller: SignedIn<Text>, request: Request, hotel: Str, id: Str) -> OfferView {
   now = Clock.now()
   database.read(request, state => desk.show(state, caller.id, hotel, id, now))
+}
+
+fn other_hotels(caller: SignedIn<Text>, request: Request, hotel: Str, id: Str) -> SuggestionsView {
+  now = Clock.now()
+  database.read(request, state => desk.other_hotels(state, caller.id, hotel, id, now))
 }
 
 fn author(tx: Tx) -> Person {
