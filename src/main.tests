@@ -1700,6 +1700,24 @@ test "of a retraction and an acceptance at once, just one is done, and it outlas
   })
 }
 
+test "suggestions that are asked for while groups are approved take no rooms from them" {
+  with_server(() => {
+    chain = open_chain([plan("Tulum", 60)])
+    tulum = chain.others[0]
+    offers = [5, 95].map(rooms => tulum.enter(party(rooms, rate: 20_000)))
+    replies = simulate(only: [], () => tasks.map_index(4, i => {
+      if i < 2 { tulum.revenue.post("{offers[i]}/approve", `{"revision":1}`) } else { chain.ask() }
+    }))
+
+    expect replies.all(reply => reply.status() == 200) and tulum.held_on(16) == 100
+    for reply in replies[2..] {
+      expect suggested(reply) is [] | ["Tulum 64000.00"] | ["Tulum -27000.00"]
+    }
+
+    expect suggested(chain.ask()) == []
+  })
+}
+
 test "of two amendments and an offer that want the same spare rooms at once, just one gets them" {
   with_server(() => {
     team = open_hotel()
@@ -1770,10 +1788,14 @@ fn approve_once(manager: TestClient, offer: Str) -> Reply {
 // These two find the routes by themselves, including any that's added later. If one of them can't
 // make a request work, send that route one in the set-up.
 
-// A customer here is a hotel. Its offers go through every step.
+// A customer here is a hotel, with a sister that one of its staff also works at. Its offers go
+// through every step.
 fn set_up_customer(name: Str) -> Customer {
   team = open_busy_hotel(name)
   spare = hire(team.root, team.path, "{name}_spare", "general_manager")
+  sister = add_hotel(team.root, "{name} annex")
+  _ = team.root.put("{sister}/staff/{name}_gil", `{"role":"general_manager"}`)
+  _ = team.general.put("{sister}/forecast", busy_week.replace(`"rooms":10`, `"rooms":6`))
   signed = team.enter(group(12, [4], rate: 150), "{name} wedding")
   _ = step(team.general, signed, "decline")
   _ = step(team.sales, signed, "revise", with_terms(group(12, [4], rate: 300)))
@@ -1784,6 +1806,7 @@ fn set_up_customer(name: Str) -> Customer {
   _ = step(team.general, dropped, "approve", `,"min_profit":-2200`)
   _ = step(team.sales, dropped, "withdraw")
   waiting = team.enter(group(12, [4], rate: 150), "{name} retreat")
+  expect suggested(team.general.get("{waiting}/other_hotels")) == ["{name} annex 600.00"]
   _ = step(team.revenue, waiting, "counter", with_terms(group(12, [4], rate: 700)))
   _ = step(team.revenue, waiting, "retract")
   _ = team.amend(signed, group(12, [5], rate: 700))
@@ -1833,6 +1856,12 @@ test "another hotel's staff can't tell that a hotel has a forecast, offers or ho
       id = sam.post("{playa}/offers", body).text_at("id")
       gil.post("{playa}/offers/{id}/approve", `{"revision":1,"min_profit":-3850}`)
     })
+
+    // Her group has no room, so with a role at the other hotel she'd be told of it.
+    expect root.patch(sierra, `{"capacity":0}`).status() == 200
+    small = ann.post("{sierra}/offers", offer_body(group(12, [3], rate: 150))).text_at("id")
+    expect suggested(ann.get("{sierra}/offers/{small}/other_hotels")) == []
+    expect root.patch(sierra, `{"capacity":10}`).status() == 200
 
     expect ann.post("{sierra}/offers", body).status() == 201
     for hotel in [playa, sierra] {
