@@ -125,12 +125,46 @@ pub fn Inn.better_moves(self, held: [Party], party: Party, today: Int) -> List<(
     }
   }
 
+  best_five(moves)
+}
+
+// Each choice is paired with its profit, and a tie goes to the first.
+fn best_five(take choices: List<(Int, Int)>) -> List<(Int, Int)> {
   var best = List<(Int, Int)>()
-  while best.size < 5 and moves.map(move => move.1).max() is some(top) {
-    best.push(moves.remove(moves.find_where(move => move.1 == top) else panic("it's there")))
+  while best.size < 5 and choices.map(choice => choice.1).max() is some(top) {
+    best.push(
+      choices.remove(choices.find_where(choice => choice.1 == top) else panic("it's there"))
+    )
   }
 
   best
+}
+
+// One of the chain's other hotels. Its forecast ends on `last_night`.
+pub data Sister {
+  inn: Inn,
+  held: List<Party>,
+  today: Int,
+  last_night: Int,
+  has_same_currency: Bool,
+  employs_caller: Bool,
+}
+
+// The five best of them, by their places in the list, each with its profit. `own` is the party's
+// worth where it is. It picks them one at a time, trying the oldest first.
+pub fn better_sisters(sisters: [Sister], party: Party, own: Worth?) -> List<(Int, Int)> {
+  var better = List<(Int, Int)>()
+  for place, sister in sisters {
+    if not sister.employs_caller or not sister.has_same_currency { continue }
+    if party.day < sister.today or party.day + party.nights.size - 1 > sister.last_night {
+      continue
+    }
+
+    worth = sister.inn.worth(sister.held, party, sister.today) else continue
+    if own is not some(here) or worth.profit > here.profit { better.push((place, worth.profit)) }
+  }
+
+  best_five(better)
 }
 
 // ## The same things, as the service takes them
