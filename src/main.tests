@@ -1079,6 +1079,24 @@ test "a lapse can be saved after the group has left, though the hotel is now too
   })
 }
 
+test "an amendment that frees rooms late shows its cost once the forecast has the guests who came" {
+  with_server(() => {
+    skip_to_2035(12)
+    team = open_large_hotel()
+    offer = team.enter(party(40))
+    expect step(team.general, offer, "approve", stating(-118_000)).status() == 200
+    wait(2 * day)
+    late = team.amend(offer, party(30))
+    expect late.json_at("amendment.evaluation.figures.profit") == "48000.00"
+    expect late.json_at("amendment.current_profit") == "-118000.00"
+
+    team.forecast_week(60)
+    corrected = team.revenue.get(offer)
+    expect corrected.json_at("amendment.evaluation.figures.profit") == "48000.00"
+    expect corrected.json_at("amendment.current_profit") == "64000.00"
+  })
+}
+
 // ## Other hotels
 // A `Team` here has the same three people as the chain's others.
 
