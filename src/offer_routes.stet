@@ -16,7 +16,7 @@ import ./terms { Terms }
 
 pub fn add_routes(edit router: http.Router<Text>) {
   // A queue of 1,000 offers takes over a second to evaluate against the largest forecast, and
-  // one of 1,000 amendments about six.
+  // one of 1,000 amendments about six. Trying an offer at 100 other such hotels takes about one.
   router.with(http.Options { slow: :finish }, group => {
     group.read("GET /hotels/:hotel/offers", list)
     group.read("GET /hotels/:hotel/offers/:id", show)

@@ -82,19 +82,27 @@ fn largest_offer() -> NewOffer {
   }
 }
 
+// Returns the id of a new hotel, with the largest forecast.
+fn open_hotel(root: web.Client, gil: web.Client, room_cost: Int) -> Text {
+  resort = json.object()
+    .put("name", "Playa")
+    .put("currency", "MXN")
+    .put("time_zone", "America/Cancun")
+    .put("capacity", 20_000)
+    .put("room_cost", room_cost)
+    .finish()
+  hotel = Text(post(root, "/hotels", resort).at("id").text())
+  put(root, "/hotels/{hotel}/staff/sam", `{"role":"sales"}`)
+  put(root, "/hotels/{hotel}/staff/gil", `{"role":"general_manager"}`)
+  put(gil, "/hotels/{hotel}/forecast", json.encode(largest_forecast()))
+  hotel
+}
+
 fn main() {
   var server = start()
   (root, sam, gil) =
     (signed_in("/login", "root"), signed_in("/join", "sam"), signed_in("/join", "gil"))
-  resort = post(
-    root,
-    "/hotels",
-    `{"name":"Playa","currency":"MXN","time_zone":"America/Cancun","capacity":20000,"room_cost":0}`,
-  )
-  hotel = resort.at("id").text()
-  put(root, "/hotels/{hotel}/staff/sam", `{"role":"sales"}`)
-  put(root, "/hotels/{hotel}/staff/gil", `{"role":"general_manager"}`)
-  put(gil, "/hotels/{hotel}/forecast", json.encode(largest_forecast()))
+  hotel = open_hotel(root, gil, room_cost: 0)
 
   offer = post(sam, "/hotels/{hotel}/offers", json.encode(largest_offer()))
   report = offer.at("evaluation")
@@ -105,6 +113,14 @@ fn main() {
   if report.at("displaced").items().count() != 5_000 { panic("two arrivals should be displaced") }
 
   id = offer.at("id").text()
+
+  // The group displaces more nights than it takes, so it loses less where rooms cost more.
+  sisters = List.filled_by(6, i => open_hotel(root, gil, room_cost: top_rate - i))
+  suggested = json.parse(sam.get("/hotels/{hotel}/offers/{id}/other_hotels").body).at("hotels")
+  if suggested.items().map(sister => Text(sister.at("id").text())) != sisters[..5] {
+    panic("the five hotels with the dearest rooms should be suggested")
+  }
+
   loss = report.at("figures").at("profit").decode<Money>()
   stated = json.object().put("revision", 1).put("min_profit", loss).finish()
   _ = post(gil, "/hotels/{hotel}/offers/{id}/approve", stated)
