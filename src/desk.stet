@@ -7,6 +7,7 @@ import time
 import server/http
 import ./access { Action, Viewer }
 import ./calendar { Day }
+import ./evaluation { evaluate }
 import ./forecast { Forecast }
 import ./hotel { Hotel, Name, Role }
 import ./inventory { Inventory }
@@ -122,6 +123,21 @@ pub fn other_hotels(
   id: Str,
   now: Moment,
 ) -> SuggestionsView {
+  claim succeeds
+    == (state.staff.row((hotel_id, user_id)) is not none
+      and state.offers.row((hotel_id, id)) is some(saved)
+      and saved.status is :pending
+      and now < saved.expires_at)
+
+  claim if succeeds {
+    state.hotels.row(hotel_id) is some(hotel)
+      and state.offers.row((hotel_id, id)) is some(saved)
+      and every suggestion in result.hotels {
+        suggestion.is_for(state, user_id, saved.terms, now)
+          and suggestion.beats(state, hotel_id, hotel, saved.terms, now)
+      }
+  }
+
   viewer = access.permit(state, user_id, hotel_id, :see)
   offer = viewer.offer(state, id, now)
   if offer.status is not :pending { fail wrong_status() }
@@ -138,6 +154,13 @@ pub fn enter(
   now: Moment,
 ) -> OfferView {
   claim if succeeds { oversells_nothing(old state, state) }
+
+  // These are the figures that `other_hotels` gives for the same terms at this hotel.
+  claim if succeeds {
+    (old state).hotels.row(hotel_id) is some(hotel)
+      and result.evaluation is some(shown)
+      and shown.figures == evaluate((old state).market(hotel_id, hotel, now), terms)
+  }
 
   viewer = access.permit(state, by.id, hotel_id, :sell)
   offer = Offer(group, by, terms, viewer.hotel, now)

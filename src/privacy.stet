@@ -3,9 +3,12 @@
 // the replies or refusals. Add one for each new request there. `list` has none, since a proof can't
 // tell which rows the store puts on a page.
 import error
+import ./access { Viewer }
 import ./desk { NightsView, Period, Step, Target }
+import ./evaluation { Figures }
 import ./hotel { Hotel, Name }
 import ./offer { Person }
+import ./sisters { try_each, better_hotels, if_better }
 import ./state { is_hold, State }
 import ./terms { Terms }
 
@@ -75,6 +78,23 @@ pub fn offer_is_private(
   proof_only(identical(first, second))
 }
 
+pub fn suggestions_are_private(
+  a: State,
+  b: State,
+  user_id: Str,
+  hotel_id: Str,
+  id: Str,
+  now: Moment,
+) -> ProofOnly<Bool> fails nothing {
+  proved require look_alike(a, b, user_id)
+  claim result
+
+  proof suggests_same_hotels(a, b, user_id, now)
+  first = outcome(() => desk.other_hotels(a, user_id, hotel_id, id, now))
+  second = outcome(() => desk.other_hotels(b, user_id, hotel_id, id, now))
+  proof_only(identical(first, second))
+}
+
 pub fn entering_is_private(
   edit a: State,
   edit b: State,
@@ -109,6 +129,46 @@ pub fn step_is_private(
   first = outcome(() => desk.take_step(edit a, by, target, step, now))
   second = outcome(() => desk.take_step(edit b, by, target, step, now))
   proof_only(identical(first, second) and look_alike(a, b, by.id))
+}
+
+proof fn suggests_same_hotels(a: State, b: State, user_id: Str, now: Moment) {
+  require look_alike(a, b, user_id)
+  claim every here: Viewer {
+    every terms: Terms {
+      if here.user_id == user_id
+          and agree_on(a, b, here.hotel_id)
+          and a.hotels.row(here.hotel_id) == here.hotel
+          and better_hotels(a, here, terms, now) returns first
+          and better_hotels(b, here, terms, now) returns second {
+        identical(first, second)
+      }
+    }
+  } by {
+    has_same_market(a, b, here.hotel_id, now)
+    tries_same_hotels(a, b, here, terms, now)
+  }
+}
+
+proof fn tries_same_hotels(a: State, b: State, here: Viewer, terms: Terms, now: Moment) {
+  claim every current: Figures? {
+    if look_alike(a, b, here.user_id)
+        and try_each(a, here, terms, current, now) returns first
+        and try_each(b, here, terms, current, now) returns second {
+      identical(first, second)
+    }
+  }
+
+  prove every id: Text {
+    every current: Figures? {
+      if look_alike(a, b, here.user_id)
+          and if_better(a, here, id, terms, current, now) returns first
+          and if_better(b, here, id, terms, current, now) returns second {
+        identical(first, second)
+      }
+    }
+  } by {
+    has_same_market(a, b, id, now)
+  }
 }
 
 proof fn has_same_market(a: State, b: State, hotel_id: Str, now: Moment) {
