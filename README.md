@@ -5,8 +5,8 @@ that they would displace, including nights outside the group's visit.
 
 Sales staff enter a group's rooms, rates and catering. The service allocates the hotel's forecast with
 and without the group, and reports the displaced income, a break-even rate and better nearby dates.
-Revenue managers approve or counter, and a deal that loses money goes to the general manager.
-NOTES.md has the finer rules and the known limits.
+It can also suggest sister hotels for the same dates. Revenue managers approve or counter, and a deal
+that loses money goes to the general manager. NOTES.md has the finer rules and the known limits.
 
 ## Running it
 
@@ -64,6 +64,7 @@ page's `next` as `from`. Below, H is `/hotels/:hotel`, and a manager is a revenu
 | `POST H/offers` | sales | `group` and `terms` |
 | `GET H/offers?status=…&goes_to=…` | staff | The offers, or a manager's queue. A pending offer or `amendment` has its `figures` and `nights_without_forecast` |
 | `GET H/offers/:id` | staff | The offer, with an `evaluation` as of now if it's pending or countered, and any `amendment` |
+| `GET H/offers/:id/other_hotels` | staff | Up to five `hotels` where a pending offer would make more profit, best first, each with its `id`, `name` and `figures`. Only hotels where the caller has a role are suggested |
 
 Each step is `POST H/offers/:id/STEP`, with the `revision` that its sender last saw.
 
@@ -121,6 +122,16 @@ as given, and any of the hotel's managers can replace it.
 - A suggested date is within 14 days, isn't past, has room and makes more profit. That the best five
   are chosen is only tested.
 
+**Proved about suggested hotels**
+- Asking is refused just if the caller has no role at the offer's hotel, or it has no such pending offer.
+- A suggested hotel is another where the caller has a role. It has the same currency, the day of arrival
+  isn't over there, and it has the rooms for the group, beside all its holds, on each night to come.
+- Its figures are those that entering the same terms there would show, with more profit than the offer
+  has here, if it has room here. Its `nights_without_forecast` would be 0.
+- There are five at most, with the most profitable first. Any other such hotel is only left out for five
+  that make at least as much. How ties are broken, and that no hotel comes twice, are only tested.
+- Asking changes no offer and holds no rooms, since the compiler checks that its route saves nothing.
+
 **Proved about every change that any route saves**
 - If it gives out rooms on a night, the hotel has all the rooms that groups then hold on that night. A
   hotel only shrinks to a size that covers its holds from tonight on.
@@ -158,14 +169,14 @@ That each route passes on the right step and `min_profit`, and refuses a night t
 So are the refusals' codes, messages and order, and which role may take a step, beyond the rules above.
 
 **Proved about privacy:** the offers and forecast of a hotel where someone has no role make no difference
-to the reply or refusal that they get when they read a forecast, the nights or an offer, enter an offer,
-or take a step. That's for the functions in src/desk.stet, and trusts each handler to pass its real
-caller. It says nothing of timing. For lists, other routes, new ids and the quota's refusal it's only
-tested: by calling every route as every kind of caller, and by comparing an outsider's replies with and
-without another hotel's offers, and at that hotel's quota when they enter one.
+to the reply or refusal that they get when they read a forecast, the nights or an offer, ask for other
+hotels, enter an offer, or take a step. That's for the functions in src/desk.stet, and trusts each handler
+to pass its real caller. It says nothing of timing. For lists, other routes, new ids and the quota's
+refusal it's only tested: by calling every route as every kind of caller, and by comparing an outsider's
+replies with and without another hotel's offers, and at that hotel's quota when they enter one.
 
 **Only tested:** which offers are in a list or a queue; the count in `nights_without_forecast`; reading
 and writing JSON; that a hotel keeps working when it has many large offers or amendments; and races, crashes
 and disk faults. The running server is also compared with a plain model that books one guest at a time,
 over generated sequences of offers, amendments, steps, forecasts, priorities, hotel sizes, changes of role,
-restarts and passing days.
+restarts and passing days. Suggested hotels are compared with that model too, over generated chains.
