@@ -138,6 +138,13 @@ pub fn other_hotels(
       }
   }
 
+  // They're the best ones, in order.
+  claim if succeeds
+      and state.offers.row((hotel_id, id)) is some(saved)
+      and access.permit(state, user_id, hotel_id, :see) returns here {
+    result.hotels == better_hotels(state, here, saved.terms, now)
+  }
+
   viewer = access.permit(state, user_id, hotel_id, :see)
   offer = viewer.offer(state, id, now)
   if offer.status is not :pending { fail wrong_status() }
