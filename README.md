@@ -102,6 +102,10 @@ The proofs cover requests that don't panic. They trust the store's tables and in
 time zone library, which says which night it is and when a day ends at the hotel. They take the forecast
 as given, and any of the hotel's managers can replace it.
 
+A profit or a loss below is what one deal's figures show, beside the other holds at that moment. So groups
+can lose money together though none shows a loss. And once a hold ends, guests that it turned away are
+counted as having come. NOTES.md's known limits and REVIEWS.md have examples.
+
 **Proved about the figures**
 - A hotel's stays are just those of its stored forecast, ranked in the chain's order.
 - They're allocated twice around the same holds, with the group and without. Those holds are all of the
@@ -116,19 +120,19 @@ as given, and any of the hotel's managers can replace it.
 - The incomes, costs, costs saved and profit are exactly what the terms and the two allocations give.
   The break-even rate is the lowest, to the cent, that loses nothing.
 - Reading a pending offer or amendment shows the figures that approving it then would record, and it goes
-  to the general manager just when they show a loss. Its entry in a list has the same
-  `nights_without_forecast` as its evaluation, and an offer that isn't pending has none of its own. The
-  rooms shown as held on a night are those of the hotel's holds, and an amendment has none.
-- A suggested date is within 14 days, isn't past, has room and makes more profit. That the best five
-  are chosen is only tested.
+  to the general manager just when they show a loss. That a list, or the reply to a step, shows the same
+  evaluation is only tested.
+- The rooms shown as `held` on a night are those of the hotel's holds. An amendment holds none.
+- A suggested date is within 14 days, isn't past and has room. It makes more profit, if the offer has room
+  on its own dates. That the best five are chosen is only tested.
 
 **Proved about suggested hotels**
-- Asking is refused just if the caller has no role at the offer's hotel, or it has no such pending offer.
-- A suggested hotel is another where the caller has a role. It has the same currency, the day of arrival
-  isn't over there, and it has the rooms for the group, beside all its holds, on each night to come.
-- Its figures are those that entering the same terms there would show, with more profit than the offer
-  has here, if it has room here. Its `nights_without_forecast` would be 0.
-- There are five at most, with the most profitable first. Any other such hotel is only left out for five
+- Any of a hotel's staff can ask about its pending offers. Other callers and other offers are refused.
+- A suggested hotel is another one where the caller has a role. It has the same currency, the day of arrival
+  isn't over there, and it has room for the group beside all its holds.
+- Its figures are those that entering the same terms there would show. It makes more profit than the
+  offer's own hotel, if that has room.
+- There are five at most, with the most profitable first. A hotel that qualifies is only left out for five
   that make at least as much. How ties are broken, and that no hotel comes twice, are only tested.
 - Asking changes no offer and holds no rooms, since the compiler checks that its route saves nothing.
 
@@ -147,36 +151,39 @@ as given, and any of the hotel's managers can replace it.
 These are also **checked on every write,** except that the recorded figures aren't worked out again.
 The quota of offers is checked on every write, and isn't proved.
 
-**Proved about each step on an offer:** when the offer allows it, so that none refuses what it should
-accept; the status and terms that it leaves; and that a hold lasts a week, or as long as the manager says,
-but never past the offer's own expiry. Also:
+**Proved about each step on an offer**
+- Each step's own rule accepts and refuses the offers that it should, and leaves the right status and terms.
+- A hold lasts a week, or as long as the manager says, but never past the offer's own expiry.
 - A step needs the offer's present revision, and raises it by one.
 - The profit that `approve` or `counter` records is at least its `min_profit`, and is no loss if it has
-  none. With the rule above on accepted counters, no manager approves a greater loss than they stated,
-  except by a counter that was saved before losses had to be stated.
-- Only a general manager, or the revenue manager who made a counter, retracts it. That leaves the offer
-  and its amendment with no counter, and every hold as it was. Only the `counter` step gives either one, and
-  `accept` takes just the one that it has, so a counter that was taken back is never accepted.
+  none. An accepted counter may make less than that, but no manager approves a greater loss than they
+  stated. The exception is a counter that was saved before losses had to be stated.
+- Only a general manager, or the revenue manager who made a counter, retracts it. That leaves every hold
+  as it was, and the counter can never be accepted.
 - No step changes another group's rooms, terms or expiry while it holds them.
 
-**Proved about decisions on an amendment:** the points just above hold for them too. Until one approves it,
-the offer keeps its terms, approval and expiry. After that a confirmed offer is still confirmed, and an
-approved one has the expiry that the manager sent, or else its own, and never past the new day of arrival.
-That a decision on an amendment is never wrongly refused, the amendment that it leaves if it doesn't
-approve it, and when that lapses, are only tested.
+**Proved about decisions on an amendment**
+- The last four points above hold for them too.
+- Until the amendment is approved, the offer keeps its terms, approval and expiry.
+- After that, a confirmed offer is still confirmed. An approved one has the expiry that the manager sent, or
+  else its own, and never past the new day of arrival.
 
-That each route passes on the right step and `min_profit`, and refuses a night that's past, is only tested.
-So are the refusals' codes, messages and order, and which role may take a step, beyond the rules above.
+**Only tested about steps**
+- A request reaches the right step with the fields that were sent, and isn't wrongly refused on the way.
+- A night that's past is refused.
+- The amendment's status and terms after a decision that doesn't approve it, and when it lapses.
+- The refusals' codes, messages and order, and which role may take a step, beyond the rules above.
 
 **Proved about privacy:** the offers and forecast of a hotel where someone has no role make no difference
 to the reply or refusal that they get when they read a forecast, the nights or an offer, ask for other
 hotels, enter an offer, or take a step. That's for the functions in src/desk.stet, and trusts each handler
 to pass its real caller. It says nothing of timing. For lists, other routes, new ids and the quota's
-refusal it's only tested: by calling every route as every kind of caller, and by comparing an outsider's
-replies with and without another hotel's offers, and at that hotel's quota when they enter one.
+refusal it's only tested. The tests call every route as every kind of caller, and compare an outsider's
+replies with and without another hotel's offers.
 
-**Only tested:** which offers are in a list or a queue; the count in `nights_without_forecast`; reading
-and writing JSON; that a hotel keeps working when it has many large offers or amendments; and races, crashes
-and disk faults. The running server is also compared with a plain model that books one guest at a time,
+**Also only tested:** which offers are in a list or a queue; which nights a forecast covers, both for
+`nights_without_forecast` and for suggested dates and hotels; the rooms shown as `free`; reading and writing
+JSON; that a hotel keeps working when it has many large offers or amendments; and races, crashes and disk
+faults. The running server is also compared with a plain model that books one guest at a time,
 over generated sequences of offers, amendments, steps, forecasts, priorities, hotel sizes, changes of role,
 restarts and passing days. Suggested hotels are compared with that model too, over generated chains.
