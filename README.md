@@ -182,7 +182,7 @@ refusal it's only tested. The tests call every route as every kind of caller, an
 replies with and without another hotel's offers.
 
 **Also only tested:** which offers are in a list or a queue; which nights a forecast covers, both for
-`nights_without_forecast` and for suggested dates and hotels; the rooms shown as `free`; reading and writing
+`nights_without_forecast` and for suggested dates and hotels; the count of free rooms; reading and writing
 JSON; that a hotel keeps working when it has many large offers or amendments; and races, crashes and disk
 faults. The running server is also compared with a plain model that books one guest at a time,
 over generated sequences of offers, amendments, steps, forecasts, priorities, hotel sizes, changes of role,
