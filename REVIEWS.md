@@ -43,3 +43,67 @@ hotel here has 100 rooms and a room cost of 400, and the dates are in June 2035.
    The only way around it is a role at each, and every role can also change things there.
 4. **A suggested hotel may refuse the offer.** With 1,000 open offers, Tulum is still suggested at 64,000, and
    entering the terms there gets 409. NOTES.md says so, and it should be rare.
+
+## 2027-01-09, second review, at 291a30f
+**One bug found,** and two more gaps for the owner. Every hotel in the examples has 100 rooms, a room cost of 400
+and a forecast for January 2027, and it's 9 January there. Move the dates to try them on another day.
+
+### Bug: an approval lets in guests whose day of arrival is over, so the next deal's loss is hidden
+**Input.** The priorities are the initial ones, and the forecast has:
+
+| Stays | Arrival | Nights | Rate |
+|-|-|-|-|
+| 100 | 10 January | 7 | 3,000 |
+| 100 | 8 January | 4 | 1,000 |
+| 100 | 11 January | 1 | 3,500 |
+
+The week-long stays fill the hotel, so the guests of 8 January were turned away, and their day is over.
+1. Sales enter A, 40 rooms on 16 January at 20,000. It displaces 40 weeks, and its `replacements` are 40 of the
+   one-night stays on 11 January, and rightly none from 8 January. The revenue manager approves its profit of 180,000.
+2. Sales enter B, 40 rooms on 11 January at 2,900. The revenue manager approves it.
+
+**The right answer.** B takes the rooms of the 40 one-night stays that A was just credited with. So its
+`displaced_income` is 140,000 and its profit is -24,000, and the revenue manager gets 403 `loses_money`. Rule 1 in
+NOTES.md says that no stay whose day of arrival is over replaces a displaced one, and rule 5 that only the general
+manager approves a loss. The program gives just this answer if the stays of 8 January are left out of the forecast.
+It also gives 156,000, which is 180,000 less 24,000, for the same rooms and rates as one offer.
+
+**What the program did.** B lists as `displaced` 40 stays from 8 January, which never had a room. It shows a
+`displaced_income` of 160,000 and a profit of 4,000, and goes to the revenue manager, whose approval gets 200 and
+records those figures. The two approvals add up to 184,000. No hold ends and nothing is amended, so neither the known
+limits nor gap 2 above cover it. I also saw it with the forecast and both offers entered on 8 January, and the
+approvals made after a real midnight.
+
+### For the owner to decide
+These go on from the numbers above.
+
+5. **Shrinking a hotel can make guests who are staying there vanish from the figures.** The forecast has just 40
+   stays of seven nights from 8 January at 3,000, and a confirmed group had the other 60 rooms on 8 January. On
+   9 January the administrator cuts the capacity to 60. An offer of 60 rooms on 10 January at 1,000 then displaces
+   nobody and shows a profit of 36,000, and the revenue manager approves it. It really displaces all 40 and loses
+   692,000, as the program says if there was no earlier group. The known limit says that a hotel has the same size
+   on every night, but not that this can hide a loss. The forecast already has just the guests who came, so
+   replacing it is no way around.
+6. **Changing the priorities also decides past arrivals again.** Take the first two entries of the bug's forecast,
+   with those of 8 January in `loyalty`, and no other group. B loses 628,000. Once the administrator lists `loyalty`
+   first, B displaces those guests, who were turned away the day before. It shows a profit of 4,000, and the revenue
+   manager approves it.
+
+Gap 2 also happens if sales withdraw a confirmed group after its stay, which turned an offer's -56,000 into 36,000.
+
+### What else I tried
+On the built server, where the last review didn't look. None of it showed a bug.
+- The full quota of 100,000 offers, 500 of them open: the refusal of one more, steps, paging with filters (under
+  40 ms a page) and a kill. I took confirmed groups only to 8,000 (about 25 ms a step).
+- Data written by 10fe490, d6fafa5 and 9d611af, with offers of every status, an old counter at a loss and an
+  idempotency key. It all reads the same now, and those builds refuse to start on today's data.
+- A journal that's cut short, has a changed byte or is missing, and a data folder that's reached by a link or moved
+  while in use. The server refuses to start or to write, except that after a kill it takes a cut journal or a bad
+  last line for a torn write, drops what follows and logs that.
+- 100 hotels with the largest forecasts (other hotels in 3 s), 100 long segment names, and 24 slow reads at once
+  beside writes. Full memory, and a repeated key whose reply was too large to keep.
+- The end of the day in about 600 time zones, around each clock change of 2028 and 2100, against Python's. Of the
+  2,198 days, 42 differ. Those that I looked at are in Canada and Morocco, and I put them down to Python's older
+  data (2025b against 2026f).
+- Staff names with accents, capitals, spaces and look-alike letters, a logout across a kill, and the hotels' cursor
+  for someone who sees only some.
