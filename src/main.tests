@@ -8,7 +8,7 @@ import server/access_test { Customer }
 import server/request_search
 import server/scenarios { Reply, TestClient, anonymous, as_user, day, wait }
 import server/two_worlds
-import ./forecast { Stay }
+import ./forecast { Stay, StayLength }
 import ./hotel { Rooms }
 import ./model { beds_of, forecast_of, Guests, Inn, march, Party, priorities_by, room_cost, Worth }
 import ./model_desk { Capacity, Days, Desk, Manager, Move, Stated }
@@ -1079,24 +1079,6 @@ test "a lapse can be saved after the group has left, though the hotel is now too
   })
 }
 
-test "an amendment that frees rooms late shows its cost once the forecast has the guests who came" {
-  with_server(() => {
-    skip_to_2035(12)
-    team = open_large_hotel()
-    offer = team.enter(party(40))
-    expect step(team.general, offer, "approve", stating(-118_000)).status() == 200
-    wait(2 * day)
-    late = team.amend(offer, party(30))
-    expect late.json_at("amendment.evaluation.figures.profit") == "48000.00"
-    expect late.json_at("amendment.current_profit") == "-118000.00"
-
-    team.forecast_week(60)
-    corrected = team.revenue.get(offer)
-    expect corrected.json_at("amendment.evaluation.figures.profit") == "48000.00"
-    expect corrected.json_at("amendment.current_profit") == "64000.00"
-  })
-}
-
 // ## Other hotels
 // A `Team` here has the same three people as the chain's others.
 
@@ -1137,15 +1119,15 @@ fn Team.appoint(self, name: Str, role: Str) {
 }
 
 fn Team.forecast_week(self, rooms: Rooms, last_night: Str = "2035-06-30") {
-  week = Stay {
-    segment: "direct",
-    arrival: party(day_of_june: 13).arrival,
-    nights: 7,
-    rooms,
-    rate: 3000,
-  }
+  stays: List<Stay> = if rooms == 0 { [] } else { [stays_of(rooms, 13, nights: 7, rate: 3000)] }
+  @forecast(stays, last_night)
+}
 
-  stays: List<Stay> = if rooms == 0 { [] } else { [week] }
+fn stays_of(rooms: Rooms, day_of_june: Int, nights: StayLength, rate: Rate) -> Stay {
+  Stay { segment: "direct", arrival: party(day_of_june: day_of_june).arrival, nights, rooms, rate }
+}
+
+fn Team.forecast(self, stays: List<Stay>, last_night: Str = "2035-06-30") {
   body = json.object()
     .put("first_night", "2035-06-01")
     .put("last_night", last_night)
@@ -1157,7 +1139,8 @@ fn Team.forecast_week(self, rooms: Rooms, last_night: Str = "2035-06-30") {
 // `offer` is the path of a party at Playa, which loses 118,000 if that has its 70 stays.
 data Chain { playa: Team, others: List<Team>, offer: Text }
 
-fn open_chain(plans: [Plan], first: Plan = plan("Playa", 70)) -> Chain {
+// Returns the team at the chain's first hotel.
+fn open_first(first: Plan) -> Team {
   people = Team {
     path: "",
     root: log_in("root"),
@@ -1166,7 +1149,11 @@ fn open_chain(plans: [Plan], first: Plan = plan("Playa", 70)) -> Chain {
     general: sign_up("gil"),
   }
 
-  playa = people.open(first)
+  people.open(first)
+}
+
+fn open_chain(plans: [Plan], first: Plan = plan("Playa", 70)) -> Chain {
+  playa = open_first(first)
   Chain { playa, others: plans.map(new => playa.open(new)), offer: playa.enter(party(40), "Party") }
 }
 
@@ -1323,6 +1310,206 @@ test "a hotel is only suggested to its own staff, whatever their role, and takes
     // The administrator needs a role there too.
     chain.playa.appoint("root", "general_manager")
     expect suggested(chain.playa.root.get("{chain.offer}/other_hotels")) == []
+  })
+}
+
+// ## Days that are over
+// These are at a hotel like README.md's resort, in June 2035.
+
+// It's 04:00 on this day at the hotel.
+fn open_on(day_of_june: Int, stays: List<Stay>) -> Team {
+  skip_to_2035(day_of_june)
+  team = open_first(Plan { name: "Playa", stays: none })
+  team.forecast(stays)
+  team
+}
+
+fn Team.profit(self, offer: Str) -> Text { @sales.get(offer).json_at("evaluation.figures.profit") }
+
+// The rooms and the day of arrival of each stay that the offer displaces.
+fn Team.displaced(self, offer: Str) -> List<Text> {
+  reply = @sales.get(offer)
+  List.filled_by(reply.int_at("evaluation.displaced.size"), i => {
+    stay = "evaluation.displaced.{i}"
+    "{reply.int_at("{stay}.rooms")} from {reply.text_at("{stay}.arrival")}"
+  })
+}
+
+// The week from 10 June fills the hotel, and shuts out the other two.
+fn crowded_june() -> List<Stay> {
+  [
+    stays_of(100, 10, 7, rate: 3000),
+    stays_of(100, 8, 4, rate: 1000),
+    stays_of(100, 11, 1, rate: 3500),
+  ]
+}
+
+// The first displaces 40 of those weeks, and the second wants a night that they leave.
+fn group_a() -> Terms { party(40, rate: 20_000) }
+fn group_b() -> Terms { party(40, rate: 2900, day_of_june: 11) }
+
+test "an approval doesn't let in guests who were turned away, so the next deal's loss is shown" {
+  entered_on = each(8, 9)
+  with_server(() => {
+    team = open_on(entered_on, crowded_june())
+    (a, b) = (team.enter(group_a(), "A"), team.enter(group_b(), "B"))
+    wait((9 - entered_on) * day)
+    expect step(team.revenue, a, "approve").json_at("approval.figures.profit") == "180000.00"
+    for is_restarted in [false, true] {
+      if is_restarted {
+        scenarios.kill()
+        scenarios.start([])
+      }
+
+      expect team.displaced(b) == ["40 from 2035-06-11"] and team.profit(b) == "-24000.00"
+      expect team.sales.get(b).json_at("evaluation.figures.displaced_income") == "140000.00"
+      expect team.queues() == ([], ["B"])
+      expect error_of(step(team.revenue, b, "approve")) == "403 loses_money"
+    }
+  })
+}
+
+test "guests that an approval lets in on their day of arrival come, and can be displaced later" {
+  with_server(() => {
+    team = open_on(8, crowded_june())
+    a = team.enter(group_a())
+    expect team.sales.get(a).int_at("evaluation.replacements.size") == 1
+    expect team.sales.get(a).text_at("evaluation.replacements.0.arrival") == "2035-06-08"
+    expect team.sales.get(a).int_at("evaluation.replacements.0.rooms") == 40
+    expect step(team.revenue, a, "approve").json_at("approval.figures.profit") == "152000.00"
+
+    wait(day)
+    b = team.enter(group_b())
+    expect team.displaced(b) == ["40 from 2035-06-08"] and team.profit(b) == "4000.00"
+    expect step(team.revenue, b, "approve").status() == 200
+  })
+}
+
+// A group that takes the whole hotel on 14 June shuts out the week, and lets in the dearer night.
+fn cheap_week() -> List<Stay> {
+  [stays_of(100, 13, 7, rate: 500), stays_of(100, 16, 1, rate: 3400)]
+}
+
+fn whole_hotel() -> Terms { party(100, rate: 5000, day_of_june: 14) }
+
+test "a hold that outlasts a day of arrival has turned its guests away, even if the server was down" {
+  (expiry, have_come) = each(
+    ("", false),
+    (until("2035-06-14T05:00:00Z"), false),  // the midnight that ends 13 June
+    (until("2035-06-14T04:59:59.999Z"), true),
+    (until("2035-06-13T17:00:00Z"), true),
+  )
+  with_server(() => {
+    team = open_on(12, cheap_week())
+    (hold, offer) = (team.enter(whole_hotel()), team.enter(party(40)))
+    expect step(team.revenue, hold, "approve", expiry).status() == 200
+    expect team.profit(offer) == "-56000.00"
+
+    scenarios.kill()
+    wait(3 * day)
+    scenarios.start([])
+    expect team.sales.get(hold).text_at("status") == "expired"
+
+    // It's the same before the expiry is saved, by another entry, and after.
+    for _ in 0..2 {
+      expect team.profit(offer) == if have_come { "36000.00" } else { "-56000.00" }
+      expect team.displaced(offer) == ["40 from 2035-06-{if have_come { 13 } else { 16 }}"]
+      _ = team.enter(party())
+    }
+  })
+}
+
+test "withdrawing a group doesn't let in the guests that it turned away" {
+  with_server(() => {
+    team = open_on(12, cheap_week())
+    (hold, offer) = (team.enter(whole_hotel()), team.enter(party(40)))
+    expect step(team.revenue, hold, "approve").status() == 200
+    expect step(team.sales, hold, "confirm").status() == 200
+    wait(3 * day)
+    expect step(team.sales, hold, "withdraw").status() == 200
+    expect team.displaced(offer) == ["40 from 2035-06-16"] and team.profit(offer) == "-56000.00"
+  })
+}
+
+test "saving a forecast settles its past arrivals afresh, and changes no approval" {
+  with_server(() => {
+    team = open_on(9, crowded_june())
+    (a, b) = (team.enter(group_a()), team.enter(group_b()))
+    expect step(team.revenue, a, "approve").status() == 200
+    expect team.profit(b) == "-24000.00"
+    team.forecast(crowded_june())
+    expect team.profit(b) == "4000.00"
+    team.forecast([crowded_june()[0], crowded_june()[2]])
+    expect team.profit(b) == "-24000.00"
+    expect team.sales.get(a).json_at("approval.figures.profit") == "180000.00"
+  })
+}
+
+fn loyal_june() -> List<Stay> {
+  [crowded_june()[0], Stay { ..crowded_june()[1], segment: "loyalty" }]
+}
+
+test "neither new priorities nor more rooms let in guests who were turned away, at any hotel" {
+  saved_on = each(8, 9)
+  with_server(() => {
+    playa = open_on(saved_on, loyal_june())
+    tulum = playa.open(Plan { name: "Tulum", stays: none })
+    tulum.forecast(loyal_june())
+    offers = [playa, tulum].map(team => team.enter(group_b()))
+    wait((9 - saved_on) * day)
+    for offer in offers { expect playa.profit(offer) == "-628000.00" }
+    expect playa.root.put("/priorities", loyalty_first).status() == 200
+    for offer in offers { expect playa.profit(offer) == "-628000.00" }
+
+    expect playa.root.patch(playa.path, `{"capacity":140}`).status() == 200
+    expect playa.displaced(offers[0]) == [] and playa.profit(offers[0]) == "100000.00"
+  })
+}
+
+test "priorities that change on a day of arrival decide who comes that day" {
+  with_server(() => {
+    team = open_on(8, loyal_june())
+    expect team.root.put("/priorities", loyalty_first).status() == 200
+    wait(day)
+    expect team.profit(team.enter(group_b())) == "4000.00"
+  })
+}
+
+test "an amendment that frees rooms late isn't credited with guests who were turned away" {
+  with_server(() => {
+    team = open_on(12, [stays_of(70, 13, 7, rate: 3000)])
+    offer = team.enter(party(40))
+    expect step(team.general, offer, "approve", stating(-118_000)).status() == 200
+    wait(2 * day)
+    late = team.amend(offer, party(30))
+    expect late.json_at("amendment.evaluation.figures.profit") == "48000.00"
+    expect late.json_at("amendment.current_profit") == "64000.00"
+
+    // Listing just the guests who came makes no difference.
+    team.forecast_week(60)
+    expect team.revenue.get(offer).body == late.body
+  })
+}
+
+test "guests who came can have their rooms back, if the group that displaced them goes" {
+  with_server(() => {
+    team = open_on(12, [stays_of(70, 13, 7, rate: 3000)])
+    offer = team.enter(party(40))
+    wait(2 * day)
+    expect step(team.general, offer, "approve", stating(-118_000)).status() == 200
+    expect team.amend(offer, party(30)).json_at("amendment.current_profit") == "-118000.00"
+    expect step(team.sales, offer, "withdraw").status() == 200
+    expect team.profit(team.enter(party(40))) == "-118000.00"
+  })
+}
+
+test "a suggested hotel's figures go by the guests who came there" {
+  with_server(() => {
+    playa = open_on(9, crowded_june())
+    expect step(playa.revenue, playa.enter(group_a()), "approve").status() == 200
+    casita = playa.open(Plan { ..plan("Casita", 0), capacity: 30 })
+    expect suggested(casita.sales.get("{casita.enter(group_b())}/other_hotels"))
+      == ["Playa -24000.00"]
   })
 }
 
