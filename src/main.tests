@@ -10,7 +10,9 @@ import server/scenarios { Reply, TestClient, anonymous, as_user, day, wait }
 import server/two_worlds
 import ./forecast { Stay, StayLength }
 import ./hotel { Rooms }
-import ./model { beds_of, forecast_of, Guests, Inn, march, Party, priorities_by, room_cost, Worth }
+import ./model {
+  Night, Nights, beds_of, forecast_of, Guests, Inn, march, Party, priorities_by, room_cost, Worth,
+}
 import ./model_desk { Capacity, Days, Desk, Manager, Move, Stated }
 import ./money { Money, Rate }
 import ./priorities { Ranking }
@@ -1690,7 +1692,7 @@ fn Trial.happen(edit self, event: Event) {
     }
     :reforecast(guests) => {
       expect_outcome(revenue.put("{path}/forecast", json.encode(forecast_of(guests))), true)
-      @desk.inn.forecast = guests
+      @desk.reforecast(guests)
     }
     :rank(ranking) => {
       expect_outcome(root.put("/priorities", json.encode(priorities_by(ranking))), true)
@@ -1852,6 +1854,64 @@ test "the server agrees with the plain model about amendments" (
     }
 
     trial.play(turns, last_forecast)
+  })
+}
+
+// Few turns change who has a room just after a day has ended, in a hotel that's full and has an
+// offer that would show it. Here each day or two is followed by such a change, and each night has
+// an offer.
+type Upset =
+  | nothing
+  | approve(Party)
+  | withdraw(Back)
+  | amend(Back, Party)
+  | resize(Capacity)
+  | rank(Ranking)
+  | reforecast
+
+type Pause = Int where 0 <= it <= 3
+
+fn Trial.upset(edit self, upset: Upset, forecast: [Guests]) {
+  match upset {
+    :nothing => {}
+    :approve(party) => {
+      @happen(:enter(Party { ..party, day: max(party.day, min(@desk.today, 10)) }))
+      @make(@offers.size - 1, :approve(:gil, :just_that))
+    }
+    :withdraw(back) => @make(@offers.size - 1 - back, :withdraw)
+    :amend(back, party) => {
+      at = @offers.size - 1 - back
+      @make(at, :amend(party))
+      @compare()
+      @make(at, :approve(:gil, :just_that))
+    }
+    :resize(capacity) => @happen(:resize(capacity))
+    :rank(ranking) => @happen(:rank(ranking))
+    :reforecast => @happen(:reforecast(copy forecast))
+  }
+}
+
+test "the server agrees with the plain model about who came, whatever changes afterwards" (
+  forecast: [Guests; 16],
+  held: [(Party, Bool); 3],
+  days: [(Pause, Upset); 7],
+) {
+  set_time_limit(5m)
+  with_server(() => {
+    night: Nights = [Night { rooms: 2, tens: 1 }]
+    var trial =
+      start_trial(forecast, List.filled_by(9, i => Party { day: i + 2, nights: night, meals: [] }))
+    for (party, is_confirmed) in held {
+      trial.upset(:approve(party), forecast)
+      if is_confirmed { trial.make(trial.offers.size - 1, :confirm) }
+    }
+
+    for (pause, upset) in days {
+      if pause > 0 { trial.happen(:wait(pause)) }
+      trial.compare()
+      trial.upset(upset, forecast)
+      trial.compare()
+    }
   })
 }
 

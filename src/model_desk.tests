@@ -1,6 +1,6 @@
 // A plain model of a hotel's offers, as they go through their steps. Its time is whole days, and it
 // finds the holds by looking at every offer.
-import ./model { beds_of, Inn, Party, Worth }
+import ./model { beds_of, Guests, Inn, Party, Worth }
 import ./offer_views { Stage }
 
 // Rita is the revenue manager. Gil is the general manager, until he's demoted.
@@ -186,8 +186,18 @@ pub fn Desk.resize(edit self, capacity: Capacity) -> Bool {
   true
 }
 
+pub fn Desk.reforecast(edit self, take forecast: List<Guests>) {
+  @inn.forecast = forecast
+  @inn.close_doors(@held(), @today - 1)
+}
+
 pub fn Desk.wait(edit self, days: Days) {
-  @today += days
+  for _ in 0..days { @end_day() }
+}
+
+fn Desk.end_day(edit self) {
+  @inn.close_doors(@held(), @today)
+  @today += 1
   for edit deal in @deals {
     if deal.stage is :pending | :countered | :approved and deal.ends <= @today {
       deal.stage = :expired
