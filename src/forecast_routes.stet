@@ -28,8 +28,8 @@ fn show_priorities(caller: SignedIn<Text>, request: Request) -> Priorities {
 }
 
 fn set_priorities(caller: Staff<Text>, request: Request, priorities: Priorities) -> Response {
-  database.write(request, caller, (state, _) => {
-    state.priorities = priorities
+  database.write(request, caller, (state, tx) => {
+    state.set_priorities(priorities, tx.now)
     http.json_of(200, priorities)
   })
 }
@@ -51,7 +51,7 @@ fn upload(
   forecast = body.read()
   database.write(request, caller, (state, tx) => {
     viewer = access.permit(state, tx.user_id, hotel, :forecast)
-    state.forecasts.put(viewer.hotel_id, forecast)
+    state.set_forecast(viewer.hotel_id, viewer.hotel, forecast, tx.now)
     http.empty(204)
   })
 }

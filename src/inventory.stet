@@ -33,25 +33,23 @@ fn Inventory.add(edit self, hold: Block) {
   }
 }
 
-// The same, once a group that holds these terms' rooms has given them back. A group that has
-// already left may never have been added, and then has none to give.
-pub fn Inventory.without(self, terms: Terms) -> Inventory {
-  claim result.capacity == @capacity
+// Gives back a hold's rooms. A group that has already left may never have been added, and then has
+// none to give.
+pub fn Inventory.release(edit self, hold: Block) {
+  claim @capacity == old @capacity
   claim every night: Int {
-    result.held_on(night) == max(@held_on(night) - terms.rooms_on(night), 0)
+    @held_on(night) == max((old self).held_on(night) - hold.rooms_on(night), 0)
   }
 
-  var held = copy @held
-  for night in terms.start()..terms.end() {
+  start = hold.arrival.day_number()
+  for night in start..start + hold.rooms.size {
     invariant every other: Int {
-      (held.get(other) else 0)
-        == max(@held_on(other) - if other < night { terms.rooms_on(other) } else { 0 }, 0)
+      @held_on(other)
+        == max((old self).held_on(other) - if other < night { hold.rooms_on(other) } else { 0 }, 0)
     }
 
-    held[night] = max(@held_on(night) - terms.rooms_on(night), 0)
+    @held[night] = max(@held_on(night) - hold.rooms_on(night), 0)
   }
-
-  Inventory { capacity: @capacity, held }
 }
 
 pub fn Inventory.held_on(self, night: Int) -> Size { @held.get(night) else 0 }

@@ -1519,7 +1519,7 @@ test "a suggested hotel's figures go by the guests who came there" {
 
 // The bytes that the server asks for, over one request of each kind about two small offers. It
 // leaves out a list, which copies each offer that it looks at, but only one at a time.
-fn Team.cost_of_a_days_work(self) -> Int {
+fn Team.cost_of_a_days_work(self, smaller: Rooms) -> Int {
   terms = group(12, [1], rate: 150)
   sim.bytes_allocated(() => {
     (signed, dropped) = (@enter(terms), @enter(terms))
@@ -1532,10 +1532,17 @@ fn Team.cost_of_a_days_work(self) -> Int {
       step(@revenue, dropped, "approve"),
       step(@sales, dropped, "withdraw"),
       @sales.get("{@path}/nights?from=2027-06-11"),
-      @root.patch(@path, `{"capacity":9}`),
+      @root.patch(@path, json.object().put("capacity", smaller).finish()),
     ]
     expect replies.all(reply => reply.status() == 200)
   })
+}
+
+// Depending on the order of the server's tasks, 128 KiB of one write may be counted with the next,
+// and so with another day. The median leaves that out.
+fn Team.usual_cost(self) -> Int {
+  expect @root.patch(@path, `{"capacity":20}`).status() == 200
+  List.filled_by(5, i => @cost_of_a_days_work(smaller: 19 - i)).sorted()[2]
 }
 
 test "no request takes more memory because a hotel's other offers have more text" {
@@ -1554,7 +1561,7 @@ test "no request takes more memory because a hotel's other offers have more text
     }
 
     // This is less than one copy of one catering list.
-    expect lavish.cost_of_a_days_work() - plain.cost_of_a_days_work() < 80_000
+    expect lavish.usual_cost() - plain.usual_cost() < 80_000
   })
 }
 

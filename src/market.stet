@@ -120,7 +120,33 @@ pub fn Market.without(self, held: Terms) -> Market {
     result.inventory.held_on(night) == max(@inventory.held_on(night) - held.rooms_on(night), 0)
   }
 
-  allocated(@inventory.without(held), @room_cost, @tonight, @forecast, @stays)
+  var inventory = copy @inventory
+  inventory.release(held.block())
+  allocated(inventory, @room_cost, @tonight, @forecast, @stays)
+}
+
+// The stays and the free rooms as `allocate` takes them, with nights counted from `first_night`.
+data Layout { first_night: DayNumber, free: List<Rooms>, demands: List<Demand> }
+
+fn lay_out(stays: [Stay], inventory: Inventory) -> Layout {
+  first_night = stays.map(stay => stay.start()).min() else 0
+  end = stays.map(stay => stay.end()).max() else 0
+  free = List.filled_by(end - first_night, at => inventory.free_on(first_night + at))
+  demands = stays.map(stay => {
+    Demand { start: stay.start() - first_night, end: stay.end() - first_night, rooms: stay.rooms }
+  })
+
+  Layout { first_night, free, demands }
+}
+
+// What a Market of these stays, which are in order of priority, would have as `sold`.
+pub fn rooms_sold(stays: [Stay], inventory: Inventory) -> List<Rooms> {
+  claim is_allocation(stays, all_wanted(stays), result, inventory, none)
+
+  Layout { first_night, free, demands } = lay_out(stays, inventory)
+  sold = allocate(demands, free)
+  proof allocates_stays(stays, all_wanted(stays), demands, first_night, free, sold, inventory, none)
+  sold
 }
 
 // `stays` are the forecast's, in order of priority.
@@ -131,13 +157,7 @@ fn allocated(
   take forecast: Frozen<Forecast?>,
   take stays: Frozen<List<Stay>>,
 ) -> Market {
-  first_night = stays.map(stay => stay.start()).min() else 0
-  end = stays.map(stay => stay.end()).max() else 0
-  free = List.filled_by(end - first_night, at => inventory.free_on(first_night + at))
-  demands = stays.map(stay => {
-    Demand { start: stay.start() - first_night, end: stay.end() - first_night, rooms: stay.rooms }
-  })
-
+  Layout { first_night, free, demands } = lay_out(stays, inventory)
   sold = allocate(demands, free)
   proof allocates_stays(stays, all_wanted(stays), demands, first_night, free, sold, inventory, none)
   remaining = List.filled_by(stays.size, i => {

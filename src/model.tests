@@ -77,12 +77,12 @@ fn Inn.book_guests(self, edit beds: List<Int>, gone: fn(Int, Guests) -> Bool) ->
   bookings
 }
 
-// Guests who should have come by the end of this day, and have no room, go elsewhere for good.
-pub fn Inn.close_doors(edit self, held: [Party], day: Int) {
+// Guests who arrive on these days, and have no room, go elsewhere for good.
+pub fn Inn.close_doors(edit self, held: [Party], first: Int, last: Int) {
   var beds = beds_of(held), left = List<Guests>()
   bookings = @book_guests(edit beds, (_, _) => false)
   for place, guest in @queue() {
-    if guest.day > day or not bookings.turned_away.has(place) { left.push(guest) }
+    if not (first <= guest.day <= last) or not bookings.turned_away.has(place) { left.push(guest) }
   }
 
   @forecast = left

@@ -188,7 +188,7 @@ pub fn Desk.resize(edit self, capacity: Capacity) -> Bool {
 
 pub fn Desk.reforecast(edit self, take forecast: List<Guests>) {
   @inn.forecast = forecast
-  @inn.close_doors(@held(), @today - 1)
+  @inn.close_doors(@held(), 1, @today - 1)
 }
 
 pub fn Desk.wait(edit self, days: Days) {
@@ -196,7 +196,7 @@ pub fn Desk.wait(edit self, days: Days) {
 }
 
 fn Desk.end_day(edit self) {
-  @inn.close_doors(@held(), @today)
+  @inn.close_doors(@held(), @today, @today)
   @today += 1
   for edit deal in @deals {
     if deal.stage is :pending | :countered | :approved and deal.ends <= @today {

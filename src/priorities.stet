@@ -20,9 +20,16 @@ pub fn Priorities.ranked(self, stays: [Stay]) -> List<Stay> {
   claim is_permutation(result, stays)
   claim @is_in_order(result)
 
-  stays.sorted_by(stay => {
-    (@place(stay.segment), -@merit(stay), -stay.income().units, stay.start(), stay.nights)
-  })
+  stays.sorted_by(stay => @rank(stay))
+}
+
+// The same order, as positions in `stays`.
+pub fn Priorities.order(self, stays: [Stay]) -> List<Size> {
+  List<Size>.filled_by(stays.size, at => at).sorted_by(at => @rank(stays[at]))
+}
+
+fn Priorities.rank(self, stay: Stay) -> (Int, Int, Int, Int, Int) {
+  (@place(stay.segment), -@merit(stay), -stay.income().units, stay.start(), stay.nights)
 }
 
 fn Priorities.place(self, segment: Segment) -> Int { @segments.find(segment) else @segments.size }

@@ -25,6 +25,7 @@ pub spec fn look_alike(a: State, b: State, user_id: Str) -> Bool {
 
 spec fn agree_on(a: State, b: State, hotel_id: Str) -> Bool {
   a.forecasts.row(hotel_id) == b.forecasts.row(hotel_id)
+    and a.arrivals.row(hotel_id) == b.arrivals.row(hotel_id)
     and every id: Text { a.offers.row((hotel_id, id)) == b.offers.row((hotel_id, id)) }
 }
 

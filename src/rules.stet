@@ -8,7 +8,7 @@ pub State is saved_state.Stored {
 
   fn rules(before: State, after: State, edit tx: Tx) {
     // A new table won't compile until it's listed here.
-    State { priorities, hotels, staff, forecasts, offers } = after
+    State { priorities, hotels, staff, forecasts, arrivals: _, offers } = after
 
     is_administrator = tx.role >= administrator
     by_administrator = hotels.all_changes(before.hotels, (_, _, _) => is_administrator)

@@ -3,6 +3,7 @@ part rules, proofs/state
 
 import server/saved_state { Tx }
 import server/store
+import ./arrivals { Arrivals }
 import ./evaluation { evaluate }
 import ./forecast { Forecast }
 import ./hotel { Hotel, Role }
@@ -43,6 +44,7 @@ pub type State {
   // By hotel and account.
   pub staff: store.Table<(Text, Text), Role, store.InMemory, StaffIndexes> = store.Table(),
   pub forecasts: store.Table<Text, Forecast> = store.Table(),  // by hotel
+  pub arrivals: store.Table<Text, Arrivals> = store.Table(),   // by hotel, for its forecast
 
   // By hotel and id.
   pub offers: store.Table<(Text, Text), Offer, store.InMemory, OfferIndexes> = store.Table(),
@@ -137,8 +139,56 @@ pub fn State.live_holds(self, hotel_id: Str, from_night: Int, now: Moment) -> Li
   blocks
 }
 
+fn State.saved_arrivals(self, hotel_id: Str) -> Arrivals {
+  @arrivals.get(hotel_id) else Arrivals {}
+}
+
+// The hotel's first day of arrival that isn't saved as settled, if it's before `day`.
+fn State.first_due(self, hotel_id: Str, day: Int) -> Int? {
+  saved = @saved_arrivals(hotel_id)
+  try @forecasts.read(hotel_id, forecast => saved.first_due(forecast.stays, day))
+}
+
+// Who came before this day, whether or not that has been saved.
+pub fn State.arrivals_before(self, hotel_id: Str, hotel: Hotel, day: Int) -> Arrivals {
+  saved = @saved_arrivals(hotel_id)
+  if @first_due(hotel_id, day) is none { return saved }
+  @forecasts.read(hotel_id, forecast => {
+    holds = @holds(hotel_id, forecast.earliest_night())
+    saved.settled_before(day, forecast.stays, hotel, holds, @priorities)
+  }) else panic("an entry of it is due")
+}
+
+// The hotel's forecast, with just the guests who came for the days that are over.
+pub fn State.settled_forecast(self, hotel_id: Str, hotel: Hotel, now: Moment) -> Forecast? {
+  forecast = try @forecasts.get(hotel_id)
+  @arrivals_before(hotel_id, hotel, hotel.tonight(now)).applied_to(forecast)
+}
+
+// Call this before changing anything that the hotel's guests are allocated by.
+pub fn State.settle(edit self, hotel_id: Str, now: Moment) {
+  hotel = @hotels.get(hotel_id) else return
+  tonight = hotel.tonight(now)
+  if @first_due(hotel_id, tonight) is none { return }
+  @arrivals.put(hotel_id, @arrivals_before(hotel_id, hotel, tonight))
+}
+
+pub fn State.set_priorities(edit self, priorities: Priorities, now: Moment) {
+  for hotel_id in @hotels.all().keys() { @settle(hotel_id, now) }
+  @priorities = priorities
+}
+
+// Nobody knows who really came, so its past arrivals are settled by the allocation at this moment.
+pub fn State.set_forecast(edit self, hotel_id: Str, hotel: Hotel, forecast: Forecast, now: Moment) {
+  holds = @holds(hotel_id, forecast.earliest_night()).filter(hold => hold.lasts_past(now))
+  arrivals =
+    Arrivals {}.settled_before(hotel.tonight(now), forecast.stays, hotel, holds, @priorities)
+  @arrivals.put(hotel_id, arrivals)
+  @forecasts.put(hotel_id, forecast)
+}
+
 pub fn State.market(self, hotel_id: Str, hotel: Hotel, now: Moment) -> Market {
-  claim result.is_for(hotel, @forecasts.row(hotel_id), @priorities)
+  claim result.is_for(hotel, @settled_forecast(hotel_id, hotel, now), @priorities)
   claim result.tonight == hotel.tonight(now)
 
   // It has every live hold and no other, on each night that's to come or that a stay wants.
@@ -148,7 +198,7 @@ pub fn State.market(self, hotel_id: Str, hotel: Hotel, now: Moment) -> Market {
     }
   }
 
-  forecast = @forecasts.get(hotel_id)
+  forecast = @settled_forecast(hotel_id, hotel, now)
 
   // Groups that have already left still count, since a forecast's stay may span their nights and
   // ours.
@@ -186,7 +236,7 @@ pub proof fn leaves_out_just_its_own_hold(
       and offer.holds_at(now)
       and state.market(hotel_id, hotel, now) returns market
       and market.without(offer.terms) returns others {
-    others.is_for(hotel, state.forecasts.row(hotel_id), state.priorities)
+    others.is_for(hotel, state.settled_forecast(hotel_id, hotel, now), state.priorities)
       and others.tonight == hotel.tonight(now)
       and every night: Int {
         if night >= hotel.tonight(now) or any stay in others.stays { stay.start() <= night } {
@@ -197,8 +247,9 @@ pub proof fn leaves_out_just_its_own_hold(
   }
 }
 
-// Call this before giving out rooms. An expiry that wasn't saved would be undone if the clock were
-// set back, and two groups would then hold the same rooms.
+// Call this before changing a hotel or its offers. An expiry that wasn't saved would be undone if
+// the clock were set back, and two groups would then hold the same rooms. It settles the days that
+// are over first, while the holds that lasted for them are still known.
 pub fn State.save_expiries(edit self, hotel_id: Str, now: Moment) {
   claim every key: (Text, Text) {
     @offers.row(key)
@@ -215,6 +266,7 @@ pub fn State.save_expiries(edit self, hotel_id: Str, now: Moment) {
     }
   }
 
+  @settle(hotel_id, now)
   @expire(hotel_id, @overdue_keys(hotel_id, now.micros()), now)
 }
 
@@ -226,6 +278,7 @@ pub fn State.has_expiry_backlog(self, hotel_id: Str, now: Moment) -> Bool {
 }
 
 pub fn State.save_some_expiries(edit self, hotel_id: Str, now: Moment) {
+  @settle(hotel_id, now)
   @expire(hotel_id, @first_overdue(hotel_id, now, expiries_per_change), now)
 }
 
