@@ -1477,6 +1477,29 @@ test "priorities that change on a day of arrival decide who comes that day" {
   })
 }
 
+test "guests who are staying don't vanish when the hotel shrinks below a night that's past" {
+  with_server(() => {
+    week: List<Stay> = [stays_of(40, 8, 7, rate: 3000)]
+    team = open_on(7, week)
+    earlier = team.enter(party(60, rate: 1000, day_of_june: 8))
+    expect step(team.revenue, earlier, "approve").status() == 200
+    expect step(team.sales, earlier, "confirm").status() == 200
+
+    wait(2 * day)
+    expect team.root.patch(team.path, `{"capacity":60}`).status() == 200
+    offer = team.enter(party(60, rate: 1000, day_of_june: 10))
+    for _ in 0..2 {
+      expect team.displaced(offer) == ["40 from 2035-06-08"] and team.profit(offer) == "-692000.00"
+      expect team.sales.get(offer).json_at("evaluation.figures.displaced_income") == "840000.00"
+      team.forecast(week)
+    }
+
+    // The list of nights goes by the hotel's present size.
+    expect team.sales.get("{team.path}/nights?from=2035-06-07&count=2").json_at("nights")
+      == `[{"night":"2035-06-07","held":0,"free":60},{"night":"2035-06-08","held":60,"free":0}]`
+  })
+}
+
 test "an amendment that frees rooms late isn't credited with guests who were turned away" {
   with_server(() => {
     team = open_on(12, [stays_of(70, 13, 7, rate: 3000)])
