@@ -22,7 +22,13 @@ pub data Meal { income_tens: FewOrNone, cost_tens: FewOrNone }
 pub type Meals = List<Meal> where it.size <= 2
 pub data Party { day: MarchDay, nights: Nights, meals: Meals }
 
-pub data Inn { forecast: List<Guests>, ranking: Ranking, capacity: Int = 6 }
+// `most_rooms` has each day that's over, with the most rooms that the hotel has had since.
+pub data Inn {
+  forecast: List<Guests>,
+  ranking: Ranking,
+  capacity: Int = 6,
+  most_rooms: Map<Int, Int> = Map(),
+}
 
 pub const room_cost = 7
 
@@ -62,8 +68,8 @@ data Bookings { income: Int = 0, turned_away: Set<Int> = Set() }  // by place in
 fn Inn.book_guests(self, edit beds: List<Int>, gone: fn(Int, Guests) -> Bool) -> Bookings {
   var bookings = Bookings {}
   for place, guest in @queue() {
-    if gone(place, guest)
-        or beds[guest.day..guest.day + guest.nights].any(used => used >= @capacity) {
+    nights = List.filled_by(guest.nights, i => guest.day + i)
+    if gone(place, guest) or nights.any(day => beds[day] >= (@most_rooms.get(day) else @capacity)) {
       bookings.turned_away.add(place)
       continue
     }

@@ -183,6 +183,7 @@ pub fn Desk.make(edit self, at: Int, move: Move) -> Bool {
 pub fn Desk.resize(edit self, capacity: Capacity) -> Bool {
   if beds_of(@held())[min(@today, 30)..].any(used => used > capacity) { return false }
   @inn.capacity = capacity
+  for day in 1..@today { @inn.most_rooms[day] = max(@inn.most_rooms[day], capacity) }
   true
 }
 
@@ -197,6 +198,7 @@ pub fn Desk.wait(edit self, days: Days) {
 
 fn Desk.end_day(edit self) {
   @inn.close_doors(@held(), @today, @today)
+  @inn.most_rooms[@today] = @inn.capacity
   @today += 1
   for edit deal in @deals {
     if deal.stage is :pending | :countered | :approved and deal.ends <= @today {
