@@ -62,7 +62,7 @@ pub fn Arrivals.settled_before(
     Stay { ..stays[entry], rooms: @came_with(entry) else stays[entry].rooms }
   })
 
-  var inventory = Inventory(hotel.capacity, holds.map(hold => hold.block))
+  var inventory = Inventory(hotel.capacity, holds.map(hold => hold.block), hotel.sizes_before(day))
   var endings = holds
     .filter_map(hold => Ending { day: hotel.tonight(try hold.expires_at), block: hold.block })
     .sorted_by(ending => -ending.day)

@@ -40,7 +40,7 @@ data HotelView is Json {
 }
 
 fn view(id: Str, hotel: Hotel) -> HotelView {
-  Hotel { name, currency, time_zone, capacity, room_cost } = hotel
+  Hotel { name, currency, time_zone, capacity, room_cost, .. } = hotel
   HotelView { id, name, currency, time_zone, capacity, room_cost }
 }
 
@@ -83,9 +83,8 @@ fn change(caller: Staff<Text>, request: Request, hotel: Str, changes: Changes) -
   database.write(request, caller, (state, tx) => {
     current = error.found(state.hotels.get(hotel))
     changed = Hotel {
-      ..current,
+      ..current.resized(changes.capacity else current.capacity, tx.now),
       name: changes.name else current.name,
-      capacity: changes.capacity else current.capacity,
       room_cost: changes.room_cost else current.room_cost,
     }
 

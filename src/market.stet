@@ -7,7 +7,7 @@ import time { DayNumber }
 import ./allocation { allocate, Demand, is_shut_out, occupied }
 import ./displacement { Displacement }
 import ./forecast { Forecast, Stay }
-import ./hotel { Hotel, Rooms }
+import ./hotel { Hotel, largest_on, Rooms }
 import ./inventory { Inventory }
 import ./money { Rate }
 import ./priorities { Priorities }
@@ -39,6 +39,7 @@ pub type Market {
 // Whether it has this hotel's rooms and costs, and just the forecast's stays, in the chain's order.
 pub spec fn Market.is_for(self, hotel: Hotel, forecast: Forecast?, priorities: Priorities) -> Bool {
   @inventory.capacity == hotel.capacity
+    and @inventory.former_sizes == hotel.sizes_before(@tonight)
     and @room_cost == hotel.room_cost
     and priorities.is_in_order(@stays)
     and if forecast is some(known) { is_permutation(@stays, known.stays) } else { @stays.size == 0 }
@@ -47,7 +48,8 @@ pub spec fn Market.is_for(self, hotel: Hotel, forecast: Forecast?, priorities: P
 // The rooms that the holds, and the group if there is one, leave for ordinary guests.
 pub spec fn rooms_left(inventory: Inventory, group: Terms?, night: Int) -> Int {
   taken = if group is some(terms) { terms.rooms_on(night) } else { 0 }
-  max(inventory.capacity - inventory.held_on(night) - taken, 0)
+  capacity = largest_on(night, inventory.capacity, inventory.former_sizes)
+  max(capacity - inventory.held_on(night) - taken, 0)
 }
 
 // How many rooms are occupied on this night, once the first few stays have been sold these rooms.
@@ -104,7 +106,7 @@ pub fn Market.new(
 
   stays = if forecast is some(known) { priorities.ranked(known.stays) } else { List<Stay>() }
   allocated(
-    Inventory(hotel.capacity, holds),
+    Inventory(hotel.capacity, holds, hotel.sizes_before(tonight)),
     hotel.room_cost,
     tonight,
     Frozen.of(forecast),
@@ -116,6 +118,7 @@ pub fn Market.new(
 pub fn Market.without(self, held: Terms) -> Market {
   claim result.stays == @stays and result.room_cost == @room_cost and result.tonight == @tonight
   claim result.inventory.capacity == @inventory.capacity
+  claim result.inventory.former_sizes == @inventory.former_sizes
   claim every night: Int {
     result.inventory.held_on(night) == max(@inventory.held_on(night) - held.rooms_on(night), 0)
   }
@@ -131,7 +134,7 @@ data Layout { first_night: DayNumber, free: List<Rooms>, demands: List<Demand> }
 fn lay_out(stays: [Stay], inventory: Inventory) -> Layout {
   first_night = stays.map(stay => stay.start()).min() else 0
   end = stays.map(stay => stay.end()).max() else 0
-  free = List.filled_by(end - first_night, at => inventory.free_on(first_night + at))
+  free = List.filled_by(end - first_night, at => inventory.left_for_stays(first_night + at))
   demands = stays.map(stay => {
     Demand { start: stay.start() - first_night, end: stay.end() - first_night, rooms: stay.rooms }
   })
