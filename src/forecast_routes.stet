@@ -3,6 +3,7 @@ import error
 import server/http { Request, Response, SignedIn, Staff }
 import server/verbs { Verbs }
 import ./access
+import ./backlog
 import ./desk
 import ./forecast { Forecast }
 import ./priorities { Priorities }
@@ -11,8 +12,11 @@ import ./state { database }
 pub fn add_routes(edit router: http.Router<Text>) {
   router.read("GET /priorities", show_priorities)
 
-  // allow(mass-assignment): the administrator sets every field of the priorities
-  router.write("PUT /priorities", set_priorities)
+  // It reads every hotel's forecast.
+  router.with(http.Options { cpu: 1s }, group => {
+    // allow(mass-assignment): the administrator sets every field of the priorities
+    group.write("PUT /priorities", set_priorities)
+  })
 
   router.read("GET /hotels/:hotel/forecast", show)
   router.with(http.Options { max_body: 16 << 20, cpu: 2s }, group => {
@@ -28,6 +32,7 @@ fn show_priorities(caller: SignedIn<Text>, request: Request) -> Priorities {
 }
 
 fn set_priorities(caller: Staff<Text>, request: Request, priorities: Priorities) -> Response {
+  backlog.settle_every_hotel()
   database.write(request, caller, (state, tx) => {
     state.set_priorities(priorities, tx.now)
     http.json_of(200, priorities)

@@ -1676,6 +1676,38 @@ test "a hotel keeps working after a whole quota of large amendments lapse togeth
   })
 }
 
+test "days are settled by their own holds, when there are too many for one change" {
+  is_patched = each(false, true)
+  with_server(() => {
+    // Each day, two guests want to stay until 31 August, and one more hold on that night expires.
+    team = open_on(1, [])
+    expect team.root.patch(team.path, `{"capacity":80}`).status() == 200
+    for day_of_june in 3..83 {
+      hold = team.enter(party(1, day_of_june: 92))
+      end = until("{party(day_of_june: day_of_june).arrival}T17:00:00Z")
+      expect step(team.revenue, hold, "approve", end).status() == 200
+    }
+
+    stays = List.filled_by(80, i => stays_of(2, i + 3, nights: 90 - i, rate: 3000))
+    team.forecast(stays, last_night: "2035-08-31")
+    offer = team.enter(party(80, day_of_june: 92))
+    scenarios.kill()
+    scenarios.move_clock(85 * day)
+    scenarios.start([])
+
+    later = Team { ..team, root: log_in("root"), sales: log_in("sam") }
+    one_each = stays.map(stay => "1 from {stay.arrival}")
+    expect later.displaced(offer) == one_each
+    if is_patched {
+      expect later.root.patch(team.path, `{"room_cost":1}`).status() == 200
+    } else {
+      expect later.root.put("/priorities", loyalty_first).status() == 200
+    }
+
+    expect later.displaced(offer) == one_each
+  })
+}
+
 // ## Against the plain model
 
 type Event =
@@ -1958,6 +1990,40 @@ test "an expired hold doesn't come back if the clock is set back after its rooms
     expect team.sales.get(first).text_at("status") == "expired"
     expect team.held() == [0, 6, 0]
   })
+}
+
+test "guests who were turned away stay away if the clock is set back to their day" {
+  with_server(() => {
+    team = open_on(8, crowded_june())
+    (a, b) = (team.enter(group_a()), team.enter(group_b()))
+    wait(day)
+    expect step(team.revenue, a, "approve").status() == 200
+    scenarios.move_clock(-day)
+    expect team.profit(b) == "-24000.00"
+  })
+}
+
+test "whatever fails, the day's first changes at once don't let in yesterday's guests" {
+  set_time_limit(5m)
+  with_server(() => {
+    team = open_on(8, loyal_june() + [crowded_june()[2]])
+    (a, b) = (team.enter(group_a()), team.enter(group_b()))
+    wait(day)
+    _ = simulate(() => tasks.map_index(3, i => team.change_the_market(i, a)))
+
+    // They all try again, in case they didn't get through.
+    for i in 0..3 { expect team.change_the_market(i, a).status() == 200 }
+    expect team.displaced(b) == ["40 from 2035-06-11"]
+  })
+}
+
+// Any of these would have let in guests from 8 June, on that day.
+fn Team.change_the_market(self, which: Int, offer: Str) -> Reply {
+  match which {
+    0 => approve_once(@revenue, offer)
+    1 => @root.put("/priorities", loyalty_first)
+    else => @root.patch(@path, `{"capacity":110}`)
+  }
 }
 
 test "an approval, an accepted counter and a smaller hotel can't all have the same rooms" {

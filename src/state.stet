@@ -165,12 +165,31 @@ pub fn State.settled_forecast(self, hotel_id: Str, hotel: Hotel, now: Moment) ->
   @arrivals_before(hotel_id, hotel, hotel.tonight(now)).applied_to(forecast)
 }
 
+pub fn State.has_days_to_settle(self, hotel_id: Str, now: Moment) -> Bool {
+  @hotels.get(hotel_id) is some(hotel) and @first_due(hotel_id, hotel.tonight(now)) is not none
+}
+
 // Call this before changing anything that the hotel's guests are allocated by.
-pub fn State.settle(edit self, hotel_id: Str, now: Moment) {
+fn State.settle(edit self, hotel_id: Str, now: Moment) {
   hotel = @hotels.get(hotel_id) else return
   tonight = hotel.tonight(now)
   if @first_due(hotel_id, tonight) is none { return }
   @arrivals.put(hotel_id, @arrivals_before(hotel_id, hotel, tonight))
+}
+
+// One change gets a second, and settling allocates the forecast again for each day on which a hold
+// expired. The largest takes some 4 ms.
+const allocations_per_change = 30
+
+pub fn State.settle_some(edit self, hotel_id: Str, now: Moment) {
+  hotel = @hotels.get(hotel_id) else return
+  var day = hotel.tonight(now)
+  due = @first_due(hotel_id, day) else return
+  if @first_overdue(hotel_id, now, allocations_per_change).size == allocations_per_change {
+    day = min(day, due + allocations_per_change)
+  }
+
+  @arrivals.put(hotel_id, @arrivals_before(hotel_id, hotel, day))
 }
 
 pub fn State.set_priorities(edit self, priorities: Priorities, now: Moment) {
