@@ -1,11 +1,10 @@
 // Who came on the days that are over. When a day ends, each of the forecast's entries that arrives
-// on it is settled with the rooms that it had in the day's last moment, and never has more after
-// that.
+// on it is settled with the rooms that it had in the day's last moment, and never has more again.
 //
 // Nothing runs at midnight. Every change to a hotel first saves the days that have ended, so
 // between changes only expiries happen, and the days since the last one can be worked out at any
 // time.
-import ./forecast { Forecast, Stay }
+import ./forecast { Stay }
 import ./hotel { Hotel, Rooms }
 import ./inventory { Inventory }
 import ./market { rooms_sold }
@@ -28,23 +27,22 @@ pub fn Arrivals.first_due(self, stays: [Stay], day: Int) -> Int? {
   if first < day { first } else { none }
 }
 
-// The forecast without the guests who were turned away.
-pub fn Arrivals.applied_to(self, take forecast: Forecast) -> Forecast {
-  Forecast { first_night, last_night, stays } = take forecast
-  Forecast { first_night, last_night, stays: @cut(stays) }
+// The entries at these positions, without the guests who were turned away.
+fn Arrivals.left_of(self, stays: [Stay], order: [Size]) -> List<Stay> {
+  order.map(entry => Stay { ..stays[entry], rooms: @came_with(entry) else stays[entry].rooms })
 }
 
-fn Arrivals.cut(self, take stays: List<Stay>) -> List<Stay> {
-  for entry in 0..stays.size {
-    if @came_with(entry) is some(rooms) { stays[entry].rooms = rooms }
-  }
+// `stays` are the forecast's in order of priority, without the guests who were turned away.
+pub data Settled { arrivals: Arrivals, stays: List<Stay> }
 
-  stays
+// Whether it has just the forecast's `entries`, in the chain's order, each with the rooms that it
+// came with if it's settled, and with all of them if it isn't.
+pub spec fn Settled.is_of(self, entries: [Stay], priorities: Priorities) -> Bool {
+  priorities.is_in_order(@stays)
+    and is_permutation(@stays, range_list(0, entries.size).map(entry => {
+      Stay { ..entries[entry], rooms: @arrivals.came_with(entry) else entries[entry].rooms }
+    }))
 }
-
-// A hold that expires, and the first day whose last moment it doesn't last for. One that expires at
-// midnight lasts for the day that ends then.
-data Ending { day: Int, block: Block }
 
 // Settles the entries that arrive before `day`. The hotel, the priorities and the holds have to be
 // as they've been since the first of those days ended, though a hold may have expired.
@@ -55,13 +53,29 @@ pub fn Arrivals.settled_before(
   hotel: Hotel,
   holds: [Hold],
   priorities: Priorities,
-) -> Arrivals {
-  order = priorities.order(stays)
-  var arrivals = Arrivals { came: List.filled_by(stays.size, entry => @came_with(entry)) }
-  var ranked = order.map(entry => {
-    Stay { ..stays[entry], rooms: @came_with(entry) else stays[entry].rooms }
-  })
+) -> Settled {
+  claim result.is_of(stays, priorities)
 
+  order = priorities.order(stays)
+  arrivals = @replay(day, stays, order, hotel, holds)
+  Settled { arrivals, stays: arrivals.left_of(stays, order) }
+}
+
+// A hold that expires, and the first day whose last moment it doesn't last for. One that expires at
+// midnight lasts for the day that ends then.
+data Ending { day: Int, block: Block }
+
+fn Arrivals.replay(
+  self,
+  day: Int,
+  stays: [Stay],
+  order: [Size],
+  hotel: Hotel,
+  holds: [Hold],
+) -> Arrivals {
+  if @first_due(stays, day) is none { return self }
+  var arrivals = Arrivals { came: List.filled_by(stays.size, entry => @came_with(entry)) }
+  var ranked = @left_of(stays, order)
   var inventory = Inventory(hotel.capacity, holds.map(hold => hold.block), hotel.sizes_before(day))
   var endings = holds
     .filter_map(hold => Ending { day: hotel.tonight(try hold.expires_at), block: hold.block })

@@ -3,7 +3,13 @@ import ./priorities { Ranking }
 import ./samples { group, june, resort, stay }
 
 fn settle(arrivals: Arrivals, stays: [Stay], holds: [Hold], today: Int) -> Arrivals {
-  arrivals.settled_before(june(today).day_number(), stays, resort, holds, Priorities.initial())
+  arrivals.settled_before(
+    june(today).day_number(),
+    stays,
+    resort,
+    holds,
+    Priorities.initial(),
+  ).arrivals
 }
 
 fn hold(rooms: Rooms, expires_at: Moment?) -> Hold {
@@ -41,24 +47,18 @@ test "settling many days at once gives what the plain model does a day at a time
   })
 
   (stays, hotel) = (forecast_of(forecast).stays, Hotel { ..resort, capacity: 6 })
-  var arrivals = Arrivals {}, inn = Inn { forecast: copy forecast[..], ranking }
+  var settled = Settled { arrivals: Arrivals {}, stays: [] }
   for today in [Int(saved_on), 11] {
-    arrivals = arrivals.settled_before(
-      march(today).day_number(),
-      stays,
-      hotel,
-      holds,
-      priorities_by(ranking),
-    )
+    day = march(today).day_number()
+    settled = settled.arrivals.settled_before(day, stays, hotel, holds, priorities_by(ranking))
   }
 
+  var inn = Inn { forecast: copy forecast[..], ranking }
   for day in 1..=10 {
     lasting = parties.filter(((_, ends)) => ends is not some(end) or day < end)
     inn.close_doors(lasting.map(held => held.0), day, day)
   }
 
-  came = arrivals.applied_to(forecast_of(forecast)).stays
-    .flat_map(stay => List.filled(stay.rooms, Stay { ..stay, rooms: 1 }))
-
-  expect priorities_by(ranking).ranked(came) == forecast_of(inn.forecast).stays
+  came = settled.stays.flat_map(stay => List.filled(stay.rooms, Stay { ..stay, rooms: 1 }))
+  expect came == forecast_of(inn.forecast).stays
 }

@@ -10,7 +10,6 @@ import ./forecast { Forecast, Stay }
 import ./hotel { Hotel, largest_on, Rooms }
 import ./inventory { Inventory }
 import ./money { Rate }
-import ./priorities { Priorities }
 import ./terms { Block, Terms }
 
 pub type Market {
@@ -36,13 +35,12 @@ pub type Market {
   claim every at, rooms in @free { rooms == rooms_left(@inventory, none, @first_night + at) }
   claim is_allocation(@stays, all_wanted(@stays), @sold, @inventory, none)
 
-// Whether it has this hotel's rooms and costs, and just the forecast's stays, in the chain's order.
-pub spec fn Market.is_for(self, hotel: Hotel, forecast: Forecast?, priorities: Priorities) -> Bool {
+// Whether it has this hotel's rooms and costs, and just these stays.
+pub spec fn Market.is_for(self, hotel: Hotel, stays: [Stay]) -> Bool {
   @inventory.capacity == hotel.capacity
     and @inventory.former_sizes == hotel.sizes_before(@tonight)
     and @room_cost == hotel.room_cost
-    and priorities.is_in_order(@stays)
-    and if forecast is some(known) { is_permutation(@stays, known.stays) } else { @stays.size == 0 }
+    and @stays == stays
 }
 
 // The rooms that the holds, and the group if there is one, leave for ordinary guests.
@@ -92,19 +90,19 @@ pub spec fn is_allocation(
     }
 }
 
+// `stays` are those of the forecast that want rooms, in order of priority.
 pub fn Market.new(
   hotel: Hotel,
   holds: [Block],
   take forecast: Forecast?,
-  priorities: Priorities,
+  take stays: List<Stay>,
   tonight: Int,
 ) -> Market {
-  claim result.is_for(hotel, forecast, priorities) and result.tonight == tonight
+  claim result.is_for(hotel, stays) and result.tonight == tonight
   claim every night: Int {
     result.inventory.held_on(night) == holds.sum(hold => Int(hold.rooms_on(night)))
   }
 
-  stays = if forecast is some(known) { priorities.ranked(known.stays) } else { List<Stay>() }
   allocated(
     Inventory(hotel.capacity, holds, hotel.sizes_before(tonight)),
     hotel.room_cost,

@@ -1,4 +1,5 @@
-import ./samples { group, june, market_of, resort, stay }
+import ./priorities { Priorities }
+import ./samples { group, june, market_of, ranked, resort, stay }
 
 test "a Saturday wedding displaces the whole week of the guests that it shuts out" {
   market = market_of([stay(9, nights: 7, rooms: 10, rate: 100)])
@@ -40,7 +41,7 @@ test "displaced income is negative if a cheap stay of high priority was shutting
     resort,
     [],
     forecast,
-    Priorities { ..Priorities.initial(), segments: ["contract"] },
+    ranked(Priorities { ..Priorities.initial(), segments: ["contract"] }, stays),
     june(1).day_number(),
   )
   expect market.displacement(group(12, [1], rate: 150)).income() == -80
@@ -58,9 +59,7 @@ test "nights that a displaced guest leaves only go to stays that are still to ar
 test "nights outside the forecast are counted" {
   terms = group(29, [1, 1, 1], rate: 150)
   expect market_of([]).nights_without_forecast(terms) == 1
-  expect Market(resort, [], none, Priorities.initial(), june(1).day_number())
-      .nights_without_forecast(terms)
-    == 3
+  expect Market(resort, [], none, [], june(1).day_number()).nights_without_forecast(terms) == 3
 }
 
 test "a group that's left out gives back its own rooms, and no other group's" {

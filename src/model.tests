@@ -6,7 +6,7 @@ import ./hotel { Hotel }
 import ./market { Market }
 import ./money { Money, Rate }
 import ./priorities { Priorities, Ranking }
-import ./samples { june, resort }
+import ./samples { june, ranked, resort }
 import ./terms { Catering, GroupNight, Terms }
 
 pub type Few = Int where 1 <= it <= 4
@@ -224,7 +224,7 @@ pub fn Inn.market(self, held: [Party], today: Int) -> Market {
     hotel,
     held.map(party => party.terms().block()),
     forecast_of(@forecast),
-    priorities_by(@ranking),
+    ranked(priorities_by(@ranking), forecast_of(@forecast).stays),
     march(today).day_number(),
   )
 }

@@ -14,22 +14,17 @@ pub fn Priorities.initial() -> Priorities {
   Priorities { segments: [], within_segment: :stay_income }
 }
 
-// Returns the stays in the order that they get rooms. Ties are broken by all that could change a
-// total, so the order of a forecast's entries doesn't affect an offer's figures.
-pub fn Priorities.ranked(self, stays: [Stay]) -> List<Stay> {
-  claim is_permutation(result, stays)
-  claim @is_in_order(result)
-
-  stays.sorted_by(stay => @rank(stay))
-}
-
-// The same order, as positions in `stays`.
+// Returns the stays' positions, in the order that they get rooms. Ties are broken by all that could
+// change a total, so the order of a forecast's entries doesn't affect an offer's figures.
 pub fn Priorities.order(self, stays: [Stay]) -> List<Size> {
-  List<Size>.filled_by(stays.size, at => at).sorted_by(at => @rank(stays[at]))
-}
+  claim is_permutation(result, range_list(0, stays.size))
+  claim every at in result { at < stays.size }
+  claim @is_in_order(result.map(at => stays[at]))
 
-fn Priorities.rank(self, stay: Stay) -> (Int, Int, Int, Int, Int) {
-  (@place(stay.segment), -@merit(stay), -stay.income().units, stay.start(), stay.nights)
+  List<Size>.filled_by(stays.size, at => at).sorted_by(at => {
+    stay = stays[at]
+    (@place(stay.segment), -@merit(stay), -stay.income().units, stay.start(), stay.nights)
+  })
 }
 
 fn Priorities.place(self, segment: Segment) -> Int { @segments.find(segment) else @segments.size }

@@ -1,12 +1,12 @@
-import ./samples { stay }
+import ./samples { ranked, stay }
 
 test "a segment's place comes before income, and unlisted segments come last" {
   contract = Stay { ..stay(9, nights: 1, rooms: 1, rate: 50), segment: "contract" }
   direct = stay(9, nights: 2, rooms: 1, rate: 100)
   agency = Stay { ..stay(9, nights: 7, rooms: 1, rate: 300), segment: "agency" }
   priorities = Priorities { segments: ["contract", "direct"], within_segment: :stay_income }
-  expect priorities.ranked([agency, direct, contract]) == [contract, direct, agency]
-  expect Priorities.initial().ranked([contract, direct, agency]) == [agency, direct, contract]
+  expect ranked(priorities, [agency, direct, contract]) == [contract, direct, agency]
+  expect ranked(Priorities.initial(), [contract, direct, agency]) == [agency, direct, contract]
 }
 
 test "the chain chooses what ranks stays within a segment" {
@@ -18,7 +18,7 @@ test "the chain chooses what ranks stays within a segment" {
     (Ranking.nightly_rate, [dear, rich, long]),
     (Ranking.length_of_stay, [long, rich, dear]),
   )
-  expect Priorities { segments: [], within_segment }.ranked([dear, long, rich]) == expected
+  expect ranked(Priorities { segments: [], within_segment }, [dear, long, rich]) == expected
 }
 
 test "a tie goes to the earlier arrival and then the shorter stay, in any order of entry" {
@@ -26,5 +26,5 @@ test "a tie goes to the earlier arrival and then the shorter stay, in any order 
   short = stay(9, nights: 1, rooms: 1, rate: 200)
   late = stay(9, nights: 2, rooms: 1, rate: 100)
   entered = each([early, short, late], [late, short, early], [short, late, early])
-  expect Priorities.initial().ranked(entered) == [early, short, late]
+  expect ranked(Priorities.initial(), entered) == [early, short, late]
 }

@@ -37,6 +37,10 @@ pub fn banquet() -> Terms {
   Terms { ..group(12, [1], rate: 150), catering: List.filled(100, meal) }
 }
 
+pub fn ranked(priorities: Priorities, stays: [Stay]) -> List<Stay> {
+  priorities.order(stays).map(at => stays[at])
+}
+
 // The resort, with a forecast for June, on this day of it.
 pub fn market_of(stays: [Stay], holds: [Terms] = [], today: Int = 1) -> Market {
   forecast = Forecast { first_night: june(1), last_night: june(30), stays: copy stays }
@@ -44,7 +48,7 @@ pub fn market_of(stays: [Stay], holds: [Terms] = [], today: Int = 1) -> Market {
     resort,
     holds.map(hold => hold.block()),
     forecast,
-    Priorities.initial(),
+    ranked(Priorities.initial(), stays),
     june(today).day_number(),
   )
 }

@@ -3,7 +3,7 @@ part rules, proofs/state
 
 import server/saved_state { Tx }
 import server/store
-import ./arrivals { Arrivals }
+import ./arrivals { Arrivals, Settled }
 import ./evaluation { evaluate }
 import ./forecast { Forecast }
 import ./hotel { Hotel, Role }
@@ -149,20 +149,20 @@ fn State.first_due(self, hotel_id: Str, day: Int) -> Int? {
   try @forecasts.read(hotel_id, forecast => saved.first_due(forecast.stays, day))
 }
 
-// Who came before this day, whether or not that has been saved.
-pub fn State.arrivals_before(self, hotel_id: Str, hotel: Hotel, day: Int) -> Arrivals {
-  saved = @saved_arrivals(hotel_id)
-  if @first_due(hotel_id, day) is none { return saved }
-  @forecasts.read(hotel_id, forecast => {
-    holds = @holds(hotel_id, forecast.earliest_night())
-    saved.settled_before(day, forecast.stays, hotel, holds, @priorities)
-  }) else panic("an entry of it is due")
-}
+// The hotel's forecast with the days before this one settled, whether or not that has been saved.
+pub fn State.settled_before(self, hotel_id: Str, hotel: Hotel, day: Int) -> Settled {
+  claim if @forecasts.row(hotel_id) is some(forecast) {
+    result.is_of(forecast.stays, @priorities)
+  } else {
+    result.stays.size == 0
+  }
 
-// The hotel's forecast, with just the guests who came for the days that are over.
-pub fn State.settled_forecast(self, hotel_id: Str, hotel: Hotel, now: Moment) -> Forecast? {
-  forecast = try @forecasts.get(hotel_id)
-  @arrivals_before(hotel_id, hotel, hotel.tonight(now)).applied_to(forecast)
+  saved = @saved_arrivals(hotel_id)
+  @forecasts.read(hotel_id, forecast => {
+    is_due = saved.first_due(forecast.stays, day) is not none
+    holds = if is_due { @holds(hotel_id, forecast.earliest_night()) } else { List<Hold>() }
+    saved.settled_before(day, forecast.stays, hotel, holds, @priorities)
+  }) else Settled { arrivals: saved, stays: [] }
 }
 
 pub fn State.has_days_to_settle(self, hotel_id: Str, now: Moment) -> Bool {
@@ -174,7 +174,7 @@ fn State.settle(edit self, hotel_id: Str, now: Moment) {
   hotel = @hotels.get(hotel_id) else return
   tonight = hotel.tonight(now)
   if @first_due(hotel_id, tonight) is none { return }
-  @arrivals.put(hotel_id, @arrivals_before(hotel_id, hotel, tonight))
+  @arrivals.put(hotel_id, @settled_before(hotel_id, hotel, tonight).arrivals)
 }
 
 // One change gets a second, and settling allocates the forecast again for each day on which a hold
@@ -189,7 +189,7 @@ pub fn State.settle_some(edit self, hotel_id: Str, now: Moment) {
     day = min(day, due + allocations_per_change)
   }
 
-  @arrivals.put(hotel_id, @arrivals_before(hotel_id, hotel, day))
+  @arrivals.put(hotel_id, @settled_before(hotel_id, hotel, day).arrivals)
 }
 
 pub fn State.set_priorities(edit self, priorities: Priorities, now: Moment) {
@@ -200,14 +200,13 @@ pub fn State.set_priorities(edit self, priorities: Priorities, now: Moment) {
 // Nobody knows who really came, so its past arrivals are settled by the allocation at this moment.
 pub fn State.set_forecast(edit self, hotel_id: Str, hotel: Hotel, forecast: Forecast, now: Moment) {
   holds = @holds(hotel_id, forecast.earliest_night()).filter(hold => hold.lasts_past(now))
-  arrivals =
-    Arrivals {}.settled_before(hotel.tonight(now), forecast.stays, hotel, holds, @priorities)
-  @arrivals.put(hotel_id, arrivals)
+  afresh = Arrivals {}.settled_before(hotel.tonight(now), forecast.stays, hotel, holds, @priorities)
+  @arrivals.put(hotel_id, afresh.arrivals)
   @forecasts.put(hotel_id, forecast)
 }
 
 pub fn State.market(self, hotel_id: Str, hotel: Hotel, now: Moment) -> Market {
-  claim result.is_for(hotel, @settled_forecast(hotel_id, hotel, now), @priorities)
+  claim result.is_for(hotel, @settled_before(hotel_id, hotel, hotel.tonight(now)).stays)
   claim result.tonight == hotel.tonight(now)
 
   // It has every live hold and no other, on each night that's to come or that a stay wants.
@@ -217,13 +216,14 @@ pub fn State.market(self, hotel_id: Str, hotel: Hotel, now: Moment) -> Market {
     }
   }
 
-  forecast = @settled_forecast(hotel_id, hotel, now)
+  forecast = @forecasts.get(hotel_id)
 
   // Groups that have already left still count, since a forecast's stay may span their nights and
   // ours.
   tonight = hotel.tonight(now)
   first_night = if forecast is some(known) { min(known.earliest_night(), tonight) } else { tonight }
-  Market(hotel, @live_holds(hotel_id, first_night, now), forecast, @priorities, tonight)
+  Settled { stays, .. } = @settled_before(hotel_id, hotel, tonight)
+  Market(hotel, @live_holds(hotel_id, first_night, now), forecast, stays, tonight)
 }
 
 // However old the forecast is, a group is never credited with guests who should already have come.
@@ -255,7 +255,7 @@ pub proof fn leaves_out_just_its_own_hold(
       and offer.holds_at(now)
       and state.market(hotel_id, hotel, now) returns market
       and market.without(offer.terms) returns others {
-    others.is_for(hotel, state.settled_forecast(hotel_id, hotel, now), state.priorities)
+    others.is_for(hotel, market.stays)
       and others.tonight == hotel.tonight(now)
       and every night: Int {
         if night >= hotel.tonight(now) or any stay in others.stays { stay.start() <= night } {
