@@ -17,8 +17,27 @@ pub data Arrivals { came: List<Rooms?> = [] }
 
 pub fn Arrivals.came_with(self, entry: Int) -> Rooms? { try @came.get(entry) }
 
+// Whether every entry that arrives before `day` is settled.
+pub spec fn Arrivals.covers(self, stays: [Stay], day: Int) -> Bool {
+  every entry, stay in stays { stay.start() >= day or @came_with(entry) is not none }
+}
+
+// Whether what `earlier` had settled stands, and any other entry is only settled if it arrives
+// before `day`, and then with no more rooms than it wanted.
+pub spec fn Arrivals.goes_on_from(self, earlier: Arrivals, stays: [Stay], day: Int) -> Bool {
+  every entry, stay in stays {
+    @came_with(entry) == earlier.came_with(entry)
+      or (earlier.came_with(entry) is none
+        and stay.start() < day
+        and @came_with(entry) is some(rooms)
+        and rooms <= stay.rooms)
+  }
+}
+
 // The first day of arrival that isn't settled, if it's before `day`.
 pub fn Arrivals.first_due(self, stays: [Stay], day: Int) -> Int? {
+  claim (result is none) == @covers(stays, day)
+
   var first = day
   for entry, stay in stays {
     if @came_with(entry) is none { first = min(first, stay.start()) }
@@ -29,7 +48,14 @@ pub fn Arrivals.first_due(self, stays: [Stay], day: Int) -> Int? {
 
 // The entries at these positions, without the guests who were turned away.
 fn Arrivals.left_of(self, stays: [Stay], order: [Size]) -> List<Stay> {
+  require every entry in order { entry < stays.size }
+  claim result == order.map(entry => @left_at(stays, entry))
+
   order.map(entry => Stay { ..stays[entry], rooms: @came_with(entry) else stays[entry].rooms })
+}
+
+pub spec fn Arrivals.left_at(self, stays: [Stay], entry: Int) -> Stay {
+  Stay { ..stays[entry], rooms: @came_with(entry) else stays[entry].rooms }
 }
 
 // `stays` are the forecast's in order of priority, without the guests who were turned away.
@@ -39,9 +65,10 @@ pub data Settled { arrivals: Arrivals, stays: List<Stay> }
 // came with if it's settled, and with all of them if it isn't.
 pub spec fn Settled.is_of(self, entries: [Stay], priorities: Priorities) -> Bool {
   priorities.is_in_order(@stays)
-    and is_permutation(@stays, range_list(0, entries.size).map(entry => {
-      Stay { ..entries[entry], rooms: @arrivals.came_with(entry) else entries[entry].rooms }
-    }))
+    and is_permutation(
+      @stays,
+      range_list(0, entries.size).map(entry => @arrivals.left_at(entries, entry)),
+    )
 }
 
 // Settles the entries that arrive before `day`. The hotel, the priorities and the holds have to be
@@ -55,9 +82,11 @@ pub fn Arrivals.settled_before(
   priorities: Priorities,
 ) -> Settled {
   claim result.is_of(stays, priorities)
+  claim result.arrivals.covers(stays, day) and result.arrivals.goes_on_from(self, stays, day)
 
   order = priorities.order(stays)
   arrivals = @replay(day, stays, order, hotel, holds)
+  proof permutation_map(order, range_list(0, stays.size), entry => arrivals.left_at(stays, entry))
   Settled { arrivals, stays: arrivals.left_of(stays, order) }
 }
 
@@ -73,28 +102,73 @@ fn Arrivals.replay(
   hotel: Hotel,
   holds: [Hold],
 ) -> Arrivals {
+  proved require every entry in order { entry < stays.size }
+  proved require every entry in 0..stays.size { order.has(entry) }
+  claim result.covers(stays, day) and result.goes_on_from(self, stays, day)
+
   if @first_due(stays, day) is none { return self }
   var arrivals = Arrivals { came: List.filled_by(stays.size, entry => @came_with(entry)) }
   var ranked = @left_of(stays, order)
   var inventory = Inventory(hotel.capacity, holds.map(hold => hold.block), hotel.sizes_before(day))
-  var endings = holds
+  endings = holds
     .filter_map(hold => Ending { day: hotel.tonight(try hold.expires_at), block: hold.block })
-    .sorted_by(ending => -ending.day)
-  while arrivals.first_due(stays, day) is some(due) {
-    while endings.last() is some(ending) and ending.day <= due {
-      inventory.release(ending.block)
-      _ = endings.pop()
+    .sorted_by(ending => ending.day)
+
+  // Settling an entry takes no room from it, so one allocation serves until the next hold ends.
+  for at, ending in endings {
+    invariant arrivals.is_ranked_as(stays, order, ranked)
+      and arrivals.goes_on_from(self, stays, day)
+
+    if ending.day >= day { break }
+    if at == 0 or ending.day > endings[at - 1].day {
+      arrivals.settle_beside(inventory, ending.day, stays, order, edit ranked)
     }
 
-    // Settling an entry takes no room from it, so one allocation serves until the next hold ends.
-    until = min(endings.last()?.day else day, day)
-    for place, rooms in rooms_sold(ranked, inventory) {
-      if ranked[place].start() < until and arrivals.came[order[place]] is none {
-        arrivals.came[order[place]] = rooms
-        ranked[place].rooms = rooms
-      }
-    }
+    inventory.release(ending.block)
   }
 
+  arrivals.settle_beside(inventory, day, stays, order, edit ranked)
   arrivals
+}
+
+// Settles the entries that arrive before `day` by one allocation of `ranked`, and cuts them there
+// too.
+fn Arrivals.settle_beside(
+  edit self,
+  inventory: Inventory,
+  day: Int,
+  stays: [Stay],
+  order: [Size],
+  edit ranked: List<Stay>,
+) {
+  proved require @is_ranked_as(stays, order, ranked)
+  claim @is_ranked_as(stays, order, ranked)
+  claim @covers(stays, day) and @goes_on_from(old self, stays, day)
+
+  if @first_due(stays, day) is none { return }
+  sold = rooms_sold(ranked, inventory)
+  prove every place, rooms in sold { rooms <= ranked[place].rooms }
+  for place, entry in order {
+    invariant @is_ranked_as(stays, order, ranked) and @goes_on_from(old self, stays, day)
+    invariant every later in place..sold.size { sold[later] <= ranked[later].rooms }
+    invariant every done in order[..place] { stays[done].start() >= day or @came[done] is not none }
+
+    if ranked[place].start() < day and @came[entry] is none {
+      @came[entry] = sold[place]
+      ranked[place].rooms = sold[place]
+    }
+  }
+}
+
+// Whether `ranked` has all the stays in this order, and those that aren't settled want all their
+// rooms.
+spec fn Arrivals.is_ranked_as(self, stays: [Stay], order: [Size], ranked: [Stay]) -> Bool {
+  @came.size == stays.size
+    and ranked.size == order.size
+    and every entry in 0..stays.size { order.has(entry) }
+    and every place, entry in order {
+      entry < stays.size
+        and ranked[place].arrival == stays[entry].arrival
+        and (@came[entry] is not none or ranked[place].rooms == stays[entry].rooms)
+    }
 }

@@ -42,6 +42,10 @@ pub fn Hotel.sizes_before(self, tonight: Int) -> List<FormerSize> {
 
 // The largest of `capacity` and the former sizes that reach this night.
 pub fn largest_on(night: Int, capacity: Rooms, former: [FormerSize]) -> Rooms {
+  claim result >= capacity
+    and every size in former { night >= size.until or result >= size.capacity }
+  claim result == capacity or any size in former { night < size.until and result == size.capacity }
+
   var largest = capacity
   for size in former {
     if night < size.until { largest = max(largest, size.capacity) }
@@ -53,10 +57,28 @@ pub fn largest_on(night: Int, capacity: Rooms, former: [FormerSize]) -> Rooms {
 // The rooms that a night has for forecast stays. One that's past has the most that the hotel has
 // had since it ended.
 pub fn Hotel.capacity_on(self, night: Int, tonight: Int) -> Rooms {
+  claim night < tonight or result == @capacity
+
   largest_on(night, @capacity, @sizes_before(tonight))
 }
 
 pub fn Hotel.resized(self, capacity: Rooms, now: Moment) -> Hotel {
+  claim result == Hotel { ..self, capacity, former_sizes: result.former_sizes }
+
+  // From now on, a night that's past keeps its rooms or gains some, and any other has the new size.
+  claim every night: Int {
+    every later: Int {
+      if later >= @tonight(now) {
+        result.capacity_on(night, later)
+          == if night < @tonight(now) {
+            max(@capacity_on(night, @tonight(now)), capacity)
+          } else {
+            capacity
+          }
+      }
+    }
+  }
+
   tonight = @tonight(now)
   var former_sizes = @sizes_before(tonight)
 

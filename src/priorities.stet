@@ -19,6 +19,7 @@ pub fn Priorities.initial() -> Priorities {
 pub fn Priorities.order(self, stays: [Stay]) -> List<Size> {
   claim is_permutation(result, range_list(0, stays.size))
   claim every at in result { at < stays.size }
+  claim every at in 0..stays.size { result.has(at) }
   claim @is_in_order(result.map(at => stays[at]))
 
   List<Size>.filled_by(stays.size, at => at).sorted_by(at => {

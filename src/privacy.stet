@@ -110,6 +110,7 @@ pub fn entering_is_private(
   claim result
 
   proof has_same_market(a, b, hotel_id, now)
+  proof saves_same_arrivals(a, b, hotel_id, now)
   first = outcome(() => desk.enter(edit a, by, hotel_id, id, group, terms, now))
   second = outcome(() => desk.enter(edit b, by, hotel_id, id, group, terms, now))
   proof_only(identical(first, second) and look_alike(a, b, by.id))
@@ -127,6 +128,7 @@ pub fn step_is_private(
   claim result
 
   proof has_same_market(a, b, target.hotel, now)
+  proof saves_same_arrivals(a, b, target.hotel, now)
   first = outcome(() => desk.take_step(edit a, by, target, step, now))
   second = outcome(() => desk.take_step(edit b, by, target, step, now))
   proof_only(identical(first, second) and look_alike(a, b, by.id))
@@ -182,6 +184,33 @@ proof fn has_same_market(a: State, b: State, hotel_id: Str, now: Moment) {
   }
 
   has_same_live_holds(a, b, hotel_id, now)
+  settles_alike(a, b, hotel_id)
+}
+
+proof fn settles_alike(a: State, b: State, hotel_id: Str) {
+  claim every day: Int {
+    if a.priorities == b.priorities
+        and agree_on(a, b, hotel_id)
+        and a.hotels.row(hotel_id) is some(hotel)
+        and a.settled_before(hotel_id, hotel, day) returns first
+        and b.settled_before(hotel_id, hotel, day) returns second {
+      identical(first, second)
+    }
+  }
+
+  finds_same_holds(a, b, hotel_id)
+}
+
+proof fn saves_same_arrivals(a: State, b: State, hotel_id: Str, now: Moment) {
+  claim if a.priorities == b.priorities
+      and identical(a.hotels, b.hotels)
+      and agree_on(a, b, hotel_id)
+      and a.unsaved_arrivals(hotel_id, now) returns first
+      and b.unsaved_arrivals(hotel_id, now) returns second {
+    first == second
+  }
+
+  settles_alike(a, b, hotel_id)
 }
 
 proof fn has_same_live_holds(a: State, b: State, hotel_id: Str, now: Moment) {

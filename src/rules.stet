@@ -105,6 +105,9 @@ pub State is saved_state.Stored {
     if not tx.skips_proof {
       proved require oversells_nothing(before, after)
       proved require honors_holds_if_smaller(before, after, tx.now)
+      proved require settles_first(before, after, tx.now)
+      proved require keeps_who_came(before, after, tx.user_id)
+      proved require keeps_past_nights(before, after, tx.now)
       proved require approves_on_true_figures(before, after, tx.now)
     }
   }
@@ -205,6 +208,46 @@ spec fn honors_holds_if_smaller(before: State, after: State, now: Moment) -> Boo
       or (after.hotels.row(hotel_id) is some(hotel) and every night: Int {
         night < hotel.tonight(now) or after.rooms_saved(hotel_id, night) <= hotel.capacity
       })
+  }
+}
+
+// Whatever changes a hotel, its offers or the priorities also saves who came on the days that are
+// over, as they were before the change. So it can't let in a guest who was turned away.
+spec fn settles_first(before: State, after: State, now: Moment) -> Bool {
+  every hotel_id: Text {
+    before.hotels.row(hotel_id) is none
+      or (after.priorities == before.priorities
+        and after.hotels.row(hotel_id) == before.hotels.row(hotel_id)
+        and every id: Text {
+          after.offers.row((hotel_id, id)) == before.offers.row((hotel_id, id))
+        })
+      or after.has_settled(before, hotel_id, now)
+  }
+}
+
+// An entry that's settled stays as it is, unless one of the hotel's managers makes the change, as
+// in saving a forecast. `settles_first` holds their other changes to that too.
+spec fn keeps_who_came(before: State, after: State, user_id: Str) -> Bool {
+  every hotel_id: Text {
+    if before.forecasts.row(hotel_id) is some(forecast)
+        and before.arrivals.row(hotel_id) is some(saved)
+        and before.staff.row((hotel_id, user_id)) is not some(:revenue_manager | :general_manager) {
+      after.arrivals.row(hotel_id) is some(kept) and every entry in 0..forecast.stays.size {
+        saved.came_with(entry) is none or kept.came_with(entry) == saved.came_with(entry)
+      }
+    }
+  }
+}
+
+// No change takes a room from a night that's past.
+spec fn keeps_past_nights(before: State, after: State, now: Moment) -> Bool {
+  every hotel_id: Text {
+    if before.hotels.row(hotel_id) is some(hotel) and after.hotels.row(hotel_id) != hotel {
+      tonight = hotel.tonight(now)
+      after.hotels.row(hotel_id) is some(changed) and every night: Int {
+        night >= tonight or changed.capacity_on(night, tonight) >= hotel.capacity_on(night, tonight)
+      }
+    }
   }
 }
 

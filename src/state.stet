@@ -153,6 +153,12 @@ fn State.first_due(self, hotel_id: Str, day: Int) -> Int? {
 pub fn State.settled_before(self, hotel_id: Str, hotel: Hotel, day: Int) -> Settled {
   claim if @forecasts.row(hotel_id) is some(forecast) {
     result.is_of(forecast.stays, @priorities)
+      and result.arrivals.covers(forecast.stays, day)
+      and result.arrivals.goes_on_from(
+        @arrivals.row(hotel_id) else Arrivals {},
+        forecast.stays,
+        day,
+      )
   } else {
     result.stays.size == 0
   }
@@ -169,12 +175,25 @@ pub fn State.has_days_to_settle(self, hotel_id: Str, now: Moment) -> Bool {
   @hotels.get(hotel_id) is some(hotel) and @first_due(hotel_id, hotel.tonight(now)) is not none
 }
 
+// Who came on the days that are over, unless that's all saved already.
+pub fn State.unsaved_arrivals(self, hotel_id: Str, now: Moment) -> Arrivals? {
+  if not @has_days_to_settle(hotel_id, now) { return none }
+  hotel = try @hotels.get(hotel_id)
+  @settled_before(hotel_id, hotel, hotel.tonight(now)).arrivals
+}
+
+// Whether it has saved who came on the days that were over by `now`, as `before` had them.
+pub spec fn State.has_settled(self, before: State, hotel_id: Str, now: Moment) -> Bool {
+  before.unsaved_arrivals(hotel_id, now) returns _
+    and @arrivals.row(hotel_id)
+      == (before.unsaved_arrivals(hotel_id, now) else before.arrivals.row(hotel_id))
+}
+
 // Call this before changing anything that the hotel's guests are allocated by.
 fn State.settle(edit self, hotel_id: Str, now: Moment) {
-  hotel = @hotels.get(hotel_id) else return
-  tonight = hotel.tonight(now)
-  if @first_due(hotel_id, tonight) is none { return }
-  @arrivals.put(hotel_id, @settled_before(hotel_id, hotel, tonight).arrivals)
+  claim @has_settled(old self, hotel_id, now) and @arrivals.differs_only_at(old @arrivals, hotel_id)
+
+  if @unsaved_arrivals(hotel_id, now) is some(arrivals) { @arrivals.put(hotel_id, arrivals) }
 }
 
 // One change gets a second, and settling allocates the forecast again for each day on which a hold
@@ -193,7 +212,26 @@ pub fn State.settle_some(edit self, hotel_id: Str, now: Moment) {
 }
 
 pub fn State.set_priorities(edit self, priorities: Priorities, now: Moment) {
-  for hotel_id in @hotels.all().keys() { @settle(hotel_id, now) }
+  claim every hotel_id: Text {
+    if @hotels.row(hotel_id) is not none { @has_settled(old self, hotel_id, now) }
+  }
+
+  earlier = copy self
+  hotel_ids = @hotels.all().keys()
+  for done, hotel_id in hotel_ids {
+    invariant every id: Text {
+      if hotel_ids[..done].has(id) {
+        @has_settled(earlier, id, now)
+      } else {
+        @arrivals.row(id) == earlier.arrivals.row(id)
+      }
+    }
+
+    if earlier.unsaved_arrivals(hotel_id, now) is some(arrivals) {
+      @arrivals.put(hotel_id, arrivals)
+    }
+  }
+
   @priorities = priorities
 }
 
@@ -270,6 +308,7 @@ pub proof fn leaves_out_just_its_own_hold(
 // the clock were set back, and two groups would then hold the same rooms. It settles the days that
 // are over first, while the holds that lasted for them are still known.
 pub fn State.save_expiries(edit self, hotel_id: Str, now: Moment) {
+  claim @has_settled(old self, hotel_id, now) and @arrivals.differs_only_at(old @arrivals, hotel_id)
   claim every key: (Text, Text) {
     @offers.row(key)
       == if key.0 == hotel_id { as_of(old @offers.row(key), now) } else { old @offers.row(key) }
@@ -297,6 +336,18 @@ pub fn State.has_expiry_backlog(self, hotel_id: Str, now: Moment) -> Bool {
 }
 
 pub fn State.save_some_expiries(edit self, hotel_id: Str, now: Moment) {
+  claim @has_settled(old self, hotel_id, now)
+  claim every key: (Text, Text) {
+    @offers.row(key) == old @offers.row(key)
+      or (key.0 == hotel_id and @offers.row(key) == as_of(old @offers.row(key), now))
+  }
+
+  claim every other: Text {
+    every night: Int {
+      @rooms_saved(other, night) <= (old self).rooms_saved(other, night)
+    }
+  }
+
   @settle(hotel_id, now)
   @expire(hotel_id, @first_overdue(hotel_id, now, expiries_per_change), now)
 }
@@ -304,6 +355,8 @@ pub fn State.save_some_expiries(edit self, hotel_id: Str, now: Moment) {
 // Declined amendments aren't in the quota of open offers, so a backlog can be too long to read for
 // each batch.
 fn State.first_overdue(self, hotel_id: Str, now: Moment, count: Int) -> List<(Text, Text)> {
+  claim every key in result { key.0 == hotel_id }
+
   @offers
     .all_by(it => it.expiries)
     .under(hotel_id)
