@@ -1,7 +1,8 @@
 import sim
+import ./forecast { Forecast, Stay }
 import ./hotel { Hotel }
 import ./offer { Amendment, Counter, Status }
-import ./samples { banquet, group, june, market_of, pending, person, resort }
+import ./samples { banquet, group, june, market_of, pending, person, resort, stay }
 
 test "a night that's past isn't given out, even if the offer's saved expiry is later" {
   var state = State {}
@@ -60,6 +61,21 @@ test "an amendment isn't given a night that's past, even if its saved lapse is l
   target = Target { hotel: "playa", id: "a", revision: 1 }
   expect take_step(edit state, by, target, step, midnight) fails error.Error { status: 400, .. }
   expect take_step(edit state, by, target, step, midnight - 1ms).terms == terms
+}
+
+test "a forecast from before arrivals were kept is settled by the hotel's next change" {
+  var state = hotel_with_five(pending(group(16, [4], rate: 2000)))
+  stays: List<Stay> = [
+    stay(10, nights: 7, rooms: 10, rate: 300),
+    stay(8, nights: 4, rooms: 10, rate: 100),
+  ]
+  state.forecasts.put("playa", Forecast { first_night: june(1), last_night: june(30), stays })
+  state.offers.put(("playa", "b"), pending(group(11, [4], rate: 10)))
+
+  // Nobody from 8 June came, so nobody takes the nights that this approval frees.
+  (target, now) = (Target { hotel: "playa", id: "other 0", revision: 1 }, resort.end_of(june(8)))
+  _ = take_step(edit state, person("gil"), target, :approve(none, -400), now)
+  expect show(state, "gil", "playa", "b", now).evaluation?.figures?.profit == 40
 }
 
 // ## Memory

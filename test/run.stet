@@ -1,5 +1,5 @@
 // Runs the built server on the largest hotel, forecast and offer that it allows, and kills it to
-// see that an approved amendment is really on the disk.
+// see that an approved amendment and the guests who came are really on the disk.
 //
 // This starts in an empty folder, with the program's path in PROGRAM and its address in URL.
 import exec
@@ -37,6 +37,11 @@ fn put(api: web.Client, path: Url, body: json.Whole) {
   _ = api.request(path, web.Request { method: "PUT", body: :json(body) })
 }
 
+fn resize(root: web.Client, hotel: Str, capacity: Int) {
+  body = json.object().put("capacity", capacity).finish()
+  _ = root.request("/hotels/{hotel}", web.Request { method: "PATCH", body: :json(body) })
+}
+
 fn signed_in(path: Url, name: Str) -> web.Client {
   url = settings.url("URL") else panic("URL isn't set")
   guest = web.Client { site: web.site(url) }
@@ -58,18 +63,18 @@ data Terms is Json { arrival: time.Date, nights: List<Night>, catering: List<Cat
 data NewOffer is Json { group: Text, terms: Terms }
 
 // Every 90 days, 2,500 entries of 8 rooms arrive for 90 nights, which just fills the hotel.
-fn largest_forecast() -> Forecast {
+fn largest_forecast(start: Int = 0) -> Forecast {
   stays = List.filled_by(50_000, i => {
     Stay {
       segment: "s".repeat(40),
-      arrival: day(i % 20 * 90),
+      arrival: day(start + i % 20 * 90),
       nights: 90,
       rooms: 8,
       rate: top_rate,
     }
   })
 
-  Forecast { first_night: day(0), last_night: day(1_829), stays }
+  Forecast { first_night: day(start), last_night: day(start + 1_829), stays }
 }
 
 // It takes the whole hotel for nothing, across two of those arrivals.
@@ -138,8 +143,23 @@ fn main() {
     "/hotels/{hotel}/offers/{id}/approve",
     json.object().put("revision", 3).put("min_profit", loss).finish(),
   )
+
+  // A sister had half its rooms when all 20 arrivals were settled, the last of them 45 days ago.
+  today = time.days_between(day(0), time.Date.from_day_number(Clock.now().seconds() / 86_400))
+  resize(root, sisters[0], 10_000)
+  put(gil, "/hotels/{sisters[0]}/forecast", json.encode(largest_forecast(today - 19 * 90 - 45)))
+  resize(root, sisters[0], 20_000)
+  put(root, "/priorities", `{"segments":["loyalty"],"within_segment":"nightly_rate"}`)
+
   _ = exec.stop(server, :kill, 0s)
   server = start()
+  late = Terms { arrival: day(today + 1), nights: [Night { rooms: 10_008, rate: 0 }], catering: [] }
+  entered =
+    post(sam, "/hotels/{sisters[0]}/offers", json.encode(NewOffer { group: "Late", terms: late }))
+  if entered.at("evaluation").at("displaced").items().count() != 1 {
+    panic("just 10,000 guests should have come")
+  }
+
   nights = json.parse(sam.get("/hotels/{hotel}/nights?from={day(45)}&count=366").body)
   held = [0, 1, 89, 90].map(night => nights.at("nights").item(night).at("held").int())
   if held != [0, 20_000, 20_000, 20_000] { panic("an approval is lost") }
