@@ -1,10 +1,10 @@
 # Notes
 
 ## Open questions
-- Should a sister hotel be suggested to someone who has no role there? The ticket speaks of "the chain's other
-  hotels", but a suggestion's figures give away that hotel's forecast, costs and held rooms, and so does its
-  being left out. Rule 7 forbids that, so only hotels where the caller has a role are considered. Someone who
-  works at one hotel always gets an empty list, and two people may get different lists for the same offer.
+- What should happen to guests who are staying, when a hotel shrinks too far for them from tonight on? Rule 16
+  keeps their past nights, but rule 2 gives a stay all its nights or none. So those who don't fit are left out
+  with all their nights, both with a group and without, and no deal is charged for them. They have their rooms
+  back if the hotel grows again.
 
 ## Rules that must always hold
 1. A displaced stay counts once, with all its nights, even those outside the group's visit. No stay
@@ -30,6 +30,8 @@
 13. A suggested hotel has room for the group, and its figures are exactly those that entering the same terms
     there would show.
 14. Asking for other hotels changes no offer and holds no rooms, at any hotel.
+15. Guests who had no room when their day of arrival ended never get one later, unless the forecast is replaced.
+16. Shrinking a hotel takes no guest's room on a night that's past.
 
 ## Other rules
 - The chain's administrator sets its priorities: an order of market segments, and what ranks stays within
@@ -42,6 +44,17 @@
 - A pending offer is evaluated afresh each time that it's shown, listed or decided. So its figures and
   its queue follow every approval, expiry, withdrawal, forecast, change of priorities and new day, in
   both directions. Nobody is notified. An approved offer keeps the figures that it was approved on.
+- When a day ends at the hotel, each forecast entry that arrives that day is settled with the rooms that it had
+  in the day's last moment, by the holds, capacity and priorities of that moment. A hold that expires at that
+  very midnight still counts. That's so even if nobody used the service, or it was down, and what has been saved
+  stands if the clock is set back.
+- A settled entry never has more rooms than it came with. It's ranked by the present priorities like any other,
+  can be displaced and is never a replacement. If what displaced it goes, it can have those rooms back.
+  Amendments, better dates and other hotels go by the same settled entries.
+- For forecast stays, a past night has the largest capacity that the hotel has had since that night ended. The
+  list of nights goes by the present capacity.
+- Data from before arrivals were settled has its past arrivals settled by the holds, capacity and priorities
+  that it was saved with. A hotel's sizes from before then aren't known.
 - Pending and countered offers hold no rooms, and don't affect each other.
 - A forecast's entry stands for separate bookings of one room, so some of its rooms can be displaced.
 - Segments that the priorities don't list share the last place, and at first none is listed. Ties go to
@@ -57,6 +70,7 @@
   that have the same currency, a day of arrival that isn't over there, a forecast for all of the group's
   nights, room, and more profit, even if that's a loss. For an offer that has no room, any profit will do. A
   tie goes to the hotel that was created first. A hotel that's at its quota of offers is still suggested.
+  Rule 7 has no exception for them, so someone who works at one hotel always gets an empty list.
 - An offer that has no room can be entered. It has no figures, and goes to the revenue manager to
   counter or decline.
 - The general manager can decide any deal. A revenue manager can't decline one that loses money, but
@@ -97,17 +111,18 @@
 
 ### Known limits
 The owner has accepted these.
-- There are no room types. A hotel has one pool of rooms, of the same size on every night.
+- There are no room types. A hotel has one pool of rooms, of the same size on every night from tonight on.
 - A revenue manager can change the forecast that their own approvals go by, and old forecasts aren't kept.
   So they can empty it, approve a losing deal and put it back.
 - A deal isn't decided again when a hold that it relied on ends. If two groups displace the same week, only
   the first pays for it. If that one then goes, the second may lose money without the general manager
   having seen it.
-- An amendment that frees rooms isn't charged for guests who were already turned away. Say that 40 rooms on
-  16 June shut out ten stays from 13 June, and are cut to 30 on 14 June. The amendment then displaces nobody,
-  though those ten can no longer come, so it can look like a gain when the hotel will really lose. A manager
-  should first replace the forecast with the guests who really came, and then the figures show what the change
-  costs.
+- Amending the group that paid for displaced guests can leave no group paying for them, just as withdrawing it
+  and entering it again can. If a second group now shuts out the same guests, the amendment isn't charged for
+  them, and the second isn't decided again.
+- The service can't know who really came. Saving a forecast settles its past arrivals afresh, by the allocation
+  at that moment, so it can let in guests who were turned away and hide a loss. For days that are over, managers
+  should list only the guests who came.
 - Offers are kept for good, with just their latest status, so one that expires or is withdrawn no longer
   shows who approved it, and a retracted counter leaves no trace. The quota allows a hotel 8 GB of them, or
   twice that with amendments, so one salesperson can fill the memory, which stops every hotel's writes.

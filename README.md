@@ -59,7 +59,7 @@ page's `next` as `from`. Below, H is `/hotels/:hotel`, and a manager is a revenu
 | `GET H/staff`, `PUT` or `DELETE H/staff/:name` | administrator | `role` is `sales`, `revenue_manager` or `general_manager` |
 | `PUT /priorities` | administrator | `segments` in order, and `within_segment`: `stay_income`, `nightly_rate` or `length_of_stay` |
 | `GET /hotels`, `H`, `/priorities` | administrator, staff | |
-| `PUT H/forecast` | manager | Replaces the whole forecast |
+| `PUT H/forecast` | manager | Replaces the whole forecast. For days that are over, list only the guests who came |
 | `GET H/forecast`, `H/nights?from=DATE&count=N` | staff | The forecast, and each night's held and free rooms |
 | `POST H/offers` | sales | `group` and `terms` |
 | `GET H/offers?status=…&goes_to=…` | staff | The offers, or a manager's queue. A pending offer or `amendment` has its `figures` and `nights_without_forecast` |
@@ -97,17 +97,28 @@ profit that was shown as `min_profit`. A loss has to be stated that way. Without
 `loss_not_stated`, whose message gives the present profit. The same goes for a counter, by the profit of its
 own terms.
 
+### Days that are over
+When a day ends at the hotel, each forecast entry that arrives that day is settled with the rooms that it had
+in the day's last moment. Guests who had none have gone elsewhere, so no later approval, expiry, amendment or
+change of size or priorities lets them in. Those who came can still be displaced, with all their nights. For
+them, a past night has the most rooms that the hotel has had since it ended.
+
+The service can't know who really came. So saving a forecast, even the same one, settles its past arrivals
+afresh by the allocation at that moment. That can let in guests who were turned away, and hide a loss.
+**Managers should list only the guests who came, for days that are over.**
+
 ## What's proved, checked and tested
 The proofs cover requests that don't panic. They trust the store's tables and indexes, sign-in, and the
 time zone library, which says which night it is and when a day ends at the hotel. They take the forecast
 as given, and any of the hotel's managers can replace it.
 
 A profit or a loss below is what one deal's figures show, beside the other holds at that moment. So groups
-can lose money together though none shows a loss. And once a hold ends, guests that it turned away are
-counted as having come. NOTES.md's known limits and REVIEWS.md have examples.
+can lose money together though none shows a loss. NOTES.md's known limits have examples.
 
 **Proved about the figures**
-- A hotel's stays are just those of its stored forecast, ranked in the chain's order.
+- A hotel's stays are just those of its stored forecast, ranked in the chain's order. Each entry whose day of
+  arrival is over is settled, and asks for just the rooms that it came with. That it's settled by the holds of
+  its day's last moment, or of the moment that the forecast was saved, is only tested.
 - They're allocated twice around the same holds, with the group and without. Those holds are all of the
   hotel's confirmed and unexpired approved offers, and no others, so the figures follow every approval.
   For an amendment, its counter, its better dates and its `current_profit`, they're the same less the
@@ -151,6 +162,13 @@ counted as having come. NOTES.md's known limits and REVIEWS.md have examples.
 These are also **checked on every write,** except that the recorded figures aren't worked out again.
 The quota of offers is checked on every write, and isn't proved.
 
+**Proved about days that are over,** for every change that any route saves
+- A change to a hotel, its offers or the priorities also saves who came, as the figures had them just before.
+- An entry that's saved as settled keeps the rooms that it came with. The exception is a change by one of the
+  hotel's managers that leaves its offers alone. That only saving a forecast makes use of this is only tested,
+  and so is that a day's entries stay the same from its end until they're saved.
+- No change to a hotel lowers the rooms that a past night has for forecast stays.
+
 **Proved about each step on an offer**
 - Each step's own rule accepts and refuses the offers that it should, and leaves the right status and terms.
 - A hold lasts a week, or as long as the manager says, but never past the offer's own expiry.
@@ -186,4 +204,4 @@ replies with and without another hotel's offers.
 JSON; that a hotel keeps working when it has many large offers or amendments; and races, crashes and disk
 faults. The running server is also compared with a plain model that books one guest at a time,
 over generated sequences of offers, amendments, steps, forecasts, priorities, hotel sizes, changes of role,
-restarts and passing days. Suggested hotels are compared with that model too, over generated chains.
+restarts and passing days. It remembers who was turned away, and each past night's size. Suggested hotels are compared with that model too, over generated chains.
