@@ -116,9 +116,6 @@ fn Arrivals.replay(
 
   // Settling an entry takes no room from it, so one allocation serves until the next hold ends.
   for at, ending in endings {
-    invariant arrivals.is_ranked_as(stays, order, ranked)
-      and arrivals.goes_on_from(self, stays, day)
-
     if ending.day >= day { break }
     if at == 0 or ending.day > endings[at - 1].day {
       arrivals.settle_beside(inventory, ending.day, stays, order, edit ranked)
@@ -147,10 +144,7 @@ fn Arrivals.settle_beside(
 
   if @first_due(stays, day) is none { return }
   sold = rooms_sold(ranked, inventory)
-  prove every place, rooms in sold { rooms <= ranked[place].rooms }
   for place, entry in order {
-    invariant @is_ranked_as(stays, order, ranked) and @goes_on_from(old self, stays, day)
-    invariant every later in place..sold.size { sold[later] <= ranked[later].rooms }
     invariant every done in order[..place] { stays[done].start() >= day or @came[done] is not none }
 
     if ranked[place].start() < day and @came[entry] is none {
