@@ -177,6 +177,15 @@ pub fn State.has_days_to_settle(self, hotel_id: Str, now: Moment) -> Bool {
 
 // Who came on the days that are over, unless that's all saved already.
 pub fn State.unsaved_arrivals(self, hotel_id: Str, now: Moment) -> Arrivals? {
+  claim if @hotels.row(hotel_id) is some(hotel) and @forecasts.row(hotel_id) is some(forecast) {
+    tonight = hotel.tonight(now)
+    if result is some(arrivals) {
+      arrivals == @settled_before(hotel_id, hotel, tonight).arrivals
+    } else {
+      (@arrivals.row(hotel_id) else Arrivals {}).covers(forecast.stays, tonight)
+    }
+  }
+
   if not @has_days_to_settle(hotel_id, now) { return none }
   hotel = try @hotels.get(hotel_id)
   @settled_before(hotel_id, hotel, hotel.tonight(now)).arrivals
