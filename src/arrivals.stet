@@ -106,7 +106,7 @@ fn Arrivals.replay(
   proved require every entry in 0..stays.size { order.has(entry) }
   claim result.covers(stays, day) and result.goes_on_from(self, stays, day)
 
-  if @first_due(stays, day) is none { return self }
+  var due = @first_due(stays, day) else return self
   var arrivals = Arrivals { came: List.filled_by(stays.size, entry => @came_with(entry)) }
   var ranked = @left_of(stays, order)
   var inventory = Inventory(hotel.capacity, holds.map(hold => hold.block), hotel.sizes_before(day))
@@ -115,10 +115,11 @@ fn Arrivals.replay(
     .sorted_by(ending => ending.day)
 
   // Settling an entry takes no room from it, so one allocation serves until the next hold ends.
-  for at, ending in endings {
+  for ending in endings {
     if ending.day >= day { break }
-    if at == 0 or ending.day > endings[at - 1].day {
+    if ending.day > due {
       arrivals.settle_beside(inventory, ending.day, stays, order, edit ranked)
+      due = ending.day
     }
 
     inventory.release(ending.block)
