@@ -1,6 +1,6 @@
-import ./model { forecast_of, Guests, Inn, march, MarchDay, Party, priorities_by }
+import ./model { forecast_of, Guests, Inn, MarchDay, Party, priorities_by }
 import ./priorities { Ranking }
-import ./samples { group, june, resort, stay }
+import ./samples { group, june, march, resort, stay }
 
 fn settle(arrivals: Arrivals, stays: [Stay], holds: [Hold], today: Int) -> Arrivals {
   arrivals.settled_before(
@@ -13,22 +13,26 @@ fn settle(arrivals: Arrivals, stays: [Stay], holds: [Hold], today: Int) -> Arriv
 }
 
 fn hold(rooms: Rooms, expires_at: Moment?) -> Hold {
-  Hold { block: group(14, [rooms], rate: 1).block(), expires_at }
+  Hold { block: group(june(14), [rooms], rate: 1).block(), expires_at }
 }
 
 test "each day is settled beside the holds that lasted until it ended" {
-  stays = [12, 10, 13, 11].map(day => stay(day, nights: 15 - day, rooms: 10, rate: 100))
+  stays = [12, 10, 13, 11].map(day => stay(june(day), nights: 15 - day, rooms: 10, rate: 100))
   holds = [hold(1, resort.end_of(june(12)) - 1ms), hold(2, resort.end_of(june(10))), hold(3, none)]
   expect settle(Arrivals {}, stays, holds, today: 13).came == [some(1), some(4), none, some(2)]
 }
 
 test "an entry that's settled stays as it is, and takes no more rooms than it came with" {
-  stays = [stay(9, nights: 7, rooms: 10, rate: 100), stay(10, nights: 1, rooms: 10, rate: 100)]
+  stays = [
+    stay(june(9), nights: 7, rooms: 10, rate: 100),
+    stay(june(10), nights: 1, rooms: 10, rate: 100),
+  ]
   expect settle(Arrivals { came: [some(3)] }, stays, [], today: 11).came == [some(3), some(7)]
 }
 
 test "of two entries that tie, the forecast's first gets the rooms" {
-  stays = ["b", "a"].map(segment => Stay { ..stay(9, nights: 1, rooms: 6, rate: 100), segment })
+  stays =
+    ["b", "a"].map(segment => Stay { ..stay(june(9), nights: 1, rooms: 6, rate: 100), segment })
   expect settle(Arrivals {}, stays, [], today: 10).came == [some(6), some(4)]
 }
 

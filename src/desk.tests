@@ -8,7 +8,7 @@ test "a night that's past isn't given out, even if the offer's saved expiry is l
   var state = State {}
   state.hotels.put("playa", resort)
   state.staff.put(("playa", "gil"), :general_manager)
-  offer = pending(group(12, [4], rate: 150))
+  offer = pending(group(june(12), [4], rate: 150))
   state.offers.put(("playa", "a"), Offer { ..offer, expires_at: offer.expires_at + 1h })
 
   target = Target { hotel: "playa", id: "a", revision: 1 }
@@ -29,7 +29,7 @@ test "a night that's past is refused before a loss that isn't stated, or is wors
   var state = State {}
   state.hotels.put("playa", Hotel { ..resort, room_cost: 200 })
   state.staff.put(("playa", "gil"), :general_manager)
-  offer = pending(group(12, [4], rate: 150))
+  offer = pending(group(june(12), [4], rate: 150))
   state.offers.put(("playa", "a"), Offer { ..offer, expires_at: offer.expires_at + 1h })
 
   target = Target { hotel: "playa", id: "a", revision: 1 }
@@ -43,7 +43,7 @@ test "a night that's past is refused before a loss that isn't stated, or is wors
 }
 
 test "an amendment isn't given a night that's past, even if its saved lapse is later" {
-  (terms, gil) = (group(12, [4], rate: 150), person("gil"))
+  (terms, gil) = (group(june(12), [4], rate: 150), person("gil"))
   (status, by, step) = each(
     (Status.pending, gil, Step.approve(none, none)),
     (
@@ -53,7 +53,8 @@ test "an amendment isn't given a night that's past, even if its saved lapse is l
     ),
   )
   midnight = resort.end_of(june(12))
-  var offer = approved(pending(group(19, [4], rate: 150))), state = hotel_with_five(pending(terms))
+  var offer = approved(pending(group(june(19), [4], rate: 150)))
+  var state = hotel_with_five(pending(terms))
   offer.confirm()
   offer.amendment = Amendment { terms, status, lapses_at: midnight + 1h }
   state.offers.put(("playa", "a"), offer)
@@ -64,13 +65,13 @@ test "an amendment isn't given a night that's past, even if its saved lapse is l
 }
 
 test "a forecast from before arrivals were kept is settled by the hotel's next change" {
-  var state = hotel_with_five(pending(group(16, [4], rate: 2000)))
+  var state = hotel_with_five(pending(group(june(16), [4], rate: 2000)))
   stays: List<Stay> = [
-    stay(10, nights: 7, rooms: 10, rate: 300),
-    stay(8, nights: 4, rooms: 10, rate: 100),
+    stay(june(10), nights: 7, rooms: 10, rate: 300),
+    stay(june(8), nights: 4, rooms: 10, rate: 100),
   ]
   state.forecasts.put("playa", Forecast { first_night: june(1), last_night: june(30), stays })
-  state.offers.put(("playa", "b"), pending(group(11, [4], rate: 10)))
+  state.offers.put(("playa", "b"), pending(group(june(11), [4], rate: 10)))
 
   // Nobody from 8 June came, so nobody takes the nights that this approval frees.
   (target, now) = (Target { hotel: "playa", id: "other 0", revision: 1 }, resort.end_of(june(8)))
@@ -98,7 +99,7 @@ fn hotel_with_five(offer: Offer) -> State {
 
 test "withdrawing a group doesn't copy the catering lists of the others that hold rooms" {
   var state = hotel_with_five(approved(pending(banquet())))
-  state.offers.put(("playa", "a"), approved(pending(group(12, [1], rate: 150))))
+  state.offers.put(("playa", "a"), approved(pending(group(june(12), [1], rate: 150))))
   target = Target { hotel: "playa", id: "a", revision: 1 }
   used = sim.bytes_allocated(() => {
     _ = take_step(edit state, person("sam"), target, :withdraw, Moment.epoch())
@@ -108,7 +109,7 @@ test "withdrawing a group doesn't copy the catering lists of the others that hol
 }
 
 test "retracting a counter doesn't copy the catering lists of the groups that hold rooms" {
-  (terms, now) = (group(12, [1], rate: 150), Moment.epoch())
+  (terms, now) = (group(june(12), [1], rate: 150), Moment.epoch())
   var state = hotel_with_five(approved(pending(banquet())))
   state.offers.put(("playa", "a"), pending(terms))
   target = Target { hotel: "playa", id: "a", revision: 1 }
@@ -121,7 +122,7 @@ test "retracting a counter doesn't copy the catering lists of the groups that ho
 }
 
 test "approving an amendment doesn't copy the catering lists of the others that hold rooms" {
-  (terms, now) = (group(12, [1], rate: 150), Moment.epoch())
+  (terms, now) = (group(june(12), [1], rate: 150), Moment.epoch())
   var state = hotel_with_five(approved(pending(banquet())))
   state.offers.put(("playa", "a"), approved(pending(terms)))
   target = Target { hotel: "playa", id: "a", revision: 1 }

@@ -8,16 +8,16 @@ import server/access_test { Customer }
 import server/request_search
 import server/scenarios { Reply, TestClient, anonymous, as_user, day, wait }
 import server/two_worlds
-import ./forecast { Stay, StayLength }
+import ./forecast { Stay }
 import ./hotel { Rooms }
 import ./model {
-  Night, Nights, beds_of, forecast_of, Guests, Inn, march, Party, priorities_by, room_cost, Worth,
+  Night, Nights, beds_of, forecast_of, Guests, Inn, Party, priorities_by, room_cost, Worth,
 }
 import ./model_desk { Capacity, Days, Desk, Manager, Move, Stated }
 import ./money { Money, Rate }
 import ./priorities { Ranking }
-import ./samples { banquet, group, june }
-import ./terms { Catering, GroupNight, Terms }
+import ./samples { banquet, group, june, june_2035, march, stay }
+import ./terms { Catering, Terms }
 
 with scenarios
 
@@ -162,7 +162,7 @@ fn Team.enter(self, terms: Terms, name: Str = "Wedding") -> Text {
 test "a Saturday wedding is charged for the week that it displaces, and goes to the general manager" {
   with_server(() => {
     team = open_busy_hotel()
-    offer = team.revenue.get(team.enter(group(12, [4], rate: 150)))
+    offer = team.revenue.get(team.enter(group(june(12), [4], rate: 150)))
     expect offer.text_at("status") == "pending"
     expect offer.text_at("entered_by.name") == "playa_sam"
     expect offer.text_at("evaluation.goes_to") == "general_manager"
@@ -180,7 +180,7 @@ test "a Saturday wedding is charged for the week that it displaces, and goes to 
 test "a pending offer follows the forecast and the chain's priorities" {
   with_server(() => {
     team = open_hotel()
-    offer = team.enter(group(12, [4], rate: 150))
+    offer = team.enter(group(june(12), [4], rate: 150))
     expect team.sales.get(offer).int_at("evaluation.nights_without_forecast") == 1
     expect team.sales.get(offer).text_at("evaluation.goes_to") == "revenue_manager"
 
@@ -195,7 +195,7 @@ test "a pending offer follows the forecast and the chain's priorities" {
 test "only sales staff enter offers, and each needs a room" {
   with_server(() => {
     team = open_hotel()
-    body = offer_body(group(12, [4], rate: 150))
+    body = offer_body(group(june(12), [4], rate: 150))
     expect team.revenue.post("{team.path}/offers", body).status() == 403
     expect team.root.post("{team.path}/offers", body).status() == 404
     expect team.sales.post("{team.path}/offers", body.replace(":4", ":0")).status() == 400
@@ -205,7 +205,7 @@ test "only sales staff enter offers, and each needs a room" {
 test "an offer can be made until its day of arrival ends at the hotel, and expires then" {
   with_server(() => {
     team = open_hotel()
-    today = Terms { ..group(12, [4], rate: 150), arrival: june(-91) }  // 1 March
+    today = group(march(1), [4], rate: 150)
     wait(19h)  // It's 2 March in UTC, and 23:00 the day before in Cancun.
     offer = team.enter(today)
     expect team.sales.get(offer).text_at("expires_at") == "2027-03-02T05:00:00.000Z"
@@ -228,7 +228,7 @@ test "a revenue manager approves a deal that breaks even, and only the general m
   with_server(() => {
     team = open_busy_hotel()
     (even, losing) =
-      (team.enter(group(12, [4], rate: 700)), team.enter(group(12, [4], rate: 699.99)))
+      (team.enter(group(june(12), [4], rate: 700)), team.enter(group(june(12), [4], rate: 699.99)))
     expect step(team.sales, even, "approve").text_at("error") == "not_allowed"
     expect step(team.revenue, even, "approve").text_at("approval.by.name") == "playa_rita"
     expect step(team.revenue, even, "approve").text_at("error") == "wrong_status"
@@ -243,9 +243,9 @@ test "a pending offer is evaluated again when an overlapping group is approved o
   with_server(() => {
     team = open_hotel()
     _ = team.revenue.put("{team.path}/forecast", busy_week.replace(`"rooms":10`, `"rooms":6`))
-    first = team.enter(group(12, [4], rate: 80))
-    second = team.enter(group(11, [1, 3], rate: 80))
-    large = team.enter(group(12, [7], rate: 900))
+    first = team.enter(group(june(12), [4], rate: 80))
+    second = team.enter(group(june(11), [1, 3], rate: 80))
+    large = team.enter(group(june(12), [7], rate: 900))
     expect team.sales.get(second).json_at("evaluation.figures.profit") == "320.00"
 
     expect step(team.revenue, first, "approve").status() == 200
@@ -269,7 +269,7 @@ test "a pending offer is evaluated again when an overlapping group is approved o
 test "a manager may choose when a hold ends, up to the end of the day of arrival" {
   with_server(() => {
     team = open_hotel()
-    offer = team.enter(group(12, [4], rate: 80))
+    offer = team.enter(group(june(12), [4], rate: 80))
     for end in ["2027-03-01T08:00:00Z", "2027-06-13T05:00:01Z"] {
       expect step(team.revenue, offer, "approve", ",\"expires_at\":\"{end}\"").text_at("error")
         == "bad_expiry"
@@ -285,7 +285,7 @@ test "a manager may choose when a hold ends, up to the end of the day of arrival
 test "when managers approve at once, only the groups that fit get rooms" {
   with_server(() => {
     team = open_hotel()
-    offers = [11, 12, 12].map(arrival => team.enter(group(arrival, [4, 4], rate: 80)))
+    offers = [11, 12, 12].map(day_of_june => team.enter(group(june(day_of_june), [4, 4], rate: 80)))
     statuses = simulate(only: [], () => tasks.map_index(3, i => {
       manager = if i == 0 { team.general } else { team.revenue }
       manager.post("{offers[i]}/approve", `{"revision":1}`).status()
@@ -299,9 +299,9 @@ test "a confirmed group keeps its rooms past the offer's expiry, until it's with
   with_server(() => {
     team = open_hotel()
     (signed, late, other) = (
-      team.enter(group(12, [6], rate: 80)),
-      team.enter(group(12, [4], rate: 80)),
-      team.enter(group(12, [5], rate: 80)),
+      team.enter(group(june(12), [6], rate: 80)),
+      team.enter(group(june(12), [4], rate: 80)),
+      team.enter(group(june(12), [5], rate: 80)),
     )
     expect step(team.sales, signed, "confirm").text_at("error") == "wrong_status"
     for offer in [signed, late] { expect step(team.revenue, offer, "approve").status() == 200 }
@@ -324,15 +324,15 @@ fn with_terms(terms: Terms) -> Text { ",\"terms\":{json.encode(terms)}" }
 test "a revenue manager counters at the break-even rate, and accepting that approves it" {
   with_server(() => {
     team = open_busy_hotel()
-    offer = team.enter(group(12, [4], rate: 150))
+    offer = team.enter(group(june(12), [4], rate: 150))
     expect step(team.sales, offer, "accept").text_at("error") == "wrong_status"
-    expect step(team.revenue, offer, "counter", with_terms(group(12, [4], rate: 699)))
+    expect step(team.revenue, offer, "counter", with_terms(group(june(12), [4], rate: 699)))
         .text_at("error")
       == "loses_money"
-    expect step(team.revenue, offer, "counter", with_terms(group(12, [11], rate: 700)))
+    expect step(team.revenue, offer, "counter", with_terms(group(june(12), [11], rate: 700)))
         .text_at("error")
       == "no_room"
-    countered = step(team.revenue, offer, "counter", with_terms(group(12, [4], rate: 700)))
+    countered = step(team.revenue, offer, "counter", with_terms(group(june(12), [4], rate: 700)))
     expect countered.json_at("counter.evaluation.figures.profit") == "0.00"
     expect step(team.general, offer, "approve").text_at("error") == "wrong_status"
 
@@ -346,8 +346,8 @@ test "a revenue manager counters at the break-even rate, and accepting that appr
 test "an accepted counter goes back for a decision if it has since begun to lose money" {
   with_server(() => {
     team = open_hotel()
-    offer = team.enter(group(12, [4], rate: 50))
-    _ = step(team.revenue, offer, "counter", with_terms(group(12, [4], rate: 80)))
+    offer = team.enter(group(june(12), [4], rate: 50))
+    _ = step(team.revenue, offer, "counter", with_terms(group(june(12), [4], rate: 80)))
     _ = team.revenue.put("{team.path}/forecast", busy_week)
     accepted = step(team.sales, offer, "accept")
     expect accepted.text_at("status") == "pending"
@@ -358,8 +358,8 @@ test "an accepted counter goes back for a decision if it has since begun to lose
 test "an accepted counter goes back for a decision if its author has left" {
   with_server(() => {
     team = open_hotel()
-    offer = team.enter(group(12, [4], rate: 50))
-    _ = step(team.revenue, offer, "counter", with_terms(group(12, [4], rate: 80)))
+    offer = team.enter(group(june(12), [4], rate: 50))
+    _ = step(team.revenue, offer, "counter", with_terms(group(june(12), [4], rate: 80)))
     _ = team.root.delete("{team.path}/staff/playa_rita")
     expect step(team.sales, offer, "accept").text_at("status") == "pending"
   })
@@ -368,19 +368,19 @@ test "an accepted counter goes back for a decision if its author has left" {
 test "a declined offer can be revised, and a manager can't approve terms that they haven't seen" {
   with_server(() => {
     team = open_busy_hotel()
-    offer = team.enter(group(12, [4], rate: 150))
+    offer = team.enter(group(june(12), [4], rate: 150))
     expect step(team.revenue, offer, "decline").text_at("error") == "loses_money"
     expect step(team.general, offer, "decline", `,"note":"Too low"`).text_at("refusal.note")
       == "Too low"
-    seen = step(team.sales, offer, "revise", with_terms(group(12, [4], rate: 600)))
+    seen = step(team.sales, offer, "revise", with_terms(group(june(12), [4], rate: 600)))
     expect seen.text_at("status") == "pending" and seen.int_at("revision") == 3
 
-    _ = step(team.sales, offer, "revise", with_terms(group(12, [4], rate: 1)))
+    _ = step(team.sales, offer, "revise", with_terms(group(june(12), [4], rate: 1)))
     expect team.general.post("{offer}/approve", `{"revision":3}`).text_at("error")
       == "stale_revision"
     expect step(team.general, offer, "approve", stating(-2796)).status() == 200
 
-    again = with_terms(group(12, [5], rate: 1))
+    again = with_terms(group(june(12), [5], rate: 1))
     expect step(team.sales, offer, "revise", again).text_at("error") == "wrong_status"
     wait(7 * day)
     expect step(team.sales, offer, "revise", again).text_at("status") == "pending"
@@ -398,9 +398,9 @@ test "an approval moves another offer between the queues, though they share no n
 
     // Both groups would displace the same week, so it costs whichever of them is approved first.
     _ = team.revenue.put("{team.path}/forecast", busy_week)
-    saturday = team.enter(group(12, [4], rate: 150), "Saturday")
-    _ = team.enter(group(14, [4], rate: 150), "Monday")
-    _ = team.enter(group(20, [4], rate: 150), "Later")
+    saturday = team.enter(group(june(12), [4], rate: 150), "Saturday")
+    _ = team.enter(group(june(14), [4], rate: 150), "Monday")
+    _ = team.enter(group(june(20), [4], rate: 150), "Later")
     expect team.listed("goes_to=general_manager") == ["Saturday", "Monday"]
     expect team.listed("goes_to=revenue_manager") == ["Later"]
 
@@ -427,7 +427,7 @@ fn Team.held(self) -> List<Int> {
 test "a hotel can't shrink below the rooms that are held, until the hold ends" {
   with_server(() => {
     team = open_hotel()
-    for terms in [group(11, [2, 3], rate: 80), group(12, [3], rate: 80)] {
+    for terms in [group(june(11), [2, 3], rate: 80), group(june(12), [3], rate: 80)] {
       _ = step(team.revenue, team.enter(terms), "approve")
     }
 
@@ -446,13 +446,13 @@ test "a group that has left still shapes the forecast, but doesn't stop the hote
   with_server(() => {
     team = open_hotel()
     _ = team.revenue.put("{team.path}/forecast", busy_week.replace("2027-06-", "2027-03-"))
-    earlier = team.enter(Terms { ..group(1, [10], rate: 700), arrival: june(-83) })  // 9 March
+    earlier = team.enter(group(march(9), [10], rate: 700))
     _ = step(team.revenue, earlier, "approve")
     _ = step(team.sales, earlier, "confirm")
 
     wait(10 * day)
     expect team.root.patch(team.path, `{"capacity":8}`).status() == 200
-    later = team.enter(Terms { ..group(1, [8], rate: 80), arrival: june(-80) })
+    later = team.enter(group(march(12), [8], rate: 80))
     expect team.sales.get(later).json_at("evaluation.figures.displaced_income") == "0.00"
   })
 }
@@ -465,7 +465,7 @@ test "a group isn't credited with guests whose day of arrival is over" {
     shorter = `{"segment":"direct","arrival":"2027-03-09","nights":4,"rooms":10,"rate":170}`
     forecast = busy_week.replace("2027-06-", "2027-03-").replace("}]", "}," + shorter + "]")
     _ = team.revenue.put("{team.path}/forecast", forecast)
-    offer = team.enter(Terms { ..group(1, [4], rate: 30), arrival: march(15) })
+    offer = team.enter(group(march(15), [4], rate: 30))
 
     wait(8 * day + 19h)  // It's 23:00 on 9 March in Cancun, so they could still come.
     expect team.sales.get(offer).int_at("evaluation.replacements.0.rooms") == 4
@@ -490,16 +490,15 @@ fn open_large_hotel() -> Team {
   team
 }
 
-// Like `group`, in 2035.
-fn later_group(day_of_june: Int, rooms: [Rooms], rate: Rate) -> Terms {
-  arrival = time.Date.of(2035, 6, 1)?.plus_days(day_of_june - 1) else panic("that's a date")
-  Terms { ..group(1, rooms, rate), arrival }
+// A `group` that has one night in June 2035. As it is, it displaces nobody and makes 48,000.
+fn one_night(rooms: Rooms = 30, rate: Rate = 2000, day_of_june: Int = 16) -> Terms {
+  group(june_2035(day_of_june), [rooms], rate)
 }
 
-// At 2,000 on 16 June, it loses 58,000.
-fn wedding(rate: Rate = 2000, day_of_june: Int = 16) -> Terms {
+// README.md's wedding, which is `one_night` of 40 rooms with a banquet. As it is, it loses 58,000.
+fn catered_wedding(rate: Rate = 2000, day_of_june: Int = 16) -> Terms {
   meal = Catering { item: "Banquet", income: 150_000, cost: 90_000 }
-  Terms { ..later_group(day_of_june, [40], rate), catering: [meal] }
+  Terms { ..one_night(40, rate, day_of_june), catering: [meal] }
 }
 
 fn counter(by: TestClient, offer: Str, terms: Terms, more: Str = "") -> Reply {
@@ -511,7 +510,7 @@ fn error_of(reply: Reply) -> Text { "{reply.status()} {reply.text_at("error")}" 
 test "a general manager who read a profit has to state the loss that it has become" {
   with_server(() => {
     team = open_large_hotel()
-    terms = later_group(16, [30], rate: 2000)
+    terms = one_night()
     (first, second) = (team.enter(terms), team.enter(terms))
     for offer in [first, second] {
       expect team.general.get(offer).json_at("evaluation.figures.profit") == "48000.00"
@@ -542,7 +541,7 @@ test "a general manager who read a profit has to state the loss that it has beco
 test "of two approvals at once that each showed a profit, the one that would lose is refused" {
   with_server(() => {
     team = open_large_hotel()
-    offers = List.filled_by(2, _ => team.enter(later_group(16, [30], rate: 2000)))
+    offers = List.filled_by(2, _ => team.enter(one_night()))
     replies = simulate(only: [], () => tasks.map_index(2, i => {
       team.general.post("{offers[i]}/approve", `{"revision":1}`)
     }))
@@ -555,20 +554,22 @@ test "of two approvals at once that each showed a profit, the one that would los
 test "a counter that loses money has to state the loss of its own terms" {
   with_server(() => {
     team = open_large_hotel()
-    offer = team.enter(wedding())
+    offer = team.enter(catered_wedding())
     before = team.general.get(offer).body
-    slip = counter(team.general, offer, wedding(345))
+    slip = counter(team.general, offer, catered_wedding(345))
     expect error_of(slip) == "409 loss_not_stated"
     expect slip.text_at("message").contains("-124200.00")
-    expect error_of(counter(team.general, offer, wedding(3000), stating(-17_999.99)))
+    expect error_of(counter(team.general, offer, catered_wedding(3000), stating(-17_999.99)))
       == "409 profit_changed"
     for more in ["", stating(-18_000), stating(0)] {
-      expect error_of(counter(team.revenue, offer, wedding(3000), more)) == "403 loses_money"
+      expect error_of(counter(team.revenue, offer, catered_wedding(3000), more))
+        == "403 loses_money"
     }
 
     expect team.general.get(offer).body == before
-    expect counter(team.general, offer, wedding(3000), stating(-18_000)).int_at("revision") == 2
-    expect error_of(counter(team.general, offer, wedding(345))) == "409 wrong_status"
+    expect counter(team.general, offer, catered_wedding(3000), stating(-18_000)).int_at("revision")
+      == 2
+    expect error_of(counter(team.general, offer, catered_wedding(345))) == "409 wrong_status"
 
     accepted = step(team.sales, offer, "accept")
     expect accepted.text_at("status") == "approved"
@@ -580,10 +581,11 @@ test "a counter that loses money has to state the loss of its own terms" {
 test "a counter that breaks even needs no min_profit, but is held to one" {
   with_server(() => {
     team = open_large_hotel()
-    offer = team.enter(wedding())
-    expect error_of(counter(team.revenue, offer, wedding(3450), stating(0.01)))
+    offer = team.enter(catered_wedding())
+    expect error_of(counter(team.revenue, offer, catered_wedding(3450), stating(0.01)))
       == "409 profit_changed"
-    expect counter(team.revenue, offer, wedding(3450)).json_at("counter.evaluation.figures.profit")
+    expect counter(team.revenue, offer, catered_wedding(3450))
+        .json_at("counter.evaluation.figures.profit")
       == "0.00"
   })
 }
@@ -591,15 +593,15 @@ test "a counter that breaks even needs no min_profit, but is held to one" {
 test "a retracted counter leaves the offer pending on its own terms, and can't be accepted" {
   with_server(() => {
     team = open_large_hotel()
-    offer = team.enter(wedding())
+    offer = team.enter(catered_wedding())
     expect error_of(step(team.revenue, offer, "retract")) == "409 wrong_status"
-    expect counter(team.revenue, offer, wedding(4350)).status() == 200
+    expect counter(team.revenue, offer, catered_wedding(4350)).status() == 200
     expect error_of(team.revenue.post("{offer}/retract", `{"revision":1}`)) == "409 stale_revision"
 
     retracted = team.revenue.post("{offer}/retract", `{"revision":2}`)
     expect retracted.status() == 200
     expect retracted.text_at("status") == "pending" and retracted.int_at("revision") == 3
-    expect retracted.json_at("terms") == json.encode(wedding())
+    expect retracted.json_at("terms") == json.encode(catered_wedding())
     expect retracted.json_at("evaluation.figures.profit") == "-58000.00"
     expect not retracted.contains("counter")
     expect team.listed("goes_to=general_manager") == ["Wedding"]
@@ -610,7 +612,7 @@ test "a retracted counter leaves the offer pending on its own terms, and can't b
     expect error_of(team.sales.post("{offer}/accept", `{"revision":2}`)) == "409 stale_revision"
     expect error_of(team.sales.post("{offer}/accept", `{"revision":3}`)) == "409 wrong_status"
 
-    expect counter(team.revenue, offer, wedding(3450)).status() == 200
+    expect counter(team.revenue, offer, catered_wedding(3450)).status() == 200
     expect error_of(team.sales.post("{offer}/accept", `{"revision":2}`)) == "409 stale_revision"
     expect step(team.sales, offer, "accept").text_at("status") == "approved"
     expect error_of(team.revenue.post("{offer}/retract", `{"revision":5}`)) == "409 wrong_status"
@@ -622,8 +624,8 @@ test "a general manager retracts any counter, and a revenue manager only their o
   with_server(() => {
     team = open_large_hotel()
     rosa = hire(team.root, team.path, "rosa", "revenue_manager")
-    offer = team.enter(wedding())
-    expect counter(team.revenue, offer, wedding(3450)).status() == 200
+    offer = team.enter(catered_wedding())
+    expect counter(team.revenue, offer, catered_wedding(3450)).status() == 200
     for other in [rosa, team.sales] {
       expect error_of(step(other, offer, "retract")) == "403 not_allowed"
     }
@@ -632,7 +634,7 @@ test "a general manager retracts any counter, and a revenue manager only their o
     expect sign_up("ann").post("{offer}/retract", `{"revision":2}`).status() == 404
     expect step(team.general, offer, "retract").status() == 200
 
-    expect counter(team.general, offer, wedding(3450)).status() == 200
+    expect counter(team.general, offer, catered_wedding(3450)).status() == 200
     expect error_of(step(team.revenue, offer, "retract")) == "403 not_allowed"
 
     // It goes by the role that the author has now.
@@ -647,13 +649,13 @@ test "once its counter is retracted, an offer expires with its own day of arriva
   with_server(() => {
     skip_to_2035(10)
     team = open_large_hotel()
-    offer = team.enter(wedding())
-    (earlier, later) = (wedding(day_of_june: 12), wedding(day_of_june: 23))
+    offer = team.enter(catered_wedding())
+    (earlier, later) = (catered_wedding(day_of_june: 12), catered_wedding(day_of_june: 23))
     expect counter(team.revenue, offer, later).text_at("expires_at") == "2035-06-24T05:00:00.000Z"
     expect step(team.revenue, offer, "retract").text_at("expires_at") == "2035-06-17T05:00:00.000Z"
     expect counter(team.revenue, offer, later).status() == 200
 
-    other = team.enter(wedding())
+    other = team.enter(catered_wedding())
     expect counter(team.revenue, other, earlier).text_at("expires_at") == "2035-06-13T05:00:00.000Z"
     expect step(team.revenue, other, "retract").text_at("expires_at") == "2035-06-17T05:00:00.000Z"
     expect counter(team.revenue, other, earlier).status() == 200
@@ -672,9 +674,9 @@ test "every list says how many of a pending offer's nights have no forecast" {
   with_server(() => {
     team = open_large_hotel()
     offers = [
-      team.enter(later_group(16, [10], rate: 2000)),
-      team.enter(later_group(29, [10, 10, 10], rate: 2000)),
-      team.enter(later_group(214, [101, 101], rate: 2000)),  // 31 December
+      team.enter(group(june_2035(16), [10], rate: 2000)),
+      team.enter(group(june_2035(29), [10, 10, 10], rate: 2000)),
+      team.enter(group(june_2035(214), [101, 101], rate: 2000)),  // 31 December
     ]
     for query in ["goes_to=revenue_manager", "status=pending", ""] {
       listed = team.revenue.get("{team.path}/offers?{query}")
@@ -687,7 +689,7 @@ test "every list says how many of a pending offer's nights have no forecast" {
     }
 
     expect step(team.revenue, offers[1], "approve").status() == 200
-    expect counter(team.revenue, offers[2], later_group(214, [90], rate: 500)).status() == 200
+    expect counter(team.revenue, offers[2], group(june_2035(214), [90], rate: 500)).status() == 200
     all = team.revenue.get("{team.path}/offers")
     for i in 0..3 {
       expect all.json_at("offers.{i}").contains("nights_without_forecast") == (i == 0)
@@ -698,14 +700,9 @@ test "every list says how many of a pending offer's nights have no forecast" {
 // ## Amendments
 // These are at README.md's resort too.
 
-// As it is, it displaces nobody and makes 48,000.
-fn party(rooms: Rooms = 30, rate: Rate = 2000, day_of_june: Int = 16) -> Terms {
-  later_group(day_of_june, [rooms], rate)
-}
-
 // Returns the path of the party's offer, which is at revision 3.
 fn Team.confirmed_party(self) -> Text {
-  offer = @enter(party(), "Party")
+  offer = @enter(one_night(), "Party")
   expect step(@revenue, offer, "approve").json_at("approval.figures.profit") == "48000.00"
   expect step(@sales, offer, "confirm").int_at("revision") == 3
   offer
@@ -716,8 +713,7 @@ fn Team.amend(self, offer: Str, terms: Terms) -> Reply {
 }
 
 fn Team.held_on(self, day_of_june: Int) -> Int {
-  @sales.get("{@path}/nights?from={party(day_of_june: day_of_june).arrival}")
-    .int_at("nights.0.held")
+  @sales.get("{@path}/nights?from={june_2035(day_of_june)}").int_at("nights.0.held")
 }
 
 fn standing(offer: Reply) -> Text { "{offer.text_at("status")} {offer.int_at("revision")}" }
@@ -729,19 +725,19 @@ fn Team.queues(self) -> (List<Text>, List<Text>) {
 
 // Call this before anyone signs in, so that no session has to last eight years.
 fn skip_to_2035(day_of_june: Int) {
-  scenarios.move_clock(time.days_between(march(1), party(day_of_june: day_of_june).arrival) * day)
+  scenarios.move_clock(time.days_between(march(1), june_2035(day_of_june)) * day)
 }
 
 test "an amendment is evaluated without the group's own rooms, which the group keeps" {
   with_server(() => {
     team = open_large_hotel()
     offer = team.confirmed_party()
-    smaller = team.amend(offer, party(25))
+    smaller = team.amend(offer, one_night(25))
     expect standing(smaller) == "confirmed 4"
-    expect smaller.json_at("terms") == json.encode(party()) and team.held_on(16) == 30
+    expect smaller.json_at("terms") == json.encode(one_night()) and team.held_on(16) == 30
     expect smaller.json_at("approval.figures.profit") == "48000.00"
     expect smaller.text_at("amendment.status") == "pending"
-    expect smaller.json_at("amendment.terms") == json.encode(party(25))
+    expect smaller.json_at("amendment.terms") == json.encode(one_night(25))
     expect smaller.int_at("amendment.evaluation.displaced.size") == 0
     expect smaller.json_at("amendment.evaluation.figures.profit") == "40000.00"
     expect smaller.json_at("amendment.current_profit") == "48000.00"
@@ -753,7 +749,7 @@ test "an amendment is evaluated without the group's own rooms, which the group k
       `{"first_night":"2035-06-16","last_night":"2035-06-17",`
         + `"stays":[{"segment":"direct","arrival":"2035-06-17","nights":1,"rooms":100,"rate":3000}]}`,
     )
-    moved = team.amend(offer, party(100, day_of_june: 17))
+    moved = team.amend(offer, one_night(100, day_of_june: 17))
     expect standing(moved) == "confirmed 5"
     expect moved.text_at("amendment.evaluation.better_dates.0.arrival") == "2035-06-16"
     expect moved.json_at("amendment.evaluation.better_dates.0.figures.profit") == "160000.00"
@@ -768,10 +764,10 @@ test "only sales amend, only an offer that holds rooms, and its amendment expire
   with_server(() => {
     skip_to_2035(-30)  // 1 May
     team = open_large_hotel()
-    offer = team.enter(party())
+    offer = team.enter(one_night())
     expect standing(step(team.revenue, offer, "approve")) == "approved 2"
     stranger = sign_up("ann")
-    for (verb, more) in [("amend", with_terms(party(25))), ("drop_amendment", "")] {
+    for (verb, more) in [("amend", with_terms(one_night(25))), ("drop_amendment", "")] {
       expect error_of(step(team.revenue, offer, verb, more)) == "403 not_allowed"
       expect stranger.post("{offer}/{verb}", "\{\"revision\":2{more}}").status() == 404
       expect error_of(team.sales.post("{offer}/{verb}", "\{\"revision\":1{more}}"))
@@ -780,19 +776,20 @@ test "only sales amend, only an offer that holds rooms, and its amendment expire
 
     wait(6 * day)
     expires_at = team.sales.get(offer).text_at("expires_at")
-    expect team.amend(offer, party(25)).text_at("expires_at") == expires_at
-    expect error_of(step(team.sales, offer, "revise", with_terms(party(25)))) == "409 wrong_status"
+    expect team.amend(offer, one_night(25)).text_at("expires_at") == expires_at
+    expect error_of(step(team.sales, offer, "revise", with_terms(one_night(25))))
+      == "409 wrong_status"
 
     wait(2 * day)
     expired = team.sales.get(offer)
     expect standing(expired) == "expired 3" and not expired.contains("amendment")
     expect team.held_on(16) == 0
     expect error_of(step(team.revenue, offer, "approve")) == "409 wrong_status"
-    expect error_of(team.amend(offer, party(25))) == "409 wrong_status"
+    expect error_of(team.amend(offer, one_night(25))) == "409 wrong_status"
 
-    revised = step(team.sales, offer, "revise", with_terms(party()))
+    revised = step(team.sales, offer, "revise", with_terms(one_night()))
     expect standing(revised) == "pending 4" and not revised.contains("amendment")
-    expect error_of(team.amend(offer, party(25))) == "409 wrong_status"
+    expect error_of(team.amend(offer, one_night(25))) == "409 wrong_status"
   })
 }
 
@@ -800,7 +797,7 @@ test "an amendment goes when its offer is withdrawn" {
   with_server(() => {
     team = open_large_hotel()
     offer = team.confirmed_party()
-    expect team.amend(offer, party(25)).status() == 200
+    expect team.amend(offer, one_night(25)).status() == 200
     withdrawn = step(team.sales, offer, "withdraw")
     expect standing(withdrawn) == "withdrawn 5" and not withdrawn.contains("amendment")
     expect team.held_on(16) == 0
@@ -812,7 +809,7 @@ test "an amendment lapses when its own day of arrival ends, or the held one" {
     skip_to_2035(8)
     team = open_large_hotel()
     offer = team.confirmed_party()
-    expect team.amend(offer, party(day_of_june: 9)).status() == 200
+    expect team.amend(offer, one_night(day_of_june: 9)).status() == 200
     wait(day + 19h)  // It's 23:00 on 9 June in Cancun.
     expect team.sales.get(offer).text_at("amendment.status") == "pending"
 
@@ -822,14 +819,14 @@ test "an amendment lapses when its own day of arrival ends, or the held one" {
     expect team.held_on(16) == 30
     expect team.queues() == ([], [])
     expect error_of(step(team.revenue, offer, "approve")) == "409 wrong_status"
-    expect error_of(team.amend(offer, party(day_of_june: 9))) == "400 in_the_past"
+    expect error_of(team.amend(offer, one_night(day_of_june: 9))) == "400 in_the_past"
 
-    expect team.amend(offer, party(day_of_june: 23)).status() == 200
+    expect team.amend(offer, one_night(day_of_june: 23)).status() == 200
     wait(7 * day - 1h)
     expect team.sales.get(offer).text_at("amendment.status") == "pending"
     wait(1h)
     expect not team.sales.get(offer).contains("amendment")
-    expect error_of(team.amend(offer, party(day_of_june: 23))) == "400 in_the_past"
+    expect error_of(team.amend(offer, one_night(day_of_june: 23))) == "400 in_the_past"
   })
 }
 
@@ -837,7 +834,7 @@ test "a smaller group's rooms only go to others once its amendment is approved" 
   with_server(() => {
     team = open_large_hotel()
     offer = team.confirmed_party()
-    expect standing(team.amend(offer, party(25))) == "confirmed 4"
+    expect standing(team.amend(offer, one_night(25))) == "confirmed 4"
     for is_restarted in [false, true] {
       if is_restarted {
         scenarios.kill()
@@ -848,7 +845,7 @@ test "a smaller group's rooms only go to others once its amendment is approved" 
       expect team.listed("status=confirmed") == ["Party"] and team.listed("status=pending") == []
     }
 
-    second = team.enter(party(5), "Second")
+    second = team.enter(one_night(5), "Second")
     expect team.sales.get(second).json_at("evaluation.figures.profit") == "-83000.00"
 
     approved = step(team.revenue, offer, "approve")
@@ -863,7 +860,7 @@ test "an amendment that loses money is the general manager's, even if the held t
   with_server(() => {
     team = open_large_hotel()
     offer = team.confirmed_party()
-    larger = team.amend(offer, party(40))
+    larger = team.amend(offer, one_night(40))
     expect larger.int_at("amendment.evaluation.displaced.0.rooms") == 10
     expect larger.json_at("amendment.evaluation.figures.displaced_income") == "210000.00"
     expect larger.json_at("amendment.evaluation.figures.profit") == "-118000.00"
@@ -887,11 +884,11 @@ test "an amendment that loses money is the general manager's, even if the held t
     expect error_of(step(team.general, offer, "approve", until("2035-06-15T12:00:00Z")))
       == "409 wrong_status"
 
-    expect team.amend(offer, party(40)).status() == 200
+    expect team.amend(offer, one_night(40)).status() == 200
     expect standing(step(team.general, offer, "approve", stating(-118_000))) == "confirmed 7"
     expect team.held_on(16) == 40
 
-    better = team.amend(offer, party(35))
+    better = team.amend(offer, one_night(35))
     expect better.json_at("amendment.evaluation.figures.profit") == "-35000.00"
     expect better.json_at("amendment.current_profit") == "-118000.00"
     expect better.text_at("amendment.evaluation.goes_to") == "general_manager"
@@ -903,10 +900,10 @@ test "an amendment can't have rooms that another group has taken since" {
   with_server(() => {
     team = open_large_hotel()
     offer = team.confirmed_party()
-    whole = team.amend(offer, party(100, rate: 15_000))
+    whole = team.amend(offer, one_night(100, rate: 15_000))
     expect whole.json_at("amendment.evaluation.has_room") == "true"
     expect whole.json_at("amendment.evaluation.figures.profit") == "186000.00"
-    second = team.enter(party(1, rate: 20_000))
+    second = team.enter(one_night(1, rate: 20_000))
     expect team.sales.get(second).json_at("evaluation.figures.profit") == "1400.00"
     expect step(team.revenue, second, "approve").status() == 200
 
@@ -930,8 +927,8 @@ test "an amendment is countered, retracted and accepted as an offer is" {
     team = open_large_hotel()
     rosa = hire(team.root, team.path, "rosa", "revenue_manager")
     offer = team.confirmed_party()
-    expect team.amend(offer, party(40)).status() == 200
-    countered = counter(team.revenue, offer, party(40, rate: 4950))
+    expect team.amend(offer, one_night(40)).status() == 200
+    countered = counter(team.revenue, offer, one_night(40, rate: 4950))
     expect standing(countered) == "confirmed 5" and team.held_on(16) == 30
     expect countered.text_at("amendment.status") == "countered"
     expect countered.json_at("amendment.counter.evaluation.figures.profit") == "0.00"
@@ -940,20 +937,20 @@ test "an amendment is countered, retracted and accepted as an offer is" {
     expect error_of(step(rosa, offer, "retract")) == "403 not_allowed"
     retracted = step(team.revenue, offer, "retract")
     expect retracted.text_at("amendment.status") == "pending"
-    expect retracted.json_at("amendment.terms") == json.encode(party(40))
+    expect retracted.json_at("amendment.terms") == json.encode(one_night(40))
     expect error_of(step(team.sales, offer, "accept")) == "409 wrong_status"
 
-    expect counter(team.revenue, offer, party(40, rate: 4950)).status() == 200
+    expect counter(team.revenue, offer, one_night(40, rate: 4950)).status() == 200
     accepted = step(team.sales, offer, "accept")
     expect standing(accepted) == "confirmed 8" and not accepted.contains("amendment")
-    expect accepted.json_at("terms") == json.encode(party(40, rate: 4950))
+    expect accepted.json_at("terms") == json.encode(one_night(40, rate: 4950))
     expect accepted.text_at("approval.by.name") == "playa_rita"
     expect accepted.json_at("approval.figures.profit") == "0.00" and team.held_on(16) == 40
 
     // A new amendment does away with the last one's counter.
-    expect team.amend(offer, party(25)).status() == 200
-    expect counter(team.revenue, offer, party(26)).status() == 200
-    expect not team.amend(offer, party(27)).contains("counter")
+    expect team.amend(offer, one_night(25)).status() == 200
+    expect counter(team.revenue, offer, one_night(26)).status() == 200
+    expect not team.amend(offer, one_night(27)).contains("counter")
     expect error_of(step(team.sales, offer, "accept")) == "409 wrong_status"
   })
 }
@@ -962,14 +959,15 @@ test "an accepted counter that no longer stands leaves the amendment pending on 
   with_server(() => {
     team = open_large_hotel()
     offer = team.confirmed_party()
-    expect team.amend(offer, party(40)).status() == 200
-    expect counter(team.revenue, offer, party(40, rate: 4950)).status() == 200
-    expect step(team.revenue, team.enter(party(1, rate: 20_000)), "approve").status() == 200
+    expect team.amend(offer, one_night(40)).status() == 200
+    expect counter(team.revenue, offer, one_night(40, rate: 4950)).status() == 200
+    expect step(team.revenue, team.enter(one_night(1, rate: 20_000)), "approve").status() == 200
 
     accepted = step(team.sales, offer, "accept")
-    expect standing(accepted) == "confirmed 6" and accepted.json_at("terms") == json.encode(party())
+    expect standing(accepted) == "confirmed 6"
+      and accepted.json_at("terms") == json.encode(one_night())
     expect accepted.text_at("amendment.status") == "pending"
-    expect accepted.json_at("amendment.terms") == json.encode(party(40, rate: 4950))
+    expect accepted.json_at("amendment.terms") == json.encode(one_night(40, rate: 4950))
     expect accepted.json_at("amendment.evaluation.figures.profit") == "-18200.00"
     expect team.queues() == ([], ["Party"])
   })
@@ -980,24 +978,24 @@ fn until(end: Str) -> Text { ",\"expires_at\":\"{end}\"" }
 test "an amended offer keeps its expiry, unless it now arrives sooner or the manager sets another" {
   with_server(() => {
     team = open_large_hotel()
-    offer = team.enter(party())
+    offer = team.enter(one_night())
     expect step(team.revenue, offer, "approve", until("2035-06-15T12:00:00Z")).status() == 200
-    expect team.amend(offer, party(day_of_june: 23)).status() == 200
+    expect team.amend(offer, one_night(day_of_june: 23)).status() == 200
     later = step(team.revenue, offer, "approve")
     expect standing(later) == "approved 4"
       and later.text_at("expires_at") == "2035-06-15T12:00:00.000Z"
     expect team.held_on(16) == 0 and team.held_on(23) == 30
 
-    expect team.amend(offer, party(day_of_june: 9)).status() == 200
+    expect team.amend(offer, one_night(day_of_june: 9)).status() == 200
     expect step(team.revenue, offer, "approve").text_at("expires_at") == "2035-06-10T05:00:00.000Z"
 
-    expect team.amend(offer, party(day_of_june: 23)).status() == 200
+    expect team.amend(offer, one_night(day_of_june: 23)).status() == 200
     expect error_of(step(team.revenue, offer, "approve", until("2035-06-24T05:00:01Z")))
       == "400 bad_expiry"
     expect step(team.revenue, offer, "approve", until("2035-06-20T12:00:00Z")).text_at("expires_at")
       == "2035-06-20T12:00:00.000Z"
 
-    expect team.amend(offer, party(25, day_of_june: 23)).status() == 200
+    expect team.amend(offer, one_night(25, day_of_june: 23)).status() == 200
     confirmed = step(team.sales, offer, "confirm")
     expect standing(confirmed) == "confirmed 10" and team.held_on(23) == 30
     expect confirmed.text_at("amendment.status") == "pending"
@@ -1011,23 +1009,23 @@ test "a countered amendment lasts until the counter's day of arrival, so a retra
     skip_to_2035(8)
     team = open_large_hotel()
     offer = team.confirmed_party()
-    expect team.amend(offer, party(day_of_june: 9)).status() == 200
-    expect counter(team.revenue, offer, party(day_of_june: 12)).status() == 200
+    expect team.amend(offer, one_night(day_of_june: 9)).status() == 200
+    expect counter(team.revenue, offer, one_night(day_of_june: 12)).status() == 200
     wait(2 * day)
     expect team.sales.get(offer).text_at("amendment.status") == "countered"
     retracted = step(team.revenue, offer, "retract")
     expect standing(retracted) == "confirmed 6" and not retracted.contains("amendment")
     expect team.held_on(16) == 30
 
-    expect team.amend(offer, party(day_of_june: 23)).status() == 200
-    expect counter(team.revenue, offer, party(day_of_june: 12)).status() == 200
+    expect team.amend(offer, one_night(day_of_june: 23)).status() == 200
+    expect counter(team.revenue, offer, one_night(day_of_june: 12)).status() == 200
     wait(3 * day)
     expect not team.sales.get(offer).contains("amendment")
     expect error_of(step(team.sales, offer, "accept")) == "409 wrong_status"
 
     // No counter keeps it past the held day of arrival.
-    expect team.amend(offer, party(25)).status() == 200
-    expect counter(team.revenue, offer, party(day_of_june: 23)).status() == 200
+    expect team.amend(offer, one_night(25)).status() == 200
+    expect counter(team.revenue, offer, one_night(day_of_june: 23)).status() == 200
     wait(4 * day)
     expect error_of(step(team.sales, offer, "accept")) == "409 wrong_status"
   })
@@ -1040,7 +1038,7 @@ test "a list adds an offer's amendment to its entry, with its figures while it's
     id = team.sales.get(offer).text_at("id")
     entry = "\{\"id\":\"{id}\","
       + `"group":"Party","revision":4,"status":"confirmed","arrival":"2035-06-16","nights":1,`
-    amended = team.amend(offer, later_group(30, [25, 25], rate: 2000))
+    amended = team.amend(offer, group(june_2035(30), [25, 25], rate: 2000))
     expect team.sales.get(list).json_at("offers.0")
       == entry
         + `"amendment":{"status":"pending","arrival":"2035-06-30","nights":2,`
@@ -1049,12 +1047,12 @@ test "a list adds an offer's amendment to its entry, with its figures while it's
         + amended.json_at("amendment.evaluation.figures")
         + "}}"
 
-    expect counter(team.revenue, offer, party(25)).status() == 200
+    expect counter(team.revenue, offer, one_night(25)).status() == 200
     expect team.sales.get(list).json_at("offers.0.amendment")
       == `{"status":"countered","arrival":"2035-06-30","nights":2}`
     expect team.queues() == ([], []) and team.listed("status=countered") == []
 
-    expect team.amend(offer, party(101)).status() == 200
+    expect team.amend(offer, one_night(101)).status() == 200
     expect team.sales.get(list).json_at("offers.0.amendment")
       == `{"status":"pending","arrival":"2035-06-16","nights":1,"current_profit":48000.00,`
         + `"has_room":false,"goes_to":"revenue_manager","nights_without_forecast":0}`
@@ -1070,7 +1068,7 @@ test "a lapse can be saved after the group has left, though the hotel is now too
     skip_to_2035(15)
     team = open_large_hotel()
     offer = team.confirmed_party()
-    expect team.amend(offer, party(day_of_june: 23)).status() == 200
+    expect team.amend(offer, one_night(day_of_june: 23)).status() == 200
     wait(3 * day)
     expect team.root.patch(team.path, `{"capacity":20}`).status() == 200
 
@@ -1121,12 +1119,13 @@ fn Team.appoint(self, name: Str, role: Str) {
 }
 
 fn Team.forecast_week(self, rooms: Rooms, last_night: Str = "2035-06-30") {
-  stays: List<Stay> = if rooms == 0 { [] } else { [stays_of(rooms, 13, nights: 7, rate: 3000)] }
-  @forecast(stays, last_night)
-}
+  stays: List<Stay> = if rooms == 0 {
+    []
+  } else {
+    [stay(june_2035(13), nights: 7, rooms, rate: 3000)]
+  }
 
-fn stays_of(rooms: Rooms, day_of_june: Int, nights: StayLength, rate: Rate) -> Stay {
-  Stay { segment: "direct", arrival: party(day_of_june: day_of_june).arrival, nights, rooms, rate }
+  @forecast(stays, last_night)
 }
 
 fn Team.forecast(self, stays: List<Stay>, last_night: Str = "2035-06-30") {
@@ -1156,7 +1155,11 @@ fn open_first(first: Plan) -> Team {
 
 fn open_chain(plans: [Plan], first: Plan = plan("Playa", 70)) -> Chain {
   playa = open_first(first)
-  Chain { playa, others: plans.map(new => playa.open(new)), offer: playa.enter(party(40), "Party") }
+  Chain {
+    playa,
+    others: plans.map(new => playa.open(new)),
+    offer: playa.enter(one_night(40), "Party"),
+  }
 }
 
 fn Chain.ask(self) -> Reply { @playa.sales.get("{@offer}/other_hotels") }
@@ -1194,7 +1197,7 @@ test "the suggestions follow the rooms that groups hold at the other hotels" {
   with_server(() => {
     chain = open_chain([plan("Tulum", 60), plan("Cozumel", 62)])
     tulum = chain.others[0]
-    other = tulum.enter(party(5, rate: 20_000))
+    other = tulum.enter(one_night(5, rate: 20_000))
     expect suggested(chain.ask()) == ["Tulum 64000.00", "Cozumel 27600.00"]
     expect step(tulum.revenue, other, "approve").status() == 200
     expect suggested(chain.ask()) == ["Cozumel 27600.00", "Tulum -27000.00"]
@@ -1202,7 +1205,7 @@ test "the suggestions follow the rooms that groups hold at the other hotels" {
     expect suggested(chain.ask()) == ["Tulum 64000.00", "Cozumel 27600.00"]
 
     // An expiry counts before it's saved.
-    expect step(tulum.revenue, tulum.enter(party(61, rate: 20_000)), "approve").status() == 200
+    expect step(tulum.revenue, tulum.enter(one_night(61, rate: 20_000)), "approve").status() == 200
     expect suggested(chain.ask()) == ["Cozumel 27600.00"]
     wait(7 * day)
     expect suggested(chain.ask()) == ["Tulum 64000.00", "Cozumel 27600.00"]
@@ -1223,7 +1226,7 @@ test "no hotel is suggested that has another currency, too few rooms or a night 
     expect chain.playa.root.patch(chain.others[1].path, `{"capacity":40}`).status() == 200
     chain.others[3].forecast_week(0, last_night: "2035-06-16")
     expect suggested(chain.ask()) == ["Casita 64000.00", "Sisal 64000.00"]
-    longer = with_terms(later_group(16, [40, 1], rate: 2000))
+    longer = with_terms(group(june_2035(16), [40, 1], rate: 2000))
     expect step(chain.playa.sales, chain.offer, "revise", longer).status() == 200
     expect suggested(chain.ask()) == ["Casita 65600.00"]
   })
@@ -1238,7 +1241,7 @@ test "a suggestion has the figures that entering the same terms there shows" {
     id = cozumel.path.trim_prefix("/hotels/")
     expect chain.ask().json_at("hotels")
       == `[{"id":"` + id + `","name":"Cozumel","figures":` + figures + "}]"
-    expect cozumel.sales.get(cozumel.enter(party(40))).json_at("evaluation.figures") == figures
+    expect cozumel.sales.get(cozumel.enter(one_night(40))).json_at("evaluation.figures") == figures
   })
 }
 
@@ -1265,15 +1268,15 @@ test "other hotels are only suggested for an offer that's pending" {
     expect team.sales.get("{team.path}/offers/none/other_hotels").status() == 404
     expect step(team.general, offer, "decline").status() == 200
     expect error_of(chain.ask()) == "409 wrong_status"
-    expect step(team.sales, offer, "revise", with_terms(party(40))).status() == 200
+    expect step(team.sales, offer, "revise", with_terms(one_night(40))).status() == 200
     expect suggested(chain.ask()) == ["Tulum 64000.00"]
 
-    expect counter(team.revenue, offer, party()).status() == 200
+    expect counter(team.revenue, offer, one_night()).status() == 200
     expect error_of(chain.ask()) == "409 wrong_status"
     expect step(team.revenue, offer, "retract").status() == 200
     expect step(team.general, offer, "approve", stating(-118_000)).status() == 200
     expect error_of(chain.ask()) == "409 wrong_status"
-    expect team.amend(offer, party(35)).text_at("amendment.status") == "pending"
+    expect team.amend(offer, one_night(35)).text_at("amendment.status") == "pending"
     expect error_of(chain.ask()) == "409 wrong_status"
 
     // Those who can't read the offer aren't told its status.
@@ -1340,15 +1343,15 @@ fn Team.displaced(self, offer: Str) -> List<Text> {
 // The week from 10 June fills the hotel, and shuts out the other two.
 fn crowded_june() -> List<Stay> {
   [
-    stays_of(100, 10, 7, rate: 3000),
-    stays_of(100, 8, 4, rate: 1000),
-    stays_of(100, 11, 1, rate: 3500),
+    stay(june_2035(10), nights: 7, rooms: 100, rate: 3000),
+    stay(june_2035(8), nights: 4, rooms: 100, rate: 1000),
+    stay(june_2035(11), nights: 1, rooms: 100, rate: 3500),
   ]
 }
 
 // The first displaces 40 of those weeks, and the second wants a night that they leave.
-fn group_a() -> Terms { party(40, rate: 20_000) }
-fn group_b() -> Terms { party(40, rate: 2900, day_of_june: 11) }
+fn group_a() -> Terms { one_night(40, rate: 20_000) }
+fn group_b() -> Terms { one_night(40, rate: 2900, day_of_june: 11) }
 
 test "an approval doesn't let in guests who were turned away, so the next deal's loss is shown" {
   entered_on = each(8, 9)
@@ -1389,10 +1392,13 @@ test "guests that an approval lets in on their day of arrival come, and can be d
 
 // A group that takes the whole hotel on 14 June shuts out the week, and lets in the dearer night.
 fn cheap_week() -> List<Stay> {
-  [stays_of(100, 13, 7, rate: 500), stays_of(100, 16, 1, rate: 3400)]
+  [
+    stay(june_2035(13), nights: 7, rooms: 100, rate: 500),
+    stay(june_2035(16), nights: 1, rooms: 100, rate: 3400),
+  ]
 }
 
-fn whole_hotel() -> Terms { party(100, rate: 5000, day_of_june: 14) }
+fn whole_hotel() -> Terms { one_night(100, rate: 5000, day_of_june: 14) }
 
 test "a hold that outlasts a day of arrival has turned its guests away, even if the server was down" {
   (expiry, have_come) = each(
@@ -1403,7 +1409,7 @@ test "a hold that outlasts a day of arrival has turned its guests away, even if 
   )
   with_server(() => {
     team = open_on(12, cheap_week())
-    (hold, offer) = (team.enter(whole_hotel()), team.enter(party(40)))
+    (hold, offer) = (team.enter(whole_hotel()), team.enter(one_night(40)))
     expect step(team.revenue, hold, "approve", expiry).status() == 200
     expect team.profit(offer) == "-56000.00"
 
@@ -1416,7 +1422,7 @@ test "a hold that outlasts a day of arrival has turned its guests away, even if 
     for _ in 0..2 {
       expect team.profit(offer) == if have_come { "36000.00" } else { "-56000.00" }
       expect team.displaced(offer) == ["40 from 2035-06-{if have_come { 13 } else { 16 }}"]
-      _ = team.enter(party())
+      _ = team.enter(one_night())
     }
   })
 }
@@ -1424,7 +1430,7 @@ test "a hold that outlasts a day of arrival has turned its guests away, even if 
 test "withdrawing a group doesn't let in the guests that it turned away" {
   with_server(() => {
     team = open_on(12, cheap_week())
-    (hold, offer) = (team.enter(whole_hotel()), team.enter(party(40)))
+    (hold, offer) = (team.enter(whole_hotel()), team.enter(one_night(40)))
     expect step(team.revenue, hold, "approve").status() == 200
     expect step(team.sales, hold, "confirm").status() == 200
     wait(3 * day)
@@ -1479,15 +1485,15 @@ test "priorities that change on a day of arrival decide who comes that day" {
 
 test "guests who are staying don't vanish when the hotel shrinks below a night that's past" {
   with_server(() => {
-    week: List<Stay> = [stays_of(40, 8, 7, rate: 3000)]
+    week: List<Stay> = [stay(june_2035(8), nights: 7, rooms: 40, rate: 3000)]
     team = open_on(7, week)
-    earlier = team.enter(party(60, rate: 1000, day_of_june: 8))
+    earlier = team.enter(one_night(60, rate: 1000, day_of_june: 8))
     expect step(team.revenue, earlier, "approve").status() == 200
     expect step(team.sales, earlier, "confirm").status() == 200
 
     wait(2 * day)
     expect team.root.patch(team.path, `{"capacity":60}`).status() == 200
-    offer = team.enter(party(60, rate: 1000, day_of_june: 10))
+    offer = team.enter(one_night(60, rate: 1000, day_of_june: 10))
     for _ in 0..2 {
       expect team.displaced(offer) == ["40 from 2035-06-08"] and team.profit(offer) == "-692000.00"
       expect team.sales.get(offer).json_at("evaluation.figures.displaced_income") == "840000.00"
@@ -1502,11 +1508,11 @@ test "guests who are staying don't vanish when the hotel shrinks below a night t
 
 test "an amendment that frees rooms late isn't credited with guests who were turned away" {
   with_server(() => {
-    team = open_on(12, [stays_of(70, 13, 7, rate: 3000)])
-    offer = team.enter(party(40))
+    team = open_on(12, [stay(june_2035(13), nights: 7, rooms: 70, rate: 3000)])
+    offer = team.enter(one_night(40))
     expect step(team.general, offer, "approve", stating(-118_000)).status() == 200
     wait(2 * day)
-    late = team.amend(offer, party(30))
+    late = team.amend(offer, one_night(30))
     expect late.json_at("amendment.evaluation.figures.profit") == "48000.00"
     expect late.json_at("amendment.current_profit") == "64000.00"
 
@@ -1518,13 +1524,13 @@ test "an amendment that frees rooms late isn't credited with guests who were tur
 
 test "guests who came can have their rooms back, if the group that displaced them goes" {
   with_server(() => {
-    team = open_on(12, [stays_of(70, 13, 7, rate: 3000)])
-    offer = team.enter(party(40))
+    team = open_on(12, [stay(june_2035(13), nights: 7, rooms: 70, rate: 3000)])
+    offer = team.enter(one_night(40))
     wait(2 * day)
     expect step(team.general, offer, "approve", stating(-118_000)).status() == 200
-    expect team.amend(offer, party(30)).json_at("amendment.current_profit") == "-118000.00"
+    expect team.amend(offer, one_night(30)).json_at("amendment.current_profit") == "-118000.00"
     expect step(team.sales, offer, "withdraw").status() == 200
-    expect team.profit(team.enter(party(40))) == "-118000.00"
+    expect team.profit(team.enter(one_night(40))) == "-118000.00"
   })
 }
 
@@ -1543,7 +1549,7 @@ test "a suggested hotel's figures go by the guests who came there" {
 // The bytes that the server asks for, over one request of each kind about two small offers. It
 // leaves out a list, which copies each offer that it looks at, but only one at a time.
 fn Team.cost_of_a_days_work(self, smaller: Rooms) -> Int {
-  terms = group(12, [1], rate: 150)
+  terms = group(june(12), [1], rate: 150)
   sim.bytes_allocated(() => {
     (signed, dropped) = (@enter(terms), @enter(terms))
     replies = [
@@ -1573,7 +1579,7 @@ test "no request takes more memory because a hotel's other offers have more text
   steps_taken = each(0..=3)
   with_server(() => {
     (plain, lavish) = (open_hotel("plain"), open_hotel("lavish"))
-    for (team, terms) in [(plain, group(12, [1], rate: 150)), (lavish, banquet())] {
+    for (team, terms) in [(plain, group(june(12), [1], rate: 150)), (lavish, banquet())] {
       for _ in 0..5 {
         offer = team.enter(terms)
         for verb in steps[..steps_taken] {
@@ -1592,7 +1598,7 @@ test "a hotel that's at its quota refuses only its own staff, and only until an 
   set_time_limit(5m)
   with_server(() => {
     (full, other) = (open_hotel(), open_hotel("sierra"))
-    terms = group(12, [1], rate: 150)
+    terms = group(june(12), [1], rate: 150)
     refusal = other.sales.post("{full.path}/offers", offer_body(terms))
     offers = List.filled_by(1_000, _ => full.enter(terms))
     expect full.sales.post("{full.path}/offers", offer_body(terms)).status() == 409
@@ -1610,19 +1616,19 @@ test "a confirmed offer's amendment takes a place in the quota, until it lapses"
   set_time_limit(5m)
   with_server(() => {
     team = open_large_hotel()
-    (first, second) = (team.confirmed_party(), team.enter(party(day_of_june: 23)))
+    (first, second) = (team.confirmed_party(), team.enter(one_night(day_of_june: 23)))
     _ = step(team.revenue, second, "approve")
     _ = step(team.sales, second, "confirm")
-    for _ in 1..1_000 { _ = team.enter(party()) }
-    today = Terms { ..party(), arrival: march(1) }
+    for _ in 1..1_000 { _ = team.enter(one_night()) }
+    today = group(march(1), [30], rate: 2000)
     for _ in 0..2 { expect team.amend(first, today).status() == 200 }
-    refusal = team.sales.post("{team.path}/offers", offer_body(party()))
+    refusal = team.sales.post("{team.path}/offers", offer_body(one_night()))
     expect refusal.status() == 409
-    expect error_of(team.amend(second, party(25))) == error_of(refusal)
+    expect error_of(team.amend(second, one_night(25))) == error_of(refusal)
 
     wait(day)
-    expect team.amend(second, party(25)).status() == 200
-    expect error_of(team.amend(first, party(25))) == error_of(refusal)
+    expect team.amend(second, one_night(25)).status() == 200
+    expect error_of(team.amend(first, one_night(25))) == error_of(refusal)
   })
 }
 
@@ -1634,7 +1640,7 @@ test "each write that saves expiries works after a whole quota of large offers e
   with_server(() => {
     team = open_hotel()
     today = Terms { ..banquet(), arrival: march(1) }
-    later = team.enter(group(12, [1], rate: 150))
+    later = team.enter(group(june(12), [1], rate: 150))
     for i in 1..1_000 {
       offer = team.enter(today)
       if i <= 5 { expect step(team.revenue, offer, "approve").status() == 200 }
@@ -1645,7 +1651,7 @@ test "each write that saves expiries works after a whole quota of large offers e
 
     wait(day)
     match write {
-      :entry => _ = team.enter(group(12, [1], rate: 150))
+      :entry => _ = team.enter(group(june(12), [1], rate: 150))
       :step => expect step(team.revenue, later, "approve").status() == 200
       :resize => expect team.root.patch(team.path, `{"capacity":1}`).status() == 200
     }
@@ -1671,7 +1677,7 @@ test "a hotel keeps working after a whole quota of large amendments lapse togeth
     }
 
     wait(day)
-    _ = team.enter(group(13, [1], rate: 150))
+    _ = team.enter(group(june(13), [1], rate: 150))
     expect team.held() == [0, 1_000, 0]
   })
 }
@@ -1683,14 +1689,14 @@ test "days are settled by their own holds, when there are too many for one chang
     team = open_on(1, [])
     expect team.root.patch(team.path, `{"capacity":80}`).status() == 200
     for day_of_june in 3..83 {
-      hold = team.enter(party(1, day_of_june: 92))
-      end = until("{party(day_of_june: day_of_june).arrival}T17:00:00Z")
+      hold = team.enter(one_night(1, day_of_june: 92))
+      end = until("{june_2035(day_of_june)}T17:00:00Z")
       expect step(team.revenue, hold, "approve", end).status() == 200
     }
 
-    stays = List.filled_by(80, i => stays_of(2, i + 3, nights: 90 - i, rate: 3000))
+    stays = List.filled_by(80, i => stay(june_2035(i + 3), nights: 90 - i, rooms: 2, rate: 3000))
     team.forecast(stays, last_night: "2035-08-31")
-    offer = team.enter(party(80, day_of_june: 92))
+    offer = team.enter(one_night(80, day_of_june: 92))
     scenarios.kill()
     scenarios.move_clock(85 * day)
     scenarios.start([])
@@ -1982,7 +1988,8 @@ test "the server agrees with the plain model about who came, whatever changes af
 test "an expired hold doesn't come back if the clock is set back after its rooms were given away" {
   with_server(() => {
     team = open_hotel()
-    (first, second) = (team.enter(group(12, [7], rate: 80)), team.enter(group(12, [6], rate: 80)))
+    (first, second) =
+      (team.enter(group(june(12), [7], rate: 80)), team.enter(group(june(12), [6], rate: 80)))
     _ = step(team.revenue, first, "approve")
     wait(7 * day)
     expect step(team.revenue, second, "approve").status() == 200
@@ -2029,8 +2036,9 @@ fn Team.change_the_market(self, which: Int, offer: Str) -> Reply {
 test "an approval, an accepted counter and a smaller hotel can't all have the same rooms" {
   with_server(() => {
     team = open_hotel()
-    (first, second) = (team.enter(group(12, [6], rate: 80)), team.enter(group(12, [6], rate: 80)))
-    _ = step(team.revenue, second, "counter", with_terms(group(12, [6], rate: 90)))
+    (first, second) =
+      (team.enter(group(june(12), [6], rate: 80)), team.enter(group(june(12), [6], rate: 80)))
+    _ = step(team.revenue, second, "counter", with_terms(group(june(12), [6], rate: 90)))
     statuses = simulate(only: [], () => tasks.map_index(3, i => match i {
       0 => team.general.post("{first}/approve", `{"revision":1}`).status()
       1 => team.sales.post("{second}/accept", `{"revision":2}`).status()
@@ -2045,8 +2053,8 @@ test "of a retraction and an acceptance at once, just one is done, and it outlas
   set_time_limit(5m)
   with_server(() => {
     team = open_hotel()
-    offer = team.enter(group(12, [6], rate: 80))
-    expect counter(team.revenue, offer, group(12, [4], rate: 90)).status() == 200
+    offer = team.enter(group(june(12), [6], rate: 80))
+    expect counter(team.revenue, offer, group(june(12), [4], rate: 90)).status() == 200
     send = [(team.revenue, "retract"), (team.sales, "accept")]
     replies =
       simulate(() => tasks.map(send, ((by, verb)) => by.post("{offer}/{verb}", `{"revision":2}`)))
@@ -2065,7 +2073,7 @@ test "suggestions that are asked for while groups are approved take no rooms fro
   with_server(() => {
     chain = open_chain([plan("Tulum", 60)])
     tulum = chain.others[0]
-    offers = [5, 95].map(rooms => tulum.enter(party(rooms, rate: 20_000)))
+    offers = [5, 95].map(rooms => tulum.enter(one_night(rooms, rate: 20_000)))
     replies = simulate(only: [], () => tasks.map_index(4, i => {
       if i < 2 { tulum.revenue.post("{offers[i]}/approve", `{"revision":1}`) } else { chain.ask() }
     }))
@@ -2082,13 +2090,13 @@ test "suggestions that are asked for while groups are approved take no rooms fro
 test "of two amendments and an offer that want the same spare rooms at once, just one gets them" {
   with_server(() => {
     team = open_hotel()
-    offers = [3, 3, 4].map(rooms => team.enter(group(12, [rooms], rate: 80)))
+    offers = [3, 3, 4].map(rooms => team.enter(group(june(12), [rooms], rate: 80)))
     for offer in offers[..2] {
       expect step(team.revenue, offer, "approve").status() == 200
-      expect team.amend(offer, group(12, [7], rate: 80)).status() == 200
+      expect team.amend(offer, group(june(12), [7], rate: 80)).status() == 200
     }
 
-    expect counter(team.revenue, offers[1], group(12, [7], rate: 90)).status() == 200
+    expect counter(team.revenue, offers[1], group(june(12), [7], rate: 90)).status() == 200
     statuses = simulate(only: [], () => tasks.map_index(3, i => match i {
       0 => team.general.post("{offers[0]}/approve", `{"revision":3}`).status()
       1 => team.sales.post("{offers[1]}/accept", `{"revision":4}`).status()
@@ -2103,9 +2111,9 @@ test "if an amendment is approved and dropped at once, a group has one set of ro
   set_time_limit(5m)
   with_server(() => {
     team = open_hotel()
-    offer = team.enter(group(11, [6], rate: 80))
+    offer = team.enter(group(june(11), [6], rate: 80))
     expect step(team.revenue, offer, "approve").status() == 200
-    expect team.amend(offer, group(13, [4], rate: 80)).status() == 200
+    expect team.amend(offer, group(june(13), [4], rate: 80)).status() == 200
     (kept, moved) = ([6, 0, 0], [0, 0, 4])
     send = [(team.revenue, "approve"), (team.sales, "drop_amendment")]
     replies =
@@ -2126,7 +2134,7 @@ test "whatever fails, an acknowledged approval is kept and no night is oversold"
   set_time_limit(5m)
   with_server(() => {
     team = open_hotel()
-    offers = List.filled_by(3, _ => team.enter(group(12, [4], rate: 80)))
+    offers = List.filled_by(3, _ => team.enter(group(june(12), [4], rate: 80)))
     replies = simulate(() => tasks.map_index(3, i => approve_once(team.revenue, offers[i])))
     for i, reply in replies {
       if reply.end is :status(200) {
@@ -2157,22 +2165,22 @@ fn set_up_customer(name: Str) -> Customer {
   sister = add_hotel(team.root, "{name} annex")
   _ = team.root.put("{sister}/staff/{name}_gil", `{"role":"general_manager"}`)
   _ = team.general.put("{sister}/forecast", busy_week.replace(`"rooms":10`, `"rooms":6`))
-  signed = team.enter(group(12, [4], rate: 150), "{name} wedding")
+  signed = team.enter(group(june(12), [4], rate: 150), "{name} wedding")
   _ = step(team.general, signed, "decline")
-  _ = step(team.sales, signed, "revise", with_terms(group(12, [4], rate: 300)))
-  _ = step(team.revenue, signed, "counter", with_terms(group(12, [4], rate: 700)))
+  _ = step(team.sales, signed, "revise", with_terms(group(june(12), [4], rate: 300)))
+  _ = step(team.revenue, signed, "counter", with_terms(group(june(12), [4], rate: 700)))
   _ = step(team.sales, signed, "accept")
   _ = step(team.sales, signed, "confirm")
-  dropped = team.enter(group(12, [4], rate: 150), "{name} reunion")
+  dropped = team.enter(group(june(12), [4], rate: 150), "{name} reunion")
   _ = step(team.general, dropped, "approve", `,"min_profit":-2200`)
   _ = step(team.sales, dropped, "withdraw")
-  waiting = team.enter(group(12, [4], rate: 150), "{name} retreat")
+  waiting = team.enter(group(june(12), [4], rate: 150), "{name} retreat")
   expect suggested(team.general.get("{waiting}/other_hotels")) == ["{name} annex 600.00"]
-  _ = step(team.revenue, waiting, "counter", with_terms(group(12, [4], rate: 700)))
+  _ = step(team.revenue, waiting, "counter", with_terms(group(june(12), [4], rate: 700)))
   _ = step(team.revenue, waiting, "retract")
-  _ = team.amend(signed, group(12, [5], rate: 700))
+  _ = team.amend(signed, group(june(12), [5], rate: 700))
   _ = step(team.sales, signed, "drop_amendment")
-  _ = team.amend(signed, group(12, [3], rate: 700))
+  _ = team.amend(signed, group(june(12), [3], rate: 700))
   _ = team.held()
 
   offer = "/hotels/:hotel/offers/:id"
@@ -2211,7 +2219,7 @@ test "another hotel's staff can't tell that a hotel has a forecast, offers or ho
     (playa, sierra) = (add_hotel(root, "playa"), add_hotel(root, "sierra"))
     (sam, gil) = (hire(root, playa, "sam", "sales"), hire(root, playa, "gil", "general_manager"))
     ann = hire(root, sierra, "ann", "sales")
-    body = offer_body(group(12, [7], rate: 150))
+    body = offer_body(group(june(12), [7], rate: 150))
     approved = worlds.secretly(sam, [ann], () => {
       expect gil.put("{playa}/forecast", busy_week).status() == 204
       id = sam.post("{playa}/offers", body).text_at("id")
@@ -2220,7 +2228,7 @@ test "another hotel's staff can't tell that a hotel has a forecast, offers or ho
 
     // Her group has no room, so with a role at the other hotel she'd be told of it.
     expect root.patch(sierra, `{"capacity":0}`).status() == 200
-    small = ann.post("{sierra}/offers", offer_body(group(12, [3], rate: 150))).text_at("id")
+    small = ann.post("{sierra}/offers", offer_body(group(june(12), [3], rate: 150))).text_at("id")
     expect suggested(ann.get("{sierra}/offers/{small}/other_hotels")) == []
     expect root.patch(sierra, `{"capacity":10}`).status() == 200
 

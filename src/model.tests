@@ -1,12 +1,11 @@
 // A plain model of a hotel, which books one guest at a time. It shares no logic with the service.
 // Its days are those of March 2027, when a scene begins, and its amounts are whole.
-import ./calendar { Day }
 import ./forecast { Forecast, Stay }
 import ./hotel { Hotel }
 import ./market { Market }
 import ./money { Money, Rate }
 import ./priorities { Priorities, Ranking }
-import ./samples { june, ranked, resort }
+import ./samples { march, ranked, resort }
 import ./terms { Catering, GroupNight, Terms }
 
 pub type Few = Int where 1 <= it <= 4
@@ -185,8 +184,6 @@ pub fn better_sisters(sisters: [Sister], party: Party, own: Worth?) -> List<(Int
 }
 
 // ## The same things, as the service takes them
-
-pub fn march(day: Int) -> Day { june(day - 92) }
 
 pub fn Party.terms(self) -> Terms {
   Terms {

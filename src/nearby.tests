@@ -1,7 +1,7 @@
 import ./model { Guests, Inn, MarchDay, Party }
 import ./money { Money }
 import ./priorities { Ranking }
-import ./samples { group, market_of, stay }
+import ./samples { group, june, market_of, stay }
 
 // How far each suggestion moves the group.
 fn moves(market: Market, terms: Terms) -> List<Int> {
@@ -9,25 +9,27 @@ fn moves(market: Market, terms: Terms) -> List<Int> {
 }
 
 test "the nearest of the most profitable dates come first" {
-  market =
-    market_of([stay(9, nights: 7, rooms: 10, rate: 100), stay(8, nights: 1, rooms: 10, rate: 1)])
-  expect moves(market, group(12, [4], rate: 150)) == [4, -5, 5, -6, 6]
+  market = market_of([
+    stay(june(9), nights: 7, rooms: 10, rate: 100),
+    stay(june(8), nights: 1, rooms: 10, rate: 1),
+  ])
+  expect moves(market, group(june(12), [4], rate: 150)) == [4, -5, 5, -6, 6]
 }
 
 test "a date that's only as good isn't suggested" {
-  expect moves(market_of([]), group(12, [4], rate: 150)) == []
+  expect moves(market_of([]), group(june(12), [4], rate: 150)) == []
 }
 
 test "a group that has no room is offered dates that have" {
-  market = market_of([], holds: [group(11, [7, 7, 7], rate: 100)])
-  expect moves(market, group(12, [4, 4], rate: 150)) == [2, -3, 3, -4, 4]
+  market = market_of([], holds: [group(june(11), [7, 7, 7], rate: 100)])
+  expect moves(market, group(june(12), [4, 4], rate: 150)) == [2, -3, 3, -4, 4]
 }
 
 test "no date is suggested that's past, unforecast or more than two weeks away" {
-  market = market_of([stay(5, nights: 26, rooms: 10, rate: 100)], today: 3)
-  expect moves(market, group(6, [4], rate: 150)) == [-2, -3]
-  expect moves(market, group(18, [4], rate: 150)) == [-14]
-  expect moves(market, group(29, [4], rate: 150)) == []
+  market = market_of([stay(june(5), nights: 26, rooms: 10, rate: 100)], today: 3)
+  expect moves(market, group(june(6), [4], rate: 150)) == [-2, -3]
+  expect moves(market, group(june(18), [4], rate: 150)) == [-14]
+  expect moves(market, group(june(29), [4], rate: 150)) == []
 }
 
 test "the better dates match the plain model's" (

@@ -22,19 +22,27 @@ pub fn june(day: Int) -> Day {
   time.Date.of(2027, 6, 1)?.plus_days(day - 1) else panic("that's a date")
 }
 
-pub fn stay(day: Int, nights: StayLength, rooms: Rooms, rate: Rate) -> Stay {
-  Stay { segment: "direct", arrival: june(day), nights, rooms, rate }
+// Tests of the running server begin on the first of this month.
+pub fn march(day: Int) -> Day { june(day - 92) }
+
+// The month of README.md's example, whose 16th is a Saturday.
+pub fn june_2035(day: Int) -> Day {
+  time.Date.of(2035, 6, 1)?.plus_days(day - 1) else panic("that's a date")
 }
 
-// A group that arrives on this day in June, and takes these rooms on one night after another.
-pub fn group(day: Int, rooms: [Rooms], rate: Rate) -> Terms {
-  Terms { arrival: june(day), nights: rooms.map(count => GroupNight { rooms: count, rate }) }
+pub fn stay(arrival: Day, nights: StayLength, rooms: Rooms, rate: Rate) -> Stay {
+  Stay { segment: "direct", arrival, nights, rooms, rate }
+}
+
+// A group with no catering, which takes these rooms on one night after another.
+pub fn group(arrival: Day, rooms: [Rooms], rate: Rate) -> Terms {
+  Terms { arrival, nights: rooms.map(count => GroupNight { rooms: count, rate }) }
 }
 
 // One room on 12 June, with the longest catering list, which takes 80 KB.
 pub fn banquet() -> Terms {
   meal = Catering { item: "🍰".repeat(200), income: 1, cost: 1 }
-  Terms { ..group(12, [1], rate: 150), catering: List.filled(100, meal) }
+  Terms { ..group(june(12), [1], rate: 150), catering: List.filled(100, meal) }
 }
 
 pub fn ranked(priorities: Priorities, stays: [Stay]) -> List<Stay> {

@@ -2,14 +2,13 @@ import ./access
 import ./forecast { Forecast }
 import ./hotel { Hotel }
 import ./model {
-  better_sisters, forecast_of, Guests, Inn, march, MarchDay, Party, priorities_by, room_cost,
-  Sister,
+  better_sisters, forecast_of, Guests, Inn, MarchDay, Party, priorities_by, room_cost, Sister,
 }
 import ./model_desk { Capacity }
 import ./money { Money, Rate }
 import ./offer { Actor }
 import ./priorities { Ranking }
-import ./samples { market_of, pending, person, resort }
+import ./samples { march, market_of, pending, person, resort }
 
 // Each hotel has one of these at most, so that enough of them are left to compete.
 type Quirk = ordinary | other_currency | other_staff | a_day_ahead | forecast_ends(MarchDay)

@@ -50,7 +50,7 @@ test "only the administrator sets priorities" {
 
 test "only a hotel's staff change its offers" {
   user = each("root", "sam", "ann", "")
-  offer = pending(group(12, [4], rate: 150))
+  offer = pending(group(june(12), [4], rate: 150))
   expect allows(staffed(), user, state => state.offers.put(("playa", "a"), offer))
     == (user == "sam")
   expect not allows(staffed(), user, state => state.offers.put(("other", "a"), offer))
@@ -58,8 +58,8 @@ test "only a hotel's staff change its offers" {
 
 // An offer for this many rooms on 12 June, which is approved until an hour after the tests' time.
 fn approved(rooms: Rooms, by: Str, profit: Money = 0) -> Offer {
-  offer = pending(group(12, [rooms], rate: 150))
-  figures = evaluate(market_of([]), group(12, [1], rate: 0)) else panic("it fits")
+  offer = pending(group(june(12), [rooms], rate: 150))
+  figures = evaluate(market_of([]), group(june(12), [1], rate: 0)) else panic("it fits")
   approval = Approval { by: person(by), at: Moment.epoch(), figures: Figures { ..figures, profit } }
   Offer { ..offer, status: :approved(approval), expires_at: Moment.epoch() + 1h }
 }
@@ -114,7 +114,7 @@ test "only sales staff confirm or withdraw a hold, and they can't confirm one th
     expect not allows(before, "rita", state => state.offers.put(key, later))
   }
 
-  cheaper = Offer { ..confirmed, terms: group(12, [4], rate: 1) }
+  cheaper = Offer { ..confirmed, terms: group(june(12), [4], rate: 1) }
   expect not allows(before, "sam", state => state.offers.put(key, cheaper))
 
   before.offers.put(key, Offer { ..held, expires_at: Moment.epoch() })
@@ -133,7 +133,11 @@ test "accepting a counter approves only its own terms, in its author's name" {
   }
 
   var before = staffed()
-  before.offers.put(key, Offer { ..pending(group(12, [5], rate: 1)), status: :countered(counter) })
+  before.offers.put(key, Offer {
+    ..pending(group(june(12), [5], rate: 1)),
+    status: :countered(counter),
+  })
+
   expect allows(before, "sam", state => state.offers.put(key, accepted))
   for forged in [approved(5, "rita"), approved(4, "gil"), approved(4, "rita", profit: -1)] {
     expect not allows(before, "sam", state => state.offers.put(key, forged))
@@ -142,7 +146,7 @@ test "accepting a counter approves only its own terms, in its author's name" {
 
 test "an accepted counter loses no more than it did when it was made" {
   key: (Text, Text) = ("playa", "a")
-  terms = group(12, [4], rate: 150)
+  terms = group(june(12), [4], rate: 150)
   (profit, least) = each((Money(-400), Money(-400)), (Money(400), Money(0)))
   counter = Counter { by: person("gil"), at: Moment.epoch(), note: "", terms, profit }
   var before = staffed()
@@ -163,7 +167,7 @@ test "sales staff can't approve the terms of a counter that was taken back" {
 }
 
 fn amended(take offer: Offer, rooms: Rooms) -> Offer {
-  offer.amend(group(12, [rooms], rate: 150), resort, Moment.epoch())
+  offer.amend(group(june(12), [rooms], rate: 150), resort, Moment.epoch())
   offer
 }
 
@@ -184,7 +188,7 @@ test "asking for an amendment changes neither the terms, the approval nor the ex
 }
 
 test "a hotel has at most 1,000 open offers" {
-  offer = pending(group(12, [4], rate: 150))
+  offer = pending(group(june(12), [4], rate: 150))
   var before = staffed()
   for i in 0..999 { before.offers.put(("playa", "{i}"), offer) }
   before.offers.put(("playa", "closed"), Offer { ..offer, status: :expired })
@@ -202,20 +206,20 @@ fn confirmed(take offer: Offer) -> Offer {
 }
 
 fn counter_of(by: Str, rooms: Rooms, profit: Money = 0) -> Status {
-  terms = group(12, [rooms], rate: 150)
+  terms = group(june(12), [rooms], rate: 150)
   :countered(Counter { by: person(by), at: Moment.epoch(), note: "", terms, profit })
 }
 
 // The offer, with an amendment to three rooms that has this status.
 fn with_amendment(offer: Offer, status: Status) -> Offer {
-  terms = group(12, [3], rate: 150)
+  terms = group(june(12), [3], rate: 150)
   Offer { ..offer, amendment: Amendment { terms, status, lapses_at: resort.end_of(june(12)) } }
 }
 
 test "a confirmed offer counts as open while its amendment is pending or countered" {
   declined = Status.declined(Refusal { by: person("gil"), at: Moment.epoch(), note: "" })
   (status, counts) = each((Status.pending, true), (counter_of("gil", 2), true), (declined, false))
-  (offer, signed) = (pending(group(12, [4], rate: 150)), confirmed(approved(4, "rita")))
+  (offer, signed) = (pending(group(june(12), [4], rate: 150)), confirmed(approved(4, "rita")))
   var before = staffed()
   for i in 0..999 { before.offers.put(("playa", "{i}"), offer) }
   before.offers.put(("playa", "signed"), with_amendment(signed, status))
