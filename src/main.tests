@@ -6,9 +6,9 @@ import tasks
 import time
 import server/access_test { Customer }
 import server/request_search
-import server/scenarios { Reply, TestClient, anonymous, as_user, day, wait }
+import server/scenarios { Reply, TestClient, anonymous, day, wait }
 import server/two_worlds
-import ./forecast { Stay }
+import ./forecast { Forecast, Stay }
 import ./hotel { Rooms }
 import ./model {
   Night, Nights, beds_of, forecast_of, Guests, Inn, Party, priorities_by, room_cost, Worth,
@@ -17,6 +17,9 @@ import ./model_desk { Capacity, Days, Desk, Manager, Move, Stated }
 import ./money { Money, Rate }
 import ./priorities { Ranking }
 import ./samples { banquet, group, june, june_2035, march, stay }
+import ./scenes/helpers {
+  add_hotel, appoint, busy_week, log_in, month_from, open_hotel, Plan, resort_week, sign_up, Team,
+}
 import ./terms { Catering, Terms }
 
 with scenarios
@@ -25,68 +28,27 @@ fn with_server(scene: fn()) {
   scenarios.run(main, settings: ["ADMIN_NAME=root", "ADMIN_PASSWORD=root password"], scene)
 }
 
-fn sign_up(name: Str) -> TestClient {
-  as_user(name).with_login(anonymous().post("/join", "name={name}&password={name}+password", :form))
-}
-
-fn log_in(name: Str) -> TestClient {
-  as_user(name)
-    .with_login(anonymous().post("/login", "name={name}&password={name}+password", :form))
-}
-
-const resort =
+const playa_json =
   `{"name":"Playa","currency":"MXN","time_zone":"America/Cancun","capacity":10,"room_cost":0}`
 
 test "only the administrator adds a hotel, and its fields are checked" {
   with_server(() => {
     root = log_in("root")
-    expect root.post("/hotels", resort).int_at("capacity") == 10
-    expect sign_up("ann").post("/hotels", resort).status() == 403
-    expect anonymous().post("/hotels", resort).status() == 401
+    expect root.post("/hotels", playa_json).int_at("capacity") == 10
+    expect sign_up("ann").post("/hotels", playa_json).status() == 403
+    expect anonymous().post("/hotels", playa_json).status() == 401
     for (good, bad) in [("Playa", " "), ("MXN", "mxn"), ("Cancun", "Tulum"), ("10", "-1")] {
-      expect root.post("/hotels", resort.replace(good, bad)).status() == 400
+      expect root.post("/hotels", playa_json.replace(good, bad)).status() == 400
     }
   })
 }
 
-// A hotel of ten rooms, with someone in each role.
-data Team {
-  path: Text,
-  root: TestClient,
-  sales: TestClient,
-  revenue: TestClient,
-  general: TestClient,
-}
-
-fn hire(root: TestClient, path: Str, name: Str, role: Str) -> TestClient {
-  person = sign_up(name)
-  expect root.put("{path}/staff/{name}", json.object().put("role", role).finish()).status() == 200
-  person
-}
-
-// Returns the new hotel's path.
-fn add_hotel(root: TestClient, name: Str) -> Text {
-  "/hotels/{root.post("/hotels", resort.replace("Playa", name)).text_at("id")}"
-}
-
-fn open_hotel(name: Str = "playa") -> Team {
-  root = log_in("root")
-  path = add_hotel(root, name)
-  Team {
-    path,
-    root,
-    sales: hire(root, path, "{name}_sam", "sales"),
-    revenue: hire(root, path, "{name}_rita", "revenue_manager"),
-    general: hire(root, path, "{name}_gil", "general_manager"),
-  }
-}
-
 test "people see a hotel only while they have a role there" {
   with_server(() => {
-    (team, other) = (open_hotel(), open_hotel("sierra"))
+    (team, other) = (open_hotel(), open_hotel(Plan { name: "Sierra" }))
     expect team.root.get("/hotels").int_at("hotels.size") == 2
     expect team.sales.get("/hotels").int_at("hotels.size") == 1
-    expect team.sales.get(team.path).text_at("name") == "playa"
+    expect team.sales.get(team.path).text_at("name") == "Playa"
     expect other.general.get(team.path).status() == 404
 
     expect team.general.put("{team.path}/staff/playa_sam", `{"role":"general_manager"}`).status()
@@ -99,8 +61,7 @@ test "people see a hotel only while they have a role there" {
   })
 }
 
-// Ten guests want the week from Wednesday 9 June, at 100 a night.
-const busy_week = `{"first_night":"2027-06-01","last_night":"2027-06-30","stays":[`
+const forecast_json = `{"first_night":"2027-06-01","last_night":"2027-06-30","stays":[`
   + `{"segment":"direct","arrival":"2027-06-09","nights":7,"rooms":10,"rate":100.00}]}`
 
 test "a manager uploads the forecast, which is refused if it makes no sense" {
@@ -108,8 +69,8 @@ test "a manager uploads the forecast, which is refused if it makes no sense" {
     team = open_hotel()
     path = "{team.path}/forecast"
     expect team.sales.get(path).status() == 404
-    expect team.sales.put(path, busy_week).status() == 403
-    expect team.revenue.put(path, busy_week).status() == 204
+    expect team.sales.put(path, forecast_json).status() == 403
+    expect team.revenue.put(path, forecast_json).status() == 204
 
     mistakes = [
       (`"nights":7`, `"nights":0`),
@@ -122,10 +83,10 @@ test "a manager uploads the forecast, which is refused if it makes no sense" {
       ("2027-06-30", "2040-01-01"),
     ]
     for (good, bad) in mistakes {
-      expect team.revenue.put(path, busy_week.replace(good, bad)).status() == 400
+      expect team.revenue.put(path, forecast_json.replace(good, bad)).status() == 400
     }
 
-    expect team.sales.get(path).body == busy_week
+    expect team.sales.get(path).body == forecast_json
   })
 }
 
@@ -142,12 +103,6 @@ test "the administrator sets the chain's priorities, and its staff read them" {
   })
 }
 
-fn open_busy_hotel(name: Str = "playa") -> Team {
-  team = open_hotel(name)
-  expect team.revenue.put("{team.path}/forecast", busy_week).status() == 204
-  team
-}
-
 fn offer_body(terms: Terms, name: Str = "Wedding") -> Text {
   json.object().put("group", name).put("terms", terms).finish()
 }
@@ -161,7 +116,7 @@ fn Team.enter(self, terms: Terms, name: Str = "Wedding") -> Text {
 
 test "a Saturday wedding is charged for the week that it displaces, and goes to the general manager" {
   with_server(() => {
-    team = open_busy_hotel()
+    team = open_hotel(Plan.busy())
     offer = team.revenue.get(team.enter(group(june(12), [4], rate: 150)))
     expect offer.text_at("status") == "pending"
     expect offer.text_at("entered_by.name") == "playa_sam"
@@ -184,8 +139,8 @@ test "a pending offer follows the forecast and the chain's priorities" {
     expect team.sales.get(offer).int_at("evaluation.nights_without_forecast") == 1
     expect team.sales.get(offer).text_at("evaluation.goes_to") == "revenue_manager"
 
-    loyal = `{"segment":"loyalty","arrival":"2027-06-12","nights":1,"rooms":10,"rate":90}`
-    _ = team.revenue.put("{team.path}/forecast", busy_week.replace("}]", "}," + loyal + "]"))
+    loyal = Stay { ..stay(june(12), nights: 1, rooms: 10, rate: 90), segment: "loyalty" }
+    team.save_forecast(month_from(june(1), [busy_week(), loyal]))
     expect team.sales.get(offer).json_at("evaluation.figures.displaced_income") == "2800.00"
     _ = team.root.put("/priorities", loyalty_first)
     expect team.sales.get(offer).json_at("evaluation.figures.displaced_income") == "360.00"
@@ -226,7 +181,7 @@ fn stating(min_profit: Money) -> Text { ",\"min_profit\":{min_profit}" }
 
 test "a revenue manager approves a deal that breaks even, and only the general manager a worse one" {
   with_server(() => {
-    team = open_busy_hotel()
+    team = open_hotel(Plan.busy())
     (even, losing) =
       (team.enter(group(june(12), [4], rate: 700)), team.enter(group(june(12), [4], rate: 699.99)))
     expect step(team.sales, even, "approve").text_at("error") == "not_allowed"
@@ -241,8 +196,7 @@ test "a revenue manager approves a deal that breaks even, and only the general m
 
 test "a pending offer is evaluated again when an overlapping group is approved or expires" {
   with_server(() => {
-    team = open_hotel()
-    _ = team.revenue.put("{team.path}/forecast", busy_week.replace(`"rooms":10`, `"rooms":6`))
+    team = open_hotel(Plan.busy(guests: 6))
     first = team.enter(group(june(12), [4], rate: 80))
     second = team.enter(group(june(11), [1, 3], rate: 80))
     large = team.enter(group(june(12), [7], rate: 900))
@@ -323,7 +277,7 @@ fn with_terms(terms: Terms) -> Text { ",\"terms\":{json.encode(terms)}" }
 
 test "a revenue manager counters at the break-even rate, and accepting that approves it" {
   with_server(() => {
-    team = open_busy_hotel()
+    team = open_hotel(Plan.busy())
     offer = team.enter(group(june(12), [4], rate: 150))
     expect step(team.sales, offer, "accept").text_at("error") == "wrong_status"
     expect step(team.revenue, offer, "counter", with_terms(group(june(12), [4], rate: 699)))
@@ -348,7 +302,7 @@ test "an accepted counter goes back for a decision if it has since begun to lose
     team = open_hotel()
     offer = team.enter(group(june(12), [4], rate: 50))
     _ = step(team.revenue, offer, "counter", with_terms(group(june(12), [4], rate: 80)))
-    _ = team.revenue.put("{team.path}/forecast", busy_week)
+    team.save_forecast(month_from(june(1), [busy_week()]))
     accepted = step(team.sales, offer, "accept")
     expect accepted.text_at("status") == "pending"
     expect accepted.text_at("evaluation.goes_to") == "general_manager"
@@ -367,7 +321,7 @@ test "an accepted counter goes back for a decision if its author has left" {
 
 test "a declined offer can be revised, and a manager can't approve terms that they haven't seen" {
   with_server(() => {
-    team = open_busy_hotel()
+    team = open_hotel(Plan.busy())
     offer = team.enter(group(june(12), [4], rate: 150))
     expect step(team.revenue, offer, "decline").text_at("error") == "loses_money"
     expect step(team.general, offer, "decline", `,"note":"Too low"`).text_at("refusal.note")
@@ -394,10 +348,9 @@ fn Team.listed(self, query: Str) -> List<Text> {
 
 test "an approval moves another offer between the queues, though they share no night" {
   with_server(() => {
-    team = open_hotel()
+    team = open_hotel(Plan.busy())
 
     // Both groups would displace the same week, so it costs whichever of them is approved first.
-    _ = team.revenue.put("{team.path}/forecast", busy_week)
     saturday = team.enter(group(june(12), [4], rate: 150), "Saturday")
     _ = team.enter(group(june(14), [4], rate: 150), "Monday")
     _ = team.enter(group(june(20), [4], rate: 150), "Later")
@@ -438,14 +391,14 @@ test "a hotel can't shrink below the rooms that are held, until the hold ends" {
 
     wait(7 * day)
     expect team.held() == [0, 0, 0]
-    expect team.root.patch(team.path, `{"capacity":1}`).text_at("name") == "playa"
+    expect team.root.patch(team.path, `{"capacity":1}`).text_at("name") == "Playa"
   })
 }
 
 test "a group that has left still shapes the forecast, but doesn't stop the hotel from shrinking" {
   with_server(() => {
-    team = open_hotel()
-    _ = team.revenue.put("{team.path}/forecast", busy_week.replace("2027-06-", "2027-03-"))
+    week = stay(march(9), nights: 7, rooms: 10, rate: 100)
+    team = open_hotel(Plan { forecast: month_from(march(1), [week]) })
     earlier = team.enter(group(march(9), [10], rate: 700))
     _ = step(team.revenue, earlier, "approve")
     _ = step(team.sales, earlier, "confirm")
@@ -459,12 +412,10 @@ test "a group that has left still shapes the forecast, but doesn't stop the hote
 
 test "a group isn't credited with guests whose day of arrival is over" {
   with_server(() => {
-    team = open_hotel()
-
-    // The week from 9 March fills the hotel, and shuts out these guests.
-    shorter = `{"segment":"direct","arrival":"2027-03-09","nights":4,"rooms":10,"rate":170}`
-    forecast = busy_week.replace("2027-06-", "2027-03-").replace("}]", "}," + shorter + "]")
-    _ = team.revenue.put("{team.path}/forecast", forecast)
+    // The week fills the hotel, and shuts out the shorter stays.
+    week = stay(march(9), nights: 7, rooms: 10, rate: 100)
+    shorter = stay(march(9), nights: 4, rooms: 10, rate: 170)
+    team = open_hotel(Plan { forecast: month_from(march(1), [week, shorter]) })
     offer = team.enter(group(march(15), [4], rate: 30))
 
     wait(8 * day + 19h)  // It's 23:00 on 9 March in Cancun, so they could still come.
@@ -480,15 +431,6 @@ test "a group isn't credited with guests whose day of arrival is over" {
 
 // ## At README.md's resort
 // It has 100 rooms at a cost of 400, and 70 guests want the week from 13 June 2035 at 3,000.
-
-fn open_large_hotel() -> Team {
-  team = open_hotel()
-  forecast = `{"first_night":"2035-06-01","last_night":"2035-06-30","stays":[`
-    + `{"segment":"direct","arrival":"2035-06-13","nights":7,"rooms":70,"rate":3000}]}`
-  expect team.root.patch(team.path, `{"capacity":100,"room_cost":400}`).status() == 200
-  expect team.revenue.put("{team.path}/forecast", forecast).status() == 204
-  team
-}
 
 // A `group` that has one night in June 2035. As it is, it displaces nobody and makes 48,000.
 fn one_night(rooms: Rooms = 30, rate: Rate = 2000, day_of_june: Int = 16) -> Terms {
@@ -509,7 +451,7 @@ fn error_of(reply: Reply) -> Text { "{reply.status()} {reply.text_at("error")}" 
 
 test "a general manager who read a profit has to state the loss that it has become" {
   with_server(() => {
-    team = open_large_hotel()
+    team = open_hotel(Plan.resort())
     terms = one_night()
     (first, second) = (team.enter(terms), team.enter(terms))
     for offer in [first, second] {
@@ -540,7 +482,7 @@ test "a general manager who read a profit has to state the loss that it has beco
 
 test "of two approvals at once that each showed a profit, the one that would lose is refused" {
   with_server(() => {
-    team = open_large_hotel()
+    team = open_hotel(Plan.resort())
     offers = List.filled_by(2, _ => team.enter(one_night()))
     replies = simulate(only: [], () => tasks.map_index(2, i => {
       team.general.post("{offers[i]}/approve", `{"revision":1}`)
@@ -553,7 +495,7 @@ test "of two approvals at once that each showed a profit, the one that would los
 
 test "a counter that loses money has to state the loss of its own terms" {
   with_server(() => {
-    team = open_large_hotel()
+    team = open_hotel(Plan.resort())
     offer = team.enter(catered_wedding())
     before = team.general.get(offer).body
     slip = counter(team.general, offer, catered_wedding(345))
@@ -580,7 +522,7 @@ test "a counter that loses money has to state the loss of its own terms" {
 
 test "a counter that breaks even needs no min_profit, but is held to one" {
   with_server(() => {
-    team = open_large_hotel()
+    team = open_hotel(Plan.resort())
     offer = team.enter(catered_wedding())
     expect error_of(counter(team.revenue, offer, catered_wedding(3450), stating(0.01)))
       == "409 profit_changed"
@@ -592,7 +534,7 @@ test "a counter that breaks even needs no min_profit, but is held to one" {
 
 test "a retracted counter leaves the offer pending on its own terms, and can't be accepted" {
   with_server(() => {
-    team = open_large_hotel()
+    team = open_hotel(Plan.resort())
     offer = team.enter(catered_wedding())
     expect error_of(step(team.revenue, offer, "retract")) == "409 wrong_status"
     expect counter(team.revenue, offer, catered_wedding(4350)).status() == 200
@@ -622,8 +564,9 @@ test "a retracted counter leaves the offer pending on its own terms, and can't b
 
 test "a general manager retracts any counter, and a revenue manager only their own" {
   with_server(() => {
-    team = open_large_hotel()
-    rosa = hire(team.root, team.path, "rosa", "revenue_manager")
+    team = open_hotel(Plan.resort())
+    rosa = sign_up("rosa")
+    appoint(team.root, team.path, rosa, :revenue_manager)
     offer = team.enter(catered_wedding())
     expect counter(team.revenue, offer, catered_wedding(3450)).status() == 200
     for other in [rosa, team.sales] {
@@ -638,9 +581,9 @@ test "a general manager retracts any counter, and a revenue manager only their o
     expect error_of(step(team.revenue, offer, "retract")) == "403 not_allowed"
 
     // It goes by the role that the author has now.
-    _ = team.root.put("{team.path}/staff/playa_gil", `{"role":"sales"}`)
+    appoint(team.root, team.path, team.general, :sales)
     expect error_of(step(team.general, offer, "retract")) == "403 not_allowed"
-    _ = team.root.put("{team.path}/staff/playa_gil", `{"role":"revenue_manager"}`)
+    appoint(team.root, team.path, team.general, :revenue_manager)
     expect step(team.general, offer, "retract").status() == 200
   })
 }
@@ -648,7 +591,7 @@ test "a general manager retracts any counter, and a revenue manager only their o
 test "once its counter is retracted, an offer expires with its own day of arrival" {
   with_server(() => {
     skip_to_2035(10)
-    team = open_large_hotel()
+    team = open_hotel(Plan.resort())
     offer = team.enter(catered_wedding())
     (earlier, later) = (catered_wedding(day_of_june: 12), catered_wedding(day_of_june: 23))
     expect counter(team.revenue, offer, later).text_at("expires_at") == "2035-06-24T05:00:00.000Z"
@@ -672,7 +615,7 @@ test "once its counter is retracted, an offer expires with its own day of arriva
 
 test "every list says how many of a pending offer's nights have no forecast" {
   with_server(() => {
-    team = open_large_hotel()
+    team = open_hotel(Plan.resort())
     offers = [
       team.enter(group(june_2035(16), [10], rate: 2000)),
       team.enter(group(june_2035(29), [10, 10, 10], rate: 2000)),
@@ -723,14 +666,15 @@ fn Team.queues(self) -> (List<Text>, List<Text>) {
   (@listed("goes_to=revenue_manager"), @listed("goes_to=general_manager"))
 }
 
-// Call this before anyone signs in, so that no session has to last eight years.
+// It's then 04:00 on this day in Cancun. Call this before anyone signs in, so that no session has
+// to last eight years.
 fn skip_to_2035(day_of_june: Int) {
   scenarios.move_clock(time.days_between(march(1), june_2035(day_of_june)) * day)
 }
 
 test "an amendment is evaluated without the group's own rooms, which the group keeps" {
   with_server(() => {
-    team = open_large_hotel()
+    team = open_hotel(Plan.resort())
     offer = team.confirmed_party()
     smaller = team.amend(offer, one_night(25))
     expect standing(smaller) == "confirmed 4"
@@ -744,11 +688,13 @@ test "an amendment is evaluated without the group's own rooms, which the group k
     expect team.revenue.get(offer).body == smaller.body
 
     // The whole hotel only fits on the held night if the group's own rooms are left out.
-    _ = team.revenue.put(
-      "{team.path}/forecast",
-      `{"first_night":"2035-06-16","last_night":"2035-06-17",`
-        + `"stays":[{"segment":"direct","arrival":"2035-06-17","nights":1,"rooms":100,"rate":3000}]}`,
-    )
+    full = stay(june_2035(17), nights: 1, rooms: 100, rate: 3000)
+    team.save_forecast(Forecast {
+      first_night: june_2035(16),
+      last_night: june_2035(17),
+      stays: [full],
+    })
+
     moved = team.amend(offer, one_night(100, day_of_june: 17))
     expect standing(moved) == "confirmed 5"
     expect moved.text_at("amendment.evaluation.better_dates.0.arrival") == "2035-06-16"
@@ -763,7 +709,7 @@ test "an amendment is evaluated without the group's own rooms, which the group k
 test "only sales amend, only an offer that holds rooms, and its amendment expires with it" {
   with_server(() => {
     skip_to_2035(-30)  // 1 May
-    team = open_large_hotel()
+    team = open_hotel(Plan.resort())
     offer = team.enter(one_night())
     expect standing(step(team.revenue, offer, "approve")) == "approved 2"
     stranger = sign_up("ann")
@@ -795,7 +741,7 @@ test "only sales amend, only an offer that holds rooms, and its amendment expire
 
 test "an amendment goes when its offer is withdrawn" {
   with_server(() => {
-    team = open_large_hotel()
+    team = open_hotel(Plan.resort())
     offer = team.confirmed_party()
     expect team.amend(offer, one_night(25)).status() == 200
     withdrawn = step(team.sales, offer, "withdraw")
@@ -807,7 +753,7 @@ test "an amendment goes when its offer is withdrawn" {
 test "an amendment lapses when its own day of arrival ends, or the held one" {
   with_server(() => {
     skip_to_2035(8)
-    team = open_large_hotel()
+    team = open_hotel(Plan.resort())
     offer = team.confirmed_party()
     expect team.amend(offer, one_night(day_of_june: 9)).status() == 200
     wait(day + 19h)  // It's 23:00 on 9 June in Cancun.
@@ -832,7 +778,7 @@ test "an amendment lapses when its own day of arrival ends, or the held one" {
 
 test "a smaller group's rooms only go to others once its amendment is approved" {
   with_server(() => {
-    team = open_large_hotel()
+    team = open_hotel(Plan.resort())
     offer = team.confirmed_party()
     expect standing(team.amend(offer, one_night(25))) == "confirmed 4"
     for is_restarted in [false, true] {
@@ -858,7 +804,7 @@ test "a smaller group's rooms only go to others once its amendment is approved" 
 
 test "an amendment that loses money is the general manager's, even if the held terms lose more" {
   with_server(() => {
-    team = open_large_hotel()
+    team = open_hotel(Plan.resort())
     offer = team.confirmed_party()
     larger = team.amend(offer, one_night(40))
     expect larger.int_at("amendment.evaluation.displaced.0.rooms") == 10
@@ -898,7 +844,7 @@ test "an amendment that loses money is the general manager's, even if the held t
 
 test "an amendment can't have rooms that another group has taken since" {
   with_server(() => {
-    team = open_large_hotel()
+    team = open_hotel(Plan.resort())
     offer = team.confirmed_party()
     whole = team.amend(offer, one_night(100, rate: 15_000))
     expect whole.json_at("amendment.evaluation.has_room") == "true"
@@ -924,8 +870,9 @@ test "an amendment can't have rooms that another group has taken since" {
 
 test "an amendment is countered, retracted and accepted as an offer is" {
   with_server(() => {
-    team = open_large_hotel()
-    rosa = hire(team.root, team.path, "rosa", "revenue_manager")
+    team = open_hotel(Plan.resort())
+    rosa = sign_up("rosa")
+    appoint(team.root, team.path, rosa, :revenue_manager)
     offer = team.confirmed_party()
     expect team.amend(offer, one_night(40)).status() == 200
     countered = counter(team.revenue, offer, one_night(40, rate: 4950))
@@ -957,7 +904,7 @@ test "an amendment is countered, retracted and accepted as an offer is" {
 
 test "an accepted counter that no longer stands leaves the amendment pending on its terms" {
   with_server(() => {
-    team = open_large_hotel()
+    team = open_hotel(Plan.resort())
     offer = team.confirmed_party()
     expect team.amend(offer, one_night(40)).status() == 200
     expect counter(team.revenue, offer, one_night(40, rate: 4950)).status() == 200
@@ -977,7 +924,7 @@ fn until(end: Str) -> Text { ",\"expires_at\":\"{end}\"" }
 
 test "an amended offer keeps its expiry, unless it now arrives sooner or the manager sets another" {
   with_server(() => {
-    team = open_large_hotel()
+    team = open_hotel(Plan.resort())
     offer = team.enter(one_night())
     expect step(team.revenue, offer, "approve", until("2035-06-15T12:00:00Z")).status() == 200
     expect team.amend(offer, one_night(day_of_june: 23)).status() == 200
@@ -1007,7 +954,7 @@ test "an amended offer keeps its expiry, unless it now arrives sooner or the man
 test "a countered amendment lasts until the counter's day of arrival, so a retraction may end it" {
   with_server(() => {
     skip_to_2035(8)
-    team = open_large_hotel()
+    team = open_hotel(Plan.resort())
     offer = team.confirmed_party()
     expect team.amend(offer, one_night(day_of_june: 9)).status() == 200
     expect counter(team.revenue, offer, one_night(day_of_june: 12)).status() == 200
@@ -1033,7 +980,7 @@ test "a countered amendment lasts until the counter's day of arrival, so a retra
 
 test "a list adds an offer's amendment to its entry, with its figures while it's pending" {
   with_server(() => {
-    team = open_large_hotel()
+    team = open_hotel(Plan.resort())
     (offer, list) = (team.confirmed_party(), "{team.path}/offers")
     id = team.sales.get(offer).text_at("id")
     entry = "\{\"id\":\"{id}\","
@@ -1066,7 +1013,7 @@ test "a list adds an offer's amendment to its entry, with its figures while it's
 test "a lapse can be saved after the group has left, though the hotel is now too small for it" {
   with_server(() => {
     skip_to_2035(15)
-    team = open_large_hotel()
+    team = open_hotel(Plan.resort())
     offer = team.confirmed_party()
     expect team.amend(offer, one_night(day_of_june: 23)).status() == 200
     wait(3 * day)
@@ -1082,82 +1029,14 @@ test "a lapse can be saved after the group has left, though the hotel is now too
 // ## Other hotels
 // A `Team` here has the same three people as the chain's others.
 
-// A hotel like README.md's resort. `stays` want the week from 13 June 2035, and with none it has no
-// forecast.
-data Plan {
-  name: Text,
-  stays: Rooms?,
-  currency: Text = "MXN",
-  time_zone: Text = "America/Cancun",
-  capacity: Int = 100,
-  room_cost: Int = 400,
-  last_night: Text = "2035-06-30",
-}
-
-fn plan(name: Str, stays: Rooms) -> Plan { Plan { name, stays } }
-
-// Returns the team at a new hotel.
-fn Team.open(self, new: Plan) -> Team {
-  body = json.object()
-    .put("name", new.name)
-    .put("currency", new.currency)
-    .put("time_zone", new.time_zone)
-    .put("capacity", new.capacity)
-    .put("room_cost", new.room_cost)
-    .finish()
-  team = Team { ..self, path: "/hotels/{@root.post("/hotels", body).text_at("id")}" }
-  for (name, role) in [("sam", "sales"), ("rita", "revenue_manager"), ("gil", "general_manager")] {
-    team.appoint(name, role)
-  }
-
-  if new.stays is some(rooms) { team.forecast_week(rooms, new.last_night) }
-  team
-}
-
-fn Team.appoint(self, name: Str, role: Str) {
-  expect @root.put("{@path}/staff/{name}", json.object().put("role", role).finish()).status() == 200
-}
-
-fn Team.forecast_week(self, rooms: Rooms, last_night: Str = "2035-06-30") {
-  stays: List<Stay> = if rooms == 0 {
-    []
-  } else {
-    [stay(june_2035(13), nights: 7, rooms, rate: 3000)]
-  }
-
-  @forecast(stays, last_night)
-}
-
-fn Team.forecast(self, stays: List<Stay>, last_night: Str = "2035-06-30") {
-  body = json.object()
-    .put("first_night", "2035-06-01")
-    .put("last_night", last_night)
-    .put("stays", stays)
-    .finish()
-  expect @revenue.put("{@path}/forecast", body).status() == 204
-}
-
 // `offer` is the path of a party at Playa, which loses 118,000 if that has its 70 stays.
 data Chain { playa: Team, others: List<Team>, offer: Text }
 
-// Returns the team at the chain's first hotel.
-fn open_first(first: Plan) -> Team {
-  people = Team {
-    path: "",
-    root: log_in("root"),
-    sales: sign_up("sam"),
-    revenue: sign_up("rita"),
-    general: sign_up("gil"),
-  }
-
-  people.open(first)
-}
-
-fn open_chain(plans: [Plan], first: Plan = plan("Playa", 70)) -> Chain {
-  playa = open_first(first)
+fn open_chain(plans: [Plan], first: Plan = Plan.resort()) -> Chain {
+  playa = open_hotel(first)
   Chain {
     playa,
-    others: plans.map(new => playa.open(new)),
+    others: plans.map(new => playa.open_sister(new)),
     offer: playa.enter(one_night(40), "Party"),
   }
 }
@@ -1174,8 +1053,12 @@ fn suggested(reply: Reply) -> List<Text> {
 
 test "the hotels where a group makes more profit are suggested, and asking changes nothing" {
   with_server(() => {
-    chain =
-      open_chain([plan("Bacalar", 65), plan("Holbox", 70), plan("Cozumel", 62), plan("Tulum", 60)])
+    chain = open_chain([
+      Plan.resort("Bacalar", 65),
+      Plan.resort("Holbox", 70),
+      Plan.resort("Cozumel", 62),
+      Plan.resort("Tulum", 60),
+    ])
     before = chain.playa.sales.get(chain.offer)
     expect before.json_at("evaluation.figures.profit") == "-118000.00"
 
@@ -1195,7 +1078,7 @@ test "the hotels where a group makes more profit are suggested, and asking chang
 
 test "the suggestions follow the rooms that groups hold at the other hotels" {
   with_server(() => {
-    chain = open_chain([plan("Tulum", 60), plan("Cozumel", 62)])
+    chain = open_chain([Plan.resort("Tulum", 60), Plan.resort("Cozumel", 62)])
     tulum = chain.others[0]
     other = tulum.enter(one_night(5, rate: 20_000))
     expect suggested(chain.ask()) == ["Tulum 64000.00", "Cozumel 27600.00"]
@@ -1212,19 +1095,23 @@ test "the suggestions follow the rooms that groups hold at the other hotels" {
   })
 }
 
+fn no_guests_until(day_of_june: Int) -> Forecast {
+  Forecast { first_night: june_2035(1), last_night: june_2035(day_of_june), stays: [] }
+}
+
 test "no hotel is suggested that has another currency, too few rooms or a night with no forecast" {
   with_server(() => {
     chain = open_chain([
-      Plan { ..plan("Miami", 60), currency: "USD" },
-      Plan { ..plan("Casita", 0), capacity: 39 },
-      Plan { name: "Nuevo", stays: none },
-      Plan { ..plan("Sisal", 0), last_night: "2035-06-15" },
+      Plan { ..Plan.resort("Miami", 60), currency: "USD" },
+      Plan { ..Plan.resort("Casita").expecting([]), capacity: 39 },
+      Plan { ..Plan.resort("Nuevo"), forecast: none },
+      Plan { ..Plan.resort("Sisal"), forecast: no_guests_until(15) },
     ])
     expect chain.ask().status() == 200 and chain.ask().body == `{"hotels":[]}`
 
     // One more room, or one more night, is just enough.
     expect chain.playa.root.patch(chain.others[1].path, `{"capacity":40}`).status() == 200
-    chain.others[3].forecast_week(0, last_night: "2035-06-16")
+    chain.others[3].save_forecast(no_guests_until(16))
     expect suggested(chain.ask()) == ["Casita 64000.00", "Sisal 64000.00"]
     longer = with_terms(group(june_2035(16), [40, 1], rate: 2000))
     expect step(chain.playa.sales, chain.offer, "revise", longer).status() == 200
@@ -1234,7 +1121,7 @@ test "no hotel is suggested that has another currency, too few rooms or a night 
 
 test "a suggestion has the figures that entering the same terms there shows" {
   with_server(() => {
-    chain = open_chain([Plan { ..plan("Cozumel", 62), room_cost: 900 }])
+    chain = open_chain([Plan { ..Plan.resort("Cozumel", 62), room_cost: 900 }])
     cozumel = chain.others[0]
     figures = `{"room_income":80000.00,"catering_income":0.00,"costs":36000.00,`
       + `"displaced_income":42000.00,"costs_saved":12600.00,"profit":14600.00,"break_even_rate":1635.00}`
@@ -1247,15 +1134,15 @@ test "a suggestion has the figures that entering the same terms there shows" {
 
 test "if a group has no room at its own hotel, any profit will do" {
   with_server(() => {
-    chain = open_chain([plan("Holbox", 100)], first: Plan { ..plan("Playa", 70), capacity: 30 })
+    chain = open_chain([Plan.resort("Holbox", 100)], first: Plan { ..Plan.resort(), capacity: 30 })
     expect suggested(chain.ask()) == ["Holbox -664000.00"]
   })
 }
 
 test "just the five best hotels are suggested, and a tie goes to the one that was created first" {
   with_server(() => {
-    tied = ["F", "E", "D", "C", "B", "A"].map(name => plan(name, 60))
-    chain = open_chain(tied + [Plan { ..plan("G", 60), room_cost: 300 }])
+    tied = ["F", "E", "D", "C", "B", "A"].map(name => Plan.resort(name, 60))
+    chain = open_chain(tied + [Plan { ..Plan.resort("G", 60), room_cost: 300 }])
     expect suggested(chain.ask())
       == ["G 68000.00", "F 64000.00", "E 64000.00", "D 64000.00", "C 64000.00"]
   })
@@ -1263,7 +1150,7 @@ test "just the five best hotels are suggested, and a tie goes to the one that wa
 
 test "other hotels are only suggested for an offer that's pending" {
   with_server(() => {
-    chain = open_chain([plan("Tulum", 60)])
+    chain = open_chain([Plan.resort("Tulum", 60)])
     (team, offer) = (chain.playa, chain.offer)
     expect team.sales.get("{team.path}/offers/none/other_hotels").status() == 404
     expect step(team.general, offer, "decline").status() == 200
@@ -1289,8 +1176,8 @@ test "other hotels are only suggested for an offer that's pending" {
 test "a hotel isn't suggested once the day of arrival is over there" {
   with_server(() => {
     skip_to_2035(16)
-    chain = open_chain([plan("Tulum", 60)], first: Plan {
-      ..plan("Playa", 70),
+    chain = open_chain([Plan.resort("Tulum", 60)], first: Plan {
+      ..Plan.resort(),
       time_zone: "America/Tijuana",
     })
 
@@ -1306,28 +1193,20 @@ test "a hotel isn't suggested once the day of arrival is over there" {
 
 test "a hotel is only suggested to its own staff, whatever their role, and takes no place otherwise" {
   with_server(() => {
-    chain = open_chain(["A", "B", "C", "D", "E", "F"].map(name => plan(name, 60)))
-    expect chain.playa.root.delete("{chain.others[0].path}/staff/sam").status() == 204
-    chain.others[1].appoint("sam", "revenue_manager")
+    chain = open_chain(["A", "B", "C", "D", "E", "F"].map(name => Plan.resort(name, 60)))
+    expect chain.playa.root.delete("{chain.others[0].path}/staff/playa_sam").status() == 204
+    appoint(chain.playa.root, chain.others[1].path, chain.playa.sales, :revenue_manager)
     expect suggested(chain.ask()) == ["B", "C", "D", "E", "F"].map(name => "{name} 64000.00")
     expect suggested(chain.playa.revenue.get("{chain.offer}/other_hotels"))[0] == "A 64000.00"
 
     // The administrator needs a role there too.
-    chain.playa.appoint("root", "general_manager")
+    appoint(chain.playa.root, chain.playa.path, chain.playa.root, :general_manager)
     expect suggested(chain.playa.root.get("{chain.offer}/other_hotels")) == []
   })
 }
 
 // ## Days that are over
 // These are at a hotel like README.md's resort, in June 2035.
-
-// It's 04:00 on this day at the hotel.
-fn open_on(day_of_june: Int, stays: List<Stay>) -> Team {
-  skip_to_2035(day_of_june)
-  team = open_first(Plan { name: "Playa", stays: none })
-  team.forecast(stays)
-  team
-}
 
 fn Team.profit(self, offer: Str) -> Text { @sales.get(offer).json_at("evaluation.figures.profit") }
 
@@ -1356,7 +1235,8 @@ fn group_b() -> Terms { one_night(40, rate: 2900, day_of_june: 11) }
 test "an approval doesn't let in guests who were turned away, so the next deal's loss is shown" {
   entered_on = each(8, 9)
   with_server(() => {
-    team = open_on(entered_on, crowded_june())
+    skip_to_2035(entered_on)
+    team = open_hotel(Plan.resort().expecting(crowded_june()))
     (a, b) = (team.enter(group_a(), "A"), team.enter(group_b(), "B"))
     wait((9 - entered_on) * day)
     expect step(team.revenue, a, "approve").json_at("approval.figures.profit") == "180000.00"
@@ -1376,7 +1256,8 @@ test "an approval doesn't let in guests who were turned away, so the next deal's
 
 test "guests that an approval lets in on their day of arrival come, and can be displaced later" {
   with_server(() => {
-    team = open_on(8, crowded_june())
+    skip_to_2035(8)
+    team = open_hotel(Plan.resort().expecting(crowded_june()))
     a = team.enter(group_a())
     expect team.sales.get(a).int_at("evaluation.replacements.size") == 1
     expect team.sales.get(a).text_at("evaluation.replacements.0.arrival") == "2035-06-08"
@@ -1408,7 +1289,8 @@ test "a hold that outlasts a day of arrival has turned its guests away, even if 
     (until("2035-06-13T17:00:00Z"), true),
   )
   with_server(() => {
-    team = open_on(12, cheap_week())
+    skip_to_2035(12)
+    team = open_hotel(Plan.resort().expecting(cheap_week()))
     (hold, offer) = (team.enter(whole_hotel()), team.enter(one_night(40)))
     expect step(team.revenue, hold, "approve", expiry).status() == 200
     expect team.profit(offer) == "-56000.00"
@@ -1429,7 +1311,8 @@ test "a hold that outlasts a day of arrival has turned its guests away, even if 
 
 test "withdrawing a group doesn't let in the guests that it turned away" {
   with_server(() => {
-    team = open_on(12, cheap_week())
+    skip_to_2035(12)
+    team = open_hotel(Plan.resort().expecting(cheap_week()))
     (hold, offer) = (team.enter(whole_hotel()), team.enter(one_night(40)))
     expect step(team.revenue, hold, "approve").status() == 200
     expect step(team.sales, hold, "confirm").status() == 200
@@ -1441,13 +1324,14 @@ test "withdrawing a group doesn't let in the guests that it turned away" {
 
 test "saving a forecast settles its past arrivals afresh, and changes no approval" {
   with_server(() => {
-    team = open_on(9, crowded_june())
+    skip_to_2035(9)
+    team = open_hotel(Plan.resort().expecting(crowded_june()))
     (a, b) = (team.enter(group_a()), team.enter(group_b()))
     expect step(team.revenue, a, "approve").status() == 200
     expect team.profit(b) == "-24000.00"
-    team.forecast(crowded_june())
+    team.save_forecast(month_from(june_2035(1), crowded_june()))
     expect team.profit(b) == "4000.00"
-    team.forecast([crowded_june()[0], crowded_june()[2]])
+    team.save_forecast(month_from(june_2035(1), [crowded_june()[0], crowded_june()[2]]))
     expect team.profit(b) == "-24000.00"
     expect team.sales.get(a).json_at("approval.figures.profit") == "180000.00"
   })
@@ -1460,9 +1344,9 @@ fn loyal_june() -> List<Stay> {
 test "neither new priorities nor more rooms let in guests who were turned away, at any hotel" {
   saved_on = each(8, 9)
   with_server(() => {
-    playa = open_on(saved_on, loyal_june())
-    tulum = playa.open(Plan { name: "Tulum", stays: none })
-    tulum.forecast(loyal_june())
+    skip_to_2035(saved_on)
+    playa = open_hotel(Plan.resort().expecting(loyal_june()))
+    tulum = playa.open_sister(Plan.resort("Tulum").expecting(loyal_june()))
     offers = [playa, tulum].map(team => team.enter(group_b()))
     wait((9 - saved_on) * day)
     for offer in offers { expect playa.profit(offer) == "-628000.00" }
@@ -1476,7 +1360,8 @@ test "neither new priorities nor more rooms let in guests who were turned away, 
 
 test "priorities that change on a day of arrival decide who comes that day" {
   with_server(() => {
-    team = open_on(8, loyal_june())
+    skip_to_2035(8)
+    team = open_hotel(Plan.resort().expecting(loyal_june()))
     expect team.root.put("/priorities", loyalty_first).status() == 200
     wait(day)
     expect team.profit(team.enter(group_b())) == "4000.00"
@@ -1486,7 +1371,8 @@ test "priorities that change on a day of arrival decide who comes that day" {
 test "guests who are staying don't vanish when the hotel shrinks below a night that's past" {
   with_server(() => {
     week: List<Stay> = [stay(june_2035(8), nights: 7, rooms: 40, rate: 3000)]
-    team = open_on(7, week)
+    skip_to_2035(7)
+    team = open_hotel(Plan.resort().expecting(week))
     earlier = team.enter(one_night(60, rate: 1000, day_of_june: 8))
     expect step(team.revenue, earlier, "approve").status() == 200
     expect step(team.sales, earlier, "confirm").status() == 200
@@ -1497,7 +1383,7 @@ test "guests who are staying don't vanish when the hotel shrinks below a night t
     for _ in 0..2 {
       expect team.displaced(offer) == ["40 from 2035-06-08"] and team.profit(offer) == "-692000.00"
       expect team.sales.get(offer).json_at("evaluation.figures.displaced_income") == "840000.00"
-      team.forecast(week)
+      team.save_forecast(month_from(june_2035(1), week))
     }
 
     // The list of nights goes by the hotel's present size.
@@ -1508,7 +1394,8 @@ test "guests who are staying don't vanish when the hotel shrinks below a night t
 
 test "an amendment that frees rooms late isn't credited with guests who were turned away" {
   with_server(() => {
-    team = open_on(12, [stay(june_2035(13), nights: 7, rooms: 70, rate: 3000)])
+    skip_to_2035(12)
+    team = open_hotel(Plan.resort())
     offer = team.enter(one_night(40))
     expect step(team.general, offer, "approve", stating(-118_000)).status() == 200
     wait(2 * day)
@@ -1517,14 +1404,15 @@ test "an amendment that frees rooms late isn't credited with guests who were tur
     expect late.json_at("amendment.current_profit") == "64000.00"
 
     // Listing just the guests who came makes no difference.
-    team.forecast_week(60)
+    team.save_forecast(month_from(june_2035(1), [resort_week(60)]))
     expect team.revenue.get(offer).body == late.body
   })
 }
 
 test "guests who came can have their rooms back, if the group that displaced them goes" {
   with_server(() => {
-    team = open_on(12, [stay(june_2035(13), nights: 7, rooms: 70, rate: 3000)])
+    skip_to_2035(12)
+    team = open_hotel(Plan.resort())
     offer = team.enter(one_night(40))
     wait(2 * day)
     expect step(team.general, offer, "approve", stating(-118_000)).status() == 200
@@ -1536,9 +1424,10 @@ test "guests who came can have their rooms back, if the group that displaced the
 
 test "a suggested hotel's figures go by the guests who came there" {
   with_server(() => {
-    playa = open_on(9, crowded_june())
+    skip_to_2035(9)
+    playa = open_hotel(Plan.resort().expecting(crowded_june()))
     expect step(playa.revenue, playa.enter(group_a()), "approve").status() == 200
-    casita = playa.open(Plan { ..plan("Casita", 0), capacity: 30 })
+    casita = playa.open_sister(Plan { ..Plan.resort("Casita").expecting([]), capacity: 30 })
     expect suggested(casita.sales.get("{casita.enter(group_b())}/other_hotels"))
       == ["Playa -24000.00"]
   })
@@ -1578,7 +1467,7 @@ test "no request takes more memory because a hotel's other offers have more text
   steps = ["approve", "confirm", "withdraw"]
   steps_taken = each(0..=3)
   with_server(() => {
-    (plain, lavish) = (open_hotel("plain"), open_hotel("lavish"))
+    (plain, lavish) = (open_hotel(Plan { name: "Plain" }), open_hotel(Plan { name: "Lavish" }))
     for (team, terms) in [(plain, group(june(12), [1], rate: 150)), (lavish, banquet())] {
       for _ in 0..5 {
         offer = team.enter(terms)
@@ -1597,7 +1486,7 @@ test "no request takes more memory because a hotel's other offers have more text
 test "a hotel that's at its quota refuses only its own staff, and only until an offer closes" {
   set_time_limit(5m)
   with_server(() => {
-    (full, other) = (open_hotel(), open_hotel("sierra"))
+    (full, other) = (open_hotel(), open_hotel(Plan { name: "Sierra" }))
     terms = group(june(12), [1], rate: 150)
     refusal = other.sales.post("{full.path}/offers", offer_body(terms))
     offers = List.filled_by(1_000, _ => full.enter(terms))
@@ -1615,7 +1504,7 @@ test "a hotel that's at its quota refuses only its own staff, and only until an 
 test "a confirmed offer's amendment takes a place in the quota, until it lapses" {
   set_time_limit(5m)
   with_server(() => {
-    team = open_large_hotel()
+    team = open_hotel(Plan.resort())
     (first, second) = (team.confirmed_party(), team.enter(one_night(day_of_june: 23)))
     _ = step(team.revenue, second, "approve")
     _ = step(team.sales, second, "confirm")
@@ -1686,7 +1575,8 @@ test "days are settled by their own holds, when there are too many for one chang
   is_patched = each(false, true)
   with_server(() => {
     // Each day, two guests want to stay until 31 August, and one more hold on that night expires.
-    team = open_on(1, [])
+    skip_to_2035(1)
+    team = open_hotel(Plan.resort().expecting([]))
     expect team.root.patch(team.path, `{"capacity":80}`).status() == 200
     for day_of_june in 3..83 {
       hold = team.enter(one_night(1, day_of_june: 92))
@@ -1695,13 +1585,13 @@ test "days are settled by their own holds, when there are too many for one chang
     }
 
     stays = List.filled_by(80, i => stay(june_2035(i + 3), nights: 90 - i, rooms: 2, rate: 3000))
-    team.forecast(stays, last_night: "2035-08-31")
+    team.save_forecast(Forecast { first_night: june_2035(1), last_night: june_2035(92), stays })
     offer = team.enter(one_night(80, day_of_june: 92))
     scenarios.kill()
     scenarios.move_clock(85 * day)
     scenarios.start([])
 
-    later = Team { ..team, root: log_in("root"), sales: log_in("sam") }
+    later = Team { ..team, root: log_in("root"), sales: log_in("playa_sam") }
     one_each = stays.map(stay => "1 from {stay.arrival}")
     expect later.displaced(offer) == one_each
     if is_patched {
@@ -1740,7 +1630,7 @@ fn expect_outcome(reply: Reply, is_allowed: Bool) {
 }
 
 fn Trial.happen(edit self, event: Event) {
-  Team { path, root, sales, revenue, .. } = copy @team
+  Team { path, root, sales, general, .. } = copy @team
   match event {
     :enter(party) => {
       reply = sales.post("{path}/offers", offer_body(party.terms()))
@@ -1759,7 +1649,7 @@ fn Trial.happen(edit self, event: Event) {
       expect_outcome(reply, @desk.resize(capacity))
     }
     :reforecast(guests) => {
-      expect_outcome(revenue.put("{path}/forecast", json.encode(forecast_of(guests))), true)
+      @team.save_forecast(forecast_of(guests))
       @desk.reforecast(guests)
     }
     :rank(ranking) => {
@@ -1768,10 +1658,11 @@ fn Trial.happen(edit self, event: Event) {
     }
     :change_gils_role => {
       @desk.is_gil_demoted = not @desk.is_gil_demoted
-      role = if @desk.is_gil_demoted { "revenue_manager" } else { "general_manager" }
-      expect_outcome(
-        root.put("{path}/staff/playa_gil", json.object().put("role", role).finish()),
-        true,
+      appoint(
+        root,
+        path,
+        general,
+        if @desk.is_gil_demoted { :revenue_manager } else { :general_manager },
       )
     }
     :crash => {
@@ -2001,7 +1892,8 @@ test "an expired hold doesn't come back if the clock is set back after its rooms
 
 test "guests who were turned away stay away if the clock is set back to their day" {
   with_server(() => {
-    team = open_on(8, crowded_june())
+    skip_to_2035(8)
+    team = open_hotel(Plan.resort().expecting(crowded_june()))
     (a, b) = (team.enter(group_a()), team.enter(group_b()))
     wait(day)
     expect step(team.revenue, a, "approve").status() == 200
@@ -2013,7 +1905,8 @@ test "guests who were turned away stay away if the clock is set back to their da
 test "whatever fails, the day's first changes at once don't let in yesterday's guests" {
   set_time_limit(5m)
   with_server(() => {
-    team = open_on(8, loyal_june() + [crowded_june()[2]])
+    skip_to_2035(8)
+    team = open_hotel(Plan.resort().expecting(loyal_june() + [crowded_june()[2]]))
     (a, b) = (team.enter(group_a()), team.enter(group_b()))
     wait(day)
     _ = simulate(() => tasks.map_index(3, i => team.change_the_market(i, a)))
@@ -2071,7 +1964,7 @@ test "of a retraction and an acceptance at once, just one is done, and it outlas
 
 test "suggestions that are asked for while groups are approved take no rooms from them" {
   with_server(() => {
-    chain = open_chain([plan("Tulum", 60)])
+    chain = open_chain([Plan.resort("Tulum", 60)])
     tulum = chain.others[0]
     offers = [5, 95].map(rooms => tulum.enter(one_night(rooms, rate: 20_000)))
     replies = simulate(only: [], () => tasks.map_index(4, i => {
@@ -2160,11 +2053,12 @@ fn approve_once(manager: TestClient, offer: Str) -> Reply {
 // A customer here is a hotel, with a sister that one of its staff also works at. Its offers go
 // through every step.
 fn set_up_customer(name: Str) -> Customer {
-  team = open_busy_hotel(name)
-  spare = hire(team.root, team.path, "{name}_spare", "general_manager")
-  sister = add_hotel(team.root, "{name} annex")
-  _ = team.root.put("{sister}/staff/{name}_gil", `{"role":"general_manager"}`)
-  _ = team.general.put("{sister}/forecast", busy_week.replace(`"rooms":10`, `"rooms":6`))
+  team = open_hotel(Plan.busy(name))
+  spare = sign_up("{name}_spare")
+  appoint(team.root, team.path, spare, :general_manager)
+  sister = add_hotel(team.root, Plan { name: "{name} annex" })
+  appoint(team.root, sister, team.general, :general_manager)
+  _ = team.general.put("{sister}/forecast", json.encode(month_from(june(1), [busy_week(6)])))
   signed = team.enter(group(june(12), [4], rate: 150), "{name} wedding")
   _ = step(team.general, signed, "decline")
   _ = step(team.sales, signed, "revise", with_terms(group(june(12), [4], rate: 300)))
@@ -2216,12 +2110,15 @@ test "another hotel's staff can't tell that a hotel has a forecast, offers or ho
   set_time_limit(5m)
   two_worlds.run(with_server, worlds => {
     root = log_in("root")
-    (playa, sierra) = (add_hotel(root, "playa"), add_hotel(root, "sierra"))
-    (sam, gil) = (hire(root, playa, "sam", "sales"), hire(root, playa, "gil", "general_manager"))
-    ann = hire(root, sierra, "ann", "sales")
+    (playa, sierra) = (add_hotel(root, Plan {}), add_hotel(root, Plan { name: "Sierra" }))
+    (sam, gil, ann) = (sign_up("sam"), sign_up("gil"), sign_up("ann"))
+    appoint(root, playa, sam, :sales)
+    appoint(root, playa, gil, :general_manager)
+    appoint(root, sierra, ann, :sales)
+    forecast = json.encode(month_from(june(1), [busy_week()]))
     body = offer_body(group(june(12), [7], rate: 150))
     approved = worlds.secretly(sam, [ann], () => {
-      expect gil.put("{playa}/forecast", busy_week).status() == 204
+      expect gil.put("{playa}/forecast", forecast).status() == 204
       id = sam.post("{playa}/offers", body).text_at("id")
       gil.post("{playa}/offers/{id}/approve", `{"revision":1,"min_profit":-3850}`)
     })
