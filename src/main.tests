@@ -3,7 +3,6 @@
 import json
 import sim
 import tasks
-import time
 import server/access_test { Customer }
 import server/request_search
 import server/scenarios { Reply, TestClient, anonymous, day, wait }
@@ -14,13 +13,15 @@ import ./model {
   Night, Nights, beds_of, forecast_of, Guests, Inn, Party, priorities_by, room_cost, Worth,
 }
 import ./model_desk { Capacity, Days, Desk, Manager, Move, Stated }
-import ./money { Money, Rate }
+import ./money { Money }
 import ./priorities { Ranking }
 import ./samples { banquet, group, june, june_2035, march, stay }
 import ./scenes/helpers {
-  add_hotel, appoint, busy_week, log_in, month_from, open_hotel, Plan, resort_week, sign_up, Team,
+  add_hotel, appoint, busy_week, catered_wedding, counter, error_of, log_in, loyalty_first,
+  month_from, offer_body, one_night, open_hotel, Plan, resort_week, restart, sign_up, skip_to_2035,
+  standing, stating, step, suggested, Team, until, with_terms,
 }
-import ./terms { Catering, Terms }
+import ./terms { Terms }
 
 with scenarios
 
@@ -90,8 +91,6 @@ test "a manager uploads the forecast, which is refused if it makes no sense" {
   })
 }
 
-const loyalty_first = `{"segments":["loyalty","direct"],"within_segment":"stay_income"}`
-
 test "the administrator sets the chain's priorities, and its staff read them" {
   with_server(() => {
     team = open_hotel()
@@ -101,17 +100,6 @@ test "the administrator sets the chain's priorities, and its staff read them" {
     expect team.sales.get("/priorities").body == loyalty_first
     expect sign_up("ann").get("/priorities").status() == 403
   })
-}
-
-fn offer_body(terms: Terms, name: Str = "Wedding") -> Text {
-  json.object().put("group", name).put("terms", terms).finish()
-}
-
-// Returns the new offer's path.
-fn Team.enter(self, terms: Terms, name: Str = "Wedding") -> Text {
-  reply = @sales.post("{@path}/offers", offer_body(terms, name))
-  expect reply.status() == 201
-  "{@path}/offers/{reply.text_at("id")}"
 }
 
 test "a Saturday wedding is charged for the week that it displaces, and goes to the general manager" {
@@ -166,29 +154,20 @@ test "an offer can be made until its day of arrival ends at the hotel, and expir
     expect team.sales.get(offer).text_at("expires_at") == "2027-03-02T05:00:00.000Z"
     wait(1h)
     expect team.sales.get(offer).text_at("status") == "expired"
-    expect team.sales.post("{team.path}/offers", offer_body(today)).text_at("error")
-      == "in_the_past"
+    expect error_of(team.sales.post("{team.path}/offers", offer_body(today))) == "400 in_the_past"
   })
 }
-
-// Takes a step on the offer as it is now. `more` has the body's other fields, each after a comma.
-fn step(by: TestClient, offer: Str, name: Str, more: Str = "") -> Reply {
-  revision = by.get(offer).int_at("revision")
-  by.post("{offer}/{name}", "\{\"revision\":{revision}{more}}")
-}
-
-fn stating(min_profit: Money) -> Text { ",\"min_profit\":{min_profit}" }
 
 test "a revenue manager approves a deal that breaks even, and only the general manager a worse one" {
   with_server(() => {
     team = open_hotel(Plan.busy())
     (even, losing) =
       (team.enter(group(june(12), [4], rate: 700)), team.enter(group(june(12), [4], rate: 699.99)))
-    expect step(team.sales, even, "approve").text_at("error") == "not_allowed"
+    expect error_of(step(team.sales, even, "approve")) == "403 not_allowed"
     expect step(team.revenue, even, "approve").text_at("approval.by.name") == "playa_rita"
-    expect step(team.revenue, even, "approve").text_at("error") == "wrong_status"
-    expect step(team.revenue, losing, "approve").text_at("error") == "loses_money"
-    expect step(team.general, losing, "approve").text_at("error") == "loss_not_stated"
+    expect error_of(step(team.revenue, even, "approve")) == "409 wrong_status"
+    expect error_of(step(team.revenue, losing, "approve")) == "403 loses_money"
+    expect error_of(step(team.general, losing, "approve")) == "409 loss_not_stated"
     expect step(team.general, losing, "approve", stating(-0.04)).json_at("approval.figures.profit")
       == "-0.04"
   })
@@ -200,22 +179,21 @@ test "a pending offer is evaluated again when an overlapping group is approved o
     first = team.enter(group(june(12), [4], rate: 80))
     second = team.enter(group(june(11), [1, 3], rate: 80))
     large = team.enter(group(june(12), [7], rate: 900))
-    expect team.sales.get(second).json_at("evaluation.figures.profit") == "320.00"
+    expect team.profit(second) == "320.00"
 
     expect step(team.revenue, first, "approve").status() == 200
-    expect team.sales.get(second).json_at("evaluation.figures.profit") == "-1780.00"
+    expect team.profit(second) == "-1780.00"
     expect team.sales.get(second).text_at("evaluation.goes_to") == "general_manager"
-    expect step(team.revenue, second, "approve").text_at("error") == "loses_money"
-    expect step(team.general, second, "approve", `,"min_profit":320`).text_at("error")
-      == "profit_changed"
+    expect error_of(step(team.revenue, second, "approve")) == "403 loses_money"
+    expect error_of(step(team.general, second, "approve", stating(320))) == "409 profit_changed"
     expect team.sales.get(large).json_at("evaluation.has_room") == "false"
-    expect step(team.general, large, "approve").text_at("error") == "no_room"
+    expect error_of(step(team.general, large, "approve")) == "409 no_room"
 
     wait(7 * day - 1m)
-    expect step(team.general, large, "approve").text_at("error") == "no_room"
+    expect error_of(step(team.general, large, "approve")) == "409 no_room"
     wait(1m)
     expect team.sales.get(first).text_at("status") == "expired"
-    expect team.sales.get(second).json_at("evaluation.figures.profit") == "320.00"
+    expect team.profit(second) == "320.00"
     expect step(team.revenue, large, "approve").status() == 200
   })
 }
@@ -225,12 +203,10 @@ test "a manager may choose when a hold ends, up to the end of the day of arrival
     team = open_hotel()
     offer = team.enter(group(june(12), [4], rate: 80))
     for end in ["2027-03-01T08:00:00Z", "2027-06-13T05:00:01Z"] {
-      expect step(team.revenue, offer, "approve", ",\"expires_at\":\"{end}\"").text_at("error")
-        == "bad_expiry"
+      expect error_of(step(team.revenue, offer, "approve", until(end))) == "400 bad_expiry"
     }
 
-    expect step(team.revenue, offer, "approve", `,"expires_at":"2027-03-01T10:00:00Z"`).status()
-      == 200
+    expect step(team.revenue, offer, "approve", until("2027-03-01T10:00:00Z")).status() == 200
     wait(1h)
     expect team.sales.get(offer).text_at("status") == "expired"
   })
@@ -257,38 +233,32 @@ test "a confirmed group keeps its rooms past the offer's expiry, until it's with
       team.enter(group(june(12), [4], rate: 80)),
       team.enter(group(june(12), [5], rate: 80)),
     )
-    expect step(team.sales, signed, "confirm").text_at("error") == "wrong_status"
+    expect error_of(step(team.sales, signed, "confirm")) == "409 wrong_status"
     for offer in [signed, late] { expect step(team.revenue, offer, "approve").status() == 200 }
-    expect team.sales.post("{signed}/confirm", `{"revision":1}`).text_at("error")
-      == "stale_revision"
+    expect error_of(team.sales.post("{signed}/confirm", `{"revision":1}`)) == "409 stale_revision"
     expect step(team.revenue, signed, "confirm").status() == 403
     expect step(team.sales, signed, "confirm").text_at("status") == "confirmed"
 
     wait(8 * day)
-    expect step(team.sales, late, "confirm").text_at("error") == "wrong_status"
-    expect step(team.revenue, other, "approve").text_at("error") == "no_room"
+    expect error_of(step(team.sales, late, "confirm")) == "409 wrong_status"
+    expect error_of(step(team.revenue, other, "approve")) == "409 no_room"
     expect step(team.sales, signed, "withdraw").text_at("status") == "withdrawn"
-    expect step(team.sales, signed, "withdraw").text_at("error") == "wrong_status"
+    expect error_of(step(team.sales, signed, "withdraw")) == "409 wrong_status"
     expect step(team.revenue, other, "approve").status() == 200
   })
 }
-
-fn with_terms(terms: Terms) -> Text { ",\"terms\":{json.encode(terms)}" }
 
 test "a revenue manager counters at the break-even rate, and accepting that approves it" {
   with_server(() => {
     team = open_hotel(Plan.busy())
     offer = team.enter(group(june(12), [4], rate: 150))
-    expect step(team.sales, offer, "accept").text_at("error") == "wrong_status"
-    expect step(team.revenue, offer, "counter", with_terms(group(june(12), [4], rate: 699)))
-        .text_at("error")
-      == "loses_money"
-    expect step(team.revenue, offer, "counter", with_terms(group(june(12), [11], rate: 700)))
-        .text_at("error")
-      == "no_room"
-    countered = step(team.revenue, offer, "counter", with_terms(group(june(12), [4], rate: 700)))
+    expect error_of(step(team.sales, offer, "accept")) == "409 wrong_status"
+    expect error_of(counter(team.revenue, offer, group(june(12), [4], rate: 699)))
+      == "403 loses_money"
+    expect error_of(counter(team.revenue, offer, group(june(12), [11], rate: 700))) == "409 no_room"
+    countered = counter(team.revenue, offer, group(june(12), [4], rate: 700))
     expect countered.json_at("counter.evaluation.figures.profit") == "0.00"
-    expect step(team.general, offer, "approve").text_at("error") == "wrong_status"
+    expect error_of(step(team.general, offer, "approve")) == "409 wrong_status"
 
     accepted = step(team.sales, offer, "accept")
     expect accepted.text_at("status") == "approved"
@@ -301,7 +271,7 @@ test "an accepted counter goes back for a decision if it has since begun to lose
   with_server(() => {
     team = open_hotel()
     offer = team.enter(group(june(12), [4], rate: 50))
-    _ = step(team.revenue, offer, "counter", with_terms(group(june(12), [4], rate: 80)))
+    _ = counter(team.revenue, offer, group(june(12), [4], rate: 80))
     team.save_forecast(month_from(june(1), [busy_week()]))
     accepted = step(team.sales, offer, "accept")
     expect accepted.text_at("status") == "pending"
@@ -313,7 +283,7 @@ test "an accepted counter goes back for a decision if its author has left" {
   with_server(() => {
     team = open_hotel()
     offer = team.enter(group(june(12), [4], rate: 50))
-    _ = step(team.revenue, offer, "counter", with_terms(group(june(12), [4], rate: 80)))
+    _ = counter(team.revenue, offer, group(june(12), [4], rate: 80))
     _ = team.root.delete("{team.path}/staff/playa_rita")
     expect step(team.sales, offer, "accept").text_at("status") == "pending"
   })
@@ -323,27 +293,21 @@ test "a declined offer can be revised, and a manager can't approve terms that th
   with_server(() => {
     team = open_hotel(Plan.busy())
     offer = team.enter(group(june(12), [4], rate: 150))
-    expect step(team.revenue, offer, "decline").text_at("error") == "loses_money"
+    expect error_of(step(team.revenue, offer, "decline")) == "403 loses_money"
     expect step(team.general, offer, "decline", `,"note":"Too low"`).text_at("refusal.note")
       == "Too low"
     seen = step(team.sales, offer, "revise", with_terms(group(june(12), [4], rate: 600)))
     expect seen.text_at("status") == "pending" and seen.int_at("revision") == 3
 
     _ = step(team.sales, offer, "revise", with_terms(group(june(12), [4], rate: 1)))
-    expect team.general.post("{offer}/approve", `{"revision":3}`).text_at("error")
-      == "stale_revision"
+    expect error_of(team.general.post("{offer}/approve", `{"revision":3}`)) == "409 stale_revision"
     expect step(team.general, offer, "approve", stating(-2796)).status() == 200
 
     again = with_terms(group(june(12), [5], rate: 1))
-    expect step(team.sales, offer, "revise", again).text_at("error") == "wrong_status"
+    expect error_of(step(team.sales, offer, "revise", again)) == "409 wrong_status"
     wait(7 * day)
     expect step(team.sales, offer, "revise", again).text_at("status") == "pending"
   })
-}
-
-fn Team.listed(self, query: Str) -> List<Text> {
-  reply = @sales.get("{@path}/offers?{query}")
-  List.filled_by(reply.int_at("offers.size"), i => reply.text_at("offers.{i}.group"))
 }
 
 test "an approval moves another offer between the queues, though they share no night" {
@@ -371,12 +335,6 @@ test "an approval moves another offer between the queues, though they share no n
   })
 }
 
-// The rooms that groups hold on 11, 12 and 13 June.
-fn Team.held(self) -> List<Int> {
-  reply = @sales.get("{@path}/nights?from=2027-06-11&count=3")
-  List.filled_by(3, i => reply.int_at("nights.{i}.held"))
-}
-
 test "a hotel can't shrink below the rooms that are held, until the hold ends" {
   with_server(() => {
     team = open_hotel()
@@ -384,13 +342,13 @@ test "a hotel can't shrink below the rooms that are held, until the hold ends" {
       _ = step(team.revenue, team.enter(terms), "approve")
     }
 
-    expect team.held() == [2, 6, 0]
+    expect team.held(june(11), 3) == [2, 6, 0]
     expect team.general.patch(team.path, `{"capacity":6}`).status() == 403
-    expect team.root.patch(team.path, `{"capacity":5}`).text_at("error") == "rooms_held"
+    expect error_of(team.root.patch(team.path, `{"capacity":5}`)) == "409 rooms_held"
     expect team.root.patch(team.path, `{"capacity":6}`).int_at("capacity") == 6
 
     wait(7 * day)
-    expect team.held() == [0, 0, 0]
+    expect team.held(june(11), 3) == [0, 0, 0]
     expect team.root.patch(team.path, `{"capacity":1}`).text_at("name") == "Playa"
   })
 }
@@ -420,34 +378,17 @@ test "a group isn't credited with guests whose day of arrival is over" {
 
     wait(8 * day + 19h)  // It's 23:00 on 9 March in Cancun, so they could still come.
     expect team.sales.get(offer).int_at("evaluation.replacements.0.rooms") == 4
-    expect team.sales.get(offer).json_at("evaluation.figures.profit") == "40.00"
+    expect team.profit(offer) == "40.00"
 
     wait(1h)
     expect team.sales.get(offer).int_at("evaluation.replacements.size") == 0
-    expect team.sales.get(offer).json_at("evaluation.figures.profit") == "-2680.00"
-    expect step(team.revenue, offer, "approve").text_at("error") == "loses_money"
+    expect team.profit(offer) == "-2680.00"
+    expect error_of(step(team.revenue, offer, "approve")) == "403 loses_money"
   })
 }
 
 // ## At README.md's resort
 // It has 100 rooms at a cost of 400, and 70 guests want the week from 13 June 2035 at 3,000.
-
-// A `group` that has one night in June 2035. As it is, it displaces nobody and makes 48,000.
-fn one_night(rooms: Rooms = 30, rate: Rate = 2000, day_of_june: Int = 16) -> Terms {
-  group(june_2035(day_of_june), [rooms], rate)
-}
-
-// README.md's wedding, which is `one_night` of 40 rooms with a banquet. As it is, it loses 58,000.
-fn catered_wedding(rate: Rate = 2000, day_of_june: Int = 16) -> Terms {
-  meal = Catering { item: "Banquet", income: 150_000, cost: 90_000 }
-  Terms { ..one_night(40, rate, day_of_june), catering: [meal] }
-}
-
-fn counter(by: TestClient, offer: Str, terms: Terms, more: Str = "") -> Reply {
-  step(by, offer, "counter", with_terms(terms) + more)
-}
-
-fn error_of(reply: Reply) -> Text { "{reply.status()} {reply.text_at("error")}" }
 
 test "a general manager who read a profit has to state the loss that it has become" {
   with_server(() => {
@@ -470,7 +411,7 @@ test "a general manager who read a profit has to state the loss that it has beco
       expect error_of(step(team.revenue, first, "approve", more)) == "403 loses_money"
     }
 
-    expect error_of(step(team.general, first, "approve", `,"expires_at":"2020-01-01T00:00:00Z"`))
+    expect error_of(step(team.general, first, "approve", until("2020-01-01T00:00:00Z")))
       == "400 bad_expiry"
     expect team.general.get(first).body == before.body
 
@@ -547,8 +488,7 @@ test "a retracted counter leaves the offer pending on its own terms, and can't b
     expect retracted.json_at("evaluation.figures.profit") == "-58000.00"
     expect not retracted.contains("counter")
     expect team.listed("goes_to=general_manager") == ["Wedding"]
-    scenarios.kill()
-    scenarios.start([])
+    restart()
     expect team.listed("goes_to=general_manager") == ["Wedding"]
 
     expect error_of(team.sales.post("{offer}/accept", `{"revision":2}`)) == "409 stale_revision"
@@ -558,7 +498,7 @@ test "a retracted counter leaves the offer pending on its own terms, and can't b
     expect error_of(team.sales.post("{offer}/accept", `{"revision":2}`)) == "409 stale_revision"
     expect step(team.sales, offer, "accept").text_at("status") == "approved"
     expect error_of(team.revenue.post("{offer}/retract", `{"revision":5}`)) == "409 wrong_status"
-    expect team.sales.get("{team.path}/nights?from=2035-06-16").int_at("nights.0.held") == 40
+    expect team.held(june_2035(16)) == [40]
   })
 }
 
@@ -643,42 +583,13 @@ test "every list says how many of a pending offer's nights have no forecast" {
 // ## Amendments
 // These are at README.md's resort too.
 
-// Returns the path of the party's offer, which is at revision 3.
-fn Team.confirmed_party(self) -> Text {
-  offer = @enter(one_night(), "Party")
-  expect step(@revenue, offer, "approve").json_at("approval.figures.profit") == "48000.00"
-  expect step(@sales, offer, "confirm").int_at("revision") == 3
-  offer
-}
-
-fn Team.amend(self, offer: Str, terms: Terms) -> Reply {
-  step(@sales, offer, "amend", with_terms(terms))
-}
-
-fn Team.held_on(self, day_of_june: Int) -> Int {
-  @sales.get("{@path}/nights?from={june_2035(day_of_june)}").int_at("nights.0.held")
-}
-
-fn standing(offer: Reply) -> Text { "{offer.text_at("status")} {offer.int_at("revision")}" }
-
-// The revenue managers' queue, and the general manager's.
-fn Team.queues(self) -> (List<Text>, List<Text>) {
-  (@listed("goes_to=revenue_manager"), @listed("goes_to=general_manager"))
-}
-
-// It's then 04:00 on this day in Cancun. Call this before anyone signs in, so that no session has
-// to last eight years.
-fn skip_to_2035(day_of_june: Int) {
-  scenarios.move_clock(time.days_between(march(1), june_2035(day_of_june)) * day)
-}
-
 test "an amendment is evaluated without the group's own rooms, which the group keeps" {
   with_server(() => {
     team = open_hotel(Plan.resort())
     offer = team.confirmed_party()
     smaller = team.amend(offer, one_night(25))
     expect standing(smaller) == "confirmed 4"
-    expect smaller.json_at("terms") == json.encode(one_night()) and team.held_on(16) == 30
+    expect smaller.json_at("terms") == json.encode(one_night()) and team.held(june_2035(16)) == [30]
     expect smaller.json_at("approval.figures.profit") == "48000.00"
     expect smaller.text_at("amendment.status") == "pending"
     expect smaller.json_at("amendment.terms") == json.encode(one_night(25))
@@ -729,7 +640,7 @@ test "only sales amend, only an offer that holds rooms, and its amendment expire
     wait(2 * day)
     expired = team.sales.get(offer)
     expect standing(expired) == "expired 3" and not expired.contains("amendment")
-    expect team.held_on(16) == 0
+    expect team.held(june_2035(16)) == [0]
     expect error_of(step(team.revenue, offer, "approve")) == "409 wrong_status"
     expect error_of(team.amend(offer, one_night(25))) == "409 wrong_status"
 
@@ -746,7 +657,7 @@ test "an amendment goes when its offer is withdrawn" {
     expect team.amend(offer, one_night(25)).status() == 200
     withdrawn = step(team.sales, offer, "withdraw")
     expect standing(withdrawn) == "withdrawn 5" and not withdrawn.contains("amendment")
-    expect team.held_on(16) == 0
+    expect team.held(june_2035(16)) == [0]
   })
 }
 
@@ -762,7 +673,7 @@ test "an amendment lapses when its own day of arrival ends, or the held one" {
     wait(1h)
     lapsed = team.sales.get(offer)
     expect standing(lapsed) == "confirmed 4" and not lapsed.contains("amendment")
-    expect team.held_on(16) == 30
+    expect team.held(june_2035(16)) == [30]
     expect team.queues() == ([], [])
     expect error_of(step(team.revenue, offer, "approve")) == "409 wrong_status"
     expect error_of(team.amend(offer, one_night(day_of_june: 9))) == "400 in_the_past"
@@ -782,22 +693,19 @@ test "a smaller group's rooms only go to others once its amendment is approved" 
     offer = team.confirmed_party()
     expect standing(team.amend(offer, one_night(25))) == "confirmed 4"
     for is_restarted in [false, true] {
-      if is_restarted {
-        scenarios.kill()
-        scenarios.start([])
-      }
-
+      if is_restarted { restart() }
       expect team.queues() == (["Party"], [])
       expect team.listed("status=confirmed") == ["Party"] and team.listed("status=pending") == []
     }
 
     second = team.enter(one_night(5), "Second")
-    expect team.sales.get(second).json_at("evaluation.figures.profit") == "-83000.00"
+    expect team.profit(second) == "-83000.00"
 
     approved = step(team.revenue, offer, "approve")
     expect standing(approved) == "confirmed 5" and not approved.contains("amendment")
-    expect approved.json_at("approval.figures.profit") == "40000.00" and team.held_on(16) == 25
-    expect team.sales.get(second).json_at("evaluation.figures.profit") == "8000.00"
+    expect approved.json_at("approval.figures.profit") == "40000.00"
+      and team.held(june_2035(16)) == [25]
+    expect team.profit(second) == "8000.00"
     expect team.listed("goes_to=revenue_manager") == ["Second"]
   })
 }
@@ -821,7 +729,7 @@ test "an amendment that loses money is the general manager's, even if the held t
       == "409 profit_changed"
 
     declined = step(team.general, offer, "decline", `,"note":"Too many"`)
-    expect standing(declined) == "confirmed 5" and team.held_on(16) == 30
+    expect standing(declined) == "confirmed 5" and team.held(june_2035(16)) == [30]
     expect declined.text_at("approval.by.name") == "playa_rita"
     expect declined.text_at("amendment.status") == "declined"
     expect team.queues() == ([], [])
@@ -832,7 +740,7 @@ test "an amendment that loses money is the general manager's, even if the held t
 
     expect team.amend(offer, one_night(40)).status() == 200
     expect standing(step(team.general, offer, "approve", stating(-118_000))) == "confirmed 7"
-    expect team.held_on(16) == 40
+    expect team.held(june_2035(16)) == [40]
 
     better = team.amend(offer, one_night(35))
     expect better.json_at("amendment.evaluation.figures.profit") == "-35000.00"
@@ -850,7 +758,7 @@ test "an amendment can't have rooms that another group has taken since" {
     expect whole.json_at("amendment.evaluation.has_room") == "true"
     expect whole.json_at("amendment.evaluation.figures.profit") == "186000.00"
     second = team.enter(one_night(1, rate: 20_000))
-    expect team.sales.get(second).json_at("evaluation.figures.profit") == "1400.00"
+    expect team.profit(second) == "1400.00"
     expect step(team.revenue, second, "approve").status() == 200
 
     crowded = team.revenue.get(offer)
@@ -859,7 +767,7 @@ test "an amendment can't have rooms that another group has taken since" {
     expect crowded.json_at("amendment.current_profit") == "29800.00"
     expect team.queues() == (["Party"], [])
     expect error_of(step(team.revenue, offer, "approve")) == "409 no_room"
-    expect team.held_on(16) == 31
+    expect team.held(june_2035(16)) == [31]
 
     dropped = step(team.sales, offer, "drop_amendment")
     expect standing(dropped) == "confirmed 5" and not dropped.contains("amendment")
@@ -876,7 +784,7 @@ test "an amendment is countered, retracted and accepted as an offer is" {
     offer = team.confirmed_party()
     expect team.amend(offer, one_night(40)).status() == 200
     countered = counter(team.revenue, offer, one_night(40, rate: 4950))
-    expect standing(countered) == "confirmed 5" and team.held_on(16) == 30
+    expect standing(countered) == "confirmed 5" and team.held(june_2035(16)) == [30]
     expect countered.text_at("amendment.status") == "countered"
     expect countered.json_at("amendment.counter.evaluation.figures.profit") == "0.00"
     expect countered.json_at("amendment.current_profit") == "48000.00"
@@ -892,7 +800,8 @@ test "an amendment is countered, retracted and accepted as an offer is" {
     expect standing(accepted) == "confirmed 8" and not accepted.contains("amendment")
     expect accepted.json_at("terms") == json.encode(one_night(40, rate: 4950))
     expect accepted.text_at("approval.by.name") == "playa_rita"
-    expect accepted.json_at("approval.figures.profit") == "0.00" and team.held_on(16) == 40
+    expect accepted.json_at("approval.figures.profit") == "0.00"
+      and team.held(june_2035(16)) == [40]
 
     // A new amendment does away with the last one's counter.
     expect team.amend(offer, one_night(25)).status() == 200
@@ -920,8 +829,6 @@ test "an accepted counter that no longer stands leaves the amendment pending on 
   })
 }
 
-fn until(end: Str) -> Text { ",\"expires_at\":\"{end}\"" }
-
 test "an amended offer keeps its expiry, unless it now arrives sooner or the manager sets another" {
   with_server(() => {
     team = open_hotel(Plan.resort())
@@ -931,7 +838,7 @@ test "an amended offer keeps its expiry, unless it now arrives sooner or the man
     later = step(team.revenue, offer, "approve")
     expect standing(later) == "approved 4"
       and later.text_at("expires_at") == "2035-06-15T12:00:00.000Z"
-    expect team.held_on(16) == 0 and team.held_on(23) == 30
+    expect team.held(june_2035(16)) == [0] and team.held(june_2035(23)) == [30]
 
     expect team.amend(offer, one_night(day_of_june: 9)).status() == 200
     expect step(team.revenue, offer, "approve").text_at("expires_at") == "2035-06-10T05:00:00.000Z"
@@ -944,7 +851,7 @@ test "an amended offer keeps its expiry, unless it now arrives sooner or the man
 
     expect team.amend(offer, one_night(25, day_of_june: 23)).status() == 200
     confirmed = step(team.sales, offer, "confirm")
-    expect standing(confirmed) == "confirmed 10" and team.held_on(23) == 30
+    expect standing(confirmed) == "confirmed 10" and team.held(june_2035(23)) == [30]
     expect confirmed.text_at("amendment.status") == "pending"
     expect error_of(step(team.revenue, offer, "approve", until("2035-06-20T12:00:00Z")))
       == "400 bad_expiry"
@@ -962,7 +869,7 @@ test "a countered amendment lasts until the counter's day of arrival, so a retra
     expect team.sales.get(offer).text_at("amendment.status") == "countered"
     retracted = step(team.revenue, offer, "retract")
     expect standing(retracted) == "confirmed 6" and not retracted.contains("amendment")
-    expect team.held_on(16) == 30
+    expect team.held(june_2035(16)) == [30]
 
     expect team.amend(offer, one_night(day_of_june: 23)).status() == 200
     expect counter(team.revenue, offer, one_night(day_of_june: 12)).status() == 200
@@ -1043,14 +950,6 @@ fn open_chain(plans: [Plan], first: Plan = Plan.resort()) -> Chain {
 
 fn Chain.ask(self) -> Reply { @playa.sales.get("{@offer}/other_hotels") }
 
-// Each hotel's name and profit.
-fn suggested(reply: Reply) -> List<Text> {
-  expect reply.status() == 200
-  List.filled_by(reply.int_at("hotels.size"), i => {
-    "{reply.text_at("hotels.{i}.name")} {reply.json_at("hotels.{i}.figures.profit")}"
-  })
-}
-
 test "the hotels where a group makes more profit are suggested, and asking changes nothing" {
   with_server(() => {
     chain = open_chain([
@@ -1071,8 +970,10 @@ test "the hotels where a group makes more profit are suggested, and asking chang
 
     after = chain.playa.sales.get(chain.offer)
     expect standing(after) == "pending 1" and after.body == before.body
-    expect chain.playa.listed("") == ["Party"] and chain.playa.held_on(16) == 0
-    for team in chain.others { expect team.listed("") == [] and team.held_on(16) == 0 }
+    expect chain.playa.listed("") == ["Party"] and chain.playa.held(june_2035(16)) == [0]
+    for team in chain.others {
+      expect team.listed("") == [] and team.held(june_2035(16)) == [0]
+    }
   })
 }
 
@@ -1208,17 +1109,6 @@ test "a hotel is only suggested to its own staff, whatever their role, and takes
 // ## Days that are over
 // These are at a hotel like README.md's resort, in June 2035.
 
-fn Team.profit(self, offer: Str) -> Text { @sales.get(offer).json_at("evaluation.figures.profit") }
-
-// The rooms and the day of arrival of each stay that the offer displaces.
-fn Team.displaced(self, offer: Str) -> List<Text> {
-  reply = @sales.get(offer)
-  List.filled_by(reply.int_at("evaluation.displaced.size"), i => {
-    stay = "evaluation.displaced.{i}"
-    "{reply.int_at("{stay}.rooms")} from {reply.text_at("{stay}.arrival")}"
-  })
-}
-
 // The week from 10 June fills the hotel, and shuts out the other two.
 fn crowded_june() -> List<Stay> {
   [
@@ -1241,11 +1131,7 @@ test "an approval doesn't let in guests who were turned away, so the next deal's
     wait((9 - entered_on) * day)
     expect step(team.revenue, a, "approve").json_at("approval.figures.profit") == "180000.00"
     for is_restarted in [false, true] {
-      if is_restarted {
-        scenarios.kill()
-        scenarios.start([])
-      }
-
+      if is_restarted { restart() }
       expect team.displaced(b) == ["40 from 2035-06-11"] and team.profit(b) == "-24000.00"
       expect team.sales.get(b).json_at("evaluation.figures.displaced_income") == "140000.00"
       expect team.queues() == ([], ["B"])
@@ -1444,7 +1330,7 @@ fn Team.cost_of_a_days_work(self, smaller: Rooms) -> Int {
     replies = [
       step(@revenue, signed, "decline"),
       step(@sales, signed, "revise", with_terms(terms)),
-      step(@revenue, signed, "counter", with_terms(terms)),
+      counter(@revenue, signed, terms),
       step(@sales, signed, "accept"),
       step(@sales, signed, "confirm"),
       step(@revenue, dropped, "approve"),
@@ -1533,9 +1419,7 @@ test "each write that saves expiries works after a whole quota of large offers e
     for i in 1..1_000 {
       offer = team.enter(today)
       if i <= 5 { expect step(team.revenue, offer, "approve").status() == 200 }
-      if i > 994 {
-        expect step(team.revenue, offer, "counter", with_terms(today)).status() == 200
-      }
+      if i > 994 { expect counter(team.revenue, offer, today).status() == 200 }
     }
 
     wait(day)
@@ -1548,7 +1432,7 @@ test "each write that saves expiries works after a whole quota of large offers e
     // The expiries were saved, so they outlast a clock that's set back.
     scenarios.move_clock(-day)
     expect team.listed("status=countered") == []
-    expect team.sales.get("{team.path}/nights?from=2027-03-01").int_at("nights.0.held") == 0
+    expect team.held(march(1)) == [0]
   })
 }
 
@@ -1567,7 +1451,7 @@ test "a hotel keeps working after a whole quota of large amendments lapse togeth
 
     wait(day)
     _ = team.enter(group(june(13), [1], rate: 150))
-    expect team.held() == [0, 1_000, 0]
+    expect team.held(june(11), 3) == [0, 1_000, 0]
   })
 }
 
@@ -1665,10 +1549,7 @@ fn Trial.happen(edit self, event: Event) {
         if @desk.is_gil_demoted { :revenue_manager } else { :general_manager },
       )
     }
-    :crash => {
-      scenarios.kill()
-      scenarios.start([])
-    }
+    :crash => restart()
   }
 }
 
@@ -1695,8 +1576,7 @@ fn Trial.make(edit self, at: Int, move: Move) {
       step(@team.manager(by), offer, "approve", @min_profit(stated, at, party))
     }
     :counter(by, party, stated) => {
-      more = with_terms(party.terms()) + @min_profit(stated, at, party)
-      step(@team.manager(by), offer, "counter", more)
+      counter(@team.manager(by), offer, party.terms(), @min_profit(stated, at, party))
     }
     :retract(by) => step(@team.manager(by), offer, "retract")
     :decline(by) => step(@team.manager(by), offer, "decline")
@@ -1746,8 +1626,7 @@ fn Trial.compare(self) {
 
   expect @team.listed("goes_to=general_manager").size == losses
 
-  nights = @team.sales.get("{@team.path}/nights?from=2027-03-01&count=13")
-  expect List.filled_by(13, i => nights.int_at("nights.{i}.held")) == beds_of(@desk.held())[1..14]
+  expect @team.held(march(1), 13) == beds_of(@desk.held())[1..14]
 }
 
 fn start_trial(forecast: [Guests], parties: [Party]) -> Trial {
@@ -1886,7 +1765,7 @@ test "an expired hold doesn't come back if the clock is set back after its rooms
     expect step(team.revenue, second, "approve").status() == 200
     scenarios.move_clock(-2 * day)
     expect team.sales.get(first).text_at("status") == "expired"
-    expect team.held() == [0, 6, 0]
+    expect team.held(june(11), 3) == [0, 6, 0]
   })
 }
 
@@ -1931,7 +1810,7 @@ test "an approval, an accepted counter and a smaller hotel can't all have the sa
     team = open_hotel()
     (first, second) =
       (team.enter(group(june(12), [6], rate: 80)), team.enter(group(june(12), [6], rate: 80)))
-    _ = step(team.revenue, second, "counter", with_terms(group(june(12), [6], rate: 90)))
+    _ = counter(team.revenue, second, group(june(12), [6], rate: 90))
     statuses = simulate(only: [], () => tasks.map_index(3, i => match i {
       0 => team.general.post("{first}/approve", `{"revision":1}`).status()
       1 => team.sales.post("{second}/accept", `{"revision":2}`).status()
@@ -1958,7 +1837,8 @@ test "of a retraction and an acceptance at once, just one is done, and it outlas
     for (by, verb) in send { _ = by.post("{offer}/{verb}", `{"revision":2}`) }
     after = team.sales.get(offer)
     expect after.int_at("revision") == 3
-    expect team.held() == [0, if after.text_at("status") == "approved" { 4 } else { 0 }, 0]
+    expect team.held(june(11), 3)
+      == [0, if after.text_at("status") == "approved" { 4 } else { 0 }, 0]
   })
 }
 
@@ -1971,7 +1851,7 @@ test "suggestions that are asked for while groups are approved take no rooms fro
       if i < 2 { tulum.revenue.post("{offers[i]}/approve", `{"revision":1}`) } else { chain.ask() }
     }))
 
-    expect replies.all(reply => reply.status() == 200) and tulum.held_on(16) == 100
+    expect replies.all(reply => reply.status() == 200) and tulum.held(june_2035(16)) == [100]
     for reply in replies[2..] {
       expect suggested(reply) is [] | ["Tulum 64000.00"] | ["Tulum -27000.00"]
     }
@@ -1996,7 +1876,7 @@ test "of two amendments and an offer that want the same spare rooms at once, jus
       else => team.revenue.post("{offers[2]}/approve", `{"revision":1}`).status()
     }))
 
-    expect statuses.sorted() == [200, 409, 409] and team.held() == [0, 10, 0]
+    expect statuses.sorted() == [200, 409, 409] and team.held(june(11), 3) == [0, 10, 0]
   })
 }
 
@@ -2011,14 +1891,15 @@ test "if an amendment is approved and dropped at once, a group has one set of ro
     send = [(team.revenue, "approve"), (team.sales, "drop_amendment")]
     replies =
       simulate(() => tasks.map(send, ((by, verb)) => by.post("{offer}/{verb}", `{"revision":3}`)))
-    if replies[0].end is :status(200) { expect team.held() == moved }
-    if replies[1].end is :status(200) { expect team.held() == kept }
+    if replies[0].end is :status(200) { expect team.held(june(11), 3) == moved }
+    if replies[1].end is :status(200) { expect team.held(june(11), 3) == kept }
 
     // Both try again, in case neither got through.
     for (by, verb) in send { _ = by.post("{offer}/{verb}", `{"revision":3}`) }
     after = team.sales.get(offer)
     expect standing(after) == "approved 4" and not after.contains("amendment")
-    expect team.held() == if after.text_at("terms.arrival") == "2027-06-13" { moved } else { kept }
+    expect team.held(june(11), 3)
+      == if after.text_at("terms.arrival") == "2027-06-13" { moved } else { kept }
   })
 }
 
@@ -2038,7 +1919,7 @@ test "whatever fails, an acknowledged approval is kept and no night is oversold"
     // A manager who got no reply tries again.
     expect offers.map(offer => approve_once(team.revenue, offer).status()).sorted()
       == [200, 200, 409]
-    expect team.held() == [0, 8, 0]
+    expect team.held(june(11), 3) == [0, 8, 0]
   })
 }
 
@@ -2062,20 +1943,20 @@ fn set_up_customer(name: Str) -> Customer {
   signed = team.enter(group(june(12), [4], rate: 150), "{name} wedding")
   _ = step(team.general, signed, "decline")
   _ = step(team.sales, signed, "revise", with_terms(group(june(12), [4], rate: 300)))
-  _ = step(team.revenue, signed, "counter", with_terms(group(june(12), [4], rate: 700)))
+  _ = counter(team.revenue, signed, group(june(12), [4], rate: 700))
   _ = step(team.sales, signed, "accept")
   _ = step(team.sales, signed, "confirm")
   dropped = team.enter(group(june(12), [4], rate: 150), "{name} reunion")
-  _ = step(team.general, dropped, "approve", `,"min_profit":-2200`)
+  _ = step(team.general, dropped, "approve", stating(-2200))
   _ = step(team.sales, dropped, "withdraw")
   waiting = team.enter(group(june(12), [4], rate: 150), "{name} retreat")
   expect suggested(team.general.get("{waiting}/other_hotels")) == ["{name} annex 600.00"]
-  _ = step(team.revenue, waiting, "counter", with_terms(group(june(12), [4], rate: 700)))
+  _ = counter(team.revenue, waiting, group(june(12), [4], rate: 700))
   _ = step(team.revenue, waiting, "retract")
   _ = team.amend(signed, group(june(12), [5], rate: 700))
   _ = step(team.sales, signed, "drop_amendment")
   _ = team.amend(signed, group(june(12), [3], rate: 700))
-  _ = team.held()
+  _ = team.held(june(11), 3)
 
   offer = "/hotels/:hotel/offers/:id"
   decisions = ["approve", "counter", "retract", "decline"].map(verb => "{offer}/{verb}").join(" ")
