@@ -10,574 +10,23 @@ import server/two_worlds
 import ./forecast { Forecast, Stay }
 import ./hotel { Rooms }
 import ./model {
-  Night, Nights, beds_of, forecast_of, Guests, Inn, Party, priorities_by, room_cost, Worth,
+  beds_of, forecast_of, Guests, Inn, Night, Nights, Party, priorities_by, room_cost, Worth,
 }
 import ./model_desk { Capacity, Days, Desk, Manager, Move, Stated }
 import ./money { Money }
 import ./priorities { Ranking }
 import ./samples { banquet, group, june, june_2035, march, stay }
-import ./scenes/helpers {
-  add_hotel, appoint, busy_week, catered_wedding, counter, error_of, log_in, loyalty_first,
-  month_from, offer_body, one_night, open_hotel, Plan, resort_week, restart, sign_up, skip_to_2035,
-  standing, stating, step, suggested, Team, until, with_terms,
-}
 import ./terms { Terms }
+import ./scenes/helpers {
+  add_hotel, appoint, busy_week, counter, error_of, log_in, loyalty_first, month_from, offer_body,
+  one_night, open_hotel, Plan, resort_week, restart, sign_up, skip_to_2035, standing, stating, step,
+  suggested, Team, until, with_terms,
+}
 
 with scenarios
 
-fn with_server(scene: fn()) {
+pub fn with_server(scene: fn()) {
   scenarios.run(main, settings: ["ADMIN_NAME=root", "ADMIN_PASSWORD=root password"], scene)
-}
-
-const playa_json =
-  `{"name":"Playa","currency":"MXN","time_zone":"America/Cancun","capacity":10,"room_cost":0}`
-
-test "only the administrator adds a hotel, and its fields are checked" {
-  with_server(() => {
-    root = log_in("root")
-    expect root.post("/hotels", playa_json).int_at("capacity") == 10
-    expect sign_up("ann").post("/hotels", playa_json).status() == 403
-    expect anonymous().post("/hotels", playa_json).status() == 401
-    for (good, bad) in [("Playa", " "), ("MXN", "mxn"), ("Cancun", "Tulum"), ("10", "-1")] {
-      expect root.post("/hotels", playa_json.replace(good, bad)).status() == 400
-    }
-  })
-}
-
-test "people see a hotel only while they have a role there" {
-  with_server(() => {
-    (team, other) = (open_hotel(), open_hotel(Plan { name: "Sierra" }))
-    expect team.root.get("/hotels").int_at("hotels.size") == 2
-    expect team.sales.get("/hotels").int_at("hotels.size") == 1
-    expect team.sales.get(team.path).text_at("name") == "Playa"
-    expect other.general.get(team.path).status() == 404
-
-    expect team.general.put("{team.path}/staff/playa_sam", `{"role":"general_manager"}`).status()
-      == 403
-    expect team.root.put("{team.path}/staff/nobody", `{"role":"sales"}`).status() == 404
-    expect team.root.put("/hotels/none/staff/playa_sam", `{"role":"sales"}`).status() == 404
-    expect team.root.delete("{team.path}/staff/playa_sam").status() == 204
-    expect team.root.get("{team.path}/staff").int_at("staff.size") == 2
-    expect team.sales.get(team.path).status() == 404
-  })
-}
-
-const forecast_json = `{"first_night":"2027-06-01","last_night":"2027-06-30","stays":[`
-  + `{"segment":"direct","arrival":"2027-06-09","nights":7,"rooms":10,"rate":100.00}]}`
-
-test "a manager uploads the forecast, which is refused if it makes no sense" {
-  with_server(() => {
-    team = open_hotel()
-    path = "{team.path}/forecast"
-    expect team.sales.get(path).status() == 404
-    expect team.sales.put(path, forecast_json).status() == 403
-    expect team.revenue.put(path, forecast_json).status() == 204
-
-    mistakes = [
-      (`"nights":7`, `"nights":0`),
-      ("100.00", "100.001"),
-      ("100.00", "-1"),
-      ("direct", "Direct"),
-      ("2027-06-09", "2027-05-25"),
-      ("2027-06-09", "2027-07-01"),
-      ("2027-06-30", "2027-05-31"),
-      ("2027-06-30", "2040-01-01"),
-    ]
-    for (good, bad) in mistakes {
-      expect team.revenue.put(path, forecast_json.replace(good, bad)).status() == 400
-    }
-
-    expect team.sales.get(path).body == forecast_json
-  })
-}
-
-test "the administrator sets the chain's priorities, and its staff read them" {
-  with_server(() => {
-    team = open_hotel()
-    expect team.general.put("/priorities", loyalty_first).status() == 403
-    expect team.root.put("/priorities", loyalty_first.replace("direct", "loyalty")).status() == 400
-    expect team.root.put("/priorities", loyalty_first).status() == 200
-    expect team.sales.get("/priorities").body == loyalty_first
-    expect sign_up("ann").get("/priorities").status() == 403
-  })
-}
-
-test "a Saturday wedding is charged for the week that it displaces, and goes to the general manager" {
-  with_server(() => {
-    team = open_hotel(Plan.busy())
-    offer = team.revenue.get(team.enter(group(june(12), [4], rate: 150)))
-    expect offer.text_at("status") == "pending"
-    expect offer.text_at("entered_by.name") == "playa_sam"
-    expect offer.text_at("evaluation.goes_to") == "general_manager"
-    expect offer.json_at("evaluation.figures")
-      == `{"room_income":600.00,"catering_income":0.00,"costs":0.00,"displaced_income":2800.00,`
-        + `"costs_saved":0.00,"profit":-2200.00,"break_even_rate":700.00}`
-    expect offer.json_at("evaluation.displaced")
-      == `[{"segment":"direct","arrival":"2027-06-09","nights":7,"rooms":4,"rate":100.00,`
-        + `"income":2800.00,"nights_outside_visit":6}]`
-    expect offer.text_at("evaluation.better_dates.0.arrival") == "2027-06-08"
-    expect offer.json_at("evaluation.better_dates.0.figures.profit") == "600.00"
-  })
-}
-
-test "a pending offer follows the forecast and the chain's priorities" {
-  with_server(() => {
-    team = open_hotel()
-    offer = team.enter(group(june(12), [4], rate: 150))
-    expect team.sales.get(offer).int_at("evaluation.nights_without_forecast") == 1
-    expect team.sales.get(offer).text_at("evaluation.goes_to") == "revenue_manager"
-
-    loyal = Stay { ..stay(june(12), nights: 1, rooms: 10, rate: 90), segment: "loyalty" }
-    team.save_forecast(month_from(june(1), [busy_week(), loyal]))
-    expect team.sales.get(offer).json_at("evaluation.figures.displaced_income") == "2800.00"
-    _ = team.root.put("/priorities", loyalty_first)
-    expect team.sales.get(offer).json_at("evaluation.figures.displaced_income") == "360.00"
-  })
-}
-
-test "only sales staff enter offers, and each needs a room" {
-  with_server(() => {
-    team = open_hotel()
-    body = offer_body(group(june(12), [4], rate: 150))
-    expect team.revenue.post("{team.path}/offers", body).status() == 403
-    expect team.root.post("{team.path}/offers", body).status() == 404
-    expect team.sales.post("{team.path}/offers", body.replace(":4", ":0")).status() == 400
-  })
-}
-
-test "an offer can be made until its day of arrival ends at the hotel, and expires then" {
-  with_server(() => {
-    team = open_hotel()
-    today = group(march(1), [4], rate: 150)
-    wait(19h)  // It's 2 March in UTC, and 23:00 the day before in Cancun.
-    offer = team.enter(today)
-    expect team.sales.get(offer).text_at("expires_at") == "2027-03-02T05:00:00.000Z"
-    wait(1h)
-    expect team.sales.get(offer).text_at("status") == "expired"
-    expect error_of(team.sales.post("{team.path}/offers", offer_body(today))) == "400 in_the_past"
-  })
-}
-
-test "a revenue manager approves a deal that breaks even, and only the general manager a worse one" {
-  with_server(() => {
-    team = open_hotel(Plan.busy())
-    (even, losing) =
-      (team.enter(group(june(12), [4], rate: 700)), team.enter(group(june(12), [4], rate: 699.99)))
-    expect error_of(step(team.sales, even, "approve")) == "403 not_allowed"
-    expect step(team.revenue, even, "approve").text_at("approval.by.name") == "playa_rita"
-    expect error_of(step(team.revenue, even, "approve")) == "409 wrong_status"
-    expect error_of(step(team.revenue, losing, "approve")) == "403 loses_money"
-    expect error_of(step(team.general, losing, "approve")) == "409 loss_not_stated"
-    expect step(team.general, losing, "approve", stating(-0.04)).json_at("approval.figures.profit")
-      == "-0.04"
-  })
-}
-
-test "a pending offer is evaluated again when an overlapping group is approved or expires" {
-  with_server(() => {
-    team = open_hotel(Plan.busy(guests: 6))
-    first = team.enter(group(june(12), [4], rate: 80))
-    second = team.enter(group(june(11), [1, 3], rate: 80))
-    large = team.enter(group(june(12), [7], rate: 900))
-    expect team.profit(second) == "320.00"
-
-    expect step(team.revenue, first, "approve").status() == 200
-    expect team.profit(second) == "-1780.00"
-    expect team.sales.get(second).text_at("evaluation.goes_to") == "general_manager"
-    expect error_of(step(team.revenue, second, "approve")) == "403 loses_money"
-    expect error_of(step(team.general, second, "approve", stating(320))) == "409 profit_changed"
-    expect team.sales.get(large).json_at("evaluation.has_room") == "false"
-    expect error_of(step(team.general, large, "approve")) == "409 no_room"
-
-    wait(7 * day - 1m)
-    expect error_of(step(team.general, large, "approve")) == "409 no_room"
-    wait(1m)
-    expect team.sales.get(first).text_at("status") == "expired"
-    expect team.profit(second) == "320.00"
-    expect step(team.revenue, large, "approve").status() == 200
-  })
-}
-
-test "a manager may choose when a hold ends, up to the end of the day of arrival" {
-  with_server(() => {
-    team = open_hotel()
-    offer = team.enter(group(june(12), [4], rate: 80))
-    for end in ["2027-03-01T08:00:00Z", "2027-06-13T05:00:01Z"] {
-      expect error_of(step(team.revenue, offer, "approve", until(end))) == "400 bad_expiry"
-    }
-
-    expect step(team.revenue, offer, "approve", until("2027-03-01T10:00:00Z")).status() == 200
-    wait(1h)
-    expect team.sales.get(offer).text_at("status") == "expired"
-  })
-}
-
-test "when managers approve at once, only the groups that fit get rooms" {
-  with_server(() => {
-    team = open_hotel()
-    offers = [11, 12, 12].map(day_of_june => team.enter(group(june(day_of_june), [4, 4], rate: 80)))
-    statuses = simulate(only: [], () => tasks.map_index(3, i => {
-      manager = if i == 0 { team.general } else { team.revenue }
-      manager.post("{offers[i]}/approve", `{"revision":1}`).status()
-    }))
-
-    expect statuses.sorted() == [200, 200, 409]
-  })
-}
-
-test "a confirmed group keeps its rooms past the offer's expiry, until it's withdrawn" {
-  with_server(() => {
-    team = open_hotel()
-    (signed, late, other) = (
-      team.enter(group(june(12), [6], rate: 80)),
-      team.enter(group(june(12), [4], rate: 80)),
-      team.enter(group(june(12), [5], rate: 80)),
-    )
-    expect error_of(step(team.sales, signed, "confirm")) == "409 wrong_status"
-    for offer in [signed, late] { expect step(team.revenue, offer, "approve").status() == 200 }
-    expect error_of(team.sales.post("{signed}/confirm", `{"revision":1}`)) == "409 stale_revision"
-    expect step(team.revenue, signed, "confirm").status() == 403
-    expect step(team.sales, signed, "confirm").text_at("status") == "confirmed"
-
-    wait(8 * day)
-    expect error_of(step(team.sales, late, "confirm")) == "409 wrong_status"
-    expect error_of(step(team.revenue, other, "approve")) == "409 no_room"
-    expect step(team.sales, signed, "withdraw").text_at("status") == "withdrawn"
-    expect error_of(step(team.sales, signed, "withdraw")) == "409 wrong_status"
-    expect step(team.revenue, other, "approve").status() == 200
-  })
-}
-
-test "a revenue manager counters at the break-even rate, and accepting that approves it" {
-  with_server(() => {
-    team = open_hotel(Plan.busy())
-    offer = team.enter(group(june(12), [4], rate: 150))
-    expect error_of(step(team.sales, offer, "accept")) == "409 wrong_status"
-    expect error_of(counter(team.revenue, offer, group(june(12), [4], rate: 699)))
-      == "403 loses_money"
-    expect error_of(counter(team.revenue, offer, group(june(12), [11], rate: 700))) == "409 no_room"
-    countered = counter(team.revenue, offer, group(june(12), [4], rate: 700))
-    expect countered.json_at("counter.evaluation.figures.profit") == "0.00"
-    expect error_of(step(team.general, offer, "approve")) == "409 wrong_status"
-
-    accepted = step(team.sales, offer, "accept")
-    expect accepted.text_at("status") == "approved"
-    expect accepted.text_at("approval.by.name") == "playa_rita"
-    expect accepted.json_at("terms.nights.0.rate") == "700.00"
-  })
-}
-
-test "an accepted counter goes back for a decision if it has since begun to lose money" {
-  with_server(() => {
-    team = open_hotel()
-    offer = team.enter(group(june(12), [4], rate: 50))
-    _ = counter(team.revenue, offer, group(june(12), [4], rate: 80))
-    team.save_forecast(month_from(june(1), [busy_week()]))
-    accepted = step(team.sales, offer, "accept")
-    expect accepted.text_at("status") == "pending"
-    expect accepted.text_at("evaluation.goes_to") == "general_manager"
-  })
-}
-
-test "an accepted counter goes back for a decision if its author has left" {
-  with_server(() => {
-    team = open_hotel()
-    offer = team.enter(group(june(12), [4], rate: 50))
-    _ = counter(team.revenue, offer, group(june(12), [4], rate: 80))
-    _ = team.root.delete("{team.path}/staff/playa_rita")
-    expect step(team.sales, offer, "accept").text_at("status") == "pending"
-  })
-}
-
-test "a declined offer can be revised, and a manager can't approve terms that they haven't seen" {
-  with_server(() => {
-    team = open_hotel(Plan.busy())
-    offer = team.enter(group(june(12), [4], rate: 150))
-    expect error_of(step(team.revenue, offer, "decline")) == "403 loses_money"
-    expect step(team.general, offer, "decline", `,"note":"Too low"`).text_at("refusal.note")
-      == "Too low"
-    seen = step(team.sales, offer, "revise", with_terms(group(june(12), [4], rate: 600)))
-    expect seen.text_at("status") == "pending" and seen.int_at("revision") == 3
-
-    _ = step(team.sales, offer, "revise", with_terms(group(june(12), [4], rate: 1)))
-    expect error_of(team.general.post("{offer}/approve", `{"revision":3}`)) == "409 stale_revision"
-    expect step(team.general, offer, "approve", stating(-2796)).status() == 200
-
-    again = with_terms(group(june(12), [5], rate: 1))
-    expect error_of(step(team.sales, offer, "revise", again)) == "409 wrong_status"
-    wait(7 * day)
-    expect step(team.sales, offer, "revise", again).text_at("status") == "pending"
-  })
-}
-
-test "an approval moves another offer between the queues, though they share no night" {
-  with_server(() => {
-    team = open_hotel(Plan.busy())
-
-    // Both groups would displace the same week, so it costs whichever of them is approved first.
-    saturday = team.enter(group(june(12), [4], rate: 150), "Saturday")
-    _ = team.enter(group(june(14), [4], rate: 150), "Monday")
-    _ = team.enter(group(june(20), [4], rate: 150), "Later")
-    expect team.listed("goes_to=general_manager") == ["Saturday", "Monday"]
-    expect team.listed("goes_to=revenue_manager") == ["Later"]
-
-    _ = step(team.general, saturday, "approve", stating(-2200))
-    expect team.listed("goes_to=general_manager") == []
-    expect team.listed("goes_to=revenue_manager") == ["Monday", "Later"]
-    expect team.listed("status=approved") == ["Saturday"]
-
-    next = team.sales.get("{team.path}/offers?limit=2").text_at("next")
-    expect team.listed("from={next}") == ["Later"]
-
-    wait(7 * day)
-    expect team.listed("status=expired") == ["Saturday"]
-    expect team.listed("goes_to=general_manager") == ["Monday"]
-  })
-}
-
-test "a hotel can't shrink below the rooms that are held, until the hold ends" {
-  with_server(() => {
-    team = open_hotel()
-    for terms in [group(june(11), [2, 3], rate: 80), group(june(12), [3], rate: 80)] {
-      _ = step(team.revenue, team.enter(terms), "approve")
-    }
-
-    expect team.held(june(11), 3) == [2, 6, 0]
-    expect team.general.patch(team.path, `{"capacity":6}`).status() == 403
-    expect error_of(team.root.patch(team.path, `{"capacity":5}`)) == "409 rooms_held"
-    expect team.root.patch(team.path, `{"capacity":6}`).int_at("capacity") == 6
-
-    wait(7 * day)
-    expect team.held(june(11), 3) == [0, 0, 0]
-    expect team.root.patch(team.path, `{"capacity":1}`).text_at("name") == "Playa"
-  })
-}
-
-test "a group that has left still shapes the forecast, but doesn't stop the hotel from shrinking" {
-  with_server(() => {
-    week = stay(march(9), nights: 7, rooms: 10, rate: 100)
-    team = open_hotel(Plan { forecast: month_from(march(1), [week]) })
-    earlier = team.enter(group(march(9), [10], rate: 700))
-    _ = step(team.revenue, earlier, "approve")
-    _ = step(team.sales, earlier, "confirm")
-
-    wait(10 * day)
-    expect team.root.patch(team.path, `{"capacity":8}`).status() == 200
-    later = team.enter(group(march(12), [8], rate: 80))
-    expect team.sales.get(later).json_at("evaluation.figures.displaced_income") == "0.00"
-  })
-}
-
-test "a group isn't credited with guests whose day of arrival is over" {
-  with_server(() => {
-    // The week fills the hotel, and shuts out the shorter stays.
-    week = stay(march(9), nights: 7, rooms: 10, rate: 100)
-    shorter = stay(march(9), nights: 4, rooms: 10, rate: 170)
-    team = open_hotel(Plan { forecast: month_from(march(1), [week, shorter]) })
-    offer = team.enter(group(march(15), [4], rate: 30))
-
-    wait(8 * day + 19h)  // It's 23:00 on 9 March in Cancun, so they could still come.
-    expect team.sales.get(offer).int_at("evaluation.replacements.0.rooms") == 4
-    expect team.profit(offer) == "40.00"
-
-    wait(1h)
-    expect team.sales.get(offer).int_at("evaluation.replacements.size") == 0
-    expect team.profit(offer) == "-2680.00"
-    expect error_of(step(team.revenue, offer, "approve")) == "403 loses_money"
-  })
-}
-
-// ## At README.md's resort
-// It has 100 rooms at a cost of 400, and 70 guests want the week from 13 June 2035 at 3,000.
-
-test "a general manager who read a profit has to state the loss that it has become" {
-  with_server(() => {
-    team = open_hotel(Plan.resort())
-    terms = one_night()
-    (first, second) = (team.enter(terms), team.enter(terms))
-    for offer in [first, second] {
-      expect team.general.get(offer).json_at("evaluation.figures.profit") == "48000.00"
-    }
-
-    expect step(team.revenue, second, "approve").status() == 200
-    before = team.general.get(first)
-    expect before.text_at("status") == "pending" and before.int_at("revision") == 1
-
-    unstated = step(team.general, first, "approve")
-    expect error_of(unstated) == "409 loss_not_stated"
-    expect unstated.text_at("message").contains("-498000.00")
-    expect error_of(step(team.general, first, "approve", stating(48_000))) == "409 profit_changed"
-    for more in ["", stating(-498_000), stating(48_000)] {
-      expect error_of(step(team.revenue, first, "approve", more)) == "403 loses_money"
-    }
-
-    expect error_of(step(team.general, first, "approve", until("2020-01-01T00:00:00Z")))
-      == "400 bad_expiry"
-    expect team.general.get(first).body == before.body
-
-    approved = step(team.general, first, "approve", stating(-498_000))
-    expect approved.status() == 200
-    expect approved.json_at("approval.figures.profit") == "-498000.00"
-  })
-}
-
-test "of two approvals at once that each showed a profit, the one that would lose is refused" {
-  with_server(() => {
-    team = open_hotel(Plan.resort())
-    offers = List.filled_by(2, _ => team.enter(one_night()))
-    replies = simulate(only: [], () => tasks.map_index(2, i => {
-      team.general.post("{offers[i]}/approve", `{"revision":1}`)
-    }))
-
-    expect replies.filter(reply => reply.status() != 200).map(reply => error_of(reply))
-      == ["409 loss_not_stated"]
-  })
-}
-
-test "a counter that loses money has to state the loss of its own terms" {
-  with_server(() => {
-    team = open_hotel(Plan.resort())
-    offer = team.enter(catered_wedding())
-    before = team.general.get(offer).body
-    slip = counter(team.general, offer, catered_wedding(345))
-    expect error_of(slip) == "409 loss_not_stated"
-    expect slip.text_at("message").contains("-124200.00")
-    expect error_of(counter(team.general, offer, catered_wedding(3000), stating(-17_999.99)))
-      == "409 profit_changed"
-    for more in ["", stating(-18_000), stating(0)] {
-      expect error_of(counter(team.revenue, offer, catered_wedding(3000), more))
-        == "403 loses_money"
-    }
-
-    expect team.general.get(offer).body == before
-    expect counter(team.general, offer, catered_wedding(3000), stating(-18_000)).int_at("revision")
-      == 2
-    expect error_of(counter(team.general, offer, catered_wedding(345))) == "409 wrong_status"
-
-    accepted = step(team.sales, offer, "accept")
-    expect accepted.text_at("status") == "approved"
-    expect accepted.text_at("approval.by.name") == "playa_gil"
-    expect accepted.json_at("approval.figures.profit") == "-18000.00"
-  })
-}
-
-test "a counter that breaks even needs no min_profit, but is held to one" {
-  with_server(() => {
-    team = open_hotel(Plan.resort())
-    offer = team.enter(catered_wedding())
-    expect error_of(counter(team.revenue, offer, catered_wedding(3450), stating(0.01)))
-      == "409 profit_changed"
-    expect counter(team.revenue, offer, catered_wedding(3450))
-        .json_at("counter.evaluation.figures.profit")
-      == "0.00"
-  })
-}
-
-test "a retracted counter leaves the offer pending on its own terms, and can't be accepted" {
-  with_server(() => {
-    team = open_hotel(Plan.resort())
-    offer = team.enter(catered_wedding())
-    expect error_of(step(team.revenue, offer, "retract")) == "409 wrong_status"
-    expect counter(team.revenue, offer, catered_wedding(4350)).status() == 200
-    expect error_of(team.revenue.post("{offer}/retract", `{"revision":1}`)) == "409 stale_revision"
-
-    retracted = team.revenue.post("{offer}/retract", `{"revision":2}`)
-    expect retracted.status() == 200
-    expect retracted.text_at("status") == "pending" and retracted.int_at("revision") == 3
-    expect retracted.json_at("terms") == json.encode(catered_wedding())
-    expect retracted.json_at("evaluation.figures.profit") == "-58000.00"
-    expect not retracted.contains("counter")
-    expect team.listed("goes_to=general_manager") == ["Wedding"]
-    restart()
-    expect team.listed("goes_to=general_manager") == ["Wedding"]
-
-    expect error_of(team.sales.post("{offer}/accept", `{"revision":2}`)) == "409 stale_revision"
-    expect error_of(team.sales.post("{offer}/accept", `{"revision":3}`)) == "409 wrong_status"
-
-    expect counter(team.revenue, offer, catered_wedding(3450)).status() == 200
-    expect error_of(team.sales.post("{offer}/accept", `{"revision":2}`)) == "409 stale_revision"
-    expect step(team.sales, offer, "accept").text_at("status") == "approved"
-    expect error_of(team.revenue.post("{offer}/retract", `{"revision":5}`)) == "409 wrong_status"
-    expect team.held(june_2035(16)) == [40]
-  })
-}
-
-test "a general manager retracts any counter, and a revenue manager only their own" {
-  with_server(() => {
-    team = open_hotel(Plan.resort())
-    rosa = sign_up("rosa")
-    appoint(team.root, team.path, rosa, :revenue_manager)
-    offer = team.enter(catered_wedding())
-    expect counter(team.revenue, offer, catered_wedding(3450)).status() == 200
-    for other in [rosa, team.sales] {
-      expect error_of(step(other, offer, "retract")) == "403 not_allowed"
-    }
-
-    expect error_of(rosa.post("{offer}/retract", `{"revision":1}`)) == "409 stale_revision"
-    expect sign_up("ann").post("{offer}/retract", `{"revision":2}`).status() == 404
-    expect step(team.general, offer, "retract").status() == 200
-
-    expect counter(team.general, offer, catered_wedding(3450)).status() == 200
-    expect error_of(step(team.revenue, offer, "retract")) == "403 not_allowed"
-
-    // It goes by the role that the author has now.
-    appoint(team.root, team.path, team.general, :sales)
-    expect error_of(step(team.general, offer, "retract")) == "403 not_allowed"
-    appoint(team.root, team.path, team.general, :revenue_manager)
-    expect step(team.general, offer, "retract").status() == 200
-  })
-}
-
-test "once its counter is retracted, an offer expires with its own day of arrival" {
-  with_server(() => {
-    skip_to_2035(10)
-    team = open_hotel(Plan.resort())
-    offer = team.enter(catered_wedding())
-    (earlier, later) = (catered_wedding(day_of_june: 12), catered_wedding(day_of_june: 23))
-    expect counter(team.revenue, offer, later).text_at("expires_at") == "2035-06-24T05:00:00.000Z"
-    expect step(team.revenue, offer, "retract").text_at("expires_at") == "2035-06-17T05:00:00.000Z"
-    expect counter(team.revenue, offer, later).status() == 200
-
-    other = team.enter(catered_wedding())
-    expect counter(team.revenue, other, earlier).text_at("expires_at") == "2035-06-13T05:00:00.000Z"
-    expect step(team.revenue, other, "retract").text_at("expires_at") == "2035-06-17T05:00:00.000Z"
-    expect counter(team.revenue, other, earlier).status() == 200
-
-    wait(7 * day)
-    expect error_of(step(team.revenue, other, "retract")) == "409 wrong_status"
-    retracted = step(team.revenue, offer, "retract")
-    expect retracted.status() == 200
-    expect retracted.text_at("status") == "expired" and retracted.int_at("revision") == 5
-    revised = step(team.sales, offer, "revise", with_terms(later))
-    expect revised.json_at("evaluation.figures.profit") == "124000.00"
-  })
-}
-
-test "every list says how many of a pending offer's nights have no forecast" {
-  with_server(() => {
-    team = open_hotel(Plan.resort())
-    offers = [
-      team.enter(group(june_2035(16), [10], rate: 2000)),
-      team.enter(group(june_2035(29), [10, 10, 10], rate: 2000)),
-      team.enter(group(june_2035(214), [101, 101], rate: 2000)),  // 31 December
-    ]
-    for query in ["goes_to=revenue_manager", "status=pending", ""] {
-      listed = team.revenue.get("{team.path}/offers?{query}")
-      expect listed.text_at("offers.2.arrival") == "2035-12-31"
-      expect listed.json_at("offers.2.has_room") == "false"
-      for i, offer in offers {
-        expect listed.int_at("offers.{i}.nights_without_forecast") == i
-        expect team.revenue.get(offer).int_at("evaluation.nights_without_forecast") == i
-      }
-    }
-
-    expect step(team.revenue, offers[1], "approve").status() == 200
-    expect counter(team.revenue, offers[2], group(june_2035(214), [90], rate: 500)).status() == 200
-    all = team.revenue.get("{team.path}/offers")
-    for i in 0..3 {
-      expect all.json_at("offers.{i}").contains("nights_without_forecast") == (i == 0)
-    }
-  })
 }
 
 // ## Amendments
