@@ -163,6 +163,11 @@ pub fn counter(by: TestClient, offer: Str, terms: Terms, more: Str = "") -> Repl
   step(by, offer, "counter", with_terms(terms) + more)
 }
 
+// It can be sent again if its reply was lost.
+pub fn approve_once(manager: TestClient, offer: Str) -> Reply {
+  manager.with_header("idempotency-key", offer).post("{offer}/approve", `{"revision":1}`)
+}
+
 pub fn Team.amend(self, offer: Str, terms: Terms) -> Reply {
   step(@sales, offer, "amend", with_terms(terms))
 }
