@@ -360,3 +360,20 @@ test "a lapse can be saved after the group has left, though the hotel is now too
     expect standing(lapsed) == "confirmed 4" and not lapsed.contains("amendment")
   })
 }
+
+// This is one of NOTES.md's known limits.
+test "an amendment isn't charged for guests whom a later group shuts out too" {
+  with_server(() => {
+    team = open_hotel(Plan.resort(guests: 100))
+    a = team.enter(one_night(40, rate: 20_000))
+    expect step(team.revenue, a, "approve").json_at("approval.figures.profit") == "56000.00"
+    b = team.enter(one_night(40, rate: 500, day_of_june: 17))
+    expect step(team.revenue, b, "approve").json_at("approval.figures.profit") == "4000.00"
+
+    cheaper = team.amend(a, one_night(40, rate: 500))
+    expect cheaper.int_at("amendment.evaluation.displaced.size") == 0
+    expect cheaper.json_at("amendment.evaluation.figures.profit") == "4000.00"
+    expect cheaper.json_at("amendment.current_profit") == "784000.00"
+    expect step(team.revenue, a, "approve").json_at("approval.figures.profit") == "4000.00"
+  })
+}

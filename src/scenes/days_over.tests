@@ -181,6 +181,21 @@ test "guests who are staying don't vanish when the hotel shrinks below a night t
   })
 }
 
+// This is one of NOTES.md's known limits.
+test "guests who no longer fit a smaller hotel cost no deal anything, until it grows again" {
+  with_server(() => {
+    skip_to_2035(9)
+    team =
+      open_hotel(Plan.resort().expecting([stay(june_2035(8), nights: 7, rooms: 40, rate: 3000)]))
+    expect team.root.patch(team.path, `{"capacity":30}`).status() == 200
+    offer = team.enter(one_night(30, rate: 1000, day_of_june: 10))
+    expect team.displaced(offer) == ["30 from 2035-06-08"] and team.profit(offer) == "-528000.00"
+
+    expect team.root.patch(team.path, `{"capacity":60}`).status() == 200
+    expect team.displaced(offer) == ["10 from 2035-06-08"] and team.profit(offer) == "-164000.00"
+  })
+}
+
 test "an amendment that frees rooms late isn't credited with guests who were turned away" {
   with_server(() => {
     skip_to_2035(12)

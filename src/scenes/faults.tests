@@ -3,7 +3,9 @@ import tasks
 import server/scenarios { day, wait }
 import ../main { with_server }
 import ../samples { group, june }
-import ./helpers { approve_once, counter, open_hotel, standing, step }
+import ./helpers {
+  approve_once, counter, offer_body, one_night, open_hotel, Plan, restart, standing, step,
+}
 
 with scenarios
 
@@ -118,5 +120,17 @@ test "whatever fails, an acknowledged approval is kept and no night is oversold"
     expect offers.map(offer => approve_once(team.revenue, offer).status()).sorted()
       == [200, 200, 409]
     expect team.held(june(11), 3) == [0, 8, 0]
+  })
+}
+
+test "an offer that's sent again with its idempotency key is entered once, even after a restart" {
+  with_server(() => {
+    team = open_hotel(Plan.resort())
+    sam = team.sales.with_header("idempotency-key", "wedding")
+    first = sam.post("{team.path}/offers", offer_body(one_night()))
+    restart()
+    again = sam.post("{team.path}/offers", offer_body(one_night()))
+    expect first.status() == 201 and again.status() == 201 and again.body == first.body
+    expect team.listed("") == ["Wedding"]
   })
 }

@@ -1,8 +1,10 @@
 // Hotels, their staff and their forecasts, and the chain's priorities.
 import server/scenarios { anonymous, day, wait }
 import ../main { with_server }
-import ../samples { group, june, march, stay }
-import ./helpers { error_of, log_in, loyalty_first, month_from, open_hotel, Plan, sign_up, step }
+import ../samples { group, june, june_2035, march, stay }
+import ./helpers {
+  error_of, log_in, loyalty_first, month_from, one_night, open_hotel, Plan, sign_up, step,
+}
 
 with scenarios
 
@@ -36,6 +38,15 @@ test "people see a hotel only while they have a role there" {
     expect team.root.delete("{team.path}/staff/playa_sam").status() == 204
     expect team.root.get("{team.path}/staff").int_at("staff.size") == 2
     expect team.sales.get(team.path).status() == 404
+  })
+}
+
+test "a token stops working when its owner logs out" {
+  with_server(() => {
+    team = open_hotel(Plan.resort())
+    expect team.sales.post("/logout", "").status() == 204
+    expect team.sales.get("{team.path}/offers").status() == 401
+    expect log_in("playa_sam").get("{team.path}/offers").status() == 200
   })
 }
 
@@ -109,5 +120,50 @@ test "a group that has left still shapes the forecast, but doesn't stop the hote
     expect team.root.patch(team.path, `{"capacity":8}`).status() == 200
     later = team.enter(group(march(12), [8], rate: 80))
     expect team.sales.get(later).json_at("evaluation.figures.displaced_income") == "0.00"
+  })
+}
+
+test "a new room cost changes pending offers but no approval, and a bad PATCH changes nothing" {
+  with_server(() => {
+    team = open_hotel(Plan.resort())
+    first = team.enter(one_night())
+    expect step(team.revenue, first, "approve").json_at("approval.figures.profit") == "48000.00"
+    second = team.enter(one_night(10))
+    expect team.profit(second) == "-166000.00"
+
+    changed = team.root.patch(team.path, `{"name": "Playa Norte", "room_cost": 900}`)
+    expect changed.text_at("name") == "Playa Norte" and changed.int_at("capacity") == 100
+    expect team.profit(second) == "-136000.00"
+    expect team.sales.get(first).json_at("approval.figures.profit") == "48000.00"
+
+    for field in [`"currency":"USD"`, `"time_zone":"America/Tijuana"`, `"capacity":null`] {
+      for more in ["", `,"name":"Sur"`] {
+        expect team.root.patch(team.path, "\{{field}{more}}").status() == 400
+        expect team.root.get(team.path).body == changed.body
+      }
+    }
+  })
+}
+
+test "the list of nights has 31 unless it's asked for 1 to 366, with their held and free rooms" {
+  with_server(() => {
+    team = open_hotel(Plan.resort())
+    expect step(team.revenue, team.enter(one_night()), "approve").status() == 200
+    _ = team.enter(one_night(10))
+    expect team.root.patch(team.path, `{"name": "Playa Norte", "room_cost": 900}`).status() == 200
+
+    path = "{team.path}/nights?from=2035-06-01"
+    listed = team.sales.get(path)
+    expect listed.int_at("nights.size") == 31 and listed.text_at("nights.30.night") == "2035-07-01"
+    for i in 0..31 {
+      expect listed.text_at("nights.{i}.night") == "{june_2035(i + 1)}"
+      expect (listed.int_at("nights.{i}.held"), listed.int_at("nights.{i}.free"))
+        == if i + 1 == 16 { (30, 70) } else { (0, 100) }
+    }
+
+    expect team.sales.get("{path}&count=366").int_at("nights.size") == 366
+    for bad in ["{path}&count=0", "{path}&count=367", "{team.path}/nights"] {
+      expect team.sales.get(bad).status() == 400
+    }
   })
 }

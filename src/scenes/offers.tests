@@ -4,8 +4,8 @@ import ../forecast { Stay }
 import ../main { with_server }
 import ../samples { group, june, june_2035, march, stay }
 import ./helpers {
-  busy_week, counter, error_of, loyalty_first, month_from, offer_body, open_hotel, Plan, stating,
-  step,
+  busy_week, counter, error_of, loyalty_first, month_from, offer_body, one_night, open_hotel, Plan,
+  stating, step,
 }
 
 with scenarios
@@ -158,6 +158,24 @@ test "every list says how many of a pending offer's nights have no forecast" {
     all = team.revenue.get("{team.path}/offers")
     for i in 0..3 {
       expect all.json_at("offers.{i}").contains("nights_without_forecast") == (i == 0)
+    }
+  })
+}
+
+test "a list has the oldest 50 offers unless it's asked for 1 to 200, and its next page the rest" {
+  with_server(() => {
+    team = open_hotel(Plan.resort())
+    names = List.filled_by(51, i => "Group {i}")
+    for name in names { _ = team.enter(one_night(), name) }
+    expect team.listed("") == names[..50]
+
+    list = "{team.path}/offers"
+    next = team.sales.get(list).text_at("next")
+    expect team.listed("from={next}") == names[50..]
+    expect team.sales.get("{list}?from={next}").json_at("next") == "null"
+    expect team.listed("limit=200") == names
+    for limit in [0, 201] {
+      expect team.sales.get("{list}?limit={limit}").status() == 400
     }
   })
 }

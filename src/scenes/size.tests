@@ -9,7 +9,7 @@ import ../samples { banquet, group, june, june_2035, march, stay }
 import ../terms { Terms }
 import ./helpers {
   counter, error_of, log_in, loyalty_first, offer_body, one_night, open_hotel, Plan, skip_to_2035,
-  step, Team, until, with_terms,
+  step, suggested, Team, until, with_terms,
 }
 
 with scenarios
@@ -77,6 +77,19 @@ test "a hotel that's at its quota refuses only its own staff, and only until an 
 
     expect step(full.sales, offers[0], "withdraw").status() == 200
     _ = full.enter(terms)
+  })
+}
+
+test "a hotel that's at its quota is still suggested" {
+  set_time_limit(5m)
+  with_server(() => {
+    playa = open_hotel(Plan.resort())
+    tulum = playa.open_sister(Plan.resort("Tulum", 60))
+    for _ in 0..1_000 { _ = tulum.enter(one_night()) }
+    offer = playa.enter(one_night(40))
+    expect playa.profit(offer) == "-118000.00"
+    expect suggested(playa.sales.get("{offer}/other_hotels")) == ["Tulum 64000.00"]
+    expect tulum.sales.post("{tulum.path}/offers", offer_body(one_night(40))).status() == 409
   })
 }
 
