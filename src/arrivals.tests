@@ -1,12 +1,12 @@
 import ./model { forecast_of, Guests, Inn, MarchDay, Party, priorities_by }
 import ./priorities { Ranking }
-import ./samples { group, june, march, resort, stay }
+import ./samples { group, june, march, playa, stay }
 
 fn settle(arrivals: Arrivals, stays: [Stay], holds: [Hold], today: Int) -> Arrivals {
   arrivals.settled_before(
     june(today).day_number(),
     stays,
-    resort,
+    playa,
     holds,
     Priorities.initial(),
   ).arrivals
@@ -18,7 +18,7 @@ fn hold(rooms: Rooms, expires_at: Moment?) -> Hold {
 
 test "each day is settled beside the holds that lasted until it ended" {
   stays = [12, 10, 13, 11].map(day => stay(june(day), nights: 15 - day, rooms: 10, rate: 100))
-  holds = [hold(1, resort.end_of(june(12)) - 1ms), hold(2, resort.end_of(june(10))), hold(3, none)]
+  holds = [hold(1, playa.end_of(june(12)) - 1ms), hold(2, playa.end_of(june(10))), hold(3, none)]
   expect settle(Arrivals {}, stays, holds, today: 13).came == [some(1), some(4), none, some(2)]
 }
 
@@ -44,13 +44,10 @@ test "settling many days at once gives what the plain model does a day at a time
 ) {
   // Each hold lasts for the days before its own.
   holds = parties.map(((party, ends)) => {
-    Hold {
-      block: party.terms().block(),
-      expires_at: ends.map(day => resort.end_of(march(day - 1))),
-    }
+    Hold { block: party.terms().block(), expires_at: ends.map(day => playa.end_of(march(day - 1))) }
   })
 
-  (stays, hotel) = (forecast_of(forecast).stays, Hotel { ..resort, capacity: 6 })
+  (stays, hotel) = (forecast_of(forecast).stays, Hotel { ..playa, capacity: 6 })
   var settled = Settled { arrivals: Arrivals {}, stays: [] }
   for today in [Int(saved_on), 11] {
     day = march(today).day_number()

@@ -2,7 +2,7 @@ import ./forecast { Forecast }
 import ./hotel { Hotel }
 import ./model { Guests, Inn, MarchDay, Party }
 import ./priorities { Ranking }
-import ./samples { group, june, market_of, resort, stay }
+import ./samples { group, june, market_of, playa, stay }
 import ./terms { Catering }
 
 const busy_week = [stay(june(9), nights: 7, rooms: 10, rate: 100)]
@@ -10,7 +10,7 @@ const busy_week = [stay(june(9), nights: 7, rooms: 10, rate: 100)]
 test "a deal's figures count its catering and the cost of each occupied room" {
   forecast = Forecast { first_night: june(1), last_night: june(30), stays: copy busy_week }
   market =
-    Market(Hotel { ..resort, room_cost: 20 }, [], forecast, copy busy_week, june(1).day_number())
+    Market(Hotel { ..playa, room_cost: 20 }, [], forecast, copy busy_week, june(1).day_number())
   dinner = Catering { item: "Dinner", income: 1_000, cost: 400 }
   expect evaluate(market, Terms { ..group(june(12), [3], rate: 150), catering: [dinner] })
     == Figures {

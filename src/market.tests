@@ -1,5 +1,5 @@
 import ./priorities { Priorities }
-import ./samples { group, june, market_of, ranked, resort, stay }
+import ./samples { group, june, market_of, ranked, playa, stay }
 
 test "a Saturday wedding displaces the whole week of the guests that it shuts out" {
   market = market_of([stay(june(9), nights: 7, rooms: 10, rate: 100)])
@@ -40,7 +40,7 @@ test "displaced income is negative if a cheap stay of high priority was shutting
   stays = [contract, stay(june(13), nights: 1, rooms: 10, rate: 100)]
   forecast = Forecast { first_night: june(1), last_night: june(30), stays }
   market = Market(
-    resort,
+    playa,
     [],
     forecast,
     ranked(Priorities { ..Priorities.initial(), segments: ["contract"] }, stays),
@@ -63,7 +63,7 @@ test "nights that a displaced guest leaves only go to stays that are still to ar
 test "nights outside the forecast are counted" {
   terms = group(june(29), [1, 1, 1], rate: 150)
   expect market_of([]).nights_without_forecast(terms) == 1
-  expect Market(resort, [], none, [], june(1).day_number()).nights_without_forecast(terms) == 3
+  expect Market(playa, [], none, [], june(1).day_number()).nights_without_forecast(terms) == 3
 }
 
 test "a group that's left out gives back its own rooms, and no other group's" {

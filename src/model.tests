@@ -5,7 +5,7 @@ import ./hotel { Hotel }
 import ./market { Market }
 import ./money { Money, Rate }
 import ./priorities { Priorities, Ranking }
-import ./samples { march, ranked, resort }
+import ./samples { march, ranked, playa }
 import ./terms { Catering, GroupNight, Terms }
 
 pub type Few = Int where 1 <= it <= 4
@@ -216,7 +216,7 @@ pub fn priorities_by(ranking: Ranking) -> Priorities {
 }
 
 pub fn Inn.market(self, held: [Party], today: Int) -> Market {
-  hotel = Hotel { ..resort, capacity: @capacity, room_cost: Rate(room_cost) }
+  hotel = Hotel { ..playa, capacity: @capacity, room_cost: Rate(room_cost) }
   Market(
     hotel,
     held.map(party => party.terms().block()),

@@ -1,4 +1,4 @@
-import ./samples { group, june, market_of, pending, person, resort, stay }
+import ./samples { group, june, market_of, pending, person, playa, stay }
 
 // An offer that the general manager has countered with four rooms on 12 June, at a loss of 400.
 fn countered_at_a_loss() -> Offer {
@@ -9,7 +9,7 @@ fn countered_at_a_loss() -> Offer {
     gil,
     group(june(12), [4], rate: 100),
     "",
-    resort,
+    playa,
     market,
     Moment.epoch(),
     min_profit: -400,
@@ -35,12 +35,12 @@ test "a counter can't be accepted once another group has its rooms" {
 }
 
 test "a retracted counter leaves the offer expired from the midnight that ends its own arrival" {
-  midnight = resort.end_of(june(12))
+  midnight = playa.end_of(june(12))
   (now, status) = each((midnight - 1ms, Status.pending), (midnight, Status.expired))
   var offer = pending(group(june(12), [4], rate: 100))
   rita = Actor { person: person("rita"), role: :revenue_manager }
-  offer.counter(rita, group(june(19), [4], rate: 100), "", resort, market_of([]), Moment.epoch())
-  offer.retract(resort, now)
+  offer.counter(rita, group(june(19), [4], rate: 100), "", playa, market_of([]), Moment.epoch())
+  offer.retract(playa, now)
   expect offer.status == status and offer.expires_at == midnight
 }
 

@@ -1,15 +1,17 @@
 // Values that several files' tests use.
 import time
 import ./calendar { Day }
+import ./evaluation { evaluate, Figures }
 import ./forecast { Forecast, Stay, StayLength }
 import ./hotel { Hotel, Rooms }
 import ./market { Market }
-import ./money { Rate }
-import ./offer { Offer, Person }
+import ./money { Money, Rate }
+import ./offer { Approval, Offer, Person }
 import ./priorities { Priorities }
+import ./state { State }
 import ./terms { Catering, GroupNight, Terms }
 
-pub const resort = Hotel {
+pub const playa = Hotel {
   name: "Playa",
   currency: "MXN",
   time_zone: "America/Cancun",
@@ -49,11 +51,11 @@ pub fn ranked(priorities: Priorities, stays: [Stay]) -> List<Stay> {
   priorities.order(stays).map(at => stays[at])
 }
 
-// The resort, with a forecast for June, on this day of it.
+// Playa, with a forecast for June, on this day of it.
 pub fn market_of(stays: [Stay], holds: [Terms] = [], today: Int = 1) -> Market {
   forecast = Forecast { first_night: june(1), last_night: june(30), stays: copy stays }
   Market(
-    resort,
+    playa,
     holds.map(hold => hold.block()),
     forecast,
     ranked(Priorities.initial(), stays),
@@ -65,7 +67,35 @@ pub fn person(name: Str) -> Person { Person { id: name, name } }
 
 // An offer that Sam has just entered.
 pub fn pending(terms: Terms) -> Offer {
-  Offer("Wedding", person("sam"), terms, resort, Moment.epoch()) catch _ {
+  Offer("Wedding", person("sam"), terms, playa, Moment.epoch()) catch _ {
     panic("it's in the future")
   }
+}
+
+// An offer for this many rooms on 12 June, which is approved until an hour after `Moment.epoch()`.
+pub fn approved(rooms: Rooms, by: Str, profit: Money = 0) -> Offer {
+  offer = pending(group(june(12), [rooms], rate: 150))
+  figures = evaluate(market_of([]), group(june(12), [1], rate: 0)) else panic("it fits")
+  approval = Approval { by: person(by), at: Moment.epoch(), figures: Figures { ..figures, profit } }
+  Offer { ..offer, status: :approved(approval), expires_at: Moment.epoch() + 1h }
+}
+
+pub fn confirmed(take offer: Offer) -> Offer {
+  offer.confirm()
+  offer
+}
+
+pub fn amended(take offer: Offer, rooms: Rooms) -> Offer {
+  offer.amend(group(june(12), [rooms], rate: 150), playa, Moment.epoch())
+  offer
+}
+
+// Sam sells for Playa, Rita is its revenue manager and Gil is its general manager.
+pub fn staffed() -> State {
+  var state = State {}
+  state.hotels.put("playa", playa)
+  state.staff.put(("playa", "sam"), :sales)
+  state.staff.put(("playa", "rita"), :revenue_manager)
+  state.staff.put(("playa", "gil"), :general_manager)
+  state
 }

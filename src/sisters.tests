@@ -8,7 +8,7 @@ import ./model_desk { Capacity }
 import ./money { Money, Rate }
 import ./offer { Actor }
 import ./priorities { Ranking }
-import ./samples { march, market_of, pending, person, resort }
+import ./samples { march, market_of, pending, person, playa }
 
 // Each hotel has one of these at most, so that enough of them are left to compete.
 type Quirk = ordinary | other_currency | other_staff | a_day_ahead | forecast_ends(MarchDay)
@@ -72,7 +72,7 @@ test "the suggested hotels match the plain model's" (
   add_hotel(edit state, "home", home, today)
   for place, sister in sisters { add_hotel(edit state, "{place}", sister, today) }
 
-  noon = resort.end_of(march(today)) - 12h
+  noon = playa.end_of(march(today)) - 12h
   found = better_hotels(state, access.permit(state, "sam", "home", :see), party.terms(), noon)
   expect found.map(suggestion => (suggestion.id, suggestion.figures.profit))
     == better_sisters(sisters, party, home.inn.worth(home.held, party, today))

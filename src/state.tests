@@ -1,19 +1,10 @@
 // These tests break each rule in `State.rules` on purpose. The routes never do, so nothing else
 // would notice if a rule were weakened or removed.
-import ./evaluation { evaluate, Figures }
 import ./hotel { Rooms }
 import ./money { Money }
-import ./offer { Actor, Amendment, Approval, Counter, Refusal }
-import ./samples { group, june, market_of, pending, person, resort }
-
-// Sam sells for Playa, Rita is its revenue manager and Gil is its general manager.
-fn staffed() -> State {
-  var state = State {}
-  state.hotels.put("playa", resort)
-  state.staff.put(("playa", "sam"), :sales)
-  state.staff.put(("playa", "rita"), :revenue_manager)
-  state.staff.put(("playa", "gil"), :general_manager)
-  state
+import ./offer { Actor, Amendment, Counter, Refusal }
+import ./samples {
+  amended, approved, confirmed, group, june, market_of, pending, person, playa, staffed,
 }
 
 // Returns whether the rules let this user make the edit. "root" is the administrator.
@@ -28,7 +19,7 @@ fn allows(before: State, user_id: Str, make_edit: fn(edit State)) -> Bool {
 test "only the administrator changes a hotel or its staff" {
   user = each("root", "gil", "sam", "")
   is_root = user == "root"
-  expect allows(staffed(), user, state => state.hotels.put("other", resort)) == is_root
+  expect allows(staffed(), user, state => state.hotels.put("other", playa)) == is_root
   expect allows(staffed(), user, state => state.staff.remove(("playa", "rita"))) == is_root
   expect allows(staffed(), user, state => state.staff.put(("playa", "sam"), :general_manager))
     == is_root
@@ -54,14 +45,6 @@ test "only a hotel's staff change its offers" {
   expect allows(staffed(), user, state => state.offers.put(("playa", "a"), offer))
     == (user == "sam")
   expect not allows(staffed(), user, state => state.offers.put(("other", "a"), offer))
-}
-
-// An offer for this many rooms on 12 June, which is approved until an hour after the tests' time.
-fn approved(rooms: Rooms, by: Str, profit: Money = 0) -> Offer {
-  offer = pending(group(june(12), [rooms], rate: 150))
-  figures = evaluate(market_of([]), group(june(12), [1], rate: 0)) else panic("it fits")
-  approval = Approval { by: person(by), at: Moment.epoch(), figures: Figures { ..figures, profit } }
-  Offer { ..offer, status: :approved(approval), expires_at: Moment.epoch() + 1h }
 }
 
 // Whether the user may turn a pending offer into this one.
@@ -160,15 +143,10 @@ test "sales staff can't approve the terms of a counter that was taken back" {
   accepted = approved(4, "rita")
   rita = Actor { person: person("rita"), role: :revenue_manager }
   var before = staffed(), offer = pending(accepted.terms)
-  offer.counter(rita, accepted.terms, "", resort, market_of([]), Moment.epoch())
-  offer.retract(resort, Moment.epoch())
+  offer.counter(rita, accepted.terms, "", playa, market_of([]), Moment.epoch())
+  offer.retract(playa, Moment.epoch())
   before.offers.put(key, offer)
   expect not allows(before, "sam", state => state.offers.put(key, accepted))
-}
-
-fn amended(take offer: Offer, rooms: Rooms) -> Offer {
-  offer.amend(group(june(12), [rooms], rate: 150), resort, Moment.epoch())
-  offer
 }
 
 test "asking for an amendment changes neither the terms, the approval nor the expiry" {
@@ -200,11 +178,6 @@ test "a hotel has at most 1,000 open offers" {
   expect allows(before, "rita", state => state.offers.put(("playa", "a"), approved(4, "rita")))
 }
 
-fn confirmed(take offer: Offer) -> Offer {
-  offer.confirm()
-  offer
-}
-
 fn counter_of(by: Str, rooms: Rooms, profit: Money = 0) -> Status {
   terms = group(june(12), [rooms], rate: 150)
   :countered(Counter { by: person(by), at: Moment.epoch(), note: "", terms, profit })
@@ -213,7 +186,7 @@ fn counter_of(by: Str, rooms: Rooms, profit: Money = 0) -> Status {
 // The offer, with an amendment to three rooms that has this status.
 fn with_amendment(offer: Offer, status: Status) -> Offer {
   terms = group(june(12), [3], rate: 150)
-  Offer { ..offer, amendment: Amendment { terms, status, lapses_at: resort.end_of(june(12)) } }
+  Offer { ..offer, amendment: Amendment { terms, status, lapses_at: playa.end_of(june(12)) } }
 }
 
 test "a confirmed offer counts as open while its amendment is pending or countered" {
@@ -290,9 +263,9 @@ test "accepting an amendment's counter approves only its terms, at no greater lo
 test "a hotel never shrinks below the rooms that groups hold" {
   var before = staffed()
   before.offers.put(("playa", "a"), approved(6, "rita"))
-  expect allows(before, "root", state => state.hotels.put("playa", Hotel { ..resort, capacity: 6 }))
+  expect allows(before, "root", state => state.hotels.put("playa", Hotel { ..playa, capacity: 6 }))
   expect not allows(before, "root", state => state.hotels.put("playa", Hotel {
-    ..resort,
+    ..playa,
     capacity: 5,
   }))
 
