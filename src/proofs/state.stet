@@ -1,6 +1,47 @@
-// Shows that the keys from the index of holds are those that a search of the whole table finds.
+// Proofs about the stored data. None of this runs.
 part of state
 
+// However old the forecast is, a group is never credited with guests who should already have come.
+pub proof fn credits_no_past_arrival(
+  state: State,
+  hotel_id: Str,
+  hotel: Hotel,
+  terms: Terms,
+  now: Moment,
+) {
+  claim if state.market(hotel_id, hotel, now) returns market
+      and market.inventory.has_room_for(terms) {
+    every i, stay in market.stays {
+      stay.start() >= hotel.tonight(now) or market.sold_with(terms)[i] <= market.sold[i]
+    }
+  }
+}
+
+// The market that an amendment is evaluated in has the hotel's stays, and every live hold but the
+// offer's own.
+pub proof fn leaves_out_just_its_own_hold(
+  state: State,
+  hotel_id: Str,
+  id: Str,
+  hotel: Hotel,
+  now: Moment,
+) {
+  claim if state.offers.row((hotel_id, id)) is some(offer)
+      and offer.holds_at(now)
+      and state.market(hotel_id, hotel, now) returns market
+      and market.without(offer.terms) returns others {
+    others.is_for(hotel, market.stays)
+      and others.tonight == hotel.tonight(now)
+      and every night: Int {
+        if night >= hotel.tonight(now) or any stay in others.stays { stay.start() <= night } {
+          others.inventory.held_on(night)
+            == state.rooms_held(hotel_id, night, now) - offer.terms.rooms_on(night)
+        }
+      }
+  }
+}
+
+// The keys from the index of holds are those that a search of the whole table finds.
 proof fn lists_hold_rows(state: State, hotel_id: Str, from_night: Int, keys: [(Text, Text)]) {
   require keys.strictly_sorted((a, b) => a < b)
   require every key in keys {
