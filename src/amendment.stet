@@ -37,8 +37,8 @@ pub fn Offer.drop_amendment(edit self) {
 }
 
 // ## Deciding
-// A decision is taken on `amendment_as_offer`, by an offer's own step, and `settle` then carries
-// its outcome back. So the two can't differ in their roles or their refusals.
+// A decision is taken on `amendment_as_offer`, by an offer's own step, and `record_decision` then
+// carries its outcome back. So the two can't differ in their roles or their refusals.
 
 pub fn Offer.amendment_as_offer(self, amendment: Amendment, hotel: Hotel) -> Offer {
   Amendment { terms, status, .. } = amendment
@@ -53,7 +53,7 @@ pub fn Offer.check_new_expiry(self, until: Moment?) {
   }
 }
 
-pub fn Offer.settle(edit self, decided: Offer, until: Moment?, hotel: Hotel) {
+pub fn Offer.record_decision(edit self, decided: Offer, until: Moment?, hotel: Hotel) {
   require @holds_rooms()
 
   @amendment = none

@@ -172,7 +172,7 @@ pub fn enter(
   viewer = access.permit(state, by.id, hotel_id, :sell)
   offer = Offer(group, by, terms, viewer.hotel, now)
   market = viewer.market(state, now)
-  state.save_expiries(viewer.hotel_id, now)  // so that they don't count toward the quota
+  state.catch_up(viewer.hotel_id, now)  // so that they don't count toward the quota
   state.offers.insert(viewer.key(id), offer)
   offer_views.in_full(id, offer, market)
 }
@@ -320,7 +320,7 @@ fn Step.apply_to_either(
     offer.check_new_expiry(@until())
     var proposal = offer.amendment_as_offer(amendment, viewer.hotel)
     @apply(edit proposal, by, viewer, counterer, market.without(offer.terms), now)
-    offer.settle(proposal, @until(), viewer.hotel)
+    offer.record_decision(proposal, @until(), viewer.hotel)
   } else {
     @apply(edit offer, by, viewer, counterer, market, now)
   }
@@ -385,7 +385,7 @@ pub fn take_step(
   market = viewer.market(state, now)
   step.apply_to_either(edit offer, by, viewer, viewer.role_of_counterer(state, offer), market, now)
   offer.revision += 1
-  state.save_expiries(viewer.hotel_id, now)
+  state.catch_up(viewer.hotel_id, now)
 
   // The offer either had its rooms already, or they fit beside those that others are now saved as
   // holding.

@@ -32,7 +32,7 @@ fn show_priorities(caller: SignedIn<Text>, request: Request) -> Priorities {
 }
 
 fn set_priorities(caller: Staff<Text>, request: Request, priorities: Priorities) -> Response {
-  backlog.settle_every_hotel()
+  backlog.save_every_hotels_arrivals()
   database.write(request, caller, (state, tx) => {
     state.set_priorities(priorities, tx.now)
     http.json_of(200, priorities)

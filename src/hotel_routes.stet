@@ -88,7 +88,7 @@ fn change(caller: Staff<Text>, request: Request, hotel: Str, changes: Changes) -
       room_cost: changes.room_cost else current.room_cost,
     }
 
-    state.save_expiries(hotel, tx.now)
+    state.catch_up(hotel, tx.now)
     if not state.can_honor_holds(hotel, changed, tx.now) {
       fail error.conflict("groups hold more rooms than that", code: "rooms_held")
     }

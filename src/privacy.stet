@@ -192,8 +192,8 @@ proof fn settles_alike(a: State, b: State, hotel_id: Str) {
     if a.priorities == b.priorities
         and agree_on(a, b, hotel_id)
         and a.hotels.row(hotel_id) is some(hotel)
-        and a.settled_before(hotel_id, hotel, day) returns first
-        and b.settled_before(hotel_id, hotel, day) returns second {
+        and a.settled_forecast(hotel_id, hotel, day) returns first
+        and b.settled_forecast(hotel_id, hotel, day) returns second {
       identical(first, second)
     }
   }
@@ -205,8 +205,8 @@ proof fn saves_same_arrivals(a: State, b: State, hotel_id: Str, now: Moment) {
   claim if a.priorities == b.priorities
       and identical(a.hotels, b.hotels)
       and agree_on(a, b, hotel_id)
-      and a.unsaved_arrivals(hotel_id, now) returns first
-      and b.unsaved_arrivals(hotel_id, now) returns second {
+      and a.arrivals_to_save(hotel_id, now) returns first
+      and b.arrivals_to_save(hotel_id, now) returns second {
     first == second
   }
 

@@ -82,7 +82,7 @@ test "an approved offer keeps its rooms and its terms until it expires" {
   }))
 
   before.offers.put(key, Offer { ..held, expires_at: Moment.epoch() })
-  expect allows(before, "gil", state => state.save_expiries("playa", Moment.epoch()))
+  expect allows(before, "gil", state => state.catch_up("playa", Moment.epoch()))
 }
 
 test "only sales staff confirm or withdraw a hold, and they can't confirm one that has expired" {

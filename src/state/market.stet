@@ -3,7 +3,7 @@
 part of state
 
 pub fn State.market(self, hotel_id: Str, hotel: Hotel, now: Moment) -> Market {
-  claim result.is_for(hotel, @settled_before(hotel_id, hotel, hotel.tonight(now)).stays)
+  claim result.is_for(hotel, @settled_forecast(hotel_id, hotel, hotel.tonight(now)).stays)
   claim result.tonight == hotel.tonight(now)
 
   // It has every live hold and no other, on each night that's to come or that a stay wants.
@@ -19,12 +19,12 @@ pub fn State.market(self, hotel_id: Str, hotel: Hotel, now: Moment) -> Market {
   // ours.
   tonight = hotel.tonight(now)
   first_night = if forecast is some(known) { min(known.earliest_night(), tonight) } else { tonight }
-  Settled { stays, .. } = @settled_before(hotel_id, hotel, tonight)
+  Settled { stays, .. } = @settled_forecast(hotel_id, hotel, tonight)
   Market(hotel, @live_holds(hotel_id, first_night, now), forecast, stays, tonight)
 }
 
 // The hotel's forecast with the days before this one settled, whether or not that has been saved.
-pub fn State.settled_before(self, hotel_id: Str, hotel: Hotel, day: Int) -> Settled {
+pub fn State.settled_forecast(self, hotel_id: Str, hotel: Hotel, day: Int) -> Settled {
   claim if @forecasts.row(hotel_id) is some(forecast) {
     result.is_of(forecast.stays, @priorities)
       and result.arrivals.covers(forecast.stays, day)
@@ -46,22 +46,22 @@ pub fn State.settled_before(self, hotel_id: Str, hotel: Hotel, day: Int) -> Sett
 }
 
 // Who came on the days that are over, unless that's all saved already.
-pub fn State.unsaved_arrivals(self, hotel_id: Str, now: Moment) -> Arrivals? {
+pub fn State.arrivals_to_save(self, hotel_id: Str, now: Moment) -> Arrivals? {
   claim if @hotels.row(hotel_id) is some(hotel) and @forecasts.row(hotel_id) is some(forecast) {
     tonight = hotel.tonight(now)
     if result is some(arrivals) {
-      arrivals == @settled_before(hotel_id, hotel, tonight).arrivals
+      arrivals == @settled_forecast(hotel_id, hotel, tonight).arrivals
     } else {
       (@arrivals.row(hotel_id) else Arrivals {}).covers(forecast.stays, tonight)
     }
   }
 
-  if not @has_days_to_settle(hotel_id, now) { return none }
+  if not @has_arrivals_to_save(hotel_id, now) { return none }
   hotel = try @hotels.get(hotel_id)
-  @settled_before(hotel_id, hotel, hotel.tonight(now)).arrivals
+  @settled_forecast(hotel_id, hotel, hotel.tonight(now)).arrivals
 }
 
-pub fn State.has_days_to_settle(self, hotel_id: Str, now: Moment) -> Bool {
+pub fn State.has_arrivals_to_save(self, hotel_id: Str, now: Moment) -> Bool {
   @hotels.get(hotel_id) is some(hotel) and @first_due(hotel_id, hotel.tonight(now)) is not none
 }
 
