@@ -38,20 +38,17 @@ pub fn State.set_priorities(edit self, priorities: Priorities, now: Moment) {
     if @hotels.row(hotel_id) is not none { @has_settled(old self, hotel_id, now) }
   }
 
-  earlier = copy self
   hotel_ids = @hotels.all().keys()
   for done, hotel_id in hotel_ids {
     invariant every id: Text {
       if hotel_ids[..done].has(id) {
-        @has_settled(earlier, id, now)
+        @has_settled(old self, id, now)
       } else {
-        @arrivals.row(id) == earlier.arrivals.row(id)
+        @arrivals.row(id) == old @arrivals.row(id)
       }
     }
 
-    if earlier.arrivals_to_save(hotel_id, now) is some(arrivals) {
-      @arrivals.put(hotel_id, arrivals)
-    }
+    @save_arrivals(hotel_id, now)
   }
 
   @priorities = priorities
