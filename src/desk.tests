@@ -1,6 +1,7 @@
 import sim
 import ./forecast { Forecast, Stay }
 import ./hotel { Hotel }
+import ./money { Money }
 import ./offer { Amendment, Counter, Status }
 import ./samples {
   amended, approved, banquet, confirmed, group, june, pending, person, playa, staffed, stay,
