@@ -70,7 +70,7 @@ fn last_chance(terms: Terms, hotel: Hotel, now: Moment) -> Moment {
   end
 }
 
-pub fn in_the_past() -> error.Error {
+fn in_the_past() -> error.Error {
   error.bad_request("the day of arrival is over", code: "in_the_past")
 }
 
@@ -222,11 +222,24 @@ pub fn Offer.approve(
   figures = figures_if_room(market, @terms)
   check_authority(by.role, figures)
 
-  // `desk.take_step` says why a night can be past. This has to come before a refusal that asks the
-  // manager to try again.
-  if @terms.start() < market.tonight { fail in_the_past() }
+  // A past night is refused before `check_stated` can ask the manager to try again.
+  approval = approval_for(@terms, by.person, figures, market, now)
   check_stated(min_profit, figures)
-  @hold(Approval { by: by.person, at: now, figures }, until)
+  @hold(approval, until)
+}
+
+// Every approval is made here, and none is for a night that's past, since the market only has the
+// holds from tonight on. An offer expires before its nights are past, but that time was saved
+// earlier, and the rules of the hotel's time zone may have changed since.
+fn approval_for(
+  terms: Terms,
+  by: Person,
+  figures: Figures,
+  market: Market,
+  now: Moment,
+) -> Approval {
+  if terms.start() < market.tonight { fail in_the_past() }
+  Approval { by, at: now, figures }
 }
 
 fn Offer.hold(edit self, take approval: Approval, until: Moment?) {
@@ -234,14 +247,15 @@ fn Offer.hold(edit self, take approval: Approval, until: Moment?) {
   @status = :approved(approval)
 }
 
-// The offer was approved on the market's present figures, by someone who may, and oversells no
-// night.
+// The offer was approved on the market's present figures, by someone who may, and has no night
+// that's past or oversold.
 spec fn Offer.is_soundly_approved(self, by: Actor, market: Market) -> Bool {
   :approved(approval) = @status else return false
   rooms = market.inventory
   approval.by == by.person
     and has_say(by.role, approval.figures)
     and evaluate(market, @terms) == approval.figures
+    and @terms.start() >= market.tonight
     and every night: Int {
       @terms.rooms_on(night) == 0 or rooms.held_on(night) + @terms.rooms_on(night) <= rooms.capacity
     }
@@ -324,15 +338,18 @@ pub fn Offer.accept(edit self, author_role: Role?, market: Market, now: Moment) 
     approval.figures.profit >= 0 or approval.figures.profit >= counter.profit
   }
 
-  // A counter is refused just if it no longer fits, and is approved whenever the claims above
-  // allow.
+  // A counter is refused just if it no longer fits, or would hold a night that's past. It's
+  // approved whenever the claims above allow.
   claim if succeeds { evaluate(market, @terms) is not none }
   claim if old @status is :countered(counter) and evaluate(market, counter.terms) is some(figures) {
-    succeeds
-      and @holds_rooms()
-        == (author_role is some(role)
-          and has_say(role, figures)
-          and (figures.profit >= 0 or figures.profit >= counter.profit))
+    stands = author_role is some(role)
+      and has_say(role, figures)
+      and (figures.profit >= 0 or figures.profit >= counter.profit)
+    if stands and counter.terms.start() < market.tonight {
+      fails
+    } else {
+      succeeds and @holds_rooms() == stands
+    }
   }
 
   claim if succeeds and @holds_rooms() { @expires_at == min(now + 168h, old @expires_at) }
@@ -343,10 +360,12 @@ pub fn Offer.accept(edit self, author_role: Role?, market: Market, now: Moment) 
     and may_approve(role, figures.loses_money())
     and figures.profit >= min(counter.profit, 0)
 
-  @terms = counter.terms
   if still_stands {
-    @hold(Approval { by: counter.by, at: now, figures }, until: none)
+    approval = approval_for(counter.terms, counter.by, figures, market, now)
+    @terms = counter.terms
+    @hold(approval, until: none)
   } else {
+    @terms = counter.terms
     @status = :pending
   }
 }

@@ -6,7 +6,7 @@ import ./access { Action, Viewer }
 import ./hotel { Hotel, Role }
 import ./market { Market }
 import ./money { Money }
-import ./offer { Actor, in_the_past, Note, Offer, Person }
+import ./offer { Actor, Note, Offer, Person }
 import ./terms { Terms }
 
 pub type Step =
@@ -66,12 +66,6 @@ fn Step.apply(
     :withdraw => offer.withdraw()
     :amend(terms) => offer.amend(terms, viewer.hotel, now)
     :drop_amendment => offer.drop_amendment()
-  }
-
-  // The market only has the holds from tonight on. An offer expires before its nights are past, but
-  // that time was saved earlier, and the rules of the hotel's time zone may have changed since.
-  if self is :accept and offer.holds_rooms() and offer.terms.start() < viewer.hotel.tonight(now) {
-    fail in_the_past()
   }
 }
 
