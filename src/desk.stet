@@ -7,7 +7,7 @@ import error
 import json { Json }
 import time
 import server/http
-import ./access
+import ./access { Viewer }
 import ./calendar { Day }
 import ./evaluation { evaluate }
 import ./forecast { Forecast }
@@ -18,7 +18,7 @@ import ./offer_views { OfferView, Stage, Summary }
 import ./paging { Wanted }
 import ./sisters { better_hotels, Suggestion }
 import ./state { oversells_nothing, State }
-import ./step { Step }
+import ./step { fits_in_place, Step, Target, was_rightly_retracted }
 import ./terms { Terms }
 
 pub fn enter(
@@ -47,9 +47,6 @@ pub fn enter(
   offer_views.in_full(id, offer, market)
 }
 
-// The offer that a step is for, as its sender last saw it.
-pub data Target { hotel: Str, id: Str, revision: Int }
-
 // Checks a step and takes it. Call it in one change, so that two approvals can't both count on the
 // same rooms.
 pub fn take_step(
@@ -60,45 +57,9 @@ pub fn take_step(
   now: Moment,
 ) -> OfferView {
   claim if succeeds { oversells_nothing(old state, state) }
-
-  // Each step uses up its revision, so an `accept` that was meant for one counter can't get
-  // another.
-  claim if succeeds {
-    (old state).offers.row((target.hotel, target.id)) is some(before)
-      and state.offers.row((target.hotel, target.id)) is some(after)
-      and before.revision == target.revision
-      and after.revision == target.revision + 1
-      and state.hotels.row(target.hotel) is some(hotel)
-      and if before.holds_at(now) {
-        step.keeps_to_hold(before, after, hotel)
-      } else {
-        step.keeps_to_stated(before, after) and after.amendment is none
-      }
-  }
-
-  claim if succeeds and step is :retract {
-    (old state).offers.row((target.hotel, target.id)) is some(before)
-      and state.offers.row((target.hotel, target.id)) is some(after)
-      and (before.amendment?.status else before.status) is :countered(counter)
-      and if before.amendment is none {
-        after.status is :pending | :expired
-      } else {
-        after.amendment?.status is none | some(:pending)
-      }
-      and state.staff.row((target.hotel, by.id)) is some(role)
-      and (role == :general_manager or (role == :revenue_manager and counter.by.id == by.id))
-  }
-
-  // No step takes another group's rooms, and taking back a counter takes no group's at all.
-  claim every key: (Text, Text) {
-    if (step is :retract or key != (target.hotel, target.id))
-        and (old state).offers.row(key) is some(held)
-        and held.holds_at(now) {
-      state.offers.row(key) is some(kept)
-        and kept.is_same_deal(held)
-        and (kept == held or held.amendment is not none)
-    }
-  }
+  claim if succeeds { step.was_taken(old state, state, target, now) }
+  claim if succeeds and step is :retract { was_rightly_retracted(old state, state, target, by) }
+  claim step.keeps_other_holds(old state, state, target, now)
 
   viewer = access.permit(state, by.id, target.hotel, step.action())
   var offer = viewer.offer(state, target.id, now)
@@ -110,31 +71,17 @@ pub fn take_step(
   step.apply_to_either(edit offer, by, viewer, viewer.role_of_counterer(state, offer), market, now)
   offer.revision += 1
   state.catch_up(viewer.hotel_id, now)
-
-  // The offer either had its rooms already, or they fit beside those that others are now saved as
-  // holding.
-  spec earlier = state
-  spec held_before: Terms? = if earlier.offers.row(viewer.key(target.id)) is some(saved)
-      and saved.holds_rooms() {
-    saved.terms
-  } else {
-    none
-  }
-
-  prove every night: Int {
-    not offer.holds_rooms()
-      or held_before == offer.terms
-      or offer.terms.rooms_on(night) == 0
-      or earlier.rooms_saved(viewer.hotel_id, night)
-          - (held_before?.rooms_on(night) else 0)
-          + offer.terms.rooms_on(night)
-        <= viewer.hotel.capacity
-  }
-
-  state.offers.put(viewer.key(target.id), offer)
-  prove oversells_nothing(earlier, state)  // and saving expiries gave out no rooms
+  save_offer(edit state, viewer, target.id, offer)
 
   // A step that changes the market leaves the offer with no evaluation to show, so it can be
   // reused.
   offer_views.in_full(target.id, offer, market)
+}
+
+fn save_offer(edit state: State, viewer: Viewer, id: Str, offer: Offer) {
+  proved require state.hotels.row(viewer.hotel_id) == viewer.hotel
+  proved require fits_in_place(state, viewer, id, offer)
+  claim oversells_nothing(old state, state)
+
+  state.offers.put(viewer.key(id), offer)
 }

@@ -5,14 +5,14 @@ import server/saved_state { Tx }
 import server/verbs { Verbs }
 import ./access
 import ./backlog
-import ./desk { Filter, OffersView, SuggestionsView, Target }
+import ./desk { Filter, OffersView, SuggestionsView }
 import ./hotel { Name }
 import ./money { Money }
 import ./offer { Note, Person }
 import ./offer_views { OfferView }
 import ./paging { Wanted }
 import ./state { database }
-import ./step { Step }
+import ./step { Step, Target }
 import ./terms { Terms }
 
 pub fn add_routes(edit router: http.Router<Text>) {

@@ -4,13 +4,13 @@
 // tell which rows the store puts on a page.
 import error
 import ./access { Viewer }
-import ./desk { NightsView, Period, Target }
+import ./desk { NightsView, Period }
 import ./evaluation { Figures }
 import ./hotel { Hotel, Name }
 import ./offer { Person }
 import ./sisters { try_each, better_hotels, if_better }
 import ./state { is_hold, State }
-import ./step { Step }
+import ./step { Step, Target }
 import ./terms { Terms }
 
 // Whether two states only differ in the offers and forecasts of hotels where the user has no role.

@@ -7,7 +7,11 @@ import ./hotel { Hotel, Role }
 import ./market { Market }
 import ./money { Money }
 import ./offer { Actor, Note, Offer, Person }
+import ./state { State }
 import ./terms { Terms }
+
+// The offer that a step is for, as its sender last saw it.
+pub data Target { hotel: Str, id: Str, revision: Int }
 
 pub type Step =
   | approve(until: Moment?, min_profit: Money?)
