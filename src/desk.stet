@@ -35,7 +35,7 @@ pub fn enter(
   // These are the figures that `other_hotels` gives for the same terms at this hotel.
   claim if succeeds {
     (old state).hotels.row(hotel_id) is some(hotel)
-      and result.evaluation is some(shown)
+      and result.details.value.evaluation is some(shown)
       and shown.figures == evaluate((old state).market(hotel_id, hotel, now), terms)
   }
 

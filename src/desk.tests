@@ -89,7 +89,7 @@ test "a forecast from before arrivals were kept is settled by the hotel's next c
   // Nobody from 8 June came, so nobody takes the nights that this approval frees.
   now = playa.end_of(june(8))
   _ = take_step(edit state, person("gil"), target, :approve(none, -400), now)
-  expect show(state, "gil", "playa", "b", now).evaluation?.figures?.profit == 40
+  expect show(state, "gil", "playa", "b", now).details.value.evaluation?.figures?.profit == 40
 }
 
 // A request may use 256 MiB, so it can't afford a copy of each of a hotel's offers.

@@ -110,6 +110,35 @@ pub data CounterView is Json {
   evaluation: Report,
 }
 
+// What an offer or an amendment shows because of its status. It has one of these at most.
+pub data Details is Json {
+  evaluation: Report? = none,
+  counter: CounterView? = none,
+  approval: Approval? = none,
+  refusal: Refusal? = none,
+}
+
+// Whether it has the evaluation of these terms if they're pending, or of their counter.
+pub spec fn Details.is_of(self, status: Status, terms: Terms, market: Market) -> Bool {
+  match status {
+    :pending => @evaluation is some(shown) and shown.is_of(market, terms)
+    :countered(counter) => @counter is some(shown) and shown.evaluation.is_of(market, counter.terms)
+    else => true
+  }
+}
+
+fn details(status: Status, terms: Terms, market: Market) -> format.Flat<Details> {
+  claim result.value.is_of(status, terms, market)
+
+  format.Flat(match status {
+    :pending => Details { evaluation: report(market, terms) }
+    :countered(counter) => Details { counter: counter_view(counter, market) }
+    :approved(approval) | :confirmed(approval) => Details { approval }
+    :declined(refusal) => Details { refusal }
+    :withdrawn | :expired => Details {}
+  })
+}
+
 fn counter_view(counter: Counter, market: Market) -> CounterView {
   Counter { by, at, note, terms, .. } = counter
   CounterView { by, at, note, terms, evaluation: report(market, terms) }
@@ -119,37 +148,38 @@ pub data AmendmentView is Json {
   status: Stage,
   terms: Terms,
   current_profit: Money? = none,  // of the held terms, until the amendment is declined
-  evaluation: Report? = none,
-  counter: CounterView? = none,
-  refusal: Refusal? = none,
+  details: format.Flat<Details>,
 }
 
 // Whether it has the figures of the amendment, or of its counter, and the profit of the `held`
 // terms, all in a market that's without those.
 pub spec fn AmendmentView.is_of(self, amendment: Amendment, held: Terms, market: Market) -> Bool {
   others = market.without(held)
-  @status == stage(amendment.status) and @terms == amendment.terms and match amendment.status {
-    :pending => @current_profit == evaluate(others, held)?.profit
-      and @evaluation is some(shown)
-      and shown.is_of(others, amendment.terms)
-    :countered(counter) => @current_profit == evaluate(others, held)?.profit
-      and @counter is some(shown)
-      and shown.evaluation.is_of(others, counter.terms)
-    else => @current_profit is none
-  }
+  @status == stage(amendment.status)
+    and @terms == amendment.terms
+    and @details.value.is_of(amendment.status, amendment.terms, others)
+    and if amendment.status is :pending | :countered(_) {
+      @current_profit == evaluate(others, held)?.profit
+    } else {
+      @current_profit is none
+    }
 }
 
 fn amendment_in_full(amendment: Amendment, held: Terms, market: Market) -> AmendmentView {
   claim result.is_of(amendment, held, market)
 
-  view = AmendmentView { status: stage(amendment.status), terms: amendment.terms }
-  if amendment.status is :declined(refusal) { return AmendmentView { ..view, refusal } }
+  // A refusal has no figures, so it isn't worth allocating the forecast without the held rooms.
+  Amendment { terms, status, .. } = amendment
+  if status is :declined(_) {
+    return AmendmentView { status: stage(status), terms, details: details(status, terms, market) }
+  }
+
   others = market.without(held)
-  current_profit = evaluate(others, held)?.profit
-  if amendment.status is :countered(counter) {
-    AmendmentView { ..view, current_profit, counter: counter_view(counter, others) }
-  } else {
-    AmendmentView { ..view, current_profit, evaluation: report(others, amendment.terms) }
+  AmendmentView {
+    status: stage(status),
+    terms,
+    current_profit: evaluate(others, held)?.profit,
+    details: details(status, terms, others),
   }
 }
 
@@ -161,30 +191,20 @@ pub data OfferView is Json {
   status: Stage,
   expires_at: Moment?,
   terms: Terms,
-  evaluation: Report? = none,
-  counter: CounterView? = none,
-  approval: Approval? = none,
-  refusal: Refusal? = none,
-  amendment: AmendmentView? = none,
+  details: format.Flat<Details>,
+  amendment: AmendmentView?,
 }
 
 pub fn in_full(id: Str, offer: Offer, market: Market) -> OfferView {
   claim result.status == stage(offer.status)
-  claim if offer.status is :pending {
-    result.evaluation is some(shown) and shown.is_of(market, offer.terms)
-  }
-
-  claim if offer.status is :countered(counter) {
-    result.counter is some(shown) and shown.evaluation.is_of(market, counter.terms)
-  }
-
+  claim result.details.value.is_of(offer.status, offer.terms, market)
   claim if offer.amendment is some(amendment) {
     result.amendment is some(shown) and shown.is_of(amendment, offer.terms, market)
   } else {
     result.amendment is none
   }
 
-  var view = OfferView {
+  OfferView {
     id,
     group: offer.group,
     entered_by: offer.entered_by,
@@ -192,40 +212,56 @@ pub fn in_full(id: Str, offer: Offer, market: Market) -> OfferView {
     status: stage(offer.status),
     expires_at: if offer.is_open() { offer.expires_at } else { none },
     terms: offer.terms,
+    details: details(offer.status, offer.terms, market),
     amendment: offer.amendment.map(amendment => amendment_in_full(amendment, offer.terms, market)),
   }
-
-  match offer.status {
-    :pending => view.evaluation = report(market, offer.terms)
-    :countered(counter) => view.counter = counter_view(counter, market)
-    :approved(approval) | :confirmed(approval) => view.approval = approval
-    :declined(refusal) => view.refusal = refusal
-    :withdrawn | :expired => {}
-  }
-
-  view
 }
 
-// An amendment in a list. Only a pending one has the last five fields, and its figures if it has
-// room.
-pub data AmendmentSummary is Json {
-  status: Stage,
-  arrival: Day,
-  nights: Int,
-  current_profit: Money? = none,
+// ## In a list
+
+// What a list says of an offer or an amendment that's pending. Any other has none of these fields,
+// and one that has no room has no `figures`.
+pub data Outlook is Json {
   has_room: Bool? = none,
   goes_to: Role? = none,
   nights_without_forecast: Int? = none,
   figures: Figures? = none,
 }
 
-spec fn AmendmentSummary.is_of(self, amendment: Amendment, held: Terms, market: Market) -> Bool {
-  if amendment.status is not :pending { return @goes_to is none }
-  others = market.without(held)
-  @figures == evaluate(others, amendment.terms)
+spec fn Outlook.is_of(self, status: Status, terms: Terms, market: Market) -> Bool {
+  if status is not :pending { return self == Outlook {} }
+  @figures == evaluate(market, terms)
+    and @has_room == market.inventory.has_room_for(terms)
     and @goes_to == goes_to(@figures)
+    and @nights_without_forecast == market.nights_without_forecast(terms)
+}
+
+fn outlook(status: Status, terms: Terms, market: Market) -> format.Flat<Outlook> {
+  claim result.value.is_of(status, terms, market)
+
+  if status is not :pending { return format.Flat(Outlook {}) }
+  figures = evaluate(market, terms)
+  format.Flat(Outlook {
+    has_room: figures is not none,
+    goes_to: goes_to(figures),
+    nights_without_forecast: market.nights_without_forecast(terms),
+    figures,
+  })
+}
+
+pub data AmendmentSummary is Json {
+  status: Stage,
+  arrival: Day,
+  nights: Int,
+  current_profit: Money? = none,  // of the held terms, while the amendment is pending
+  outlook: format.Flat<Outlook> = format.Flat(Outlook {}),
+}
+
+spec fn AmendmentSummary.is_of(self, amendment: Amendment, held: Terms, market: Market) -> Bool {
+  if amendment.status is not :pending { return @outlook.value == Outlook {} }
+  others = market.without(held)
+  @outlook.value.is_of(amendment.status, amendment.terms, others)
     and @current_profit == evaluate(others, held)?.profit
-    and @nights_without_forecast == others.nights_without_forecast(amendment.terms)
 }
 
 fn amendment_in_brief(amendment: Amendment, held: Terms, market: Market) -> AmendmentSummary {
@@ -240,19 +276,13 @@ fn amendment_in_brief(amendment: Amendment, held: Terms, market: Market) -> Amen
 
   if status is not :pending { return summary }
   others = market.without(held)
-  figures = evaluate(others, terms)
   AmendmentSummary {
     ..summary,
     current_profit: evaluate(others, held)?.profit,
-    has_room: figures is not none,
-    goes_to: goes_to(figures),
-    nights_without_forecast: others.nights_without_forecast(terms),
-    figures,
+    outlook: outlook(status, terms, others),
   }
 }
 
-// An offer in a list. Only a pending one has `has_room` and the next two, and `figures` if it has
-// room.
 pub data Summary is Json {
   id: Text,
   group: Text,
@@ -260,53 +290,31 @@ pub data Summary is Json {
   status: Stage,
   arrival: Day,
   nights: Int,
-  has_room: Bool? = none,
-  goes_to: Role? = none,
-  nights_without_forecast: Int? = none,
-  figures: Figures? = none,
-  amendment: AmendmentSummary? = none,
+  outlook: format.Flat<Outlook>,
+  amendment: AmendmentSummary?,
 }
 
 // The manager whose queue it's in, for its own sake or its amendment's.
-pub fn Summary.queue(self) -> Role? { @goes_to else @amendment?.goes_to }
+pub fn Summary.queue(self) -> Role? {
+  @outlook.value.goes_to else @amendment?.outlook.value.goes_to
+}
 
 pub fn in_brief(id: Str, offer: Offer, market: Market) -> Summary {
-  claim if offer.status is :pending {
-    result.figures == evaluate(market, offer.terms) and result.goes_to == goes_to(result.figures)
-  } else {
-    result.goes_to is none
-  }
-
-  claim result.nights_without_forecast
-    == if offer.status is :pending {
-      some(market.nights_without_forecast(offer.terms))
-    } else {
-      none
-    }
-
+  claim result.outlook.value.is_of(offer.status, offer.terms, market)
   claim if offer.amendment is some(amendment) {
     result.amendment is some(shown) and shown.is_of(amendment, offer.terms, market)
   } else {
     result.amendment is none
   }
 
-  summary = Summary {
+  Summary {
     id,
     group: offer.group,
     revision: offer.revision,
     status: stage(offer.status),
     arrival: offer.terms.arrival,
     nights: offer.terms.nights.size,
+    outlook: outlook(offer.status, offer.terms, market),
     amendment: offer.amendment.map(amendment => amendment_in_brief(amendment, offer.terms, market)),
-  }
-
-  if offer.status is not :pending { return summary }
-  figures = evaluate(market, offer.terms)
-  Summary {
-    ..summary,
-    has_room: figures is not none,
-    goes_to: goes_to(figures),
-    nights_without_forecast: market.nights_without_forecast(offer.terms),
-    figures,
   }
 }

@@ -76,7 +76,7 @@ pub fn show(state: State, user_id: Str, hotel_id: Str, id: Str, now: Moment) -> 
   claim if succeeds and result.status == :pending {
     state.hotels.row(hotel_id) is some(hotel)
       and state.offers.row((hotel_id, id)) is some(saved)
-      and result.evaluation is some(shown)
+      and result.details.value.evaluation is some(shown)
       and shown.is_of(state.market(hotel_id, hotel, now), saved.terms)
   }
 
