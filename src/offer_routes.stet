@@ -15,9 +15,12 @@ import ./state { database }
 import ./step { Step, Target }
 import ./terms { Terms }
 
+type Caller = SignedIn<Text>
+
 pub fn add_routes(edit router: http.Router<Text>) {
   // A queue of 1,000 offers takes over a second to evaluate against the largest forecast, and
-  // one of 1,000 amendments about six. Trying an offer at 100 other such hotels takes about one.
+  // one of 1,000 amendments about six. Trying an offer at 100 other such hotels takes about two,
+  // and a second more if they all have days that are over and not yet saved.
   router.with(http.Options { slow: :finish }, group => {
     group.read("GET /hotels/:hotel/offers", list)
     group.read("GET /hotels/:hotel/offers/:id", show)
@@ -41,7 +44,7 @@ pub fn add_routes(edit router: http.Router<Text>) {
 }
 
 fn list(
-  caller: SignedIn<Text>,
+  caller: Caller,
   request: Request,
   hotel: Str,
   filter: Filter,
@@ -51,12 +54,12 @@ fn list(
   database.read(request, state => desk.list(state, caller.id, hotel, filter, wanted, now))
 }
 
-fn show(caller: SignedIn<Text>, request: Request, hotel: Str, id: Str) -> OfferView {
+fn show(caller: Caller, request: Request, hotel: Str, id: Str) -> OfferView {
   now = Clock.now()
   database.read(request, state => desk.show(state, caller.id, hotel, id, now))
 }
 
-fn other_hotels(caller: SignedIn<Text>, request: Request, hotel: Str, id: Str) -> SuggestionsView {
+fn other_hotels(caller: Caller, request: Request, hotel: Str, id: Str) -> SuggestionsView {
   now = Clock.now()
   database.read(request, state => desk.other_hotels(state, caller.id, hotel, id, now))
 }
@@ -66,13 +69,13 @@ fn author(tx: Tx) -> Person {
   Person { id: tx.user_id, name: account.name }
 }
 
-fn clear_backlog(caller: SignedIn<Text>, hotel: Str) {
+fn clear_backlog(caller: Caller, hotel: Str) {
   if access.sees_hotel(database.state(), caller, hotel) { backlog.clear(hotel) }
 }
 
 data NewOffer is Json { group: Name, terms: Terms }
 
-fn enter(caller: SignedIn<Text>, request: Request, hotel: Str, new: NewOffer) -> Response {
+fn enter(caller: Caller, request: Request, hotel: Str, new: NewOffer) -> Response {
   clear_backlog(caller, hotel)
   database.write(request, caller, (state, tx) => {
     id = tx.new_id()
@@ -80,105 +83,69 @@ fn enter(caller: SignedIn<Text>, request: Request, hotel: Str, new: NewOffer) ->
   })
 }
 
-fn take_step(caller: SignedIn<Text>, request: Request, target: Target, step: Step) -> Response {
-  clear_backlog(caller, target.hotel)
+// ## Steps
+
+fn take_step(
+  caller: Caller,
+  request: Request,
+  hotel: Str,
+  id: Str,
+  revision: Int,
+  step: Step,
+) -> Response {
+  clear_backlog(caller, hotel)
+  target = Target { hotel, id, revision }
   database.write(request, caller, (state, tx) => {
     http.json_of(200, desk.take_step(edit state, author(tx), target, step, tx.now))
   })
 }
 
+data Seen is Json { revision: Int }
 data Approve is Json { revision: Int, expires_at: Moment?, min_profit: Money? }
-
-fn approve(
-  caller: SignedIn<Text>,
-  request: Request,
-  hotel: Str,
-  id: Str,
-  body: Approve,
-) -> Response {
-  target = Target { hotel, id, revision: body.revision }
-  take_step(caller, request, target, :approve(body.expires_at, body.min_profit))
-}
-
-data NewCounter is Json { revision: Int, terms: Terms, note: Note = "", min_profit: Money? }
-
-fn counter(
-  caller: SignedIn<Text>,
-  request: Request,
-  hotel: Str,
-  id: Str,
-  body: NewCounter,
-) -> Response {
-  target = Target { hotel, id, revision: body.revision }
-  take_step(caller, request, target, :counter(body.terms, body.note, body.min_profit))
-}
-
+data Counter is Json { revision: Int, terms: Terms, note: Note = "", min_profit: Money? }
 data Decline is Json { revision: Int, note: Note = "" }
-
-fn decline(
-  caller: SignedIn<Text>,
-  request: Request,
-  hotel: Str,
-  id: Str,
-  body: Decline,
-) -> Response {
-  target = Target { hotel, id, revision: body.revision }
-  take_step(caller, request, target, :decline(body.note))
-}
-
 data NewTerms is Json { revision: Int, terms: Terms }
 
-fn revise(
-  caller: SignedIn<Text>,
-  request: Request,
-  hotel: Str,
-  id: Str,
-  body: NewTerms,
-) -> Response {
-  target = Target { hotel, id, revision: body.revision }
-  take_step(caller, request, target, :revise(body.terms))
+// The router reads a route's inputs by its handler's parameters, and takes no generic handler. So
+// each step has one, which only says what step its body stands for.
+
+fn approve(caller: Caller, request: Request, hotel: Str, id: Str, body: Approve) -> Response {
+  take_step(caller, request, hotel, id, body.revision, :approve(body.expires_at, body.min_profit))
 }
 
-fn amend(
-  caller: SignedIn<Text>,
-  request: Request,
-  hotel: Str,
-  id: Str,
-  body: NewTerms,
-) -> Response {
-  target = Target { hotel, id, revision: body.revision }
-  take_step(caller, request, target, :amend(body.terms))
+fn counter(caller: Caller, request: Request, hotel: Str, id: Str, body: Counter) -> Response {
+  step = Step.counter(body.terms, body.note, body.min_profit)
+  take_step(caller, request, hotel, id, body.revision, step)
 }
 
-data Seen is Json { revision: Int }
-
-fn retract(caller: SignedIn<Text>, request: Request, hotel: Str, id: Str, body: Seen) -> Response {
-  target = Target { hotel, id, revision: body.revision }
-  take_step(caller, request, target, :retract)
+fn retract(caller: Caller, request: Request, hotel: Str, id: Str, body: Seen) -> Response {
+  take_step(caller, request, hotel, id, body.revision, :retract)
 }
 
-fn accept(caller: SignedIn<Text>, request: Request, hotel: Str, id: Str, body: Seen) -> Response {
-  target = Target { hotel, id, revision: body.revision }
-  take_step(caller, request, target, :accept)
+fn decline(caller: Caller, request: Request, hotel: Str, id: Str, body: Decline) -> Response {
+  take_step(caller, request, hotel, id, body.revision, :decline(body.note))
 }
 
-fn confirm(caller: SignedIn<Text>, request: Request, hotel: Str, id: Str, body: Seen) -> Response {
-  target = Target { hotel, id, revision: body.revision }
-  take_step(caller, request, target, :confirm)
+fn accept(caller: Caller, request: Request, hotel: Str, id: Str, body: Seen) -> Response {
+  take_step(caller, request, hotel, id, body.revision, :accept)
 }
 
-fn withdraw(caller: SignedIn<Text>, request: Request, hotel: Str, id: Str, body: Seen) -> Response {
-  target = Target { hotel, id, revision: body.revision }
-  take_step(caller, request, target, :withdraw)
+fn revise(caller: Caller, request: Request, hotel: Str, id: Str, body: NewTerms) -> Response {
+  take_step(caller, request, hotel, id, body.revision, :revise(body.terms))
 }
 
-fn drop_amendment(
-  caller: SignedIn<Text>,
-  request: Request,
-  hotel: Str,
-  id: Str,
-  body: Seen,
-) -> Response {
-  target = Target { hotel, id, revision: body.revision }
-  take_step(caller, request, target, :drop_amendment)
+fn confirm(caller: Caller, request: Request, hotel: Str, id: Str, body: Seen) -> Response {
+  take_step(caller, request, hotel, id, body.revision, :confirm)
+}
+
+fn withdraw(caller: Caller, request: Request, hotel: Str, id: Str, body: Seen) -> Response {
+  take_step(caller, request, hotel, id, body.revision, :withdraw)
+}
+
+fn amend(caller: Caller, request: Request, hotel: Str, id: Str, body: NewTerms) -> Response {
+  take_step(caller, request, hotel, id, body.revision, :amend(body.terms))
+}
+
+fn drop_amendment(caller: Caller, request: Request, hotel: Str, id: Str, body: Seen) -> Response {
+  take_step(caller, request, hotel, id, body.revision, :drop_amendment)
 }
