@@ -132,6 +132,9 @@ pub fn step_is_private(
   proof saves_same_arrivals(a, b, target.hotel, now)
   first = outcome(() => desk.take_step(edit a, by, target, step, now))
   second = outcome(() => desk.take_step(edit b, by, target, step, now))
+
+  // The proof is much slower if it has to find this half by itself.
+  prove identical(first, second)
   proof_only(identical(first, second) and look_alike(a, b, by.id))
 }
 

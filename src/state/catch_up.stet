@@ -35,7 +35,11 @@ pub fn State.catch_up(edit self, hotel_id: Str, now: Moment) {
 // They rank every hotel's guests, so it first saves who came to each under the old ones.
 pub fn State.set_priorities(edit self, priorities: Priorities, now: Moment) {
   claim every hotel_id: Text {
-    if @hotels.row(hotel_id) is not none { @has_settled(old self, hotel_id, now) }
+    if @hotels.row(hotel_id) is not none {
+      @has_settled(old self, hotel_id, now)
+    } else {
+      @arrivals.row(hotel_id) == old @arrivals.row(hotel_id)
+    }
   }
 
   hotel_ids = @hotels.all().keys()
