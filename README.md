@@ -1,20 +1,24 @@
 # Hotel Group Rate Review
 
-An HTTP service that sends discounted group bookings for approval according to the ordinary stays
-that they would displace, including nights outside the group's visit.
+This HTTP service helps a hotel chain decide whether a discounted group booking is worth taking. A
+wedding that fills a resort on Saturday may also shut out guests who would have stayed all week, so the
+service charges each group for all the nights of the ordinary stays that it would displace.
 
-Sales staff enter a group's rooms, rates and catering. The service allocates the hotel's forecast with
-and without the group, and reports the displaced income, a break-even rate and better nearby dates.
-It can also suggest sister hotels for the same dates. Revenue managers approve or counter, and a deal
-that loses money goes to the general manager. NOTES.md has the finer rules and the known limits.
+Sales staff enter a group's rooms, rates and catering as an *offer*. The service gives out the hotel's
+rooms to its forecast guests with and without the group, and reports the displaced income, a break-even
+rate, better dates and better sister hotels. A revenue manager approves or counters the offer, and one
+that loses money goes to the general manager. An approved offer *holds* its rooms until it expires, or
+for good once sales confirm it. NOTES.md has the finer rules and the known limits.
 
 ## Running it
+Build the server, and start it with a name and a password for the chain's administrator:
 
     stet build
     ADMIN_NAME=root ADMIN_PASSWORD='a long password' tmp/main
 
 It listens on `HOST` and `PORT` (127.0.0.1:8080), and keeps its data in `DATA` (data/). In another
-shell, set up a resort with a forecast, and offer a wedding party 40 of its rooms on a Saturday:
+shell, with curl and Python, set up a resort with a forecast, and offer a wedding party 40 of its rooms
+on a Saturday:
 
 ```sh
 api() { curl -s "127.0.0.1:8080$3" -X "$2" -H "Authorization: Bearer $1" ${4:+--json "$4"}; }
@@ -107,101 +111,62 @@ The service can't know who really came. So saving a forecast, even the same one,
 afresh by the allocation at that moment. That can let in guests who were turned away, and hide a loss.
 **Managers should list only the guests who came, for days that are over.**
 
-## What's proved, checked and tested
-The proofs cover requests that don't panic. They trust the store's tables and indexes, sign-in, and the
-time zone library, which says which night it is and when a day ends at the hotel. They take the forecast
-as given, and any of the hotel's managers can replace it.
+## What's proved and what's only tested
+`stet prove` proves the claims in the code for every input, and `stet test --scripts` runs the tests. The
+proofs cover requests that don't panic. They trust the store, sign-in and the time zone library, and take
+the forecast as given. A loss here is what one deal's figures show, so groups can still lose money together,
+as NOTES.md's known limits explain. The rules below have the numbers that they have in NOTES.md.
 
-A profit or a loss below is what one deal's figures show, beside the other holds at that moment. So groups
-can lose money together though none shows a loss. NOTES.md's known limits have examples.
+1. **A displaced stay counts once.** It's proved that a forecast's entry is listed at most once, with the
+   rooms that changed hands and all its nights. It's also proved that the incomes, costs and profit are
+   exactly what the terms and the two allocations give, and that the break-even rate is the lowest that
+   loses nothing.
+2. **Stays get rooms in order of priority.** It's proved that the forecast's stays are served in the chain's
+   order, for all their nights or none, and never in a room that's taken. A stay is turned away only if one
+   of its nights is full at its turn, or by rule 10.
+3. **Groups never hold more rooms than the hotel has.** It's proved that no route gives out rooms that the
+   hotel doesn't have, or shrinks it below its holds from tonight on, and that no step changes another
+   group's hold. The `held` rooms in the list of nights are proved right, and the `free` ones are only
+   tested.
+4. **An approved offer keeps its rooms.** It's proved for every route that a hold only changes when it
+   expires, sales confirm or withdraw it, or its amendment is approved, and that an amended hold has just
+   the amendment's terms or its accepted counter's. The expiry that an approval sets is proved too. When an
+   amendment lapses, and its status and terms after a decision that doesn't approve it, are only tested.
+5. **Only a general manager approves a loss, and no more than they stated.** It's proved for every route
+   that an approval is in a manager's name, a general manager's if it shows a loss, and that an accepted
+   counter loses no more than when it was made. It's proved that `approve` and `counter` record at least
+   their `min_profit`, and no loss without one. That leaves out counters from before losses had to be stated.
+6. **A decision goes by the figures of that moment.** It's proved for every route that an approval records
+   the figures that the stored forecast and all the other groups' holds give. It's proved that reading a
+   pending offer or amendment shows those figures, and names the general manager just when they show a loss.
+   That a list or a step's reply shows the same, and which offers are in a list or a queue, are only tested.
+7. **Only a hotel's staff see or change its offers and forecast.** It's proved for every route that only its
+   staff change its offers, apart from saving an expiry or a lapse, and only its managers its forecast. It's
+   proved that they make no difference to what an outsider gets from reading a forecast, the nights or an
+   offer, asking for other hotels, entering an offer or taking a step. That trusts each handler to pass its
+   real caller, and says nothing of timing. For lists, other routes, new ids and the quota's refusal,
+   privacy is only tested.
+8. **A retracted counter can't be accepted.** It's proved that only its author or a general manager retracts
+   it, which removes it and changes no hold. It's proved that each step needs the offer's present revision
+   and raises it, so an `accept` can't get another counter than the one that was seen.
+9. **A suggested hotel has room, and true figures.** Both are proved, and it's proved that the suggestions
+   are the best five that qualify, in order. The compiler checks that asking saves nothing. How ties are
+   broken, and that no hotel comes twice, are only tested.
+10. **Days that are over stay as they were.** It's proved for every route that a change to a hotel, its
+    offers or the priorities also saves who came, and lowers no past night's rooms. It's proved that a
+    settled entry asks for just the rooms that it came with and replaces no other, and that only a manager's
+    change that leaves the offers alone can settle it afresh. It's only tested that just saving a forecast
+    does so, that a day is settled by the holds of the right moment, and that it stays the same from its end
+    until it's saved.
 
-**Proved about the figures**
-- A hotel's stays are just those of its stored forecast, ranked in the chain's order. Each entry whose day of
-  arrival is over is settled, and asks for just the rooms that it came with. That it's settled by the holds of
-  its day's last moment, or of the moment that the forecast was saved, is only tested.
-- They're allocated twice around the same holds, with the group and without. Those holds are all of the
-  hotel's confirmed and unexpired approved offers, and no others, so the figures follow every approval.
-  For an amendment, its counter, its better dates and its `current_profit`, they're the same less the
-  offer's own hold, so the group counts once.
-- Neither allocation gives a guest a room that's taken. A stay has its rooms on all of its nights, and
-  is turned away only if one of them is full before any later stay is served. The exception is a stay
-  whose day of arrival is over, which never has more rooms with the group than without.
-- A forecast's entry is listed at most once, as displaced or as a replacement, with the rooms that
-  changed hands and all its nights.
-- The incomes, costs, costs saved and profit are exactly what the terms and the two allocations give.
-  The break-even rate is the lowest, to the cent, that loses nothing.
-- Reading a pending offer or amendment shows the figures that approving it then would record, and it goes
-  to the general manager just when they show a loss. That a list, or the reply to a step, shows the same
-  evaluation is only tested.
-- The rooms shown as `held` on a night are those of the hotel's holds. An amendment holds none.
-- A suggested date is within 14 days, isn't past and has room. It makes more profit, if the offer has room
-  on its own dates. That the best five are chosen is only tested.
+Three more things are proved. Only the administrator changes hotels, staff and priorities. Each step's own
+rule accepts and refuses the offers that it should, and leaves the right status and terms. A suggested date
+is within 14 days, isn't past, has room, and makes more profit if the offer has room on its own dates.
 
-**Proved about suggested hotels**
-- Any of a hotel's staff can ask about its pending offers. Other callers and other offers are refused.
-- A suggested hotel is another one where the caller has a role. It has the same currency, the day of arrival
-  isn't over there, and it has room for the group beside all its holds.
-- Its figures are those that entering the same terms there would show. It makes more profit than the
-  offer's own hotel, if that has room.
-- There are five at most, with the most profitable first. A hotel that qualifies is only left out for five
-  that make at least as much. How ties are broken, and that no hotel comes twice, are only tested.
-- Asking changes no offer and holds no rooms, since the compiler checks that its route saves nothing.
+The server also checks every write, and saves nothing if it breaks a rule on capacity, holds, who may approve
+or who may change what. It checks the quota of offers in the same way, but that isn't proved.
 
-**Proved about every change that any route saves**
-- If it gives out rooms on a night, the hotel has all the rooms that groups then hold on that night. A
-  hotel only shrinks to a size that covers its holds from tonight on.
-- An approval records the figures that the stored forecast and the other groups' holds gave its terms,
-  whether it's of an offer or an amendment. It's in the name of one of the hotel's managers, and of its
-  general manager if they show a loss.
-- An accepted counter that's approved loses no more than it did when it was made.
-- A hold keeps its rooms and its terms until it expires, unless sales withdraw it or its amendment is
-  approved. Then it holds the rooms of just that amendment's terms, or its accepted counter's.
-- Only a hotel's staff change its offers, apart from saving an expiry or a lapse, and only its managers
-  its forecast. Only the administrator changes hotels, staff and priorities.
-
-These are also **checked on every write,** except that the recorded figures aren't worked out again.
-The quota of offers is checked on every write, and isn't proved.
-
-**Proved about days that are over,** for every change that any route saves
-- A change to a hotel, its offers or the priorities also saves who came, as the figures had them just before.
-- An entry that's saved as settled keeps the rooms that it came with. The exception is a change by one of the
-  hotel's managers that leaves its offers alone. That only saving a forecast makes use of this is only tested,
-  and so is that a day's entries stay the same from its end until they're saved.
-- No change to a hotel lowers the rooms that a past night has for forecast stays.
-
-**Proved about each step on an offer**
-- Each step's own rule accepts and refuses the offers that it should, and leaves the right status and terms.
-- A hold lasts a week, or as long as the manager says, but never past the offer's own expiry.
-- A step needs the offer's present revision, and raises it by one.
-- The profit that `approve` or `counter` records is at least its `min_profit`, and is no loss if it has
-  none. An accepted counter may make less than that, but no manager approves a greater loss than they
-  stated. The exception is a counter that was saved before losses had to be stated.
-- Only a general manager, or the revenue manager who made a counter, retracts it. That leaves every hold
-  as it was, and the counter can never be accepted.
-- No step changes another group's rooms, terms or expiry while it holds them.
-
-**Proved about decisions on an amendment**
-- The last four points above hold for them too.
-- Until the amendment is approved, the offer keeps its terms, approval and expiry.
-- After that, a confirmed offer is still confirmed. An approved one has the expiry that the manager sent, or
-  else its own, and never past the new day of arrival.
-
-**Only tested about steps**
-- A request reaches the right step with the fields that were sent, and isn't wrongly refused on the way.
-- A night that's past is refused.
-- The amendment's status and terms after a decision that doesn't approve it, and when it lapses.
-- The refusals' codes, messages and order, and which role may take a step, beyond the rules above.
-
-**Proved about privacy:** the offers and forecast of a hotel where someone has no role make no difference
-to the reply or refusal that they get when they read a forecast, the nights or an offer, ask for other
-hotels, enter an offer, or take a step. That's for the functions in src/desk.stet, and trusts each handler
-to pass its real caller. It says nothing of timing. For lists, other routes, new ids and the quota's
-refusal it's only tested. The tests call every route as every kind of caller, and compare an outsider's
-replies with and without another hotel's offers.
-
-**Also only tested:** which offers are in a list or a queue; which nights a forecast covers, both for
-`nights_without_forecast` and for suggested dates and hotels; the count of free rooms; reading and writing
-JSON; that a hotel keeps working when it has many large offers or amendments; and races, crashes and disk
-faults. The running server is also compared with a plain model that books one guest at a time,
-over generated sequences of offers, amendments, steps, forecasts, priorities, hotel sizes, changes of role,
-restarts and passing days. It remembers who was turned away, and each past night's size. Suggested hotels are compared with that model too, over generated chains.
+Everything else is only tested. That includes whether a request reaches the right step with the fields that
+were sent, the refusals' codes and order, the choice of the best five dates, which nights a forecast covers,
+large hotels, races, crashes and disk faults. The tests also compare the running server with a plain model
+that books one guest at a time, and call every route as every kind of caller.

@@ -42,7 +42,7 @@ pub fn enter(
   viewer = access.permit(state, by.id, hotel_id, :sell)
   offer = Offer(group, by, terms, viewer.hotel, now)
   market = viewer.market(state, now)
-  state.catch_up(viewer.hotel_id, now)  // so that they don't count toward the quota
+  state.catch_up(viewer.hotel_id, now)  // so that expired offers don't count toward the quota
   state.offers.insert(viewer.key(id), offer)
   offer_views.in_full(id, offer, market)
 }
